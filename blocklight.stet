@@ -3,6 +3,8 @@
 pub module
 
 import ./light
+import ./material
 
 pub type Level = light.Level
 pub type Light = light.Light
+pub type Material = material.Material

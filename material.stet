@@ -1,0 +1,72 @@
+// What a kind of block does to light, and the rule that gives each block its levels.
+import ./light { Level, Light, brighter, dark, faded, level, minus, sunlight }
+
+pub type Material { pub readonly glow: Light, pub readonly absorbed: Light }
+  claim @glow.sky() == 0  // No lamp can pass for the sun.
+
+pub fn Material.air() -> Material { Material { glow: dark, absorbed: dark } }
+
+pub fn Material.opaque() -> Material { Material.absorbing(15, 15, 15, 15) }
+
+// A material such as tinted glass or water. Light that enters it loses these levels, as well as the
+// one that it would lose in air.
+pub fn Material.absorbing(
+  sky: Level = 0,
+  red: Level = 0,
+  green: Level = 0,
+  blue: Level = 0,
+) -> Material {
+  Material { glow: dark, absorbed: Light(sky, red, green, blue) }
+}
+
+// Returns this material as a lamp. It doesn't absorb its own glow, so even an opaque one shines.
+pub fn Material.glowing(self, red: Level = 0, green: Level = 0, blue: Level = 0) -> Material {
+  Material { glow: Light(0, red, green, blue), absorbed: @absorbed }
+}
+
+// The light in the six blocks that share a face with one block.
+pub data Around { above: Light, below: Light, north: Light, south: Light, west: Light, east: Light }
+
+// Returns the light that a block should have, given its material and its neighbors.
+pub inline fn light_among(material: Material, around: Around) -> Light {
+  claim every c in 0..4 {
+    level(result, c)
+      == max(level(material.glow, c), best_arrival(around, c) - level(material.absorbed, c))
+  } by bits
+
+  // Direct sunlight falls through open air without fading.
+  claim if around.above.sky() == 15 and material.absorbed.sky() == 0 { result.sky() == 15 } by bits
+
+  // Nothing else is as bright as the sun, so daylight can't leak under a roof at full strength.
+  claim if result.sky() == 15 { around.above.sky() == 15 and material.absorbed.sky() == 0 } by bits
+
+  // Lamplight is the block's own, or dimmer than a neighbor's. So blocks can't keep each other lit.
+  claim every c in 1..4 {
+    level(result, c) == level(material.glow, c) or level(result, c) < brightest(around, c)
+  } by bits
+
+  // Nothing gets into an opaque block.
+  claim if material.absorbed.bits == 0xffff { result == material.glow } by bits
+
+  // Fading keeps levels in order, so only the brightest neighbor has to be faded.
+  beside = brighter(brighter(around.north, around.south), brighter(around.west, around.east))
+  best = brighter(beside, brighter(around.above, around.below))
+  arriving = Light { bits: faded(best).bits | direct_sun(around.above).bits }
+  brighter(material.glow, minus(arriving, material.absorbed))
+}
+
+// Returns sunlight if the sky level is 15, and otherwise dark.
+inline fn direct_sun(light: Light) -> Light {
+  if light.bits >= sunlight.bits { sunlight } else { dark }
+}
+
+// The rule for one channel, in plain numbers. The result may be -1, where all is dark.
+spec fn best_arrival(around: Around, channel: Int) -> Int {
+  if channel == 0 and around.above.sky() == 15 { 15 } else { brightest(around, channel) - 1 }
+}
+
+spec fn brightest(around: Around, c: Int) -> Int {
+  vertical = max(level(around.above, c), level(around.below, c))
+  lengthwise = max(level(around.north, c), level(around.south, c))
+  max(vertical, max(lengthwise, max(level(around.west, c), level(around.east, c))))
+}
