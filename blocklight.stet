@@ -2,9 +2,79 @@
 
 pub module
 
+import ./grid { Grid }
 import ./light
 import ./material
+import ./space
 
 pub type Level = light.Level
 pub type Light = light.Light
 pub type Material = material.Material
+pub type Position = space.Position
+pub type ChunkCoordinate = space.ChunkCoordinate
+pub type Column = space.Column
+
+// A chunk is a cube of blocks with this many on each edge.
+pub const chunk_side = space.chunk_side
+
+// A material's position in the list that was given to `World.new`.
+pub type MaterialId = u16
+
+// Why a call was refused. A call that's refused changes nothing.
+pub type Problem =
+  | unknown_material(MaterialId)
+  | wrong_block_count(expected: Int, given: Int)
+  | already_loaded(Column)
+  | not_loaded(Position)
+
+Problem is Shown {
+  fn text(self) -> Text {
+    match self {
+      :unknown_material(id) => "there's no material {id}"
+      :wrong_block_count(expected, given) => "a column has {expected} blocks, but got {given}"
+      :already_loaded(column) => "column {column.x}, {column.z} is already loaded"
+      :not_loaded(at) => "block {at.x}, {at.y}, {at.z} isn't in the loaded world"
+    }
+  }
+}
+
+pub type World { materials: List<Material>, grid: Grid }
+
+// Makes a world with no columns loaded. Its blocks' y will be from 0 to 16 * chunks_high - 1.
+pub fn World.new(materials: [Material], chunks_high: Int) -> World {
+  require chunks_high >= 1
+
+  World { materials, grid: Grid { chunks_high } }
+}
+
+// Adds a column, given the material of each of its blocks, in the order of
+// `Position.index_in_column`.
+pub fn World.load_column(edit self, column: Column, blocks: [MaterialId]) fails Problem {
+  expected = @grid.column_volume()
+  if blocks.size != expected { fail :wrong_block_count(expected, blocks.size) }
+  if @is_loaded(column) { fail :already_loaded(column) }
+  if blocks.max() is some(highest) { @check_material(highest) }
+  @grid.add_column(column, blocks)
+}
+
+pub fn World.is_loaded(self, column: Column) -> Bool { @grid.first_cells.has(column) }
+
+pub fn World.set_block(edit self, position: Position, id: MaterialId) fails Problem {
+  @check_material(id)
+  cell = @grid.cell_at(position) else fail :not_loaded(position)
+  @grid.states[cell] = id
+}
+
+// Returns none if the block is above or below the world, or its column isn't loaded.
+pub fn World.block_at(self, position: Position) -> MaterialId? {
+  @grid.states[try @grid.cell_at(position)]
+}
+
+// Returns none if the block is above or below the world, or its column isn't loaded.
+pub fn World.light_at(self, position: Position) -> Light? {
+  @grid.light[try @grid.cell_at(position)]
+}
+
+fn World.check_material(self, id: MaterialId) fails Problem {
+  if id >= @materials.size { fail :unknown_material(id) }
+}

@@ -1,0 +1,25 @@
+// Places in the world. The y axis points up.
+
+// A chunk is a cube of blocks with this many on each edge.
+pub const chunk_side = 16
+pub const chunk_area = chunk_side * chunk_side
+pub const chunk_volume = chunk_area * chunk_side
+
+// One block.
+pub data Position { x: Int, y: Int, z: Int }
+
+// The range has just the chunks whose blocks' coordinates fit in an Int.
+pub type ChunkCoordinate = Int where -(1 << 59) <= it < 1 << 59
+
+// A stack of chunks as high as the world. Column { x: -1, z: 0 } has the blocks whose x is from -16
+// to -1, and whose z is from 0 to 15.
+pub data Column { x: ChunkCoordinate, z: ChunkCoordinate }
+
+pub fn Position.column(self) -> Column { Column { x: @x >> 4, z: @z >> 4 } }
+
+// Where a block is in the list of its column's blocks: x changes fastest, then z, and then y.
+pub fn Position.index_in_column(self) -> Int {
+  require @y >= 0
+
+  @y * chunk_area + (@z & 15) * chunk_side + (@x & 15)
+}
