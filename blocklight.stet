@@ -5,6 +5,7 @@ pub module
 import ./grid { Grid }
 import ./light
 import ./material
+import ./repair { Repair }
 import ./space
 
 pub type Level = light.Level
@@ -17,11 +18,15 @@ pub type Column = space.Column
 // A chunk is a cube of blocks with this many on each edge.
 pub const chunk_side = space.chunk_side
 
+// A block's material shares 16 bits with two flags.
+pub const max_materials = grid.max_materials
+
 // A material's position in the list that was given to `World.new`.
 pub type MaterialId = u16
 
 // Why a call was refused. A call that's refused changes nothing.
 pub type Problem =
+  | too_many_materials(Int)
   | unknown_material(MaterialId)
   | wrong_block_count(expected: Int, given: Int)
   | already_loaded(Column)
@@ -30,6 +35,7 @@ pub type Problem =
 Problem is Shown {
   fn text(self) -> Text {
     match self {
+      :too_many_materials(count) => "a world can have {max_materials} materials, but got {count}"
       :unknown_material(id) => "there's no material {id}"
       :wrong_block_count(expected, given) => "a column has {expected} blocks, but got {given}"
       :already_loaded(column) => "column {column.x}, {column.z} is already loaded"
@@ -38,36 +44,53 @@ Problem is Shown {
   }
 }
 
-pub type World { materials: List<Material>, grid: Grid }
+// What one call of `World.update` did.
+pub data Update { steps: Size, is_settled: Bool }
+
+pub type World { grid: Grid, repair: Repair }
 
 // Makes a world with no columns loaded. Its blocks' y will be from 0 to 16 * chunks_high - 1.
-pub fn World.new(materials: [Material], chunks_high: Int) -> World {
+pub fn World.new(materials: [Material], chunks_high: Int) -> World fails Problem {
   require chunks_high >= 1
 
-  World { materials, grid: Grid { chunks_high } }
+  if materials.size > max_materials { fail :too_many_materials(materials.size) }
+  World { grid: Grid.new(materials, chunks_high), repair: Repair.new() }
 }
 
 // Adds a column, given the material of each of its blocks, in the order of
-// `Position.index_in_column`.
+// `Position.index_in_column`. It's dark until `update` lights it.
 pub fn World.load_column(edit self, column: Column, blocks: [MaterialId]) fails Problem {
   expected = @grid.column_volume()
   if blocks.size != expected { fail :wrong_block_count(expected, blocks.size) }
   if @is_loaded(column) { fail :already_loaded(column) }
   if blocks.max() is some(highest) { @check_material(highest) }
-  @grid.add_column(column, blocks)
+  first = @grid.add_column(column, blocks)
+  @repair.column_added(edit @grid, first)
 }
 
-pub fn World.is_loaded(self, column: Column) -> Bool { @grid.first_cells.has(column) }
+pub fn World.is_loaded(self, column: Column) -> Bool { @grid.first_cell(column) is not none }
 
+// Changes a block. The light follows in `update`.
 pub fn World.set_block(edit self, position: Position, id: MaterialId) fails Problem {
   @check_material(id)
   cell = @grid.cell_at(position) else fail :not_loaded(position)
-  @grid.states[cell] = id
+  if @grid.id(cell) == id { return }
+  @grid.set_id(cell, id)
+  @repair.block_changed(edit @grid, cell)
 }
+
+// Repairs the light, in at most `allowance` steps. What's left waits for the next call.
+pub fn World.update(edit self, allowance: Size) -> Update {
+  steps = @repair.run(edit @grid, allowance)
+  Update { steps, is_settled: @is_settled() }
+}
+
+// Whether every level is what lighting the world from scratch would give, with no work left.
+pub fn World.is_settled(self) -> Bool { @repair.is_done() }
 
 // Returns none if the block is above or below the world, or its column isn't loaded.
 pub fn World.block_at(self, position: Position) -> MaterialId? {
-  @grid.states[try @grid.cell_at(position)]
+  @grid.id(try @grid.cell_at(position))
 }
 
 // Returns none if the block is above or below the world, or its column isn't loaded.
@@ -76,5 +99,5 @@ pub fn World.light_at(self, position: Position) -> Light? {
 }
 
 fn World.check_material(self, id: MaterialId) fails Problem {
-  if id >= @materials.size { fail :unknown_material(id) }
+  if id >= @grid.materials.size { fail :unknown_material(id) }
 }

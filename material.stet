@@ -55,6 +55,24 @@ pub inline fn light_among(material: Material, around: Around) -> Light {
   brighter(material.glow, minus(arriving, material.absorbed))
 }
 
+// What a block sends to the one below it.
+pub inline fn falling(light: Light) -> Light {
+  claim every c in 0..4 {
+    level(result, c) == if c == 0 and light.sky() == 15 { 15 } else { max(level(light, c) - 1, 0) }
+  } by bits
+
+  Light { bits: faded(light).bits | direct_sun(light).bits }
+}
+
+// Whether the light that a neighbor sends would raise any of a block's levels.
+pub inline fn would_brighten(sent: Light, material: Material, light: Light) -> Bool {
+  claim result == any c in 0..4 {
+    level(sent, c) - level(material.absorbed, c) > level(light, c)
+  } by bits
+
+  minus(minus(sent, material.absorbed), light) != dark
+}
+
 // Returns sunlight if the sky level is 15, and otherwise dark.
 inline fn direct_sun(light: Light) -> Light {
   if light.bits >= sunlight.bits { sunlight } else { dark }

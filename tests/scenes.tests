@@ -1,5 +1,5 @@
 // The materials and small worlds that the tests share.
-import blocklight { Column, Material, MaterialId, Position, World }
+import blocklight { Column, Material, MaterialId, Position, Update, World }
 
 pub const air: MaterialId = 0
 pub const stone: MaterialId = 1
@@ -41,4 +41,31 @@ pub fn empty_world() -> World { World.new(materials, height / 16) }
 // A column whose blocks depend only on their height.
 pub fn layers(material_at: fn(Int) -> MaterialId) -> List<MaterialId> {
   List.filled_by(height * 256, index => material_at(index / 256))
+}
+
+// The four columns, fully lit.
+pub fn lit_world(material_at: fn(Int) -> MaterialId) -> World {
+  var world = empty_world()
+  for column in four_columns { world.load_column(column, layers(material_at)) }
+  _ = settle(edit world)
+  world
+}
+
+// Air under a stone roof.
+pub fn dark_hall() -> World {
+  lit_world(y => if y == height - 1 { stone } else { air })
+}
+
+pub fn settle(edit world: World) -> Update {
+  update = world.update(10_000_000)
+  expect update.is_settled
+  update
+}
+
+pub fn each_block(visit: fn(Position)) {
+  for y in 0..height {
+    for z in -16..16 {
+      for x in -16..16 { visit(at(x, y, z)) }
+    }
+  }
 }

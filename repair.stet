@@ -1,0 +1,77 @@
+// Brings the light back into line with the blocks, a step at a time.
+//
+// A cell's *due* is the light that `light_among` gives it, from its material and its neighbors.
+// This holds between any two steps, so blocks may change at any time:
+// - A cell that's darker than its due, in any channel, is waiting to have light spread to it.
+import arrays
+import ./grid { Cell, Face, Grid, awaits_spread }
+import ./light { Light, faded }
+import ./material { Around, falling, light_among, would_brighten }
+import ./queue { Queue }
+
+pub type Repair { spreads: Queue }
+
+pub fn Repair.new() -> Repair { Repair { spreads: Queue.new() } }
+
+pub fn Repair.is_done(self) -> Bool { @spreads.is_empty() }
+
+pub fn Repair.block_changed(edit self, edit grid: Grid, cell: Cell) {
+  enqueue(edit @spreads, awaits_spread, edit grid, cell)
+}
+
+pub fn Repair.column_added(edit self, edit grid: Grid, first: Cell) {
+  for cell in reverse first..first + grid.column_volume() {
+    enqueue(edit @spreads, awaits_spread, edit grid, cell)
+  }
+}
+
+// Returns the number of steps that it took.
+pub fn Repair.run(edit self, edit grid: Grid, allowance: Size) -> Size {
+  var steps: Size = 0
+  while steps < allowance and @spreads.pop() is some(cell) {
+    @spread(edit grid, cell)
+    steps += 1
+  }
+
+  steps
+}
+
+// Raises a cell to its due, and queues the neighbors that are now too dark.
+inline fn Repair.spread(edit self, edit grid: Grid, cell: Cell) {
+  grid.states[cell] &= ~awaits_spread
+  neighbors = grid.neighbors(cell)
+  lights = arrays.map(neighbors, neighbor => grid.light[neighbor])
+  due = light_among(grid.material(cell), around(lights))
+  if due == grid.light[cell] { return }
+  grid.light[cell] = due
+
+  @spreads.make_room(6)
+  for face in 0..6 {
+    neighbor = neighbors[face]
+    is_too_dark = would_brighten(sent(due, face), grid.material(neighbor), lights[face])
+    enqueue_if(is_too_dark, edit @spreads, awaits_spread, edit grid, neighbor)
+  }
+}
+
+inline fn around(lights: [Light; 6]) -> Around {
+  [above, below, north, south, west, east] = lights
+  Around { above, below, north, south, west, east }
+}
+
+// What a cell with this light sends through one of its faces.
+inline fn sent(light: Light, face: Int) -> Light {
+  if face == Int(Face.below) { falling(light) } else { faded(light) }
+}
+
+fn enqueue(edit queue: Queue, flag: u16, edit grid: Grid, cell: Cell) {
+  queue.make_room(1)
+  enqueue_if(true, edit queue, flag, edit grid, cell)
+}
+
+// The flag keeps a cell from being in a queue twice, so no queue outgrows the world.
+inline fn enqueue_if(is_needed: Bool, edit queue: Queue, flag: u16, edit grid: Grid, cell: Cell) {
+  state = grid.states[cell]
+  flagged = state | (flag * u16(is_needed))
+  grid.states[cell] = flagged
+  queue.push_if(cell, flagged != state)
+}
