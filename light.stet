@@ -36,8 +36,16 @@ Light is Shown {
 pub inline fn faded(light: Light) -> Light {
   claim every c in 0..4 { level(result, c) == max(level(light, c) - 1, 0) } by bits
 
-  pairs = light.bits | (light.bits >> 2)
-  Light { bits: light.bits -% ((pairs | (pairs >> 1)) & lowest_bits) }
+  Light { bits: light.bits -% ones_where_lit(light) }
+}
+
+// Takes a's level in the channels where the selector isn't 0, and b's in the others.
+pub inline fn choose(selector: Light, a: Light, b: Light) -> Light {
+  claim every c in 0..4 {
+    level(result, c) == if level(selector, c) > 0 { level(a, c) } else { level(b, c) }
+  } by bits
+
+  Light { bits: b.bits ^ ((a.bits ^ b.bits) & (ones_where_lit(selector) * 15)) }
 }
 
 // Subtracts level by level, and stops at 0.
@@ -53,6 +61,11 @@ pub inline fn brighter(a: Light, b: Light) -> Light {
   claim every c in 0..4 { level(result, c) == max(level(a, c), level(b, c)) } by bits
 
   Light { bits: b.bits ^ ((a.bits ^ b.bits) & at_least(a, b).bits) }
+}
+
+inline fn ones_where_lit(light: Light) -> u16 {
+  pairs = light.bits | (light.bits >> 2)
+  (pairs | (pairs >> 1)) & lowest_bits
 }
 
 // Returns 15 for each level that's at least as high in a as in b, and 0 for the others.

@@ -1,5 +1,5 @@
 // What a kind of block does to light, and the rule that gives each block its levels.
-import ./light { Level, Light, brighter, dark, faded, level, minus, sunlight }
+import ./light { Level, Light, brighter, choose, dark, faded, level, minus, sunlight }
 
 pub type Material { pub readonly glow: Light, pub readonly absorbed: Light }
   claim @glow.sky() == 0  // No lamp can pass for the sun.
@@ -71,6 +71,15 @@ pub inline fn would_brighten(sent: Light, material: Material, light: Light) -> B
   } by bits
 
   minus(minus(sent, material.absorbed), light) != dark
+}
+
+// Whether any of a block's light may have come from what a neighbor sent.
+pub inline fn may_have_lit(sent: Light, material: Material, light: Light) -> Bool {
+  claim result == any c in 0..4 {
+    0 < level(light, c) <= level(sent, c) - level(material.absorbed, c)
+  } by bits
+
+  choose(minus(light, minus(sent, material.absorbed)), dark, light) != dark
 }
 
 // Returns sunlight if the sky level is 15, and otherwise dark.

@@ -1,21 +1,27 @@
 // Brings the light back into line with the blocks, a step at a time.
 //
-// A cell's *due* is the light that `light_among` gives it, from its material and its neighbors.
-// This holds between any two steps, so blocks may change at any time:
+// A cell's *due* is the light that `light_among` gives it, from its material and its neighbors. Two
+// things hold between any two steps, so blocks may change at any time:
+// - A cell that's brighter than its due, in any channel, is waiting to have light withdrawn.
 // - A cell that's darker than its due, in any channel, is waiting to have light spread to it.
+//
+// So when nothing is waiting, every cell has exactly its due. Only one lighting of a world does,
+// since light gets dimmer with each block unless it's falling, and so can't hold itself up in a
+// circle.
 import arrays
-import ./grid { Cell, Face, Grid, awaits_spread }
-import ./light { Light, faded }
-import ./material { Around, falling, light_among, would_brighten }
+import ./grid { Cell, Face, Grid, awaits_spread, awaits_withdrawal }
+import ./light { Light, choose, dark, faded, minus }
+import ./material { Around, falling, light_among, may_have_lit, would_brighten }
 import ./queue { Queue }
 
-pub type Repair { spreads: Queue }
+pub type Repair { withdrawals: Queue, spreads: Queue }
 
-pub fn Repair.new() -> Repair { Repair { spreads: Queue.new() } }
+pub fn Repair.new() -> Repair { Repair { withdrawals: Queue.new(), spreads: Queue.new() } }
 
-pub fn Repair.is_done(self) -> Bool { @spreads.is_empty() }
+pub fn Repair.is_done(self) -> Bool { @withdrawals.is_empty() and @spreads.is_empty() }
 
 pub fn Repair.block_changed(edit self, edit grid: Grid, cell: Cell) {
+  enqueue(edit @withdrawals, awaits_withdrawal, edit grid, cell)
   enqueue(edit @spreads, awaits_spread, edit grid, cell)
 }
 
@@ -28,12 +34,46 @@ pub fn Repair.column_added(edit self, edit grid: Grid, first: Cell) {
 // Returns the number of steps that it took.
 pub fn Repair.run(edit self, edit grid: Grid, allowance: Size) -> Size {
   var steps: Size = 0
+
+  // All old light goes before any spreads, or it could spread back to where it was withdrawn from.
+  while steps < allowance and @withdrawals.pop() is some(cell) {
+    @withdraw(edit grid, cell)
+    steps += 1
+  }
+
   while steps < allowance and @spreads.pop() is some(cell) {
     @spread(edit grid, cell)
     steps += 1
   }
 
   steps
+}
+
+// Puts out the channels in which a cell is brighter than its due, and queues the neighbors that it
+// may have lit. A cell that still has another way to get its light keeps it, and ends the search.
+inline fn Repair.withdraw(edit self, edit grid: Grid, cell: Cell) {
+  grid.states[cell] &= ~awaits_withdrawal
+  neighbors = grid.neighbors(cell)
+  lights = arrays.map(neighbors, neighbor => grid.light[neighbor])
+  (material, light) = (grid.material(cell), grid.light[cell])
+  due = light_among(material, around(lights))
+  excess = minus(light, due)
+  if excess == dark { return }
+
+  // The due may itself be old light, reflected by a neighbor. Dropping just that far would have the
+  // two count each other down, so only the cell's own glow is kept.
+  lowered = choose(excess, material.glow, light)
+  grid.light[cell] = lowered
+  @spreads.make_room(1)
+  enqueue_if(lowered != due, edit @spreads, awaits_spread, edit grid, cell)
+
+  lost = choose(excess, light, dark)
+  @withdrawals.make_room(6)
+  for face in 0..6 {
+    neighbor = neighbors[face]
+    is_suspect = may_have_lit(sent(lost, face), grid.material(neighbor), lights[face])
+    enqueue_if(is_suspect, edit @withdrawals, awaits_withdrawal, edit grid, neighbor)
+  }
 }
 
 // Raises a cell to its due, and queues the neighbors that are now too dark.
