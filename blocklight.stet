@@ -14,6 +14,8 @@ pub type Material = material.Material
 pub type Position = space.Position
 pub type ChunkCoordinate = space.ChunkCoordinate
 pub type Column = space.Column
+pub type Chunk = space.Chunk
+pub type Region = space.Region
 
 // A chunk is a cube of blocks with this many on each edge.
 pub const chunk_side = space.chunk_side
@@ -45,7 +47,12 @@ Problem is Shown {
 }
 
 // What one call of `World.update` did.
-pub data Update { steps: Size, is_settled: Bool }
+pub data Update {
+  // For each chunk in which this call changed any light, the smallest box around those changes.
+  regions: List<Region>,
+  steps: Size,
+  is_settled: Bool,
+}
 
 pub type World { grid: Grid, repair: Repair }
 
@@ -82,7 +89,7 @@ pub fn World.set_block(edit self, position: Position, id: MaterialId) fails Prob
 // Repairs the light, in at most `allowance` steps. What's left waits for the next call.
 pub fn World.update(edit self, allowance: Size) -> Update {
   steps = @repair.run(edit @grid, allowance)
-  Update { steps, is_settled: @is_settled() }
+  Update { regions: @repair.take_regions(@grid), steps, is_settled: @is_settled() }
 }
 
 // Whether every level is what lighting the world from scratch would give, with no work left.
@@ -97,6 +104,32 @@ pub fn World.block_at(self, position: Position) -> MaterialId? {
 pub fn World.light_at(self, position: Position) -> Light? {
   @grid.light[try @grid.cell_at(position)]
 }
+
+// Lends out the light of a chunk's 4,096 blocks, by x, then z, then y, to mesh or to upload.
+// Returns none if the chunk isn't loaded.
+pub fn World.chunk_light(self, chunk: Chunk) -> [Light]? { @grid.chunk_light(chunk) }
+
+// Lists, once each, the loaded chunks that have a block in or next to one of the regions. A face is
+// drawn with the light of the blocks in front of it, which may be in another chunk.
+pub fn World.chunks_to_redraw(self, regions: [Region]) -> List<Chunk> {
+  var chunks = Set<Chunk>()
+  for Region { low, high } in regions {
+    for y in chunk_before(low.y)..=chunk_after(high.y) {
+      for z in chunk_before(low.z)..=chunk_after(high.z) {
+        for x in chunk_before(low.x)..=chunk_after(high.x) {
+          chunk = Chunk { x, y, z }
+          if @chunk_light(chunk) is not none { chunks.add(chunk) }
+        }
+      }
+    }
+  }
+
+  chunks.keys()
+}
+
+// The chunks of the coordinates before and after this one, which may not fit in an Int themselves.
+fn chunk_before(coordinate: Int) -> Int { (coordinate >> 4) - Int(coordinate & 15 == 0) }
+fn chunk_after(coordinate: Int) -> Int { (coordinate >> 4) + Int(coordinate & 15 == 15) }
 
 fn World.check_material(self, id: MaterialId) fails Problem {
   if id >= @grid.materials.size { fail :unknown_material(id) }

@@ -4,7 +4,7 @@
 // consecutive, and in the order of `Position.index_in_column`, so each run of 4,096 is a chunk.
 import ./light { Light, dark, sunlight }
 import ./material { Material }
-import ./space { Column, Position, chunk_area, chunk_side, chunk_volume }
+import ./space { Chunk, Column, Position, chunk_area, chunk_side, chunk_volume }
 
 pub type Cell = Int
 
@@ -18,6 +18,7 @@ const id_bits: u16 = max_materials - 1
 // cells are flagged as if they were in both queues already, so they're never queued or changed.
 const void_chunk = 0
 const sky_chunk = 1
+const nowhere = Chunk { x: 0, y: -1, z: 0 }
 
 // A step is how far the neighbor's cell is within a chunk, and dx and dz lead to the next column.
 pub table Face | step: Int   | dx: Int | dz: Int {
@@ -48,7 +49,9 @@ pub data Grid {
   chunks_high: Int,
   light: List<Light>,
   states: List<u16>,
+  // These two have an item for each chunk.
   links: List<Links>,
+  places: List<Chunk>,
   first_cells: Map<(Int, Int), Cell> = Map(),
 }
 
@@ -58,7 +61,8 @@ pub fn Grid.new(materials: [Material], chunks_high: Int) -> Grid {
     chunks_high,
     light: List.filled(chunk_volume, dark) + List.filled(chunk_volume, sunlight),
     states: List.filled(2 * chunk_volume, awaits_spread | awaits_withdrawal),
-    links: [Links {}, Links {}],
+    links: List.filled(2, Links {}),
+    places: List.filled(2, nowhere),
   }
 }
 
@@ -71,6 +75,12 @@ pub fn Grid.cell_at(self, position: Position) -> Cell? {
   if not 0 <= position.y < @chunks_high * chunk_side { return none }
   first = try @first_cell(position.column())
   first + position.index_in_column()
+}
+
+pub fn Grid.chunk_light(self, chunk: Chunk) -> [Light]? {
+  if not 0 <= chunk.y < @chunks_high { return none }
+  first = (try @first_cells.get((chunk.x, chunk.z))) + chunk.y * chunk_volume
+  @light[first..first + chunk_volume]
 }
 
 pub inline fn Grid.id(self, cell: Cell) -> u16 { @states[cell] & id_bits }
@@ -105,10 +115,12 @@ pub fn Grid.add_column(edit self, column: Column, ids: [u16]) -> Cell {
   @light.grow_by(ids.size, dark)
   @states.extend(ids)
   @links.grow_by(@chunks_high, Links {})
+  @places.grow_by(@chunks_high, nowhere)
   @first_cells[(column.x, column.z)] = first
 
   for y in 0..@chunks_high {
     chunk = first / chunk_volume + y
+    @places[chunk] = Chunk { x: column.x, y, z: column.z }
     @link(chunk, :above, if y == @chunks_high - 1 { sky_chunk } else { chunk + 1 })
     @link(chunk, :below, if y == 0 { void_chunk } else { chunk - 1 })
     for side in sides {

@@ -9,14 +9,18 @@
 // since light gets dimmer with each block unless it's falling, and so can't hold itself up in a
 // circle.
 import arrays
+import ./changes { Changes }
 import ./grid { Cell, Face, Grid, awaits_spread, awaits_withdrawal }
 import ./light { Light, choose, dark, faded, minus }
 import ./material { Around, falling, light_among, may_have_lit, would_brighten }
 import ./queue { Queue }
+import ./space { Region }
 
-pub type Repair { withdrawals: Queue, spreads: Queue }
+pub type Repair { withdrawals: Queue, spreads: Queue, changes: Changes }
 
-pub fn Repair.new() -> Repair { Repair { withdrawals: Queue.new(), spreads: Queue.new() } }
+pub fn Repair.new() -> Repair {
+  Repair { withdrawals: Queue.new(), spreads: Queue.new(), changes: Changes.new() }
+}
 
 pub fn Repair.is_done(self) -> Bool { @withdrawals.is_empty() and @spreads.is_empty() }
 
@@ -26,6 +30,7 @@ pub fn Repair.block_changed(edit self, edit grid: Grid, cell: Cell) {
 }
 
 pub fn Repair.column_added(edit self, edit grid: Grid, first: Cell) {
+  @changes.make_room(grid.places.size)
   for cell in reverse first..first + grid.column_volume() {
     enqueue(edit @spreads, awaits_spread, edit grid, cell)
   }
@@ -49,6 +54,11 @@ pub fn Repair.run(edit self, edit grid: Grid, allowance: Size) -> Size {
   steps
 }
 
+// Returns where light has changed since the last call.
+pub fn Repair.take_regions(edit self, grid: Grid) -> List<Region> {
+  @changes.take_regions(grid.places)
+}
+
 // Puts out the channels in which a cell is brighter than its due, and queues the neighbors that it
 // may have lit. A cell that still has another way to get its light keeps it, and ends the search.
 inline fn Repair.withdraw(edit self, edit grid: Grid, cell: Cell) {
@@ -64,6 +74,7 @@ inline fn Repair.withdraw(edit self, edit grid: Grid, cell: Cell) {
   // two count each other down, so only the cell's own glow is kept.
   lowered = choose(excess, material.glow, light)
   grid.light[cell] = lowered
+  @changes.add(cell)
   @spreads.make_room(1)
   enqueue_if(lowered != due, edit @spreads, awaits_spread, edit grid, cell)
 
@@ -84,6 +95,7 @@ inline fn Repair.spread(edit self, edit grid: Grid, cell: Cell) {
   due = light_among(grid.material(cell), around(lights))
   if due == grid.light[cell] { return }
   grid.light[cell] = due
+  @changes.add(cell)
 
   @spreads.make_room(6)
   for face in 0..6 {

@@ -23,3 +23,15 @@ pub fn Position.index_in_column(self) -> Int {
 
   @y * chunk_area + (@z & 15) * chunk_side + (@x & 15)
 }
+
+// Chunk { x: 1, y: 0, z: 0 } has the blocks whose x is from 16 to 31, and y and z from 0 to 15.
+pub data Chunk { x: Int, y: Int, z: Int }
+
+pub fn Position.chunk(self) -> Chunk { Chunk { x: @x >> 4, y: @y >> 4, z: @z >> 4 } }
+
+// A box of blocks, which includes both corners.
+pub data Region { low: Position, high: Position }
+
+pub fn Region.has(self, block: Position) -> Bool {
+  @low.x <= block.x <= @high.x and @low.y <= block.y <= @high.y and @low.z <= block.z <= @high.z
+}

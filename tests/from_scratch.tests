@@ -1,8 +1,8 @@
 // Plays the same game on a World and on the plain version, and compares every level.
-import blocklight { Column, MaterialId, Position, World }
+import blocklight { Column, Light, MaterialId, Position, World }
 import random { Rng }
 import ./plain { Kind, Scene }
-import ./scenes { air, at, each_block, empty_world, four_columns, height, settle, stone }
+import ./scenes { air, at, each_block, each_block_in, empty_world, four_columns, height, stone }
 
 // The materials of scenes.tests, written out again.
 const kinds = [
@@ -16,10 +16,13 @@ const kinds = [
   Kind { glow: [0, 2, 8, 0], absorbed: [1, 5, 0, 0] },
 ]
 
-type Game { world: World, scene: Scene, rng: Rng }
+// `drawn` is a renderer's copy of the light, which only learns of changes from the regions.
+type Game { world: World, scene: Scene, drawn: List<Light>, rng: Rng }
 
 fn Game.new(seed: Int) -> Game {
-  Game { world: empty_world(), scene: Scene.unloaded(32, height, kinds), rng: random.new(seed) }
+  scene = Scene.unloaded(32, height, kinds)
+  drawn = List.filled(scene.blocks.size, Light())
+  Game { world: empty_world(), scene, drawn, rng: random.new(seed) }
 }
 
 fn Game.index(self, block: Position) -> Int { @scene.index(block.x + 16, block.y, block.z + 16) }
@@ -81,15 +84,24 @@ fn Game.play_a_move(edit self) {
       }
     }
     2..=5 => @set(@any_block(), @any_material())
-    else => {
-      allowance = @rng.below([4, 100, 3000, 30_000][@rng.below(4)])
-      expect @world.update(allowance).steps <= allowance
-    }
+    else => @update(@rng.below([4, 100, 3000, 30_000][@rng.below(4)]))
+  }
+}
+
+fn Game.update(edit self, allowance: Size) {
+  update = @world.update(allowance)
+  expect update.steps == allowance or (update.steps < allowance and update.is_settled)
+  for region in update.regions {
+    expect region.low.chunk() == region.high.chunk()
+    each_block_in(region, block => {
+      @drawn[@index(block)] = @world.light_at(block) else panic("a region isn't loaded")
+    })
   }
 }
 
 fn Game.compare(edit self) {
-  _ = settle(edit @world)
+  @update(10_000_000)
+  expect @world.is_settled()
   levels = List.filled_by(4, channel => @scene.levels(channel))
   each_block(block => {
     index = @index(block)
@@ -98,6 +110,7 @@ fn Game.compare(edit self) {
       found = [light.sky(), light.red(), light.green(), light.blue()]
       expected = [Int(levels[0][index]), levels[1][index], levels[2][index], levels[3][index]]
       expect (block, found) == (block, expected)
+      expect (block, @drawn[index]) == (block, light)
     }
   })
 }

@@ -1,5 +1,5 @@
 // The materials and small worlds that the tests share.
-import blocklight { Column, Material, MaterialId, Position, Update, World }
+import blocklight { Column, Material, MaterialId, Position, Region, Update, World }
 
 pub const air: MaterialId = 0
 pub const stone: MaterialId = 1
@@ -63,9 +63,13 @@ pub fn settle(edit world: World) -> Update {
 }
 
 pub fn each_block(visit: fn(Position)) {
-  for y in 0..height {
-    for z in -16..16 {
-      for x in -16..16 { visit(at(x, y, z)) }
+  each_block_in(Region { low: at(-16, 0, -16), high: at(15, height - 1, 15) }, visit)
+}
+
+pub fn each_block_in(region: Region, visit: fn(Position)) {
+  for y in region.low.y..=region.high.y {
+    for z in region.low.z..=region.high.z {
+      for x in region.low.x..=region.high.x { visit(at(x, y, z)) }
     }
   }
 }

@@ -1,0 +1,81 @@
+import blocklight { Chunk, Column, Light, Region }
+import ./scenes { air, at, dark_hall, each_block, empty_world, layers, lit_world, settle }
+import ./scenes { red_glass, red_torch, stone, white_lamp }
+
+test "a lamp's regions are the smallest boxes around its light, one for each chunk" {
+  var world = dark_hall()
+  world.set_block(at(10, 2, 12), red_torch)
+  lit = [
+    Region { low: at(0, 0, 1), high: at(15, 13, 15) },
+    Region { low: at(-1, 2, 12), high: at(-1, 2, 12) },
+  ]
+  expect settle(edit world).regions == lit
+  expect settle(edit world).regions.is_empty()
+  world.set_block(at(10, 2, 12), air)
+  expect settle(edit world).regions == lit
+}
+
+test "a block that changes no other's light is a region by itself" {
+  var world = dark_hall()
+  world.set_block(at(0, 15, 0), white_lamp)
+  _ = settle(edit world)
+  world.set_block(at(1, 16, 1), stone)
+  expect settle(edit world).regions == [Region { low: at(1, 16, 1), high: at(1, 16, 1) }]
+}
+
+test "a change that leaves the light as it was has no region" {
+  var world = lit_world(_ => air)
+  world.set_block(at(3, 3, 3), red_glass)
+  world.set_block(at(5, 5, 5), white_lamp)
+  world.set_block(at(5, 5, 5), air)
+  expect settle(edit world).regions.is_empty()
+}
+
+test "each frame reports its own changes, before the repair has finished" {
+  var world = dark_hall()
+  world.set_block(at(0, 15, 0), white_lamp)
+  _ = settle(edit world)
+  world.set_block(at(0, 15, 0), red_torch)
+  while not world.is_settled() {
+    before = copy world
+    regions = world.update(1500).regions
+    each_block(block => {
+      expect world.light_at(block) == before.light_at(block)
+        or regions.any(region => region.has(block))
+    })
+  }
+}
+
+test "a chunk's light is listed by x, then z, then y" {
+  var world = dark_hall()
+  world.set_block(at(-13, 17, 2), red_torch)
+  _ = settle(edit world)
+  expect world.chunk_light(Chunk { x: -1, y: 1, z: 0 }) is some(light)
+    and light.size == 4096
+    and light[256 + 2 * 16 + 3] == Light(red: 12)
+  expect world.chunk_light(Chunk { x: -1, y: each(-1, 2), z: 0 }) is none
+  expect world.chunk_light(Chunk { x: 1, y: 0, z: 0 }) is none
+}
+
+test "a chunk is redrawn if a change touches it, even at a corner" {
+  world = dark_hall()
+  inside = Region { low: at(1, 1, 1), high: at(14, 14, 14) }
+  expect world.chunks_to_redraw([inside]) == [Chunk { x: 0, y: 0, z: 0 }]
+  expect world.chunks_to_redraw([inside, Region { low: at(0, 15, 0), high: at(0, 15, 0) }]).size
+    == 8
+  expect world.chunks_to_redraw([Region { low: at(15, 0, 15), high: at(15, 0, 15) }]).size == 1
+}
+
+test "the farthest columns work like any other" {
+  (column, block) = each(
+    (Column { x: (1 << 59) - 1, z: -(1 << 59) }, at(Int.max_value(), 31, Int.min_value())),
+    (Column { x: -(1 << 59), z: (1 << 59) - 1 }, at(Int.min_value(), 31, Int.max_value())),
+  )
+
+  var world = empty_world()
+  world.load_column(column, layers(_ => stone))
+  world.set_block(block, air)
+  regions = settle(edit world).regions
+  expect regions == [Region { low: block, high: block }] and world.light_at(block) == Light(15)
+  expect world.chunks_to_redraw(regions) == [block.chunk()]
+}
