@@ -75,6 +75,15 @@ pub fn World.load_column(edit self, column: Column, blocks: [MaterialId]) fails 
   @repair.column_added(edit @grid, first)
 }
 
+// Removes a column, or returns false if it isn't loaded. The light that it gave to other columns is
+// withdrawn in `update`.
+pub fn World.unload_column(edit self, column: Column) -> ignorable Bool {
+  first = @grid.first_cell(column) else return false
+  @repair.column_leaving(edit @grid, first)
+  @grid.remove_column(column)
+  true
+}
+
 pub fn World.is_loaded(self, column: Column) -> Bool { @grid.first_cell(column) is not none }
 
 // Changes a block. The light follows in `update`.

@@ -41,6 +41,15 @@ pub table Face.opposite(self) -> Face {
 
 pub const sides: [Face; 4] = [:north, :south, :west, :east]
 
+// Where the block that's `along` one side of a layer is in that layer.
+pub table edge_offset(side: Face, along: Int) -> Int {
+  :north           | _ => along
+  :south           | _ => 15 * chunk_side + along
+  :west            | _ => along * chunk_side
+  :east            | _ => along * chunk_side + 15
+  :above or :below | _ => panic("a layer has only four sides")
+}
+
 // For each face, a crossing is what to add to a cell on that face to reach its neighbor.
 data Links { crossings: [Int; 6] = [0; 6] }
 
@@ -53,6 +62,8 @@ pub data Grid {
   links: List<Links>,
   places: List<Chunk>,
   first_cells: Map<(Int, Int), Cell> = Map(),
+  // The first cells of unloaded columns, whose memory the next ones will reuse.
+  vacant: List<Cell> = [],
 }
 
 pub fn Grid.new(materials: [Material], chunks_high: Int) -> Grid {
@@ -111,11 +122,7 @@ pub inline fn Grid.neighbors(self, cell: Cell) -> [Cell; 6] {
 pub fn Grid.add_column(edit self, column: Column, ids: [u16]) -> Cell {
   require ids.size == @column_volume()
 
-  first = @light.size
-  @light.grow_by(ids.size, dark)
-  @states.extend(ids)
-  @links.grow_by(@chunks_high, Links {})
-  @places.grow_by(@chunks_high, nowhere)
+  first = @store(ids)
   @first_cells[(column.x, column.z)] = first
 
   for y in 0..@chunks_high {
@@ -135,6 +142,32 @@ pub fn Grid.add_column(edit self, column: Column, ids: [u16]) -> Cell {
   }
 
   first
+}
+
+// Finds room for a column's cells, and fills it.
+fn Grid.store(edit self, ids: [u16]) -> Cell {
+  if @vacant.pop() is some(first) {
+    @light[first..first + ids.size].fill(dark)
+    @states[first..first + ids.size].copy_from(ids)
+    return first
+  }
+
+  @light.grow_by(ids.size, dark)
+  @states.extend(ids)
+  @links.grow_by(@chunks_high, Links {})
+  @places.grow_by(@chunks_high, nowhere)
+  @light.size - ids.size
+}
+
+pub fn Grid.remove_column(edit self, column: Column) {
+  first = @first_cells.swap_remove((column.x, column.z)) else panic("the column is loaded")
+  @vacant.push(first)
+  for side in sides {
+    other_first = @first_cell_beside(column, side) else continue
+    for y in 0..@chunks_high {
+      @link(other_first / chunk_volume + y, side.opposite(), void_chunk)
+    }
+  }
 }
 
 fn Grid.first_cell_beside(self, column: Column, side: Face) -> Cell? {

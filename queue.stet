@@ -42,3 +42,12 @@ fn Queue.compact(edit self, spare: Size) {
   (@head, @tail) = (0, size)
   @slots.grow_to(2 * size + spare, 0)
 }
+
+// Removes the cells in low..high, and keeps the others in order.
+pub fn Queue.remove_between(edit self, low: Int, high: Int) {
+  end = replace(edit @tail, @head)
+  for at in @head..end {
+    cell = @slots[at]
+    @push_if(cell, not low <= cell < high)
+  }
+}

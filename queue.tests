@@ -1,4 +1,4 @@
-type Step = push(u8) | push_some(List<(u8, Bool)>) | pop
+type Step = push(u8) | push_some(List<(u8, Bool)>) | pop | remove_between(u8, u8)
 
 test "it behaves like a Deque" (steps: List<Step>) {
   var queue = Queue.new(), model = Deque<Int>()
@@ -16,6 +16,10 @@ test "it behaves like a Deque" (steps: List<Step>) {
         }
       }
       :pop => expect queue.pop() == model.pop_front()
+      :remove_between(low, high) => {
+        queue.remove_between(low, high)
+        model.retain(cell => cell < low or cell >= high)
+      }
     }
 
     expect queue.is_empty() == model.is_empty()

@@ -10,11 +10,11 @@
 // circle.
 import arrays
 import ./changes { Changes }
-import ./grid { Cell, Face, Grid, awaits_spread, awaits_withdrawal }
+import ./grid { Cell, Face, Grid, awaits_spread, awaits_withdrawal, edge_offset, sides }
 import ./light { Light, choose, dark, faded, minus }
 import ./material { Around, falling, light_among, may_have_lit, would_brighten }
 import ./queue { Queue }
-import ./space { Region }
+import ./space { Region, chunk_area, chunk_side }
 
 pub type Repair { withdrawals: Queue, spreads: Queue, changes: Changes }
 
@@ -33,6 +33,24 @@ pub fn Repair.column_added(edit self, edit grid: Grid, first: Cell) {
   @changes.make_room(grid.places.size)
   for cell in reverse first..first + grid.column_volume() {
     enqueue(edit @spreads, awaits_spread, edit grid, cell)
+  }
+}
+
+// Drops the work on a column that's about to be removed, and queues the cells that it may have lit.
+pub fn Repair.column_leaving(edit self, edit grid: Grid, first: Cell) {
+  end = first + grid.column_volume()
+  @withdrawals.remove_between(first, end)
+  @spreads.remove_between(first, end)
+  for layer in first..end by chunk_area {
+    for side in sides {
+      for along in 0..chunk_side {
+        cell = layer + edge_offset(side, along)
+        outside = grid.neighbors(cell)[Int(side)]
+        if may_have_lit(faded(grid.light[cell]), grid.material(outside), grid.light[outside]) {
+          enqueue(edit @withdrawals, awaits_withdrawal, edit grid, outside)
+        }
+      }
+    }
   }
 }
 

@@ -1,5 +1,5 @@
 // Plays the same game on a World and on the plain version, and compares every level.
-import blocklight { Column, Light, MaterialId, Position, World }
+import blocklight { Column, Light, MaterialId, Position, Region, World }
 import random { Rng }
 import ./plain { Kind, Scene }
 import ./scenes { air, at, each_block, each_block_in, empty_world, four_columns, height, stone }
@@ -53,6 +53,15 @@ fn Game.load(edit self, column: Column) {
   @world.load_column(column, blocks)
 }
 
+fn Game.unload(edit self, column: Column) {
+  low = at(16 * column.x, 0, 16 * column.z)
+  expect @world.unload_column(column) == (@scene.blocks[@index(low)] is not none)
+  each_block_in(Region { low, high: at(low.x + 15, height - 1, low.z + 15) }, block => {
+    @scene.blocks[@index(block)] = none
+    @drawn[@index(block)] = Light()
+  })
+}
+
 fn Game.any_material(edit self) -> MaterialId { u16(@rng.below(kinds.size)) }
 
 fn Game.set(edit self, block: Position, id: MaterialId) {
@@ -75,15 +84,16 @@ fn Game.any_block(edit self) -> Position {
 }
 
 fn Game.play_a_move(edit self) {
-  match @rng.below(10) {
-    0 => @load(four_columns[@rng.below(4)])
-    1 => {
+  match @rng.below(13) {
+    0 | 1 => @load(four_columns[@rng.below(4)])
+    2 => @unload(four_columns[@rng.below(4)])
+    3 => {
       (y, id) = (@rng.below(height), if @rng.chance(0.6) { air } else { @any_material() })
       for x in -6..6 {
         for z in -6..6 { @set(at(x, y, z), id) }
       }
     }
-    2..=5 => @set(@any_block(), @any_material())
+    4..=8 => @set(@any_block(), @any_material())
     else => @update(@rng.below([4, 100, 3000, 30_000][@rng.below(4)]))
   }
 }
