@@ -20,8 +20,8 @@ pub type Region = space.Region
 // A chunk is a cube of blocks with this many on each edge.
 pub const chunk_side = space.chunk_side
 
-// A block's material shares 16 bits with two flags.
-pub const max_materials = grid.max_materials
+// As many as a MaterialId can tell apart.
+pub const max_materials = 1 << 16
 
 // A material's position in the list that was given to `World.new`.
 pub type MaterialId = u16
@@ -72,14 +72,14 @@ pub fn World.load_column(edit self, column: Column, blocks: [MaterialId]) fails 
   if @is_loaded(column) { fail :already_loaded(column) }
   if blocks.max() is some(highest) { @check_material(highest) }
   first = @grid.add_column(column, blocks)
-  @repair.column_added(edit @grid, first)
+  @repair.column_added(@grid, first / chunk_side)
 }
 
 // Removes a column, or returns false if it isn't loaded. The light that it gave to other columns is
 // withdrawn in `update`.
 pub fn World.unload_column(edit self, column: Column) -> ignorable Bool {
   first = @grid.first_cell(column) else return false
-  @repair.column_leaving(edit @grid, first)
+  @repair.column_leaving(@grid, first / chunk_side)
   @grid.remove_column(column)
   true
 }
@@ -90,12 +90,13 @@ pub fn World.is_loaded(self, column: Column) -> Bool { @grid.first_cell(column) 
 pub fn World.set_block(edit self, position: Position, id: MaterialId) fails Problem {
   @check_material(id)
   cell = @grid.cell_at(position) else fail :not_loaded(position)
-  if @grid.id(cell) == id { return }
-  @grid.set_id(cell, id)
-  @repair.block_changed(edit @grid, cell)
+  if @grid.ids[cell] == id { return }
+  @grid.ids[cell] = id
+  @repair.block_changed(cell / chunk_side)
 }
 
-// Repairs the light, in at most `allowance` steps. What's left waits for the next call.
+// Repairs the light, in at most `allowance` steps. A step is one visit to a row of 16 blocks.
+// What's left waits for the next call.
 pub fn World.update(edit self, allowance: Size) -> Update {
   steps = @repair.run(edit @grid, allowance)
   Update { regions: @repair.take_regions(@grid), steps, is_settled: @is_settled() }
@@ -106,7 +107,7 @@ pub fn World.is_settled(self) -> Bool { @repair.is_done() }
 
 // Returns none if the block is above or below the world, or its column isn't loaded.
 pub fn World.block_at(self, position: Position) -> MaterialId? {
-  @grid.id(try @grid.cell_at(position))
+  @grid.ids[try @grid.cell_at(position)]
 }
 
 // Returns none if the block is above or below the world, or its column isn't loaded.

@@ -12,11 +12,12 @@ pub fn Changes.new() -> Changes { Changes {} }
 
 pub fn Changes.make_room(edit self, chunk_count: Size) { @masks.grow_to(chunk_count, 0) }
 
-pub inline fn Changes.add(edit self, cell: Int) {
-  (chunk, x, z, y) = (cell >> 12, cell & 15, (cell >> 4) & 15, (cell >> 8) & 15)
+// `blocks` has a bit for each block of the row that changed.
+pub inline fn Changes.add(edit self, row: Int, blocks: u16) {
+  (chunk, z, y) = (row >> 8, row & 15, (row >> 4) & 15)
   mask = @masks[chunk]
   if mask == 0 { @chunks.push(chunk) }
-  @masks[chunk] = mask | (u64(1) << x) | (u64(1) << (16 + z)) | (u64(1) << (32 + y))
+  @masks[chunk] = mask | u64(blocks) | (u64(1) << (16 + z)) | (u64(1) << (32 + y))
 }
 
 // Returns the boxes, and forgets them. `places` says where each of the grid's chunks is.

@@ -4,33 +4,34 @@
 // consecutive, and in the order of `Position.index_in_column`, so each run of 4,096 is a chunk.
 import ./light { Light, dark, sunlight }
 import ./material { Material }
-import ./space { Chunk, Column, Position, chunk_area, chunk_side, chunk_volume }
+import ./row { Row, Setting }
+import ./space { Chunk, Column, Position, chunk_side, chunk_volume }
 
 pub type Cell = Int
 
-// A cell's state is its material's id, and a flag for each queue that it may be waiting in.
-pub const max_materials = 1 << 14
-pub const awaits_spread: u16 = 1 << 14
-pub const awaits_withdrawal: u16 = 1 << 15
-const id_bits: u16 = max_materials - 1
+// Each run of 16 cells is a row along x. A cell's row is `cell / 16`.
+pub type RowId = Int
 
-// Two chunks stand for all that's outside the loaded world, so every cell has six neighbors. Their
-// cells are flagged as if they were in both queues already, so they're never queued or changed.
+const rows_in_chunk = chunk_volume / chunk_side
+
+// Two chunks stand for all that's outside the loaded world, so every row has six neighbors. They
+// never change.
 const void_chunk = 0
 const sky_chunk = 1
 const nowhere = Chunk { x: 0, y: -1, z: 0 }
 
-// A step is how far the neighbor's cell is within a chunk, and dx and dz lead to the next column.
-pub table Face | step: Int   | dx: Int | dz: Int {
-  above        | chunk_area  | 0       | 0
-  below        | -chunk_area | 0       | 0
-  north        | -chunk_side | 0       | -1
-  south        | chunk_side  | 0       | 1
-  west         | -1          | -1      | 0
-  east         | 1           | 1       | 0
+// A step is how far the neighbor's row is within a chunk, and dx and dz lead to the next column. A
+// row spans its chunk, so its neighbors to the west and east are always in another.
+table Face | step: Int   | dx: Int | dz: Int {
+  above    | chunk_side  | 0       | 0
+  below    | -chunk_side | 0       | 0
+  north    | -1          | 0       | -1
+  south    | 1           | 0       | 1
+  west     | 0           | -1      | 0
+  east     | 0           | 1       | 0
 }
 
-pub table Face.opposite(self) -> Face {
+table Face.opposite(self) -> Face {
   :above => :below
   :below => :above
   :north => :south
@@ -39,25 +40,16 @@ pub table Face.opposite(self) -> Face {
   :east  => :west
 }
 
-pub const sides: [Face; 4] = [:north, :south, :west, :east]
+const sides: [Face; 4] = [:north, :south, :west, :east]
 
-// Where the block that's `along` one side of a layer is in that layer.
-pub table edge_offset(side: Face, along: Int) -> Int {
-  :north           | _ => along
-  :south           | _ => 15 * chunk_side + along
-  :west            | _ => along * chunk_side
-  :east            | _ => along * chunk_side + 15
-  :above or :below | _ => panic("a layer has only four sides")
-}
-
-// For each face, a crossing is what to add to a cell on that face to reach its neighbor.
+// For each face, a crossing is what to add to a row on that face to reach its neighbor.
 data Links { crossings: [Int; 6] = [0; 6] }
 
 pub data Grid {
   materials: List<Material>,
   chunks_high: Int,
   light: List<Light>,
-  states: List<u16>,
+  ids: List<u16>,
   // These two have an item for each chunk.
   links: List<Links>,
   places: List<Chunk>,
@@ -71,13 +63,15 @@ pub fn Grid.new(materials: [Material], chunks_high: Int) -> Grid {
     materials,
     chunks_high,
     light: List.filled(chunk_volume, dark) + List.filled(chunk_volume, sunlight),
-    states: List.filled(2 * chunk_volume, awaits_spread | awaits_withdrawal),
+    ids: List.filled(2 * chunk_volume, u16(0)),
     links: List.filled(2, Links {}),
     places: List.filled(2, nowhere),
   }
 }
 
 pub fn Grid.column_volume(self) -> Int { @chunks_high * chunk_volume }
+
+pub fn Grid.rows_in_column(self) -> Int { @chunks_high * rows_in_chunk }
 
 pub fn Grid.first_cell(self, column: Column) -> Cell? { try @first_cells.get((column.x, column.z)) }
 
@@ -94,28 +88,56 @@ pub fn Grid.chunk_light(self, chunk: Chunk) -> [Light]? {
   @light[first..first + chunk_volume]
 }
 
-pub inline fn Grid.id(self, cell: Cell) -> u16 { @states[cell] & id_bits }
-
-pub fn Grid.set_id(edit self, cell: Cell, id: u16) {
-  require id < @materials.size
-
-  @states[cell] = (@states[cell] & ~id_bits) | id
+pub inline fn Grid.row(self, id: RowId) -> Row {
+  cells = @light[16 * id..][..16]
+  var row = [dark; 16]
+  for x in 0..16 { row[x] = cells[x] }
+  row
 }
 
-pub inline fn Grid.material(self, cell: Cell) -> Material { @materials[@id(cell)] }
+pub inline fn Grid.set_row(edit self, id: RowId, row: Row) {
+  edit cells = @light[16 * id..][..16]
+  for x in 0..16 { cells[x] = row[x] }
+}
 
-// Returns a cell's neighbors, in the order of Face.
-pub inline fn Grid.neighbors(self, cell: Cell) -> [Cell; 6] {
-  [above, below, north, south, west, east] = @links[cell >> 12].crossings
-  (x, z, y) = (cell & 15, (cell >> 4) & 15, (cell >> 8) & 15)
+// Returns a row's neighbors, in the order of Face.
+pub inline fn Grid.neighbors(self, id: RowId) -> [RowId; 6] {
+  [above, below, north, south, west, east] = @links[id >> 8].crossings
+  (z, y) = (id & 15, (id >> 4) & 15)
   [
-    cell + if y == 15 { above } else { Face.above.step },
-    cell + if y == 0 { below } else { Face.below.step },
-    cell + if z == 0 { north } else { Face.north.step },
-    cell + if z == 15 { south } else { Face.south.step },
-    cell + if x == 0 { west } else { Face.west.step },
-    cell + if x == 15 { east } else { Face.east.step },
+    id + if y == 15 { above } else { Face.above.step },
+    id + if y == 0 { below } else { Face.below.step },
+    id + if z == 0 { north } else { Face.north.step },
+    id + if z == 15 { south } else { Face.south.step },
+    id + west,
+    id + east,
   ]
+}
+
+pub inline fn Grid.setting(self, id: RowId, neighbors: [RowId; 6]) -> Setting {
+  [above, below, north, south, west, east] = neighbors
+  Setting {
+    materials: @materials_of(id),
+    above: @row(above),
+    below: @row(below),
+    north: @row(north),
+    south: @row(south),
+    west: @light[16 * west + 15],
+    east: @light[16 * east],
+  }
+}
+
+inline fn Grid.materials_of(self, id: RowId) -> [Material; 16] {
+  ids = @ids[16 * id..][..16]
+  var materials = [@materials[ids[0]]; 16], difference: u16 = 0
+  for x in 0..16 { difference |= ids[x] ^ ids[0] }
+
+  // Most rows are all air or all rock.
+  if difference != 0 {
+    for x in 0..16 { materials[x] = @materials[ids[x]] }
+  }
+
+  materials
 }
 
 // Adds a dark column, and returns its first cell.
@@ -148,12 +170,12 @@ pub fn Grid.add_column(edit self, column: Column, ids: [u16]) -> Cell {
 fn Grid.store(edit self, ids: [u16]) -> Cell {
   if @vacant.pop() is some(first) {
     @light[first..first + ids.size].fill(dark)
-    @states[first..first + ids.size].copy_from(ids)
+    @ids[first..first + ids.size].copy_from(ids)
     return first
   }
 
   @light.grow_by(ids.size, dark)
-  @states.extend(ids)
+  @ids.extend(ids)
   @links.grow_by(@chunks_high, Links {})
   @places.grow_by(@chunks_high, nowhere)
   @light.size - ids.size
@@ -175,5 +197,5 @@ fn Grid.first_cell_beside(self, column: Column, side: Face) -> Cell? {
 }
 
 fn Grid.link(edit self, chunk: Int, face: Face, other: Int) {
-  @links[chunk].crossings[Int(face)] = (other - chunk) * chunk_volume - 15 * face.step
+  @links[chunk].crossings[Int(face)] = (other - chunk) * rows_in_chunk - 15 * face.step
 }

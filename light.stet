@@ -69,7 +69,7 @@ inline fn ones_where_lit(light: Light) -> u16 {
 }
 
 // Returns 15 for each level that's at least as high in a as in b, and 0 for the others.
-inline fn at_least(a: Light, b: Light) -> Light {
+pub inline fn at_least(a: Light, b: Light) -> Light {
   claim every c in 0..4 {
     level(result, c) == if level(a, c) >= level(b, c) { 15 } else { 0 }
   } by bits

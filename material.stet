@@ -1,5 +1,5 @@
 // What a kind of block does to light, and the rule that gives each block its levels.
-import ./light { Level, Light, brighter, choose, dark, faded, level, minus, sunlight }
+import ./light { Level, Light, at_least, brighter, dark, faded, level, minus }
 
 pub type Material { pub readonly glow: Light, pub readonly absorbed: Light }
   claim @glow.sky() == 0  // No lamp can pass for the sun.
@@ -49,8 +49,9 @@ pub inline fn light_among(material: Material, around: Around) -> Light {
   claim if material.absorbed.bits == 0xffff { result == material.glow } by bits
 
   // Fading keeps levels in order, so only the brightest neighbor has to be faded.
-  beside = brighter(brighter(around.north, around.south), brighter(around.west, around.east))
-  best = brighter(beside, brighter(around.above, around.below))
+  // The other rows come first, since they stay the same while light runs along this one.
+  other_rows = brighter(brighter(around.above, around.below), brighter(around.north, around.south))
+  best = brighter(other_rows, brighter(around.west, around.east))
   arriving = Light { bits: faded(best).bits | direct_sun(around.above).bits }
   brighter(material.glow, minus(arriving, material.absorbed))
 }
@@ -64,27 +65,25 @@ pub inline fn falling(light: Light) -> Light {
   Light { bits: faded(light).bits | direct_sun(light).bits }
 }
 
-// Whether the light that a neighbor sends would raise any of a block's levels.
-pub inline fn would_brighten(sent: Light, material: Material, light: Light) -> Bool {
-  claim result == any c in 0..4 {
-    level(sent, c) - level(material.absorbed, c) > level(light, c)
-  } by bits
+// Whether what a neighbor sends could raise any of a block's levels. Like the next, it takes the
+// block for air, since a needless visit costs less than looking up every neighbor's material.
+pub inline fn may_brighten(sent: Light, light: Light) -> Bool {
+  claim result == any c in 0..4 { level(sent, c) > level(light, c) } by bits
 
-  minus(minus(sent, material.absorbed), light) != dark
+  at_least(light, sent).bits != 0xffff
 }
 
 // Whether any of a block's light may have come from what a neighbor sent.
-pub inline fn may_have_lit(sent: Light, material: Material, light: Light) -> Bool {
-  claim result == any c in 0..4 {
-    0 < level(light, c) <= level(sent, c) - level(material.absorbed, c)
-  } by bits
+pub inline fn may_have_lit(sent: Light, light: Light) -> Bool {
+  claim result == any c in 0..4 { 0 < level(light, c) <= level(sent, c) } by bits
 
-  choose(minus(light, minus(sent, material.absorbed)), dark, light) != dark
+  at_least(sent, light).bits & light.bits != 0
 }
 
 // Returns sunlight if the sky level is 15, and otherwise dark.
 inline fn direct_sun(light: Light) -> Light {
-  if light.bits >= sunlight.bits { sunlight } else { dark }
+  // Choosing between two constant Lights would keep a row's loop from becoming vector code.
+  Light { bits: if light.bits >= 0xf000 { 0xf000 } else { 0 } }
 }
 
 // The rule for one channel, in plain numbers. The result may be -1, where all is dark.

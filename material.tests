@@ -1,3 +1,5 @@
+import ./light { sunlight }
+
 const night = Around { above: dark, below: dark, north: dark, south: dark, west: dark, east: dark }
 
 test "air takes the brightest neighbor in each channel, less one" {

@@ -1,39 +1,60 @@
-// A first-in, first-out queue of cells.
-//
-// It's here in place of a Deque for `push_if`. Whether a neighbor needs a visit is close to random,
-// so a branch on it would often be mispredicted.
-
+// A first-in, first-out queue of rows, in which no row is twice. So it can't outgrow the world.
 import hint
 
-// The cells are in slots[head..tail].
-pub type Queue { slots: List<Int> = [], head: Size = 0, tail: Size = 0 }
+pub type Queue {
+  // The rows are in slots[head..tail].
+  slots: List<Int> = [],
+  head: Size = 0,
+  tail: Size = 0,
+  // Whether a push would add each row. It wouldn't if the row is waiting, or isn't loaded.
+  is_wanted: List<Bool> = [],
+}
 
 pub fn Queue.new() -> Queue { Queue {} }
+
+// Lets the rows in low..high be pushed. Pushing a row below those that was never admitted does
+// nothing.
+pub fn Queue.admit(edit self, low: Size, high: Size) {
+  @is_wanted.grow_to(high, false)
+  @is_wanted[low..high].fill(true)
+}
+
+// Removes the rows in low..high, and ignores them until they're admitted again.
+pub fn Queue.retire(edit self, low: Size, high: Size) {
+  @is_wanted[low..high].fill(false)
+  end = replace(edit @tail, @head)
+  for at in @head..end {
+    id = @slots[at]
+    @slots[@tail] = id
+    @tail += Int(not low <= id < high)
+  }
+}
 
 pub inline fn Queue.is_empty(self) -> Bool { @head == @tail }
 
 pub inline fn Queue.pop(edit self) -> Int? {
   if @is_empty() { return none }
+  id = @slots[@head]
   @head += 1
-  @slots[@head - 1]
+  @is_wanted[id] = true
+  id
 }
 
-pub fn Queue.push(edit self, cell: Int) {
-  @make_room(1)
-  @push_if(cell, true)
+pub inline fn Queue.push(edit self, id: Int) { @push_some([id], [true]) }
+
+// Pushes the rows that are chosen. Which neighbors need a visit is hard to predict, so this doesn't
+// branch: it writes every row, and only moves past those that it keeps.
+pub inline fn Queue.push_some<n>(edit self, ids: [Int; n], chosen: [Bool; n]) {
+  if @tail + n > @slots.size { @compact(n) }
+  for i in 0..n {
+    is_wanted = @is_wanted[ids[i]]
+    @is_wanted[ids[i]] = is_wanted & (not chosen[i])
+    @slots[@tail] = ids[i]
+    @tail += Int(is_wanted & chosen[i])
+  }
 }
 
-// Writes the cell either way, so each call needs a slot from `make_room`.
-pub inline fn Queue.push_if(edit self, cell: Int, is_wanted: Bool) {
-  @slots[@tail] = cell
-  @tail += Int(is_wanted)
-}
-
-pub inline fn Queue.make_room(edit self, count: Size) {
-  if @tail + count > @slots.size { @compact(count) }
-}
-
-// Moves the cells to the front, and leaves as many free slots as were moved, so that the cost of
+// Moves the rows to the front, and leaves as many free slots as were moved, so that the cost of
 // moving is constant for each push.
 fn Queue.compact(edit self, spare: Size) {
   hint.no_inline()
@@ -41,13 +62,4 @@ fn Queue.compact(edit self, spare: Size) {
   @slots.copy_items(@head, 0, size)
   (@head, @tail) = (0, size)
   @slots.grow_to(2 * size + spare, 0)
-}
-
-// Removes the cells in low..high, and keeps the others in order.
-pub fn Queue.remove_between(edit self, low: Int, high: Int) {
-  end = replace(edit @tail, @head)
-  for at in @head..end {
-    cell = @slots[at]
-    @push_if(cell, not low <= cell < high)
-  }
 }

@@ -1,40 +1,47 @@
-type Step = push(u8) | push_some(List<(u8, Bool)>) | pop | remove_between(u8, u8)
+type Id = Int where 0 <= it < 8
+type Step = push(Id) | push_some([Id; 3], [Bool; 3]) | pop | retire_upper_half | admit_upper_half
 
-test "it behaves like a Deque" (steps: List<Step>) {
-  var queue = Queue.new(), model = Deque<Int>()
+test "it behaves like a list without repeats" (steps: List<Step>) {
+  var queue = Queue.new(), model = List<Int>(), limit = 8
+  queue.admit(0, 8)
   for step in steps {
     match step {
-      :push(cell) => {
-        queue.push(cell)
-        model.push_back(cell)
+      :push(id) => {
+        queue.push(id)
+        if id < limit { model.push_unique(id) }
       }
-      :push_some(offers) => {
-        queue.make_room(offers.size)
-        for (cell, is_wanted) in offers {
-          queue.push_if(cell, is_wanted)
-          if is_wanted { model.push_back(cell) }
+      :push_some(ids, chosen) => {
+        queue.push_some([Int(ids[0]), ids[1], ids[2]], chosen)
+        for i, id in ids {
+          if chosen[i] and id < limit { model.push_unique(id) }
         }
       }
-      :pop => expect queue.pop() == model.pop_front()
-      :remove_between(low, high) => {
-        queue.remove_between(low, high)
-        model.retain(cell => cell < low or cell >= high)
+      :pop => expect queue.pop() == if model.is_empty() { none } else { model.remove(0) }
+      :retire_upper_half => {
+        queue.retire(4, 8)
+        model.retain(id => id < 4)
+        limit = 4
+      }
+      :admit_upper_half => if limit == 4 {
+        queue.admit(4, 8)
+        limit = 8
       }
     }
 
     expect queue.is_empty() == model.is_empty()
   }
 
-  for cell in model { expect queue.pop() == cell }
+  for id in model { expect queue.pop() == id }
   expect queue.pop() is none
 }
 
 test "a queue that's never empty doesn't keep growing" {
   var queue = Queue.new()
+  queue.admit(0, 1000)
   queue.push(0)
-  for cell in 1..1000 {
-    queue.push(cell)
-    expect queue.pop() == cell - 1
+  for id in 1..1000 {
+    queue.push(id)
+    expect queue.pop() == id - 1
   }
 
   expect queue.slots.size < 10

@@ -1,20 +1,20 @@
-// Brings the light back into line with the blocks, a step at a time.
+// Brings the light back into line with the blocks, a row at a time.
 //
-// A cell's *due* is the light that `light_among` gives it, from its material and its neighbors. Two
-// things hold between any two steps, so blocks may change at any time:
-// - A cell that's brighter than its due, in any channel, is waiting to have light withdrawn.
-// - A cell that's darker than its due, in any channel, is waiting to have light spread to it.
+// A block's *due* is the light that `light_among` gives it, from its material and its neighbors.
+// Two things hold between any two steps, so blocks may change at any time:
+// - If a block is brighter than its due in any channel, its row is waiting to have light withdrawn.
+// - If a block is darker than its due in any channel, its row is waiting to have light spread to
+//   it.
 //
-// So when nothing is waiting, every cell has exactly its due. Only one lighting of a world does,
+// So when nothing is waiting, every block has exactly its due. Only one lighting of a world does,
 // since light gets dimmer with each block unless it's falling, and so can't hold itself up in a
 // circle.
-import arrays
 import ./changes { Changes }
-import ./grid { Cell, Face, Grid, awaits_spread, awaits_withdrawal, edge_offset, sides }
-import ./light { Light, choose, dark, faded, minus }
-import ./material { Around, falling, light_among, may_have_lit, would_brighten }
+import ./grid { Grid, RowId }
+import ./material { may_brighten, may_have_lit }
 import ./queue { Queue }
-import ./space { Region, chunk_area, chunk_side }
+import ./row { faces_where, is_same, lit_blocks, where_different }
+import ./space { Region }
 
 pub type Repair { withdrawals: Queue, spreads: Queue, changes: Changes }
 
@@ -24,48 +24,48 @@ pub fn Repair.new() -> Repair {
 
 pub fn Repair.is_done(self) -> Bool { @withdrawals.is_empty() and @spreads.is_empty() }
 
-pub fn Repair.block_changed(edit self, edit grid: Grid, cell: Cell) {
-  enqueue(edit @withdrawals, awaits_withdrawal, edit grid, cell)
-  enqueue(edit @spreads, awaits_spread, edit grid, cell)
+pub fn Repair.block_changed(edit self, id: RowId) {
+  @withdrawals.push(id)
+  @spreads.push(id)
 }
 
-pub fn Repair.column_added(edit self, edit grid: Grid, first: Cell) {
+pub fn Repair.column_added(edit self, grid: Grid, first: RowId) {
   @changes.make_room(grid.places.size)
-  for cell in reverse first..first + grid.column_volume() {
-    enqueue(edit @spreads, awaits_spread, edit grid, cell)
-  }
+  @withdrawals.admit(first, first + grid.rows_in_column())
+  @spreads.admit(first, first + grid.rows_in_column())
+
+  // Going down, sunlight needs just one visit to each row.
+  for id in reverse first..first + grid.rows_in_column() { @spreads.push(id) }
 }
 
-// Drops the work on a column that's about to be removed, and queues the cells that it may have lit.
-pub fn Repair.column_leaving(edit self, edit grid: Grid, first: Cell) {
-  end = first + grid.column_volume()
-  @withdrawals.remove_between(first, end)
-  @spreads.remove_between(first, end)
-  for layer in first..end by chunk_area {
-    for side in sides {
-      for along in 0..chunk_side {
-        cell = layer + edge_offset(side, along)
-        outside = grid.neighbors(cell)[Int(side)]
-        if may_have_lit(faded(grid.light[cell]), grid.material(outside), grid.light[outside]) {
-          enqueue(edit @withdrawals, awaits_withdrawal, edit grid, outside)
-        }
-      }
-    }
+// Drops the work on a column that's about to be removed, and queues the rows that it may have lit.
+pub fn Repair.column_leaving(edit self, grid: Grid, first: RowId) {
+  end = first + grid.rows_in_column()
+  @withdrawals.retire(first, end)
+  @spreads.retire(first, end)
+  @queue_all_lit_by(grid, first, end)
+}
+
+simd fn Repair.queue_all_lit_by(edit self, grid: Grid, first: RowId, end: RowId) {
+  for id in first..end {
+    neighbors = grid.neighbors(id)
+    suspects = faces_where(grid.row(id), grid.setting(id, neighbors), may_have_lit)
+    @withdrawals.push_some(neighbors, suspects)
   }
 }
 
 // Returns the number of steps that it took.
-pub fn Repair.run(edit self, edit grid: Grid, allowance: Size) -> Size {
+pub simd fn Repair.run(edit self, edit grid: Grid, allowance: Size) -> Size {
   var steps: Size = 0
 
   // All old light goes before any spreads, or it could spread back to where it was withdrawn from.
-  while steps < allowance and @withdrawals.pop() is some(cell) {
-    @withdraw(edit grid, cell)
+  while steps < allowance and @withdrawals.pop() is some(id) {
+    @withdraw(edit grid, id)
     steps += 1
   }
 
-  while steps < allowance and @spreads.pop() is some(cell) {
-    @spread(edit grid, cell)
+  while steps < allowance and @spreads.pop() is some(id) {
+    @spread(edit grid, id)
     steps += 1
   }
 
@@ -77,71 +77,30 @@ pub fn Repair.take_regions(edit self, grid: Grid) -> List<Region> {
   @changes.take_regions(grid.places)
 }
 
-// Puts out the channels in which a cell is brighter than its due, and queues the neighbors that it
-// may have lit. A cell that still has another way to get its light keeps it, and ends the search.
-inline fn Repair.withdraw(edit self, edit grid: Grid, cell: Cell) {
-  grid.states[cell] &= ~awaits_withdrawal
-  neighbors = grid.neighbors(cell)
-  lights = arrays.map(neighbors, neighbor => grid.light[neighbor])
-  (material, light) = (grid.material(cell), grid.light[cell])
-  due = light_among(material, around(lights))
-  excess = minus(light, due)
-  if excess == dark { return }
+// Takes from a row the light that has lost its source, and queues the rows which that light may
+// have reached.
+inline fn Repair.withdraw(edit self, edit grid: Grid, id: RowId) {
+  neighbors = grid.neighbors(id)
+  (before, setting) = (grid.row(id), grid.setting(id, neighbors))
+  (after, is_too_dark) = row.withdraw(before, setting)
+  if is_same(after, before) { return }
+  grid.set_row(id, after)
 
-  // The due may itself be old light, reflected by a neighbor. Dropping just that far would have the
-  // two count each other down, so only the cell's own glow is kept.
-  lowered = choose(excess, material.glow, light)
-  grid.light[cell] = lowered
-  @changes.add(cell)
-  @spreads.make_room(1)
-  enqueue_if(lowered != due, edit @spreads, awaits_spread, edit grid, cell)
-
-  lost = choose(excess, light, dark)
-  @withdrawals.make_room(6)
-  for face in 0..6 {
-    neighbor = neighbors[face]
-    is_suspect = may_have_lit(sent(lost, face), grid.material(neighbor), lights[face])
-    enqueue_if(is_suspect, edit @withdrawals, awaits_withdrawal, edit grid, neighbor)
-  }
+  lost = where_different(before, after)
+  @changes.add(id, lit_blocks(lost))
+  @withdrawals.push_some(neighbors, faces_where(lost, setting, may_have_lit))
+  if is_too_dark { @spreads.push(id) }
 }
 
-// Raises a cell to its due, and queues the neighbors that are now too dark.
-inline fn Repair.spread(edit self, edit grid: Grid, cell: Cell) {
-  grid.states[cell] &= ~awaits_spread
-  neighbors = grid.neighbors(cell)
-  lights = arrays.map(neighbors, neighbor => grid.light[neighbor])
-  due = light_among(grid.material(cell), around(lights))
-  if due == grid.light[cell] { return }
-  grid.light[cell] = due
-  @changes.add(cell)
+// Gives a row the light that it's due, and queues the rows which that light may reach.
+inline fn Repair.spread(edit self, edit grid: Grid, id: RowId) {
+  neighbors = grid.neighbors(id)
+  (before, setting) = (grid.row(id), grid.setting(id, neighbors))
+  after = row.spread(before, setting)
+  if is_same(after, before) { return }
+  grid.set_row(id, after)
 
-  @spreads.make_room(6)
-  for face in 0..6 {
-    neighbor = neighbors[face]
-    is_too_dark = would_brighten(sent(due, face), grid.material(neighbor), lights[face])
-    enqueue_if(is_too_dark, edit @spreads, awaits_spread, edit grid, neighbor)
-  }
-}
-
-inline fn around(lights: [Light; 6]) -> Around {
-  [above, below, north, south, west, east] = lights
-  Around { above, below, north, south, west, east }
-}
-
-// What a cell with this light sends through one of its faces.
-inline fn sent(light: Light, face: Int) -> Light {
-  if face == Int(Face.below) { falling(light) } else { faded(light) }
-}
-
-fn enqueue(edit queue: Queue, flag: u16, edit grid: Grid, cell: Cell) {
-  queue.make_room(1)
-  enqueue_if(true, edit queue, flag, edit grid, cell)
-}
-
-// The flag keeps a cell from being in a queue twice, so no queue outgrows the world.
-inline fn enqueue_if(is_needed: Bool, edit queue: Queue, flag: u16, edit grid: Grid, cell: Cell) {
-  state = grid.states[cell]
-  flagged = state | (flag * u16(is_needed))
-  grid.states[cell] = flagged
-  queue.push_if(cell, flagged != state)
+  gained = where_different(after, before)
+  @changes.add(id, lit_blocks(gained))
+  @spreads.push_some(neighbors, faces_where(gained, setting, may_brighten))
 }

@@ -6,7 +6,7 @@ import ../tests/plain { Kind, Scene }
 
 const chunks_high = 16
 const height = 16 * chunks_high
-const allowance = 20_000
+const allowance = 5000
 
 const air: MaterialId = 0
 const stone: MaterialId = 1

@@ -94,7 +94,7 @@ fn Game.play_a_move(edit self) {
       }
     }
     4..=8 => @set(@any_block(), @any_material())
-    else => @update(@rng.below([4, 100, 3000, 30_000][@rng.below(4)]))
+    else => @update(@rng.below([4, 30, 300, 3000][@rng.below(4)]))
   }
 }
 

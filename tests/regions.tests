@@ -38,7 +38,7 @@ test "each frame reports its own changes, before the repair has finished" {
   world.set_block(at(0, 15, 0), red_torch)
   while not world.is_settled() {
     before = copy world
-    regions = world.update(1500).regions
+    regions = world.update(300).regions
     each_block(block => {
       expect world.light_at(block) == before.light_at(block)
         or regions.any(region => region.has(block))

@@ -72,7 +72,7 @@ test "an update uses its whole allowance and no more, and the work gets done" {
   world.set_block(at(0, 15, 0), red_torch)
   expect world.update(0).steps == 0 and world.light_at(at(0, 15, 0)) == Light()
 
-  allowance = each(1, 7, 1000)
+  allowance = each(1, 7, 100)
   loop {
     update = world.update(allowance)
     expect update.steps <= allowance and update.is_settled == world.is_settled()
@@ -88,8 +88,8 @@ test "the last of the most materials that a world can have works" {
   var materials = List.filled(blocklight.max_materials - 1, Material.air())
   materials.push(Material.opaque().glowing(green: 9))
   var world = World.new(materials, 2)
-  world.load_column(origin, layers(y => if y == 31 { 16_383 } else { air }))
+  world.load_column(origin, layers(y => if y == 31 { 65_535 } else { air }))
   _ = settle(edit world)
-  expect world.block_at(at(0, 31, 0)) == 16_383 and world.light_at(at(0, 30, 0)) == Light(green: 8)
-  expect World.new(materials + [Material.air()], 2) fails :too_many_materials(16_385)
+  expect world.block_at(at(0, 31, 0)) == 65_535 and world.light_at(at(0, 30, 0)) == Light(green: 8)
+  expect World.new(materials + [Material.air()], 2) fails :too_many_materials(65_537)
 }

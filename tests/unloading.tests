@@ -4,7 +4,7 @@ import ./scenes { air, at, dark_hall, each_block, layers, origin, settle, stone,
 test "a lamp's glow leaves with its column" {
   var world = dark_hall()
   world.set_block(at(0, 15, 0), white_lamp)
-  _ = world.update(each(0, 300, 100_000))
+  _ = world.update(each(0, 50, 100_000))
   expect world.unload_column(origin) and not world.unload_column(origin)
   expect settle(edit world).regions.all(region => region.low.column() != origin)
   each_block(block => {

@@ -7,7 +7,7 @@ test "removing the only lamp leaves none of its glow behind" {
   world.set_block(at(0, 15, 0), each(white_lamp, red_torch, glowing_slime))
 
   // It's broken before its light has spread, partway through, or afterward.
-  _ = world.update(each(0, 300, 100_000))
+  _ = world.update(each(0, 50, 100_000))
   world.set_block(at(0, 15, 0), each(air, stone))
   _ = settle(edit world)
   each_block(block => { expect world.light_at(block) == Light() })
@@ -67,12 +67,12 @@ test "a block that light can go around costs only a few steps" {
   _ = settle(edit world)
   world.set_block(at(1, 16, 1), stone)
 
-  // Two steps are for the block, and one is for each of the three neighbors behind it.
-  expect settle(edit world).steps == 5
+  // Two steps are for the block's row, and one is for each of the two rows behind it.
+  expect settle(edit world).steps == 4
 }
 
-test "a lamp costs steps only for the blocks that it reaches" {
-  reached = 4089  // The number of blocks within 14 moves.
+test "a lamp costs steps only for the rows that it reaches" {
+  reached = 421 + 365  // The rows within 14 moves, in the lamp's chunks and in those to the west.
   var world = dark_hall()
   world.set_block(at(0, 15, 0), white_lamp)
   expect settle(edit world).steps <= reached + 1
