@@ -6,18 +6,17 @@ pub type Queue {
   slots: List<Int> = [],
   head: Size = 0,
   tail: Size = 0,
-  // Whether a push would add each row. It wouldn't if the row is waiting, or isn't loaded.
+  // Whether a push would add each row. It wouldn't if the row is waiting, or hasn't been admitted.
   is_wanted: List<Bool> = [],
 }
 
 pub fn Queue.new() -> Queue { Queue {} }
 
-// Lets the rows in low..high be pushed. Pushing a row below those that was never admitted does
-// nothing.
-pub fn Queue.admit(edit self, low: Size, high: Size) {
-  @is_wanted.grow_to(high, false)
-  @is_wanted[low..high].fill(true)
-}
+// Makes the queue know of the rows below `end`. It ignores each until that's admitted.
+pub fn Queue.make_room(edit self, end: Size) { @is_wanted.grow_to(end, false) }
+
+// Lets a row be pushed. It mustn't be in the queue.
+pub inline fn Queue.admit(edit self, id: Int) { @is_wanted[id] = true }
 
 // Removes the rows in low..high, and ignores them until they're admitted again.
 pub fn Queue.retire(edit self, low: Size, high: Size) {

@@ -3,7 +3,8 @@ type Step = push(Id) | push_some([Id; 3], [Bool; 3]) | pop | retire_upper_half |
 
 test "it behaves like a list without repeats" (steps: List<Step>) {
   var queue = Queue.new(), model = List<Int>(), limit = 8
-  queue.admit(0, 8)
+  queue.make_room(8)
+  for id in 0..8 { queue.admit(id) }
   for step in steps {
     match step {
       :push(id) => {
@@ -23,7 +24,7 @@ test "it behaves like a list without repeats" (steps: List<Step>) {
         limit = 4
       }
       :admit_upper_half => if limit == 4 {
-        queue.admit(4, 8)
+        for id in 4..8 { queue.admit(id) }
         limit = 8
       }
     }
@@ -37,7 +38,8 @@ test "it behaves like a list without repeats" (steps: List<Step>) {
 
 test "a queue that's never empty doesn't keep growing" {
   var queue = Queue.new()
-  queue.admit(0, 1000)
+  queue.make_room(1000)
+  for id in 0..1000 { queue.admit(id) }
   queue.push(0)
   for id in 1..1000 {
     queue.push(id)

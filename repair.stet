@@ -16,13 +16,24 @@ import ./queue { Queue }
 import ./row { faces_where, is_same, lit_blocks, where_different }
 import ./space { Region }
 
-pub type Repair { withdrawals: Queue, spreads: Queue, changes: Changes }
+// The rows of a new column that haven't had their first visit. They're dark, and count as waiting
+// for light. The queues ignore them until then.
+data Unlit { first: RowId, end: RowId }
+
+pub type Repair {
+  withdrawals: Queue,
+  spreads: Queue,
+  new_columns: Deque<Unlit> = Deque(),
+  changes: Changes,
+}
 
 pub fn Repair.new() -> Repair {
   Repair { withdrawals: Queue.new(), spreads: Queue.new(), changes: Changes.new() }
 }
 
-pub fn Repair.is_done(self) -> Bool { @withdrawals.is_empty() and @spreads.is_empty() }
+pub fn Repair.is_done(self) -> Bool {
+  @withdrawals.is_empty() and @spreads.is_empty() and @new_columns.is_empty()
+}
 
 pub fn Repair.block_changed(edit self, id: RowId) {
   @withdrawals.push(id)
@@ -30,12 +41,11 @@ pub fn Repair.block_changed(edit self, id: RowId) {
 }
 
 pub fn Repair.column_added(edit self, grid: Grid, first: RowId) {
+  end = first + grid.rows_in_column()
   @changes.make_room(grid.places.size)
-  @withdrawals.admit(first, first + grid.rows_in_column())
-  @spreads.admit(first, first + grid.rows_in_column())
-
-  // Going down, sunlight needs just one visit to each row.
-  for id in reverse first..first + grid.rows_in_column() { @spreads.push(id) }
+  @withdrawals.make_room(end)
+  @spreads.make_room(end)
+  @new_columns.push_back(Unlit { first, end })
 }
 
 // Drops the work on a column that's about to be removed, and queues the rows that it may have lit.
@@ -43,6 +53,7 @@ pub fn Repair.column_leaving(edit self, grid: Grid, first: RowId) {
   end = first + grid.rows_in_column()
   @withdrawals.retire(first, end)
   @spreads.retire(first, end)
+  @new_columns.retain(column => column.first != first)
   @queue_all_lit_by(grid, first, end)
 }
 
@@ -64,12 +75,26 @@ pub simd fn Repair.run(edit self, edit grid: Grid, allowance: Size) -> Size {
     steps += 1
   }
 
-  while steps < allowance and @spreads.pop() is some(id) {
+  while steps < allowance and @next_to_spread() is some(id) {
     @spread(edit grid, id)
     steps += 1
   }
 
   steps
+}
+
+// New columns come last, so that a player's change isn't kept waiting while the world loads.
+inline fn Repair.next_to_spread(edit self) -> RowId? {
+  if @spreads.pop() is some(id) { return id }
+  edit column = try @new_columns.first()
+
+  // Going down, sunlight needs just one visit to each row.
+  column.end -= 1
+  id = column.end
+  if id == column.first { @new_columns.pop_front() }
+  @withdrawals.admit(id)
+  @spreads.admit(id)
+  id
 }
 
 // Returns where light has changed since the last call.

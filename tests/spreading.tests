@@ -1,4 +1,4 @@
-import blocklight { Light, Material, World }
+import blocklight { Column, Light, Material, World }
 import ./scenes { air, at, dark_hall, each_block, empty_world, layers, lit_world, origin, settle }
 import ./scenes { blue_lamp, red_glass, red_torch, stone, water, white_lamp }
 
@@ -82,6 +82,21 @@ test "an update uses its whole allowance and no more, and the work gets done" {
 
   expect world.light_at(at(-11, 15, 0)) == Light(red: 1)
   expect world.update(allowance).steps == 0
+}
+
+test "a player's change doesn't wait for new columns to be lit" {
+  var world = dark_hall()
+  for x in 1..20 { world.load_column(Column { x, z: 5 }, layers(_ => air)) }
+  _ = world.update(100)
+  world.set_block(at(0, 15, 0), red_torch)
+  expect not world.update(600).is_settled
+  expect world.light_at(at(-11, 15, 0)) == Light(red: 1)
+}
+
+test "a column in the open takes one step for each row" {
+  var world = lit_world(y => if y < 9 { stone } else { air })
+  world.load_column(Column { x: 1, z: 0 }, layers(y => if y < 9 { stone } else { air }))
+  expect settle(edit world).steps == 32 * 16
 }
 
 test "the last of the most materials that a world can have works" {
