@@ -20,7 +20,10 @@ test "a block that changes no other's light is a region by itself" {
   world.set_block(at(0, 15, 0), white_lamp)
   _ = settle(edit world)
   world.set_block(at(1, 16, 1), stone)
-  expect settle(edit world).regions == [Region { low: at(1, 16, 1), high: at(1, 16, 1) }]
+  block = Region { low: at(1, 16, 1), high: at(1, 16, 1) }
+  expect settle(edit world).regions == [block]
+  world.set_block(at(1, 16, 1), air)
+  expect settle(edit world).regions == [block]
 }
 
 test "a change that leaves the light as it was has no region" {

@@ -29,6 +29,29 @@ test "the shadow of one block is filled in from the side" {
   for y in 0..20 { expect world.light_at(at(0, y, 0)) == Light(14) }
 }
 
+test "the full sun comes back when a shadow's block is removed, anywhere along a row" {
+  var world = lit_world(_ => air)
+  for x in 0..16 {
+    for id in [stone, air] {
+      world.set_block(at(x, 20, 0), id)
+      _ = settle(edit world)
+    }
+
+    expect world.light_at(at(x, 0, 0)) == Light(15)
+  }
+}
+
+test "a lamp never drops below its own glow during a repair" {
+  var world = dark_hall()
+  world.set_block(at(0, 5, 0), white_lamp)
+  world.set_block(at(1, 5, 0), red_torch)
+  _ = settle(edit world)
+  world.set_block(at(0, 5, 0), air)
+  while not world.update(1).is_settled {
+    expect world.light_at(at(1, 5, 0)) is some(light) and light.red() >= 12
+  }
+}
+
 test "a dim lamp shows again when the bright one beside it is broken" {
   var world = dark_hall()
   world.set_block(at(0, 5, 0), white_lamp)
