@@ -27,13 +27,15 @@ fn Game.new(seed: Int) -> Game {
 
 fn Game.index(self, block: Position) -> Int { @scene.index(block.x + 16, block.y, block.z + 16) }
 
-// Each layer is open, a maze or a roof with holes, and the column has few lamps or many.
+// Each layer below the ground is open, a maze or a roof with holes, and the column has few lamps or
+// many.
 fn Game.load(edit self, column: Column) {
   if @world.is_loaded(column) { return }
   oddities = [0.0, 0.002, 0.1][@rng.below(3)]
+  ground = [0, 12, height][@rng.below(3)]
   var blocks = List<MaterialId>()
   for y in 0..height {
-    rock = [0.0, 0.0, 0.0, 0.0, 0.02, 0.4, 0.98][@rng.below(7)]
+    rock = if y >= ground { 0.0 } else { [0.0, 0.0, 0.0, 0.02, 0.4, 0.98][@rng.below(6)] }
     for z in 0..16 {
       for x in 0..16 {
         id = if @rng.chance(oddities) {

@@ -29,15 +29,14 @@ test "the shadow of one block is filled in from the side" {
   for y in 0..20 { expect world.light_at(at(0, y, 0)) == Light(14) }
 }
 
-test "the full sun comes back when a shadow's block is removed, anywhere along a row" {
+test "a shadow comes and goes with its block, anywhere along a row" {
   var world = lit_world(_ => air)
   for x in 0..16 {
-    for id in [stone, air] {
+    for (id, sky) in [(stone, 14), (air, 15)] {
       world.set_block(at(x, 20, 0), id)
       _ = settle(edit world)
+      expect world.light_at(at(x, 0, 0)) == Light(sky)
     }
-
-    expect world.light_at(at(x, 0, 0)) == Light(15)
   }
 }
 
