@@ -1,5 +1,4 @@
 // A first-in, first-out queue of rows, in which no row is twice. So it can't outgrow the world.
-import hint
 
 pub type Queue {
   // The rows are in slots[head..tail].
@@ -56,7 +55,6 @@ pub inline fn Queue.push_some<n>(edit self, ids: [Int; n], chosen: [Bool; n]) {
 // Moves the rows to the front, and leaves as many free slots as were moved, so that the cost of
 // moving is constant for each push.
 fn Queue.compact(edit self, spare: Size) {
-  hint.no_inline()
   size = @tail - @head
   @slots.copy_items(@head, 0, size)
   (@head, @tail) = (0, size)
