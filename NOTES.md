@@ -11,6 +11,6 @@ SPEC.md is a brief, so these were decided here.
 2. Removing the only lamp leaves none of its glow behind.
 3. Direct sunlight falls through open air without fading.
 4. The four levels never disturb each other: a red lamp gives no green light, and a level never wraps around.
-5. A frame never takes more steps than its allowance, and any allowance above 0 gets the work done in the end.
+5. A frame never takes more steps than its allowance, and once the changes stop, any allowance above 0 gets the work done.
 6. I'm told of every block whose light changed, so nothing that I've drawn goes stale.
 7. Changing a block costs work only where it affects the light, however large the world is.

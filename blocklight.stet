@@ -58,7 +58,7 @@ pub type World { grid: Grid, repair: Repair }
 
 // Makes a world with no columns loaded. Its blocks' y will be from 0 to 16 * chunks_high - 1.
 pub fn World.new(materials: [Material], chunks_high: Int) -> World fails Problem {
-  require chunks_high >= 1
+  require 1 <= chunks_high <= 1 << 44  // A taller column's blocks wouldn't fit in a list.
 
   if materials.size > max_materials { fail :too_many_materials(materials.size) }
   World { grid: Grid.new(materials, chunks_high), repair: Repair.new() }
