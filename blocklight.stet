@@ -70,8 +70,9 @@ pub fn World.load_column(edit self, column: Column, blocks: [MaterialId]) fails 
   expected = @grid.column_volume()
   if blocks.size != expected { fail :wrong_block_count(expected, blocks.size) }
   if @is_loaded(column) { fail :already_loaded(column) }
-  if blocks.max() is some(highest) { @check_material(highest) }
   first = @grid.add_column(column, blocks)
+    else fail :unknown_material(blocks.max() else panic("a column has blocks"))
+
   @repair.column_added(@grid, first / chunk_side)
 }
 
@@ -90,8 +91,8 @@ pub fn World.is_loaded(self, column: Column) -> Bool { @grid.first_cell(column) 
 pub fn World.set_block(edit self, position: Position, id: MaterialId) fails Problem {
   @check_material(id)
   cell = @grid.cell_at(position) else fail :not_loaded(position)
-  if @grid.ids[cell] == id { return }
-  @grid.ids[cell] = id
+  if @grid.blocks.id(cell >> 8, cell & 255) == id { return }
+  @grid.blocks.set(cell >> 8, cell & 255, id)
   @repair.block_changed(cell / chunk_side)
 }
 
@@ -107,7 +108,8 @@ pub fn World.is_settled(self) -> Bool { @repair.is_done() }
 
 // Returns none if the block is above or below the world, or its column isn't loaded.
 pub fn World.block_at(self, position: Position) -> MaterialId? {
-  @grid.ids[try @grid.cell_at(position)]
+  cell = try @grid.cell_at(position)
+  @grid.blocks.id(cell >> 8, cell & 255)
 }
 
 // Returns none if the block is above or below the world, or its column isn't loaded.
@@ -142,5 +144,5 @@ fn chunk_before(coordinate: Int) -> Int { (coordinate >> 4) - Int(coordinate & 1
 fn chunk_after(coordinate: Int) -> Int { (coordinate >> 4) + Int(coordinate & 15 == 15) }
 
 fn World.check_material(self, id: MaterialId) fails Problem {
-  if id >= @grid.materials.size { fail :unknown_material(id) }
+  if id >= @grid.blocks.materials.size { fail :unknown_material(id) }
 }

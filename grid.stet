@@ -1,7 +1,8 @@
 // The memory of the loaded world.
 //
-// Every loaded block is a *cell*, which is an index into two flat lists. A column's cells are
+// Every loaded block is a *cell*, which is an index into a flat list. A column's cells are
 // consecutive, and in the order of `Position.index_in_column`, so each run of 4,096 is a chunk.
+import ./blocks { Blocks }
 import ./light { Light, dark, sunlight }
 import ./material { Material }
 import ./row { Row, Setting }
@@ -46,10 +47,9 @@ const sides: [Face; 4] = [:north, :south, :west, :east]
 data Links { crossings: [Int; 6] = [0; 6] }
 
 pub data Grid {
-  materials: List<Material>,
   chunks_high: Int,
   light: List<Light>,
-  ids: List<u16>,
+  blocks: Blocks,
   // These two have an item for each chunk.
   links: List<Links>,
   places: List<Chunk>,
@@ -60,10 +60,9 @@ pub data Grid {
 
 pub fn Grid.new(materials: [Material], chunks_high: Int) -> Grid {
   Grid {
-    materials,
     chunks_high,
     light: List.filled(chunk_volume, dark) + List.filled(chunk_volume, sunlight),
-    ids: List.filled(2 * chunk_volume, u16(0)),
+    blocks: Blocks.new(materials),
     links: List.filled(2, Links {}),
     places: List.filled(2, nowhere),
   }
@@ -128,23 +127,24 @@ pub inline fn Grid.setting(self, id: RowId, neighbors: [RowId; 6]) -> Setting {
 }
 
 inline fn Grid.materials_of(self, id: RowId) -> [Material; 16] {
-  ids = @ids[16 * id..][..16]
-  var materials = [@materials[ids[0]]; 16], difference: u16 = 0
-  for x in 0..16 { difference |= ids[x] ^ ids[0] }
-
-  // Most rows are all air or all rock.
-  if difference != 0 {
-    for x in 0..16 { materials[x] = @materials[ids[x]] }
+  var materials = [Material.air(); 16]
+  for x in 0..16 {
+    materials[x] = @blocks.materials[@blocks.id(id >> 4, 16 * (id & 15) + x)]
   }
 
   materials
 }
 
-// Adds a dark column, and returns its first cell.
-pub fn Grid.add_column(edit self, column: Column, ids: [u16]) -> Cell {
+// Adds a dark column, and returns its first cell, or none if one of the ids isn't a material's.
+pub fn Grid.add_column(edit self, column: Column, ids: [u16]) -> Cell? {
   require ids.size == @column_volume()
 
-  first = @store(ids)
+  first = @find_room()
+  if not @blocks.load(first >> 8, ids) {
+    @vacant.push(first)
+    return none
+  }
+
   @first_cells[(column.x, column.z)] = first
 
   for y in 0..@chunks_high {
@@ -166,24 +166,25 @@ pub fn Grid.add_column(edit self, column: Column, ids: [u16]) -> Cell {
   first
 }
 
-// Finds room for a column's cells, and fills it.
-fn Grid.store(edit self, ids: [u16]) -> Cell {
+// Returns the first of a column's worth of dark cells.
+fn Grid.find_room(edit self) -> Cell {
+  volume = @column_volume()
   if @vacant.pop() is some(first) {
-    @light[first..first + ids.size].fill(dark)
-    @ids[first..first + ids.size].copy_from(ids)
+    @light[first..first + volume].fill(dark)
     return first
   }
 
-  @light.grow_by(ids.size, dark)
-  @ids.extend(ids)
+  @light.grow_by(volume, dark)
+  @blocks.make_room(@light.size >> 8)
   @links.grow_by(@chunks_high, Links {})
   @places.grow_by(@chunks_high, nowhere)
-  @light.size - ids.size
+  @light.size - volume
 }
 
 pub fn Grid.remove_column(edit self, column: Column) {
   first = @first_cells.swap_remove((column.x, column.z)) else panic("the column is loaded")
   @vacant.push(first)
+  @blocks.unload(first >> 8, (first + @column_volume()) >> 8)
   for side in sides {
     other_first = @first_cell_beside(column, side) else continue
     for y in 0..@chunks_high {

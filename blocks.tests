@@ -1,0 +1,57 @@
+import random
+
+const samples = [
+  Material.air(),
+  Material.opaque(),
+  Material.absorbing(15, 15, 15, 14),
+  Material.opaque().glowing(blue: 1),
+  Material.air().glowing(red: 9),
+]
+
+test "it keeps every id and its outline, with one byte for an id or two" (seed: Int) {
+  var rng = random.new(seed)
+  count = [1, 200, 256, 257, 700][rng.below(5)]
+  materials = List.filled_by(count, _ => samples[rng.below(samples.size)])
+
+  // Layers 0 and 1 start out alike, and mustn't see each other's changes.
+  filler = u16(rng.below(count))
+  var ids = List.filled_by(4 * 256, n => if n < 3 * 256 { filler } else { u16(rng.below(count)) })
+  odd_one = 2 * 256 + rng.below(256)
+  ids[odd_one] = u16(rng.below(count))
+
+  var blocks = Blocks.new(materials)
+  blocks.make_room(4)
+  expect blocks.load(0, ids)
+  for _ in 0..3 {
+    (n, id) = (rng.below(ids.size), u16(rng.below(count)))
+    ids[n] = id
+    blocks.set(n / 256, n % 256, id)
+  }
+
+  for n, id in ids {
+    (layer, word) = (n / 256, n / 32 % 8)
+    expect blocks.id(layer, n % 256) == id
+    expect (blocks.open(layer)[word] >> (n % 32)) & 1 == u32(is_open(materials[id]))
+    expect (blocks.special(layer)[word] >> (n % 32)) & 1 == u32(is_special(materials[id]))
+  }
+}
+
+test "an unknown id is refused wherever it is, and the layers before it are given back" {
+  var blocks = Blocks.new(samples), ids = List.filled_by(2 * 256, n => u16(n % 2))
+  blocks.make_room(2)
+  (start, end) = each((256, 257), (511, 512), (256, 512))
+  ids[start..end].fill(each(5, 256, 65_535))
+  expect not blocks.load(0, ids)
+  expect blocks.vacant == [1] and blocks.slots == [void_slot, void_slot]
+}
+
+test "layers that are all alike share a slot, and the others' slots are reused" {
+  var blocks = Blocks.new(samples)
+  blocks.make_room(9)
+  for _ in 0..5 {
+    expect blocks.load(0, List.filled_by(9 * 256, n => u16(n == 0)))
+    blocks.unload(0, 9)
+  }
+
+  expect blocks.low_bytes.size == 3
+}
