@@ -81,7 +81,7 @@ pub inline fn may_have_lit(sent: Light, light: Light) -> Bool {
 }
 
 // Returns sunlight if the sky level is 15, and otherwise dark.
-inline fn direct_sun(light: Light) -> Light {
+pub inline fn direct_sun(light: Light) -> Light {
   // Choosing between two constant Lights would keep a row's loop from becoming vector code.
   Light { bits: if light.bits >= 0xf000 { 0xf000 } else { 0 } }
 }
