@@ -70,34 +70,36 @@ pub fn World.load_column(edit self, column: Column, blocks: [MaterialId]) fails 
   expected = @grid.column_volume()
   if blocks.size != expected { fail :wrong_block_count(expected, blocks.size) }
   if @is_loaded(column) { fail :already_loaded(column) }
-  first = @grid.add_column(column, blocks)
+  bottom = @grid.add_column(column, blocks)
     else fail :unknown_material(blocks.max() else panic("a column has blocks"))
 
-  @repair.column_added(@grid, first / chunk_side)
+  @repair.column_added(@grid, bottom)
 }
 
 // Removes a column, or returns false if it isn't loaded. The light that it gave to other columns is
 // withdrawn in `update`.
 pub fn World.unload_column(edit self, column: Column) -> ignorable Bool {
-  first = @grid.first_cell(column) else return false
-  @repair.column_leaving(@grid, first / chunk_side)
+  bottom = @grid.bottom(column.x, column.z) else return false
+  @repair.column_leaving(@grid, bottom)
   @grid.remove_column(column)
   true
 }
 
-pub fn World.is_loaded(self, column: Column) -> Bool { @grid.first_cell(column) is not none }
+pub fn World.is_loaded(self, column: Column) -> Bool {
+  @grid.bottom(column.x, column.z) is not none
+}
 
 // Changes a block. The light follows in `update`.
 pub fn World.set_block(edit self, position: Position, id: MaterialId) fails Problem {
   @check_material(id)
-  cell = @grid.cell_at(position) else fail :not_loaded(position)
-  if @grid.blocks.id(cell >> 8, cell & 255) == id { return }
-  @grid.blocks.set(cell >> 8, cell & 255, id)
-  @repair.block_changed(cell / chunk_side)
+  (layer, spot) = @grid.locate(position) else fail :not_loaded(position)
+  if @grid.blocks.id(layer, spot) == id { return }
+  @grid.blocks.set(layer, spot, id)
+  @repair.block_changed(@grid, layer, spot)
 }
 
-// Repairs the light, in at most `allowance` steps. A step is one visit to a row of 16 blocks.
-// What's left waits for the next call.
+// Repairs the light, in at most `allowance` steps. A step is one visit to a strip of 32 blocks, or
+// the first look at a layer of a new column. What's left waits for the next call.
 pub fn World.update(edit self, allowance: Size) -> Update {
   steps = @repair.run(edit @grid, allowance)
   Update { regions: @repair.take_regions(@grid), steps, is_settled: @is_settled() }
@@ -108,18 +110,21 @@ pub fn World.is_settled(self) -> Bool { @repair.is_done() }
 
 // Returns none if the block is above or below the world, or its column isn't loaded.
 pub fn World.block_at(self, position: Position) -> MaterialId? {
-  cell = try @grid.cell_at(position)
-  @grid.blocks.id(cell >> 8, cell & 255)
+  (layer, spot) = try @grid.locate(position)
+  @grid.blocks.id(layer, spot)
 }
 
 // Returns none if the block is above or below the world, or its column isn't loaded.
 pub fn World.light_at(self, position: Position) -> Light? {
-  @grid.light[try @grid.cell_at(position)]
+  (layer, spot) = try @grid.locate(position)
+  @grid.light.at(layer, spot)
 }
 
 // Lends out the light of a chunk's 4,096 blocks, by x, then z, then y, to mesh or to upload.
 // Returns none if the chunk isn't loaded.
-pub fn World.chunk_light(self, chunk: Chunk) -> [Light]? { @grid.chunk_light(chunk) }
+pub fn World.chunk_light(self, chunk: Chunk) -> [Light]? {
+  @grid.light.of_chunk(try @grid.find(chunk))
+}
 
 // Lists, once each, the loaded chunks that have a block in or next to one of the regions. A face is
 // drawn with the light of the blocks in front of it, which may be in another chunk.

@@ -2,10 +2,11 @@
 //
 // All layers of one material share their memory, so open sky and solid rock cost next to nothing.
 // The others take a byte for each block, or two in a world of over 256 materials.
-import masks { bitmask_x32, bitmask_x64 }
-import ./light { dark }
+import masks { bitmask_x16, bitmask_x32, bitmask_x64 }
+import ./light { Light, dark }
 import ./material { Material }
-import ./space { chunk_area }
+import ./space { LayerCount, chunk_area, chunk_side }
+import ./strip { StripNumber, Tints, only }
 
 // A column's layers are numbered consecutively, going up. A layer's chunk is `layer >> 4`.
 pub type Layer = Size
@@ -16,6 +17,7 @@ pub type Spot = Int where 0 <= it < chunk_area
 // Most blocks are plain air or plain rock. A layer's *outline* says which, so that their materials
 // needn't be looked up. It has 8 words of bits for `is_open`, and then 8 for `is_special`.
 const outline_size = 16
+const air_outline = List.filled(8, ~u32(0)) + List.filled(8, u32(0))
 
 fn is_open(material: Material) -> Bool { material.absorbed.bits != 0xffff }
 
@@ -92,10 +94,56 @@ inline fn Blocks.outline(self, slot: u32) -> edit [u32] {
   @outlines[start..start + outline_size]
 }
 
+// Returns how many of a chunk's layers there are below those at its top that are all plain air.
+pub inline fn Blocks.height_in_chunk(self, lowest: Layer) -> LayerCount {
+  slots = @slots[lowest..][..chunk_side]
+  var left: u16 = 0xffff
+  while left != 0 {
+    height = left.bit_width()
+    slot = slots[height - 1]
+    outline = @outline(slot)
+    if bitmask_x16(k => outline[k] != air_outline[k]) != 0 { return height }
+    left &= bitmask_x16(y => slots[y] != slot)
+  }
+
+  0
+}
+
 pub inline fn Blocks.id(self, layer: Layer, spot: Spot) -> u16 {
   slot = @slots[layer]
   low = u16(@low_bytes[slot][spot])
   if @has_high_bytes() { low | (u16(@high_bytes[slot][spot]) << 8) } else { low }
+}
+
+// Looks up a strip's materials. It seldom has more than one that's special, so each is looked up
+// once, and given to all of its blocks together.
+pub inline fn Blocks.tints(self, layer: Layer, n: StripNumber) -> Tints {
+  slot = @slots[layer]
+  var ids = [u16(0); 32]
+  low = @low_bytes[slot][32 * n..][..32]
+  for k in 0..32 { ids[k] = low[k] }
+  if @has_high_bytes() {
+    high = @high_bytes[slot][32 * n..][..32]
+    for k in 0..32 { ids[k] |= u16(high[k]) << 8 }
+  }
+
+  var glow = [dark; 32], absorbed = only(~@outline(slot)[n], [Material.opaque().absorbed; 32])
+  var left = @outline(slot)[8 + n]
+  while left != 0 {
+    id = @id(layer, 32 * n + left.trailing_zeros())
+    (its_glow, it_absorbs) = (@materials[id].glow.bits, @materials[id].absorbed.bits)
+    for k in 0..32 {
+      glow[k] = Light { bits: if ids[k] == id { its_glow } else { glow[k].bits } }
+    }
+
+    for k in 0..32 {
+      absorbed[k] = Light { bits: if ids[k] == id { it_absorbs } else { absorbed[k].bits } }
+    }
+
+    left &= bitmask_x32(k => ids[k] != id)
+  }
+
+  Tints { glow, absorbed }
 }
 
 pub fn Blocks.set(edit self, layer: Layer, spot: Spot, id: u16) {

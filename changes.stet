@@ -12,12 +12,11 @@ pub fn Changes.new() -> Changes { Changes {} }
 
 pub fn Changes.make_room(edit self, chunk_count: Size) { @masks.grow_to(chunk_count, 0) }
 
-// `blocks` has a bit for each block of the row that changed.
-pub inline fn Changes.add(edit self, row: Int, blocks: u16) {
-  (chunk, z, y) = (row >> 8, row & 15, (row >> 4) & 15)
+// `xs`, `ys` and `zs` have a bit for each coordinate at which the chunk has changed.
+pub inline fn Changes.add(edit self, chunk: Size, xs: u16, ys: u16, zs: u16) {
   mask = @masks[chunk]
   if mask == 0 { @chunks.push(chunk) }
-  @masks[chunk] = mask | u64(blocks) | (u64(1) << (16 + z)) | (u64(1) << (32 + y))
+  @masks[chunk] = mask | u64(xs) | (u64(zs) << 16) | (u64(ys) << 32)
 }
 
 // Returns the boxes, and forgets them. `places` says where each of the grid's chunks is.

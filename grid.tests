@@ -6,5 +6,5 @@ test "a player who keeps walking needs no more memory" {
     if x >= 2 { grid.remove_column(Column { x: x - 2, z: 0 }) }
   }
 
-  expect grid.light.size == (2 + 3) * chunk_volume and grid.links.size == 2 + 3
+  expect grid.places.size == 2 + 3
 }

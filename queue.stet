@@ -1,62 +1,65 @@
-// A first-in, first-out queue of rows, in which no row is twice. So it can't outgrow the world.
+// The strips that are waiting for a visit, as a first-in, first-out queue of their layers. No layer
+// is in it twice, so it can't outgrow the world.
+import ./blocks { Layer }
 
 pub type Queue {
-  // The rows are in slots[head..tail].
-  slots: List<Int> = [],
+  // The layers are in slots[head..tail].
+  slots: List<Layer> = [],
   head: Size = 0,
   tail: Size = 0,
-  // Whether a push would add each row. It wouldn't if the row is waiting, or hasn't been admitted.
-  is_wanted: List<Bool> = [],
+  // For each layer of the world, a bit for each strip that's waiting.
+  waiting: List<u8> = [],
 }
 
 pub fn Queue.new() -> Queue { Queue {} }
 
-// Makes the queue know of the rows below `end`. It ignores each until that's admitted.
-pub fn Queue.make_room(edit self, end: Size) { @is_wanted.grow_to(end, false) }
+// Makes the queue know of the layers below `end`.
+pub fn Queue.make_room(edit self, end: Layer) { @waiting.grow_to(end, 0) }
 
-// Lets a row be pushed. It mustn't be in the queue.
-pub inline fn Queue.admit(edit self, id: Int) { @is_wanted[id] = true }
+// Removes the layers in low..high.
+pub fn Queue.retire(edit self, low: Layer, high: Layer) {
+  var strips: u8 = 0
+  for edit waiting in @waiting[low..high] { strips |= replace(edit waiting, 0) }
+  if strips == 0 { return }
 
-// Removes the rows in low..high, and ignores them until they're admitted again.
-pub fn Queue.retire(edit self, low: Size, high: Size) {
-  @is_wanted[low..high].fill(false)
   end = replace(edit @tail, @head)
   for at in @head..end {
-    id = @slots[at]
-    @slots[@tail] = id
-    @tail += Int(not low <= id < high)
+    layer = @slots[at]
+    @slots[@tail] = layer
+    @tail += Int(not low <= layer < high)
   }
 }
 
 pub inline fn Queue.is_empty(self) -> Bool { @head == @tail }
 
-pub inline fn Queue.pop(edit self) -> Int? {
+// Returns the first layer, and its strips.
+pub inline fn Queue.first(self) -> (Layer, u8)? {
   if @is_empty() { return none }
-  id = @slots[@head]
-  @head += 1
-  @is_wanted[id] = true
-  id
+  layer = @slots[@head]
+  (layer, @waiting[layer])
 }
 
-pub inline fn Queue.push(edit self, id: Int) { @push_some([id], [true]) }
-
-// Pushes the rows that are chosen. Which neighbors need a visit is hard to predict, so this doesn't
-// branch: it writes every row, and only moves past those that it keeps.
-pub inline fn Queue.push_some<n>(edit self, ids: [Int; n], chosen: [Bool; n]) {
-  if @tail + n > @slots.size { @compact(n) }
-  for i in 0..n {
-    is_wanted = @is_wanted[ids[i]]
-    @is_wanted[ids[i]] = is_wanted & (not chosen[i])
-    @slots[@tail] = ids[i]
-    @tail += Int(is_wanted & chosen[i])
-  }
+// Says which of the first layer's strips are still waiting. With none, it leaves the queue.
+pub inline fn Queue.set_first(edit self, strips: u8) {
+  @waiting[@slots[@head]] = strips
+  @head += Int(strips == 0)
 }
 
-// Moves the rows to the front, and leaves as many free slots as were moved, so that the cost of
+// Adds some of a layer's strips, or perhaps none. Which neighbors need a visit is hard to predict,
+// so this doesn't branch on it: it always writes the layer, and only moves past it if it's new.
+pub inline fn Queue.push(edit self, layer: Layer, strips: u8) {
+  if @tail >= @slots.size { @compact() }
+  before = @waiting[layer]
+  @waiting[layer] = before | strips
+  @slots[@tail] = layer
+  @tail += Int((before == 0) & (strips != 0))
+}
+
+// Moves the layers to the front, and leaves more free slots than were moved, so that the cost of
 // moving is constant for each push.
-fn Queue.compact(edit self, spare: Size) {
+fn Queue.compact(edit self) {
   size = @tail - @head
   @slots.copy_items(@head, 0, size)
   (@head, @tail) = (0, size)
-  @slots.grow_to(2 * size + spare, 0)
+  @slots.grow_to(4 * size + 4, 0)
 }

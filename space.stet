@@ -5,6 +5,9 @@ pub const chunk_side = 16
 pub const chunk_area = chunk_side * chunk_side
 pub const chunk_volume = chunk_area * chunk_side
 
+// A number of a chunk's layers, each of which is one block high.
+pub type LayerCount = Int where 0 <= it <= chunk_side
+
 // One block.
 pub data Position { x: Int, y: Int, z: Int }
 

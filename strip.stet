@@ -10,6 +10,9 @@ import ./material { direct_sun }
 // The northern row is first. A mask of a strip's blocks has a bit for each, in the same order.
 pub type Strip = [Light; 32]
 
+// A layer's strips are numbered from north to south.
+pub type StripNumber = Int where 0 <= it < 8
+
 pub const west_end: u32 = 0x0001_0001
 pub const east_end: u32 = 0x8000_8000
 

@@ -93,10 +93,10 @@ test "a player's change doesn't wait for new columns to be lit" {
   expect world.light_at(at(-11, 15, 0)) == Light(red: 1)
 }
 
-test "a column in the open takes one step for each row" {
+test "a column in the open takes one step for each layer" {
   var world = lit_world(y => if y < 9 { stone } else { air })
   world.load_column(Column { x: 1, z: 0 }, layers(y => if y < 9 { stone } else { air }))
-  expect settle(edit world).steps == 32 * 16
+  expect settle(edit world).steps == 32
 }
 
 test "the last of the most materials that a world can have works" {

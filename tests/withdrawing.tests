@@ -89,7 +89,7 @@ test "a block that light can go around costs only a few steps" {
   _ = settle(edit world)
   world.set_block(at(1, 16, 1), stone)
 
-  // Two steps are for the block's row, and one is for each of the two rows behind it.
+  // Two steps are for the block's strip, and one is for each of the two strips behind it.
   expect settle(edit world).steps == 4
 }
 
