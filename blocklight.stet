@@ -79,15 +79,13 @@ pub fn World.load_column(edit self, column: Column, blocks: [MaterialId]) fails 
 // Removes a column, or returns false if it isn't loaded. The light that it gave to other columns is
 // withdrawn in `update`.
 pub fn World.unload_column(edit self, column: Column) -> ignorable Bool {
-  bottom = @grid.bottom(column.x, column.z) else return false
+  bottom = @grid.columns.get(column) else return false
   @repair.column_leaving(@grid, bottom)
   @grid.remove_column(column)
   true
 }
 
-pub fn World.is_loaded(self, column: Column) -> Bool {
-  @grid.bottom(column.x, column.z) is not none
-}
+pub fn World.is_loaded(self, column: Column) -> Bool { @grid.columns.get(column) is not none }
 
 // Changes a block. The light follows in `update`.
 pub fn World.set_block(edit self, position: Position, id: MaterialId) fails Problem {

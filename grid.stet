@@ -1,8 +1,9 @@
 // The loaded world: where each column is kept, and which chunks touch.
 import ./blocks { Blocks, Layer, Spot }
+import ./directory { Directory }
 import ./lightmap { Lightmap }
 import ./material { Material }
-import ./space { Chunk, Column, Position, chunk_side, chunk_volume }
+import ./space { Chunk, ChunkCoordinate, Column, Position, chunk_side, chunk_volume }
 import ./strip { east_end, west_end }
 
 // A column's chunks are numbered consecutively, going up.
@@ -43,8 +44,7 @@ pub data Grid {
   // Each chunk's six neighbors, in the order of Face. A new chunk has none until it's joined.
   links: List<ChunkId> = [],
   places: List<Chunk> = [],
-  // Each column's lowest chunk.
-  bottoms: Map<(Int, Int), ChunkId> = Map(),
+  columns: Directory = Directory.new(),
   // The lowest chunks of unloaded columns, whose numbers the next ones will reuse.
   vacant: List<ChunkId> = [],
 }
@@ -60,18 +60,17 @@ pub inline fn lowest_layer(chunk: Int) -> Layer { chunk * chunk_side }
 
 pub fn Grid.column_volume(self) -> Int { @chunks_high * chunk_volume }
 
-pub inline fn Grid.bottom(self, x: Int, z: Int) -> ChunkId? { try @bottoms.get((x, z)) }
-
 // Returns none if the block is above or below the world, or its column isn't loaded.
 pub inline fn Grid.locate(self, position: Position) -> (Layer, Spot)? {
   if not 0 <= position.y < @chunks_high * chunk_side { return none }
-  bottom = try @bottom(position.x >> 4, position.z >> 4)
+  bottom = try @columns.get(position.column())
   (lowest_layer(bottom) + position.y, (position.z & 15) * chunk_side + (position.x & 15))
 }
 
 pub inline fn Grid.find(self, chunk: Chunk) -> ChunkId? {
   if not 0 <= chunk.y < @chunks_high { return none }
-  u32(Int(try @bottom(chunk.x, chunk.z)) + chunk.y)
+  column = Column { x: try ChunkCoordinate.of(chunk.x), z: try ChunkCoordinate.of(chunk.z) }
+  u32(Int(try @columns.get(column)) + chunk.y)
 }
 
 pub inline fn Grid.neighbor(self, chunk: ChunkId, face: Face) -> ChunkId {
@@ -105,7 +104,7 @@ pub fn Grid.add_column(edit self, column: Column, ids: [u16]) -> ChunkId? {
     return none
   }
 
-  @bottoms[(column.x, column.z)] = bottom
+  @columns.add(column, bottom)
   for y in 0..@chunks_high { @places[bottom + y] = Chunk { x: column.x, y, z: column.z } }
   bottom
 }
@@ -131,7 +130,7 @@ pub fn Grid.join(edit self, chunk: ChunkId) {
 }
 
 pub fn Grid.remove_column(edit self, column: Column) {
-  bottom = @bottoms.swap_remove((column.x, column.z)) else panic("the column is loaded")
+  bottom = @columns.remove(column) else panic("the column is loaded")
   @vacant.push(bottom)
   @blocks.unload(lowest_layer(bottom), lowest_layer(bottom + @chunks_high))
   for chunk in bottom..u32(bottom + @chunks_high) {
