@@ -1,22 +1,22 @@
 type Id = Int where 0 <= it < 8
-type Step = push(Id, u8) | visit(u8) | pop | retire_upper_half
+type Step = push(Id, u8, StripNumber) | visit(u8) | pop | retire_upper_half
 
 test "it behaves like a list without repeats" (steps: List<Step>) {
-  var queue = Queue.new(), model = List<(Layer, u8)>()
+  var queue = Queue.new(), model = List<Waiting>()
   queue.make_room(8)
   for step in steps {
     match step {
-      :push(layer, strips) => {
-        queue.push(layer, strips)
-        if model.find_where(it => it.0 == layer) is some(at) {
-          model[at].1 |= strips
+      :push(layer, strips, origin) => {
+        queue.push(layer, strips, origin)
+        if model.find_where(it => it.layer == layer) is some(at) {
+          model[at].strips |= strips
         } else if strips != 0 {
-          model.push((layer, strips))
+          model.push(Waiting { layer, strips, origin })
         }
       }
       :visit(left) => if not model.is_empty() and left != 0 {
         queue.set_first(left)
-        model[0].1 = left
+        model[0].strips = left
       }
       :pop => if not model.is_empty() {
         queue.set_first(0)
@@ -24,7 +24,7 @@ test "it behaves like a list without repeats" (steps: List<Step>) {
       }
       :retire_upper_half => {
         queue.retire(4, 8)
-        model.retain(it => it.0 < 4)
+        model.retain(it => it.layer < 4)
       }
     }
 
@@ -46,7 +46,7 @@ test "a queue that's never empty doesn't keep growing" {
   queue.push(0, 1)
   for layer in 1..1000 {
     queue.push(layer, 1)
-    expect queue.first() is some((first, 1)) and first == layer - 1
+    expect queue.first()?.layer == layer - 1
     queue.set_first(0)
   }
 

@@ -49,7 +49,9 @@ const end_lanes = List.filled_by(32, k => if k % 16 is 0 | 15 { u16(0xffff) } el
 // brighter than its due. `admit` gives the blocks' light from the light that arrives at them.
 pub inline fn spread(start: Strip, setting: Setting, admit: fn(Strip) -> Strip) -> Strip {
   outside = Outside.of(setting)
-  var strip = start
+
+  // Most light comes from outside, so with this start the loop nearly always runs once.
+  var strip = Halves.loose(start).brighter(Halves.loose(admit(outside.entering()))).joined()
   loop {
     next = admit(outside.arriving(strip))
     if differences(next, strip) == 0 { return strip }
@@ -67,7 +69,7 @@ pub inline fn withdraw(start: Strip, setting: Setting, admit: fn(Strip) -> Strip
 
   // Most of a lost lamp's strips lose all of its light. So it's quicker to begin with nothing and
   // take back the levels that have a source, than to put them out a block at a time.
-  var kept = supported(start, admit(outside.arriving([dark; 32])), glow)
+  var kept = supported(start, admit(outside.entering()), glow)
   loop {
     due = admit(outside.arriving(kept))
     next = supported(start, due, glow)
@@ -88,7 +90,7 @@ pub inline fn only(blocks: u32, strip: Strip) -> Strip {
 
 // What any materials make of the light that arrives.
 pub inline fn Tints.admit(self, arriving: Strip) -> Strip {
-  Halves.of(arriving).minus(Halves.of(@absorbed)).brighter(Halves.of(@glow)).joined()
+  Halves.loose(arriving).minus(Halves.of(@absorbed)).brighter(Halves.loose(@glow)).joined()
 }
 
 pub inline fn differences(a: Strip, b: Strip) -> u32 { bitmask_x32(k => a[k].bits != b[k].bits) }
@@ -120,10 +122,13 @@ pub inline fn may_have_lit(before: Strip, after: Strip, setting: Setting) -> Rea
 type Outside { brightest: Halves, sun: Strip }
 
 inline fn Outside.of(setting: Setting) -> Outside {
-  vertical = Halves.of(setting.above).brighter(Halves.of(setting.below))
-  brightest = vertical.brighter(Halves.of(setting.ends)).brighter(Halves.of(setting.flanks))
+  vertical = Halves.loose(setting.above).brighter(Halves.loose(setting.below))
+  brightest = vertical.brighter(Halves.loose(setting.ends)).brighter(Halves.loose(setting.flanks))
   Outside { brightest, sun: sun_in(setting.above) }
 }
+
+// Returns the light that reaches each block from outside the strip.
+inline fn Outside.entering(self) -> Strip { either(fade(@brightest.joined()), @sun) }
 
 // Returns the light that reaches each block from its six neighbors.
 inline fn Outside.arriving(self, strip: Strip) -> Strip {
@@ -138,8 +143,8 @@ inline fn Outside.arriving(self, strip: Strip) -> Strip {
   }
 
   for k in 0..32 { across[k] = strip[k ^ 16] }
-  lengthwise = Halves.of(west).brighter(Halves.of(east))
-  either(fade(@brightest.brighter(Halves.of(across)).brighter(lengthwise).joined()), @sun)
+  lengthwise = Halves.loose(west).brighter(Halves.loose(east))
+  either(fade(@brightest.brighter(Halves.loose(across)).brighter(lengthwise).joined()), @sun)
 }
 
 // Keeps the levels that are no more than their due, and takes the others from the glow.
@@ -176,15 +181,25 @@ inline fn either(a: Strip, b: Strip) -> Strip {
 // itself, so one instruction compares 64 of them.
 type Halves { high: [u8; 64], low: [u8; 64] }
 
-inline fn Halves.of(strip: Strip) -> Halves {
-  var bytes = [u8(0); 64], high = [u8(0); 64], low = [u8(0); 64]
-  for k in 0..64 { bytes[k] = u8.wrap(strip[k / 2].bits >> (8 * (k % 2))) }
-  for k in 0..64 { high[k] = bytes[k] & 0xf0 }
-  for k in 0..64 { low[k] = bytes[k] & 0x0f }
+inline fn Halves.of(strip: Strip) -> Halves { Halves.loose(strip).masked() }
+
+// Leaves the low half-bytes under the high ones, where they can't affect which level is higher.
+inline fn Halves.loose(strip: Strip) -> Halves {
+  var high = [u8(0); 64], low = [u8(0); 64]
+  for k in 0..64 { high[k] = u8.wrap(strip[k / 2].bits >> (8 * (k % 2))) }
+  for k in 0..64 { low[k] = high[k] & 0x0f }
   Halves { high, low }
 }
 
-inline fn Halves.joined(self) -> Strip {
+inline fn Halves.masked(self) -> Halves {
+  var high = [u8(0); 64]
+  for k in 0..64 { high[k] = @high[k] & 0xf0 }
+  Halves { high, low: @low }
+}
+
+inline fn Halves.joined(self) -> Strip { @masked().overlaid() }
+
+inline fn Halves.overlaid(self) -> Strip {
   var bytes = [u8(0); 64], strip = [dark; 32]
   for k in 0..64 { bytes[k] = @high[k] | @low[k] }
   for k in 0..32 {
@@ -209,7 +224,7 @@ inline fn Halves.minus(self, other: Halves) -> Halves {
 
 // Returns the blocks that have a level below this one.
 inline fn Halves.exceeds(self, strip: Strip) -> u32 {
-  differences(@minus(Halves.of(strip)).joined(), [dark; 32])
+  differences(@minus(Halves.loose(strip)).overlaid(), [dark; 32])
 }
 
 // Returns the blocks that have a level which is lit, and no higher than this one.

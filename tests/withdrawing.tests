@@ -93,8 +93,8 @@ test "a block that light can go around costs only a few steps" {
   expect settle(edit world).steps == 4
 }
 
-test "a lamp costs steps only for the rows that it reaches" {
-  reached = 421 + 365  // The rows within 14 moves, in the lamp's chunks and in those to the west.
+test "a lamp costs steps only for the strips that it reaches" {
+  reached = 225 + 196  // The strips within 14 moves, in the lamp's chunks and those to the west.
   var world = dark_hall()
   world.set_block(at(0, 15, 0), white_lamp)
   expect settle(edit world).steps <= reached + 1
