@@ -181,9 +181,16 @@ simd fn Blocks.load_words(edit self, first: Layer, ids: [u16]) -> Bool { @fill(f
 simd fn Blocks.load_bytes(edit self, first: Layer, ids: [u16]) -> Bool { @fill(first, ids, false) }
 
 inline fn Blocks.fill(edit self, first: Layer, ids: [u16], is_wide: Bool) -> Bool {
-  for y in 0..ids.size / chunk_area {
+  // The sky comes first. It needs no slots, so there's time to fetch those that the ground will.
+  (height, spare) = (ids.size / chunk_area, @vacant.size)
+  for y in reverse 0..height {
+    if y % 2 == 1 and @vacant.get(spare - 1 - (height - y) / 2) is some(slot) {
+      @low_bytes.prefetch(slot)
+      @outlines.prefetch(outline_size * slot)
+    }
+
     slot = @store(ids[chunk_area * y..][..chunk_area], is_wide) else {
-      @unload(first, first + y)
+      @unload(first + y, first + height)
       return false
     }
 
@@ -195,7 +202,7 @@ inline fn Blocks.fill(edit self, first: Layer, ids: [u16], is_wide: Bool) -> Boo
 
 pub fn Blocks.unload(edit self, first: Layer, end: Layer) {
   // The next column then gets the slots in the same order, which keeps them mostly consecutive.
-  for layer in reverse first..end {
+  for layer in first..end {
     slot = replace(edit @slots[layer], void_slot)
     if not @is_shared[slot] { @vacant.push(slot) }
   }

@@ -36,10 +36,10 @@ test "it keeps every id and its outline, with one byte for an id or two" (seed: 
   }
 }
 
-test "an unknown id is refused wherever it is, and the layers before it are given back" {
+test "an unknown id is refused wherever it is, and the layers above it are given back" {
   var blocks = Blocks.new(samples), ids = List.filled_by(2 * 256, n => u16(n % 2))
   blocks.make_room(2)
-  (start, end) = each((256, 257), (511, 512), (256, 512))
+  (start, end) = each((0, 1), (255, 256), (0, 256))
   ids[start..end].fill(each(5, 256, 65_535))
   expect not blocks.load(0, ids)
   expect blocks.vacant == [1] and blocks.slots == [void_slot, void_slot]

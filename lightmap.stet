@@ -140,6 +140,17 @@ pub inline fn Lightmap.setting(self, cells: Cells, n: StripNumber) -> Setting {
   }
 }
 
+// A change that reaches a strip usually goes on to the one above or below. This asks the processor
+// for the parts of their settings that aren't in this one.
+pub inline fn Lightmap.look_ahead(self, cells: Cells, n: StripNumber) {
+  @cells.prefetch(cells.above + 32 * n + chunk_area)
+  @cells.prefetch(cells.below + 32 * n - chunk_area)
+  @cells.prefetch(cells.west + 32 * n + chunk_area)
+  @cells.prefetch(cells.west + 32 * n - chunk_area)
+  @cells.prefetch(cells.east + 32 * n + chunk_area)
+  @cells.prefetch(cells.east + 32 * n - chunk_area)
+}
+
 // Returns any two rows as one strip.
 inline fn Lightmap.rows(self, first: Cell, second: Cell) -> Strip {
   (a, b) = (@cells[first..first + 16], @cells[second..second + 16])

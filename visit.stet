@@ -50,6 +50,7 @@ pub inline fn visit(
     while rest != 0 {
       n = next_strip(rest, from_origin)
       (before, setting) = (grid.light.strip(cells.own + 32 * n), grid.light.setting(cells, n))
+      grid.light.look_ahead(cells, n)
       (after, is_too_dark) = if grid.blocks.special(layer)[n] == 0 {
         open = grid.blocks.open(layer)[n]
         repaired(task, before, setting, light => only(open, light))
