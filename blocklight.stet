@@ -91,9 +91,11 @@ pub fn World.is_loaded(self, column: Column) -> Bool { @grid.columns.get(column)
 pub fn World.set_block(edit self, position: Position, id: MaterialId) fails Problem {
   @check_material(id)
   (layer, spot) = @grid.locate(position) else fail :not_loaded(position)
-  if @grid.blocks.id(layer, spot) == id { return }
+  previous = @grid.blocks.id(layer, spot)
+  if previous == id { return }
   @grid.blocks.set(layer, spot, id)
-  @repair.block_changed(@grid, layer, spot)
+  materials = @grid.blocks.materials
+  @repair.block_changed(@grid, layer, spot, materials[previous], materials[id])
 }
 
 // Repairs the light, in at most `allowance` steps. A step is one visit to a strip of 32 blocks, or

@@ -140,6 +140,12 @@ pub inline fn Lightmap.setting(self, cells: Cells, n: StripNumber) -> Setting {
   }
 }
 
+// Asks the processor for a strip that's about to be visited, and the four nearest to it.
+pub inline fn Lightmap.fetch(self, layer: Layer, n: StripNumber) {
+  first = @first_cell(layer) + 32 * n
+  for offset in [-chunk_area, -32, 0, 32, chunk_area] { @cells.prefetch(first + offset) }
+}
+
 // A change that reaches a strip usually goes on to the one above or below. This asks the processor
 // for the parts of their settings that aren't in this one.
 pub inline fn Lightmap.look_ahead(self, cells: Cells, n: StripNumber) {

@@ -56,6 +56,17 @@ pub inline fn light_among(material: Material, around: Around) -> Light {
   brighter(material.glow, minus(arriving, material.absorbed))
 }
 
+// Whether a block of one material could have any level lower than a block of another in its place.
+pub inline fn may_be_darker(material: Material, other: Material) -> Bool {
+  claim result == any c in 0..4 {
+    level(material.glow, c) < level(other.glow, c)
+      or level(material.absorbed, c) > level(other.absorbed, c)
+  } by bits
+
+  at_least(material.glow, other.glow).bits & at_least(other.absorbed, material.absorbed).bits
+    != 0xffff
+}
+
 // What a block sends to the one below it.
 pub inline fn falling(light: Light) -> Light {
   claim every c in 0..4 {

@@ -10,10 +10,11 @@
 // So when nothing is waiting, every block has exactly its due. Only one lighting of a world does,
 // since light gets dimmer with each block unless it's falling, and so can't hold itself up in a
 // circle.
-import ./blocks { Layer }
+import ./blocks { Layer, Spot }
 import ./borders
 import ./changes { Changes }
 import ./grid { ChunkId, Grid, lowest_layer }
+import ./material { Material, may_be_darker }
 import ./queue { Queue }
 import ./space { Region, chunk_side }
 import ./visit { Task }
@@ -42,10 +43,19 @@ pub fn Repair.is_done(self) -> Bool {
   @withdrawals.is_empty() and @spreads.is_empty() and @new_columns.is_empty()
 }
 
-pub fn Repair.block_changed(edit self, grid: Grid, layer: Layer, spot: blocks.Spot) {
+pub inline fn Repair.block_changed(
+  edit self,
+  grid: Grid,
+  layer: Layer,
+  spot: Spot,
+  from: Material,
+  to: Material,
+) {
   if not grid.is_joined(u32(layer >> 4)) { return }
-  @withdrawals.push(layer, u8(1) << (spot >> 5), origin: spot >> 5)
-  @spreads.push(layer, u8(1) << (spot >> 5), origin: spot >> 5)
+  n = spot >> 5
+  @withdrawals.push(layer, u8(may_be_darker(to, from)) << n, origin: n)
+  @spreads.push(layer, u8(may_be_darker(from, to)) << n, origin: n)
+  grid.light.fetch(layer, n)
 }
 
 pub fn Repair.column_added(edit self, grid: Grid, bottom: ChunkId) {

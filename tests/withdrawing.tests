@@ -1,5 +1,5 @@
-import blocklight { Light }
-import ./scenes { air, at, dark_hall, each_block, lit_world, settle }
+import blocklight { Light, Material, World }
+import ./scenes { air, at, dark_hall, each_block, lit_world, origin, settle }
 import ./scenes { blue_lamp, glowing_slime, red_glass, red_torch, stone, white_lamp }
 
 test "removing the only lamp leaves none of its glow behind" {
@@ -89,8 +89,8 @@ test "a block that light can go around costs only a few steps" {
   _ = settle(edit world)
   world.set_block(at(1, 16, 1), stone)
 
-  // Two steps are for the block's strip, and one is for each of the two strips behind it.
-  expect settle(edit world).steps == 4
+  // One step is for the block's strip, and one is for each of the two strips behind it.
+  expect settle(edit world).steps == 3
 }
 
 test "a lamp costs steps only for the strips that it reaches" {
@@ -100,4 +100,12 @@ test "a lamp costs steps only for the strips that it reaches" {
   expect settle(edit world).steps <= reached + 1
   world.set_block(at(0, 15, 0), air)
   expect settle(edit world).steps <= 2 * reached
+}
+
+test "swapping a block for one that treats light the same leaves no work" {
+  var world = World.new([Material.opaque(), Material.opaque()], 1)
+  world.load_column(origin, List.filled(4096, u16(0)))
+  _ = settle(edit world)
+  world.set_block(at(1, 2, 3), 1)
+  expect world.is_settled() and world.block_at(at(1, 2, 3)) == 1
 }
