@@ -5,6 +5,7 @@ pub module
 import ./grid { Grid }
 import ./light
 import ./material
+import ./redraw
 import ./repair { Repair }
 import ./space
 
@@ -129,24 +130,8 @@ pub fn World.chunk_light(self, chunk: Chunk) -> [Light]? {
 // Lists, once each, the loaded chunks that have a block in or next to one of the regions. A face is
 // drawn with the light of the blocks in front of it, which may be in another chunk.
 pub fn World.chunks_to_redraw(self, regions: [Region]) -> List<Chunk> {
-  var chunks = Set<Chunk>()
-  for Region { low, high } in regions {
-    for y in chunk_before(low.y)..=chunk_after(high.y) {
-      for z in chunk_before(low.z)..=chunk_after(high.z) {
-        for x in chunk_before(low.x)..=chunk_after(high.x) {
-          chunk = Chunk { x, y, z }
-          if @chunk_light(chunk) is not none { chunks.add(chunk) }
-        }
-      }
-    }
-  }
-
-  chunks.keys()
+  redraw.chunks_touching(@grid, regions)
 }
-
-// The chunks of the coordinates before and after this one, which may not fit in an Int themselves.
-fn chunk_before(coordinate: Int) -> Int { (coordinate >> 4) - Int(coordinate & 15 == 0) }
-fn chunk_after(coordinate: Int) -> Int { (coordinate >> 4) + Int(coordinate & 15 == 15) }
 
 fn World.check_material(self, id: MaterialId) fails Problem {
   if id >= @grid.blocks.materials.size { fail :unknown_material(id) }

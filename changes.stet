@@ -22,6 +22,7 @@ pub inline fn Changes.add(edit self, chunk: Size, xs: u16, ys: u16, zs: u16) {
 // Returns the boxes, and forgets them. `places` says where each of the grid's chunks is.
 pub fn Changes.take_regions(edit self, places: [Chunk]) -> List<Region> {
   var regions = List<Region>()
+  regions.reserve(@chunks.size)
   for chunk in @chunks {
     (mask, place) = (replace(edit @masks[chunk], 0), places[chunk])
     (low_x, high_x) = span(place.x, u16.wrap(mask))

@@ -1,4 +1,5 @@
 import blocklight { Chunk, Column, Light, Region }
+import random
 import ./scenes { air, at, dark_hall, each_block, empty_world, layers, lit_world, settle }
 import ./scenes { red_glass, red_torch, stone, white_lamp }
 
@@ -67,6 +68,49 @@ test "a chunk is redrawn if a change touches it, even at a corner" {
   expect world.chunks_to_redraw([inside, Region { low: at(0, 15, 0), high: at(0, 15, 0) }]).size
     == 8
   expect world.chunks_to_redraw([Region { low: at(15, 0, 15), high: at(15, 0, 15) }]).size == 1
+}
+
+test "the chunks to redraw are those that a plain search finds, in its order" (seed: Int) {
+  var rng = random.new(seed), world = empty_world(), regions = List<Region>()
+  blocks = layers(_ => air)
+  for n in 0..36 {
+    if rng.chance(0.95) {
+      world.load_column(Column { x: n % 6 - 3, z: n / 6 - 3 }, blocks)
+    }
+  }
+
+  // Some regions are empty, some cover the world, and some are above or below the one before.
+  for _ in 0..rng.below(6) {
+    (middle, reach) = (
+      at(rng.below(99) - 49, rng.below(64) - 16, rng.below(99) - 49),
+      [-20, 0, 7, 99][rng.below(4)],
+    )
+    var region = Region {
+      low: at(middle.x - reach, middle.y - reach, middle.z - reach),
+      high: at(middle.x + reach, middle.y + reach, middle.z + reach),
+    }
+
+    for _ in 0..=rng.below(3) {
+      regions.push(region)
+      region.low.y += rng.below(33) - 16
+      region.high.y += rng.below(33) - 16
+    }
+  }
+
+  var expected = List<Chunk>()
+  for Region { low, high } in regions {
+    for y in (low.y - 1) >> 4..=(high.y + 1) >> 4 {
+      for z in (low.z - 1) >> 4..=(high.z + 1) >> 4 {
+        for x in (low.x - 1) >> 4..=(high.x + 1) >> 4 {
+          if 0 <= y < 2 and world.is_loaded(Column { x, z }) {
+            expected.push_unique(Chunk { x, y, z })
+          }
+        }
+      }
+    }
+  }
+
+  expect world.chunks_to_redraw(regions) == expected
 }
 
 test "the farthest columns work like any other" {
