@@ -8,11 +8,11 @@ import ./space { Column }
 // An empty seat's coordinates are outside a Column's range.
 data Seat { x: Int = Int.min_value(), z: Int = 0, bottom: ChunkId = void_chunk }
 
-type SideBits = Int where 0 <= it < 32
+// A power of two.
+type Side = Int where 1 <= it <= 1 << 31
 
 pub type Directory {
-  // The square's side is `1 << side_bits`.
-  side_bits: SideBits = 2,
+  side: Side = 4,
   seats: List<Seat> = List.filled(16, Seat {}),
   unseated: Map<(Int, Int), ChunkId> = Map(),
   count: Size = 0,
@@ -21,8 +21,7 @@ pub type Directory {
 pub fn Directory.new() -> Directory { Directory {} }
 
 inline fn Directory.seat_of(self, x: Int, z: Int) -> Int {
-  mask = (1 << @side_bits) - 1
-  ((z & mask) << @side_bits) | (x & mask)
+  (z & (@side - 1)) * @side + (x & (@side - 1))
 }
 
 // Returns the lowest chunk of a column, or none if it isn't loaded.
@@ -65,7 +64,7 @@ fn Directory.seat(edit self, entry: Seat) {
 }
 
 fn Directory.widen(edit self) {
-  @side_bits += 1
+  @side *= 2
   empty = List.filled(4 * @seats.size, Seat {})
   (seats, unseated) = (replace(edit @seats, empty), replace(edit @unseated, Map()))
   for seat in seats {
