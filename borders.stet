@@ -1,6 +1,7 @@
 // Finds the strips that need a repair when a chunk joins the lit world, or leaves it. Most don't,
 // as they're in full sun or in the dark, and so is all that's around them.
 import masks { bitmask_x32 }
+import ./bits { each_bit }
 import ./blocks { Layer }
 import ./grid { ChunkId, Face, Grid, lowest_layer, sides, void_chunk }
 import ./light { sunlight }
@@ -95,11 +96,3 @@ inline fn lit_beside(grid: Grid, chunk: ChunkId, side: Face) -> u16 {
 
 // Returns a strip's blocks on one side if `layers` has a bit for y, and otherwise none of them.
 inline fn border_if(layers: u16, y: Int, side: Face) -> u32 { side.blocks * u32((layers >> y) & 1) }
-
-inline fn each_bit(bits: u16, visit: fn(Int)) {
-  var left = bits
-  while left != 0 {
-    visit(left.trailing_zeros())
-    left &= left - 1
-  }
-}

@@ -2,6 +2,7 @@
 //
 // Most chunks are all dark or all in direct sunlight. Those share their cells, and only get their
 // own when their light changes.
+import ./bits { each_bit }
 import ./blocks { Layer, Spot }
 import ./grid { ChunkId }
 import ./light { Light, dark, sunlight }
@@ -28,7 +29,8 @@ pub type Lightmap {
   // These two have an item for each chunk.
   slots: List<u32> = [],
   summaries: List<Summary> = [],
-  vacant: List<u32> = [],
+  // The slots that no chunk has, and what was left in each.
+  vacant: List<(u32, Summary)> = [],
 }
 
 pub fn Lightmap.new() -> Lightmap {
@@ -66,22 +68,26 @@ pub inline fn Lightmap.fill_with_sun(edit self, chunk: ChunkId, dark_layers: Lay
 
 // Gives a chunk cells of its own, with direct sunlight above its dark layers.
 simd fn Lightmap.give_cells(edit self, chunk: ChunkId, dark_layers: LayerCount) {
-  dark_cells = dark_layers * chunk_area
-  if @vacant.pop() is some(slot) {
+  if @vacant.pop() is some((slot, left)) {
+    // The slot is seldom in the cache, so it's worth skipping the layers that are right already.
     @slots[chunk] = slot
-    @cells.chunk(slot, chunk_volume)[..dark_cells].fill(dark)
-    @cells.chunk(slot, chunk_volume)[dark_cells..].fill(sunlight)
+    sunny = u16.wrap(0xffff << dark_layers)
+    edit cells = @cells.chunk(slot, chunk_volume)
+    each_bit((sunny & ~left.sunny) | (~sunny & left.lit), y => {
+      bits = if y < dark_layers { dark.bits } else { sunlight.bits }
+      for edit cell in cells.chunk(y, chunk_area) { cell = Light { bits } }
+    })
   } else {
     @slots[chunk] = u32(@cells.size / chunk_volume)
-    @cells.grow_by(dark_cells, dark)
-    @cells.grow_by(chunk_volume - dark_cells, sunlight)
+    @cells.grow_by(dark_layers * chunk_area, dark)
+    @cells.grow_by((chunk_side - dark_layers) * chunk_area, sunlight)
   }
 }
 
 pub fn Lightmap.darken(edit self, chunk: ChunkId) {
   slot = replace(edit @slots[chunk], dark_slot)
-  if slot > sunny_slot { @vacant.push(slot) }
-  @summaries[chunk] = Summary {}
+  summary = replace(edit @summaries[chunk], Summary {})
+  if slot > sunny_slot { @vacant.push((slot, summary)) }
 }
 
 // This has to follow any `set_strip` in the layer.
