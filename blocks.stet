@@ -3,10 +3,11 @@
 // All layers of one material share their memory, so open sky and solid rock cost next to nothing.
 // The others take a byte for each block, or two in a world of over 256 materials.
 import masks { bitmask_x16, bitmask_x32, bitmask_x64 }
+import ./bits { each_bit }
 import ./light { Light, dark }
 import ./material { Material }
 import ./space { LayerCount, chunk_area, chunk_side }
-import ./strip { StripNumber, Tints, only }
+import ./strip { StripNumber, Tints, either, only }
 
 // A column's layers are numbered consecutively, going up. A layer's chunk is `layer >> 4`.
 pub type Layer = Size
@@ -128,8 +129,8 @@ pub inline fn Blocks.tints(self, layer: Layer, n: StripNumber) -> Tints {
   }
 
   var glow = [dark; 32], absorbed = only(~@outline(slot)[n], [Material.opaque().absorbed; 32])
-  var left = @outline(slot)[8 + n]
-  while left != 0 {
+  var left = @outline(slot)[8 + n], rounds = 0
+  while left != 0 and rounds < 2 {
     id = @id(layer, 32 * n + left.trailing_zeros())
     (its_glow, it_absorbs) = (@materials[id].glow.bits, @materials[id].absorbed.bits)
     for k in 0..32 {
@@ -141,17 +142,25 @@ pub inline fn Blocks.tints(self, layer: Layer, n: StripNumber) -> Tints {
     }
 
     left &= bitmask_x32(k => ids[k] != id)
+    rounds += 1
   }
 
-  Tints { glow, absorbed }
+  if left == 0 { return Tints { glow, absorbed } }
+
+  // With more than two, it's quicker to look up the remaining blocks one at a time.
+  var other_glow = [dark; 32], other_absorbed = [dark; 32]
+  each_bit(left, k => {
+    material = @materials[@id(layer, 32 * n + k)]
+    other_glow[k] = material.glow
+    other_absorbed[k] = material.absorbed
+  })
+
+  Tints { glow: either(glow, other_glow), absorbed: either(absorbed, other_absorbed) }
 }
 
 pub fn Blocks.set(edit self, layer: Layer, spot: Spot, id: u16) {
   if @is_shared[@slots[layer]] { @unshare(layer) }
-  @write(@slots[layer], spot, id)
-}
-
-inline fn Blocks.write(edit self, slot: u32, spot: Spot, id: u16) {
+  slot = @slots[layer]
   @low_bytes[slot][spot] = u8.wrap(id)
   if @has_high_bytes() { @high_bytes[slot][spot] = u8(id >> 8) }
 
@@ -273,7 +282,14 @@ inline fn Blocks.write_bytes(edit self, slot: u32, ids: [u16]) {
 fn Blocks.write_words(edit self, slot: u32, ids: [u16]) {
   require ids.size == chunk_area
 
-  for spot in 0..chunk_area { @write(slot, spot, ids[spot]) }
+  for spot in 0..chunk_area { @low_bytes[slot][spot] = u8.wrap(ids[spot]) }
+  for spot in 0..chunk_area { @high_bytes[slot][spot] = u8(ids[spot] >> 8) }
+  edit outline = @outlines[outline_size * slot..][..outline_size]
+  for n in 0..8 {
+    part = ids[32 * n..][..32]
+    outline[n] = bitmask_x32(k => is_open(@materials[part[k]]))
+    outline[8 + n] = bitmask_x32(k => is_special(@materials[part[k]]))
+  }
 }
 
 inline fn Blocks.new_slot(edit self) -> u32 { @vacant.pop() else @grow() }

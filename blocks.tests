@@ -34,6 +34,13 @@ test "it keeps every id and its outline, with one byte for an id or two" (seed: 
     expect (blocks.open(layer)[word] >> (n % 32)) & 1 == u32(is_open(materials[id]))
     expect (blocks.special(layer)[word] >> (n % 32)) & 1 == u32(is_special(materials[id]))
   }
+
+  for n in 0..ids.size / 32 {
+    tints = blocks.tints(n / 8, n % 8)
+    for k, id in ids.chunk(n, 32) {
+      expect tints.glow[k] == materials[id].glow and tints.absorbed[k] == materials[id].absorbed
+    }
+  }
 }
 
 test "an unknown id is refused wherever it is, and the layers above it are given back" {

@@ -171,7 +171,7 @@ inline fn each_light(strip: Strip, change: fn(Light) -> Light) -> Strip {
   result
 }
 
-inline fn either(a: Strip, b: Strip) -> Strip {
+pub inline fn either(a: Strip, b: Strip) -> Strip {
   var result = a
   for k in 0..32 { result[k] = Light { bits: a[k].bits | b[k].bits } }
   result

@@ -7,13 +7,17 @@ const stone: MaterialId = 1
 
 fn settle(edit world: World, what: Str) {
   var steps = 0, slowest = 0s
+  began = Clock.monotonic()
   while not world.is_settled() {
     start = Clock.monotonic()
     steps += world.update(5000).steps
     slowest = max(slowest, Clock.monotonic() - start)
   }
 
-  Console.print("{what}: {steps.with_commas()} steps, slowest frame {slowest.micros()} us")
+  ms = (Clock.monotonic() - began).ms()
+  Console.print(
+    "{what}: {steps.with_commas()} steps in {ms} ms, slowest frame {slowest.micros()} us"
+  )
 }
 
 fn check(world: World, position: Position, expected: Light) {
