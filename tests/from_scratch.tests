@@ -32,7 +32,7 @@ fn Game.index(self, block: Position) -> Int { @scene.index(block.x + 16, block.y
 fn Game.load(edit self, column: Column) {
   if @world.is_loaded(column) { return }
   oddities = [0.0, 0.002, 0.1][@rng.below(3)]
-  ground = [0, 12, height][@rng.below(3)]
+  ground = [0, 12, height, 16, 21, height][@rng.below(6)]
   var blocks = List<MaterialId>()
   for y in 0..height {
     rock = if y >= ground { 0.0 } else { [0.0, 0.0, 0.0, 0.02, 0.4, 0.98][@rng.below(6)] }
