@@ -1,5 +1,5 @@
 // New columns skip the strips that light can't reach, so these try each way that it can.
-import blocklight { Column, Light, Position, World }
+import blocklight { Column, Light, Material, Position, World }
 import ./scenes { air, at, empty_world, layers, origin, red_torch, settle, stone, white_lamp }
 
 // A block just outside the column at the origin, and the one inside that it touches.
@@ -33,11 +33,14 @@ test "a lamp lights a hole in a new column, until its own column is unloaded" {
 
 test "a new column of open sky trades light with a torch in a cliff" {
   (outside, inside) = crossing()
-  var world = empty_world()
-  load_rock_around(edit world, outside, red_torch)
+  (red, green, blue) = each((1, 0, 0), (0, 1, 0), (0, 0, 1))
+  torch = Material.air().glowing(2 * red, 2 * green, 2 * blue)
+  var world = World.new([Material.air(), Material.opaque(), torch], 2)
+  load_rock_around(edit world, outside, 2)
   world.load_column(origin, layers(_ => air))
   _ = settle(edit world)
-  expect world.light_at(inside) == Light(15, 11) and world.light_at(outside) == Light(14, 12)
+  expect world.light_at(inside) == Light(15, red, green, blue)
+  expect world.light_at(outside) == Light(14, 2 * red, 2 * green, 2 * blue)
 }
 
 test "a lamp shines down into the next chunk of a new column" {
