@@ -48,7 +48,7 @@ pub inline fn Lightmap.first_cell(self, layer: Layer) -> Cell {
 
 pub inline fn Lightmap.summary(self, chunk: ChunkId) -> Summary { @summaries[chunk] }
 
-// A shared cell mustn't be written. Call `unshare` on its chunk first.
+// A shared cell mustn't be changed. Call `unshare` on its chunk first.
 pub inline fn is_shared(cell: Cell) -> Bool { cell < 2 * chunk_volume }
 
 pub fn Lightmap.unshare(edit self, chunk: ChunkId) {

@@ -1,4 +1,6 @@
 // What a kind of block does to light, and the rule that gives each block its levels.
+//
+// strip.stet applies the rule to 32 blocks at once, and is tested against the functions here.
 import ./light { Level, Light, at_least, brighter, dark, faded, level, minus }
 
 pub type Material { pub readonly glow: Light, pub readonly absorbed: Light }
@@ -49,7 +51,6 @@ pub inline fn light_among(material: Material, around: Around) -> Light {
   claim if material.absorbed.bits == 0xffff { result == material.glow } by bits
 
   // Fading keeps levels in order, so only the brightest neighbor has to be faded.
-  // The other rows come first, since they stay the same while light runs along this one.
   other_rows = brighter(brighter(around.above, around.below), brighter(around.north, around.south))
   best = brighter(other_rows, brighter(around.west, around.east))
   arriving = Light { bits: faded(best).bits | direct_sun(around.above).bits }
@@ -77,7 +78,7 @@ pub inline fn falling(light: Light) -> Light {
 }
 
 // Whether what a neighbor sends could raise any of a block's levels. Like the next, it takes the
-// block for air, since a needless visit costs less than looking up every neighbor's material.
+// block for air.
 pub inline fn may_brighten(sent: Light, light: Light) -> Bool {
   claim result == any c in 0..4 { level(sent, c) > level(light, c) } by bits
 

@@ -27,6 +27,7 @@ pub data Outcome {
 // A mask of blocks for each of a layer's strips.
 type Masks = [u32; 8]
 
+// Makes passes over the layer's waiting strips, until none is left or the allowance is used up.
 pub inline fn visit(
   edit grid: Grid,
   task: Task,
@@ -43,7 +44,7 @@ pub inline fn visit(
 
   loop {
     var pass = unfinished
-    while pass.count_ones() > left { pass &= pass -% 1 }
+    while pass.count_ones() > left { pass &= pass - 1 }
 
     var changed = [u32(0); 8], above = [u32(0); 8], below = [u32(0); 8]
     var flanks = [u32(0); 8], ends = [u32(0); 8], rest = pass
@@ -81,6 +82,7 @@ pub inline fn visit(
       rest ^= u32(1) << n
     }
 
+    // Only a block that changed can affect its neighbor, and light only spreads to an open one.
     now = Faces { above, below, flanks, ends }.pair(targets, (a, b) => both(both(a, b), changed))
     reached = reached.pair(now, either)
     changes = either(changes, changed)
