@@ -1,0 +1,185 @@
+// Plays the same random game on a World and on the plain version.
+import blocklight { Column, Light, Material, MaterialId, Position, Region, World }
+import random { Rng }
+import ./plain { Kind, Scene }
+import ./scenes { air, at, each_block_in, stone }
+
+// A square of columns, whose lowest x and z are the corner's. The first two kinds are air and
+// stone.
+pub data Board { corner: Column, across: Int, chunks_high: Int, kinds: List<Kind> }
+
+// The middle column has four neighbors, and its middle chunk has six. With over 256 materials, an
+// id takes two bytes.
+pub fn Board.random(seed: Int) -> Board {
+  var rng = random.new(~seed)
+  places = [-(1 << 59), -1, 1000, (1 << 59) - 3]
+  corner = Column { x: places[rng.below(4)], z: places[rng.below(4)] }
+  others = List.filled_by([2, 6, 254, 300][rng.below(4)], _ => any_kind(edit rng))
+  Board { corner, across: 3, chunks_high: 3, kinds: [Kind {}, Kind { absorbed: [15; 4] }] + others }
+}
+
+fn any_kind(edit rng: Rng) -> Kind {
+  var kind = Kind { absorbed: [15 * rng.below(2); 4] }
+  if rng.chance(0.6) {
+    for c in 0..4 { kind.absorbed[c] = any_level(edit rng) }
+  }
+
+  if rng.chance(0.5) {
+    for c in 1..4 { kind.glow[c] = any_level(edit rng) }
+  }
+
+  kind
+}
+
+fn any_level(edit rng: Rng) -> Int { [0, 0, 1, 2, 15, rng.below(16)][rng.below(6)] }
+
+fn material_of(kind: Kind) -> Material {
+  ([sky, red, green, blue], glow) = (kind.absorbed, kind.glow)
+  Material.absorbing(sky, red, green, blue).glowing(glow[1], glow[2], glow[3])
+}
+
+// A game counts its blocks and columns from the board's corner. `drawn` is a renderer's copy of the
+// light, which only learns of changes from the regions.
+pub type Game {
+  pub readonly board: Board,
+  pub readonly world: World,
+  scene: Scene,
+  drawn: List<Light>,
+  rng: Rng,
+}
+
+// Most of the columns start out loaded, but not yet lit.
+pub fn Game.new(take board: Board, seed: Int) -> Game {
+  scene = Scene.unloaded(16 * board.across, 16 * board.chunks_high, board.kinds)
+  world = World.new(board.kinds.map(material_of), board.chunks_high)
+  drawn = List.filled(scene.blocks.size, Light())
+  var game = Game { board, world, scene, drawn, rng: random.new(seed) }
+  for z in 0..game.board.across {
+    for x in 0..game.board.across {
+      if game.rng.chance(0.7) { game.load(Column { x, z }) }
+    }
+  }
+
+  game
+}
+
+fn Game.index(self, block: Position) -> Int { @scene.index(block.x, block.y, block.z) }
+
+fn Game.in_world(self, block: Position) -> Position {
+  at(16 * @board.corner.x + block.x, block.y, 16 * @board.corner.z + block.z)
+}
+
+// Each layer below the ground is open, a maze or a roof with holes, and the column has few lamps or
+// many.
+fn Game.load(edit self, column: Column) {
+  (low, height) = (at(16 * column.x, 0, 16 * column.z), @scene.height)
+  if @world.is_loaded(@in_world(low).column()) { return }
+  oddities = [0.0, 0.002, 0.1][@rng.below(3)]
+  ground = [0, 12, height, 16, height - 11, height][@rng.below(6)]
+  var blocks = List<MaterialId>()
+  for y in 0..height {
+    rock = if y >= ground { 0.0 } else { [0.0, 0.0, 0.0, 0.02, 0.4, 0.98][@rng.below(6)] }
+    for z in 0..16 {
+      for x in 0..16 {
+        id = if @rng.chance(oddities) {
+          @any_material()
+        } else if @rng.chance(rock) {
+          stone
+        } else {
+          air
+        }
+
+        blocks.push(id)
+        @scene.blocks[@index(at(low.x + x, y, low.z + z))] = id
+      }
+    }
+  }
+
+  @world.load_column(@in_world(low).column(), blocks)
+}
+
+fn Game.unload(edit self, column: Column) {
+  low = at(16 * column.x, 0, 16 * column.z)
+  expect @world.unload_column(@in_world(low).column()) == (@scene.blocks[@index(low)] is not none)
+  each_block_in(Region { low, high: at(low.x + 15, @scene.height - 1, low.z + 15) }, block => {
+    @scene.blocks[@index(block)] = none
+    @drawn[@index(block)] = Light()
+  })
+}
+
+fn Game.any_material(edit self) -> MaterialId { u16(@rng.below(@board.kinds.size)) }
+
+fn Game.any_column(edit self) -> Column {
+  Column { x: @rng.below(@board.across), z: @rng.below(@board.across) }
+}
+
+// An x or a z at which one column ends and the next begins.
+fn Game.any_border(edit self) -> Int { 16 * (1 + @rng.below(@board.across - 1)) }
+
+// Most blocks are near a border, where they often land on each other.
+fn Game.any_block(edit self) -> Position {
+  (width, height) = (@scene.width, @scene.height)
+  if @rng.chance(0.3) {
+    return at(@rng.below(width), @rng.below(height), @rng.below(width))
+  }
+
+  y = (16 * @rng.below(@board.chunks_high + 1) + @rng.below(4) - 2).clamp(0, height - 1)
+  at(@any_border() + @rng.below(4) - 2, y, @any_border() + @rng.below(4) - 2)
+}
+
+fn Game.set(edit self, block: Position, id: MaterialId) {
+  if @scene.blocks[@index(block)] is none {
+    expect @world.set_block(@in_world(block), id) fails :not_loaded(_)
+    return
+  }
+
+  @world.set_block(@in_world(block), id)
+  @scene.blocks[@index(block)] = id
+}
+
+pub fn Game.play_a_move(edit self) {
+  match @rng.below(13) {
+    0 | 1 => @load(@any_column())
+    2 => @unload(@any_column())
+    3 => {
+      middle = at(@any_border(), @rng.below(@scene.height), @any_border())
+      id = if @rng.chance(0.6) { air } else { @any_material() }
+      for x in -6..6 {
+        for z in -6..6 { @set(at(middle.x + x, middle.y, middle.z + z), id) }
+      }
+    }
+    4..=8 => @set(@any_block(), @any_material())
+    else => @update(@rng.below([4, 30, 300, 3000][@rng.below(4)]))
+  }
+}
+
+pub fn Game.update(edit self, allowance: Size) {
+  update = @world.update(allowance)
+  expect update.steps == allowance or (update.steps < allowance and update.is_settled)
+  corner = @in_world(at(0, 0, 0))
+  for region in update.regions {
+    expect region.low.chunk() == region.high.chunk()
+    each_block_in(region, block => {
+      index = @index(at(block.x - corner.x, block.y, block.z - corner.z))
+      @drawn[index] = @world.light_at(block) else panic("a region isn't loaded")
+    })
+  }
+}
+
+// Finishes the work, and compares every level with the plain version's.
+pub fn Game.compare(edit self) {
+  @update(10_000_000)
+  expect @world.is_settled()
+  levels = List.filled_by(4, channel => @scene.levels(channel))
+  high = at(@scene.width - 1, @scene.height - 1, @scene.width - 1)
+  each_block_in(Region { low: at(0, 0, 0), high }, block => {
+    (index, place) = (@index(block), @in_world(block))
+    expect @world.block_at(place) == @scene.blocks[index]
+    if @world.light_at(place) is some(light) {
+      found = [light.sky(), light.red(), light.green(), light.blue()]
+      expected = [Int(levels[0][index]), levels[1][index], levels[2][index], levels[3][index]]
+      expect (block, found) == (block, expected)
+      expect (block, @drawn[index]) == (block, light)
+    }
+  })
+}
