@@ -27,8 +27,8 @@ const steps_to_join = chunk_side
 data Unlit { bottom: ChunkId, top: ChunkId }
 
 pub type Repair {
-  withdrawals: Queue,
-  spreads: Queue,
+  pub readonly withdrawals: Queue,
+  pub readonly spreads: Queue,
   new_columns: Deque<Unlit> = Deque(),
   // The steps that have gone toward the next join, so that any allowance gets there in the end.
   saved_steps: Size = 0,
