@@ -49,7 +49,8 @@ Problem is Shown {
 
 // What one call of `World.update` did.
 pub data Update {
-  // For each chunk in which this call changed any light, the smallest box around those changes.
+  // Boxes, each in one chunk, that cover every block whose light this call changed. They also cover
+  // those that it darkened and then lit again as they were.
   regions: List<Region>,
   steps: Size,
   is_settled: Bool,
