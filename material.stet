@@ -94,12 +94,16 @@ pub inline fn may_have_lit(sent: Light, light: Light) -> Bool {
 
 // Returns sunlight if the sky level is 15, and otherwise dark.
 pub inline fn direct_sun(light: Light) -> Light {
+  claim every c in 0..4 {
+    level(result, c) == if c == 0 and level(light, 0) == 15 { 15 } else { 0 }
+  } by bits
+
   // Choosing between two constant Lights would keep a row's loop from becoming vector code.
   Light { bits: if light.bits >= 0xf000 { 0xf000 } else { 0 } }
 }
 
 // The rule for one channel, in plain numbers. The result may be -1, where all is dark.
-spec fn best_arrival(around: Around, channel: Int) -> Int {
+pub spec fn best_arrival(around: Around, channel: Int) -> Int {
   if channel == 0 and around.above.sky() == 15 { 15 } else { brightest(around, channel) - 1 }
 }
 

@@ -4,8 +4,8 @@
 // Each loop here becomes an instruction or two. One that doesn't, or that folds the lanes into a
 // number by anything but `bitmask_x32`, costs its callers their AVX-512 version.
 import masks { bitmask_x32 }
-import ./light { Light, dark, faded }
-import ./material { direct_sun }
+import ./light { Light, dark, faded, level }
+import ./material { Around, best_arrival, direct_sun }
 
 // The northern row is first. A mask of a strip's blocks has a bit for each, in the same order.
 pub type Strip = [Light; 32]
@@ -34,6 +34,10 @@ pub data Tints { glow: Strip, absorbed: Strip }
 
 // Returns a Setting's `ends`, given the strips to the west and east.
 pub inline fn ends_of(west: Strip, east: Strip) -> Strip {
+  claim every k in 0..32 {
+    result[k] == if k % 16 == 0 { west[k + 15] } else if k % 16 == 15 { east[k - 15] } else { dark }
+  }
+
   var both = [u16(0); 32], ends = [dark; 32]
   for k in 0..32 {
     both[k] = if k % 16 < 8 { west[k | 15].bits } else { east[k & 16].bits }
@@ -80,20 +84,35 @@ pub inline fn withdraw(start: Strip, setting: Setting, admit: fn(Strip) -> Strip
 
 // What plain air and plain rock make of the light that arrives.
 pub inline fn only(blocks: u32, strip: Strip) -> Strip {
-  var result = strip
-  for k in 0..32 {
-    result[k] = Light { bits: if blocks & (u32(1) << k) != 0 { strip[k].bits } else { 0 } }
+  claim every k in 0..32 {
+    result[k] == if has_bit32(blocks, k) { strip[k] } else { dark }
   }
 
-  result
+  var kept = strip
+  for k in 0..32 {
+    kept[k] = Light { bits: if blocks & (u32(1) << k) != 0 { strip[k].bits } else { 0 } }
+  }
+
+  kept
 }
 
 // What any materials make of the light that arrives.
 pub inline fn Tints.admit(self, arriving: Strip) -> Strip {
+  claim every k in 0..32 {
+    every c in 0..4 {
+      level(result[k], c) == max(level(@glow[k], c), level(arriving[k], c) - level(@absorbed[k], c))
+    }
+  }
+
   Halves.loose(arriving).minus(Halves.of(@absorbed)).brighter(Halves.loose(@glow)).joined()
 }
 
-pub inline fn differences(a: Strip, b: Strip) -> u32 { bitmask_x32(k => a[k].bits != b[k].bits) }
+pub inline fn differences(a: Strip, b: Strip) -> u32 {
+  claim every k in 0..32 { has_bit32(result, k) == (a[k] != b[k]) }
+  claim (result == 0) == (a == b)
+
+  bitmask_x32(k => a[k].bits != b[k].bits)
+}
 
 // Returns the neighbors that this light would brighten, if they were air.
 pub inline fn may_brighten(strip: Strip, setting: Setting) -> Reached {
@@ -162,8 +181,19 @@ inline fn supported(strip: Strip, due: Strip, glow: Strip) -> Strip {
   Halves { high, low }.joined()
 }
 
-inline fn fade(strip: Strip) -> Strip { each_light(strip, faded) }
-inline fn sun_in(strip: Strip) -> Strip { each_light(strip, direct_sun) }
+inline fn fade(strip: Strip) -> Strip {
+  claim every k in 0..32 {
+    every c in 0..4 { level(result[k], c) == max(level(strip[k], c) - 1, 0) }
+  }
+
+  each_light(strip, faded)
+}
+
+inline fn sun_in(strip: Strip) -> Strip {
+  claim every k in 0..32 { result[k] == direct_sun(strip[k]) }
+
+  each_light(strip, direct_sun)
+}
 
 inline fn each_light(strip: Strip, change: fn(Light) -> Light) -> Strip {
   var result = strip
@@ -172,19 +202,52 @@ inline fn each_light(strip: Strip, change: fn(Light) -> Light) -> Strip {
 }
 
 pub inline fn either(a: Strip, b: Strip) -> Strip {
-  var result = a
-  for k in 0..32 { result[k] = Light { bits: a[k].bits | b[k].bits } }
-  result
+  claim every k in 0..32 { result[k].bits == a[k].bits | b[k].bits }
+
+  var both = a
+  for k in 0..32 { both[k] = Light { bits: a[k].bits | b[k].bits } }
+  both
 }
 
 // A strip's bytes, masked to their high and their low half-bytes. Each level then has a byte to
 // itself, so one instruction compares 64 of them.
 type Halves { high: [u8; 64], low: [u8; 64] }
 
-inline fn Halves.of(strip: Strip) -> Halves { Halves.loose(strip).masked() }
+spec fn Halves.level(self, k: Int, c: Int) -> Int {
+  require 0 <= k < 32
+
+  match c {
+    0 => @high[2 * k + 1] / 16
+    1 => @low[2 * k + 1]
+    2 => @high[2 * k] / 16
+    else => @low[2 * k]
+  }
+}
+
+spec fn Halves.is_split(self) -> Bool {
+  every k in 0..64 { @low[k] < 16 }
+}
+
+spec fn Halves.is_masked(self) -> Bool {
+  every k in 0..64 { @high[k] % 16 == 0 }
+}
+
+inline fn Halves.of(strip: Strip) -> Halves {
+  claim result.is_split() and result.is_masked()
+  claim every k in 0..32 {
+    every c in 0..4 { result.level(k, c) == level(strip[k], c) }
+  }
+
+  Halves.loose(strip).masked()
+}
 
 // Leaves the low half-bytes under the high ones, where they can't affect which level is higher.
 inline fn Halves.loose(strip: Strip) -> Halves {
+  claim result.is_split()
+  claim every k in 0..32 {
+    every c in 0..4 { result.level(k, c) == level(strip[k], c) }
+  }
+
   var high = [u8(0); 64], low = [u8(0); 64]
   for k in 0..64 { high[k] = u8.wrap(strip[k / 2].bits >> (8 * (k % 2))) }
   for k in 0..64 { low[k] = high[k] & 0x0f }
@@ -192,14 +255,37 @@ inline fn Halves.loose(strip: Strip) -> Halves {
 }
 
 inline fn Halves.masked(self) -> Halves {
+  claim result.is_masked() and result.low == @low
+  claim every k in 0..32 {
+    every c in 0..4 { result.level(k, c) == @level(k, c) }
+  }
+
   var high = [u8(0); 64]
   for k in 0..64 { high[k] = @high[k] & 0xf0 }
   Halves { high, low: @low }
 }
 
-inline fn Halves.joined(self) -> Strip { @masked().overlaid() }
+inline fn Halves.joined(self) -> Strip {
+  proved require @is_split()
+  claim every k in 0..32 {
+    every c in 0..4 { level(result[k], c) == @level(k, c) }
+  }
+
+  @masked().overlaid()
+}
 
 inline fn Halves.overlaid(self) -> Strip {
+  claim if @is_split() and @is_masked() {
+    every k in 0..32 {
+      every c in 0..4 { level(result[k], c) == @level(k, c) }
+    }
+  }
+
+  claim every k in 0..32 {
+    (result[k] == dark)
+      == (@high[2 * k] == 0 and @low[2 * k] == 0 and @high[2 * k + 1] == 0 and @low[2 * k + 1] == 0)
+  }
+
   var bytes = [u8(0); 64], strip = [dark; 32]
   for k in 0..64 { bytes[k] = @high[k] | @low[k] }
   for k in 0..32 {
@@ -216,19 +302,40 @@ inline fn Halves.pair(self, other: Halves, combine: fn(u8, u8) -> u8) -> Halves 
   Halves { high, low }
 }
 
-inline fn Halves.brighter(self, other: Halves) -> Halves { @pair(other, (a, b) => max(a, b)) }
+inline fn Halves.brighter(self, other: Halves) -> Halves {
+  proved require @is_split() and other.is_split()
+  claim result.is_split()
+  claim every k in 0..32 {
+    every c in 0..4 { result.level(k, c) == max(@level(k, c), other.level(k, c)) }
+  }
+
+  @pair(other, (a, b) => max(a, b))
+}
 
 inline fn Halves.minus(self, other: Halves) -> Halves {
+  claim every k in 0..64 { result.high[k] == max(@high[k] - other.high[k], 0) }
+  claim every k in 0..64 { result.low[k] == max(@low[k] - other.low[k], 0) }
+
   @pair(other, (a, b) => a.saturating_sub(b))
 }
 
 // Returns the blocks that have a level below this one.
 inline fn Halves.exceeds(self, strip: Strip) -> u32 {
+  proved require @is_masked()
+  claim every k in 0..32 {
+    has_bit32(result, k) == any c in 0..4 { @level(k, c) > level(strip[k], c) }
+  }
+
   differences(@minus(Halves.loose(strip)).overlaid(), [dark; 32])
 }
 
 // Returns the blocks that have a level which is lit, and no higher than this one.
 inline fn Halves.explains(self, strip: Strip) -> u32 {
+  proved require @is_masked()
+  claim every k in 0..32 {
+    has_bit32(result, k) == any c in 0..4 { 0 < level(strip[k], c) <= @level(k, c) }
+  }
+
   explained = @pair(Halves.of(strip), (sent, level) => if level <= sent { level } else { 0 })
   differences(explained.joined(), [dark; 32])
 }
