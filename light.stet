@@ -83,10 +83,18 @@ pub inline fn at_least(a: Light, b: Light) -> Light {
 
 // Claims number the channels, so that they can speak of all four.
 pub spec fn level(light: Light, channel: Int) -> Int {
+  opaque
+
+  claim 0 <= result <= 15
+
   match channel {
     0 => light.sky()
     1 => light.red()
     2 => light.green()
     else => light.blue()
   }
+}
+
+pub proof fn same_levels(a: Light, b: Light) {
+  claim (a == b) == every c in 0..4 { level(a, c) == level(b, c) } by bits
 }

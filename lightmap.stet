@@ -136,6 +136,8 @@ pub inline fn Lightmap.cells_around(self, layer: Layer, around: [Layer; 6]) -> C
 }
 
 pub inline fn Lightmap.setting(self, cells: Cells, n: StripNumber) -> Setting {
+  claim result.has_bare_ends()
+
   north = (if n == 0 { cells.north } else { cells.own }) + ((32 * n - 16) & 255)
   south = (if n == 7 { cells.south } else { cells.own }) + ((32 * n + 32) & 255)
   Setting {

@@ -1,6 +1,6 @@
 // What a kind of block does to light, and the rule that gives each block its levels.
 //
-// strip.stet applies the rule to 32 blocks at once, and is tested against the functions here.
+// strip.stet applies the rule to 32 blocks at once, and is proved to give each its `due`.
 import ./light { Level, Light, at_least, brighter, dark, faded, level, minus }
 
 pub type Material { pub readonly glow: Light, pub readonly absorbed: Light }
@@ -102,12 +102,34 @@ pub inline fn direct_sun(light: Light) -> Light {
   Light { bits: if light.bits >= 0xf000 { 0xf000 } else { 0 } }
 }
 
-// The rule for one channel, in plain numbers. The result may be -1, where all is dark.
+// The rule for one channel, in plain numbers: the level that a block should have.
+pub spec fn due(glow: Light, absorbed: Light, around: Around, c: Int) -> Int {
+  max(level(glow, c), best_arrival(around, c) - level(absorbed, c))
+}
+
+// The level that a block's light has when it gets to a neighbor. It's -1 if the block is dark.
+pub spec fn sent(light: Light, c: Int, is_downward: Bool) -> Int {
+  if is_downward and c == 0 and level(light, c) == 15 { 15 } else { level(light, c) - 1 }
+}
+
+// Whether a light would raise any level of a neighbor that's air.
+pub spec fn brightens(light: Light, neighbor: Light, is_downward: Bool) -> Bool {
+  any c in 0..4 { sent(light, c, is_downward) > level(neighbor, c) }
+}
+
+// Whether a neighbor may have had some of its light from a level that a block has lost.
+pub spec fn strands(before: Light, after: Light, neighbor: Light, is_downward: Bool) -> Bool {
+  any c in 0..4 {
+    level(after, c) != level(before, c) and 0 < level(neighbor, c) <= sent(before, c, is_downward)
+  }
+}
+
+// The result may be -1, where all is dark.
 pub spec fn best_arrival(around: Around, channel: Int) -> Int {
   if channel == 0 and around.above.sky() == 15 { 15 } else { brightest(around, channel) - 1 }
 }
 
-spec fn brightest(around: Around, c: Int) -> Int {
+pub spec fn brightest(around: Around, c: Int) -> Int {
   vertical = max(level(around.above, c), level(around.below, c))
   lengthwise = max(level(around.north, c), level(around.south, c))
   max(vertical, max(lengthwise, max(level(around.west, c), level(around.east, c))))

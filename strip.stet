@@ -4,8 +4,8 @@
 // Each loop here becomes an instruction or two. One that doesn't, or that folds the lanes into a
 // number by anything but `bitmask_x32`, costs its callers their AVX-512 version.
 import masks { bitmask_x32 }
-import ./light { Light, dark, faded, level }
-import ./material { Around, best_arrival, direct_sun }
+import ./light { Light, dark, faded, level, same_levels }
+import ./material { Around, best_arrival, brightens, direct_sun, strands }
 
 // The northern row is first. A mask of a strip's blocks has a bit for each, in the same order.
 pub type Strip = [Light; 32]
@@ -26,11 +26,58 @@ pub data Setting {
   ends: Strip,
 }
 
+pub spec fn Setting.has_bare_ends(self) -> Bool {
+  every k in 0..32 { k % 16 == 0 or k % 16 == 15 or @ends[k] == dark }
+}
+
+// The six neighbors of a strip's block k.
+pub spec fn Setting.around(self, strip: Strip, k: Int) -> Around {
+  require 0 <= k < 32
+
+  Around {
+    above: @above[k],
+    below: @below[k],
+    north: if k < 16 { @flanks[k] } else { strip[k - 16] },
+    south: if k < 16 { strip[k + 16] } else { @flanks[k] },
+    west: if k % 16 == 0 { @ends[k] } else { strip[k - 1] },
+    east: if k % 16 == 15 { @ends[k] } else { strip[k + 1] },
+  }
+}
+
 // A mask of blocks for each part of a Setting.
 pub data Reached { above: u32, below: u32, flanks: u32, ends: u32 }
 
 // The materials of a strip's blocks.
 pub data Tints { glow: Strip, absorbed: Strip }
+
+// Whether these materials make the second light of the first.
+pub spec fn Tints.make(self, arriving: Strip, admitted: Strip) -> Bool {
+  every k in 0..32 {
+    every c in 0..4 {
+      level(admitted[k], c)
+        == max(level(@glow[k], c), level(arriving[k], c) - level(@absorbed[k], c))
+    }
+  }
+}
+
+pub spec fn Tints.due(self, strip: Strip, setting: Setting, k: Int, c: Int) -> Int {
+  require 0 <= k < 32
+
+  material.due(@glow[k], @absorbed[k], setting.around(strip, k), c)
+}
+
+// No block is brighter than its due.
+pub spec fn Tints.support(self, strip: Strip, setting: Setting) -> Bool {
+  every k in 0..32 {
+    every c in 0..4 { level(strip[k], c) <= @due(strip, setting, k, c) }
+  }
+}
+
+pub spec fn is_within(dimmer: Strip, brighter: Strip) -> Bool {
+  every k in 0..32 {
+    every c in 0..4 { level(dimmer[k], c) <= level(brighter[k], c) }
+  }
+}
 
 // Returns a Setting's `ends`, given the strips to the west and east.
 pub inline fn ends_of(west: Strip, east: Strip) -> Strip {
@@ -51,13 +98,29 @@ const end_lanes = List.filled_by(32, k => if k % 16 is 0 | 15 { u16(0xffff) } el
 
 // Raises every block to its due, and lets that light run along the strip. No block may start out
 // brighter than its due. `admit` gives the blocks' light from the light that arrives at them.
-pub inline fn spread(start: Strip, setting: Setting, admit: fn(Strip) -> Strip) -> Strip {
+pub inline fn spread(
+  start: Strip,
+  setting: Setting,
+  tints: ProofOnly<Tints>,
+  admit: fn(Strip) -> Strip,
+) -> Strip {
+  proved require setting.has_bare_ends()
+  proved require every arriving: Strip { tints.make(arriving, admit(arriving)) }
+  claim every k in 0..32 {
+    every c in 0..4 { level(result[k], c) == tints.due(result, setting, k, c) }
+  }
+
+  claim if tints.support(start, setting) { is_within(start, result) }
+
   outside = Outside.of(setting)
 
   // Most light comes from outside, so with this start the loop nearly always runs once.
   var strip = Halves.loose(start).brighter(Halves.loose(admit(outside.entering()))).joined()
   loop {
+    invariant if tints.support(start, setting) { is_within(start, strip) }
+
     next = admit(outside.arriving(strip))
+    proof if is_within(start, strip) { dues_rise(tints, start, strip, setting) }
     if differences(next, strip) == 0 { return strip }
     strip = next
   }
@@ -68,17 +131,68 @@ pub inline fn spread(start: Strip, setting: Setting, admit: fn(Strip) -> Strip) 
 //
 // A level's due may itself be old light, reflected by a neighbor. Dropping just that far would have
 // the two count each other down.
-pub inline fn withdraw(start: Strip, setting: Setting, admit: fn(Strip) -> Strip) -> (Strip, Bool) {
+pub inline fn withdraw(
+  start: Strip,
+  setting: Setting,
+  tints: ProofOnly<Tints>,
+  admit: fn(Strip) -> Strip,
+) -> (Strip, Bool) {
+  proved require setting.has_bare_ends()
+  proved require every arriving: Strip { tints.make(arriving, admit(arriving)) }
+  claim tints.support(result.0, setting) and is_within(result.0, start)
+  claim every k in 0..32 {
+    every c in 0..4 {
+      level(result.0[k], c)
+        == if level(start[k], c) <= tints.due(result.0, setting, k, c) {
+          level(start[k], c)
+        } else {
+          level(tints.glow[k], c)
+        }
+    }
+  }
+
+  claim result.1 or every k in 0..32 {
+    every c in 0..4 { level(result.0[k], c) == tints.due(result.0, setting, k, c) }
+  }
+
   (outside, glow) = (Outside.of(setting), admit([dark; 32]))
+  prove every k in 0..32 {
+    every c in 0..4 { level(glow[k], c) == level(tints.glow[k], c) }
+  }
 
   // Most of a lost lamp's strips lose all of its light. So it's quicker to begin with nothing and
   // take back the levels that have a source, than to put them out a block at a time.
   var kept = supported(start, admit(outside.entering()), glow)
   loop {
     due = admit(outside.arriving(kept))
+    prove every k in 0..32 {
+      every c in 0..4 { level(due[k], c) == tints.due(kept, setting, k, c) }
+    }
+
     next = supported(start, due, glow)
+    prove every k in 0..32 {
+      every c in 0..4 {
+        level(next[k], c)
+          == if level(start[k], c) <= level(due[k], c) {
+            level(start[k], c)
+          } else {
+            level(tints.glow[k], c)
+          }
+      }
+    }
+
     if differences(next, kept) == 0 { return (kept, differences(kept, due) != 0) }
     kept = next
+  }
+}
+
+// More light in a strip never lowers a due.
+proof fn dues_rise(tints: Tints, dimmer: Strip, brighter: Strip, setting: Setting) {
+  require is_within(dimmer, brighter)
+  claim every k in 0..32 {
+    every c in 0..4 {
+      tints.due(dimmer, setting, k, c) <= tints.due(brighter, setting, k, c)
+    }
   }
 }
 
@@ -96,13 +210,19 @@ pub inline fn only(blocks: u32, strip: Strip) -> Strip {
   kept
 }
 
+// The materials of a strip that has only plain air, in these blocks, and plain rock.
+pub fn Tints.plain(open: u32) -> Tints {
+  claim every k in 0..32 {
+    result.glow[k] == dark
+      and result.absorbed[k].bits == if has_bit32(open, k) { 0 } else { 0xffff }
+  }
+
+  Tints { glow: [dark; 32], absorbed: only(~open, [Light { bits: 0xffff }; 32]) }
+}
+
 // What any materials make of the light that arrives.
 pub inline fn Tints.admit(self, arriving: Strip) -> Strip {
-  claim every k in 0..32 {
-    every c in 0..4 {
-      level(result[k], c) == max(level(@glow[k], c), level(arriving[k], c) - level(@absorbed[k], c))
-    }
-  }
+  claim @make(arriving, result)
 
   Halves.loose(arriving).minus(Halves.of(@absorbed)).brighter(Halves.loose(@glow)).joined()
 }
@@ -116,10 +236,26 @@ pub inline fn differences(a: Strip, b: Strip) -> u32 {
 
 // Returns the neighbors that this light would brighten, if they were air.
 pub inline fn may_brighten(strip: Strip, setting: Setting) -> Reached {
+  claim every k in 0..32 {
+    has_bit32(result.above, k) == brightens(strip[k], setting.above[k], false)
+  }
+
+  claim every k in 0..32 {
+    has_bit32(result.below, k) == brightens(strip[k], setting.below[k], true)
+  }
+
+  claim every k in 0..32 {
+    has_bit32(result.flanks, k) == brightens(strip[k], setting.flanks[k], false)
+  }
+
+  claim every k in 0..32 {
+    has_bit32(result.ends, k) == brightens(strip[k], setting.ends[k], false)
+  }
+
   sent = Halves.of(fade(strip))
   Reached {
     above: sent.exceeds(setting.above),
-    below: Halves.of(either(fade(strip), sun_in(strip))).exceeds(setting.below),
+    below: Halves.of(with_sun(fade(strip), sun_in(strip))).exceeds(setting.below),
     flanks: sent.exceeds(setting.flanks),
     ends: sent.exceeds(setting.ends),
   }
@@ -127,31 +263,133 @@ pub inline fn may_brighten(strip: Strip, setting: Setting) -> Reached {
 
 // Returns the neighbors that may have had their light from the levels that a strip has lost.
 pub inline fn may_have_lit(before: Strip, after: Strip, setting: Setting) -> Reached {
-  lost = Halves.of(before).pair(Halves.of(after), (a, b) => if a == b { 0 } else { a }).joined()
+  claim every k in 0..32 {
+    has_bit32(result.above, k) == strands(before[k], after[k], setting.above[k], false)
+  }
+
+  claim every k in 0..32 {
+    has_bit32(result.below, k) == strands(before[k], after[k], setting.below[k], true)
+  }
+
+  claim every k in 0..32 {
+    has_bit32(result.flanks, k) == strands(before[k], after[k], setting.flanks[k], false)
+  }
+
+  claim every k in 0..32 {
+    has_bit32(result.ends, k) == strands(before[k], after[k], setting.ends[k], false)
+  }
+
+  lost = lost_levels(before, after)
   sent = Halves.of(fade(lost))
   Reached {
     above: sent.explains(setting.above),
-    below: Halves.of(either(fade(lost), sun_in(lost))).explains(setting.below),
+    below: Halves.of(with_sun(fade(lost), sun_in(lost))).explains(setting.below),
     flanks: sent.explains(setting.flanks),
     ends: sent.explains(setting.ends),
   }
 }
 
+inline fn lost_levels(before: Strip, after: Strip) -> Strip {
+  claim every k in 0..32 {
+    every c in 0..4 {
+      level(result[k], c)
+        == if level(before[k], c) == level(after[k], c) { 0 } else { level(before[k], c) }
+    }
+  }
+
+  Halves.of(before).pair(Halves.of(after), (a, b) => if a == b { 0 } else { a }).joined()
+}
+
+inline fn with_sun(strip: Strip, sun: Strip) -> Strip {
+  proved require every k in 0..32 { sun[k].bits == 0 or sun[k].bits == 0xf000 }
+  claim every k in 0..32 {
+    every c in 0..4 {
+      level(result[k], c) == if c == 0 and sun[k].bits != 0 { 15 } else { level(strip[k], c) }
+    }
+  }
+
+  either(strip, sun)
+}
+
 // What a Setting gives a strip, which stays the same while light runs along it.
-type Outside { brightest: Halves, sun: Strip }
+type Outside { brightest: Halves, sun: Strip, setting: ProofOnly<Setting> }
+  claim @brightest.is_split() and @setting.has_bare_ends()
+  claim every k in 0..32 {
+    @sun[k].bits == if level(@setting.above[k], 0) == 15 { 0xf000 } else { 0 }
+  }
+  claim every k in 0..32 {
+    every c in 0..4 {
+      @brightest.level(k, c) == max(
+        max(level(@setting.above[k], c), level(@setting.below[k], c)),
+        max(level(@setting.flanks[k], c), level(@setting.ends[k], c)),
+      )
+    }
+  }
 
 inline fn Outside.of(setting: Setting) -> Outside {
+  proved require setting.has_bare_ends()
+  claim result.setting == setting
+
   vertical = Halves.loose(setting.above).brighter(Halves.loose(setting.below))
   brightest = vertical.brighter(Halves.loose(setting.ends)).brighter(Halves.loose(setting.flanks))
-  Outside { brightest, sun: sun_in(setting.above) }
+  Outside { brightest, sun: sun_in(setting.above), setting: proof_only(setting) }
 }
 
 // Returns the light that reaches each block from outside the strip.
-inline fn Outside.entering(self) -> Strip { either(fade(@brightest.joined()), @sun) }
+inline fn Outside.entering(self) -> Strip {
+  claim every k in 0..32 {
+    every c in 0..4 {
+      level(result[k], c) == max(best_arrival(@setting.around([dark; 32], k), c), 0)
+    }
+  }
+
+  with_sun(fade(@brightest.joined()), @sun)
+}
 
 // Returns the light that reaches each block from its six neighbors.
 inline fn Outside.arriving(self, strip: Strip) -> Strip {
-  // A block at an end takes its one neighbor in the row twice.
+  claim every k in 0..32 {
+    every c in 0..4 {
+      level(result[k], c) == max(best_arrival(@setting.around(strip, k), c), 0)
+    }
+  }
+
+  (west, east, across) = neighbors_within(strip)
+  lengthwise = Halves.loose(west).brighter(Halves.loose(east))
+  best = @brightest.brighter(Halves.loose(across)).brighter(lengthwise).joined()
+  prove every k in 0..32 {
+    every c in 0..4 {
+      level(best[k], c) == max(
+        max(@brightest.level(k, c), level(across[k], c)),
+        max(level(west[k], c), level(east[k], c)),
+      )
+    }
+  }
+
+  prove every k in 0..32 {
+    every c in 0..4 {
+      level(best[k], c) == material.brightest(@setting.around(strip, k), c)
+    }
+  }
+
+  with_sun(fade(best), @sun)
+}
+
+// Returns each block's neighbors to the west, to the east and in the other row. A block at an end
+// takes its one neighbor in the row twice.
+inline fn neighbors_within(strip: Strip) -> (Strip, Strip, Strip) {
+  claim every k in 0..32 {
+    result.0[k] == if k % 16 == 0 { strip[k + 1] } else { strip[k - 1] }
+  }
+
+  claim every k in 0..32 {
+    result.1[k] == if k % 16 == 15 { strip[k - 1] } else { strip[k + 1] }
+  }
+
+  claim every k in 0..32 {
+    result.2[k] == if k < 16 { strip[k + 16] } else { strip[k - 16] }
+  }
+
   var west = [dark; 32], east = [dark; 32], across = [dark; 32]
   for k in 0..32 {
     west[k] = strip[if k % 16 == 0 { k + 1 } else { k - 1 }]
@@ -162,12 +400,22 @@ inline fn Outside.arriving(self, strip: Strip) -> Strip {
   }
 
   for k in 0..32 { across[k] = strip[k ^ 16] }
-  lengthwise = Halves.loose(west).brighter(Halves.loose(east))
-  either(fade(@brightest.brighter(Halves.loose(across)).brighter(lengthwise).joined()), @sun)
+  (west, east, across)
 }
 
 // Keeps the levels that are no more than their due, and takes the others from the glow.
 inline fn supported(strip: Strip, due: Strip, glow: Strip) -> Strip {
+  claim every k in 0..32 {
+    every c in 0..4 {
+      level(result[k], c)
+        == if level(strip[k], c) <= level(due[k], c) {
+          level(strip[k], c)
+        } else {
+          level(glow[k], c)
+        }
+    }
+  }
+
   (a, b, c) = (Halves.of(strip), Halves.of(due), Halves.of(glow))
   var high = [u8(0); 64], low = [u8(0); 64]
   for k in 0..64 {
@@ -190,7 +438,9 @@ inline fn fade(strip: Strip) -> Strip {
 }
 
 inline fn sun_in(strip: Strip) -> Strip {
-  claim every k in 0..32 { result[k] == direct_sun(strip[k]) }
+  claim every k in 0..32 {
+    result[k].bits == if level(strip[k], 0) == 15 { 0xf000 } else { 0 }
+  }
 
   each_light(strip, direct_sun)
 }

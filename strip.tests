@@ -29,10 +29,20 @@ fn Case.new(seed: Int) -> Case {
   Case { strip: s[7], setting, materials }
 }
 
-fn Case.admit(self, arriving: Strip) -> Strip {
+fn Case.tints(self) -> Tints {
   var tints = Tints { glow: [dark; 32], absorbed: [dark; 32] }
   for k, it in @materials { (tints.glow[k], tints.absorbed[k]) = (it.glow, it.absorbed) }
-  tints.admit(arriving)
+  tints
+}
+
+fn Case.spread(self, start: Strip) -> Strip {
+  tints = @tints()
+  spread(start, @setting, proof_only(tints), light => tints.admit(light))
+}
+
+fn Case.withdraw(self, start: Strip) -> (Strip, Bool) {
+  tints = @tints()
+  withdraw(start, @setting, proof_only(tints), light => tints.admit(light))
 }
 
 fn Case.due(self, strip: Strip, k: Int) -> Light {
@@ -66,10 +76,10 @@ test "withdrawing puts out just the levels that are above their due" (seed: Int)
   var case = Case.new(seed)
 
   // The light is either anything at all, or what's left when one neighbor goes dark.
-  lit = spread([dark; 32], case.setting, light => case.admit(light))
+  lit = case.spread([dark; 32])
   case.setting.flanks = [dark; 32]
   for start in [case.strip, lit] {
-    (after, is_too_dark) = withdraw(start, case.setting, light => case.admit(light))
+    (after, is_too_dark) = case.withdraw(start)
     expect after == case.plain_withdraw(start)
     expect every k in 0..32 { minus(after[k], start[k]) == dark }
     expect is_too_dark == any k in 0..32 { after[k] != case.due(after, k) }
@@ -78,9 +88,8 @@ test "withdrawing puts out just the levels that are above their due" (seed: Int)
 
 test "a strip ends up with the light that the rule gives, whatever it had before" (seed: Int) {
   case = Case.new(seed)
-  (after, _) = withdraw(case.strip, case.setting, light => case.admit(light))
-  expect spread(after, case.setting, light => case.admit(light))
-    == until_still([dark; 32], (strip, k) => case.due(strip, k))
+  (after, _) = case.withdraw(case.strip)
+  expect case.spread(after) == until_still([dark; 32], (strip, k) => case.due(strip, k))
 }
 
 fn plain_reach(strip: Strip, setting: Setting, test: fn(Light, Light) -> Bool) -> Reached {

@@ -3,11 +3,11 @@
 // This is where the time goes. Whether a strip changes, or reaches a neighbor, is hard to predict
 // and known late, so little here branches on it.
 import masks { bitmask_x16 }
-import ./blocks { Layer }
+import ./blocks { Blocks, Layer }
 import ./grid { Grid }
 import ./lightmap { is_shared }
 import ./queue { Waiting }
-import ./strip { Setting, Strip, StripNumber, differences, east_end, only, west_end }
+import ./strip { Setting, Strip, StripNumber, Tints, differences, east_end, only, west_end }
 
 pub type Task = withdraw | spread
 
@@ -52,14 +52,7 @@ pub inline fn visit(
       n = next_strip(rest, from_origin)
       (before, setting) = (grid.light.strip(cells.own + 32 * n), grid.light.setting(cells, n))
       grid.light.look_ahead(cells, n)
-      (after, is_too_dark) = if grid.blocks.special(layer)[n] == 0 {
-        open = grid.blocks.open(layer)[n]
-        repaired(task, before, setting, light => only(open, light))
-      } else {
-        tints = grid.blocks.tints(layer, n)
-        repaired(task, before, setting, light => tints.admit(light))
-      }
-
+      (after, is_too_dark) = repaired(grid.blocks, layer, n, task, before, setting)
       blocks = differences(before, after)
       if is_shared(cells.own) & (blocks != 0) {
         needs_cells = true
@@ -125,14 +118,34 @@ inline fn next_strip(strips: u32, from_origin: u32) -> StripNumber {
 
 // Returns a strip's new light, and whether any of it is darker than its due.
 inline fn repaired(
+  blocks: Blocks,
+  layer: Layer,
+  n: StripNumber,
   task: Task,
   before: Strip,
   setting: Setting,
+) -> (Strip, Bool) {
+  proved require setting.has_bare_ends()
+
+  if blocks.special(layer)[n] == 0 {
+    open = blocks.open(layer)[n]
+    perform(task, before, setting, proof_only(Tints.plain(open)), light => only(open, light))
+  } else {
+    tints = blocks.tints(layer, n)
+    perform(task, before, setting, proof_only(tints), light => tints.admit(light))
+  }
+}
+
+inline fn perform(
+  task: Task,
+  before: Strip,
+  setting: Setting,
+  tints: ProofOnly<Tints>,
   admit: fn(Strip) -> Strip,
 ) -> (Strip, Bool) {
   match task {
-    :withdraw => strip.withdraw(before, setting, admit)
-    :spread => (strip.spread(before, setting, admit), false)
+    :withdraw => strip.withdraw(before, setting, tints, admit)
+    :spread => (strip.spread(before, setting, tints, admit), false)
   }
 }
 
