@@ -7,7 +7,7 @@ import ./queue { Queue }
 import ./tests/games { Board, Game }
 
 // All that's known of one layer. The strips are those that its queues would really hand out.
-data Sheet {
+data Snapshot {
   light: List<Light>,
   ids: List<MaterialId> = [],
   is_joined: Bool = false,
@@ -38,18 +38,18 @@ fn World.layer_light(self, layer: Layer) -> [Light] {
 }
 
 // Remembers the last look, so that it only has to judge the layers near a difference.
-type Audit { sheets: Map<Place, Sheet> = Map() }
+type Audit { snapshots: Map<Place, Snapshot> = Map() }
 
 // Reading the ids is slow, and only `has_new_blocks` does it.
 fn Audit.check(edit self, world: World, has_new_blocks: Bool) {
   var withdrawals = drained(world.repair.withdrawals), spreads = drained(world.repair.spreads)
-  var before = replace(edit @sheets, Map()), changed = List<Place>()
+  var before = replace(edit @snapshots, Map()), changed = List<Place>()
   for chunk in world.loaded_chunks() {
     Chunk { x, y, z } = world.grid.places[chunk]
     for layer in lowest_layer(chunk)..lowest_layer(chunk + 1) {
       place = (x, 16 * y + (layer & 15), z)
-      last = before.swap_remove(place) else Sheet { light: [] }
-      sheet = Sheet {
+      last = before.swap_remove(place) else Snapshot { light: [] }
+      snapshot = Snapshot {
         light: world.layer_light(layer),
         ids: if has_new_blocks {
           List.filled_by(256, spot => world.grid.blocks.id(layer, spot))
@@ -61,12 +61,12 @@ fn Audit.check(edit self, world: World, has_new_blocks: Bool) {
         spreads: spreads.swap_remove(layer) else 0,
       }
 
-      if sheet != last {
+      if snapshot != last {
         changed.push(place)
-        check_shortcuts(world.grid, layer, sheet)
+        check_shortcuts(world.grid, layer, snapshot)
       }
 
-      @sheets[place] = sheet
+      @snapshots[place] = snapshot
     }
   }
 
@@ -84,14 +84,17 @@ fn Audit.check(edit self, world: World, has_new_blocks: Bool) {
   for place in near { @check_dues(world, place) }
 }
 
-fn check_shortcuts(grid: Grid, layer: Layer, sheet: Sheet) {
+fn check_shortcuts(grid: Grid, layer: Layer, snapshot: Snapshot) {
   (summary, bit) = (grid.light.summary(u32(layer >> 4)), u16(1) << (layer & 15))
-  if summary.sunny & bit != 0 { expect sheet.light.all(it => it == sunlight) }
-  if summary.lit & bit == 0 or not sheet.is_joined { expect sheet.light.all(it => it == dark) }
-  if not sheet.is_joined { expect sheet.withdrawals | sheet.spreads == 0 }
+  if summary.sunny & bit != 0 { expect snapshot.light.all(it => it == sunlight) }
+  if summary.lit & bit == 0 or not snapshot.is_joined {
+    expect snapshot.light.all(it => it == dark)
+  }
+
+  if not snapshot.is_joined { expect snapshot.withdrawals | snapshot.spreads == 0 }
 
   (open, special) = (grid.blocks.open(layer), grid.blocks.special(layer))
-  for spot, id in sheet.ids {
+  for spot, id in snapshot.ids {
     (material, n, block) = (grid.blocks.materials[id], spot >> 5, u32(1) << (spot & 31))
     is_opaque = material.absorbed.bits == 0xffff
     is_plain = material.glow == dark and (is_opaque or material.absorbed == dark)
@@ -103,19 +106,19 @@ const dark_layer = List.filled(256, dark)
 const sunny_layer = List.filled(256, sunlight)
 
 fn Audit.light_of(self, world: World, place: Place) -> [Light] {
-  if @sheets.get(place) is some(sheet) { return sheet.light }
+  if @snapshots.get(place) is some(snapshot) { return snapshot.light }
   if place.1 == 16 * world.grid.chunks_high { sunny_layer } else { dark_layer }
 }
 
 // Checks the two invariants atop repair.stet in one layer.
 fn Audit.check_dues(self, world: World, place: Place) {
-  sheet = @sheets.get(place) else return
-  if not sheet.is_joined { return }
-  ((x, y, z), own) = (place, sheet.light[..])
+  snapshot = @snapshots.get(place) else return
+  if not snapshot.is_joined { return }
+  ((x, y, z), own) = (place, snapshot.light[..])
   (above, below) = (@light_of(world, (x, y + 1, z)), @light_of(world, (x, y - 1, z)))
   (north, south) = (@light_of(world, (x, y, z - 1)), @light_of(world, (x, y, z + 1)))
   (west, east) = (@light_of(world, (x - 1, y, z)), @light_of(world, (x + 1, y, z)))
-  for spot, id in sheet.ids {
+  for spot, id in snapshot.ids {
     due = light_among(world.grid.blocks.materials[id], Around {
       above: above[spot],
       below: below[spot],
@@ -127,8 +130,8 @@ fn Audit.check_dues(self, world: World, place: Place) {
 
     if own[spot] == due { continue }
     strip = u8(1) << (spot >> 5)
-    expect minus(own[spot], due) == dark or sheet.withdrawals & strip != 0
-    expect minus(due, own[spot]) == dark or sheet.spreads & strip != 0
+    expect minus(own[spot], due) == dark or snapshot.withdrawals & strip != 0
+    expect minus(due, own[spot]) == dark or snapshot.spreads & strip != 0
   }
 }
 

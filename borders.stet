@@ -81,10 +81,10 @@ inline fn border_where(
   side: Face,
   test: fn(Strip, StripNumber) -> u32,
 ) -> u8 {
-  first = grid.light.first_cell(layer)
+  sheet = grid.light.sheet(layer)
   var strips: u8 = 0
   each_bit(side.strips, n => {
-    strips |= u8(test(grid.light.strip(first + 32 * n), n) & side.blocks != 0) << n
+    strips |= u8(test(grid.light.strip(sheet, n), n) & side.blocks != 0) << n
   })
 
   strips

@@ -11,7 +11,7 @@ test "a chunk reuses another's cells, and gets none of its light" {
   map.make_room(2)
   map.fill_with_sun(0, 8)
   for layer in [2, 6, 10, 14] {
-    map.set_strip(map.first_cell(layer) + 224, [Light(1, 2, 3, 4); 32])
+    map.set_strip(map.sheet(layer), 7, [Light(1, 2, 3, 4); 32])
     map.layer_changed(layer)
   }
 

@@ -15,29 +15,79 @@ pub type Queue {
   // For each layer of the world, a bit for each strip that's waiting.
   waiting: List<u8> = [],
 }
+  claim @head <= @tail <= @slots.size
+  claim every at in @head..@tail { @slots[at] / 8 < @waiting.size }
+  // A layer is in line once if any of its strips is waiting, and otherwise not at all.
+  claim every layer in 0..@waiting.size {
+    turns(@slots[@head..@tail], layer) == Int(@waiting[layer] != 0)
+  }
 
-pub fn Queue.new() -> Queue { Queue {} }
+spec fn turns(line: [Size], layer: Int) -> Int { line.count(entry => entry / 8 == layer) }
+
+pub spec fn Queue.strips(self, layer: Int) -> u8 {
+  if 0 <= layer < @waiting.size { @waiting[layer] } else { 0 }
+}
+
+pub fn Queue.new() -> Queue {
+  claim every layer: Layer { result.strips(layer) == 0 }
+
+  Queue {}
+}
 
 // Makes the queue know of the layers below `end`.
-pub fn Queue.make_room(edit self, end: Layer) { @waiting.grow_to(end, 0) }
+pub fn Queue.make_room(edit self, end: Layer) {
+  claim every layer: Layer { @strips(layer) == (old self).strips(layer) }
+
+  @waiting.grow_to(end, 0)
+}
 
 // Removes the layers in low..high.
 pub fn Queue.retire(edit self, low: Layer, high: Layer) {
+  claim every layer: Layer {
+    @strips(layer) == if low <= layer < high { 0 } else { (old self).strips(layer) }
+  }
+
   var strips: u8 = 0
   for edit waiting in @waiting[low..high] { strips |= replace(edit waiting, 0) }
+  prove every layer in 0..@waiting.size {
+    @waiting[layer] == if low <= layer < high { 0 } else { (old @waiting)[layer] }
+  }
+
+  prove if strips == 0 {
+    every layer in low..high { (old @waiting)[layer] == 0 }
+  }
+
   if strips == 0 { return }
 
   end = replace(edit @tail, @head)
   for at in @head..end {
+    invariant @head <= @tail <= at and @slots.size == (old @slots).size
+    invariant every later in at..end { @slots[later] == (old @slots)[later] }
+    invariant every kept in @head..@tail { @slots[kept] / 8 < @waiting.size }
+    invariant every layer in 0..@waiting.size {
+      turns(@slots[@head..@tail], layer)
+        == if low <= layer < high { 0 } else { turns((old @slots)[@head..at], layer) }
+    }
+
     entry = @slots[at]
     @slots[@tail] = entry
     @tail += Int(not low <= entry >> 3 < high)
   }
 }
 
-pub inline fn Queue.is_empty(self) -> Bool { @head == @tail }
+pub inline fn Queue.is_empty(self) -> Bool {
+  claim result == (@head == @tail)
+  claim if result {
+    every layer: Layer { @strips(layer) == 0 }
+  }
+
+  @head == @tail
+}
 
 pub inline fn Queue.first(self) -> Waiting? {
+  claim (result is none) == @is_empty()
+  claim if result is some(first) { first.strips == @strips(first.layer) and first.strips != 0 }
+
   if @is_empty() { return none }
   entry = @slots[@head]
   Waiting { layer: entry >> 3, strips: @waiting[entry >> 3], origin: entry & 7 }
@@ -45,12 +95,22 @@ pub inline fn Queue.first(self) -> Waiting? {
 
 // Says which of the first layer's strips are still waiting. With none, it leaves the queue.
 pub inline fn Queue.set_first(edit self, strips: u8) {
+  proved require not @is_empty()
+  claim (old self).first() is some(first) and every layer: Layer {
+    @strips(layer) == if layer == first.layer { strips } else { (old self).strips(layer) }
+  }
+
   @waiting[@slots[@head] >> 3] = strips
   @head += Int(strips == 0)
 }
 
 // Adds some of a layer's strips, or perhaps none.
 pub inline fn Queue.push(edit self, layer: Layer, strips: u8, origin: StripNumber = 0) {
+  claim every other: Layer {
+    @strips(other)
+      == if other == layer { (old self).strips(other) | strips } else { (old self).strips(other) }
+  }
+
   @push_all([layer], [strips], [origin])
 }
 
@@ -62,10 +122,25 @@ pub inline fn Queue.push_all<n>(
   strips: [u8; n],
   origins: [StripNumber; n],
 ) {
+  claim every layer: Layer {
+    @strips(layer) == with_pushed((old self).strips(layer), layer, layers, strips, n)
+  }
+
   if @tail + n > @slots.size { @compact(n) }
   edit free = @slots[@tail..@tail + n]
   var added = 0
   for i in 0..n {
+    invariant 0 <= added <= i and free.size == n and @waiting.size == (old @waiting).size
+    invariant every at in 0..added { free[at] / 8 < @waiting.size }
+    invariant every done in 0..i { layers[done] < @waiting.size }
+    invariant every layer in 0..@waiting.size {
+      @waiting[layer] == with_pushed((old @waiting)[layer], layer, layers, strips, i)
+    }
+
+    invariant every layer in 0..@waiting.size {
+      Int((old @waiting)[layer] != 0) + turns(free[..added], layer) == Int(@waiting[layer] != 0)
+    }
+
     before = @waiting[layers[i]]
     @waiting[layers[i]] = before | strips[i]
     free[added] = 8 * layers[i] + origins[i]
@@ -75,11 +150,24 @@ pub inline fn Queue.push_all<n>(
   @tail += added
 }
 
+// A layer's strips after the first `count` of some pushes.
+pub spec fn with_pushed(before: u8, layer: Int, layers: [Layer], strips: [u8], count: Int) -> u8 {
+  require 0 <= count <= min(layers.size, strips.size)
+  claim if every i in 0..count { layers[i] != layer or strips[i] == 0 } { result == before }
+
+  if count == 0 { return before }
+  earlier = with_pushed(before, layer, layers, strips, count - 1)
+  if layers[count - 1] == layer { earlier | strips[count - 1] } else { earlier }
+}
+
 // Moves the layers to the front, and leaves more free slots than were moved, so that the cost of
 // moving is constant for each push.
 fn Queue.compact(edit self, spare: Size) {
+  claim @waiting == old @waiting
+
   size = @tail - @head
   @slots.copy_items(@head, 0, size)
   (@head, @tail) = (0, size)
   @slots.grow_to(4 * size + 4 * spare, 0)
+  prove @slots[..size] == (old @slots)[old @head..old @tail]
 }

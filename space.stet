@@ -38,3 +38,10 @@ pub data Region { low: Position, high: Position }
 pub fn Region.has(self, block: Position) -> Bool {
   @low.x <= block.x <= @high.x and @low.y <= block.y <= @high.y and @low.z <= block.z <= @high.z
 }
+
+// Whether a region has the block at one spot of a chunk's layer y.
+pub spec fn Region.covers(self, chunk: Chunk, y: Int, spot: Int) -> Bool {
+  @low.x <= 16 * chunk.x + spot % 16 <= @high.x
+    and @low.y <= 16 * chunk.y + y <= @high.y
+    and @low.z <= 16 * chunk.z + spot / 16 <= @high.z
+}

@@ -199,7 +199,7 @@ proof fn dues_rise(tints: Tints, dimmer: Strip, brighter: Strip, setting: Settin
 // What plain air and plain rock make of the light that arrives.
 pub inline fn only(blocks: u32, strip: Strip) -> Strip {
   claim every k in 0..32 {
-    result[k] == if has_bit32(blocks, k) { strip[k] } else { dark }
+    result[k] == if has_bit(blocks, k) { strip[k] } else { dark }
   }
 
   var kept = strip
@@ -213,8 +213,7 @@ pub inline fn only(blocks: u32, strip: Strip) -> Strip {
 // The materials of a strip that has only plain air, in these blocks, and plain rock.
 pub fn Tints.plain(open: u32) -> Tints {
   claim every k in 0..32 {
-    result.glow[k] == dark
-      and result.absorbed[k].bits == if has_bit32(open, k) { 0 } else { 0xffff }
+    result.glow[k] == dark and result.absorbed[k].bits == if has_bit(open, k) { 0 } else { 0xffff }
   }
 
   Tints { glow: [dark; 32], absorbed: only(~open, [Light { bits: 0xffff }; 32]) }
@@ -228,7 +227,7 @@ pub inline fn Tints.admit(self, arriving: Strip) -> Strip {
 }
 
 pub inline fn differences(a: Strip, b: Strip) -> u32 {
-  claim every k in 0..32 { has_bit32(result, k) == (a[k] != b[k]) }
+  claim every k in 0..32 { has_bit(result, k) == (a[k] != b[k]) }
   claim (result == 0) == (a == b)
 
   bitmask_x32(k => a[k].bits != b[k].bits)
@@ -237,19 +236,19 @@ pub inline fn differences(a: Strip, b: Strip) -> u32 {
 // Returns the neighbors that this light would brighten, if they were air.
 pub inline fn may_brighten(strip: Strip, setting: Setting) -> Reached {
   claim every k in 0..32 {
-    has_bit32(result.above, k) == brightens(strip[k], setting.above[k], false)
+    has_bit(result.above, k) == brightens(strip[k], setting.above[k], false)
   }
 
   claim every k in 0..32 {
-    has_bit32(result.below, k) == brightens(strip[k], setting.below[k], true)
+    has_bit(result.below, k) == brightens(strip[k], setting.below[k], true)
   }
 
   claim every k in 0..32 {
-    has_bit32(result.flanks, k) == brightens(strip[k], setting.flanks[k], false)
+    has_bit(result.flanks, k) == brightens(strip[k], setting.flanks[k], false)
   }
 
   claim every k in 0..32 {
-    has_bit32(result.ends, k) == brightens(strip[k], setting.ends[k], false)
+    has_bit(result.ends, k) == brightens(strip[k], setting.ends[k], false)
   }
 
   sent = Halves.of(fade(strip))
@@ -264,19 +263,19 @@ pub inline fn may_brighten(strip: Strip, setting: Setting) -> Reached {
 // Returns the neighbors that may have had their light from the levels that a strip has lost.
 pub inline fn may_have_lit(before: Strip, after: Strip, setting: Setting) -> Reached {
   claim every k in 0..32 {
-    has_bit32(result.above, k) == strands(before[k], after[k], setting.above[k], false)
+    has_bit(result.above, k) == strands(before[k], after[k], setting.above[k], false)
   }
 
   claim every k in 0..32 {
-    has_bit32(result.below, k) == strands(before[k], after[k], setting.below[k], true)
+    has_bit(result.below, k) == strands(before[k], after[k], setting.below[k], true)
   }
 
   claim every k in 0..32 {
-    has_bit32(result.flanks, k) == strands(before[k], after[k], setting.flanks[k], false)
+    has_bit(result.flanks, k) == strands(before[k], after[k], setting.flanks[k], false)
   }
 
   claim every k in 0..32 {
-    has_bit32(result.ends, k) == strands(before[k], after[k], setting.ends[k], false)
+    has_bit(result.ends, k) == strands(before[k], after[k], setting.ends[k], false)
   }
 
   lost = lost_levels(before, after)
@@ -573,7 +572,7 @@ inline fn Halves.minus(self, other: Halves) -> Halves {
 inline fn Halves.exceeds(self, strip: Strip) -> u32 {
   proved require @is_masked()
   claim every k in 0..32 {
-    has_bit32(result, k) == any c in 0..4 { @level(k, c) > level(strip[k], c) }
+    has_bit(result, k) == any c in 0..4 { @level(k, c) > level(strip[k], c) }
   }
 
   differences(@minus(Halves.loose(strip)).overlaid(), [dark; 32])
@@ -583,7 +582,7 @@ inline fn Halves.exceeds(self, strip: Strip) -> u32 {
 inline fn Halves.explains(self, strip: Strip) -> u32 {
   proved require @is_masked()
   claim every k in 0..32 {
-    has_bit32(result, k) == any c in 0..4 { 0 < level(strip[k], c) <= @level(k, c) }
+    has_bit(result, k) == any c in 0..4 { 0 < level(strip[k], c) <= @level(k, c) }
   }
 
   explained = @pair(Halves.of(strip), (sent, level) => if level <= sent { level } else { 0 })

@@ -50,16 +50,16 @@ pub inline fn visit(
     var flanks = [u32(0); 8], ends = [u32(0); 8], rest = pass
     while rest != 0 {
       n = next_strip(rest, from_origin)
-      (before, setting) = (grid.light.strip(cells.own + 32 * n), grid.light.setting(cells, n))
+      (before, setting) = (grid.light.strip(cells.own, n), grid.light.setting(cells, n))
       grid.light.look_ahead(cells, n)
       (after, is_too_dark) = repaired(grid.blocks, layer, n, task, before, setting)
       blocks = differences(before, after)
-      if is_shared(cells.own) & (blocks != 0) {
+      if is_shared(cells.own.first) & (blocks != 0) {
         needs_cells = true
         break
       }
 
-      grid.light.set_strip(cells.own + 32 * n, after)
+      grid.light.set_strip(cells.own, n, after)
       neighbors = match task {
         :withdraw => strip.may_have_lit(before, after, setting)
         :spread => strip.may_brighten(after, setting)
