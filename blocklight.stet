@@ -57,6 +57,7 @@ pub data Update {
 }
 
 pub type World { grid: Grid, repair: Repair }
+  claim @grid.light.is_summarized()
 
 // Makes a world with no columns loaded. Its blocks' y will be from 0 to 16 * chunks_high - 1.
 pub fn World.new(materials: [Material], chunks_high: Int) -> World fails Problem {

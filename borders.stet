@@ -12,6 +12,9 @@ import ./strip { Strip, StripNumber }
 // Gives direct sunlight to the top layers of a chunk that was just joined, as far down as they're
 // all air, and queues whatever else may be too dark. Returns a bit for each layer that it lit.
 pub simd fn first_light(edit grid: Grid, edit spreads: Queue, chunk: ChunkId) -> u16 {
+  proved require grid.light.is_summarized()
+  claim grid.light.is_summarized()
+
   (lowest, above) = (lowest_layer(chunk), grid.light.summary(grid.neighbor(chunk, :above)))
   shaded = if above.sunny & 1 == 0 { chunk_side } else { grid.blocks.height_in_chunk(lowest) }
   grid.light.fill_with_sun(chunk, shaded)

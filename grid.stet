@@ -50,6 +50,8 @@ pub data Grid {
 }
 
 pub fn Grid.new(materials: [Material], chunks_high: Size) -> Grid {
+  claim result.light.is_summarized()
+
   var grid = Grid { chunks_high, blocks: Blocks.new(materials), light: Lightmap.new() }
   _ = grid.grow(2)
   grid.light.fill_with_sun(sky_chunk, 0)
@@ -97,6 +99,9 @@ pub inline fn Grid.around(self, layer: Layer) -> [Layer; 6] {
 // Adds a dark column, and returns its lowest chunk, or none if one of the ids isn't a material's.
 pub fn Grid.add_column(edit self, column: Column, ids: [u16]) -> ChunkId? {
   require ids.size == @column_volume()
+  proved require @columns.bottom(column.x, column.z) is none
+  proved require @light.is_summarized()
+  claim @light.is_summarized()
 
   bottom = @vacant.pop() else @grow(@chunks_high)
   if not @blocks.load(lowest_layer(bottom), ids) {
@@ -111,6 +116,9 @@ pub fn Grid.add_column(edit self, column: Column, ids: [u16]) -> ChunkId? {
 
 // Adds some chunks, and returns the first.
 fn Grid.grow(edit self, count: Size) -> ChunkId {
+  proved require @light.is_summarized()
+  claim @light.is_summarized()
+
   @links.grow_by(6 * count, void_chunk)
   @places.grow_by(count, nowhere)
   @blocks.make_room(lowest_layer(@places.size))
@@ -130,10 +138,15 @@ pub fn Grid.join(edit self, chunk: ChunkId) {
 }
 
 pub fn Grid.remove_column(edit self, column: Column) {
+  proved require @light.is_summarized()
+  claim @light.is_summarized()
+
   bottom = @columns.remove(column) else panic("the column is loaded")
   @vacant.push(bottom)
   @blocks.unload(lowest_layer(bottom), lowest_layer(bottom + @chunks_high))
   for chunk in bottom..u32(bottom + @chunks_high) {
+    invariant @light.is_summarized()
+
     @light.darken(u32(chunk))
     for side in sides {
       @link(@neighbor(u32(chunk), side), side.opposite(), void_chunk)

@@ -84,6 +84,10 @@ pub spec fn Lightmap.known(self, chunk: Int) -> Summary {
   if 0 <= chunk < @summaries.size { @summaries[chunk] } else { Summary {} }
 }
 
+pub spec fn Lightmap.is_laid_out_as(self, other: Lightmap) -> Bool {
+  @slots == other.slots and @summaries == other.summaries
+}
+
 // Whether every chunk's summary is true.
 pub spec fn Lightmap.is_summarized(self) -> Bool {
   every layer: Layer {
@@ -145,10 +149,6 @@ pub fn Lightmap.unshare(edit self, chunk: ChunkId) {
 
 // Puts direct sunlight in all but the lowest layers of a dark chunk.
 pub inline fn Lightmap.fill_with_sun(edit self, chunk: ChunkId, dark_layers: LayerCount) {
-  proved require every layer: Layer {
-    every spot in 0..256 { layer / 16 != chunk or @of(layer, spot) == dark }
-  }
-
   claim every layer: Layer {
     every spot in 0..256 {
       @of(layer, spot)
@@ -171,6 +171,8 @@ pub inline fn Lightmap.fill_with_sun(edit self, chunk: ChunkId, dark_layers: Lay
     @slots[chunk] = sunny_slot
   } else if dark_layers < chunk_side {
     @give_cells(chunk, dark_layers)
+  } else {
+    @slots[chunk] = dark_slot
   }
 }
 
@@ -480,7 +482,7 @@ pub inline fn Lightmap.set_strip(edit self, sheet: Sheet, n: StripNumber, strip:
   proved require @holds(sheet)
   proved require not @shares(sheet.layer / 16)
     or every k in 0..32 { strip[k] == @of(sheet.layer, 32 * n + k) }
-  claim @slots == old @slots and @summaries == old @summaries
+  claim @is_laid_out_as(old self)
   claim every layer: Layer {
     every spot in 0..256 {
       @of(layer, spot)

@@ -77,12 +77,17 @@ pub fn Repair.column_leaving(edit self, grid: Grid, bottom: ChunkId) {
 
 // Returns the number of steps that it took.
 pub fn Repair.run(edit self, edit grid: Grid, allowance: Size) -> Size {
+  proved require grid.light.is_summarized()
+  claim grid.light.is_summarized()
+
   // All old light goes before any spreads, or it could spread back to where it was withdrawn from.
   var left = @withdraw(edit grid, allowance)
   left = @spread(edit grid, left)
 
   // New columns come last, so that a player's change isn't kept waiting while the world loads.
   while left > 0 and not @new_columns.is_empty() {
+    invariant grid.light.is_summarized()
+
     steps = min(left, steps_to_join - @saved_steps)
     left -= steps
     @saved_steps += steps
@@ -102,6 +107,9 @@ pub fn Repair.take_regions(edit self, grid: Grid) -> List<Region> {
 }
 
 fn Repair.join_next_chunk(edit self, edit grid: Grid) {
+  proved require grid.light.is_summarized()
+  claim grid.light.is_summarized()
+
   edit column = @new_columns.first() else panic("a column is waiting")
 
   chunk = column.top
@@ -113,10 +121,18 @@ fn Repair.join_next_chunk(edit self, edit grid: Grid) {
 
 // These two work through a queue, and return what's left of the allowance.
 simd fn Repair.withdraw(edit self, edit grid: Grid, allowance: Size) -> Size {
+  proved require grid.light.is_summarized()
+  claim grid.light.is_summarized()
+  claim result <= allowance
+
   @work_through(edit grid, :withdraw, allowance)
 }
 
 simd fn Repair.spread(edit self, edit grid: Grid, allowance: Size) -> Size {
+  proved require grid.light.is_summarized()
+  claim grid.light.is_summarized()
+  claim result <= allowance
+
   @work_through(edit grid, :spread, allowance)
 }
 
@@ -125,8 +141,14 @@ inline fn Repair.queue(self, task: Task) -> edit Queue {
 }
 
 inline fn Repair.work_through(edit self, edit grid: Grid, task: Task, allowance: Size) -> Size {
+  proved require grid.light.is_summarized()
+  claim grid.light.is_summarized()
+  claim result <= allowance
+
   var left = allowance
   while left > 0 and @queue(task).first() is some(waiting) {
+    invariant grid.light.is_summarized() and left <= allowance
+
     (layer, origin, around) = (waiting.layer, waiting.origin, grid.around(waiting.layer))
     outcome = visit.visit(edit grid, task, waiting, around, left)
     left -= outcome.steps

@@ -35,6 +35,15 @@ pub inline fn visit(
   around: [Layer; 6],
   allowance: Size,
 ) -> Outcome {
+  claim every other: Layer {
+    every spot in 0..256 {
+      (other == waiting.layer and result.xs != 0)
+        or grid.light.of(other, spot) == (old grid).light.of(other, spot)
+    }
+  }
+
+  claim every chunk: Size { grid.light.known(chunk) == (old grid).light.known(chunk) }
+
   Waiting { layer, strips, origin } = waiting
   cells = grid.light.cells_around(layer, around)
   targets = if task is :spread { open_around(grid, layer, around) } else { Faces.filled(~u32(0)) }
@@ -43,12 +52,32 @@ pub inline fn visit(
   var changes = [u32(0); 8], reached = Faces.filled(0), needs_cells = false
 
   loop {
+    invariant every other: Layer {
+      every spot in 0..256 {
+        (other == waiting.layer and xs != 0)
+          or grid.light.of(other, spot) == (old grid).light.of(other, spot)
+      }
+    }
+
+    invariant grid.light.is_laid_out_as((old grid).light)
+    invariant if needs_cells { is_shared(cells.own.first) }
+
     var pass = unfinished
     while pass.count_ones() > left { pass &= pass - 1 }
 
     var changed = [u32(0); 8], above = [u32(0); 8], below = [u32(0); 8]
     var flanks = [u32(0); 8], ends = [u32(0); 8], rest = pass
     while rest != 0 {
+      invariant every other: Layer {
+        every spot in 0..256 {
+          (other == waiting.layer and xs != 0)
+            or grid.light.of(other, spot) == (old grid).light.of(other, spot)
+        }
+      }
+
+      invariant grid.light.is_laid_out_as((old grid).light)
+      invariant if needs_cells { is_shared(cells.own.first) }
+
       n = next_strip(rest, from_origin)
       (before, setting) = (grid.light.strip(cells.own, n), grid.light.setting(cells, n))
       grid.light.look_ahead(cells, n)
