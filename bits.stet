@@ -44,3 +44,22 @@ pub inline fn halves(bits: u64) -> (u32, u32) {
 
   (u32.wrap(bits), u32(bits >> 32))
 }
+
+pub inline fn union(a: u32, b: u32) -> u32 {
+  claim every k in 0..32 { has_bit(result, k) == (has_bit(a, k) or has_bit(b, k)) } by bits
+
+  a | b
+}
+
+pub inline fn bit_if(condition: Bool, n: Int) -> u32 {
+  require 0 <= n < 32
+  claim has_bit(result, n) == condition by bits
+
+  u32(condition) << n
+}
+
+pub inline fn low_byte(bits: u32) -> u8 {
+  claim every k in 0..8 { has_bit(result, k) == has_bit(bits, k) } by bits
+
+  u8.wrap(bits)
+}

@@ -1,6 +1,7 @@
 // The loaded world: where each column is kept, and which chunks touch.
 import ./blocks { Blocks, Layer, Spot }
 import ./directory { Directory }
+import ./dues { beside, linked }
 import ./lightmap { Lightmap }
 import ./material { Material }
 import ./space { Chunk, ChunkCoordinate, Column, Position, chunk_side, chunk_volume }
@@ -76,6 +77,8 @@ pub inline fn Grid.find(self, chunk: Chunk) -> ChunkId? {
 }
 
 pub inline fn Grid.neighbor(self, chunk: ChunkId, face: Face) -> ChunkId {
+  claim result == linked(@links, chunk, Int(face))
+
   @links[6 * Int(chunk) + Int(face)]
 }
 
@@ -85,6 +88,8 @@ pub inline fn Grid.is_joined(self, chunk: ChunkId) -> Bool {
 
 // Returns a layer's neighbors, in the order of Face.
 pub inline fn Grid.around(self, layer: Layer) -> [Layer; 6] {
+  claim every face in 0..6 { result[face] == beside(@links, layer, face) }
+
   (links, y) = (@links[6 * (layer >> 4)..][..6], layer & 15)
   [
     if y == 15 { lowest_layer(links[0]) } else { layer + 1 },

@@ -16,6 +16,17 @@ pub type StripNumber = Int where 0 <= it < 8
 pub const west_end: u32 = 0x0001_0001
 pub const east_end: u32 = 0x8000_8000
 
+pub proof fn rows_and_ends() {
+  claim every k in 0..32 { has_bit(0xffff_ffff, k) } by bits
+  claim every k in 0..32 {
+    has_bit(0xffff, k) == (k < 16) and has_bit(0xffff_0000, k) == (k >= 16)
+  } by bits
+
+  claim every k in 0..32 {
+    has_bit(west_end, k) == (k % 16 == 0) and has_bit(east_end, k) == (k % 16 == 15)
+  } by bits
+}
+
 // The light around a strip. Each neighbor is in the lane of the block that it touches.
 pub data Setting {
   above: Strip,

@@ -3,11 +3,20 @@
 // This is where the time goes. Whether a strip changes, or reaches a neighbor, is hard to predict
 // and known late, so little here branches on it.
 import masks { bitmask_x16 }
-import ./blocks { Blocks, Layer }
+import ./bits { bit_if, low_byte, union }
+import ./blocks { Blocks, Layer, is_open }
+import ./dues {
+  all_near, beside, crosses, is_off, is_target, moves, near, needs, next_layer, next_spot,
+  other_than, reaches,
+}
+import ./dues { new_needs_are_reached, reach_adds_up, same_light_has_same_needs }
 import ./grid { Grid }
-import ./lightmap { is_shared }
+import ./light { level }
+import ./lightmap { Cells, is_shared }
 import ./queue { Waiting }
-import ./strip { Setting, Strip, StripNumber, Tints, differences, east_end, only, west_end }
+import ./strip {
+  Reached, Setting, Strip, StripNumber, Tints, differences, east_end, only, rows_and_ends, west_end,
+}
 
 pub type Task = withdraw | spread
 
@@ -35,114 +44,605 @@ pub inline fn visit(
   around: [Layer; 6],
   allowance: Size,
 ) -> Outcome {
-  claim every other: Layer {
-    every spot in 0..256 {
-      (other == waiting.layer and result.xs != 0)
-        or grid.light.of(other, spot) == (old grid).light.of(other, spot)
-    }
+  spec own = waiting.layer
+  spec was = old grid
+  proved require own < 1 << 36 and is_ready(grid, task, own)
+  proved require every face in 0..6 {
+    around[face] == beside(grid.links, own, face) and around[face] != own
   }
 
-  claim every chunk: Size { grid.light.known(chunk) == (old grid).light.known(chunk) }
+  claim result.steps <= allowance
+  claim every chunk: Size { grid.light.known(chunk) == was.light.known(chunk) }
+  claim has_moved(was, grid, task, own)
+  claim every spot in 0..256 {
+    grid.light.of(own, spot) == was.light.of(own, spot)
+      or (has_bit(result.xs, spot % 16) and has_bit(result.zs, spot / 16))
+  }
+
+  claim if covers(waiting.strips, was, task, own) { covers(result.unfinished, grid, task, own) }
+  claim reports_darkness(result.too_dark, was, grid, task, own)
+  claim every spot in 0..256 {
+    every face in 0..6 {
+      if escapes(was, grid, task, own, spot, face) {
+        has_bit(result.onward[face], next_spot(spot, face) / 32)
+      }
+    }
+  }
 
   Waiting { layer, strips, origin } = waiting
   cells = grid.light.cells_around(layer, around)
   targets = if task is :spread { open_around(grid, layer, around) } else { Faces.filled(~u32(0)) }
-  from_origin = u32(0xff) << origin
   var left = allowance, unfinished = u32(strips), too_dark: u32 = 0, xs: u32 = 0
   var changes = [u32(0); 8], reached = Faces.filled(0), needs_cells = false
 
   loop {
-    invariant every other: Layer {
-      every spot in 0..256 {
-        (other == waiting.layer and xs != 0)
-          or grid.light.of(other, spot) == (old grid).light.of(other, spot)
+    invariant left <= allowance and unfinished < 256 and grid.light.is_laid_out_as(was.light)
+    invariant has_moved(was, grid, task, own)
+    invariant every spot in 0..256 {
+      grid.light.of(own, spot) == was.light.of(own, spot)
+        or (has_bit(xs, spot % 32) and marks(changes, spot))
+    }
+
+    invariant if covers(strips, was, task, own) { covers(unfinished, grid, task, own) }
+    invariant reports_darkness(too_dark, was, grid, task, own)
+    invariant every spot in 0..256 {
+      every face in 0..6 {
+        if escapes(was, grid, task, own, spot, face) { reached.has(face, spot) }
       }
     }
 
-    invariant grid.light.is_laid_out_as((old grid).light)
-    invariant if needs_cells { is_shared(cells.own.first) }
-
-    var pass = unfinished
-    while pass.count_ones() > left { pass &= pass - 1 }
-
-    var changed = [u32(0); 8], above = [u32(0); 8], below = [u32(0); 8]
-    var flanks = [u32(0); 8], ends = [u32(0); 8], rest = pass
-    while rest != 0 {
-      invariant every other: Layer {
-        every spot in 0..256 {
-          (other == waiting.layer and xs != 0)
-            or grid.light.of(other, spot) == (old grid).light.of(other, spot)
-        }
-      }
-
-      invariant grid.light.is_laid_out_as((old grid).light)
-      invariant if needs_cells { is_shared(cells.own.first) }
-
-      n = next_strip(rest, from_origin)
-      (before, setting) = (grid.light.strip(cells.own, n), grid.light.setting(cells, n))
-      grid.light.look_ahead(cells, n)
-      (after, is_too_dark) = repaired(grid.blocks, layer, n, task, before, setting)
-      blocks = differences(before, after)
-      if is_shared(cells.own.first) & (blocks != 0) {
-        needs_cells = true
-        break
-      }
-
-      grid.light.set_strip(cells.own, n, after)
-      neighbors = match task {
-        :withdraw => strip.may_have_lit(before, after, setting)
-        :spread => strip.may_brighten(after, setting)
-      }
-
-      changed[n] = blocks
-      above[n] = neighbors.above
-      below[n] = neighbors.below
-      flanks[n] = neighbors.flanks
-      ends[n] = neighbors.ends
-      xs |= blocks
-      too_dark |= u32(is_too_dark) << n
-      rest ^= u32(1) << n
-    }
+    spec start = grid
+    pass = make_pass(edit grid, task, cells, at_most(unfinished, left), origin)
 
     // Only a block that changed can affect its neighbor, and light only spreads to an open one.
-    now = Faces { above, below, flanks, ends }.pair(targets, (a, b) => both(both(a, b), changed))
-    reached = reached.pair(now, either)
-    changes = either(changes, changed)
-
-    // A strip that was visited after its neighbor has seen that one's change already.
-    visited = pass ^ rest
-    northward = (strips_with(now.flanks, 0xffff) >> 1) & ~(visited & ~from_origin)
-    southward = (strips_with(now.flanks, 0xffff_0000) <<% 1) & ~(visited & (from_origin << 1))
-    unfinished = ((unfinished ^ visited) | northward | southward) & 0xff
-    left -= visited.count_ones()
+    now = pass.reached.among(targets, pass.changed)
+    proof escapes_add_up(was, start, grid, task, own)
+    reached = reached.with_all(now)
+    changes = either(changes, pass.changed)
+    xs = union(xs, pass.xs)
+    too_dark = union(too_dark, pass.too_dark)
+    spec were_unfinished = unfinished
+    unfinished = left_after(unfinished, pass.visited, now.flanks, origin)
+    prove if covers(were_unfinished, start, task, own) { covers(unfinished, grid, task, own) }
+    left -= pass.visited.count_ones()
+    needs_cells = pass.needs_cells
     if unfinished == 0 or left == 0 or needs_cells { break }
   }
 
   // The strip that needed them is unfinished, so it's tried again.
+  spec end = grid
   if needs_cells { grid.light.unshare(u32(layer >> 4)) }
+  proof same_light_has_same_needs(end, grid)
 
   Outcome {
     steps: allowance - left,
-    unfinished: u8.wrap(unfinished),
-    too_dark: u8.wrap(too_dark),
-    xs: u16.wrap(xs | (xs >> 16)),
+    unfinished: low_byte(unfinished),
+    too_dark: low_byte(too_dark),
+    xs: either_row(xs),
     zs: rows_with(changes),
-    onward: [
-      u8.wrap(strips_with(reached.above, ~u32(0))),
-      u8.wrap(strips_with(reached.below, ~u32(0))),
-      u8.wrap(strips_with(reached.flanks, 0xffff) <<% 7),
-      u8.wrap(strips_with(reached.flanks, 0xffff_0000) >> 7),
-      u8.wrap(strips_with(reached.ends, west_end)),
-      u8.wrap(strips_with(reached.ends, east_end)),
-    ],
+    onward: reached.onward(),
+  }
+}
+
+// Only one layer's light has changed, and only in the task's direction.
+pub spec fn has_moved(a: Grid, b: Grid, task: Task, layer: Int) -> Bool {
+  (every other: Layer {
+    every spot in 0..256 {
+      other == layer or b.light.of(other, spot) == a.light.of(other, spot)
+    }
+  })
+    and every spot in 0..256 {
+      moves(task, a.light.of(layer, spot), b.light.of(layer, spot))
+    }
+}
+
+// These strips have each of a layer's blocks that needs the task.
+pub spec fn covers(strips: u32, grid: Grid, task: Task, layer: Int) -> Bool {
+  every spot in 0..256 {
+    has_bit(strips, spot / 32) or not needs(grid, task, layer, spot)
+  }
+}
+
+// A spread has made no block too bright, and those that a withdrawal made too dark are in these
+// strips.
+pub spec fn reports_darkness(strips: u32, a: Grid, b: Grid, task: Task, layer: Int) -> Bool {
+  every spot in 0..256 {
+    if needs(b, other_than(task), layer, spot) {
+      needs(a, other_than(task), layer, spot) or (task is :withdraw and has_bit(strips, spot / 32))
+    }
+  }
+}
+
+// Whether a block's change may make work in the next layer.
+pub spec fn escapes(a: Grid, b: Grid, task: Task, layer: Int, spot: Int, face: Int) -> Bool {
+  crosses(spot, face)
+    and spills(a, b, task, layer, spot, face)
+    and faces_target(a, task, layer, spot, face)
+}
+
+pub spec fn faces_target(grid: Grid, task: Task, layer: Int, spot: Int, face: Int) -> Bool {
+  is_target(task, grid.blocks.of(next_layer(grid.links, layer, spot, face), next_spot(spot, face)))
+}
+
+proof fn escapes_add_up(a: Grid, b: Grid, c: Grid, task: Task, layer: Layer) {
+  require layer < 1 << 36 and a.links == b.links and has_moved(a, b, task, layer)
+  require every face in 0..6 { beside(a.links, layer, face) != layer }
+  claim every spot in 0..256 {
+    every face in 0..6 {
+      if crosses(spot, face) and spills(a, c, task, layer, spot, face) {
+        spills(a, b, task, layer, spot, face) or spills(b, c, task, layer, spot, face)
+      }
+    }
+  } by {
+    reach_adds_up(
+      task,
+      a.light.of(layer, spot),
+      b.light.of(layer, spot),
+      c.light.of(layer, spot),
+      near(a.light, a.links, layer, spot, face),
+      face == 1,
+    )
+  }
+}
+
+// What one pass over some of a layer's strips did.
+data Pass {
+  visited: u32,
+  too_dark: u32,
+  xs: u32,
+  changed: Masks,
+  reached: Faces,
+  needs_cells: Bool,
+}
+
+inline fn make_pass(
+  edit grid: Grid,
+  task: Task,
+  cells: Cells,
+  strips: u32,
+  origin: StripNumber,
+) -> Pass {
+  spec layer = cells.own.layer
+  spec was = old grid
+  proved require strips < 256 and are_around(cells, grid) and is_ready(grid, task, layer)
+  proved require every face in 0..6 { beside(grid.links, layer, face) != layer }
+  claim grid.light.is_laid_out_as(was.light) and has_moved(was, grid, task, layer)
+  claim if result.needs_cells { is_shared(cells.own.first) }
+  claim every spot in 0..256 {
+    grid.light.of(layer, spot) == was.light.of(layer, spot)
+      or (has_bit(result.xs, spot % 32) and marks(result.changed, spot))
+  }
+
+  claim reports_darkness(result.too_dark, was, grid, task, layer)
+  claim every spot in 0..256 {
+    every face in 0..6 {
+      if crosses(spot, face) and spills(was, grid, task, layer, spot, face) {
+        result.reached.has(face, spot)
+      }
+    }
+  }
+
+  claim every spot in 0..256 {
+    if needs(grid, task, layer, spot) {
+      (needs(was, task, layer, spot) and not has_bit(result.visited, spot / 32))
+        or (is_target(task, was.blocks.of(layer, spot))
+          and is_overtaken(result.visited, result.changed, result.reached.flanks, origin, spot))
+    }
+  }
+
+  var changed = [u32(0); 8], above = [u32(0); 8], below = [u32(0); 8]
+  var flanks = [u32(0); 8], ends = [u32(0); 8]
+  var rest = strips, too_dark: u32 = 0, xs: u32 = 0
+  while rest != 0 {
+    invariant every m in 0..8 { not (has_bit(rest, m) and has_bit(strips ^ rest, m)) }
+    invariant rest < 256
+      and grid.light.is_laid_out_as(was.light)
+      and has_moved(was, grid, task, layer)
+    invariant every m in 0..8 {
+      every done in 0..8 {
+        if has_bit(rest, m) and has_bit(strips ^ rest, done) {
+          turn(done, origin) < turn(m, origin)
+        }
+      }
+    }
+
+    invariant every spot in 0..256 {
+      grid.light.of(layer, spot) == was.light.of(layer, spot)
+        or (has_bit(strips ^ rest, spot / 32) and has_bit(xs, spot % 32) and marks(changed, spot))
+    }
+
+    invariant reports_darkness(too_dark, was, grid, task, layer)
+    invariant every spot in 0..256 {
+      every face in 0..6 {
+        if crosses(spot, face) and spills(was, grid, task, layer, spot, face) {
+          Faces { above, below, flanks, ends }.has(face, spot)
+        }
+      }
+    }
+
+    invariant every spot in 0..256 {
+      if needs(grid, task, layer, spot) {
+        (needs(was, task, layer, spot) and not has_bit(strips ^ rest, spot / 32))
+          or (is_target(task, was.blocks.of(layer, spot))
+            and is_overtaken(strips ^ rest, changed, flanks, origin, spot))
+      }
+    }
+
+    decreases rest
+
+    spec start = grid
+    n = next_strip(rest, origin)
+    step = take_step(edit grid, task, cells, n) else break
+    proof step_only_upsets_flanks(start, grid, task, layer, n, step)
+    spec (done_before, changed_before, flanks_before) = (strips ^ rest, changed, flanks)
+    changed[n] = step.changed
+    above[n] = step.reached.above
+    below[n] = step.reached.below
+    flanks[n] = step.reached.flanks
+    ends[n] = step.reached.ends
+    xs = union(xs, step.changed)
+    too_dark = union(too_dark, bit_if(step.is_too_dark, n))
+    proof one_more_is_done(strips, rest, n)
+    rest ^= u32(1) << n
+    proof overtaken_after_step(
+      done_before,
+      strips ^ rest,
+      changed_before,
+      changed,
+      flanks_before,
+      flanks,
+      origin,
+      n,
+      step,
+    )
+    prove every spot in 0..256 { spot / 32 != n or not needs(grid, task, layer, spot) }
+  }
+
+  reached = Faces { above, below, flanks, ends }
+  Pass { visited: strips ^ rest, too_dark, xs, changed, reached, needs_cells: rest != 0 }
+}
+
+proof fn one_more_is_done(strips: u32, rest: u32, n: StripNumber) {
+  require has_bit(rest, n)
+
+  spec next = rest ^ (u32(1) <<% n)
+  claim next < rest by bits
+  claim every m in 0..8 { has_bit(next, m) == (has_bit(rest, m) and m != n) } by bits
+  claim every m in 0..8 {
+    has_bit(strips ^ next, m) == (has_bit(strips ^ rest, m) != (m == n))
+  } by bits
+}
+
+// Whether a change in the next strip reached a block that wasn't visited after it.
+spec fn is_overtaken(visited: u32, changed: Masks, flanks: Masks, origin: Int, spot: Int) -> Bool {
+  opaque
+
+  n = spot / 32
+  if spot % 32 >= 16 {
+    has_bit(visited, n + 1)
+      and marks(changed, spot + 16)
+      and marks(flanks, spot + 16)
+      and not (has_bit(visited, n) and n < origin)
+  } else {
+    has_bit(visited, n - 1)
+      and marks(changed, spot - 16)
+      and marks(flanks, spot - 16)
+      and not (has_bit(visited, n) and n > origin)
+  }
+}
+
+proof fn overtaken_after_step(
+  done: u32,
+  now_done: u32,
+  changed: Masks,
+  now_changed: Masks,
+  flanks: Masks,
+  now_flanks: Masks,
+  origin: StripNumber,
+  n: StripNumber,
+  step: Step,
+) {
+  require every m in 0..8 { has_bit(now_done, m) == (has_bit(done, m) or m == n) }
+  require every m in 0..8 { not has_bit(done, m) or turn(m, origin) < turn(n, origin) }
+  require every m in 0..8 {
+    now_changed[m] == if m == n { step.changed } else { changed[m] }
+  }
+
+  require every m in 0..8 {
+    now_flanks[m] == if m == n { step.reached.flanks } else { flanks[m] }
+  }
+
+  claim every spot in 0..256 {
+    if (spot / 32 != n and is_overtaken(done, changed, flanks, origin, spot))
+        or step.upsets(n, spot) {
+      is_overtaken(now_done, now_changed, now_flanks, origin, spot)
+    }
+  }
+}
+
+// Whether a step in strip n has flagged a block in the row to its north or south.
+spec fn Step.upsets(self, n: Int, spot: Int) -> Bool {
+  opaque
+
+  (spot / 16 == 2 * n - 1 and @flags(2, (spot + 16) % 32))
+    or (spot / 16 == 2 * n + 2 and @flags(3, (spot - 16) % 32))
+}
+
+// Returns the strips that are waiting after a pass.
+inline fn left_after(waiting: u32, visited: u32, flanks: Masks, origin: StripNumber) -> u32 {
+  claim result < 256
+  claim every n in 0..8 {
+    if has_bit(waiting, n) and not has_bit(visited, n) { has_bit(result, n) }
+  }
+
+  claim every spot in 0..256 {
+    if is_overtaken(visited, flanks, flanks, origin, spot) { has_bit(result, spot / 32) }
+  }
+
+  // A strip that was visited after its neighbor has seen that one's change already.
+  from_origin = u32(0xff) << origin
+  (north, south) = (strips_with(flanks, 0xffff), strips_with(flanks, 0xffff_0000))
+  northward = (north >> 1) & ~(visited & ~from_origin)
+  southward = (south <<% 1) & ~(visited & (from_origin << 1))
+  left = ((waiting ^ visited) | northward | southward) & 0xff
+  proof rows_and_ends()
+  prove every n in 0..8 {
+    has_bit(left, n)
+      == (has_bit(waiting, n) != has_bit(visited, n)
+        or (has_bit(north, n + 1) and not (has_bit(visited, n) and n < origin))
+        or (has_bit(south, n - 1) and not (has_bit(visited, n) and n > origin)))
+  } by bits
+
+  left
+}
+
+// Drops the lowest strips, until there are no more than the limit.
+inline fn at_most(strips: u32, limit: Size) -> u32 {
+  claim result <= strips
+
+  var kept = strips
+  while kept.count_ones() > limit { kept &= kept - 1 }
+  kept
+}
+
+proof fn step_only_upsets_flanks(
+  a: Grid,
+  b: Grid,
+  task: Task,
+  layer: Layer,
+  n: StripNumber,
+  step: Step,
+) {
+  require layer < 1 << 36 and a.links == b.links and identical(a.blocks, b.blocks)
+  require every face in 0..6 { beside(a.links, layer, face) != layer }
+  require every other: Layer {
+    every spot in 0..256 {
+      (other == layer and spot / 32 == n) or b.light.of(other, spot) == a.light.of(other, spot)
+    }
+  }
+
+  require step.is_true_of(a, b, task, layer, n)
+  claim every spot in 0..256 {
+    if spot / 32 != n and needs(b, other_than(task), layer, spot) {
+      needs(a, other_than(task), layer, spot)
+    }
+  } by {
+    new_needs_are_reached(a, b, other_than(task), layer, spot)
+  }
+
+  claim every spot in 0..256 {
+    if spot / 32 != n and needs(b, task, layer, spot) and not needs(a, task, layer, spot) {
+      is_target(task, a.blocks.of(layer, spot)) and step.upsets(n, spot)
+    }
+  } by {
+    new_needs_are_reached(a, b, task, layer, spot)
+    prove (spot / 16 == 2 * n - 1 and spills(a, b, task, layer, spot + 16, 2))
+      or (spot / 16 == 2 * n + 2 and spills(a, b, task, layer, spot - 16, 3))
+  }
+}
+
+// What one step did, with a bit for each block of its strip.
+data Step { changed: u32, reached: Reached, is_too_dark: Bool }
+
+spec fn Step.flags(self, face: Int, k: Int) -> Bool {
+  mask = match face {
+    0 => @reached.above
+    1 => @reached.below
+    2 | 3 => @reached.flanks
+    else => @reached.ends
+  }
+
+  has_bit(@changed, k) and has_bit(mask, k)
+}
+
+spec fn Step.is_true_at(self, a: Grid, b: Grid, task: Task, layer: Int, spot: Int, k: Int) -> Bool {
+  has_bit(@changed, k) == (a.light.of(layer, spot) != b.light.of(layer, spot))
+    and moves(task, a.light.of(layer, spot), b.light.of(layer, spot))
+    and not needs(b, :withdraw, layer, spot)
+    and (not needs(b, :spread, layer, spot) or (task is :withdraw and @is_too_dark))
+}
+
+// Whether strip n was repaired from one grid to the next, as this says.
+spec fn Step.is_true_of(self, a: Grid, b: Grid, task: Task, layer: Int, n: Int) -> Bool {
+  (every spot in 32 * n..32 * n + 32 { @is_true_at(a, b, task, layer, spot, spot % 32) })
+    and every spot in 32 * n..32 * n + 32 {
+      every face in 0..6 {
+        if leaves_strip(spot % 32, face) and spills(a, b, task, layer, spot, face) {
+          @flags(face, spot % 32)
+        }
+      }
+    }
+}
+
+// Whether these are the cells of a layer and of six others that are its neighbors.
+spec fn are_around(cells: Cells, grid: Grid) -> Bool {
+  layer = cells.own.layer
+  layer < 1 << 36
+    and grid.light.holds_all(cells)
+    and cells.above.layer == beside(grid.links, layer, 0)
+    and cells.below.layer == beside(grid.links, layer, 1)
+    and cells.north.layer == beside(grid.links, layer, 2)
+    and cells.south.layer == beside(grid.links, layer, 3)
+    and cells.west.layer == beside(grid.links, layer, 4)
+    and cells.east.layer == beside(grid.links, layer, 5)
+}
+
+// Light may only be spread in a layer that has none left to withdraw.
+pub spec fn is_ready(grid: Grid, task: Task, layer: Int) -> Bool {
+  task is :withdraw or every spot in 0..256 { not needs(grid, :withdraw, layer, spot) }
+}
+
+spec fn is_setting(setting: Setting, grid: Grid, layer: Int, n: Int) -> Bool {
+  every k in 0..32 {
+    spot = 32 * n + k
+    setting.above[k] == near(grid.light, grid.links, layer, spot, 0)
+      and setting.below[k] == near(grid.light, grid.links, layer, spot, 1)
+      and setting.flanks[k] == near(grid.light, grid.links, layer, spot, if k < 16 { 2 } else { 3 })
+      and (k % 16 != 0 or setting.ends[k] == near(grid.light, grid.links, layer, spot, 4))
+      and (k % 16 != 15 or setting.ends[k] == near(grid.light, grid.links, layer, spot, 5))
+  }
+}
+
+proof fn needs_in_strip(
+  grid: Grid,
+  layer: Int,
+  n: StripNumber,
+  light: Strip,
+  setting: Setting,
+  task: Task,
+) {
+  require is_setting(setting, grid, layer, n)
+  require every k in 0..32 { light[k] == grid.light.of(layer, 32 * n + k) }
+  claim every k in 0..32 {
+    needs(grid, task, layer, 32 * n + k)
+      == is_off(task, grid.blocks.of(layer, 32 * n + k), light[k], setting.around(light, k))
+  }
+
+  prove every k in 0..32 {
+    all_near(grid.light, grid.links, layer, 32 * n + k) == setting.around(light, k)
+  }
+}
+
+// Repairs one strip. If that would change a shared cell, it does nothing, and returns none.
+inline fn take_step(edit grid: Grid, task: Task, cells: Cells, n: StripNumber) -> Step? {
+  spec layer = cells.own.layer
+  spec was = old grid
+  proved require are_around(cells, grid) and is_ready(grid, task, layer)
+  proved require every face in 0..6 { beside(grid.links, layer, face) != layer }
+  claim grid.light.is_laid_out_as(was.light)
+  claim if result is none {
+    identical(grid.light, was.light) and is_shared(cells.own.first)
+  }
+
+  claim every other: Layer {
+    every spot in 0..256 {
+      (other == layer and spot / 32 == n) or grid.light.of(other, spot) == was.light.of(other, spot)
+    }
+  }
+
+  claim if result is some(step) { step.is_true_of(was, grid, task, layer, n) }
+
+  (before, setting) = (grid.light.strip(cells.own, n), grid.light.setting(cells, n))
+  prove is_setting(setting, grid, layer, n)
+  proof needs_in_strip(grid, layer, n, before, setting, :withdraw)
+  grid.light.look_ahead(cells, n)
+  (after, is_too_dark) = repaired(grid.blocks, cells.own.layer, n, task, before, setting)
+  prove every k in 0..32 { moves(task, before[k], after[k]) }
+  changed = differences(before, after)
+  if is_shared(cells.own.first) & (changed != 0) { return none }
+
+  grid.light.set_strip(cells.own, n, after)
+  prove every k in 0..32 { after[k] == grid.light.of(layer, 32 * n + k) }
+  proof setting_is_kept(was, grid, layer, n, setting)
+  proof needs_in_strip(grid, layer, n, after, setting, :withdraw)
+  proof needs_in_strip(grid, layer, n, after, setting, :spread)
+  step = Step { changed, reached: reach(task, before, after, setting), is_too_dark }
+  prove every k in 0..32 { step.is_true_at(was, grid, task, layer, 32 * n + k, k) }
+  prove every k in 0..32 {
+    every face in 0..6 {
+      if leaves_strip(k, face) and spills(was, grid, task, layer, 32 * n + k, face) {
+        step.flags(face, k)
+      }
+    }
+  }
+
+  step
+}
+
+proof fn setting_is_kept(a: Grid, b: Grid, layer: Layer, n: StripNumber, setting: Setting) {
+  require is_setting(setting, a, layer, n) and a.links == b.links and layer < 1 << 36
+  require every face in 0..6 { beside(a.links, layer, face) != layer }
+  require every other: Layer {
+    every spot in 0..256 {
+      (other == layer and spot / 32 == n) or b.light.of(other, spot) == a.light.of(other, spot)
+    }
+  }
+
+  claim is_setting(setting, b, layer, n)
+
+  prove every k in 0..32 {
+    every face in 0..6 {
+      if leaves_strip(k, face) {
+        near(a.light, a.links, layer, 32 * n + k, face)
+          == near(b.light, b.links, layer, 32 * n + k, face)
+      }
+    }
+  }
+}
+
+spec fn leaves_strip(k: Int, face: Int) -> Bool {
+  if face == 3 { k >= 16 } else { crosses(k, face) }
+}
+
+// Whether a block's change, from one grid to the next, reaches the neighbor at one of its faces.
+pub spec fn spills(a: Grid, b: Grid, task: Task, layer: Int, spot: Int, face: Int) -> Bool {
+  reaches(
+    task,
+    a.light.of(layer, spot),
+    b.light.of(layer, spot),
+    near(a.light, a.links, layer, spot, face),
+    face == 1,
+  )
+}
+
+inline fn reach(task: Task, before: Strip, after: Strip, setting: Setting) -> Reached {
+  claim every k in 0..32 {
+    has_bit(result.above, k) or not reaches(task, before[k], after[k], setting.above[k], false)
+  }
+
+  claim every k in 0..32 {
+    has_bit(result.below, k) or not reaches(task, before[k], after[k], setting.below[k], true)
+  }
+
+  claim every k in 0..32 {
+    has_bit(result.flanks, k) or not reaches(task, before[k], after[k], setting.flanks[k], false)
+  }
+
+  claim every k in 0..32 {
+    has_bit(result.ends, k) or not reaches(task, before[k], after[k], setting.ends[k], false)
+  }
+
+  match task {
+    :withdraw => strip.may_have_lit(before, after, setting)
+    :spread => strip.may_brighten(after, setting)
   }
 }
 
 // Strips are visited going south from the origin, and then north from it. A change travels that way
 // too, so most need just one visit.
-inline fn next_strip(strips: u32, from_origin: u32) -> StripNumber {
-  southern = strips & from_origin
+inline fn next_strip(strips: u32, origin: StripNumber) -> StripNumber {
+  proved require 0 < strips < 256
+  claim has_bit(strips, result) by bits
+  claim every n in 0..8 {
+    if has_bit(strips, n) { turn(result, origin) <= turn(n, origin) }
+  } by bits
+
+  southern = strips & (u32(0xff) << origin)
   (if southern != 0 { southern.trailing_zeros() } else { 31 - strips.leading_zeros() }) & 7
+}
+
+spec fn turn(n: Int, origin: Int) -> Int {
+  if n >= origin { n } else { 16 - n }
 }
 
 // Returns a strip's new light, and whether any of it is darker than its due.
@@ -155,9 +655,25 @@ inline fn repaired(
   setting: Setting,
 ) -> (Strip, Bool) {
   proved require setting.has_bare_ends()
+  claim every k in 0..32 {
+    (material, around) = (blocks.of(layer, 32 * n + k), setting.around(result.0, k))
+    not is_off(:withdraw, material, result.0[k], around)
+      and (not is_off(:spread, material, result.0[k], around) or (task is :withdraw and result.1))
+  }
+
+  claim if task is :withdraw or every k in 0..32 {
+    not is_off(:withdraw, blocks.of(layer, 32 * n + k), before[k], setting.around(before, k))
+  } {
+    every k in 0..32 { moves(task, before[k], result.0[k]) }
+  }
 
   if blocks.special(layer)[n] == 0 {
     open = blocks.open(layer)[n]
+    prove every k in 0..32 {
+      blocks.of(layer, 32 * n + k).glow == Tints.plain(open).glow[k]
+        and blocks.of(layer, 32 * n + k).absorbed == Tints.plain(open).absorbed[k]
+    }
+
     perform(task, before, setting, proof_only(Tints.plain(open)), light => only(open, light))
   } else {
     tints = blocks.tints(layer, n)
@@ -181,8 +697,78 @@ inline fn perform(
 // A bit for each block of each strip's Setting.
 type Faces { above: Masks, below: Masks, flanks: Masks, ends: Masks }
 
+spec fn marks(masks: Masks, spot: Int) -> Bool {
+  0 <= spot < 256 and has_bit(masks[spot / 32], spot % 32)
+}
+
+spec fn Faces.has(self, face: Int, spot: Int) -> Bool {
+  match face {
+    0 => marks(@above, spot)
+    1 => marks(@below, spot)
+    2 | 3 => marks(@flanks, spot)
+    else => marks(@ends, spot)
+  }
+}
+
 inline fn Faces.filled(mask: u32) -> Faces {
+  claim if mask == ~u32(0) {
+    every spot in 0..256 {
+      marks(result.above, spot)
+        and marks(result.below, spot)
+        and marks(result.flanks, spot)
+        and marks(result.ends, spot)
+    }
+  }
+
   Faces { above: [mask; 8], below: [mask; 8], flanks: [mask; 8], ends: [mask; 8] }
+}
+
+inline fn Faces.among(self, other: Faces, blocks: Masks) -> Faces {
+  claim every spot in 0..256 {
+    every face in 0..6 {
+      result.has(face, spot) == (@has(face, spot) and other.has(face, spot) and marks(blocks, spot))
+    }
+  }
+
+  claim every spot in 0..256 {
+    result.has(2, spot) == (@has(2, spot) and other.has(2, spot) and marks(blocks, spot))
+  }
+
+  @pair(other, (a, b) => both(both(a, b), blocks))
+}
+
+inline fn Faces.with_all(self, other: Faces) -> Faces {
+  claim every spot in 0..256 {
+    every face in 0..6 {
+      result.has(face, spot) == (@has(face, spot) or other.has(face, spot))
+    }
+  }
+
+  @pair(other, either)
+}
+
+// Returns the strips of each neighboring layer that have any of these blocks.
+inline fn Faces.onward(self) -> [u8; 6] {
+  claim every spot in 0..256 {
+    every face in 0..6 {
+      if crosses(spot, face) and @has(face, spot) {
+        has_bit(result[face], next_spot(spot, face) / 32)
+      }
+    }
+  }
+
+  proof rows_and_ends()
+  (north, south) = (strips_with(@flanks, 0xffff), strips_with(@flanks, 0xffff_0000))
+  prove has_bit(north <<% 7, 7) == has_bit(north, 0)
+    and has_bit(south >> 7, 0) == has_bit(south, 7) by bits
+  [
+    low_byte(strips_with(@above, ~u32(0))),
+    low_byte(strips_with(@below, ~u32(0))),
+    low_byte(north <<% 7),
+    low_byte(south >> 7),
+    low_byte(strips_with(@ends, west_end)),
+    low_byte(strips_with(@ends, east_end)),
+  ]
 }
 
 inline fn Faces.pair(self, other: Faces, combine: fn(Masks, Masks) -> Masks) -> Faces {
@@ -196,19 +782,82 @@ inline fn Faces.pair(self, other: Faces, combine: fn(Masks, Masks) -> Masks) -> 
 
 // Returns the blocks around each strip that light can enter.
 inline fn open_around(grid: Grid, layer: Layer, around: [Layer; 6]) -> Faces {
-  (own, north, south) = (open_in(grid, layer), open_in(grid, around[2]), open_in(grid, around[3]))
-  (west, east) = (open_in(grid, around[4]), open_in(grid, around[5]))
-  previous = masks_by(n => if n == 0 { north[7] } else { own[n - 1] })
-  next = masks_by(n => if n == 7 { south[0] } else { own[n + 1] })
+  proved require every face in 0..6 { around[face] == beside(grid.links, layer, face) }
+  claim every spot in 0..256 {
+    every face in 0..6 {
+      if crosses(spot, face) {
+        result.has(face, spot) == faces_target(grid, :spread, layer, spot, face)
+      }
+    }
+  }
+
+  claim every spot in 16..240 {
+    marks(result.flanks, spot)
+      == is_open(grid.blocks.of(layer, if spot % 32 < 16 { spot - 16 } else { spot + 16 }))
+  }
+
   Faces {
     above: open_in(grid, around[0]),
     below: open_in(grid, around[1]),
-    flanks: masks_by(n => (previous[n] >> 16) | (next[n] <<% 16)),
-    ends: masks_by(n => ((west[n] & east_end) >> 15) | ((east[n] & west_end) <<% 15)),
+    flanks: flank_masks(open_in(grid, around[2]), open_in(grid, layer), open_in(grid, around[3])),
+    ends: end_masks(open_in(grid, around[4]), open_in(grid, around[5])),
   }
 }
 
+inline fn flank_masks(north: Masks, own: Masks, south: Masks) -> Masks {
+  claim every spot in 0..256 {
+    marks(result, spot)
+      == if spot < 16 {
+        marks(north, spot + 240)
+      } else if spot >= 240 {
+        marks(south, spot - 240)
+      } else if spot % 32 < 16 {
+        marks(own, spot - 16)
+      } else {
+        marks(own, spot + 16)
+      }
+  }
+
+  previous = masks_by(n => if n == 0 { north[7] } else { own[n - 1] })
+  next = masks_by(n => if n == 7 { south[0] } else { own[n + 1] })
+  masks_by(n => facing_rows(previous[n], next[n]))
+}
+
+inline fn facing_rows(north: u32, south: u32) -> u32 {
+  claim every k in 0..32 {
+    has_bit(result, k) == if k < 16 { has_bit(north, k + 16) } else { has_bit(south, k - 16) }
+  } by bits
+
+  (north >> 16) | (south <<% 16)
+}
+
+inline fn end_masks(west: Masks, east: Masks) -> Masks {
+  claim every spot in 0..256 {
+    if spot % 16 == 0 { marks(result, spot) == marks(west, spot + 15) }
+  }
+
+  claim every spot in 0..256 {
+    if spot % 16 == 15 { marks(result, spot) == marks(east, spot - 15) }
+  }
+
+  masks_by(n => facing_ends(west[n], east[n]))
+}
+
+inline fn facing_ends(west: u32, east: u32) -> u32 {
+  claim every k in 0..32 {
+    if k % 16 == 0 { has_bit(result, k) == has_bit(west, k + 15) }
+  } by bits
+
+  claim every k in 0..32 {
+    if k % 16 == 15 { has_bit(result, k) == has_bit(east, k - 15) }
+  } by bits
+
+  ((west & east_end) >> 15) | ((east & west_end) <<% 15)
+}
+
 inline fn open_in(grid: Grid, layer: Layer) -> Masks {
+  claim every spot in 0..256 { marks(result, spot) == is_open(grid.blocks.of(layer, spot)) }
+
   open = grid.blocks.open(layer)
   masks_by(n => open[n])
 }
@@ -219,13 +868,30 @@ inline fn masks_by(mask: fn(StripNumber) -> u32) -> Masks {
   result
 }
 
-inline fn both(a: Masks, b: Masks) -> Masks { masks_by(n => a[n] & b[n]) }
-inline fn either(a: Masks, b: Masks) -> Masks { masks_by(n => a[n] | b[n]) }
+inline fn both(a: Masks, b: Masks) -> Masks {
+  claim every spot in 0..256 { marks(result, spot) == (marks(a, spot) and marks(b, spot)) }
+
+  masks_by(n => a[n] & b[n])
+}
+
+inline fn either(a: Masks, b: Masks) -> Masks {
+  claim every spot in 0..256 { marks(result, spot) == (marks(a, spot) or marks(b, spot)) }
+
+  masks_by(n => a[n] | b[n])
+}
 
 // Returns a bit for each strip whose mask has any of these blocks.
 inline fn strips_with(layer: Masks, blocks: u32) -> u32 {
+  claim every spot in 0..256 {
+    if marks(layer, spot) and has_bit(blocks, spot % 32) { has_bit(result, spot / 32) }
+  }
+
   var strips: u32 = 0
   for n in 0..8 {
+    invariant every m in 0..8 {
+      if m < n and layer[m] & blocks != 0 { has_bit(strips, m) }
+    }
+
     strips |= if layer[n] & blocks != 0 { u32(1) << n } else { 0 }
   }
 
@@ -234,7 +900,24 @@ inline fn strips_with(layer: Masks, blocks: u32) -> u32 {
 
 // Returns a bit for each z that has any block.
 inline fn rows_with(layer: Masks) -> u16 {
+  claim every spot in 0..256 {
+    if marks(layer, spot) { has_bit(result, spot / 16) }
+  }
+
   var rows = [u16(0); 16]
   for z in 0..16 { rows[z] = u16.wrap(layer[z / 2] >> (16 * (z % 2))) }
+  prove every spot in 0..256 {
+    if marks(layer, spot) { rows[spot / 16] != 0 }
+  }
+
   bitmask_x16(z => rows[z] != 0)
+}
+
+// Returns a bit for each x that has a block in either of a strip's rows.
+inline fn either_row(blocks: u32) -> u16 {
+  claim every k in 0..32 {
+    if has_bit(blocks, k) { has_bit(result, k % 16) }
+  } by bits
+
+  u16.wrap(blocks | (blocks >> 16))
 }

@@ -1,0 +1,206 @@
+// The terms for claims about a whole world: which blocks touch, and which of them lack their due.
+// None of this runs. Faces are numbered in the order of Face.
+import ./blocks { Blocks, is_open }
+import ./grid { ChunkId, Grid, void_chunk }
+import ./light { Light, level }
+import ./lightmap { Lightmap }
+import ./material { Around, Material, brightens, due, strands }
+import ./visit { Task }
+
+pub spec fn linked(links: [ChunkId], chunk: Int, face: Int) -> Int {
+  opaque
+
+  claim 0 <= result < 1 << 32
+
+  if 0 <= 6 * chunk + face < links.size { links[6 * chunk + face] } else { void_chunk }
+}
+
+// The layer that touches one face of a layer.
+pub spec fn beside(links: [ChunkId], layer: Int, face: Int) -> Int {
+  y = layer % 16
+  match face {
+    0 => if y == 15 { 16 * linked(links, layer / 16, 0) } else { layer + 1 }
+    1 => if y == 0 { 16 * linked(links, layer / 16, 1) + 15 } else { layer - 1 }
+    else => 16 * linked(links, layer / 16, face) + y
+  }
+}
+
+pub spec fn opposite(face: Int) -> Int {
+  if face % 2 == 0 { face + 1 } else { face - 1 }
+}
+
+// Whether a block's neighbor is in another layer.
+pub spec fn crosses(spot: Int, face: Int) -> Bool {
+  match face {
+    2 => spot < 16
+    3 => spot >= 240
+    4 => spot % 16 == 0
+    5 => spot % 16 == 15
+    else => true
+  }
+}
+
+// Where a block's neighbor is, in its own layer.
+pub spec fn next_spot(spot: Int, face: Int) -> Int {
+  claim if 0 <= spot < 256 { 0 <= result < 256 }
+
+  match face {
+    2 => if spot < 16 { spot + 240 } else { spot - 16 }
+    3 => if spot >= 240 { spot - 240 } else { spot + 16 }
+    4 => if spot % 16 == 0 { spot + 15 } else { spot - 1 }
+    5 => if spot % 16 == 15 { spot - 15 } else { spot + 1 }
+    else => spot
+  }
+}
+
+pub spec fn next_layer(links: [ChunkId], layer: Int, spot: Int, face: Int) -> Int {
+  if crosses(spot, face) { beside(links, layer, face) } else { layer }
+}
+
+// The light of a block's neighbor.
+pub spec fn near(light: Lightmap, links: [ChunkId], layer: Int, spot: Int, face: Int) -> Light {
+  light.of(next_layer(links, layer, spot, face), next_spot(spot, face))
+}
+
+pub spec fn all_near(light: Lightmap, links: [ChunkId], layer: Int, spot: Int) -> Around {
+  Around {
+    above: near(light, links, layer, spot, 0),
+    below: near(light, links, layer, spot, 1),
+    north: near(light, links, layer, spot, 2),
+    south: near(light, links, layer, spot, 3),
+    west: near(light, links, layer, spot, 4),
+    east: near(light, links, layer, spot, 5),
+  }
+}
+
+// A block needs a withdrawal if it's brighter than its due in any channel, and a spread if darker.
+pub spec fn needs(grid: Grid, task: Task, layer: Int, spot: Int) -> Bool {
+  needs_in(grid.light, grid.blocks, grid.links, task, layer, spot)
+}
+
+pub spec fn needs_in(
+  light: Lightmap,
+  blocks: Blocks,
+  links: [ChunkId],
+  task: Task,
+  layer: Int,
+  spot: Int,
+) -> Bool {
+  opaque
+
+  is_off(task, blocks.of(layer, spot), light.of(layer, spot), all_near(light, links, layer, spot))
+}
+
+pub spec fn is_off(task: Task, material: Material, light: Light, around: Around) -> Bool {
+  any c in 0..4 {
+    owed = due(material.glow, material.absorbed, around, c)
+    if task is :withdraw { level(light, c) > owed } else { level(light, c) < owed }
+  }
+}
+
+// Whether a change in a block's light may make work for a neighbor, if light can enter that.
+pub spec fn reaches(
+  task: Task,
+  before: Light,
+  after: Light,
+  neighbor: Light,
+  is_downward: Bool,
+) -> Bool {
+  opaque
+
+  claim if result { before != after }
+
+  match task {
+    :withdraw => strands(before, after, neighbor, is_downward)
+    :spread => before != after and brightens(after, neighbor, is_downward)
+  }
+}
+
+pub spec fn is_target(task: Task, material: Material) -> Bool {
+  task is :withdraw or is_open(material)
+}
+
+// A withdrawal only lowers levels, and a spread only raises them.
+pub spec fn moves(task: Task, before: Light, after: Light) -> Bool {
+  if task is :withdraw { is_at_most(after, before) } else { is_at_most(before, after) }
+}
+
+pub spec fn is_at_most(a: Light, b: Light) -> Bool {
+  level(a, 0) <= level(b, 0)
+    and level(a, 1) <= level(b, 1)
+    and level(a, 2) <= level(b, 2)
+    and level(a, 3) <= level(b, 3)
+}
+
+pub spec fn other_than(task: Task) -> Task {
+  if task is :withdraw { :spread } else { :withdraw }
+}
+
+// A block that stays as it is only comes to need work if a neighbor's change reaches it.
+pub proof fn new_needs_are_reached(a: Grid, b: Grid, task: Task, layer: Int, spot: Int) {
+  require a.light.of(layer, spot) == b.light.of(layer, spot)
+  require a.blocks.of(layer, spot) == b.blocks.of(layer, spot)
+  require needs(b, task, layer, spot) and not needs(a, task, layer, spot)
+  claim is_target(task, a.blocks.of(layer, spot))
+  claim any face in 0..6 {
+    (was, now) =
+      (near(a.light, a.links, layer, spot, face), near(b.light, b.links, layer, spot, face))
+    upsets(task, was, now, a.light.of(layer, spot), face == 0)
+  }
+
+  (before, after) =
+    (all_near(a.light, a.links, layer, spot), all_near(b.light, b.links, layer, spot))
+  one_neighbor_upsets(task, a.blocks.of(layer, spot), a.light.of(layer, spot), before, after)
+}
+
+pub spec fn upsets(
+  task: Task,
+  before: Light,
+  after: Light,
+  neighbor: Light,
+  is_downward: Bool,
+) -> Bool {
+  reaches(task, before, after, neighbor, is_downward) and not moves(other_than(task), before, after)
+}
+
+proof fn one_neighbor_upsets(task: Task, material: Material, light: Light, a: Around, b: Around) {
+  require is_off(task, material, light, b) and not is_off(task, material, light, a)
+  claim is_target(task, material)
+  claim upsets(task, a.above, b.above, light, true)
+    or upsets(task, a.below, b.below, light, false)
+    or upsets(task, a.north, b.north, light, false)
+    or upsets(task, a.south, b.south, light, false)
+    or upsets(task, a.west, b.west, light, false)
+    or upsets(task, a.east, b.east, light, false)
+
+  prove is_open(material) or every c in 0..4 { level(material.absorbed, c) == 15 }
+}
+
+// Two changes in a row reach no more than they do one at a time.
+pub proof fn reach_adds_up(
+  task: Task,
+  a: Light,
+  b: Light,
+  c: Light,
+  neighbor: Light,
+  is_downward: Bool,
+) {
+  claim if reaches(task, a, c, neighbor, is_downward) {
+    reaches(task, a, b, neighbor, is_downward) or reaches(task, b, c, neighbor, is_downward)
+  }
+}
+
+pub proof fn same_light_has_same_needs(a: Grid, b: Grid) {
+  require a.links == b.links and identical(a.blocks, b.blocks)
+  require every layer: Size {
+    every spot in 0..256 { a.light.of(layer, spot) == b.light.of(layer, spot) }
+  }
+
+  claim every task: Task {
+    every layer in 0..1 << 36 {
+      every spot in 0..256 { needs(a, task, layer, spot) == needs(b, task, layer, spot) }
+    }
+  } by {
+    prove all_near(a.light, a.links, layer, spot) == all_near(b.light, b.links, layer, spot)
+  }
+}
