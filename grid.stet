@@ -1,7 +1,9 @@
 // The loaded world: where each column is kept, and which chunks touch.
 import ./blocks { Blocks, Layer, Spot }
 import ./directory { Directory }
-import ./dues { beside, linked }
+import ./dues { beside, linked, opposite }
+import ./layout { Atlas, are_mutual, connects, cuts_off, differ_by_column, is_sound, joined, joins }
+import ./light { dark }
 import ./lightmap { Lightmap }
 import ./material { Material }
 import ./space { Chunk, ChunkCoordinate, Column, Position, chunk_side, chunk_volume }
@@ -50,8 +52,16 @@ pub data Grid {
   vacant: List<ChunkId> = [],
 }
 
+pub spec fn Grid.atlas(self) -> Atlas {
+  Atlas { chunks_high: @chunks_high, places: @places, columns: @columns }
+}
+
 pub fn Grid.new(materials: [Material], chunks_high: Size) -> Grid {
-  claim result.light.is_summarized()
+  require chunks_high >= 1
+  claim is_sound(result) and result.blocks.materials == materials
+  claim every chunk: Size {
+    not result.atlas().is_loaded(chunk) and not joined(result.links, chunk)
+  }
 
   var grid = Grid { chunks_high, blocks: Blocks.new(materials), light: Lightmap.new() }
   _ = grid.grow(2)
@@ -71,6 +81,8 @@ pub inline fn Grid.locate(self, position: Position) -> (Layer, Spot)? {
 }
 
 pub inline fn Grid.find(self, chunk: Chunk) -> ChunkId? {
+  claim if @atlas().is_true() { (result else 0) == @atlas().id_at(chunk.x, chunk.y, chunk.z) }
+
   if not 0 <= chunk.y < @chunks_high { return none }
   column = Column { x: try ChunkCoordinate.of(chunk.x), z: try ChunkCoordinate.of(chunk.z) }
   u32(Int(try @columns.get(column)) + chunk.y)
@@ -103,26 +115,105 @@ pub inline fn Grid.around(self, layer: Layer) -> [Layer; 6] {
 
 // Adds a dark column, and returns its lowest chunk, or none if one of the ids isn't a material's.
 pub fn Grid.add_column(edit self, column: Column, ids: [u16]) -> ChunkId? {
+  spec was = old self
   require ids.size == @column_volume()
-  proved require @columns.bottom(column.x, column.z) is none
-  proved require @light.is_summarized()
-  claim @light.is_summarized()
+  proved require is_sound(self) and @columns.bottom(column.x, column.z) is none
+  claim is_sound(self) and @keeps_lit_world(was)
+  claim every chunk: Size {
+    if result is some(bottom) and bottom <= chunk < bottom + @chunks_high {
+      @atlas().is_loaded(chunk)
+        and not was.atlas().is_loaded(chunk)
+        and not joined(@links, chunk)
+        and @atlas().height(chunk) == chunk - bottom
+    } else {
+      @atlas().keeps(was.atlas(), chunk)
+    }
+  }
 
-  bottom = @vacant.pop() else @grow(@chunks_high)
+  bottom = @find_room()
+  spec less = @atlas()
+  prove every chunk in bottom..bottom + @chunks_high { not joined(@links, chunk) } by {
+    layout.link_is_wanted(less, @links, chunk, 0)
+  }
+
   if not @blocks.load(lowest_layer(bottom), ids) {
     @vacant.push(bottom)
     return none
   }
 
-  @columns.add(column, bottom)
-  for y in 0..@chunks_high { @places[bottom + y] = Chunk { x: column.x, y, z: column.z } }
+  @place(column, bottom)
   bottom
+}
+
+// The light, the links and the joined chunks' blocks are as they were.
+pub spec fn Grid.keeps_lit_world(self, was: Grid) -> Bool {
+  (every chunk: Size {
+    every face in 0..6 {
+      linked(@links, chunk, face) == linked(was.links, chunk, face)
+    }
+  })
+    and (every layer: Layer {
+      every spot in 0..256 { @light.of(layer, spot) == was.light.of(layer, spot) }
+    })
+    and every layer: Layer {
+      every spot in 0..256 {
+        not joined(@links, layer / 16) or @blocks.of(layer, spot) == was.blocks.of(layer, spot)
+      }
+    }
+}
+
+// Returns the first of a column's worth of chunks that aren't in use.
+inline fn Grid.find_room(edit self) -> ChunkId {
+  spec was = old self
+  proved require is_sound(self)
+  claim is_sound(self) and @keeps_lit_world(was) and @atlas().are_free(@vacant + [result])
+  claim @atlas().is_free(result) and every chunk: Size { @atlas().keeps(was.atlas(), chunk) }
+
+  if @vacant.pop() is some(bottom) { return bottom }
+  first = @grow(@chunks_high)
+  proof layout.growing_keeps_links(was.atlas(), @atlas(), was.links, @links)
+  proof layout.links_are_mutual(@atlas(), @links)
+  first
+}
+
+inline fn Grid.place(edit self, column: Column, bottom: ChunkId) {
+  spec less = (old self).atlas()
+  proved require less.is_true() and less.matches(@links) and less.are_free(@vacant + [bottom])
+  proved require less.is_free(bottom) and @columns.bottom(column.x, column.z) is none
+  claim @atlas().is_true() and @atlas().matches(@links) and @atlas().are_free(@vacant)
+  claim differ_by_column(less, @atlas(), bottom)
+
+  @columns.add(column, bottom)
+  for y in 0..@chunks_high {
+    invariant @places.size == less.places.size and every chunk in 0..@places.size {
+      if bottom <= chunk < bottom + y {
+        @places[chunk].x == column.x
+          and @places[chunk].y == chunk - bottom
+          and @places[chunk].z == column.z
+      } else {
+        @places[chunk] == less.places[chunk]
+      }
+    }
+
+    @places[bottom + y] = Chunk { x: column.x, y, z: column.z }
+  }
+
+  proof layout.adding_keeps_places(less, @atlas(), column.x, column.z, bottom)
+  proof layout.adding_keeps_links(less, @atlas(), column.x, column.z, bottom, @links)
+  proof layout.one_less_is_free(less, @atlas(), @vacant, bottom)
 }
 
 // Adds some chunks, and returns the first.
 fn Grid.grow(edit self, count: Size) -> ChunkId {
-  proved require @light.is_summarized()
+  spec was = old self
+  proved require @light.is_summarized() and @links.size == 6 * @places.size
   claim @light.is_summarized()
+    and @keeps_lit_world(was)
+    and @blocks.materials == was.blocks.materials
+  claim result == was.places.size
+    and @places.size == result + count
+    and @links.size == 6 * @places.size
+  claim every chunk in 0..result { @places[chunk] == was.places[chunk] }
 
   @links.grow_by(6 * count, void_chunk)
   @places.grow_by(count, nowhere)
@@ -131,42 +222,187 @@ fn Grid.grow(edit self, count: Size) -> ChunkId {
   u32(@places.size - count)
 }
 
-// Lets light pass between a new chunk and those that were joined before it. A column's chunks have
-// to be joined from the top down.
+// Lets light pass between a new chunk and those that were joined before it.
 pub fn Grid.join(edit self, chunk: ChunkId) {
+  spec atlas = (old self).atlas()
+  proved require atlas.is_true() and atlas.matches(@links) and atlas.can_join(@links, chunk)
+  claim atlas.matches(@links) and are_mutual(@links) and joins(old @links, @links, chunk)
+
+  prove every face in 0..6 {
+    linked(@links, chunk, face) == 0 and atlas.adjacent(chunk, face) != chunk
+  } by {
+    layout.link_is_wanted(atlas, @links, chunk, face)
+    layout.touching_is_mutual(atlas, chunk, face)
+  }
+
+  proof layout.joins_from_above(atlas, @links, chunk)
   Chunk { x, y, z } = @places[chunk]
   @connect(chunk, :above, if y == @chunks_high - 1 { sky_chunk } else { chunk + 1 })
-  for side in sides {
-    other = @find(Chunk { x: x + side.dx, y, z: z + side.dz }) else continue
-    if @is_joined(other) { @connect(chunk, side, other) }
+  for done, side in sides {
+    invariant connects(atlas, old @links, @links, chunk, 2 + done)
+
+    prove Int(side) == 2 + done
+    other = @find(Chunk { x: x + side.dx, y, z: z + side.dz }) else void_chunk
+    prove other == atlas.adjacent(chunk, 2 + done)
+    if other > sky_chunk and @is_joined(other) { @connect(chunk, side, other) }
   }
+
+  proof layout.joining_keeps_links(atlas, old @links, @links, chunk)
+  proof layout.links_are_mutual(atlas, @links)
 }
 
 pub fn Grid.remove_column(edit self, column: Column) {
-  proved require @light.is_summarized()
-  claim @light.is_summarized()
+  spec was = old self
+  spec first = was.atlas().id_at(column.x, 0, column.z)
+  proved require is_sound(self)
+  claim is_sound(self) and @is_without(was, first)
 
   bottom = @columns.remove(column) else panic("the column is loaded")
+  proof layout.columns_are_stacks(was.atlas(), was.links, column.x, column.z, bottom)
   @vacant.push(bottom)
   @blocks.unload(lowest_layer(bottom), lowest_layer(bottom + @chunks_high))
-  for chunk in bottom..u32(bottom + @chunks_high) {
-    invariant @light.is_summarized()
+  @cut_off(bottom, u32(bottom + @chunks_high))
+  proof layout.removing_keeps_links(
+    @atlas(),
+    was.atlas(),
+    column.x,
+    column.z,
+    bottom,
+    was.links,
+    @links,
+  )
+  proof layout.one_less_is_free(@atlas(), was.atlas(), was.vacant, bottom)
+}
 
-    @light.darken(u32(chunk))
-    for side in sides {
-      @link(@neighbor(u32(chunk), side), side.opposite(), void_chunk)
+// This grid is the other, less the column that began at `bottom`.
+pub spec fn Grid.is_without(self, was: Grid, bottom: Int) -> Bool {
+  end = bottom + was.chunks_high
+  bottom >= 2
+    and differ_by_column(@atlas(), was.atlas(), bottom)
+    and cuts_off(was.links, @links, bottom, end)
+    and (every chunk: Size {
+      joined(@links, chunk) == (joined(was.links, chunk) and not bottom <= chunk < end)
+    })
+    and every layer: Layer {
+      every spot in 0..256 {
+        bottom <= layer / 16 < end
+          or (@light.of(layer, spot) == was.light.of(layer, spot)
+            and @blocks.of(layer, spot) == was.blocks.of(layer, spot))
+      }
+    }
+}
+
+// Darkens a column's chunks, and unlinks them.
+inline fn Grid.cut_off(edit self, bottom: ChunkId, end: ChunkId) {
+  spec was = old self
+  proved require 2 <= bottom <= end and are_mutual(@links) and @light.is_summarized()
+  proved require every chunk: Size {
+    every face in 0..2 {
+      if chunk >= 2 and bottom <= linked(@links, chunk, face) < end { bottom <= chunk < end }
+    }
+  }
+
+  claim cuts_off(was.links, @links, bottom, end) and @light.is_summarized()
+  claim every layer: Layer {
+    every spot in 0..256 {
+      @light.of(layer, spot)
+        == if bottom <= layer / 16 < end { dark } else { was.light.of(layer, spot) }
+    }
+  }
+
+  for chunk in bottom..end {
+    invariant @light.is_summarized() and @links.size == was.links.size
+    invariant every layer: Layer {
+      every spot in 0..256 {
+        @light.of(layer, spot)
+          == if bottom <= layer / 16 < chunk { dark } else { was.light.of(layer, spot) }
+      }
     }
 
-    @links[6 * Int(chunk)..][..6].fill(void_chunk)
+    invariant every one: Size {
+      every face in 0..6 {
+        other = linked(was.links, one, face)
+        one < 2
+          or linked(@links, one, face)
+            == if bottom <= one < chunk or (face >= 2 and bottom <= other < chunk) {
+              0
+            } else {
+              other
+            }
+      }
+    }
+
+    proof layout.links_to_chunk(was.links, chunk)
+    @light.darken(u32(chunk))
+    @unlink(u32(chunk))
+  }
+}
+
+inline fn Grid.unlink(edit self, chunk: ChunkId) {
+  proved require every face in 2..6 { linked(@links, chunk, face) != chunk }
+  claim @links.size == (old @links).size and every one: Size {
+    every face in 0..6 {
+      linked(@links, one, face)
+        == if one == chunk or (face >= 2 and linked(old @links, chunk, opposite(face)) == one) {
+          0
+        } else {
+          linked(old @links, one, face)
+        }
+    }
+  }
+
+  for done, side in sides {
+    invariant @links.size == (old @links).size and every one: Size {
+      every face in 0..6 {
+        linked(@links, one, face)
+          == if 2 <= opposite(face) < 2 + done
+              and linked(old @links, chunk, opposite(face)) == one {
+                0
+              } else {
+                linked(old @links, one, face)
+              }
+      }
+    }
+
+    prove Int(side) == 2 + done and Int(side.opposite()) == opposite(2 + done)
+    @link(@neighbor(chunk, side), side.opposite(), void_chunk)
+  }
+
+  spec before = @links
+  @links[6 * Int(chunk)..][..6].fill(void_chunk)
+  prove every one: Size {
+    every face in 0..6 {
+      linked(@links, one, face) == if one == chunk { 0 } else { linked(before, one, face) }
+    }
   }
 }
 
 inline fn Grid.connect(edit self, chunk: ChunkId, face: Face, other: ChunkId) {
+  claim @links.size == (old @links).size and every one: Size {
+    every way in 0..6 {
+      linked(@links, one, way)
+        == if one == chunk and way == Int(face) {
+          other
+        } else if one == other and opposite(way) == Int(face) {
+          chunk
+        } else {
+          linked(old @links, one, way)
+        }
+    }
+  }
+
   @link(chunk, face, other)
   @link(other, face.opposite(), chunk)
 }
 
 // The links of the void and the sky may be written, since they're never read.
 inline fn Grid.link(edit self, chunk: ChunkId, face: Face, other: ChunkId) {
+  claim @links.size == (old @links).size and every one: Size {
+    every way in 0..6 {
+      linked(@links, one, way)
+        == if one == chunk and way == Int(face) { other } else { linked(old @links, one, way) }
+    }
+  }
+
   @links[6 * Int(chunk) + Int(face)] = other
 }

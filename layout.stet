@@ -1,0 +1,566 @@
+// What a Grid keeps true of its chunks' numbers, places and links. None of this runs.
+import ./directory { Directory }
+import ./dues { linked, opposite }
+import ./grid { ChunkId, Grid }
+import ./light { dark, sunlight }
+import ./space { Chunk }
+
+// Where a grid's chunks are.
+pub spec data Atlas { chunks_high: Int, places: List<Chunk>, columns: Directory }
+
+// The number of the chunk at some coordinates, or 0, which is the void's, if it isn't loaded.
+pub spec fn Atlas.id_at(self, x: Int, y: Int, z: Int) -> Int {
+  if 0 <= y < @chunks_high and @columns.bottom(x, z) is some(bottom) { bottom + y } else { 0 }
+}
+
+pub spec fn Atlas.is_loaded(self, chunk: Int) -> Bool {
+  opaque
+
+  claim if result {
+    2 <= chunk < @places.size and 0 <= @height(chunk) < @chunks_high
+  }
+
+  2 <= chunk < @places.size
+    and @id_at(@places[chunk].x, @places[chunk].y, @places[chunk].z) == chunk
+}
+
+pub spec fn Atlas.height(self, chunk: Int) -> Int {
+  if 0 <= chunk < @places.size { @places[chunk].y } else { -1 }
+}
+
+// The chunk that touches a face of this one, going by their coordinates.
+pub spec fn Atlas.adjacent(self, chunk: Int, face: Int) -> Int {
+  opaque
+
+  if not 0 <= chunk < @places.size { return 0 }
+  Chunk { x, y, z } = @places[chunk]
+  @id_at(x + step(face, 4, 5), y + step(face, 1, 0), z + step(face, 2, 3))
+}
+
+// How far a face leads along the axis that has these two faces.
+spec fn step(face: Int, back: Int, forward: Int) -> Int {
+  if face == back { -1 } else if face == forward { 1 } else { 0 }
+}
+
+// The places agree with the directory.
+pub spec fn Atlas.is_true(self) -> Bool {
+  opaque
+
+  claim if result { @chunks_high >= 1 and @places.size >= 2 }
+
+  @chunks_high >= 1 and @places.size >= 2 and every x: Int {
+    every z: Int {
+      if @columns.bottom(x, z) is some(bottom) {
+        -(1 << 59) <= x < 1 << 59
+          and -(1 << 59) <= z < 1 << 59
+          and bottom >= 2
+          and bottom + @chunks_high <= @places.size
+          and every chunk in bottom..bottom + @chunks_high {
+            @places[chunk].x == x and @places[chunk].y == chunk - bottom and @places[chunk].z == z
+          }
+      }
+    }
+  }
+}
+
+pub spec fn Atlas.is_free(self, bottom: Int) -> Bool {
+  bottom >= 2
+    and bottom + @chunks_high <= @places.size
+    and every chunk in bottom..bottom + @chunks_high { not @is_loaded(chunk) }
+}
+
+pub spec fn Atlas.are_free(self, bottoms: [ChunkId]) -> Bool {
+  opaque
+
+  (every i in 0..bottoms.size { @is_free(bottoms[i]) }) and every i in 0..bottoms.size {
+    every j in 0..i {
+      bottoms[i] + @chunks_high <= bottoms[j] or bottoms[j] + @chunks_high <= bottoms[i]
+    }
+  }
+}
+
+pub spec fn joined(links: [ChunkId], chunk: Int) -> Bool {
+  chunk >= 2 and linked(links, chunk, 0) != 0
+}
+
+// Where a joined chunk's link should lead: to the sky, to a joined neighbor, or else to the void.
+pub spec fn Atlas.wanted_link(self, links: [ChunkId], chunk: Int, face: Int) -> Int {
+  other = @adjacent(chunk, face)
+  if face == 0 and @height(chunk) == @chunks_high - 1 {
+    1
+  } else if joined(links, other) {
+    other
+  } else {
+    0
+  }
+}
+
+pub spec fn Atlas.matches(self, links: [ChunkId]) -> Bool {
+  opaque
+
+  links.size == 6 * @places.size and every chunk in 2..@places.size {
+    every face in 0..6 {
+      if joined(links, chunk) {
+        chunk < 1 << 32
+          and @is_loaded(chunk)
+          and linked(links, chunk, face) == @wanted_link(links, chunk, face)
+      } else {
+        linked(links, chunk, face) == 0
+      }
+    }
+  }
+}
+
+// Each link between two chunks goes both ways.
+pub spec fn are_mutual(links: [ChunkId]) -> Bool {
+  opaque
+
+  every chunk: Size {
+    every face in 0..6 { is_mutual(links, chunk, face) }
+  }
+}
+
+pub spec fn is_mutual(links: [ChunkId], chunk: Int, face: Int) -> Bool {
+  other = linked(links, chunk, face)
+  chunk < 2
+    or other == 0
+    or (chunk < 1 << 32
+      and other != chunk
+      and joined(links, chunk)
+      and if other == 1 {
+        face == 0
+      } else {
+        joined(links, other) and linked(links, other, opposite(face)) == chunk
+      })
+}
+
+// Only joined chunks and the sky have light.
+pub spec fn is_dark_outside(grid: Grid) -> Bool {
+  every layer: Size {
+    every spot in 0..256 {
+      joined(grid.links, layer / 16)
+        or grid.light.of(layer, spot) == if layer / 16 == 1 { sunlight } else { dark }
+    }
+  }
+}
+
+pub spec fn is_sound(grid: Grid) -> Bool {
+  grid.atlas().is_true()
+    and grid.atlas().are_free(grid.vacant)
+    and grid.atlas().matches(grid.links)
+    and are_mutual(grid.links)
+    and grid.light.is_summarized()
+    and is_dark_outside(grid)
+}
+
+pub proof fn touching_is_mutual(atlas: Atlas, chunk: Int, face: Int) {
+  require atlas.is_true() and atlas.is_loaded(chunk) and 0 <= face < 6
+
+  spec other = atlas.adjacent(chunk, face)
+  claim other == 0
+      or (other != chunk
+        and atlas.is_loaded(other)
+        and atlas.adjacent(other, opposite(face)) == chunk) by {
+    cases face
+  }
+
+  claim if face == 0 {
+    other == if atlas.height(chunk) == atlas.chunks_high - 1 { 0 } else { chunk + 1 }
+  }
+}
+
+pub proof fn links_are_mutual(atlas: Atlas, links: [ChunkId]) {
+  require atlas.is_true() and atlas.matches(links)
+  claim are_mutual(links)
+
+  prove every chunk: Size {
+    every face in 0..6 { is_mutual(links, chunk, face) }
+  } by {
+    link_is_wanted(atlas, links, chunk, face)
+    link_is_wanted(atlas, links, linked(links, chunk, face), opposite(face))
+    if atlas.is_loaded(chunk) { touching_is_mutual(atlas, chunk, face) }
+  }
+}
+
+pub proof fn link_is_wanted(atlas: Atlas, links: [ChunkId], chunk: Int, face: Int) {
+  require atlas.matches(links) and 0 <= face < 6
+  claim if joined(links, chunk) {
+    chunk < 1 << 32
+      and atlas.is_loaded(chunk)
+      and linked(links, chunk, face) == atlas.wanted_link(links, chunk, face)
+  } else {
+    chunk < 2 or linked(links, chunk, face) == 0
+  }
+}
+
+pub proof fn link_is_mutual(links: [ChunkId], chunk: Size) {
+  require are_mutual(links)
+  claim every face in 0..6 { is_mutual(links, chunk, face) }
+  claim if joined(links, chunk) { chunk < 1 << 32 }
+}
+
+pub proof fn links_to_chunk(links: [ChunkId], chunk: Size) {
+  require are_mutual(links) and chunk >= 2
+  claim every face in 0..6 { linked(links, chunk, face) != chunk }
+  claim every one: Size {
+    every face in 0..6 {
+      one < 2
+        or (linked(links, one, face) == chunk) == (linked(links, chunk, opposite(face)) == one)
+    }
+  } by {
+    link_is_mutual(links, one)
+  }
+
+  link_is_mutual(links, chunk)
+}
+
+// A chunk is loaded just if it was, and at the same height.
+pub spec fn Atlas.keeps(self, was: Atlas, chunk: Int) -> Bool {
+  @is_loaded(chunk) == was.is_loaded(chunk)
+    and (not @is_loaded(chunk) or @height(chunk) == was.height(chunk))
+}
+
+pub proof fn growing_keeps_links(small: Atlas, large: Atlas, before: [ChunkId], after: [ChunkId]) {
+  require small.is_true()
+    and small.matches(before)
+    and small.places.size <= large.places.size <= 1 << 56
+  require small.chunks_high == large.chunks_high and identical(small.columns, large.columns)
+  require after.size == 6 * large.places.size
+    and every chunk in 0..small.places.size { large.places[chunk] == small.places[chunk] }
+  require every chunk: Size {
+    every face in 0..6 { linked(after, chunk, face) == linked(before, chunk, face) }
+  }
+
+  claim large.is_true() and large.matches(after)
+  claim every chunk: Size { large.keeps(small, chunk) }
+
+  prove every chunk: Size { large.keeps(small, chunk) }
+  prove every chunk in 2..large.places.size {
+    every face in 0..6 {
+      if joined(after, chunk) {
+        chunk < 1 << 32
+          and large.is_loaded(chunk)
+          and linked(after, chunk, face) == large.wanted_link(after, chunk, face)
+      } else {
+        linked(after, chunk, face) == 0
+      }
+    }
+  } by {
+    link_is_wanted(small, before, chunk, face)
+    if small.is_loaded(chunk) {
+      touching_is_mutual(small, chunk, face)
+      prove large.adjacent(chunk, face) == small.adjacent(chunk, face)
+    }
+  }
+}
+
+// The second atlas has all that the first does, and one more column.
+pub spec fn adds_column(less: Atlas, more: Atlas, x: Int, z: Int, bottom: ChunkId) -> Bool {
+  less.chunks_high == more.chunks_high
+    and less.places.size == more.places.size
+    and less.columns.bottom(x, z) is none
+    and more.columns.bottom(x, z) == bottom
+    and (every other_x: Int {
+      every other_z: Int {
+        (other_x == x and other_z == z)
+          or more.columns.bottom(other_x, other_z) == less.columns.bottom(other_x, other_z)
+      }
+    })
+    and every chunk in 0..less.places.size {
+      bottom <= chunk < bottom + less.chunks_high or more.places[chunk] == less.places[chunk]
+    }
+}
+
+pub spec fn differ_by_column(less: Atlas, more: Atlas, bottom: Int) -> Bool {
+  end = bottom + less.chunks_high
+  less.chunks_high == more.chunks_high
+    and less.places.size == more.places.size
+    and (every chunk in bottom..end {
+      more.is_loaded(chunk) and not less.is_loaded(chunk) and more.height(chunk) == chunk - bottom
+    })
+    and every chunk: Size {
+      bottom <= chunk < end
+        or (more.is_loaded(chunk) == less.is_loaded(chunk)
+          and more.height(chunk) == less.height(chunk))
+    }
+}
+
+spec fn touch_alike(less: Atlas, more: Atlas, bottom: Int) -> Bool {
+  every chunk: Size {
+    every face in 0..6 {
+      other = more.adjacent(chunk, face)
+      not less.is_loaded(chunk)
+        or less.adjacent(chunk, face)
+          == if bottom <= other < bottom + less.chunks_high { 0 } else { other }
+    }
+  }
+}
+
+proof fn one_id_differs(
+  less: Atlas,
+  more: Atlas,
+  new_x: Int,
+  new_z: Int,
+  bottom: ChunkId,
+  x: Int,
+  y: Int,
+  z: Int,
+) {
+  require more.is_true() and adds_column(less, more, new_x, new_z, bottom)
+
+  spec id = more.id_at(x, y, z)
+  claim less.id_at(x, y, z) == if bottom <= id < bottom + less.chunks_high { 0 } else { id }
+
+  prove id == 0 or (id < more.places.size and more.places[id].x == x and more.places[id].z == z)
+}
+
+proof fn one_column_differs(less: Atlas, more: Atlas, x: Int, z: Int, bottom: ChunkId) {
+  require less.is_true() and more.is_true() and adds_column(less, more, x, z, bottom)
+  claim differ_by_column(less, more, bottom) and touch_alike(less, more, bottom)
+
+  prove every chunk: Size {
+    every face in 0..6 {
+      other = more.adjacent(chunk, face)
+      not less.is_loaded(chunk)
+        or less.adjacent(chunk, face)
+          == if bottom <= other < bottom + less.chunks_high { 0 } else { other }
+    }
+  } by {
+    if less.is_loaded(chunk) {
+      prove more.places[chunk] == less.places[chunk]
+      one_id_differs(
+        less,
+        more,
+        x,
+        z,
+        bottom,
+        less.places[chunk].x + step(face, 4, 5),
+        less.places[chunk].y + step(face, 1, 0),
+        less.places[chunk].z + step(face, 2, 3),
+      )
+    }
+  }
+}
+
+pub proof fn one_less_is_free(less: Atlas, more: Atlas, vacant: [ChunkId], bottom: ChunkId) {
+  require differ_by_column(less, more, bottom)
+    and less.chunks_high >= 1
+    and less.places.size <= 1 << 56
+  claim if less.are_free(vacant + [bottom]) { more.are_free(vacant) }
+  claim if more.are_free(vacant) { less.are_free(vacant + [bottom]) }
+
+  all = vacant + [bottom]
+  prove all[vacant.size] == bottom and every i in 0..vacant.size { all[i] == vacant[i] }
+  prove more.is_loaded(bottom) and more.is_loaded(bottom + less.chunks_high - 1)
+}
+
+pub proof fn adding_keeps_places(less: Atlas, more: Atlas, x: Int, z: Int, bottom: ChunkId) {
+  require less.is_true() and less.is_free(bottom) and adds_column(less, more, x, z, bottom)
+  require -(1 << 59) <= x < 1 << 59 and -(1 << 59) <= z < 1 << 59
+  require every chunk in bottom..bottom + less.chunks_high {
+    more.places[chunk].x == x
+      and more.places[chunk].y == chunk - bottom
+      and more.places[chunk].z == z
+  }
+
+  claim more.is_true()
+
+  prove every other_x: Int {
+    every other_z: Int {
+      if less.columns.bottom(other_x, other_z) is some(first) {
+        every chunk in first..first + less.chunks_high {
+          less.is_loaded(chunk) and more.places[chunk] == less.places[chunk]
+        }
+      }
+    }
+  }
+}
+
+pub proof fn adding_keeps_links(
+  less: Atlas,
+  more: Atlas,
+  x: Int,
+  z: Int,
+  bottom: ChunkId,
+  links: [ChunkId],
+) {
+  require less.is_true()
+    and more.is_true()
+    and adds_column(less, more, x, z, bottom)
+    and less.matches(links)
+  claim differ_by_column(less, more, bottom) and more.matches(links)
+
+  one_column_differs(less, more, x, z, bottom)
+  prove every chunk in 2..more.places.size {
+    every face in 0..6 {
+      if joined(links, chunk) {
+        more.is_loaded(chunk) and linked(links, chunk, face) == more.wanted_link(links, chunk, face)
+      }
+    }
+  } by {
+    link_is_wanted(less, links, chunk, face)
+    link_is_wanted(less, links, more.adjacent(chunk, face), 0)
+  }
+}
+
+// The links to and from the chunks in bottom..end lead to the void, and the rest are as they were.
+pub spec fn cuts_off(before: [ChunkId], after: [ChunkId], bottom: Int, end: Int) -> Bool {
+  after.size == before.size and every chunk: Size {
+    every face in 0..6 {
+      other = linked(before, chunk, face)
+      chunk < 2
+        or linked(after, chunk, face)
+          == if bottom <= chunk < end or bottom <= other < end { 0 } else { other }
+    }
+  }
+}
+
+pub proof fn columns_are_stacks(atlas: Atlas, links: [ChunkId], x: Int, z: Int, bottom: ChunkId) {
+  require atlas.is_true() and atlas.matches(links) and atlas.columns.bottom(x, z) == bottom
+
+  spec end = bottom + atlas.chunks_high
+  claim bottom >= 2
+  claim every chunk: Size {
+    every face in 0..2 {
+      if chunk >= 2 and bottom <= linked(links, chunk, face) < end { bottom <= chunk < end }
+    }
+  } by {
+    link_is_wanted(atlas, links, chunk, face)
+  }
+}
+
+pub proof fn removing_keeps_links(
+  less: Atlas,
+  more: Atlas,
+  x: Int,
+  z: Int,
+  bottom: ChunkId,
+  before: [ChunkId],
+  after: [ChunkId],
+) {
+  spec end = bottom + more.chunks_high
+
+  require more.is_true() and adds_column(less, more, x, z, bottom) and less.places == more.places
+  require more.matches(before)
+    and cuts_off(before, after, bottom, end)
+    and more.places.size <= 1 << 56
+
+  claim less.is_true() and differ_by_column(less, more, bottom) and less.matches(after)
+  claim every chunk: Size {
+    joined(after, chunk) == (joined(before, chunk) and not bottom <= chunk < end)
+  }
+
+  prove less.is_true()
+  one_column_differs(less, more, x, z, bottom)
+  columns_are_stacks(more, before, x, z, bottom)
+  prove every chunk: Size {
+    joined(after, chunk) == (joined(before, chunk) and not bottom <= chunk < end)
+  }
+
+  prove every chunk in 2..more.places.size {
+    every face in 0..6 {
+      if joined(after, chunk) {
+        chunk < 1 << 32
+          and less.is_loaded(chunk)
+          and linked(after, chunk, face) == less.wanted_link(after, chunk, face)
+      } else {
+        linked(after, chunk, face) == 0
+      }
+    }
+  } by {
+    link_is_wanted(more, before, chunk, face)
+    if more.is_loaded(chunk) { touching_is_mutual(more, chunk, face) }
+  }
+}
+
+// The links after a chunk's first few faces have been connected.
+pub spec fn connects(
+  atlas: Atlas,
+  before: [ChunkId],
+  after: [ChunkId],
+  new: Int,
+  faces: Int,
+) -> Bool {
+  after.size == before.size and every chunk: Size {
+    every face in 0..6 {
+      chunk < 2
+        or linked(after, chunk, face)
+          == if chunk == new and face < faces {
+            atlas.wanted_link(before, new, face)
+          } else if opposite(face) < faces
+              and chunk == atlas.wanted_link(before, new, opposite(face)) {
+                new
+              } else {
+                linked(before, chunk, face)
+              }
+    }
+  }
+}
+
+// A column's chunks have to be joined from the top down.
+pub spec fn Atlas.can_join(self, links: [ChunkId], chunk: Int) -> Bool {
+  @is_loaded(chunk)
+    and not joined(links, chunk)
+    and (@height(chunk) == @chunks_high - 1 or joined(links, chunk + 1))
+}
+
+// One more chunk is joined, with nothing below it. It's where some of the others had the void.
+pub spec fn joins(before: [ChunkId], after: [ChunkId], new: Int) -> Bool {
+  not joined(before, new)
+    and joined(after, new)
+    and linked(after, new, 1) == 0
+    and (every chunk: Size {
+      chunk == new or joined(after, chunk) == joined(before, chunk)
+    })
+    and every chunk: Size {
+      every face in 0..6 {
+        chunk < 2
+          or chunk == new
+          or linked(after, chunk, face) == linked(before, chunk, face)
+          or (linked(before, chunk, face) == 0 and linked(after, chunk, face) == new)
+      }
+    }
+}
+
+pub proof fn joins_from_above(atlas: Atlas, links: [ChunkId], new: ChunkId) {
+  require atlas.is_true() and atlas.matches(links) and atlas.can_join(links, new)
+  claim atlas.wanted_link(links, new, 0)
+    == if atlas.height(new) == atlas.chunks_high - 1 { 1 } else { new + 1 }
+  claim atlas.wanted_link(links, new, 1) == 0
+
+  touching_is_mutual(atlas, new, 0)
+  touching_is_mutual(atlas, new, 1)
+  link_is_wanted(atlas, links, atlas.adjacent(new, 1), 0)
+  if atlas.adjacent(new, 1) != 0 { touching_is_mutual(atlas, atlas.adjacent(new, 1), 0) }
+}
+
+pub proof fn joining_keeps_links(atlas: Atlas, before: [ChunkId], after: [ChunkId], new: ChunkId) {
+  require atlas.is_true() and atlas.matches(before) and atlas.can_join(before, new)
+  require connects(atlas, before, after, new, 6) and atlas.places.size <= 1 << 56
+  claim atlas.matches(after) and joins(before, after, new)
+
+  joins_from_above(atlas, before, new)
+  prove every chunk: Size {
+    joined(after, chunk) == (chunk == new or joined(before, chunk))
+  }
+
+  prove every chunk: Size {
+    every face in 0..6 {
+      chunk < 2
+        or ((if joined(after, chunk) {
+          chunk < 1 << 32
+            and atlas.is_loaded(chunk)
+            and linked(after, chunk, face) == atlas.wanted_link(after, chunk, face)
+        } else {
+          linked(after, chunk, face) == 0
+        })
+          and (chunk == new
+            or linked(after, chunk, face) == linked(before, chunk, face)
+            or (linked(before, chunk, face) == 0 and linked(after, chunk, face) == new)))
+    }
+  } by {
+    link_is_wanted(atlas, before, chunk, face)
+    touching_is_mutual(atlas, new, opposite(face))
+    if atlas.is_loaded(chunk) { touching_is_mutual(atlas, chunk, face) }
+  }
+}
