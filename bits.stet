@@ -1,11 +1,4 @@
-// Visits the position of each bit that's set, from the lowest up.
-pub inline fn each_bit(bits: u32, visit: fn(Int)) {
-  var left = bits
-  while left != 0 {
-    visit(left.trailing_zeros())
-    left &= left - 1
-  }
-}
+// Small operations on masks, with claims about each of their bits.
 
 // Clears the lowest bit that's set, and returns its position.
 pub inline fn take_lowest_bit(edit bits: u32) -> Int {
@@ -62,4 +55,18 @@ pub inline fn low_byte(bits: u32) -> u8 {
   claim every k in 0..8 { has_bit(result, k) == has_bit(bits, k) } by bits
 
   u8.wrap(bits)
+}
+
+pub inline fn common(a: u32, b: u32) -> u32 {
+  claim result <= a by bits
+  claim every k in 0..32 { has_bit(result, k) == (has_bit(a, k) and has_bit(b, k)) } by bits
+
+  a & b
+}
+
+pub inline fn without(a: u32, b: u32) -> u32 {
+  claim result <= a by bits
+  claim every k in 0..32 { has_bit(result, k) == (has_bit(a, k) and not has_bit(b, k)) } by bits
+
+  a & ~b
 }

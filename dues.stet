@@ -2,7 +2,7 @@
 // None of this runs. Faces are numbered in the order of Face.
 import ./blocks { Blocks, is_open }
 import ./grid { ChunkId, Grid, void_chunk }
-import ./light { Light, level }
+import ./light { Light, dark, level, sunlight }
 import ./lightmap { Lightmap }
 import ./material { Around, Material, brightens, due, strands }
 import ./visit { Task }
@@ -204,3 +204,35 @@ pub proof fn same_light_has_same_needs(a: Grid, b: Grid) {
     prove all_near(a.light, a.links, layer, spot) == all_near(b.light, b.links, layer, spot)
   }
 }
+
+// When a block that's dark, or air in direct sunlight, can lack its due.
+pub proof fn in_sun_or_dark(material: Material, around: Around) {
+  claim not is_off(:withdraw, material, dark, around)
+  claim if is_off(:spread, material, dark, around) {
+    material.glow != dark
+      or (is_open(material)
+        and around
+          != Around { above: dark, below: dark, north: dark, south: dark, west: dark, east: dark })
+  }
+
+  claim if material == Material.air() and around.above == sunlight {
+    not is_off(:withdraw, material, sunlight, around)
+      and (not is_off(:spread, material, sunlight, around)
+        or is_lamplit(around.below)
+        or is_lamplit(around.north)
+        or is_lamplit(around.south)
+        or is_lamplit(around.west)
+        or is_lamplit(around.east))
+  }
+
+  prove is_open(material) or every c in 0..4 { level(material.absorbed, c) == 15 }
+  prove every c in 0..4 {
+    level(dark, c) == 0 and level(sunlight, c) == if c == 0 { 15 } else { 0 }
+  }
+
+  prove every light: Light {
+    every c in 1..4 { is_lamplit(light) or level(light, c) == 0 }
+  }
+}
+
+pub spec fn is_lamplit(light: Light) -> Bool { light.bits & 0x0fff != 0 }

@@ -149,6 +149,7 @@ pub fn Lightmap.unshare(edit self, chunk: ChunkId) {
 
 // Puts direct sunlight in all but the lowest layers of a dark chunk.
 pub inline fn Lightmap.fill_with_sun(edit self, chunk: ChunkId, dark_layers: LayerCount) {
+  claim every other: Size { other == chunk or @known(other) == (old self).known(other) }
   claim every layer: Layer {
     every spot in 0..256 {
       @of(layer, spot)

@@ -28,6 +28,16 @@ pub spec fn Queue.strips(self, layer: Int) -> u8 {
   if 0 <= layer < @waiting.size { @waiting[layer] } else { 0 }
 }
 
+pub spec fn Queue.has(self, layer: Int, spot: Int) -> Bool { has_bit(@strips(layer), spot / 32) }
+
+pub spec fn Queue.includes(self, other: Queue) -> Bool {
+  every layer: Layer {
+    every n in 0..8 {
+      if has_bit(other.strips(layer), n) { has_bit(@strips(layer), n) }
+    }
+  }
+}
+
 pub fn Queue.new() -> Queue {
   claim every layer: Layer { result.strips(layer) == 0 }
 
@@ -106,6 +116,10 @@ pub inline fn Queue.set_first(edit self, strips: u8) {
 
 // Adds some of a layer's strips, or perhaps none.
 pub inline fn Queue.push(edit self, layer: Layer, strips: u8, origin: StripNumber = 0) {
+  claim @includes(old self) and every n in 0..8 {
+    if has_bit(strips, n) { has_bit(@strips(layer), n) }
+  }
+
   claim every other: Layer {
     @strips(other)
       == if other == layer { (old self).strips(other) | strips } else { (old self).strips(other) }
@@ -153,6 +167,16 @@ pub inline fn Queue.push_all<n>(
 // A layer's strips after the first `count` of some pushes.
 pub spec fn with_pushed(before: u8, layer: Int, layers: [Layer], strips: [u8], count: Int) -> u8 {
   require 0 <= count <= min(layers.size, strips.size)
+  claim every n in 0..8 {
+    if has_bit(before, n) { has_bit(result, n) }
+  }
+
+  claim every i in 0..count {
+    every n in 0..8 {
+      if layers[i] == layer and has_bit(strips[i], n) { has_bit(result, n) }
+    }
+  }
+
   claim if every i in 0..count { layers[i] != layer or strips[i] == 0 } { result == before }
 
   if count == 0 { return before }
