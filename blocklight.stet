@@ -57,14 +57,15 @@ pub data Update {
 }
 
 pub type World { grid: Grid, repair: Repair }
-  claim @grid.light.is_summarized()
+  claim @repair.tracks(@grid)
 
 // Makes a world with no columns loaded. Its blocks' y will be from 0 to 16 * chunks_high - 1.
 pub fn World.new(materials: [Material], chunks_high: Int) -> World fails Problem {
   require 1 <= chunks_high <= 1 << 44  // A taller column's blocks wouldn't fit in a list.
 
   if materials.size > max_materials { fail :too_many_materials(materials.size) }
-  World { grid: Grid.new(materials, chunks_high), repair: Repair.new() }
+  grid = Grid.new(materials, chunks_high)
+  World { repair: Repair.new(proof_only(grid)), grid }
 }
 
 // Adds a column, given the material of each of its blocks, in the order of
@@ -73,18 +74,16 @@ pub fn World.load_column(edit self, column: Column, blocks: [MaterialId]) fails 
   expected = @grid.column_volume()
   if blocks.size != expected { fail :wrong_block_count(expected, blocks.size) }
   if @is_loaded(column) { fail :already_loaded(column) }
-  bottom = @grid.add_column(column, blocks)
-    else fail :unknown_material(blocks.max() else panic("a column has blocks"))
-
-  @repair.column_added(@grid, bottom)
+  if not @repair.add_column(edit @grid, column, blocks) {
+    fail :unknown_material(blocks.max() else panic("a column has blocks"))
+  }
 }
 
 // Removes a column, or returns false if it isn't loaded. The light that it gave to other columns is
 // withdrawn in `update`.
 pub fn World.unload_column(edit self, column: Column) -> ignorable Bool {
   bottom = @grid.columns.get(column) else return false
-  @repair.column_leaving(@grid, bottom)
-  @grid.remove_column(column)
+  @repair.remove_column(edit @grid, column, bottom)
   true
 }
 
@@ -94,11 +93,7 @@ pub fn World.is_loaded(self, column: Column) -> Bool { @grid.columns.get(column)
 pub fn World.set_block(edit self, position: Position, id: MaterialId) fails Problem {
   @check_material(id)
   (layer, spot) = @grid.locate(position) else fail :not_loaded(position)
-  previous = @grid.blocks.id(layer, spot)
-  if previous == id { return }
-  @grid.blocks.set(layer, spot, id)
-  materials = @grid.blocks.materials
-  @repair.block_changed(@grid, layer, spot, materials[previous], materials[id])
+  @repair.set_block(edit @grid, layer, spot, id)
 }
 
 // Repairs the light, in at most `allowance` steps. A step is one visit to a strip of 32 blocks, or

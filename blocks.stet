@@ -411,6 +411,7 @@ inline fn Blocks.tints_one_by_one(self, layer: Layer, n: StripNumber, blocks: u3
 }
 
 pub fn Blocks.set(edit self, layer: Layer, spot: Spot, id: u16) {
+  claim @materials.get((old self).id(layer, spot)) == (old self).of(layer, spot)
   claim @materials == old @materials and id < @materials.size
   claim every other: Layer {
     every at in 0..256 {

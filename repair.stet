@@ -10,13 +10,19 @@
 // So when nothing is waiting, every block has exactly its due. Only one lighting of a world does,
 // since light gets dimmer with each block unless it's falling, and so can't hold itself up in a
 // circle.
+import ./bits { with_bit_if }
 import ./blocks { Layer, Spot }
-import ./borders
+import ./borders { only_gains }
 import ./changes { Changes }
+import ./dues { needs, other_than }
 import ./grid { ChunkId, Grid, lowest_layer }
-import ./material { Material, may_be_darker }
-import ./queue { Queue }
-import ./space { Region, chunk_side }
+import ./layout { Atlas, is_sound, joined }
+import ./lightmap { Lightmap }
+import ./material { may_be_darker }
+import ./queue { Queue, Waiting }
+import ./space { Column, Region, chunk_side }
+import ./strip
+import ./upkeep { accounts_for, can_all_leave }
 import ./visit { Task }
 
 // Joining a chunk takes a step for each of its layers.
@@ -32,10 +38,43 @@ pub type Repair {
   new_columns: Deque<Unlit> = Deque(),
   // The steps that have gone toward the next join, so that any allowance gets there in the end.
   saved_steps: Size = 0,
-  changes: Changes,
+  pub readonly changes: Changes,
+}
+  claim @saved_steps < steps_to_join
+
+// The two invariants. Every chunk that isn't joined is also waiting for its turn.
+pub spec fn Repair.tracks(self, grid: Grid) -> Bool {
+  is_sound(grid) and accounts_for(@withdrawals, grid, :withdraw) and accounts_for(@spreads, grid, :spread)
+    and are_all_unlit(@new_columns.items(), grid.atlas(), grid.links)
 }
 
-pub fn Repair.new() -> Repair {
+spec fn are_all_unlit(columns: [Unlit], atlas: Atlas, links: [ChunkId]) -> Bool {
+  opaque
+
+  (every column in columns { column.is_true(atlas, links) })
+    and (every i in 0..columns.size { every j in 0..i { columns[i].bottom != columns[j].bottom } })
+    and every chunk: Size { not atlas.is_loaded(chunk) or joined(links, chunk) or any column in columns { column.bottom <= chunk <= column.top } }
+}
+
+spec fn Unlit.is_true(self, atlas: Atlas, links: [ChunkId]) -> Bool {
+  @bottom <= @top and atlas.can_join(links, @top) and every chunk in @bottom..@top + 1 {
+    atlas.is_loaded(chunk) and not joined(links, chunk) and atlas.height(chunk) == chunk - @bottom
+  }
+}
+
+// The later changes have all the earlier ones, and each block whose light differs between a and b.
+pub spec fn records(earlier: Changes, later: Changes, a: Lightmap, b: Lightmap) -> Bool {
+  every layer: Layer {
+    every spot in 0..256 {
+      if earlier.has(layer / 16, layer % 16, spot) or a.of(layer, spot) != b.of(layer, spot) { later.has(layer / 16, layer % 16, spot) }
+    }
+  }
+}
+
+pub fn Repair.new(grid: ProofOnly<Grid>) -> Repair {
+  proved require is_sound(grid) and every chunk: Size { not grid.atlas().is_loaded(chunk) and not joined(grid.links, chunk) }
+  claim result.tracks(grid)
+
   Repair { withdrawals: Queue.new(), spreads: Queue.new(), changes: Changes.new() }
 }
 
@@ -43,42 +82,119 @@ pub fn Repair.is_done(self) -> Bool {
   @withdrawals.is_empty() and @spreads.is_empty() and @new_columns.is_empty()
 }
 
-pub inline fn Repair.block_changed(
-  edit self,
-  grid: Grid,
-  layer: Layer,
-  spot: Spot,
-  from: Material,
-  to: Material,
-) {
+// When nothing is waiting, every loaded block has exactly its due.
+pub proof fn nothing_is_needed(repair: Repair, grid: Grid) {
+  require repair.tracks(grid) and repair.is_done()
+  claim every chunk: Size { if grid.atlas().is_loaded(chunk) { joined(grid.links, chunk) } }
+  claim every layer: Layer {
+    every spot in 0..256 {
+      if joined(grid.links, layer / 16) { not needs(grid, :withdraw, layer, spot) and not needs(grid, :spread, layer, spot) }
+    }
+  }
+}
+
+// Changes a block, and queues the repairs that its new material can call for.
+pub inline fn Repair.set_block(edit self, edit grid: Grid, layer: Layer, spot: Spot, id: u16) {
+  proved require @tracks(grid)
+  claim @tracks(grid)
+
+  previous = grid.blocks.id(layer, spot)
+  if previous == id { return }
+  grid.blocks.set(layer, spot, id)
+  proof upkeep.setting_is_accounted_for(old grid, grid, layer, spot, :withdraw)
+  proof upkeep.setting_is_accounted_for(old grid, grid, layer, spot, :spread)
   if not grid.is_joined(u32(layer >> 4)) { return }
-  n = spot >> 5
-  @withdrawals.push(layer, u8(may_be_darker(to, from)) << n, origin: n)
-  @spreads.push(layer, u8(may_be_darker(from, to)) << n, origin: n)
+
+  (from, to, n) = (grid.blocks.materials[previous], grid.blocks.materials[id], spot >> 5)
+  prove from == (old grid).blocks.of(layer, spot) and to == grid.blocks.of(layer, spot)
+  @withdrawals.push(layer, with_bit_if(0, n, may_be_darker(to, from)), origin: n)
+  @spreads.push(layer, with_bit_if(0, n, may_be_darker(from, to)), origin: n)
   grid.light.fetch(layer, n)
 }
 
-pub fn Repair.column_added(edit self, grid: Grid, bottom: ChunkId) {
+// Adds a column to be lit, or returns false if one of the ids isn't a material's.
+pub fn Repair.add_column(edit self, edit grid: Grid, column: Column, ids: [u16]) -> Bool {
+  proved require @tracks(grid) and grid.columns.bottom(column.x, column.z) is none
+  claim @tracks(grid) and grid.keeps_lit_world(old grid)
+
+  added = grid.add_column(column, ids)
+  proof upkeep.loading_adds_no_needs(old grid, grid, :withdraw)
+  proof upkeep.loading_adds_no_needs(old grid, grid, :spread)
+  prove every other in @new_columns.items() { other.is_true(grid.atlas(), grid.links) }
+  bottom = added else return false
   @changes.make_room(grid.places.size)
   @withdrawals.make_room(lowest_layer(grid.places.size))
   @spreads.make_room(lowest_layer(grid.places.size))
-  @new_columns.push_back(Unlit { bottom, top: u32(bottom + grid.chunks_high - 1) })
+  unlit = Unlit { bottom, top: u32(bottom + grid.chunks_high - 1) }
+  proof one_more_is_unlit(@new_columns.items(), unlit, (old grid).atlas(), grid.atlas(), (old grid).links, grid.links)
+  @new_columns.push_back(unlit)
+  true
 }
 
-// Drops the work on a column that's about to be removed, and queues the strips that it may have
-// lit.
-pub fn Repair.column_leaving(edit self, grid: Grid, bottom: ChunkId) {
+proof fn one_more_is_unlit(columns: [Unlit], new: Unlit, a: Atlas, b: Atlas, before: [ChunkId], after: [ChunkId]) {
+  require are_all_unlit(columns, a, before) and new.is_true(b, after) and not a.is_loaded(new.bottom)
+  require every column in columns { column.is_true(b, after) }
+  require every chunk: Size { joined(before, chunk) == joined(after, chunk) and (new.bottom <= chunk <= new.top or b.keeps(a, chunk)) }
+  claim are_all_unlit(columns + [new], b, after)
+
+  prove every column in columns { a.is_loaded(column.bottom) }
+  prove (columns + [new])[columns.size] == new and every i in 0..columns.size { (columns + [new])[i] == columns[i] }
+}
+
+// Removes a column and the work on it, and queues the strips that it may have lit.
+pub fn Repair.remove_column(edit self, edit grid: Grid, column: Column, bottom: ChunkId) {
+  proved require @tracks(grid) and grid.columns.bottom(column.x, column.z) == bottom
+  claim @tracks(grid) and grid.is_without(old grid, bottom)
+
+  proof layout.columns_are_stacks(grid.atlas(), grid.links, column.x, column.z, bottom)
   end = bottom + grid.chunks_high
+  for chunk in bottom..end {
+    invariant only_gains(old @withdrawals, @withdrawals, grid.links) and can_all_leave(grid, @withdrawals, bottom, chunk)
+
+    borders.last_light(grid, edit @withdrawals, u32(chunk))
+  }
+
+  spec queued = @withdrawals
   @withdrawals.retire(lowest_layer(bottom), lowest_layer(end))
   @spreads.retire(lowest_layer(bottom), lowest_layer(end))
-  if not grid.is_joined(bottom) { @new_columns.retain(column => column.bottom != bottom) }
-  for chunk in bottom..end { borders.last_light(grid, edit @withdrawals, u32(chunk)) }
+  if not grid.is_joined(bottom) { @new_columns.retain(unlit => unlit.bottom != bottom) }
+  grid.remove_column(column)
+  proof upkeep.leaving_is_accounted_for(old grid, grid, queued, bottom, :withdraw)
+  proof upkeep.leaving_is_accounted_for(old grid, grid, queued, bottom, :spread)
+  proof one_less_is_unlit((old @new_columns).items(), @new_columns.items(), bottom, (old grid).atlas(), grid.atlas(), (old grid).links, grid.links)
+}
+
+proof fn one_less_is_unlit(all: [Unlit], rest: [Unlit], bottom: ChunkId, a: Atlas, b: Atlas, before: [ChunkId], after: [ChunkId]) {
+  spec end = bottom + a.chunks_high
+  require are_all_unlit(all, a, before) and layout.differ_by_column(b, a, bottom) and a.is_true()
+  require rest == if joined(before, bottom) { all } else { all.filter(unlit => unlit.bottom != bottom) }
+  require every chunk: Size { joined(after, chunk) == (joined(before, chunk) and not bottom <= chunk < end) }
+  claim are_all_unlit(rest, b, after)
+
+  prove every column in all { column.is_true(a, before) and not joined(before, column.bottom) }
+  prove every column in all { if column.bottom == bottom { column.top < end } else { column.is_true(b, after) } }
+  prove every column in rest { column.bottom != bottom and all.has(column) }
+  prove every column in all { column.bottom == bottom or rest.has(column) }
+}
+
+proof fn one_more_is_joined(columns: [Unlit], rest: [Unlit], atlas: Atlas, before: [ChunkId], after: [ChunkId]) {
+  require columns.size > 0 and are_all_unlit(columns, atlas, before) and layout.joins(before, after, columns[0].top)
+  spec first = columns[0]
+  require if first.top == first.bottom { rest == columns[1..] } else {
+    rest.size == columns.size and rest[0].bottom == first.bottom and rest[0].top == first.top - 1 and every i in 1..rest.size { rest[i] == columns[i] }
+  }
+  claim are_all_unlit(rest, atlas, after)
+
+  prove every i in 0..columns.size { columns[i].is_true(atlas, before) }
+  prove every i in 1..columns.size { columns[i].bottom != first.bottom and columns[i].is_true(atlas, after) }
+  prove every i in 1..columns.size { columns[i] == rest[i - Int(first.top == first.bottom)] }
 }
 
 // Returns the number of steps that it took.
 pub fn Repair.run(edit self, edit grid: Grid, allowance: Size) -> Size {
-  proved require grid.light.is_summarized()
-  claim grid.light.is_summarized()
+  proved require @tracks(grid)
+  claim result <= allowance and (result == allowance or @is_done())
+  claim @tracks(grid) and records((old self).changes, @changes, (old grid).light, grid.light)
 
   // All old light goes before any spreads, or it could spread back to where it was withdrawn from.
   var left = @withdraw(edit grid, allowance)
@@ -86,7 +202,8 @@ pub fn Repair.run(edit self, edit grid: Grid, allowance: Size) -> Size {
 
   // New columns come last, so that a player's change isn't kept waiting while the world loads.
   while left > 0 and not @new_columns.is_empty() {
-    invariant grid.light.is_summarized()
+    invariant @tracks(grid) and records(old @changes, @changes, (old grid).light, grid.light)
+    invariant left <= allowance and (left == 0 or (@withdrawals.is_empty() and @spreads.is_empty()))
 
     steps = min(left, steps_to_join - @saved_steps)
     left -= steps
@@ -103,34 +220,51 @@ pub fn Repair.run(edit self, edit grid: Grid, allowance: Size) -> Size {
 
 // Returns where light has changed since the last call.
 pub fn Repair.take_regions(edit self, grid: Grid) -> List<Region> {
+  claim every chunk in 0..grid.places.size {
+    every y in 0..16 {
+      every spot in 0..256 {
+        if (old @changes).has(chunk, y, spot) { any region in result { region.covers(grid.places[chunk], y, spot) } }
+      }
+    }
+  }
+
   @changes.take_regions(grid.places)
 }
 
 fn Repair.join_next_chunk(edit self, edit grid: Grid) {
-  proved require grid.light.is_summarized()
-  claim grid.light.is_summarized()
+  proved require @tracks(grid)
+  claim @tracks(grid) and records((old self).changes, @changes, (old grid).light, grid.light)
 
+  prove every column in @new_columns.items() { column.is_true(grid.atlas(), grid.links) }
   edit column = @new_columns.first() else panic("a column is waiting")
 
   chunk = column.top
   if chunk == column.bottom { @new_columns.pop_front() } else { column.top -= 1 }
   grid.join(chunk)
+  proof one_more_is_joined((old @new_columns).items(), @new_columns.items(), grid.atlas(), (old grid).links, grid.links)
+  spec middle = grid
   sunny = borders.first_light(edit grid, edit @spreads, chunk)
+  proof upkeep.joining_is_accounted_for(old grid, middle, grid, @spreads, chunk, sunny, :withdraw)
+  proof upkeep.joining_is_accounted_for(old grid, middle, grid, @spreads, chunk, sunny, :spread)
+  proof strip.rows_and_ends()
   if sunny != 0 { @changes.add(chunk, 0xffff, sunny, 0xffff) }
 }
 
 // These two work through a queue, and return what's left of the allowance.
 simd fn Repair.withdraw(edit self, edit grid: Grid, allowance: Size) -> Size {
-  proved require grid.light.is_summarized()
-  claim grid.light.is_summarized()
+  proved require @tracks(grid)
+  claim result == 0 or @withdrawals.is_empty()
+  claim @tracks(grid) and records((old self).changes, @changes, (old grid).light, grid.light)
   claim result <= allowance
 
   @work_through(edit grid, :withdraw, allowance)
 }
 
 simd fn Repair.spread(edit self, edit grid: Grid, allowance: Size) -> Size {
-  proved require grid.light.is_summarized()
-  claim grid.light.is_summarized()
+  proved require allowance == 0 or @withdrawals.is_empty()
+  proved require @tracks(grid)
+  claim result == 0 or (@withdrawals.is_empty() and @spreads.is_empty())
+  claim @tracks(grid) and records((old self).changes, @changes, (old grid).light, grid.light)
   claim result <= allowance
 
   @work_through(edit grid, :spread, allowance)
@@ -141,25 +275,49 @@ inline fn Repair.queue(self, task: Task) -> edit Queue {
 }
 
 inline fn Repair.work_through(edit self, edit grid: Grid, task: Task, allowance: Size) -> Size {
-  proved require grid.light.is_summarized()
-  claim grid.light.is_summarized()
-  claim result <= allowance
+  proved require @tracks(grid) and (task is :withdraw or allowance == 0 or @withdrawals.is_empty())
+  claim @tracks(grid) and records(old @changes, @changes, (old grid).light, grid.light)
+  claim result <= allowance and (result == 0 or (@withdrawals.is_empty() and @queue(task).is_empty()))
 
   var left = allowance
   while left > 0 and @queue(task).first() is some(waiting) {
-    invariant grid.light.is_summarized() and left <= allowance
+    invariant @tracks(grid) and records(old @changes, @changes, (old grid).light, grid.light)
+    invariant left <= allowance and (task is :withdraw or left == 0 or @withdrawals.is_empty())
 
-    (layer, origin, around) = (waiting.layer, waiting.origin, grid.around(waiting.layer))
-    outcome = visit.visit(edit grid, task, waiting, around, left)
-    left -= outcome.steps
-    @queue(task).set_first(outcome.unfinished)
-    if outcome.xs == 0 { continue }
-
-    grid.light.layer_changed(layer)
-    @changes.add(layer >> 4, outcome.xs, u16(1) << (layer & 15), outcome.zs)
-    @queue(task).push_all(around, outcome.onward, [origin, origin, 7, 0, origin, origin])
-    if task is :withdraw { @spreads.push(layer, outcome.too_dark, origin) }
+    left -= @visit_first(edit grid, task, waiting, left)
   }
 
   left
+}
+
+// Visits the layer that's first in a queue, and returns the number of steps that it took.
+inline fn Repair.visit_first(edit self, edit grid: Grid, task: Task, waiting: Waiting, allowance: Size) -> Size {
+  proved require @tracks(grid) and @queue(task).first() == waiting and (task is :withdraw or @withdrawals.is_empty())
+  claim @tracks(grid) and records(old @changes, @changes, (old grid).light, grid.light)
+  claim result <= allowance and (task is :withdraw or @withdrawals.is_empty())
+
+  (layer, origin, around) = (waiting.layer, waiting.origin, grid.around(waiting.layer))
+  if layer < lowest_layer(2) { panic("no work is queued in the void or the sky") }
+  prove joined(grid.links, layer / 16)
+  proof upkeep.there_and_back(grid.links, layer, 0, 0)
+  prove every face in 0..6 { around[face] != layer and (around[face] < 32 or joined(grid.links, around[face] / 16)) } by { upkeep.there_and_back(grid.links, layer, 0, face) }
+  outcome = visit.visit(edit grid, task, waiting, around, allowance)
+  @queue(task).set_first(outcome.unfinished)
+  if outcome.xs == 0 {
+    proof dues.same_light_has_same_needs(old grid, grid)
+    return outcome.steps
+  }
+
+  spec visited = grid
+  proof upkeep.visit_passes_on(old grid, grid, task, layer, outcome.onward)
+  @queue(task).push_all(around, outcome.onward, [origin, origin, 7, 0, origin, origin])
+  prove accounts_for(@queue(task), grid, task)
+  if task is :withdraw { @spreads.push(layer, outcome.too_dark, origin) }
+  prove accounts_for(@queue(other_than(task)), grid, other_than(task))
+  grid.light.layer_changed(layer)
+  proof dues.same_light_has_same_needs(visited, grid)
+  ys = u16(1) << (layer & 15)
+  prove has_bit(ys, layer % 16)
+  @changes.add(layer >> 4, outcome.xs, ys, outcome.zs)
+  outcome.steps
 }
