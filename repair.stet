@@ -44,7 +44,9 @@ pub type Repair {
 
 // The two invariants. Every chunk that isn't joined is also waiting for its turn.
 pub spec fn Repair.tracks(self, grid: Grid) -> Bool {
-  is_sound(grid) and accounts_for(@withdrawals, grid, :withdraw) and accounts_for(@spreads, grid, :spread)
+  is_sound(grid)
+    and accounts_for(@withdrawals, grid, :withdraw)
+    and accounts_for(@spreads, grid, :spread)
     and are_all_unlit(@new_columns.items(), grid.atlas(), grid.links)
 }
 
@@ -52,8 +54,14 @@ spec fn are_all_unlit(columns: [Unlit], atlas: Atlas, links: [ChunkId]) -> Bool 
   opaque
 
   (every column in columns { column.is_true(atlas, links) })
-    and (every i in 0..columns.size { every j in 0..i { columns[i].bottom != columns[j].bottom } })
-    and every chunk: Size { not atlas.is_loaded(chunk) or joined(links, chunk) or any column in columns { column.bottom <= chunk <= column.top } }
+    and (every i in 0..columns.size {
+      every j in 0..i { columns[i].bottom != columns[j].bottom }
+    })
+    and every chunk: Size {
+      not atlas.is_loaded(chunk)
+        or joined(links, chunk)
+        or any column in columns { column.bottom <= chunk <= column.top }
+    }
 }
 
 spec fn Unlit.is_true(self, atlas: Atlas, links: [ChunkId]) -> Bool {
@@ -66,13 +74,18 @@ spec fn Unlit.is_true(self, atlas: Atlas, links: [ChunkId]) -> Bool {
 pub spec fn records(earlier: Changes, later: Changes, a: Lightmap, b: Lightmap) -> Bool {
   every layer: Layer {
     every spot in 0..256 {
-      if earlier.has(layer / 16, layer % 16, spot) or a.of(layer, spot) != b.of(layer, spot) { later.has(layer / 16, layer % 16, spot) }
+      if earlier.has(layer / 16, layer % 16, spot) or a.of(layer, spot) != b.of(layer, spot) {
+        later.has(layer / 16, layer % 16, spot)
+      }
     }
   }
 }
 
 pub fn Repair.new(grid: ProofOnly<Grid>) -> Repair {
-  proved require is_sound(grid) and every chunk: Size { not grid.atlas().is_loaded(chunk) and not joined(grid.links, chunk) }
+  proved require is_sound(grid) and every chunk: Size {
+    not grid.atlas().is_loaded(chunk) and not joined(grid.links, chunk)
+  }
+
   claim result.tracks(grid)
 
   Repair { withdrawals: Queue.new(), spreads: Queue.new(), changes: Changes.new() }
@@ -85,10 +98,15 @@ pub fn Repair.is_done(self) -> Bool {
 // When nothing is waiting, every loaded block has exactly its due.
 pub proof fn nothing_is_needed(repair: Repair, grid: Grid) {
   require repair.tracks(grid) and repair.is_done()
-  claim every chunk: Size { if grid.atlas().is_loaded(chunk) { joined(grid.links, chunk) } }
+  claim every chunk: Size {
+    if grid.atlas().is_loaded(chunk) { joined(grid.links, chunk) }
+  }
+
   claim every layer: Layer {
     every spot in 0..256 {
-      if joined(grid.links, layer / 16) { not needs(grid, :withdraw, layer, spot) and not needs(grid, :spread, layer, spot) }
+      if joined(grid.links, layer / 16) {
+        not needs(grid, :withdraw, layer, spot) and not needs(grid, :spread, layer, spot)
+      }
     }
   }
 }
@@ -126,19 +144,40 @@ pub fn Repair.add_column(edit self, edit grid: Grid, column: Column, ids: [u16])
   @withdrawals.make_room(lowest_layer(grid.places.size))
   @spreads.make_room(lowest_layer(grid.places.size))
   unlit = Unlit { bottom, top: u32(bottom + grid.chunks_high - 1) }
-  proof one_more_is_unlit(@new_columns.items(), unlit, (old grid).atlas(), grid.atlas(), (old grid).links, grid.links)
+  proof one_more_is_unlit(
+    @new_columns.items(),
+    unlit,
+    (old grid).atlas(),
+    grid.atlas(),
+    (old grid).links,
+    grid.links,
+  )
   @new_columns.push_back(unlit)
   true
 }
 
-proof fn one_more_is_unlit(columns: [Unlit], new: Unlit, a: Atlas, b: Atlas, before: [ChunkId], after: [ChunkId]) {
-  require are_all_unlit(columns, a, before) and new.is_true(b, after) and not a.is_loaded(new.bottom)
+proof fn one_more_is_unlit(
+  columns: [Unlit],
+  new: Unlit,
+  a: Atlas,
+  b: Atlas,
+  before: [ChunkId],
+  after: [ChunkId],
+) {
+  require are_all_unlit(columns, a, before)
+    and new.is_true(b, after)
+    and not a.is_loaded(new.bottom)
   require every column in columns { column.is_true(b, after) }
-  require every chunk: Size { joined(before, chunk) == joined(after, chunk) and (new.bottom <= chunk <= new.top or b.keeps(a, chunk)) }
+  require every chunk: Size {
+    joined(before, chunk) == joined(after, chunk)
+      and (new.bottom <= chunk <= new.top or b.keeps(a, chunk))
+  }
+
   claim are_all_unlit(columns + [new], b, after)
 
   prove every column in columns { a.is_loaded(column.bottom) }
-  prove (columns + [new])[columns.size] == new and every i in 0..columns.size { (columns + [new])[i] == columns[i] }
+  prove (columns + [new])[columns.size] == new
+    and every i in 0..columns.size { (columns + [new])[i] == columns[i] }
 }
 
 // Removes a column and the work on it, and queues the strips that it may have lit.
@@ -149,7 +188,8 @@ pub fn Repair.remove_column(edit self, edit grid: Grid, column: Column, bottom: 
   proof layout.columns_are_stacks(grid.atlas(), grid.links, column.x, column.z, bottom)
   end = bottom + grid.chunks_high
   for chunk in bottom..end {
-    invariant only_gains(old @withdrawals, @withdrawals, grid.links) and can_all_leave(grid, @withdrawals, bottom, chunk)
+    invariant only_gains(old @withdrawals, @withdrawals, grid.links)
+      and can_all_leave(grid, @withdrawals, bottom, chunk)
 
     borders.last_light(grid, edit @withdrawals, u32(chunk))
   }
@@ -161,32 +201,78 @@ pub fn Repair.remove_column(edit self, edit grid: Grid, column: Column, bottom: 
   grid.remove_column(column)
   proof upkeep.leaving_is_accounted_for(old grid, grid, queued, bottom, :withdraw)
   proof upkeep.leaving_is_accounted_for(old grid, grid, queued, bottom, :spread)
-  proof one_less_is_unlit((old @new_columns).items(), @new_columns.items(), bottom, (old grid).atlas(), grid.atlas(), (old grid).links, grid.links)
+  proof one_less_is_unlit(
+    (old @new_columns).items(),
+    @new_columns.items(),
+    bottom,
+    (old grid).atlas(),
+    grid.atlas(),
+    (old grid).links,
+    grid.links,
+  )
 }
 
-proof fn one_less_is_unlit(all: [Unlit], rest: [Unlit], bottom: ChunkId, a: Atlas, b: Atlas, before: [ChunkId], after: [ChunkId]) {
+proof fn one_less_is_unlit(
+  all: [Unlit],
+  rest: [Unlit],
+  bottom: ChunkId,
+  a: Atlas,
+  b: Atlas,
+  before: [ChunkId],
+  after: [ChunkId],
+) {
   spec end = bottom + a.chunks_high
+
   require are_all_unlit(all, a, before) and layout.differ_by_column(b, a, bottom) and a.is_true()
-  require rest == if joined(before, bottom) { all } else { all.filter(unlit => unlit.bottom != bottom) }
-  require every chunk: Size { joined(after, chunk) == (joined(before, chunk) and not bottom <= chunk < end) }
+  require rest
+    == if joined(before, bottom) { all } else { all.filter(unlit => unlit.bottom != bottom) }
+  require every chunk: Size {
+    joined(after, chunk) == (joined(before, chunk) and not bottom <= chunk < end)
+  }
+
   claim are_all_unlit(rest, b, after)
 
-  prove every column in all { column.is_true(a, before) and not joined(before, column.bottom) }
-  prove every column in all { if column.bottom == bottom { column.top < end } else { column.is_true(b, after) } }
+  prove every column in all {
+    column.is_true(a, before) and not joined(before, column.bottom)
+  }
+
+  prove every column in all {
+    if column.bottom == bottom { column.top < end } else { column.is_true(b, after) }
+  }
+
   prove every column in rest { column.bottom != bottom and all.has(column) }
   prove every column in all { column.bottom == bottom or rest.has(column) }
 }
 
-proof fn one_more_is_joined(columns: [Unlit], rest: [Unlit], atlas: Atlas, before: [ChunkId], after: [ChunkId]) {
-  require columns.size > 0 and are_all_unlit(columns, atlas, before) and layout.joins(before, after, columns[0].top)
+proof fn one_more_is_joined(
+  columns: [Unlit],
+  rest: [Unlit],
+  atlas: Atlas,
+  before: [ChunkId],
+  after: [ChunkId],
+) {
+  require columns.size > 0
+    and are_all_unlit(columns, atlas, before)
+    and layout.joins(before, after, columns[0].top)
+
   spec first = columns[0]
-  require if first.top == first.bottom { rest == columns[1..] } else {
-    rest.size == columns.size and rest[0].bottom == first.bottom and rest[0].top == first.top - 1 and every i in 1..rest.size { rest[i] == columns[i] }
+
+  require if first.top == first.bottom {
+    rest == columns[1..]
+  } else {
+    rest.size == columns.size
+      and rest[0].bottom == first.bottom
+      and rest[0].top == first.top - 1
+      and every i in 1..rest.size { rest[i] == columns[i] }
   }
+
   claim are_all_unlit(rest, atlas, after)
 
   prove every i in 0..columns.size { columns[i].is_true(atlas, before) }
-  prove every i in 1..columns.size { columns[i].bottom != first.bottom and columns[i].is_true(atlas, after) }
+  prove every i in 1..columns.size {
+    columns[i].bottom != first.bottom and columns[i].is_true(atlas, after)
+  }
+
   prove every i in 1..columns.size { columns[i] == rest[i - Int(first.top == first.bottom)] }
 }
 
@@ -223,7 +309,9 @@ pub fn Repair.take_regions(edit self, grid: Grid) -> List<Region> {
   claim every chunk in 0..grid.places.size {
     every y in 0..16 {
       every spot in 0..256 {
-        if (old @changes).has(chunk, y, spot) { any region in result { region.covers(grid.places[chunk], y, spot) } }
+        if (old @changes).has(chunk, y, spot) {
+          any region in result { region.covers(grid.places[chunk], y, spot) }
+        }
       }
     }
   }
@@ -241,7 +329,13 @@ fn Repair.join_next_chunk(edit self, edit grid: Grid) {
   chunk = column.top
   if chunk == column.bottom { @new_columns.pop_front() } else { column.top -= 1 }
   grid.join(chunk)
-  proof one_more_is_joined((old @new_columns).items(), @new_columns.items(), grid.atlas(), (old grid).links, grid.links)
+  proof one_more_is_joined(
+    (old @new_columns).items(),
+    @new_columns.items(),
+    grid.atlas(),
+    (old grid).links,
+    grid.links,
+  )
   spec middle = grid
   sunny = borders.first_light(edit grid, edit @spreads, chunk)
   proof upkeep.joining_is_accounted_for(old grid, middle, grid, @spreads, chunk, sunny, :withdraw)
@@ -277,7 +371,8 @@ inline fn Repair.queue(self, task: Task) -> edit Queue {
 inline fn Repair.work_through(edit self, edit grid: Grid, task: Task, allowance: Size) -> Size {
   proved require @tracks(grid) and (task is :withdraw or allowance == 0 or @withdrawals.is_empty())
   claim @tracks(grid) and records(old @changes, @changes, (old grid).light, grid.light)
-  claim result <= allowance and (result == 0 or (@withdrawals.is_empty() and @queue(task).is_empty()))
+  claim result <= allowance
+    and (result == 0 or (@withdrawals.is_empty() and @queue(task).is_empty()))
 
   var left = allowance
   while left > 0 and @queue(task).first() is some(waiting) {
@@ -291,8 +386,16 @@ inline fn Repair.work_through(edit self, edit grid: Grid, task: Task, allowance:
 }
 
 // Visits the layer that's first in a queue, and returns the number of steps that it took.
-inline fn Repair.visit_first(edit self, edit grid: Grid, task: Task, waiting: Waiting, allowance: Size) -> Size {
-  proved require @tracks(grid) and @queue(task).first() == waiting and (task is :withdraw or @withdrawals.is_empty())
+inline fn Repair.visit_first(
+  edit self,
+  edit grid: Grid,
+  task: Task,
+  waiting: Waiting,
+  allowance: Size,
+) -> Size {
+  proved require @tracks(grid)
+    and @queue(task).first() == waiting
+    and (task is :withdraw or @withdrawals.is_empty())
   claim @tracks(grid) and records(old @changes, @changes, (old grid).light, grid.light)
   claim result <= allowance and (task is :withdraw or @withdrawals.is_empty())
 
@@ -300,7 +403,12 @@ inline fn Repair.visit_first(edit self, edit grid: Grid, task: Task, waiting: Wa
   if layer < lowest_layer(2) { panic("no work is queued in the void or the sky") }
   prove joined(grid.links, layer / 16)
   proof upkeep.there_and_back(grid.links, layer, 0, 0)
-  prove every face in 0..6 { around[face] != layer and (around[face] < 32 or joined(grid.links, around[face] / 16)) } by { upkeep.there_and_back(grid.links, layer, 0, face) }
+  prove every face in 0..6 {
+    around[face] != layer and (around[face] < 32 or joined(grid.links, around[face] / 16))
+  } by {
+    upkeep.there_and_back(grid.links, layer, 0, face)
+  }
+
   outcome = visit.visit(edit grid, task, waiting, around, allowance)
   @queue(task).set_first(outcome.unfinished)
   if outcome.xs == 0 {

@@ -1,7 +1,10 @@
 // The two invariants atop repair.stet, and why each kind of change keeps them. None of this runs.
 import ./blocks { Layer }
 import ./borders { can_leave, has_first_light, only_gains, shares_sun }
-import ./dues { beside, crosses, is_off, linked, near, needs, new_needs_are_reached, next_layer, next_spot, opposite, other_than, upsets }
+import ./dues {
+  beside, crosses, is_off, linked, near, needs, new_needs_are_reached, next_layer, next_spot,
+  opposite, other_than, upsets,
+}
 import ./grid { ChunkId, Grid }
 import ./layout { are_mutual, is_sound, joined, joins, link_is_mutual }
 import ./light { Light, dark, level, sunlight }
@@ -11,16 +14,29 @@ import ./visit { Task, escapes, has_moved }
 
 // Every joined block that needs the task is waiting for it, and no other loaded block is waiting.
 pub spec fn accounts_for(queue: Queue, grid: Grid, task: Task) -> Bool {
-  (every layer: Layer { every spot in 0..256 { if joined(grid.links, layer / 16) and needs(grid, task, layer, spot) { queue.has(layer, spot) } } })
-    and every layer: Layer { layer < 32 or joined(grid.links, layer / 16) or queue.strips(layer) == 0 }
+  (every layer: Layer {
+    every spot in 0..256 {
+      if joined(grid.links, layer / 16) and needs(grid, task, layer, spot) {
+        queue.has(layer, spot)
+      }
+    }
+  })
+    and every layer: Layer {
+      layer < 32 or joined(grid.links, layer / 16) or queue.strips(layer) == 0
+    }
 }
 
 // A block is its neighbor's neighbor.
 pub proof fn there_and_back(links: [ChunkId], layer: Layer, spot: Int, face: Int) {
   require are_mutual(links) and joined(links, layer / 16) and 0 <= spot < 256 and 0 <= face < 6
+
   spec other = beside(links, layer, face)
   claim layer < 1 << 36 and 0 <= other < 1 << 36 and other != layer
-  claim other < 32 or (joined(links, other / 16) and beside(links, other, opposite(face)) == layer) by { cases face }
+  claim other < 32
+      or (joined(links, other / 16) and beside(links, other, opposite(face)) == layer) by {
+    cases face
+  }
+
   claim next_spot(next_spot(spot, face), opposite(face)) == spot by { cases face }
   claim crosses(next_spot(spot, face), opposite(face)) == crosses(spot, face) by { cases face }
 
@@ -36,9 +52,14 @@ pub proof fn visit_passes_on(a: Grid, b: Grid, task: Task, own: Layer, onward: [
       if escapes(a, b, task, own, spot, face) { has_bit(onward[face], next_spot(spot, face) / 32) }
     }
   }
+
   claim every layer: Layer {
     every spot in 0..256 {
-      if layer != own and is_new_need(a, b, task, layer, spot) { any face in 0..6 { beside(a.links, own, face) == layer and has_bit(onward[face], spot / 32) } }
+      if layer != own and is_new_need(a, b, task, layer, spot) {
+        any face in 0..6 {
+          beside(a.links, own, face) == layer and has_bit(onward[face], spot / 32)
+        }
+      }
     }
   } by {
     face = culprit(a, b, task, layer, spot)
@@ -46,7 +67,12 @@ pub proof fn visit_passes_on(a: Grid, b: Grid, task: Task, own: Layer, onward: [
     prove crosses(spot, face) and beside(a.links, layer, face) == own
     prove escapes(a, b, task, own, next_spot(spot, face), opposite(face))
   }
-  claim every layer: Layer { every spot in 0..256 { layer == own or not is_new_need(a, b, other_than(task), layer, spot) } } by {
+
+  claim every layer: Layer {
+    every spot in 0..256 {
+      layer == own or not is_new_need(a, b, other_than(task), layer, spot)
+    }
+  } by {
     there_and_back(a.links, layer, spot, culprit(a, b, other_than(task), layer, spot))
   }
 }
@@ -56,17 +82,28 @@ pub spec fn is_new_need(a: Grid, b: Grid, task: Task, layer: Int, spot: Int) -> 
 }
 
 spec fn is_culprit(a: Grid, b: Grid, task: Task, layer: Int, spot: Int, face: Int) -> Bool {
-  upsets(task, near(a.light, a.links, layer, spot, face), near(b.light, b.links, layer, spot, face), a.light.of(layer, spot), face == 0)
+  upsets(
+    task,
+    near(a.light, a.links, layer, spot, face),
+    near(b.light, b.links, layer, spot, face),
+    a.light.of(layer, spot),
+    face == 0,
+  )
 }
 
 // The face of a neighbor whose change gave a block a new need.
 spec fn culprit(a: Grid, b: Grid, task: Task, layer: Int, spot: Int) -> Int {
   opaque
-  require a.light.of(layer, spot) == b.light.of(layer, spot) and a.blocks.of(layer, spot) == b.blocks.of(layer, spot)
+
+  require a.light.of(layer, spot) == b.light.of(layer, spot)
+    and a.blocks.of(layer, spot) == b.blocks.of(layer, spot)
   require needs(b, task, layer, spot) and not needs(a, task, layer, spot)
-  claim 0 <= result < 6 and is_culprit(a, b, task, layer, spot, result) and dues.is_target(task, a.blocks.of(layer, spot))
+  claim 0 <= result < 6
+    and is_culprit(a, b, task, layer, spot, result)
+    and dues.is_target(task, a.blocks.of(layer, spot))
 
   proof new_needs_are_reached(a, b, task, layer, spot)
+
   for face in 0..5 {
     if is_culprit(a, b, task, layer, spot, face) { return face }
   }
@@ -75,20 +112,35 @@ spec fn culprit(a: Grid, b: Grid, task: Task, layer: Int, spot: Int) -> Int {
 }
 
 // After a chunk has been joined and given its first light, each new need is for a waiting spread.
-pub proof fn joining_is_accounted_for(a: Grid, middle: Grid, b: Grid, spreads: Queue, chunk: ChunkId, sunny: u16, task: Task) {
+pub proof fn joining_is_accounted_for(
+  a: Grid,
+  middle: Grid,
+  b: Grid,
+  spreads: Queue,
+  chunk: ChunkId,
+  sunny: u16,
+  task: Task,
+) {
   require is_sound(a) and are_mutual(b.links) and joins(a.links, b.links, chunk)
-  require identical(a.blocks, b.blocks) and identical(a.light, middle.light) and has_first_light(middle, b, spreads, chunk, sunny)
+  require identical(a.blocks, b.blocks)
+    and identical(a.light, middle.light)
+    and has_first_light(middle, b, spreads, chunk, sunny)
   claim every layer: Layer {
     every spot in 0..256 {
-      if layer / 16 != chunk and is_new_need(a, b, task, layer, spot) { task is :spread and spreads.has(layer, spot) }
+      if layer / 16 != chunk and is_new_need(a, b, task, layer, spot) {
+        task is :spread and spreads.has(layer, spot)
+      }
     }
   } by {
     face = culprit(a, b, task, layer, spot)
     there_and_back(a.links, layer, spot, face)
     there_and_back(b.links, layer, spot, face)
     (other, at) = (beside(b.links, layer, face), next_spot(spot, face))
-    prove other == beside(a.links, layer, face) or (other / 16 == chunk and beside(a.links, layer, face) < 16)
-    prove crosses(spot, face) and other / 16 == chunk and near(a.light, a.links, layer, spot, face) == dark
+    prove other == beside(a.links, layer, face)
+      or (other / 16 == chunk and beside(a.links, layer, face) < 16)
+    prove crosses(spot, face)
+      and other / 16 == chunk
+      and near(a.light, a.links, layer, spot, face) == dark
     prove has_bit(sunny, other % 16) and b.light.of(other, at) == sunlight
     prove shares_sun(b, spreads, other, at, opposite(face))
     prove other / 16 != layer / 16 and face != 0
@@ -99,25 +151,47 @@ pub proof fn joining_is_accounted_for(a: Grid, middle: Grid, b: Grid, spreads: Q
 proof fn sun_upsets(task: Task, light: Light) {
   claim if upsets(task, dark, sunlight, light, false) { task is :spread and light.bits < 0xe000 }
 
-  prove every c in 0..4 { level(dark, c) == 0 and level(sunlight, c) == if c == 0 { 15 } else { 0 } }
+  prove every c in 0..4 {
+    level(dark, c) == 0 and level(sunlight, c) == if c == 0 { 15 } else { 0 }
+  }
 }
 
 proof fn darkness_upsets(task: Task, was: Light, light: Light) {
-  claim if upsets(task, was, dark, light, false) { task is :withdraw and was != dark and light != dark and light != sunlight }
+  claim if upsets(task, was, dark, light, false) {
+    task is :withdraw and was != dark and light != dark and light != sunlight
+  }
 
-  prove every c in 0..4 { level(dark, c) == 0 and level(sunlight, c) == if c == 0 { 15 } else { 0 } }
+  prove every c in 0..4 {
+    level(dark, c) == 0 and level(sunlight, c) == if c == 0 { 15 } else { 0 }
+  }
 }
 
 // All that a column may have lit is waiting.
 pub spec fn can_all_leave(grid: Grid, withdrawals: Queue, bottom: Int, end: Int) -> Bool {
-  every layer in 16 * bottom..16 * end { every spot in 0..256 { every face in 2..6 { can_leave(grid, withdrawals, layer, spot, face) } } }
+  every layer in 16 * bottom..16 * end {
+    every spot in 0..256 {
+      every face in 2..6 { can_leave(grid, withdrawals, layer, spot, face) }
+    }
+  }
 }
 
 // After a column has been removed, each new need is for a waiting withdrawal.
-pub proof fn leaving_is_accounted_for(a: Grid, b: Grid, withdrawals: Queue, bottom: ChunkId, task: Task) {
+pub proof fn leaving_is_accounted_for(
+  a: Grid,
+  b: Grid,
+  withdrawals: Queue,
+  bottom: ChunkId,
+  task: Task,
+) {
   spec end = bottom + a.chunks_high
+
   require is_sound(a) and b.is_without(a, bottom) and can_all_leave(a, withdrawals, bottom, end)
-  require every chunk: Size { every face in 0..2 { if chunk >= 2 and bottom <= linked(a.links, chunk, face) < end { bottom <= chunk < end } } }
+  require every chunk: Size {
+    every face in 0..2 {
+      if chunk >= 2 and bottom <= linked(a.links, chunk, face) < end { bottom <= chunk < end }
+    }
+  }
+
   claim every layer: Layer {
     every spot in 0..256 {
       if is_new_need(a, b, task, layer, spot) { task is :withdraw and withdrawals.has(layer, spot) }
@@ -126,8 +200,15 @@ pub proof fn leaving_is_accounted_for(a: Grid, b: Grid, withdrawals: Queue, bott
     face = culprit(a, b, task, layer, spot)
     there_and_back(a.links, layer, spot, face)
     (other, at) = (beside(a.links, layer, face), next_spot(spot, face))
-    prove if bottom <= other / 16 < end { face >= 2 and 0 <= beside(b.links, layer, face) < 16 } else { beside(b.links, layer, face) == other }
-    prove crosses(spot, face) and bottom <= other / 16 < end and near(b.light, b.links, layer, spot, face) == dark
+    prove if bottom <= other / 16 < end {
+      face >= 2 and 0 <= beside(b.links, layer, face) < 16
+    } else {
+      beside(b.links, layer, face) == other
+    }
+
+    prove crosses(spot, face)
+      and bottom <= other / 16 < end
+      and near(b.light, b.links, layer, spot, face) == dark
     prove can_leave(a, withdrawals, other, at, opposite(face))
     darkness_upsets(task, a.light.of(other, at), a.light.of(layer, spot))
   }
@@ -136,22 +217,34 @@ pub proof fn leaving_is_accounted_for(a: Grid, b: Grid, withdrawals: Queue, bott
 // A block's new material only gives needs to that block, and only those that it's tested for.
 pub proof fn setting_is_accounted_for(a: Grid, b: Grid, own: Layer, at: Int, task: Task) {
   require a.links == b.links and identical(a.light, b.light)
-  require every layer: Layer { every spot in 0..256 { (layer == own and spot == at) or a.blocks.of(layer, spot) == b.blocks.of(layer, spot) } }
+  require every layer: Layer {
+    every spot in 0..256 {
+      (layer == own and spot == at) or a.blocks.of(layer, spot) == b.blocks.of(layer, spot)
+    }
+  }
+
   spec from = a.blocks.of(own, at)
   spec to = b.blocks.of(own, at)
   claim every layer: Layer {
     every spot in 0..256 {
-      if is_new_need(a, b, task, layer, spot) { layer == own and spot == at and if task is :withdraw { may_be_darker(to, from) } else { may_be_darker(from, to) } }
+      if is_new_need(a, b, task, layer, spot) {
+        layer == own
+          and spot == at
+          and if task is :withdraw { may_be_darker(to, from) } else { may_be_darker(from, to) }
+      }
     }
   } by {
     (own_light, around) = (a.light.of(layer, spot), dues.all_near(a.light, a.links, layer, spot))
-    prove is_off(task, b.blocks.of(layer, spot), own_light, around) and not is_off(task, a.blocks.of(layer, spot), own_light, around)
+    prove is_off(task, b.blocks.of(layer, spot), own_light, around)
+      and not is_off(task, a.blocks.of(layer, spot), own_light, around)
   }
 }
 
 pub proof fn loading_adds_no_needs(a: Grid, b: Grid, task: Task) {
   require b.keeps_lit_world(a) and are_mutual(b.links)
-  claim every layer: Layer { every spot in 0..256 { not is_new_need(a, b, task, layer, spot) } } by {
+  claim every layer: Layer {
+    every spot in 0..256 { not is_new_need(a, b, task, layer, spot) }
+  } by {
     there_and_back(b.links, layer, spot, culprit(a, b, task, layer, spot))
   }
 }
