@@ -70,6 +70,11 @@ test "a chunk is redrawn if a change touches it, even at a corner" {
   expect world.chunks_to_redraw([Region { low: at(15, 0, 15), high: at(15, 0, 15) }]).size == 1
 }
 
+test "a region that was clipped to nothing redraws nothing" {
+  clipped = Region { low: at(9, 1, 1), high: at(3, 14, 14) }
+  expect dark_hall().chunks_to_redraw([clipped]).is_empty()
+}
+
 test "the chunks to redraw are those that a plain search finds, in its order" (seed: Int) {
   var rng = random.new(seed), world = empty_world(), regions = List<Region>()
   blocks = layers(_ => air)
