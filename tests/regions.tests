@@ -1,5 +1,5 @@
-import blocklight { Chunk, Column, Light, Region }
-import random
+import blocklight { Chunk, Column, Light, Region, World }
+import random { Rng }
 import ./scenes { air, at, dark_hall, each_block, empty_world, layers, lit_world, settle }
 import ./scenes { red_glass, red_torch, stone, white_lamp }
 
@@ -75,14 +75,46 @@ test "a region that was clipped to nothing redraws nothing" {
   expect dark_hall().chunks_to_redraw([clipped]).is_empty()
 }
 
-test "the chunks to redraw are those that a plain search finds, in its order" (seed: Int) {
-  var rng = random.new(seed), world = empty_world(), regions = List<Region>()
+// Most of the columns whose x and z are from -3 to 2.
+fn patchy_world(edit rng: Rng) -> World {
+  var world = empty_world()
   blocks = layers(_ => air)
   for n in 0..36 {
     if rng.chance(0.95) {
       world.load_column(Column { x: n % 6 - 3, z: n / 6 - 3 }, blocks)
     }
   }
+
+  world
+}
+
+// Whether a region has a block in or next to a chunk, along one axis.
+fn reaches(low: Int, high: Int, chunk: Int) -> Bool {
+  for block in 16 * chunk - 1..=16 * chunk + 16 {
+    if low <= block <= high { return true }
+  }
+
+  false
+}
+
+// Tries each chunk of a patchy world against each region.
+fn plain_search(world: World, regions: [Region]) -> List<Chunk> {
+  var chunks = List<Chunk>()
+  for Region { low, high } in regions {
+    for n in 0..72 {
+      (x, y, z) = (n % 6 - 3, n / 36, n / 6 % 6 - 3)
+      is_near =
+        reaches(low.x, high.x, x) and reaches(low.y, high.y, y) and reaches(low.z, high.z, z)
+      if is_near and world.is_loaded(Column { x, z }) { chunks.push_unique(Chunk { x, y, z }) }
+    }
+  }
+
+  chunks
+}
+
+test "the chunks to redraw are those that a plain search finds, in its order" (seed: Int) {
+  var rng = random.new(seed), regions = List<Region>()
+  world = patchy_world(edit rng)
 
   // Some regions are empty, some cover the world, and some are above or below the one before.
   for _ in 0..rng.below(6) {
@@ -102,20 +134,7 @@ test "the chunks to redraw are those that a plain search finds, in its order" (s
     }
   }
 
-  var expected = List<Chunk>()
-  for Region { low, high } in regions {
-    for y in (low.y - 1) >> 4..=(high.y + 1) >> 4 {
-      for z in (low.z - 1) >> 4..=(high.z + 1) >> 4 {
-        for x in (low.x - 1) >> 4..=(high.x + 1) >> 4 {
-          if 0 <= y < 2 and world.is_loaded(Column { x, z }) {
-            expected.push_unique(Chunk { x, y, z })
-          }
-        }
-      }
-    }
-  }
-
-  expect world.chunks_to_redraw(regions) == expected
+  expect world.chunks_to_redraw(regions) == plain_search(world, regions)
 }
 
 test "the farthest columns work like any other" {
