@@ -12,6 +12,7 @@ pub fn chunks_touching(grid: Grid, regions: [Region]) -> List<Chunk> {
   var seen = ChunkSet.new(room), previous = nothing
   chunks.reserve(room)
   for region in regions {
+    if region.is_empty() { continue }
     box = ChunkBox.around(region)
 
     // A new column's regions are stacked, so each has most of its chunks in common with the last.

@@ -35,6 +35,8 @@ pub fn Position.chunk(self) -> Chunk { Chunk { x: @x >> 4, y: @y >> 4, z: @z >> 
 // A box of blocks, which includes both corners.
 pub data Region { low: Position, high: Position }
 
+pub fn Region.is_empty(self) -> Bool { @low.x > @high.x or @low.y > @high.y or @low.z > @high.z }
+
 pub fn Region.has(self, block: Position) -> Bool {
   @low.x <= block.x <= @high.x and @low.y <= block.y <= @high.y and @low.z <= block.z <= @high.z
 }
