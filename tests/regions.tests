@@ -75,6 +75,12 @@ test "a region that was clipped to nothing redraws nothing" {
   expect dark_hall().chunks_to_redraw([clipped]).is_empty()
 }
 
+test "a region that has every block redraws every loaded chunk" {
+  (least, most) = (Int.min_value(), Int.max_value())
+  everywhere = Region { low: at(least, least, least), high: at(most, most, most) }
+  expect dark_hall().chunks_to_redraw([everywhere]).size == 8
+}
+
 // Most of the columns whose x and z are from -3 to 2.
 fn patchy_world(edit rng: Rng) -> World {
   var world = empty_world()
