@@ -143,6 +143,37 @@ test "the chunks to redraw are those that a plain search finds, in its order" (s
   expect world.chunks_to_redraw(regions) == plain_search(world, regions)
 }
 
+// Its distance from 0 has any number of bits, though it's often in or near a patchy world.
+fn any_coordinate(edit rng: Rng) -> Int {
+  distance = if rng.chance(0.5) { rng.below(66) } else { Int.max_value() >> rng.below(64) }
+  if rng.chance(0.5) { distance } else { ~distance }
+}
+
+// The ends are usually in order.
+fn any_ends(edit rng: Rng) -> (Int, Int) {
+  (a, b) = (any_coordinate(edit rng), any_coordinate(edit rng))
+  if rng.chance(0.8) { (min(a, b), max(a, b)) } else { (a, b) }
+}
+
+test "so they are for regions of any size, after columns have come and gone" (seed: Int) {
+  var rng = random.new(seed), world = patchy_world(edit rng), regions = List<Region>()
+  blocks = layers(_ => air)
+  for _ in 0..rng.below(30) {
+    column = Column { x: rng.below(6) - 3, z: rng.below(6) - 3 }
+    if not world.unload_column(column) { world.load_column(column, blocks) }
+  }
+
+  for _ in 0..3 {
+    (x, z) = (any_ends(edit rng), any_ends(edit rng))
+    for _ in 0..=rng.below(2) {
+      y = any_ends(edit rng)
+      regions.push(Region { low: at(x.0, y.0, z.0), high: at(x.1, y.1, z.1) })
+    }
+  }
+
+  expect world.chunks_to_redraw(regions) == plain_search(world, regions)
+}
+
 test "the farthest columns work like any other" {
   (column, block) = each(
     (Column { x: (1 << 59) - 1, z: -(1 << 59) }, at(Int.max_value(), 31, Int.min_value())),
