@@ -2,18 +2,27 @@
 import ./grid { ChunkId, Grid, void_chunk }
 import ./space { Chunk, Region }
 
+// An update's region touches at most this many chunks, but a caller may pass a larger one.
+const most_per_region = 27
+
 // Lists, once each, the loaded chunks that have a block in or next to one of the regions.
 pub fn chunks_touching(grid: Grid, regions: [Region]) -> List<Chunk> {
   var chunks = List<Chunk>()
   if regions.is_empty() { return chunks }
 
-  // An update's region touches at most 27 chunks, but a caller may pass a larger one.
-  room = min(27 * regions.size, grid.places.size)
+  room = min(most_per_region * regions.size, grid.places.size)
   var seen = ChunkSet.new(room), previous = nothing
   chunks.reserve(room)
   for region in regions {
     if region.is_empty() { continue }
-    box = ChunkBox.around(region)
+    box = ChunkBox.around(region, grid.chunks_high)
+    if box.volume() > max(most_per_region, grid.places.size) {
+      for chunk in places_in(grid, box) {
+        if grid.find(chunk) is some(id) and seen.add(id) { chunks.push(chunk) }
+      }
+
+      continue
+    }
 
     // A new column's regions are stacked, so each has most of its chunks in common with the last.
     is_stacked = box.x == previous.x and box.z == previous.z
@@ -33,8 +42,18 @@ pub fn chunks_touching(grid: Grid, regions: [Region]) -> List<Chunk> {
   chunks
 }
 
+// For a box that's larger than the world, it's quicker to go through the world. The places include
+// those of columns that have been unloaded.
+fn places_in(grid: Grid, box: ChunkBox) -> List<Chunk> {
+  grid.places.filter(chunk => box.has(chunk)).sorted_by(chunk => (chunk.y, chunk.z, chunk.x))
+}
+
 // A range of chunk coordinates, which includes both ends.
 data Span { low: Int, high: Int }
+
+fn Span.has(self, n: Int) -> Bool { @low <= n <= @high }
+
+fn Span.size(self) -> Int { max(@high - @low + 1, 0) }
 
 // The blocks before `low` and after `high` may not have coordinates that fit in an Int.
 inline fn Span.around(low: Int, high: Int) -> Span {
@@ -46,13 +65,24 @@ data ChunkBox { x: Span, y: Span, z: Span }
 const empty = Span { low: 0, high: -1 }
 const nothing = ChunkBox { x: empty, y: empty, z: empty }
 
-inline fn ChunkBox.around(region: Region) -> ChunkBox {
+// Leaves out the chunks above and below the world.
+inline fn ChunkBox.around(region: Region, chunks_high: Size) -> ChunkBox {
   Region { low, high } = region
+  y = Span.around(low.y, high.y)
   ChunkBox {
     x: Span.around(low.x, high.x),
-    y: Span.around(low.y, high.y),
+    y: Span { low: max(y.low, 0), high: min(y.high, chunks_high - 1) },
     z: Span.around(low.z, high.z),
   }
+}
+
+fn ChunkBox.has(self, chunk: Chunk) -> Bool {
+  @x.has(chunk.x) and @y.has(chunk.y) and @z.has(chunk.z)
+}
+
+// It stops at the largest Int, which is still more chunks than any world has.
+inline fn ChunkBox.volume(self) -> Int {
+  @x.size().saturating_mul(@y.size()).saturating_mul(@z.size())
 }
 
 // A hash table that's at most half full. The grid numbers the chunks, and not the caller, so this
