@@ -15,6 +15,8 @@ const kinds = [
   Kind { glow: [0, 2, 8, 0], absorbed: [1, 5, 0, 0] },
 ]
 
+const small_board = Board { corner: Column { x: -1, z: -1 }, across: 2, chunks_high: 2, kinds }
+
 fn play_and_compare(take board: Board, seed: Int) {
   var game = Game.new(board, seed)
   for _ in 0..2 {
@@ -25,13 +27,21 @@ fn play_and_compare(take board: Board, seed: Int) {
 
 test "once the queues are empty, every level is what lighting from scratch gives" (seed: Int) {
   set_time_limit(120s)
-  play_and_compare(
-    Board { corner: Column { x: -1, z: -1 }, across: 2, chunks_high: 2, kinds },
-    seed,
-  )
+  play_and_compare(small_board, seed)
 }
 
 test "so it is in a larger world, anywhere, with any materials" (seed: Int) {
   set_time_limit(120s)
   play_and_compare(Board.random(seed), seed)
+}
+
+test "a few steps in each frame get all of the work done" (seed: Int) {
+  set_time_limit(120s)
+  var game = Game.new(small_board, seed)
+  for _ in 0..20 {
+    game.play_a_move()
+    while not game.world.is_settled() { game.update(1 + (seed & 3)) }
+  }
+
+  game.compare()
 }

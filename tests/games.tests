@@ -45,6 +45,8 @@ pub type Game {
   pub readonly world: World,
   scene: Scene,
   drawn: List<Light>,
+  // Whether a column has been loaded since the world was last settled.
+  is_loading: Bool = false,
   rng: Rng,
 }
 
@@ -96,6 +98,7 @@ fn Game.load(edit self, column: Column) {
   }
 
   @world.load_column(@in_world(low).column(), blocks)
+  @is_loading = true
 }
 
 fn Game.unload(edit self, column: Column) {
@@ -156,14 +159,33 @@ pub fn Game.play_a_move(edit self) {
 pub fn Game.update(edit self, allowance: Size) {
   update = @world.update(allowance)
   expect update.steps == allowance or (update.steps < allowance and update.is_settled)
-  corner = @in_world(at(0, 0, 0))
+  var strips = 0, layers = 0
   for region in update.regions {
     expect region.low.chunk() == region.high.chunk()
-    each_block_in(region, block => {
-      index = @index(at(block.x - corner.x, block.y, block.z - corner.z))
-      @drawn[index] = @world.light_at(block) else panic("a region isn't loaded")
-    })
+    changed = @draw(region)
+    strips += changed.sum(layer => layer.count_ones())
+    layers += changed.count(layer => layer != 0)
   }
+
+  // The steps that it reports account for what it changed. A new chunk's 16 layers are lit in the
+  // last of their steps.
+  if @is_loading { expect layers <= update.steps + 15 } else { expect strips <= update.steps }
+  if update.is_settled { @is_loading = false }
+}
+
+// For each layer of the region's chunk, returns a bit for each strip that was drawn differently.
+fn Game.draw(edit self, region: Region) -> [u8; 16] {
+  corner = @in_world(at(0, 0, 0))
+  var changed = [u8(0); 16]
+  each_block_in(region, block => {
+    index = @index(at(block.x - corner.x, block.y, block.z - corner.z))
+    light = @world.light_at(block) else panic("a region isn't loaded")
+    if replace(edit @drawn[index], light) != light {
+      changed[block.y & 15] |= u8(1) << ((block.z & 15) / 2)
+    }
+  })
+
+  changed
 }
 
 // Finishes the work, and compares every level with the plain version's.
