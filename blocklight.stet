@@ -7,6 +7,7 @@ import ./light
 import ./material
 import ./redraw
 import ./repair { Repair }
+import ./sight
 import ./space
 
 pub type Level = light.Level
@@ -59,6 +60,16 @@ pub data Update {
 pub type World { grid: Grid, repair: Repair }
   claim @repair.tracks(@grid)
 
+// What the claims know of a block. Each is none if the block isn't loaded.
+pub spec fn World.material_of(self, block: Position) -> Material? {
+  sight.material_at(@grid, block.x, block.y, block.z)
+}
+
+pub spec fn World.light_of(self, block: Position) -> Light? {
+  if not sight.has_block(@grid, block.x, block.y, block.z) { return none }
+  sight.light_at(@grid, block.x, block.y, block.z)
+}
+
 // Makes a world with no columns loaded. Its blocks' y will be from 0 to 16 * chunks_high - 1.
 pub fn World.new(materials: [Material], chunks_high: Int) -> World fails Problem {
   require 1 <= chunks_high <= 1 << 44  // A taller column's blocks wouldn't fit in a list.
@@ -100,6 +111,16 @@ pub fn World.set_block(edit self, position: Position, id: MaterialId) fails Prob
 // the first look at a layer of a new column. What's left waits for the next call.
 pub fn World.update(edit self, allowance: Size) -> Update {
   claim result.steps <= allowance and (result.steps == allowance or result.is_settled)
+  claim result.is_settled == @is_settled()
+  claim every block: Position { @material_of(block) == (old self).material_of(block) }
+
+  // Nothing that a caller has drawn goes stale without their being told.
+  claim every block: Position {
+    @light_of(block) == (old self).light_of(block)
+      or any region in result.regions { region.has(block) }
+  } by {
+    sight.is_in_its_place(@grid, block.x, block.y, block.z)
+  }
 
   steps = @repair.run(edit @grid, allowance)
   Update { regions: @repair.take_regions(@grid), steps, is_settled: @is_settled() }
@@ -110,12 +131,16 @@ pub fn World.is_settled(self) -> Bool { @repair.is_done() }
 
 // Returns none if the block is above or below the world, or its column isn't loaded.
 pub fn World.block_at(self, position: Position) -> MaterialId? {
+  claim (result is none) == (@material_of(position) is none)
+
   (layer, spot) = try @grid.locate(position)
   @grid.blocks.id(layer, spot)
 }
 
 // Returns none if the block is above or below the world, or its column isn't loaded.
 pub fn World.light_at(self, position: Position) -> Light? {
+  claim result == @light_of(position)
+
   (layer, spot) = try @grid.locate(position)
   @grid.light.at(layer, spot)
 }

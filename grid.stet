@@ -6,6 +6,7 @@ import ./layout { Atlas, are_mutual, connects, cuts_off, differ_by_column, is_so
 import ./light { dark }
 import ./lightmap { Lightmap }
 import ./material { Material }
+import ./sight { has_block, layer_at, spot_at }
 import ./space { Chunk, ChunkCoordinate, Column, Position, chunk_side, chunk_volume }
 import ./strip { east_end, west_end }
 
@@ -75,6 +76,14 @@ pub fn Grid.column_volume(self) -> Int { @chunks_high * chunk_volume }
 
 // Returns none if the block is above or below the world, or its column isn't loaded.
 pub inline fn Grid.locate(self, position: Position) -> (Layer, Spot)? {
+  spec x = position.x
+  spec y = position.y
+  spec z = position.z
+  claim if @atlas().is_true() { (result is not none) == has_block(self, x, y, z) }
+  claim if result is some((layer, spot)) {
+    layer == layer_at(self, x, y, z) and spot == spot_at(x, z)
+  }
+
   if not 0 <= position.y < @chunks_high * chunk_side { return none }
   bottom = try @columns.get(position.column())
   (lowest_layer(bottom) + position.y, (position.z & 15) * chunk_side + (position.x & 15))
