@@ -127,7 +127,16 @@ pub fn World.update(edit self, allowance: Size) -> Update {
 }
 
 // Whether every level is what lighting the world from scratch would give, with no work left.
-pub fn World.is_settled(self) -> Bool { @repair.is_done() }
+pub fn World.is_settled(self) -> Bool {
+  claim every block: Position {
+    if result { sight.has_due(@grid, block.x, block.y, block.z) }
+  } by {
+    repair.nothing_is_needed(@repair, @grid)
+    sight.rest_gives_dues(@grid, block.x, block.y, block.z)
+  }
+
+  @repair.is_done()
+}
 
 // Returns none if the block is above or below the world, or its column isn't loaded.
 pub fn World.block_at(self, position: Position) -> MaterialId? {

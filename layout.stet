@@ -38,7 +38,7 @@ pub spec fn Atlas.adjacent(self, chunk: Int, face: Int) -> Int {
 }
 
 // How far a face leads along the axis that has these two faces.
-spec fn step(face: Int, back: Int, forward: Int) -> Int {
+pub spec fn step(face: Int, back: Int, forward: Int) -> Int {
   if face == back { -1 } else if face == forward { 1 } else { 0 }
 }
 

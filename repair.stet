@@ -20,6 +20,7 @@ import ./layout { Atlas, is_sound, joined }
 import ./lightmap { Lightmap }
 import ./material { may_be_darker }
 import ./queue { Queue, Waiting }
+import ./sight { is_at_rest }
 import ./space { Column, Region, chunk_side }
 import ./strip
 import ./upkeep { accounts_for, can_all_leave }
@@ -98,17 +99,7 @@ pub fn Repair.is_done(self) -> Bool {
 // When nothing is waiting, every loaded block has exactly its due.
 pub proof fn nothing_is_needed(repair: Repair, grid: Grid) {
   require repair.tracks(grid) and repair.is_done()
-  claim every chunk: Size {
-    if grid.atlas().is_loaded(chunk) { joined(grid.links, chunk) }
-  }
-
-  claim every layer: Layer {
-    every spot in 0..256 {
-      if joined(grid.links, layer / 16) {
-        not needs(grid, :withdraw, layer, spot) and not needs(grid, :spread, layer, spot)
-      }
-    }
-  }
+  claim is_at_rest(grid)
 }
 
 // Changes a block, and queues the repairs that its new material can call for.

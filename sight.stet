@@ -1,7 +1,10 @@
 // What a caller sees of a Grid: its blocks by their coordinates. None of this runs.
+import ./blocks { Layer }
+import ./dues { all_near, near, needs }
 import ./grid { Grid }
-import ./light { Light, dark, sunlight }
-import ./material { Material }
+import ./layout { is_sound, joined, link_is_wanted, step }
+import ./light { Light, dark, level, sunlight }
+import ./material { Around, Material, due }
 
 // The number of a block's chunk, or 0 if it isn't loaded.
 pub spec fn chunk_at(grid: Grid, x: Int, y: Int, z: Int) -> Int {
@@ -27,6 +30,26 @@ pub spec fn light_at(grid: Grid, x: Int, y: Int, z: Int) -> Light {
   if y == 16 * grid.chunks_high { sunlight } else { dark }
 }
 
+pub spec fn light_around(grid: Grid, x: Int, y: Int, z: Int) -> Around {
+  Around {
+    above: light_at(grid, x, y + 1, z),
+    below: light_at(grid, x, y - 1, z),
+    north: light_at(grid, x, y, z - 1),
+    south: light_at(grid, x, y, z + 1),
+    west: light_at(grid, x - 1, y, z),
+    east: light_at(grid, x + 1, y, z),
+  }
+}
+
+// If the block is loaded, it has just what the rule gives it from its neighbors.
+pub spec fn has_due(grid: Grid, x: Int, y: Int, z: Int) -> Bool {
+  material = material_at(grid, x, y, z) else return true
+  every c in 0..4 {
+    level(light_at(grid, x, y, z), c)
+      == due(material.glow, material.absorbed, light_around(grid, x, y, z), c)
+  }
+}
+
 // A block's place in storage leads back to its coordinates.
 pub proof fn is_in_its_place(grid: Grid, x: Int, y: Int, z: Int) {
   require grid.atlas().is_true() and has_block(grid, x, y, z)
@@ -38,4 +61,50 @@ pub proof fn is_in_its_place(grid: Grid, x: Int, y: Int, z: Int) {
   claim x == 16 * grid.places[chunk].x + spot % 16
   claim y == 16 * grid.places[chunk].y + layer % 16
   claim z == 16 * grid.places[chunk].z + spot / 16
+}
+
+// Every loaded chunk is joined, and none of its blocks needs a repair.
+pub spec fn is_at_rest(grid: Grid) -> Bool {
+  is_sound(grid)
+    and (every chunk: Size {
+      not grid.atlas().is_loaded(chunk) or joined(grid.links, chunk)
+    })
+    and every layer: Layer {
+      every spot in 0..256 {
+        if joined(grid.links, layer / 16) {
+          not needs(grid, :withdraw, layer, spot) and not needs(grid, :spread, layer, spot)
+        }
+      }
+    }
+}
+
+// The links lead to the same neighbor as the coordinates do.
+proof fn is_linked_to_neighbor(grid: Grid, x: Int, y: Int, z: Int, face: Int) {
+  require is_at_rest(grid) and has_block(grid, x, y, z) and 0 <= face < 6
+  claim near(grid.light, grid.links, layer_at(grid, x, y, z), spot_at(x, z), face)
+      == light_at(grid, x + step(face, 4, 5), y + step(face, 1, 0), z + step(face, 2, 3)) by {
+    cases face
+  }
+
+  is_in_its_place(grid, x, y, z)
+  link_is_wanted(grid.atlas(), grid.links, chunk_at(grid, x, y, z), face)
+  layout.touching_is_mutual(grid.atlas(), chunk_at(grid, x, y, z), face)
+}
+
+pub proof fn rest_gives_dues(grid: Grid, x: Int, y: Int, z: Int) {
+  require is_at_rest(grid)
+  claim has_due(grid, x, y, z)
+
+  if not has_block(grid, x, y, z) { return }
+  (layer, spot) = (layer_at(grid, x, y, z), spot_at(x, z))
+  is_in_its_place(grid, x, y, z)
+  is_linked_to_neighbor(grid, x, y, z, 0)
+  is_linked_to_neighbor(grid, x, y, z, 1)
+  is_linked_to_neighbor(grid, x, y, z, 2)
+  is_linked_to_neighbor(grid, x, y, z, 3)
+  is_linked_to_neighbor(grid, x, y, z, 4)
+  is_linked_to_neighbor(grid, x, y, z, 5)
+  layout.link_is_mutual(grid.links, layer / 16)
+  prove all_near(grid.light, grid.links, layer, spot) == light_around(grid, x, y, z)
+  prove not needs(grid, :withdraw, layer, spot) and not needs(grid, :spread, layer, spot)
 }
