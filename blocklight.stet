@@ -2,6 +2,8 @@
 
 pub module
 
+part proved
+
 import ./grid { Grid }
 import ./light
 import ./material
@@ -9,6 +11,7 @@ import ./redraw
 import ./repair { Repair }
 import ./sight
 import ./space
+import ./unique
 
 pub type Level = light.Level
 pub type Light = light.Light

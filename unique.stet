@@ -1,46 +1,78 @@
-// Only one lighting gives every block its due, in a world of any shape.
-import ./light { Light, level }
-import ./material { Around, Material, due }
+// Light can't hold itself up in a circle, since it gets dimmer with each block unless it's falling.
+// So these proofs follow a block's light back toward its source. None of this runs.
+import ./grid { Grid }
+import ./light { dark, level, sunlight }
+import ./sight { has_block, is_at_rest, light_at, material_at, rest_gives_dues }
+import ./space { Position }
 
-// Its neighbors are positions in a lighting, in the order of Face. Those past the last block are
-// outside the world. The depth only shows that going up ends.
-pub data Block { material: Material, near: [Size; 6], depth: Size }
-
-spec fn at(light: [Light], n: Int) -> Light {
-  if 0 <= n < light.size { light[n] } else { Light { bits: 0 } }
+spec fn level_at(grid: Grid, x: Int, y: Int, z: Int, c: Int) -> Int {
+  level(light_at(grid, x, y, z), c)
 }
 
-spec fn has_due(block: Block, light: [Light], n: Int, c: Int) -> Bool {
-  around = Around {
-    above: at(light, block.near[0]),
-    below: at(light, block.near[1]),
-    north: at(light, block.near[2]),
-    south: at(light, block.near[3]),
-    west: at(light, block.near[4]),
-    east: at(light, block.near[5]),
-  }
+// Every loaded block has one.
+spec fn position_of(grid: Grid, x: Int, y: Int, z: Int) -> Position {
+  require grid.atlas().is_true() and has_block(grid, x, y, z)
 
-  level(at(light, n), c) == due(block.material.glow, block.material.absorbed, around, c)
+  Position { x, y, z }
 }
 
-// Neither of two such lightings is brighter than the other anywhere, so they're equal.
-pub proof fn is_no_brighter(world: [Block], a: [Light], b: [Light], n: Size, c: Int) {
-  require every i in 0..world.size {
-    world[i].near[0] >= world.size or world[world[i].near[0]].depth < world[i].depth
+pub spec fn have_same_blocks(a: Grid, b: Grid) -> Bool {
+  a.chunks_high == b.chunks_high and every at: Position {
+    material_at(a, at.x, at.y, at.z) == material_at(b, at.x, at.y, at.z)
+  }
+}
+
+proof fn block_is_in_both(a: Grid, b: Grid, x: Int, y: Int, z: Int) {
+  require a.atlas().is_true() and have_same_blocks(a, b)
+  claim if has_block(a, x, y, z) { material_at(a, x, y, z) == material_at(b, x, y, z) }
+
+  if not has_block(a, x, y, z) { return }
+  at = position_of(a, x, y, z)
+  prove material_at(a, at.x, at.y, at.z) == material_at(b, at.x, at.y, at.z)
+}
+
+// Neither of two lightings of the same blocks is brighter than the other anywhere, so they're
+// equal.
+pub proof fn is_no_brighter(a: Grid, b: Grid, x: Int, y: Int, z: Int, c: Int) {
+  require is_at_rest(a) and is_at_rest(b) and have_same_blocks(a, b) and 0 <= c < 4
+  decreases (15 - level_at(a, x, y, z, c), max(16 * a.chunks_high - y, 0))
+  claim level_at(a, x, y, z, c) <= level_at(b, x, y, z, c)
+
+  block_is_in_both(a, b, x, y, z)
+  block_is_in_both(b, a, x, y, z)
+  if not has_block(a, x, y, z) { return }
+  rest_gives_dues(a, x, y, z)
+  rest_gives_dues(b, x, y, z)
+  own = level_at(a, x, y, z, c)
+  if level_at(a, x, y + 1, z, c) >= own { is_no_brighter(a, b, x, y + 1, z, c) }
+  if level_at(a, x, y - 1, z, c) > own { is_no_brighter(a, b, x, y - 1, z, c) }
+  if level_at(a, x, y, z - 1, c) > own { is_no_brighter(a, b, x, y, z - 1, c) }
+  if level_at(a, x, y, z + 1, c) > own { is_no_brighter(a, b, x, y, z + 1, c) }
+  if level_at(a, x - 1, y, z, c) > own { is_no_brighter(a, b, x - 1, y, z, c) }
+  if level_at(a, x + 1, y, z, c) > own { is_no_brighter(a, b, x + 1, y, z, c) }
+}
+
+// No block has a color that no block glows in.
+pub proof fn color_needs_a_lamp(grid: Grid, x: Int, y: Int, z: Int, c: Int) {
+  require is_at_rest(grid) and 1 <= c < 4
+  require every at: Position {
+    if material_at(grid, at.x, at.y, at.z) is some(material) { level(material.glow, c) == 0 }
   }
 
-  require every i in 0..world.size { has_due(world[i], a, i, c) and has_due(world[i], b, i, c) }
-  require every i: Size { i < world.size or at(a, i) == at(b, i) }
-  decreases (15 - level(at(a, n), c), if n < world.size { world[n].depth + 1 } else { 0 })
-  claim level(at(a, n), c) <= level(at(b, n), c)
+  decreases 15 - level_at(grid, x, y, z, c)
+  claim level_at(grid, x, y, z, c) == 0
 
-  if n >= world.size { return }
-  near = world[n].near
-  prove has_due(world[n], a, n, c) and has_due(world[n], b, n, c)
-  if level(at(a, near[0]), c) >= level(at(a, n), c) { is_no_brighter(world, a, b, near[0], c) }
-  if level(at(a, near[1]), c) > level(at(a, n), c) { is_no_brighter(world, a, b, near[1], c) }
-  if level(at(a, near[2]), c) > level(at(a, n), c) { is_no_brighter(world, a, b, near[2], c) }
-  if level(at(a, near[3]), c) > level(at(a, n), c) { is_no_brighter(world, a, b, near[3], c) }
-  if level(at(a, near[4]), c) > level(at(a, n), c) { is_no_brighter(world, a, b, near[4], c) }
-  if level(at(a, near[5]), c) > level(at(a, n), c) { is_no_brighter(world, a, b, near[5], c) }
+  prove level(dark, c) == 0 and level(sunlight, c) == 0
+
+  if not has_block(grid, x, y, z) { return }
+  at = position_of(grid, x, y, z)
+  prove material_at(grid, at.x, at.y, at.z) is some(material) and level(material.glow, c) == 0
+  rest_gives_dues(grid, x, y, z)
+  own = level_at(grid, x, y, z, c)
+  if level_at(grid, x, y + 1, z, c) > own { color_needs_a_lamp(grid, x, y + 1, z, c) }
+  if level_at(grid, x, y - 1, z, c) > own { color_needs_a_lamp(grid, x, y - 1, z, c) }
+  if level_at(grid, x, y, z - 1, c) > own { color_needs_a_lamp(grid, x, y, z - 1, c) }
+  if level_at(grid, x, y, z + 1, c) > own { color_needs_a_lamp(grid, x, y, z + 1, c) }
+  if level_at(grid, x - 1, y, z, c) > own { color_needs_a_lamp(grid, x - 1, y, z, c) }
+  if level_at(grid, x + 1, y, z, c) > own { color_needs_a_lamp(grid, x + 1, y, z, c) }
 }
