@@ -105,6 +105,15 @@ pub fn World.is_loaded(self, column: Column) -> Bool { @grid.columns.get(column)
 
 // Changes a block. The light follows in `update`.
 pub fn World.set_block(edit self, position: Position, id: MaterialId) fails Problem {
+  claim fails == (id >= @grid.blocks.materials.size or (old self).material_of(position) is none)
+  claim every block: Position { @light_of(block) == (old self).light_of(block) }
+  claim every block: Position {
+    @material_of(block) == (old self).material_of(block) or (succeeds and block == position)
+  } by {
+    sight.is_in_its_place(@grid, block.x, block.y, block.z)
+    sight.is_in_its_place(@grid, position.x, position.y, position.z)
+  }
+
   @check_material(id)
   (layer, spot) = @grid.locate(position) else fail :not_loaded(position)
   @repair.set_block(edit @grid, layer, spot, id)

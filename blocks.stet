@@ -161,6 +161,9 @@ spec fn Blocks.slot(self, layer: Int) -> Int {
   if 0 <= layer < @slots.size { @slots[layer] } else { void_slot }
 }
 
+// What `id` returns.
+pub spec fn Blocks.id_of(self, layer: Int, spot: Int) -> Int { @entry(@slot(layer), spot).id }
+
 // What a block is made of, which is the material of the id that `id` returns. Outside the loaded
 // layers it's opaque.
 pub spec fn Blocks.of(self, layer: Int, spot: Int) -> Material {
@@ -283,7 +286,7 @@ inline fn Blocks.is_air(self, slot: u32) -> Bool {
 }
 
 pub inline fn Blocks.id(self, layer: Layer, spot: Spot) -> u16 {
-  claim result == @entry(@slot(layer), spot).id
+  claim result == @id_of(layer, spot)
 
   slot = @slots[layer]
   low = u16(@low_bytes[slot][spot])
@@ -411,7 +414,7 @@ inline fn Blocks.tints_one_by_one(self, layer: Layer, n: StripNumber, blocks: u3
 }
 
 pub fn Blocks.set(edit self, layer: Layer, spot: Spot, id: u16) {
-  claim @materials.get((old self).id(layer, spot)) == (old self).of(layer, spot)
+  claim @materials.get((old self).id_of(layer, spot)) == (old self).of(layer, spot)
   claim @materials == old @materials and id < @materials.size
   claim every other: Layer {
     every at in 0..256 {
