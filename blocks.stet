@@ -56,7 +56,6 @@ inline fn ByteSet.members(self, ids: [u8; 64]) -> u64 {
   var found = [u8(0); 64], wanted = [u8(0); 64]
   for k in 0..64 { found[k] = @bits[ids[k] & 31] }
   for k in 0..64 { wanted[k] = [u8(1), 2, 4, 8, 16, 32, 64, 128][ids[k] >> 5] }
-  prove every k in 0..64 { (found[k] & wanted[k] != 0) == @has(ids[k]) }
   bitmask_x64(k => found[k] & wanted[k] != 0)
 }
 
@@ -255,11 +254,9 @@ pub inline fn Blocks.height_in_chunk(self, lowest: Layer) -> LayerCount {
     decreases left
 
     height = left.bit_width()
-    prove has_bit(left, height - 1) and every y in 0..16 { y < height or not has_bit(left, y) }
     slot = slots[height - 1]
     if not @is_air(slot) { return height }
     others = bitmask_x16(y => slots[y] != slot)
-    prove every y in 0..16 { has_bit(others, y) == (slots[y] != slot) }
     left &= others
   }
 
@@ -275,12 +272,6 @@ inline fn Blocks.is_air(self, slot: u32) -> Bool {
 
   outline = @outline(slot)
   unlike = bitmask_x16(k => outline[k] != air_outline[k])
-  prove every k in 0..16 { has_bit(unlike, k) == (outline[k] != air_outline[k]) }
-  prove if unlike == 0 {
-    every k in 0..16 {
-      outline[k] == if k < 8 { 0xffff_ffff } else { 0 }
-    }
-  }
 
   unlike == 0
 }
@@ -306,16 +297,6 @@ pub inline fn Blocks.tints(self, layer: Layer, n: StripNumber) -> Tints {
   open = @outline(slot)[n]
   var glow = [dark; 32], absorbed = only(~open, [Material.opaque().absorbed; 32])
   var left = @outline(slot)[8 + n], rounds = 0
-  prove every k in 0..32 {
-    has_bit(left, k) == @entry(slot, 32 * n + k).is_special
-      and has_bit(open, k) == @entry(slot, 32 * n + k).is_open
-  }
-
-  prove every k in 0..32 {
-    if has_bit(left, k) {
-      ids[k] < @materials.size and @of(layer, 32 * n + k) == @materials[ids[k]]
-    }
-  }
 
   prove every k in 0..32 {
     has_bit(left, k) == is_special(@of(layer, 32 * n + k))
@@ -376,7 +357,6 @@ inline fn without_id(blocks: u32, ids: [u16; 32], id: u16) -> u32 {
   claim every k in 0..32 { has_bit(result, k) == (has_bit(blocks, k) and ids[k] != id) }
 
   others = bitmask_x32(k => ids[k] != id)
-  prove every k in 0..32 { has_bit(others, k) == (ids[k] != id) }
   blocks & others
 }
 
@@ -514,7 +494,6 @@ inline fn Blocks.fill(edit self, first: Layer, ids: [u16], is_wide: Bool) -> Boo
   // The sky comes first. It needs no slots, so there's time to fetch those that the ground will.
   (height, spare) = (ids.size / chunk_area, @vacant.size)
   for y in reverse 0..height {
-    invariant @materials == old @materials
     invariant every layer: Layer {
       every spot in 0..256 {
         if first + y <= layer < first + height {
@@ -580,16 +559,7 @@ pub fn Blocks.unload(edit self, first: Layer, end: Layer) {
   }
 
   // The next column then gets the slots in the same order, which keeps them mostly consecutive.
-  for layer in first..end {
-    invariant @materials == old @materials
-    invariant every other: Layer {
-      every spot in 0..256 {
-        first <= other < end or @of(other, spot) == (old self).of(other, spot)
-      }
-    }
-
-    @release(layer)
-  }
+  for layer in first..end { @release(layer) }
 }
 
 inline fn Blocks.release(edit self, layer: Layer) {
@@ -699,15 +669,6 @@ inline fn narrow(
   }
 
   for part in 0..4 {
-    invariant every spot in 0..64 * part { stored[spot] == u8.wrap(ids[spot]) }
-    invariant every spot in 0..64 * part {
-      has_bit(outline[spot / 32], spot % 32) == open_ids.has(u8.wrap(ids[spot]))
-    }
-
-    invariant every spot in 0..64 * part {
-      has_bit(outline[8 + spot / 32], spot % 32) == special_ids.has(u8.wrap(ids[spot]))
-    }
-
     var bytes = [u8(0); 64]
     for k in 0..64 { bytes[k] = u8.wrap(ids[64 * part + k]) }
     for k in 0..64 { stored[64 * part + k] = bytes[k] }
@@ -754,14 +715,6 @@ inline fn trace_outline(ids: [u16], materials: [Material], edit outline: [u32]) 
   }
 
   for n in 0..8 {
-    invariant every spot in 0..32 * n {
-      has_bit(outline[spot / 32], spot % 32) == is_open(materials[ids[spot]])
-    }
-
-    invariant every spot in 0..32 * n {
-      has_bit(outline[8 + spot / 32], spot % 32) == is_special(materials[ids[spot]])
-    }
-
     part = ids[32 * n..][..32]
     outline[n] = bitmask_x32(k => is_open(materials[part[k]]))
     outline[8 + n] = bitmask_x32(k => is_special(materials[part[k]]))

@@ -26,7 +26,6 @@ pub simd fn first_light(edit grid: Grid, edit spreads: Queue, chunk: ChunkId) ->
   claim is_sound(grid) and only_gains(old spreads, spreads, grid.links)
   claim has_first_light(old grid, grid, spreads, chunk, result)
 
-  proof layout.link_is_mutual(grid.links, chunk)
   (lowest, above) = (lowest_layer(chunk), grid.light.summary(grid.neighbor(chunk, :above)))
   shaded = if above.sunny & 1 == 0 { chunk_side } else { grid.blocks.height_in_chunk(lowest) }
   grid.light.fill_with_sun(chunk, shaded)
@@ -37,7 +36,6 @@ pub simd fn first_light(edit grid: Grid, edit spreads: Queue, chunk: ChunkId) ->
 
   prove is_sound(grid) and is_sunlit(grid, chunk, shaded)
   for done, side in sides {
-    invariant only_gains(old spreads, spreads, grid.links)
     invariant every layer in lowest + shaded..lowest + 16 {
       every spot in 0..256 {
         every face in 2..2 + done { has_met_sun(grid, spreads, layer, spot, face) }
@@ -163,12 +161,6 @@ proof fn first_needs(grid: Grid, chunk: ChunkId, shaded: Int, layer: Int, spot: 
     grid.blocks.of(layer, spot),
     dues.all_near(grid.light, grid.links, layer, spot),
   )
-  prove if layer % 16 >= shaded {
-    every face in 0..6 {
-      near(grid.light, grid.links, layer, spot, face).bits & 0x0fff == 0
-        or (face >= 2 and sees_lamp(grid, layer, spot, face))
-    }
-  }
 }
 
 inline fn queue_shade(
@@ -198,7 +190,6 @@ inline fn queue_shade(
 
   // Going down, sunlight needs just one visit to each strip.
   for y in reverse 0..shaded {
-    invariant only_gains(old spreads, spreads, grid.links)
     invariant every done in 16 * chunk + y..16 * chunk + shaded {
       every spot in 0..256 { spreads.has(done, spot) or not may_be_lit(grid, done, spot) }
     }
@@ -271,14 +262,12 @@ pub simd fn last_light(grid: Grid, edit withdrawals: Queue, chunk: ChunkId) {
   }
 
   for done, side in sides {
-    invariant only_gains(old withdrawals, withdrawals, grid.links)
     invariant every layer in 16 * chunk..16 * chunk + 16 {
       every spot in 0..256 {
         every face in 2..2 + done { can_leave(grid, withdrawals, layer, spot, face) }
       }
     }
 
-    prove Int(side) == 2 + done
     leave_side(grid, edit withdrawals, chunk, side)
   }
 }
@@ -299,12 +288,10 @@ inline fn leave_side(grid: Grid, edit withdrawals: Queue, chunk: ChunkId, side: 
     every spot in 0..256 { can_leave(grid, withdrawals, layer, spot, Int(side)) }
   }
 
-  proof layout.link_is_mutual(grid.links, chunk)
   other = grid.neighbor(chunk, side)
   (lit, summary) = (grid.light.summary(chunk).lit, grid.light.summary(other))
   var layers = bits.without(bits.common(lit, summary.lit), summary.sunny)
   while layers != 0 {
-    invariant layers < 1 << 16 and only_gains(old withdrawals, withdrawals, grid.links)
     invariant every own in 16 * chunk..16 * chunk + 16 {
       every spot in 0..256 {
         has_bit(layers, own % 16) or can_leave(grid, withdrawals, own, spot, Int(side))
@@ -337,7 +324,6 @@ inline fn meet_sun(grid: Grid, edit spreads: Queue, chunk: ChunkId, side: Face, 
   if other == void_chunk { return }
   var layers = bits.without(sunny, grid.light.summary(other).sunny)
   while layers != 0 {
-    invariant layers < 1 << 16 and only_gains(old spreads, spreads, grid.links)
     invariant every own in 16 * chunk..16 * chunk + 16 {
       every spot in 0..256 {
         has_bit(layers, own % 16)
@@ -399,7 +385,6 @@ inline fn border_where(grid: Grid, layer: Layer, side: Face, pick: Pick) -> u8 {
 
   (sheet, border) = (grid.light.sheet(layer), side.opposite())
   prove Int(border) == opposite(Int(side))
-  proof sides_have_borders(border)
   var strips: u8 = 0, left = u32(border.strips)
   while left != 0 {
     invariant left < 256 and every spot in 0..256 {
@@ -411,7 +396,6 @@ inline fn border_where(grid: Grid, layer: Layer, side: Face, pick: Pick) -> u8 {
     decreases left
 
     n = take_lowest_bit(edit left)
-    prove n < 8
     open = if pick is :shaded { grid.blocks.open(layer)[n] } else { 0 }
     picked = bits.common(pick.blocks(grid.light.strip(sheet, n), open), border.blocks)
     prove every spot in 32 * n..32 * n + 32 {
@@ -431,12 +415,7 @@ proof fn sides_have_borders(side: Face) {
     if crosses(spot, Int(side)) {
       has_bit(side.strips, spot / 32) and has_bit(side.blocks, spot % 32)
     }
-  } by {
-    cases side
   }
-
-  rows_and_ends()
-  prove every n in 0..8 { has_bit(0xff, n) }
 }
 
 inline fn lit_beside(grid: Grid, chunk: ChunkId, side: Face) -> u16 {

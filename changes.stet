@@ -73,7 +73,6 @@ pub fn Changes.take_regions(edit self, places: [Chunk]) -> List<Region> {
   var regions = List<Region>()
   regions.reserve(@chunks.size)
   for done, chunk in @chunks {
-    invariant @masks.size == (old @masks).size
     invariant every other in 0..@masks.size { @masks[other] == 0 or @chunks[done..].has(other) }
     invariant every other in 0..places.size {
       every y in 0..16 {
@@ -100,9 +99,7 @@ inline fn box(place: Chunk, mask: u64) -> Region {
     }
   }
 
-  prove every k in 0..16 { has_bit(mask, k) == has_bit(u16.wrap(mask), k) } by bits
   prove every k in 16..32 { has_bit(mask, k) == has_bit(u16.wrap(mask >> 16), k - 16) } by bits
-  prove every k in 32..48 { has_bit(mask, k) == has_bit(u16.wrap(mask >> 32), k - 32) } by bits
   (low_x, high_x) = span(place.x, u16.wrap(mask))
   (low_z, high_z) = span(place.z, u16.wrap(mask >> 16))
   (low_y, high_y) = span(place.y, u16.wrap(mask >> 32))

@@ -172,22 +172,6 @@ proof fn one_neighbor_upsets(task: Task, material: Material, light: Light, a: Ar
     or upsets(task, a.south, b.south, light, false)
     or upsets(task, a.west, b.west, light, false)
     or upsets(task, a.east, b.east, light, false)
-
-  prove is_open(material) or every c in 0..4 { level(material.absorbed, c) == 15 }
-}
-
-// Two changes in a row reach no more than they do one at a time.
-pub proof fn reach_adds_up(
-  task: Task,
-  a: Light,
-  b: Light,
-  c: Light,
-  neighbor: Light,
-  is_downward: Bool,
-) {
-  claim if reaches(task, a, c, neighbor, is_downward) {
-    reaches(task, a, b, neighbor, is_downward) or reaches(task, b, c, neighbor, is_downward)
-  }
 }
 
 pub proof fn same_light_has_same_needs(a: Grid, b: Grid) {
@@ -200,8 +184,6 @@ pub proof fn same_light_has_same_needs(a: Grid, b: Grid) {
     every layer in 0..1 << 36 {
       every spot in 0..256 { needs(a, task, layer, spot) == needs(b, task, layer, spot) }
     }
-  } by {
-    prove all_near(a.light, a.links, layer, spot) == all_near(b.light, b.links, layer, spot)
   }
 }
 
@@ -223,15 +205,6 @@ pub proof fn in_sun_or_dark(material: Material, around: Around) {
         or is_lamplit(around.south)
         or is_lamplit(around.west)
         or is_lamplit(around.east))
-  }
-
-  prove is_open(material) or every c in 0..4 { level(material.absorbed, c) == 15 }
-  prove every c in 0..4 {
-    level(dark, c) == 0 and level(sunlight, c) == if c == 0 { 15 } else { 0 }
-  }
-
-  prove every light: Light {
-    every c in 1..4 { is_lamplit(light) or level(light, c) == 0 }
   }
 }
 

@@ -140,10 +140,7 @@ pub fn Grid.add_column(edit self, column: Column, ids: [u16]) -> ChunkId? {
   }
 
   bottom = @find_room()
-  spec less = @atlas()
-  prove every chunk in bottom..bottom + @chunks_high { not joined(@links, chunk) } by {
-    layout.link_is_wanted(less, @links, chunk, 0)
-  }
+  prove every chunk in bottom..bottom + @chunks_high { not joined(@links, chunk) }
 
   if not @blocks.load(lowest_layer(bottom), ids) {
     @vacant.push(bottom)
@@ -181,7 +178,6 @@ inline fn Grid.find_room(edit self) -> ChunkId {
   if @vacant.pop() is some(bottom) { return bottom }
   first = @grow(@chunks_high)
   proof layout.growing_keeps_links(was.atlas(), @atlas(), was.links, @links)
-  proof layout.links_are_mutual(@atlas(), @links)
   first
 }
 
@@ -209,7 +205,6 @@ inline fn Grid.place(edit self, column: Column, bottom: ChunkId) {
 
   proof layout.adding_keeps_places(less, @atlas(), column.x, column.z, bottom)
   proof layout.adding_keeps_links(less, @atlas(), column.x, column.z, bottom, @links)
-  proof layout.one_less_is_free(less, @atlas(), @vacant, bottom)
 }
 
 // Adds some chunks, and returns the first.
@@ -239,9 +234,6 @@ pub fn Grid.join(edit self, chunk: ChunkId) {
 
   prove every face in 0..6 {
     linked(@links, chunk, face) == 0 and atlas.adjacent(chunk, face) != chunk
-  } by {
-    layout.link_is_wanted(atlas, @links, chunk, face)
-    layout.touching_is_mutual(atlas, chunk, face)
   }
 
   proof layout.joins_from_above(atlas, @links, chunk)
@@ -250,7 +242,6 @@ pub fn Grid.join(edit self, chunk: ChunkId) {
   for done, side in sides {
     invariant connects(atlas, old @links, @links, chunk, 2 + done)
 
-    prove Int(side) == 2 + done
     other = @find(Chunk { x: x + side.dx, y, z: z + side.dz }) else void_chunk
     prove other == atlas.adjacent(chunk, 2 + done)
     if other > sky_chunk and @is_joined(other) { @connect(chunk, side, other) }
@@ -320,14 +311,6 @@ inline fn Grid.cut_off(edit self, bottom: ChunkId, end: ChunkId) {
   }
 
   for chunk in bottom..end {
-    invariant @light.is_summarized() and @links.size == was.links.size
-    invariant every layer: Layer {
-      every spot in 0..256 {
-        @light.of(layer, spot)
-          == if bottom <= layer / 16 < chunk { dark } else { was.light.of(layer, spot) }
-      }
-    }
-
     invariant every one: Size {
       every face in 0..6 {
         other = linked(was.links, one, face)
@@ -373,17 +356,10 @@ inline fn Grid.unlink(edit self, chunk: ChunkId) {
       }
     }
 
-    prove Int(side) == 2 + done and Int(side.opposite()) == opposite(2 + done)
     @link(@neighbor(chunk, side), side.opposite(), void_chunk)
   }
 
-  spec before = @links
   @links[6 * Int(chunk)..][..6].fill(void_chunk)
-  prove every one: Size {
-    every face in 0..6 {
-      linked(@links, one, face) == if one == chunk { 0 } else { linked(before, one, face) }
-    }
-  }
 }
 
 inline fn Grid.connect(edit self, chunk: ChunkId, face: Face, other: ChunkId) {

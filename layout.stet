@@ -158,11 +158,9 @@ pub proof fn touching_is_mutual(atlas: Atlas, chunk: Int, face: Int) {
 
   spec other = atlas.adjacent(chunk, face)
   claim other == 0
-      or (other != chunk
-        and atlas.is_loaded(other)
-        and atlas.adjacent(other, opposite(face)) == chunk) by {
-    cases face
-  }
+    or (other != chunk
+      and atlas.is_loaded(other)
+      and atlas.adjacent(other, opposite(face)) == chunk)
 
   claim if face == 0 {
     other == if atlas.height(chunk) == atlas.chunks_high - 1 { 0 } else { chunk + 1 }
@@ -178,7 +176,6 @@ pub proof fn links_are_mutual(atlas: Atlas, links: [ChunkId]) {
   } by {
     link_is_wanted(atlas, links, chunk, face)
     link_is_wanted(atlas, links, linked(links, chunk, face), opposite(face))
-    if atlas.is_loaded(chunk) { touching_is_mutual(atlas, chunk, face) }
   }
 }
 
@@ -207,11 +204,7 @@ pub proof fn links_to_chunk(links: [ChunkId], chunk: Size) {
       one < 2
         or (linked(links, one, face) == chunk) == (linked(links, chunk, opposite(face)) == one)
     }
-  } by {
-    link_is_mutual(links, one)
   }
-
-  link_is_mutual(links, chunk)
 }
 
 // A chunk is loaded just if it was, and at the same height.
@@ -234,7 +227,6 @@ pub proof fn growing_keeps_links(small: Atlas, large: Atlas, before: [ChunkId], 
   claim large.is_true() and large.matches(after)
   claim every chunk: Size { large.keeps(small, chunk) }
 
-  prove every chunk: Size { large.keeps(small, chunk) }
   prove every chunk in 2..large.places.size {
     every face in 0..6 {
       if joined(after, chunk) {
@@ -247,10 +239,6 @@ pub proof fn growing_keeps_links(small: Atlas, large: Atlas, before: [ChunkId], 
     }
   } by {
     link_is_wanted(small, before, chunk, face)
-    if small.is_loaded(chunk) {
-      touching_is_mutual(small, chunk, face)
-      prove large.adjacent(chunk, face) == small.adjacent(chunk, face)
-    }
   }
 }
 
@@ -348,10 +336,6 @@ pub proof fn one_less_is_free(less: Atlas, more: Atlas, vacant: [ChunkId], botto
     and less.places.size <= 1 << 56
   claim if less.are_free(vacant + [bottom]) { more.are_free(vacant) }
   claim if more.are_free(vacant) { less.are_free(vacant + [bottom]) }
-
-  all = vacant + [bottom]
-  prove all[vacant.size] == bottom and every i in 0..vacant.size { all[i] == vacant[i] }
-  prove more.is_loaded(bottom) and more.is_loaded(bottom + less.chunks_high - 1)
 }
 
 pub proof fn adding_keeps_places(less: Atlas, more: Atlas, x: Int, z: Int, bottom: ChunkId) {
@@ -399,7 +383,6 @@ pub proof fn adding_keeps_links(
     }
   } by {
     link_is_wanted(less, links, chunk, face)
-    link_is_wanted(less, links, more.adjacent(chunk, face), 0)
   }
 }
 
@@ -450,26 +433,10 @@ pub proof fn removing_keeps_links(
     joined(after, chunk) == (joined(before, chunk) and not bottom <= chunk < end)
   }
 
-  prove less.is_true()
   one_column_differs(less, more, x, z, bottom)
   columns_are_stacks(more, before, x, z, bottom)
   prove every chunk: Size {
     joined(after, chunk) == (joined(before, chunk) and not bottom <= chunk < end)
-  }
-
-  prove every chunk in 2..more.places.size {
-    every face in 0..6 {
-      if joined(after, chunk) {
-        chunk < 1 << 32
-          and less.is_loaded(chunk)
-          and linked(after, chunk, face) == less.wanted_link(after, chunk, face)
-      } else {
-        linked(after, chunk, face) == 0
-      }
-    }
-  } by {
-    link_is_wanted(more, before, chunk, face)
-    if more.is_loaded(chunk) { touching_is_mutual(more, chunk, face) }
   }
 }
 
@@ -528,10 +495,7 @@ pub proof fn joins_from_above(atlas: Atlas, links: [ChunkId], new: ChunkId) {
     == if atlas.height(new) == atlas.chunks_high - 1 { 1 } else { new + 1 }
   claim atlas.wanted_link(links, new, 1) == 0
 
-  touching_is_mutual(atlas, new, 0)
   touching_is_mutual(atlas, new, 1)
-  link_is_wanted(atlas, links, atlas.adjacent(new, 1), 0)
-  if atlas.adjacent(new, 1) != 0 { touching_is_mutual(atlas, atlas.adjacent(new, 1), 0) }
 }
 
 pub proof fn joining_keeps_links(atlas: Atlas, before: [ChunkId], after: [ChunkId], new: ChunkId) {
@@ -540,9 +504,6 @@ pub proof fn joining_keeps_links(atlas: Atlas, before: [ChunkId], after: [ChunkI
   claim atlas.matches(after) and joins(before, after, new)
 
   joins_from_above(atlas, before, new)
-  prove every chunk: Size {
-    joined(after, chunk) == (chunk == new or joined(before, chunk))
-  }
 
   prove every chunk: Size {
     every face in 0..6 {
@@ -561,6 +522,5 @@ pub proof fn joining_keeps_links(atlas: Atlas, before: [ChunkId], after: [ChunkI
   } by {
     link_is_wanted(atlas, before, chunk, face)
     touching_is_mutual(atlas, new, opposite(face))
-    if atlas.is_loaded(chunk) { touching_is_mutual(atlas, chunk, face) }
   }
 }

@@ -215,15 +215,9 @@ inline fn refill(edit cells: List<Light>, slot: u32, left: Summary, dark_layers:
   // The slot is seldom in the cache, so it's worth skipping the layers that are right already.
   sunny = layers_from(dark_layers)
   stale = (sunny & ~left.sunny) | (~sunny & left.lit)
-  prove every y in 0..16 {
-    has_bit(stale, y)
-      == if y < dark_layers { has_bit(left.lit, y) } else { not has_bit(left.sunny, y) }
-  }
 
   var layers = u32(stale)
   while layers != 0 {
-    invariant cells.size == (old cells).size
-    invariant every y in 16..32 { not has_bit(layers, y) }
     invariant every other: Size {
       every y in 0..16 {
         every spot in 0..256 {
@@ -310,10 +304,6 @@ pub fn Lightmap.darken(edit self, chunk: ChunkId) {
     every spot in 0..256 {
       cell(@cells, @slot(chunk), y, spot) == @of(16 * chunk + y, spot)
     }
-  }
-
-  prove every y in 0..16 {
-    every spot in 0..256 { @known(chunk).allows(y, cell(@cells, @slot(chunk), y, spot)) }
   }
 
   slot = replace(edit @slots[chunk], dark_slot)
@@ -498,18 +488,4 @@ pub inline fn Lightmap.set_strip(edit self, sheet: Sheet, n: StripNumber, strip:
   first = sheet.first + 32 * n
   edit cells = @cells[first..first + 32]
   for k in 0..32 { cells[k] = strip[k] }
-  prove every slot: Size {
-    every y in 0..16 {
-      every spot in 0..256 {
-        cell(@cells, slot, y, spot)
-          == if slot == (old self).slot(sheet.layer / 16)
-              and y == sheet.layer % 16
-              and spot / 32 == n {
-                strip[spot % 32]
-              } else {
-                cell(old @cells, slot, y, spot)
-              }
-      }
-    }
-  }
 }

@@ -8,16 +8,18 @@ pub proof fn same_blocks_have_same_light(a: World, b: World, block: Position) {
   claim a.light_of(block) == b.light_of(block)
 
   Position { x, y, z } = block
-  prove a.material_of(block) == b.material_of(block)
   if a.material_of(block) is none { return }
 
   // If one world were higher, it would have a block that the other lacks.
   over = Position { x, y: 16 * min(a.grid.chunks_high, b.grid.chunks_high), z }
   prove a.material_of(over) == b.material_of(over)
-  prove a.grid.chunks_high == b.grid.chunks_high
 
-  repair.nothing_is_needed(a.repair, a.grid)
-  repair.nothing_is_needed(b.repair, b.grid)
+  // Both give every block its due, so neither can be the brighter.
+  prove sight.is_at_rest(a.grid) and sight.is_at_rest(b.grid) by {
+    repair.nothing_is_needed(a.repair, a.grid)
+    repair.nothing_is_needed(b.repair, b.grid)
+  }
+
   (in_a, in_b) = (sight.light_at(a.grid, x, y, z), sight.light_at(b.grid, x, y, z))
   prove every c in 0..4 { light.level(in_a, c) == light.level(in_b, c) } by {
     unique.is_no_brighter(a.grid, b.grid, x, y, z, c)
@@ -36,6 +38,7 @@ pub proof fn no_glow_outlasts_its_lamp(world: World, block: Position, color: Int
 
   claim if world.light_of(block) is some(found) { light.level(found, color) == 0 }
 
+  // Every block has its due, so any glow would lead back to a lamp.
   repair.nothing_is_needed(world.repair, world.grid)
   unique.color_needs_a_lamp(world.grid, block.x, block.y, block.z, color)
 }

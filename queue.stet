@@ -59,21 +59,12 @@ pub fn Queue.retire(edit self, low: Layer, high: Layer) {
 
   var strips: u8 = 0
   for edit waiting in @waiting[low..high] { strips |= replace(edit waiting, 0) }
-  prove every layer in 0..@waiting.size {
-    @waiting[layer] == if low <= layer < high { 0 } else { (old @waiting)[layer] }
-  }
-
-  prove if strips == 0 {
-    every layer in low..high { (old @waiting)[layer] == 0 }
-  }
 
   if strips == 0 { return }
 
   end = replace(edit @tail, @head)
   for at in @head..end {
     invariant @head <= @tail <= at and @slots.size == (old @slots).size
-    invariant every later in at..end { @slots[later] == (old @slots)[later] }
-    invariant every kept in @head..@tail { @slots[kept] / 8 < @waiting.size }
     invariant every layer in 0..@waiting.size {
       turns(@slots[@head..@tail], layer)
         == if low <= layer < high { 0 } else { turns((old @slots)[@head..at], layer) }
@@ -151,6 +142,7 @@ pub inline fn Queue.push_all<n>(
       @waiting[layer] == with_pushed((old @waiting)[layer], layer, layers, strips, i)
     }
 
+    // A layer gets a turn just when it starts to wait.
     invariant every layer in 0..@waiting.size {
       Int((old @waiting)[layer] != 0) + turns(free[..added], layer) == Int(@waiting[layer] != 0)
     }
@@ -193,5 +185,4 @@ fn Queue.compact(edit self, spare: Size) {
   @slots.copy_items(@head, 0, size)
   (@head, @tail) = (0, size)
   @slots.grow_to(4 * size + 4 * spare, 0)
-  prove @slots[..size] == (old @slots)[old @head..old @tail]
 }

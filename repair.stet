@@ -165,10 +165,6 @@ proof fn one_more_is_unlit(
   }
 
   claim are_all_unlit(columns + [new], b, after)
-
-  prove every column in columns { a.is_loaded(column.bottom) }
-  prove (columns + [new])[columns.size] == new
-    and every i in 0..columns.size { (columns + [new])[i] == columns[i] }
 }
 
 // Removes a column and the work on it, and queues the strips that it may have lit.
@@ -222,17 +218,6 @@ proof fn one_less_is_unlit(
   }
 
   claim are_all_unlit(rest, b, after)
-
-  prove every column in all {
-    column.is_true(a, before) and not joined(before, column.bottom)
-  }
-
-  prove every column in all {
-    if column.bottom == bottom { column.top < end } else { column.is_true(b, after) }
-  }
-
-  prove every column in rest { column.bottom != bottom and all.has(column) }
-  prove every column in all { column.bottom == bottom or rest.has(column) }
 }
 
 proof fn one_more_is_joined(
@@ -258,13 +243,6 @@ proof fn one_more_is_joined(
   }
 
   claim are_all_unlit(rest, atlas, after)
-
-  prove every i in 0..columns.size { columns[i].is_true(atlas, before) }
-  prove every i in 1..columns.size {
-    columns[i].bottom != first.bottom and columns[i].is_true(atlas, after)
-  }
-
-  prove every i in 1..columns.size { columns[i] == rest[i - Int(first.top == first.bottom)] }
 }
 
 // Returns the number of steps that it took.
@@ -279,8 +257,8 @@ pub fn Repair.run(edit self, edit grid: Grid, allowance: Size) -> Size {
 
   // New columns come last, so that a player's change isn't kept waiting while the world loads.
   while left > 0 and not @new_columns.is_empty() {
-    invariant @tracks(grid) and records(old @changes, @changes, (old grid).light, grid.light)
-    invariant left <= allowance and (left == 0 or (@withdrawals.is_empty() and @spreads.is_empty()))
+    // A chunk is only joined when both queues are empty.
+    invariant left == 0 or (@withdrawals.is_empty() and @spreads.is_empty())
 
     steps = min(left, steps_to_join - @saved_steps)
     left -= steps
@@ -314,7 +292,6 @@ fn Repair.join_next_chunk(edit self, edit grid: Grid) {
   proved require @tracks(grid)
   claim @tracks(grid) and records((old self).changes, @changes, (old grid).light, grid.light)
 
-  prove every column in @new_columns.items() { column.is_true(grid.atlas(), grid.links) }
   edit column = @new_columns.first() else panic("a column is waiting")
 
   chunk = column.top
@@ -331,7 +308,6 @@ fn Repair.join_next_chunk(edit self, edit grid: Grid) {
   sunny = borders.first_light(edit grid, edit @spreads, chunk)
   proof upkeep.joining_is_accounted_for(old grid, middle, grid, @spreads, chunk, sunny, :withdraw)
   proof upkeep.joining_is_accounted_for(old grid, middle, grid, @spreads, chunk, sunny, :spread)
-  proof strip.rows_and_ends()
   if sunny != 0 { @changes.add(chunk, 0xffff, sunny, 0xffff) }
 }
 
@@ -367,9 +343,6 @@ inline fn Repair.work_through(edit self, edit grid: Grid, task: Task, allowance:
 
   var left = allowance
   while left > 0 and @queue(task).first() is some(waiting) {
-    invariant @tracks(grid) and records(old @changes, @changes, (old grid).light, grid.light)
-    invariant left <= allowance and (task is :withdraw or left == 0 or @withdrawals.is_empty())
-
     left -= @visit_first(edit grid, task, waiting, left)
   }
 
@@ -392,12 +365,9 @@ inline fn Repair.visit_first(
 
   (layer, origin, around) = (waiting.layer, waiting.origin, grid.around(waiting.layer))
   if layer < lowest_layer(2) { panic("no work is queued in the void or the sky") }
-  prove joined(grid.links, layer / 16)
   proof upkeep.there_and_back(grid.links, layer, 0, 0)
   prove every face in 0..6 {
     around[face] != layer and (around[face] < 32 or joined(grid.links, around[face] / 16))
-  } by {
-    upkeep.there_and_back(grid.links, layer, 0, face)
   }
 
   outcome = visit.visit(edit grid, task, waiting, around, allowance)

@@ -82,9 +82,7 @@ pub spec fn is_at_rest(grid: Grid) -> Bool {
 proof fn is_linked_to_neighbor(grid: Grid, x: Int, y: Int, z: Int, face: Int) {
   require is_at_rest(grid) and has_block(grid, x, y, z) and 0 <= face < 6
   claim near(grid.light, grid.links, layer_at(grid, x, y, z), spot_at(x, z), face)
-      == light_at(grid, x + step(face, 4, 5), y + step(face, 1, 0), z + step(face, 2, 3)) by {
-    cases face
-  }
+    == light_at(grid, x + step(face, 4, 5), y + step(face, 1, 0), z + step(face, 2, 3))
 
   is_in_its_place(grid, x, y, z)
   link_is_wanted(grid.atlas(), grid.links, chunk_at(grid, x, y, z), face)
@@ -104,7 +102,6 @@ pub proof fn rest_gives_dues(grid: Grid, x: Int, y: Int, z: Int) {
   is_linked_to_neighbor(grid, x, y, z, 3)
   is_linked_to_neighbor(grid, x, y, z, 4)
   is_linked_to_neighbor(grid, x, y, z, 5)
-  layout.link_is_mutual(grid.links, layer / 16)
   prove all_near(grid.light, grid.links, layer, spot) == light_around(grid, x, y, z)
   prove not needs(grid, :withdraw, layer, spot) and not needs(grid, :spread, layer, spot)
 }

@@ -9,13 +9,6 @@ spec fn level_at(grid: Grid, x: Int, y: Int, z: Int, c: Int) -> Int {
   level(light_at(grid, x, y, z), c)
 }
 
-// Every loaded block has one.
-spec fn position_of(grid: Grid, x: Int, y: Int, z: Int) -> Position {
-  require grid.atlas().is_true() and has_block(grid, x, y, z)
-
-  Position { x, y, z }
-}
-
 pub spec fn have_same_blocks(a: Grid, b: Grid) -> Bool {
   a.chunks_high == b.chunks_high and every at: Position {
     material_at(a, at.x, at.y, at.z) == material_at(b, at.x, at.y, at.z)
@@ -25,10 +18,6 @@ pub spec fn have_same_blocks(a: Grid, b: Grid) -> Bool {
 proof fn block_is_in_both(a: Grid, b: Grid, x: Int, y: Int, z: Int) {
   require a.atlas().is_true() and have_same_blocks(a, b)
   claim if has_block(a, x, y, z) { material_at(a, x, y, z) == material_at(b, x, y, z) }
-
-  if not has_block(a, x, y, z) { return }
-  at = position_of(a, x, y, z)
-  prove material_at(a, at.x, at.y, at.z) == material_at(b, at.x, at.y, at.z)
 }
 
 // Neither of two lightings of the same blocks is brighter than the other anywhere, so they're
@@ -39,7 +28,6 @@ pub proof fn is_no_brighter(a: Grid, b: Grid, x: Int, y: Int, z: Int, c: Int) {
   claim level_at(a, x, y, z, c) <= level_at(b, x, y, z, c)
 
   block_is_in_both(a, b, x, y, z)
-  block_is_in_both(b, a, x, y, z)
   if not has_block(a, x, y, z) { return }
   rest_gives_dues(a, x, y, z)
   rest_gives_dues(b, x, y, z)
@@ -62,11 +50,7 @@ pub proof fn color_needs_a_lamp(grid: Grid, x: Int, y: Int, z: Int, c: Int) {
   decreases 15 - level_at(grid, x, y, z, c)
   claim level_at(grid, x, y, z, c) == 0
 
-  prove level(dark, c) == 0 and level(sunlight, c) == 0
-
   if not has_block(grid, x, y, z) { return }
-  at = position_of(grid, x, y, z)
-  prove material_at(grid, at.x, at.y, at.z) is some(material) and level(material.glow, c) == 0
   rest_gives_dues(grid, x, y, z)
   own = level_at(grid, x, y, z, c)
   if level_at(grid, x, y + 1, z, c) > own { color_needs_a_lamp(grid, x, y + 1, z, c) }

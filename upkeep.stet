@@ -32,15 +32,10 @@ pub proof fn there_and_back(links: [ChunkId], layer: Layer, spot: Int, face: Int
 
   spec other = beside(links, layer, face)
   claim layer < 1 << 36 and 0 <= other < 1 << 36 and other != layer
-  claim other < 32
-      or (joined(links, other / 16) and beside(links, other, opposite(face)) == layer) by {
-    cases face
-  }
+  claim other < 32 or (joined(links, other / 16) and beside(links, other, opposite(face)) == layer)
 
-  claim next_spot(next_spot(spot, face), opposite(face)) == spot by { cases face }
-  claim crosses(next_spot(spot, face), opposite(face)) == crosses(spot, face) by { cases face }
-
-  link_is_mutual(links, layer / 16)
+  claim next_spot(next_spot(spot, face), opposite(face)) == spot
+  claim crosses(next_spot(spot, face), opposite(face)) == crosses(spot, face)
 }
 
 // Outside the layer that was visited, all new needs are in the strips that the visit passed on.
@@ -142,27 +137,17 @@ pub proof fn joining_is_accounted_for(
       and other / 16 == chunk
       and near(a.light, a.links, layer, spot, face) == dark
     prove has_bit(sunny, other % 16) and b.light.of(other, at) == sunlight
-    prove shares_sun(b, spreads, other, at, opposite(face))
-    prove other / 16 != layer / 16 and face != 0
     sun_upsets(task, a.light.of(layer, spot))
   }
 }
 
 proof fn sun_upsets(task: Task, light: Light) {
   claim if upsets(task, dark, sunlight, light, false) { task is :spread and light.bits < 0xe000 }
-
-  prove every c in 0..4 {
-    level(dark, c) == 0 and level(sunlight, c) == if c == 0 { 15 } else { 0 }
-  }
 }
 
 proof fn darkness_upsets(task: Task, was: Light, light: Light) {
   claim if upsets(task, was, dark, light, false) {
     task is :withdraw and was != dark and light != dark and light != sunlight
-  }
-
-  prove every c in 0..4 {
-    level(dark, c) == 0 and level(sunlight, c) == if c == 0 { 15 } else { 0 }
   }
 }
 
@@ -244,7 +229,5 @@ pub proof fn loading_adds_no_needs(a: Grid, b: Grid, task: Task) {
   require b.keeps_lit_world(a) and are_mutual(b.links)
   claim every layer: Layer {
     every spot in 0..256 { not is_new_need(a, b, task, layer, spot) }
-  } by {
-    there_and_back(b.links, layer, spot, culprit(a, b, task, layer, spot))
   }
 }

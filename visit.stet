@@ -9,7 +9,7 @@ import ./dues {
   all_near, beside, crosses, is_off, is_target, moves, near, needs, next_layer, next_spot,
   other_than, reaches,
 }
-import ./dues { new_needs_are_reached, reach_adds_up, same_light_has_same_needs }
+import ./dues { new_needs_are_reached, same_light_has_same_needs }
 import ./grid { Grid }
 import ./light { level }
 import ./lightmap { Cells, is_shared }
@@ -173,15 +173,6 @@ proof fn escapes_add_up(a: Grid, b: Grid, c: Grid, task: Task, layer: Layer) {
         spills(a, b, task, layer, spot, face) or spills(b, c, task, layer, spot, face)
       }
     }
-  } by {
-    reach_adds_up(
-      task,
-      a.light.of(layer, spot),
-      b.light.of(layer, spot),
-      c.light.of(layer, spot),
-      near(a.light, a.links, layer, spot, face),
-      face == 1,
-    )
   }
 }
 
@@ -238,6 +229,8 @@ inline fn make_pass(
     invariant rest < 256
       and grid.light.is_laid_out_as(was.light)
       and has_moved(was, grid, task, layer)
+
+    // The strips are visited in turn, which is what lets `left_after` skip some.
     invariant every m in 0..8 {
       every done in 0..8 {
         if has_bit(rest, m) and has_bit(strips ^ rest, done) {
@@ -282,7 +275,6 @@ inline fn make_pass(
     ends[n] = step.reached.ends
     xs = union(xs, step.changed)
     too_dark = union(too_dark, bit_if(step.is_too_dark, n))
-    proof one_more_is_done(strips, rest, n)
     rest ^= u32(1) << n
     proof overtaken_after_step(
       done_before,
@@ -295,22 +287,10 @@ inline fn make_pass(
       n,
       step,
     )
-    prove every spot in 0..256 { spot / 32 != n or not needs(grid, task, layer, spot) }
   }
 
   reached = Faces { above, below, flanks, ends }
   Pass { visited: strips ^ rest, too_dark, xs, changed, reached, needs_cells: rest != 0 }
-}
-
-proof fn one_more_is_done(strips: u32, rest: u32, n: StripNumber) {
-  require has_bit(rest, n)
-
-  spec next = rest ^ (u32(1) <<% n)
-  claim next < rest by bits
-  claim every m in 0..8 { has_bit(next, m) == (has_bit(rest, m) and m != n) } by bits
-  claim every m in 0..8 {
-    has_bit(strips ^ next, m) == (has_bit(strips ^ rest, m) != (m == n))
-  } by bits
 }
 
 // Whether a change in the next strip reached a block that wasn't visited after it.
@@ -385,13 +365,6 @@ inline fn left_after(waiting: u32, visited: u32, flanks: Masks, origin: StripNum
   northward = (north >> 1) & ~(visited & ~from_origin)
   southward = (south <<% 1) & ~(visited & (from_origin << 1))
   left = ((waiting ^ visited) | northward | southward) & 0xff
-  proof rows_and_ends()
-  prove every n in 0..8 {
-    has_bit(left, n)
-      == (has_bit(waiting, n) != has_bit(visited, n)
-        or (has_bit(north, n + 1) and not (has_bit(visited, n) and n < origin))
-        or (has_bit(south, n - 1) and not (has_bit(visited, n) and n > origin)))
-  } by bits
 
   left
 }
@@ -517,10 +490,6 @@ proof fn needs_in_strip(
     needs(grid, task, layer, 32 * n + k)
       == is_off(task, grid.blocks.of(layer, 32 * n + k), light[k], setting.around(light, k))
   }
-
-  prove every k in 0..32 {
-    all_near(grid.light, grid.links, layer, 32 * n + k) == setting.around(light, k)
-  }
 }
 
 // Repairs one strip. If that would change a shared cell, it does nothing, and returns none.
@@ -543,51 +512,20 @@ inline fn take_step(edit grid: Grid, task: Task, cells: Cells, n: StripNumber) -
   claim if result is some(step) { step.is_true_of(was, grid, task, layer, n) }
 
   (before, setting) = (grid.light.strip(cells.own, n), grid.light.setting(cells, n))
-  prove is_setting(setting, grid, layer, n)
   proof needs_in_strip(grid, layer, n, before, setting, :withdraw)
   grid.light.look_ahead(cells, n)
   (after, is_too_dark) = repaired(grid.blocks, cells.own.layer, n, task, before, setting)
-  prove every k in 0..32 { moves(task, before[k], after[k]) }
   changed = differences(before, after)
   if is_shared(cells.own.first) & (changed != 0) { return none }
 
   grid.light.set_strip(cells.own, n, after)
   prove every k in 0..32 { after[k] == grid.light.of(layer, 32 * n + k) }
-  proof setting_is_kept(was, grid, layer, n, setting)
   proof needs_in_strip(grid, layer, n, after, setting, :withdraw)
   proof needs_in_strip(grid, layer, n, after, setting, :spread)
   step = Step { changed, reached: reach(task, before, after, setting), is_too_dark }
   prove every k in 0..32 { step.is_true_at(was, grid, task, layer, 32 * n + k, k) }
-  prove every k in 0..32 {
-    every face in 0..6 {
-      if leaves_strip(k, face) and spills(was, grid, task, layer, 32 * n + k, face) {
-        step.flags(face, k)
-      }
-    }
-  }
 
   step
-}
-
-proof fn setting_is_kept(a: Grid, b: Grid, layer: Layer, n: StripNumber, setting: Setting) {
-  require is_setting(setting, a, layer, n) and a.links == b.links and layer < 1 << 36
-  require every face in 0..6 { beside(a.links, layer, face) != layer }
-  require every other: Layer {
-    every spot in 0..256 {
-      (other == layer and spot / 32 == n) or b.light.of(other, spot) == a.light.of(other, spot)
-    }
-  }
-
-  claim is_setting(setting, b, layer, n)
-
-  prove every k in 0..32 {
-    every face in 0..6 {
-      if leaves_strip(k, face) {
-        near(a.light, a.links, layer, 32 * n + k, face)
-          == near(b.light, b.links, layer, 32 * n + k, face)
-      }
-    }
-  }
 }
 
 spec fn leaves_strip(k: Int, face: Int) -> Bool {
@@ -757,10 +695,7 @@ inline fn Faces.onward(self) -> [u8; 6] {
     }
   }
 
-  proof rows_and_ends()
   (north, south) = (strips_with(@flanks, 0xffff), strips_with(@flanks, 0xffff_0000))
-  prove has_bit(north <<% 7, 7) == has_bit(north, 0)
-    and has_bit(south >> 7, 0) == has_bit(south, 7) by bits
   [
     low_byte(strips_with(@above, ~u32(0))),
     low_byte(strips_with(@below, ~u32(0))),
