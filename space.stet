@@ -32,7 +32,7 @@ pub data Chunk { x: Int, y: Int, z: Int }
 
 pub fn Position.chunk(self) -> Chunk { Chunk { x: @x >> 4, y: @y >> 4, z: @z >> 4 } }
 
-// A box of blocks, which includes both corners.
+// A box of blocks, which includes both corners. It has none if `low` is past `high` on any axis.
 pub data Region { low: Position, high: Position }
 
 pub fn Region.is_empty(self) -> Bool { @low.x > @high.x or @low.y > @high.y or @low.z > @high.z }
