@@ -322,9 +322,8 @@ simd fn Repair.withdraw(edit self, edit grid: Grid, allowance: Size) -> Size {
 }
 
 simd fn Repair.spread(edit self, edit grid: Grid, allowance: Size) -> Size {
-  proved require allowance == 0 or @withdrawals.is_empty()
   proved require @tracks(grid)
-  claim result == 0 or (@withdrawals.is_empty() and @spreads.is_empty())
+  claim (result == 0 or @spreads.is_empty()) and identical(@withdrawals, old @withdrawals)
   claim @tracks(grid) and records((old self).changes, @changes, (old grid).light, grid.light)
   claim result <= allowance
 
@@ -336,10 +335,10 @@ inline fn Repair.queue(self, task: Task) -> edit Queue {
 }
 
 inline fn Repair.work_through(edit self, edit grid: Grid, task: Task, allowance: Size) -> Size {
-  proved require @tracks(grid) and (task is :withdraw or allowance == 0 or @withdrawals.is_empty())
+  proved require @tracks(grid)
   claim @tracks(grid) and records(old @changes, @changes, (old grid).light, grid.light)
-  claim result <= allowance
-    and (result == 0 or (@withdrawals.is_empty() and @queue(task).is_empty()))
+  claim result <= allowance and (result == 0 or @queue(task).is_empty())
+  claim task is :withdraw or identical(@withdrawals, old @withdrawals)
 
   var left = allowance
   while left > 0 and @queue(task).first() is some(waiting) {
@@ -357,11 +356,9 @@ inline fn Repair.visit_first(
   waiting: Waiting,
   allowance: Size,
 ) -> Size {
-  proved require @tracks(grid)
-    and @queue(task).first() == waiting
-    and (task is :withdraw or @withdrawals.is_empty())
+  proved require @tracks(grid) and @queue(task).first() == waiting
   claim @tracks(grid) and records(old @changes, @changes, (old grid).light, grid.light)
-  claim result <= allowance and (task is :withdraw or @withdrawals.is_empty())
+  claim result <= allowance and (task is :withdraw or identical(@withdrawals, old @withdrawals))
 
   (layer, origin, around) = (waiting.layer, waiting.origin, grid.around(waiting.layer))
   if layer < lowest_layer(2) { panic("no work is queued in the void or the sky") }

@@ -107,8 +107,8 @@ pub inline fn ends_of(west: Strip, east: Strip) -> Strip {
 
 const end_lanes = List.filled_by(32, k => if k % 16 is 0 | 15 { u16(0xffff) } else { 0 })
 
-// Raises every block to its due, and lets that light run along the strip. No block may start out
-// brighter than its due. `admit` gives the blocks' light from the light that arrives at them.
+// Raises every block to its due, and lets that light run along the strip. A level that's above its
+// due is left for `withdraw`. `admit` gives the blocks' light from the light that arrives at them.
 pub inline fn spread(
   start: Strip,
   setting: Setting,
@@ -118,23 +118,30 @@ pub inline fn spread(
   proved require setting.has_bare_ends()
   proved require every arriving: Strip { tints.make(arriving, admit(arriving)) }
   claim every k in 0..32 {
-    every c in 0..4 { level(result[k], c) == tints.due(result, setting, k, c) }
+    every c in 0..4 {
+      level(result[k], c) == max(level(start[k], c), tints.due(result, setting, k, c))
+    }
   }
-
-  claim if tints.support(start, setting) { is_within(start, result) }
 
   outside = Outside.of(setting)
 
   // Most light comes from outside, so with this start the loop nearly always runs once.
-  var strip = Halves.loose(start).brighter(Halves.loose(admit(outside.entering()))).joined()
+  var strip = raised(start, admit(outside.entering()))
   loop {
-    invariant if tints.support(start, setting) { is_within(start, strip) }
-
-    next = admit(outside.arriving(strip))
-    proof if is_within(start, strip) { dues_rise(tints, start, strip, setting) }
+    next = raised(start, admit(outside.arriving(strip)))
     if differences(next, strip) == 0 { return strip }
     strip = next
   }
+}
+
+inline fn raised(strip: Strip, floor: Strip) -> Strip {
+  claim every k in 0..32 {
+    every c in 0..4 {
+      level(result[k], c) == max(level(strip[k], c), level(floor[k], c))
+    }
+  }
+
+  Halves.loose(strip).brighter(Halves.loose(floor)).joined()
 }
 
 // Puts out the levels that have lost their source, leaving just the block's own glow. Also says
@@ -198,7 +205,7 @@ pub inline fn withdraw(
 }
 
 // More light in a strip never lowers a due.
-proof fn dues_rise(tints: Tints, dimmer: Strip, brighter: Strip, setting: Setting) {
+pub proof fn dues_rise(tints: Tints, dimmer: Strip, brighter: Strip, setting: Setting) {
   require is_within(dimmer, brighter)
   claim every k in 0..32 {
     every c in 0..4 {

@@ -1,6 +1,6 @@
 // Compares the vector code with the proved rule, applied a block at a time.
 import random { Rng }
-import ./light { choose, minus }
+import ./light { brighter, choose, minus }
 import ./material { Around, Material, falling, light_among }
 
 type Case { strip: Strip, setting: Setting, materials: List<Material> }
@@ -90,6 +90,12 @@ test "a strip ends up with the light that the rule gives, whatever it had before
   case = Case.new(seed)
   (after, _) = case.withdraw(case.strip)
   expect case.spread(after) == until_still([dark; 32], (strip, k) => case.due(strip, k))
+}
+
+test "spreading raises the levels that are below their due, and lowers none" (seed: Int) {
+  case = Case.new(seed)
+  expected = until_still(case.strip, (strip, k) => brighter(strip[k], case.due(strip, k)))
+  expect case.spread(case.strip) == expected
 }
 
 fn plain_reach(strip: Strip, setting: Setting, test: fn(Light, Light) -> Bool) -> Reached {

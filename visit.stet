@@ -46,7 +46,7 @@ pub inline fn visit(
 ) -> Outcome {
   spec own = waiting.layer
   spec was = old grid
-  proved require own < 1 << 36 and is_ready(grid, task, own)
+  proved require own < 1 << 36
   proved require every face in 0..6 {
     around[face] == beside(grid.links, own, face) and around[face] != own
   }
@@ -195,7 +195,7 @@ inline fn make_pass(
 ) -> Pass {
   spec layer = cells.own.layer
   spec was = old grid
-  proved require strips < 256 and are_around(cells, grid) and is_ready(grid, task, layer)
+  proved require strips < 256 and are_around(cells, grid)
   proved require every face in 0..6 { beside(grid.links, layer, face) != layer }
   claim grid.light.is_laid_out_as(was.light) and has_moved(was, grid, task, layer)
   claim if result.needs_cells { is_shared(cells.own.first) }
@@ -431,8 +431,9 @@ spec fn Step.flags(self, face: Int, k: Int) -> Bool {
 spec fn Step.is_true_at(self, a: Grid, b: Grid, task: Task, layer: Int, spot: Int, k: Int) -> Bool {
   has_bit(@changed, k) == (a.light.of(layer, spot) != b.light.of(layer, spot))
     and moves(task, a.light.of(layer, spot), b.light.of(layer, spot))
-    and not needs(b, :withdraw, layer, spot)
-    and (not needs(b, :spread, layer, spot) or (task is :withdraw and @is_too_dark))
+    and not needs(b, task, layer, spot)
+    and (not needs(b, other_than(task), layer, spot)
+      or if task is :withdraw { @is_too_dark } else { needs(a, :withdraw, layer, spot) })
 }
 
 // Whether strip n was repaired from one grid to the next, as this says.
@@ -458,11 +459,6 @@ spec fn are_around(cells: Cells, grid: Grid) -> Bool {
     and cells.south.layer == beside(grid.links, layer, 3)
     and cells.west.layer == beside(grid.links, layer, 4)
     and cells.east.layer == beside(grid.links, layer, 5)
-}
-
-// Light may only be spread in a layer that has none left to withdraw.
-pub spec fn is_ready(grid: Grid, task: Task, layer: Int) -> Bool {
-  task is :withdraw or every spot in 0..256 { not needs(grid, :withdraw, layer, spot) }
 }
 
 spec fn is_setting(setting: Setting, grid: Grid, layer: Int, n: Int) -> Bool {
@@ -496,7 +492,7 @@ proof fn needs_in_strip(
 inline fn take_step(edit grid: Grid, task: Task, cells: Cells, n: StripNumber) -> Step? {
   spec layer = cells.own.layer
   spec was = old grid
-  proved require are_around(cells, grid) and is_ready(grid, task, layer)
+  proved require are_around(cells, grid)
   proved require every face in 0..6 { beside(grid.links, layer, face) != layer }
   claim grid.light.is_laid_out_as(was.light)
   claim if result is none {
@@ -595,15 +591,13 @@ inline fn repaired(
   proved require setting.has_bare_ends()
   claim every k in 0..32 {
     (material, around) = (blocks.of(layer, 32 * n + k), setting.around(result.0, k))
-    not is_off(:withdraw, material, result.0[k], around)
-      and (not is_off(:spread, material, result.0[k], around) or (task is :withdraw and result.1))
+    was_too_bright = is_off(:withdraw, material, before[k], setting.around(before, k))
+    not is_off(task, material, result.0[k], around)
+      and (not is_off(other_than(task), material, result.0[k], around)
+        or if task is :withdraw { result.1 } else { was_too_bright })
   }
 
-  claim if task is :withdraw or every k in 0..32 {
-    not is_off(:withdraw, blocks.of(layer, 32 * n + k), before[k], setting.around(before, k))
-  } {
-    every k in 0..32 { moves(task, before[k], result.0[k]) }
-  }
+  claim every k in 0..32 { moves(task, before[k], result.0[k]) }
 
   if blocks.special(layer)[n] == 0 {
     open = blocks.open(layer)[n]
