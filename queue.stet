@@ -85,6 +85,12 @@ pub inline fn Queue.is_empty(self) -> Bool {
   @head == @tail
 }
 
+pub inline fn Queue.has_layer(self, layer: Layer) -> Bool {
+  claim result == (@strips(layer) != 0)
+
+  @waiting[layer] != 0
+}
+
 pub inline fn Queue.first(self) -> Waiting? {
   claim (result is none) == @is_empty()
   claim if result is some(first) { first.strips == @strips(first.layer) and first.strips != 0 }

@@ -29,6 +29,7 @@ test "it behaves like a list without repeats" (steps: List<Step>) {
     }
 
     expect queue.is_empty() == model.is_empty()
+    expect every layer in 0..8 { queue.has_layer(layer) == model.any(it => it.layer == layer) }
     expect queue.first() == if model.is_empty() { none } else { model[0] }
   }
 

@@ -23,7 +23,7 @@ import ./queue { Queue, Waiting }
 import ./sight { is_at_rest }
 import ./space { Column, Region, chunk_side }
 import ./strip
-import ./upkeep { accounts_for, can_all_leave }
+import ./upkeep { can_all_leave, has_only_joined }
 import ./visit { Task }
 
 // Joining a chunk takes a step for each of its layers.
@@ -33,9 +33,18 @@ const steps_to_join = chunk_side
 // reaches them.
 data Unlit { bottom: ChunkId, top: ChunkId }
 
+// The three queues. A new chunk's light has its own, so that it doesn't depend on the changes'.
+table Job       | task: Task {
+  withdrawals   | :withdraw
+  spreads       | :spread
+  first_spreads | :spread
+}
+
 pub type Repair {
   pub readonly withdrawals: Queue,
   pub readonly spreads: Queue,
+  // The light of the chunk that was joined last, on its way in or out.
+  pub readonly first_spreads: Queue,
   new_columns: Deque<Unlit> = Deque(),
   // The steps that have gone toward the next join, so that any allowance gets there in the end.
   saved_steps: Size = 0,
@@ -46,9 +55,26 @@ pub type Repair {
 // The two invariants. Every chunk that isn't joined is also waiting for its turn.
 pub spec fn Repair.tracks(self, grid: Grid) -> Bool {
   is_sound(grid)
-    and accounts_for(@withdrawals, grid, :withdraw)
-    and accounts_for(@spreads, grid, :spread)
+    and @accounts_for(grid, :withdraw)
+    and @accounts_for(grid, :spread)
+    and has_only_joined(@withdrawals, grid.links)
+    and has_only_joined(@spreads, grid.links)
+    and has_only_joined(@first_spreads, grid.links)
     and are_all_unlit(@new_columns.items(), grid.atlas(), grid.links)
+}
+
+// Every joined block that needs the task is waiting for it.
+spec fn Repair.accounts_for(self, grid: Grid, task: Task) -> Bool {
+  every layer: Layer {
+    every spot in 0..256 {
+      if joined(grid.links, layer / 16) and needs(grid, task, layer, spot) {
+        match task {
+          :withdraw => @withdrawals.has(layer, spot)
+          :spread => @spreads.has(layer, spot) or @first_spreads.has(layer, spot)
+        }
+      }
+    }
+  }
 }
 
 spec fn are_all_unlit(columns: [Unlit], atlas: Atlas, links: [ChunkId]) -> Bool {
@@ -89,11 +115,20 @@ pub fn Repair.new(grid: ProofOnly<Grid>) -> Repair {
 
   claim result.tracks(grid)
 
-  Repair { withdrawals: Queue.new(), spreads: Queue.new(), changes: Changes.new() }
+  Repair {
+    withdrawals: Queue.new(),
+    spreads: Queue.new(),
+    first_spreads: Queue.new(),
+    changes: Changes.new(),
+  }
 }
 
-pub fn Repair.is_done(self) -> Bool {
-  @withdrawals.is_empty() and @spreads.is_empty() and @new_columns.is_empty()
+pub fn Repair.is_done(self) -> Bool { not @has_changes() and not @has_new_columns() }
+
+fn Repair.has_changes(self) -> Bool { not (@withdrawals.is_empty() and @spreads.is_empty()) }
+
+fn Repair.has_new_columns(self) -> Bool {
+  not (@first_spreads.is_empty() and @new_columns.is_empty())
 }
 
 // When nothing is waiting, every loaded block has exactly its due.
@@ -134,6 +169,7 @@ pub fn Repair.add_column(edit self, edit grid: Grid, column: Column, ids: [u16])
   @changes.make_room(grid.places.size)
   @withdrawals.make_room(lowest_layer(grid.places.size))
   @spreads.make_room(lowest_layer(grid.places.size))
+  @first_spreads.make_room(lowest_layer(grid.places.size))
   unlit = Unlit { bottom, top: u32(bottom + grid.chunks_high - 1) }
   proof one_more_is_unlit(
     @new_columns.items(),
@@ -184,6 +220,7 @@ pub fn Repair.remove_column(edit self, edit grid: Grid, column: Column, bottom: 
   spec queued = @withdrawals
   @withdrawals.retire(lowest_layer(bottom), lowest_layer(end))
   @spreads.retire(lowest_layer(bottom), lowest_layer(end))
+  @first_spreads.retire(lowest_layer(bottom), lowest_layer(end))
   if not grid.is_joined(bottom) { @new_columns.retain(unlit => unlit.bottom != bottom) }
   grid.remove_column(column)
   proof upkeep.leaving_is_accounted_for(old grid, grid, queued, bottom, :withdraw)
@@ -251,14 +288,36 @@ pub fn Repair.run(edit self, edit grid: Grid, allowance: Size) -> Size {
   claim result <= allowance and (result == allowance or @is_done())
   claim @tracks(grid) and records((old self).changes, @changes, (old grid).light, grid.light)
 
-  // All old light goes before any spreads, or it could spread back to where it was withdrawn from.
-  var left = @withdraw(edit grid, allowance)
-  left = @spread(edit grid, left)
-
   // New columns come last, so that a player's change isn't kept waiting while the world loads.
-  while left > 0 and not @new_columns.is_empty() {
-    // A chunk is only joined when both queues are empty.
-    invariant left == 0 or (@withdrawals.is_empty() and @spreads.is_empty())
+  left = @follow_changes(edit grid, allowance)
+  allowance - @light_new_columns(edit grid, left)
+}
+
+// This and the next return what's left of the allowance.
+fn Repair.follow_changes(edit self, edit grid: Grid, allowance: Size) -> Size {
+  proved require @tracks(grid)
+  claim result <= allowance and (result == 0 or not @has_changes())
+  claim @has_new_columns() == (old self).has_new_columns()
+  claim @tracks(grid) and records((old self).changes, @changes, (old grid).light, grid.light)
+
+  // All old light goes before any spreads, or it could spread back to where it was withdrawn from.
+  left = @withdraw(edit grid, allowance)
+  @spread(edit grid, left)
+}
+
+fn Repair.light_new_columns(edit self, edit grid: Grid, allowance: Size) -> Size {
+  proved require @tracks(grid)
+  claim result <= allowance and (result == 0 or not @has_new_columns())
+  claim @has_changes() == (old self).has_changes()
+  claim @tracks(grid) and records((old self).changes, @changes, (old grid).light, grid.light)
+
+  var left = allowance
+  while left > 0 and @has_new_columns() {
+    // A chunk is only joined once the last one's light has spread.
+    if not @first_spreads.is_empty() {
+      left = @spread_first_light(edit grid, left)
+      continue
+    }
 
     steps = min(left, steps_to_join - @saved_steps)
     left -= steps
@@ -266,11 +325,10 @@ pub fn Repair.run(edit self, edit grid: Grid, allowance: Size) -> Size {
     if @saved_steps == steps_to_join {
       @saved_steps = 0
       @join_next_chunk(edit grid)
-      if not @spreads.is_empty() { left = @spread(edit grid, left) }
     }
   }
 
-  allowance - left
+  left
 }
 
 // Returns where light has changed since the last call.
@@ -305,61 +363,114 @@ fn Repair.join_next_chunk(edit self, edit grid: Grid) {
     grid.links,
   )
   spec middle = grid
-  sunny = borders.first_light(edit grid, edit @spreads, chunk)
-  proof upkeep.joining_is_accounted_for(old grid, middle, grid, @spreads, chunk, sunny, :withdraw)
-  proof upkeep.joining_is_accounted_for(old grid, middle, grid, @spreads, chunk, sunny, :spread)
+  sunny = borders.first_light(edit grid, edit @first_spreads, chunk)
+  proof upkeep.joining_is_accounted_for(
+    old grid,
+    middle,
+    grid,
+    @first_spreads,
+    chunk,
+    sunny,
+    :withdraw,
+  )
+  proof upkeep.joining_is_accounted_for(
+    old grid,
+    middle,
+    grid,
+    @first_spreads,
+    chunk,
+    sunny,
+    :spread,
+  )
   if sunny != 0 { @changes.add(chunk, 0xffff, sunny, 0xffff) }
 }
 
-// These two work through a queue, and return what's left of the allowance.
+// These three work through a queue, and return what's left of the allowance.
 simd fn Repair.withdraw(edit self, edit grid: Grid, allowance: Size) -> Size {
   proved require @tracks(grid)
   claim result == 0 or @withdrawals.is_empty()
   claim @tracks(grid) and records((old self).changes, @changes, (old grid).light, grid.light)
-  claim result <= allowance
+  claim result <= allowance and @keeps_others(old self, :withdrawals)
 
-  @work_through(edit grid, :withdraw, allowance)
+  @work_through(edit grid, :withdrawals, allowance)
 }
 
 simd fn Repair.spread(edit self, edit grid: Grid, allowance: Size) -> Size {
   proved require @tracks(grid)
-  claim (result == 0 or @spreads.is_empty()) and identical(@withdrawals, old @withdrawals)
+  claim result == 0 or @spreads.is_empty()
   claim @tracks(grid) and records((old self).changes, @changes, (old grid).light, grid.light)
-  claim result <= allowance
+  claim result <= allowance and @keeps_others(old self, :spreads)
 
-  @work_through(edit grid, :spread, allowance)
+  @work_through(edit grid, :spreads, allowance)
 }
 
-inline fn Repair.queue(self, task: Task) -> edit Queue {
-  if task is :withdraw { @withdrawals } else { @spreads }
+simd fn Repair.spread_first_light(edit self, edit grid: Grid, allowance: Size) -> Size {
+  proved require @tracks(grid)
+  claim result == 0 or @first_spreads.is_empty()
+  claim @tracks(grid) and records((old self).changes, @changes, (old grid).light, grid.light)
+  claim result <= allowance and @keeps_others(old self, :first_spreads)
+
+  @work_through(edit grid, :first_spreads, allowance)
 }
 
-inline fn Repair.work_through(edit self, edit grid: Grid, task: Task, allowance: Size) -> Size {
+// A job neither starts nor ends another, except that withdrawals can call for spreads.
+spec fn Repair.keeps_others(self, was: Repair, job: Job) -> Bool {
+  (job is :withdrawals or @withdrawals.is_empty() == was.withdrawals.is_empty())
+    and (job is not :first_spreads or @spreads.is_empty() == was.spreads.is_empty())
+    and (job is :first_spreads or @first_spreads.is_empty() == was.first_spreads.is_empty())
+}
+
+inline fn Repair.queue(self, job: Job) -> edit Queue {
+  match job {
+    :withdrawals => @withdrawals
+    :spreads => @spreads
+    :first_spreads => @first_spreads
+  }
+}
+
+inline fn Repair.work_through(edit self, edit grid: Grid, job: Job, allowance: Size) -> Size {
   proved require @tracks(grid)
   claim @tracks(grid) and records(old @changes, @changes, (old grid).light, grid.light)
-  claim result <= allowance and (result == 0 or @queue(task).is_empty())
-  claim task is :withdraw or identical(@withdrawals, old @withdrawals)
+  claim result <= allowance and (result == 0 or @queue(job).is_empty())
+  claim @keeps_others(old self, job)
 
   var left = allowance
-  while left > 0 and @queue(task).first() is some(waiting) {
-    left -= @visit_first(edit grid, task, waiting, left)
+  while left > 0 and @queue(job).first() is some(waiting) {
+    if job is :spreads and @first_spreads.has_layer(waiting.layer) {
+      @hand_over(proof_only(grid), waiting)
+      left -= 1
+    } else {
+      left -= @visit_first(edit grid, job, waiting, left)
+    }
   }
 
   left
+}
+
+// Leaves a change's spread to the new chunk that's waiting for the same layer. A visit can't tell
+// their light apart, so it would carry the chunk's off to a queue where it might wait for good.
+fn Repair.hand_over(edit self, grid: ProofOnly<Grid>, waiting: Waiting) {
+  proved require @tracks(grid) and @spreads.first() == waiting
+  proved require @first_spreads.strips(waiting.layer) != 0
+  claim @tracks(grid) and @keeps_others(old self, :spreads)
+
+  @first_spreads.push(waiting.layer, waiting.strips)
+  @spreads.set_first(0)
 }
 
 // Visits the layer that's first in a queue, and returns the number of steps that it took.
 inline fn Repair.visit_first(
   edit self,
   edit grid: Grid,
-  task: Task,
+  job: Job,
   waiting: Waiting,
   allowance: Size,
 ) -> Size {
-  proved require @tracks(grid) and @queue(task).first() == waiting
+  proved require @tracks(grid) and @queue(job).first() == waiting
   claim @tracks(grid) and records(old @changes, @changes, (old grid).light, grid.light)
-  claim result <= allowance and (task is :withdraw or identical(@withdrawals, old @withdrawals))
+  claim result <= allowance and @keeps_others(old self, job)
 
+  task = job.task
   (layer, origin, around) = (waiting.layer, waiting.origin, grid.around(waiting.layer))
   if layer < lowest_layer(2) { panic("no work is queued in the void or the sky") }
   proof upkeep.there_and_back(grid.links, layer, 0, 0)
@@ -368,7 +479,7 @@ inline fn Repair.visit_first(
   }
 
   outcome = visit.visit(edit grid, task, waiting, around, allowance)
-  @queue(task).set_first(outcome.unfinished)
+  @queue(job).set_first(outcome.unfinished)
   if outcome.xs == 0 {
     proof dues.same_light_has_same_needs(old grid, grid)
     return outcome.steps
@@ -376,10 +487,10 @@ inline fn Repair.visit_first(
 
   spec visited = grid
   proof upkeep.visit_passes_on(old grid, grid, task, layer, outcome.onward)
-  @queue(task).push_all(around, outcome.onward, [origin, origin, 7, 0, origin, origin])
-  prove accounts_for(@queue(task), grid, task)
+  @queue(job).push_all(around, outcome.onward, [origin, origin, 7, 0, origin, origin])
+  prove @accounts_for(grid, task)
   if task is :withdraw { @spreads.push(layer, outcome.too_dark, origin) }
-  prove accounts_for(@queue(other_than(task)), grid, other_than(task))
+  prove @accounts_for(grid, other_than(task))
   grid.light.layer_changed(layer)
   proof dues.same_light_has_same_needs(visited, grid)
   ys = u16(1) << (layer & 15)

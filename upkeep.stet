@@ -12,18 +12,11 @@ import ./material { may_be_darker }
 import ./queue { Queue }
 import ./visit { Task, escapes, has_moved }
 
-// Every joined block that needs the task is waiting for it, and no other loaded block is waiting.
-pub spec fn accounts_for(queue: Queue, grid: Grid, task: Task) -> Bool {
-  (every layer: Layer {
-    every spot in 0..256 {
-      if joined(grid.links, layer / 16) and needs(grid, task, layer, spot) {
-        queue.has(layer, spot)
-      }
-    }
-  })
-    and every layer: Layer {
-      layer < 32 or joined(grid.links, layer / 16) or queue.strips(layer) == 0
-    }
+// No loaded block is waiting before its chunk has been joined.
+pub spec fn has_only_joined(queue: Queue, links: [ChunkId]) -> Bool {
+  every layer: Layer {
+    layer < 32 or joined(links, layer / 16) or queue.strips(layer) == 0
+  }
 }
 
 // A block is its neighbor's neighbor.

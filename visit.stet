@@ -59,7 +59,7 @@ pub inline fn visit(
       or (has_bit(result.xs, spot % 16) and has_bit(result.zs, spot / 16))
   }
 
-  claim if covers(waiting.strips, was, task, own) { covers(result.unfinished, grid, task, own) }
+  claim carries_over(waiting.strips, result.unfinished, was, grid, task, own)
   claim reports_darkness(result.too_dark, was, grid, task, own)
   claim every spot in 0..256 {
     every face in 0..6 {
@@ -83,7 +83,7 @@ pub inline fn visit(
         or (has_bit(xs, spot % 32) and marks(changes, spot))
     }
 
-    invariant if covers(strips, was, task, own) { covers(unfinished, grid, task, own) }
+    invariant carries_over(strips, unfinished, was, grid, task, own)
     invariant reports_darkness(too_dark, was, grid, task, own)
     invariant every spot in 0..256 {
       every face in 0..6 {
@@ -103,7 +103,7 @@ pub inline fn visit(
     too_dark = union(too_dark, pass.too_dark)
     spec were_unfinished = unfinished
     unfinished = left_after(unfinished, pass.visited, now.flanks, origin)
-    prove if covers(were_unfinished, start, task, own) { covers(unfinished, grid, task, own) }
+    prove carries_over(were_unfinished, unfinished, start, grid, task, own)
     left -= pass.visited.count_ones()
     needs_cells = pass.needs_cells
     if unfinished == 0 or left == 0 or needs_cells { break }
@@ -136,10 +136,21 @@ pub spec fn has_moved(a: Grid, b: Grid, task: Task, layer: Int) -> Bool {
     }
 }
 
-// These strips have each of a layer's blocks that needs the task.
-pub spec fn covers(strips: u32, grid: Grid, task: Task, layer: Int) -> Bool {
+// Each of a layer's blocks that needs the task is in an unfinished strip, unless it needed it
+// already and wasn't in the strips that were asked for.
+pub spec fn carries_over(
+  asked: u32,
+  unfinished: u32,
+  a: Grid,
+  b: Grid,
+  task: Task,
+  layer: Int,
+) -> Bool {
   every spot in 0..256 {
-    has_bit(strips, spot / 32) or not needs(grid, task, layer, spot)
+    if needs(b, task, layer, spot) {
+      has_bit(unfinished, spot / 32)
+        or (needs(a, task, layer, spot) and not has_bit(asked, spot / 32))
+    }
   }
 }
 
