@@ -1,0 +1,124 @@
+// New land gets its light while lamps blink.
+import blocklight { Column, Light, Material, MaterialId, Position, Region, Update, World }
+import ./plain { Kind, Scene }
+import ./scenes { air, at, each_block_in, settle, stone }
+
+const lamp: MaterialId = 2
+const torch: MaterialId = 3
+
+const materials = [
+  Material.air(),
+  Material.opaque(),
+  Material.opaque().glowing(15, 14, 11),
+  Material.air().glowing(14, 9, 3),
+]
+
+const flat = List.filled_by(256 * 64, n => if n / 256 < 16 { stone } else { air })
+const west = Column { x: -1, z: 0 }
+const two_lamps: List<Position> = [at(48, 30, 16), at(80, 30, 16)]
+
+// Flat ground, with blocks that switch between lamps and stone before each update.
+type Land { world: World, lamps: List<Position>, allowance: Size, is_on: Bool = false }
+
+// They've been blinking for 20 updates already.
+fn Land.new(lamps: [Position], allowance: Size) -> Land {
+  var world = World.new(materials, 4)
+  for x in 0..6 {
+    for z in 0..2 { world.load_column(Column { x, z }, flat) }
+  }
+
+  for block in two_lamps + lamps { world.set_block(block, stone) }
+  _ = settle(edit world)
+  var land = Land { world, lamps, allowance }
+  land.play(20)
+  land
+}
+
+fn Land.update(edit self) -> Update {
+  @is_on = not @is_on
+  for block in @lamps {
+    @world.set_block(block, if @is_on { lamp } else { stone })
+  }
+
+  @world.update(@allowance)
+}
+
+fn Land.play(edit self, updates: Int) {
+  for _ in 0..updates { _ = @update() }
+}
+
+fn Land.load_far_land(edit self) {
+  for x in 0..10 {
+    for z in 10..20 { @world.load_column(Column { x, z }, flat) }
+  }
+}
+
+test "a new column is in sunlight a few updates later" {
+  var land = Land.new(two_lamps, 500)
+  land.world.load_column(west, flat)
+  land.play(10)
+  expect land.world.light_at(at(-16, 16, 8)) == Light(15)
+}
+
+test "it gets its own lamps' light, and its neighbor's" {
+  var land = Land.new(two_lamps, 500), blocks = flat
+  blocks[256 * 40..256 * 41].fill(stone)
+  blocks[at(-8, 16, 8).index_in_column()] = torch
+  land.world.load_column(west, blocks)
+  land.play(100)
+  expect land.world.light_at(at(-8, 16, 12)) == Light(7, 10, 5, 0)
+  expect land.world.light_at(at(-1, 16, 8)) == Light(14, 7, 2, 0)
+
+  // The scene has all that's in reach of the column, and begins 16 blocks to the west.
+  opaque = Kind { absorbed: [15; 4] }
+  kinds = [Kind {}, opaque, Kind { ..opaque, glow: [0, 15, 14, 11] }, Kind { glow: [0, 14, 9, 3] }]
+  var scene = Scene.unloaded(32, 64, kinds)
+  each_block_in(Region { low: at(-16, 0, 0), high: at(15, 63, 31) }, block => {
+    scene.blocks[scene.index(block.x + 16, block.y, block.z)] = land.world.block_at(block)
+  })
+
+  levels = List.filled_by(4, channel => scene.levels(channel))
+  each_block_in(Region { low: at(-16, 0, 0), high: at(-1, 63, 15) }, block => {
+    n = scene.index(block.x + 16, block.y, block.z)
+    expect land.world.light_at(block)
+      == Light(levels[0][n], levels[1][n], levels[2][n], levels[3][n])
+  })
+}
+
+test "an allowance of 1 is enough" {
+  var land = Land.new(two_lamps, 1)
+  land.world.load_column(west, flat)
+  for _ in 0..2000 { expect land.update().steps == 1 }
+  expect land.world.light_at(at(-16, 16, 8)) == Light(15)
+}
+
+test "a torch is lit in one update while 100 columns wait" {
+  var land = Land.new([], 500)
+  land.load_far_land()
+  land.world.set_block(at(4, 16, 4), torch)
+  land.play(1)
+  expect land.world.light_at(at(4, 16, 8)) == Light(15, 10, 5, 0)
+}
+
+test "the torch and the 100 columns all get their light while lamps blink" {
+  var land = Land.new(two_lamps, 500)
+  land.load_far_land()
+  land.world.set_block(at(4, 16, 4), torch)
+  land.play(20)
+  expect land.world.light_at(at(4, 16, 8)) == Light(15, 10, 5, 0)
+  land.play(280)
+  expect land.world.light_at(at(0, 16, 160)) == Light(15)
+  expect land.world.light_at(at(159, 16, 319)) == Light(15)
+}
+
+test "a lamp that blinked beside a new column leaves no glow in it" {
+  var land = Land.new(two_lamps + [at(0, 30, 8)], 500)
+  land.world.load_column(west, flat)
+  land.play(50)
+  expect not land.is_on
+  _ = settle(edit land.world)
+  expect land.world.light_at(at(-1, 30, 8)) == Light(15)
+  each_block_in(Region { low: at(-16, 0, 0), high: at(95, 63, 31) }, block => {
+    if land.world.light_at(block) is some(light) { expect light == Light(light.sky()) }
+  })
+}
