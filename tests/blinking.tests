@@ -122,3 +122,49 @@ test "a lamp that blinked beside a new column leaves no glow in it" {
     if land.world.light_at(block) is some(light) { expect light == Light(light.sky()) }
   })
 }
+
+test "a wall of lamps that blink by turns beside one column doesn't keep the next one dark" {
+  (lamps, allowance) = each((8, 100), (16, 500))
+  var land = Land.new([], allowance)
+  land.world.load_column(west, flat)
+  land.world.load_column(Column { x: 20, z: 0 }, flat)
+  for time in 0..200_000 / allowance {
+    for n in 0..lamps {
+      land.world.set_block(
+        at(0, 63 - n, 5 * n % 16),
+        if (time + n) % 2 == 0 { lamp } else { stone },
+      )
+    }
+
+    land.play(1)
+  }
+
+  expect land.world.light_at(at(-1, 16, 8)) == Light(15)
+  expect land.world.light_at(at(320, 16, 0)) == Light(15)
+}
+
+test "a torch in a new column doesn't leave its sunlight waiting behind other changes" {
+  var world = World.new(materials, 4), blocks = flat
+  world.load_column(Column { x: 9, z: 0 }, flat)
+  _ = settle(edit world)
+
+  // The stone at the top makes the sunlight fall a layer at a time, and the torch is in its way.
+  blocks[at(0, 63, 0).index_in_column()] = stone
+  world.load_column(west, blocks)
+  _ = world.update(16)
+  world.set_block(at(-8, 63, 8), torch)
+  _ = world.update(each(1, 5, 10, 30))
+
+  // From now on there's always some light to withdraw.
+  for n in 0..8000 {
+    for y in 0..2 {
+      world.set_block(at(150, y, 8), if n % 2 == 0 { lamp } else { stone })
+    }
+
+    _ = world.update(1)
+  }
+
+  each_block_in(Region { low: at(-15, 16, 0), high: at(-1, 16, 15) }, block => {
+    expect world.light_at(block) == Light(15)
+  })
+}

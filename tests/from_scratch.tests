@@ -1,5 +1,5 @@
 // Compares every level of a World with the plain version's, after random games.
-import blocklight { Column }
+import blocklight { Column, MaterialId }
 import ./games { Board, Game }
 import ./plain { Kind }
 
@@ -43,5 +43,15 @@ test "a few steps in each frame get all of the work done" (seed: Int) {
     while not game.world.is_settled() { game.update(1 + (seed & 3)) }
   }
 
+  game.compare()
+}
+
+test "new columns are lit in full, wherever a machine's endless changes can't reach" (seed: Int) {
+  set_time_limit(120s)
+  var game = Game.new(Board { ..small_board, chunks_high: 3 }, seed)
+
+  // A lamp switches with stone, air or another lamp, or a shutter opens and closes.
+  pairs: [[MaterialId; 2]; 5] = [[1, 4], [0, 4], [4, 6], [0, 5], [0, 1]]
+  game.load_beside_machine(pairs[seed.floor_mod(5)])
   game.compare()
 }

@@ -205,3 +205,78 @@ pub fn Game.compare(edit self) {
     }
   })
 }
+
+// Blocks in a box that switch between two materials, each after so many updates.
+data Machine {
+  box: Region,
+  ids: [MaterialId; 2],
+  blocks: List<(Position, Int)> = [],
+  time: Int = 0,
+}
+
+// Builds a machine where columns meet, and lets the light settle before it starts.
+fn Game.build_machine(edit self, ids: [MaterialId; 2]) -> Machine {
+  (middle, side) = (at(@any_border(), 4 + @rng.below(@scene.height - 8), @any_border()), 8)
+  low = at(middle.x - side / 2, middle.y - side / 2, middle.z - side / 2)
+  high = at(low.x + side - 1, low.y + side - 1, low.z + side - 1)
+  var machine = Machine { box: Region { low, high }, ids }
+  for _ in 0..[1, 4, 40][@rng.below(3)] {
+    block = at(low.x + @rng.below(side), low.y + @rng.below(side), low.z + @rng.below(side))
+    if @scene.blocks[@index(block)] is none { continue }
+    @set(block, ids[0])
+    machine.blocks.push((block, [1, 1, 2, 7][@rng.below(4)]))
+  }
+
+  @update(10_000_000)
+  machine
+}
+
+fn Game.run_machine(edit self, edit machine: Machine, allowance: Size) {
+  machine.time += 1
+  for (block, period) in machine.blocks { @set(block, machine.ids[machine.time / period % 2]) }
+  @update(allowance)
+}
+
+// Light gets 14 blocks from where it's changed, and sunlight can fall any distance first.
+fn Machine.reaches(self, kinds: [Kind], block: Position, channel: Int) -> Bool {
+  (a, b, Region { low, high }) = (kinds[@ids[0]], kinds[@ids[1]], @box)
+  if a.glow[channel] == b.glow[channel] and a.absorbed[channel] == b.absorbed[channel] {
+    return false
+  }
+
+  height = if channel == 0 { max(block.y - high.y, 0) } else { gap(block.y, low.y, high.y) }
+  gap(block.x, low.x, high.x) + height + gap(block.z, low.z, high.z) <= 14
+}
+
+fn gap(n: Int, low: Int, high: Int) -> Int { (n - n.clamp(low, high)).abs() }
+
+// Loads the missing columns beside a machine that never stops, and waits for each level that the
+// machine can't reach to be the plain version's.
+pub fn Game.load_beside_machine(edit self, ids: [MaterialId; 2]) {
+  var machine = @build_machine(ids)
+  for _ in 0..10 { @run_machine(edit machine, 300) }
+  for z in 0..@board.across {
+    for x in 0..@board.across { @load(Column { x, z }) }
+  }
+
+  // The changes may keep up at first, and then fall behind.
+  for _ in 0..@rng.below(20) { @run_machine(edit machine, 300) }
+  allowance = [16, 100, 1000][@rng.below(3)]
+  var steps_left = 50_000 * @scene.blocks.size / 4096
+  high = at(@scene.width - 1, @scene.height - 1, @scene.width - 1)
+  for channel in 0..4 {
+    levels = @scene.levels(channel)
+    each_block_in(Region { low: at(0, 0, 0), high }, block => {
+      if machine.reaches(@board.kinds, block, channel) { return }
+      while level_of(@drawn[@index(block)], channel) != levels[@index(block)] {
+        if steps_left < 0 { panic("level {channel} of {block} is still wrong") }
+        @run_machine(edit machine, allowance)
+        steps_left -= allowance
+      }
+    })
+  }
+}
+
+fn level_of(light: Light, channel: Int) -> Int {
+  [light.sky(), light.red(), light.green(), light.blue()][channel]
+}
