@@ -121,7 +121,8 @@ pub fn World.set_block(edit self, position: Position, id: MaterialId) fails Prob
 
 // Repairs the light, in at most `allowance` steps. A step is one visit to a strip of 32 blocks, or
 // the first look at a layer of a new column, though a chunk's 16 looks are all taken in the last of
-// their steps. What's left waits for the next call.
+// their steps. New columns get one step in eight while changes keep the rest busy. What's left
+// waits for the next call.
 pub fn World.update(edit self, allowance: Size) -> Update {
   claim result.steps <= allowance and (result.steps == allowance or result.is_settled)
   claim result.is_settled == @is_settled()
@@ -135,7 +136,8 @@ pub fn World.update(edit self, allowance: Size) -> Update {
     sight.is_in_its_place(@grid, block.x, block.y, block.z)
   }
 
-  steps = @repair.run(edit @grid, allowance)
+  taken = @repair.run(edit @grid, allowance)
+  steps = taken.changes + taken.new_columns
   Update { regions: @repair.take_regions(@grid), steps, is_settled: @is_settled() }
 }
 

@@ -29,6 +29,15 @@ import ./visit { Task }
 // Joining a chunk takes a step for each of its layers.
 const steps_to_join = chunk_side
 
+// New columns get one step in this many, however busy the changes are.
+const steps_per_share = 8
+
+// A machine beside a new chunk can keep giving its visits fresh light to carry, so that they never
+// end. So once changes have taken this many steps in one chunk's turn, they stop until it's over.
+// Levels then only rise, and it has to end. By then the chunk has had 4,600 steps, and by itself
+// even one that's full of caves and lamps takes about 3,400.
+const most_interruptions = 1 << 15
+
 // The chunks of a new column that haven't been joined to the others. They're dark, and no light
 // reaches them.
 data Unlit { bottom: ChunkId, top: ChunkId }
@@ -48,9 +57,13 @@ pub type Repair {
   new_columns: Deque<Unlit> = Deque(),
   // The steps that have gone toward the next join, so that any allowance gets there in the end.
   saved_steps: Size = 0,
+  // The part of a step that new columns are still owed, in eighths.
+  owed: Size = 0,
+  // The steps that changes may still take while the last chunk's light spreads.
+  patience: Size = 0,
   pub readonly changes: Changes,
 }
-  claim @saved_steps < steps_to_join
+  claim @saved_steps < steps_to_join and @owed < steps_per_share
 
 // The two invariants. Every chunk that isn't joined is also waiting for its turn.
 pub spec fn Repair.tracks(self, grid: Grid) -> Bool {
@@ -282,16 +295,40 @@ proof fn one_more_is_joined(
   claim are_all_unlit(rest, atlas, after)
 }
 
-// Returns the number of steps that it took.
-pub fn Repair.run(edit self, edit grid: Grid, allowance: Size) -> Size {
+// The steps that each side took.
+pub data Steps { changes: Size, new_columns: Size }
+
+pub fn Repair.run(edit self, edit grid: Grid, allowance: Size) -> Steps {
+  spec total = result.changes + result.new_columns
   proved require @tracks(grid)
-  claim result <= allowance and (result == allowance or @is_done())
+  claim total <= allowance and (total == allowance or @is_done())
   claim @tracks(grid) and records((old self).changes, @changes, (old grid).light, grid.light)
 
-  // New columns come last, so that a player's change isn't kept waiting while the world loads.
-  left = @follow_changes(edit grid, allowance)
-  allowance - @light_new_columns(edit grid, left)
+  // New columns get an eighth of the steps. What's owed is less than one, and is carried over, so
+  // this adds up over a run of updates.
+  claim if @has_new_columns() { 8 * result.new_columns + @owed >= old @owed + allowance }
+
+  // They get no more while there are changes to follow, except to end one chunk's turn.
+  claim if @has_changes() and not (old self).is_overdue() {
+    8 * result.new_columns <= old @owed + allowance
+  }
+
+  shared = if @is_overdue() { @spread_first_light(edit grid, allowance) } else { allowance }
+
+  // Changes go first, and each side gets the steps that the other doesn't need.
+  share = if @has_new_columns() { (@owed + shared) / steps_per_share } else { 0 }
+  offered = share + @follow_changes(edit grid, shared - share)
+  @patience = max(@patience - (shared - offered), 0)
+  spare = @light_new_columns(edit grid, offered)
+  unused = if @has_changes() { @follow_changes(edit grid, spare) } else { spare }
+
+  new_columns = allowance - shared + offered - spare
+  debt = @owed + allowance - steps_per_share * new_columns
+  @owed = if @has_new_columns() { max(debt, 0) } else { 0 }
+  Steps { changes: allowance - unused - new_columns, new_columns }
 }
+
+fn Repair.is_overdue(self) -> Bool { @patience == 0 and not @first_spreads.is_empty() }
 
 // This and the next return what's left of the allowance.
 fn Repair.follow_changes(edit self, edit grid: Grid, allowance: Size) -> Size {
@@ -323,7 +360,7 @@ fn Repair.light_new_columns(edit self, edit grid: Grid, allowance: Size) -> Size
     left -= steps
     @saved_steps += steps
     if @saved_steps == steps_to_join {
-      @saved_steps = 0
+      (@saved_steps, @patience) = (0, most_interruptions)
       @join_next_chunk(edit grid)
     }
   }
