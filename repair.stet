@@ -346,6 +346,7 @@ fn Repair.light_new_columns(edit self, edit grid: Grid, allowance: Size) -> Size
   proved require @tracks(grid)
   claim result <= allowance and (result == 0 or not @has_new_columns())
   claim @has_changes() == (old self).has_changes()
+  claim if @has_new_columns() { (old self).has_new_columns() }
   claim @tracks(grid) and records((old self).changes, @changes, (old grid).light, grid.light)
 
   var left = allowance
