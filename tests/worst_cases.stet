@@ -58,6 +58,40 @@ fn all_different(across: Int) {
   each_block(across, position => check(world, position, Light(15)))
 }
 
+// A machine takes every step that it can get, while 4,096 columns are loaded around it.
+fn blinking_machine() {
+  var world =
+    World.new([Material.air(), Material.opaque(), Material.opaque().glowing(15, 14, 11)], 16)
+  blocks = List.filled_by(16 * 4096, n => if n / 256 < 16 { stone } else { air })
+  for n in 0..64 * 64 { world.load_column(Column { x: n % 64, z: n / 64 }, blocks) }
+
+  // An eighth of 5,000 steps lights this much open ground in 1,678 frames, if no lamp is in the
+  // way.
+  var frames = 0, slowest = 0s
+  while world.light_at(Position { x: 1023, y: 16, z: 1023 }) != Light(15) {
+    if frames == 2000 { panic("the last column is still dark") }
+    for n in 0..32 {
+      world.set_block(
+        Position { x: 16 * n, y: 30 + n, z: 16 },
+        if frames % 2 == 0 { 2 } else { stone },
+      )
+    }
+
+    start = Clock.monotonic()
+    _ = world.update(5000)
+    slowest = max(slowest, Clock.monotonic() - start)
+    frames += 1
+  }
+
+  Console.print("load around a machine: {frames} frames, slowest frame {slowest.micros()} us")
+  for n in 0..32 {
+    world.set_block(Position { x: 16 * n, y: 30 + n, z: 16 }, air)
+  }
+
+  settle(edit world, "take it away")
+  for x in 0..1024 { check(world, Position { x, y: 40, z: 16 }, Light(15)) }
+}
+
 fn each_block<E>(across: Int, visit: fn(Position) fails E) fails E {
   for y in 0..256 {
     for z in 0..16 * across {
@@ -69,4 +103,5 @@ fn each_block<E>(across: Int, visit: fn(Position) fails E) fails E {
 fn main() {
   deepest_shaft()
   all_different(8)
+  blinking_machine()
 }
