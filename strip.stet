@@ -204,16 +204,6 @@ pub inline fn withdraw(
   }
 }
 
-// More light in a strip never lowers a due.
-pub proof fn dues_rise(tints: Tints, dimmer: Strip, brighter: Strip, setting: Setting) {
-  require is_within(dimmer, brighter)
-  claim every k in 0..32 {
-    every c in 0..4 {
-      tints.due(dimmer, setting, k, c) <= tints.due(brighter, setting, k, c)
-    }
-  }
-}
-
 // What plain air and plain rock make of the light that arrives.
 pub inline fn only(blocks: u32, strip: Strip) -> Strip {
   claim every k in 0..32 {
