@@ -12,6 +12,7 @@ import ./repair { Repair }
 import ./sight
 import ./space
 import ./unique
+import ./view
 
 pub type Level = light.Level
 pub type Light = light.Light
@@ -24,6 +25,10 @@ pub type Region = space.Region
 
 // A chunk is a cube of blocks with this many on each edge.
 pub const chunk_side = space.chunk_side
+
+// A chunk's view is its own blocks and those that touch it by a face, an edge or a corner. It's a
+// cube with this many on each edge.
+pub const view_side = view.view_side
 
 // As many as a MaterialId can tell apart.
 pub const max_materials = 1 << 16
@@ -173,6 +178,14 @@ pub fn World.light_at(self, position: Position) -> Light? {
 // Returns none if the chunk isn't loaded.
 pub fn World.chunk_light(self, chunk: Chunk) -> [Light]? {
   @grid.light.of_chunk(try @grid.find(chunk))
+}
+
+// Lists the 5,832 lights of a chunk's view as they are now, by x, then z, then y. A place above a
+// loaded column is in direct sunlight, and any other outside the loaded world is dark. Returns none
+// if the chunk isn't loaded.
+pub fn World.view_light(self, chunk: Chunk) -> List<Light>? {
+  if @grid.find(chunk) is none { return none }
+  view.lights(@grid, chunk)
 }
 
 // Lists, once each, the loaded chunks that have a block in or next to one of the regions. A face is

@@ -16,7 +16,7 @@ pub type ChunkId = u32
 // Two chunks stand for all that's outside the lit world, so every layer has six neighbors. They
 // never change.
 pub const void_chunk: ChunkId = 0
-const sky_chunk: ChunkId = 1
+pub const sky_chunk: ChunkId = 1
 const nowhere = Chunk { x: 0, y: -1, z: 0 }
 
 // For a side, dx and dz lead to the next column, and the masks say which of a layer's strips are on

@@ -71,6 +71,14 @@ fn Game.in_world(self, block: Position) -> Position {
   at(16 * @board.corner.x + block.x, block.y, 16 * @board.corner.z + block.z)
 }
 
+// The light that a view should have at any place, on the board or off it.
+pub fn Game.light_in_view(self, block: Position) -> Light {
+  if not (0 <= block.x < @scene.width and 0 <= block.z < @scene.width) { return Light() }
+  place = @in_world(block)
+  is_sky = block.y >= @scene.height and @world.is_loaded(place.column())
+  @world.light_at(place) else if is_sky { Light(15) } else { Light() }
+}
+
 // Each layer below the ground is open, a maze or a roof with holes, and the column has few lamps or
 // many.
 fn Game.load(edit self, column: Column) {
