@@ -4,7 +4,7 @@ pub module
 
 part proved
 
-import ./grid { Grid }
+import ./grid { Grid, void_chunk }
 import ./light
 import ./material
 import ./redraw
@@ -84,7 +84,7 @@ pub fn World.new(materials: [Material], chunks_high: Int) -> World fails Problem
 
   if materials.size > max_materials { fail :too_many_materials(materials.size) }
   grid = Grid.new(materials, chunks_high)
-  World { repair: Repair.new(proof_only(grid)), grid }
+  World { repair: Repair.new(grid), grid }
 }
 
 // Adds a column, given the material of each of its blocks, in the order of
@@ -103,6 +103,7 @@ pub fn World.load_column(edit self, column: Column, blocks: [MaterialId]) fails 
 pub fn World.unload_column(edit self, column: Column) -> ignorable Bool {
   bottom = @grid.columns.get(column) else return false
   @repair.remove_column(edit @grid, column, bottom)
+  @repair.index_columns()
   true
 }
 
@@ -122,6 +123,7 @@ pub fn World.set_block(edit self, position: Position, id: MaterialId) fails Prob
   @check_material(id)
   (layer, spot) = @grid.locate(position) else fail :not_loaded(position)
   @repair.set_block(edit @grid, layer, spot, id)
+  @repair.index_columns()
 }
 
 // Repairs the light, in at most `allowance` steps. A step is one visit to a strip of 32 blocks, or
@@ -142,6 +144,7 @@ pub fn World.update(edit self, allowance: Size) -> Update {
   }
 
   taken = @repair.run(edit @grid, allowance)
+  @repair.index_columns()
   steps = taken.changes + taken.new_columns
   Update { regions: @repair.take_regions(@grid), steps, is_settled: @is_settled() }
 }
@@ -156,6 +159,16 @@ pub fn World.is_settled(self) -> Bool {
   }
 
   @repair.is_done()
+}
+
+// Whether a chunk is loaded, and all of its view has the light that lighting the world from scratch
+// would give. No update will then alter that light until the next change, load or unload. The
+// answer may be a cautious no while work is left from one of those within two columns of the
+// chunk's own.
+pub fn World.is_ready(self, chunk: Chunk) -> Bool {
+  // Light goes at most 14 blocks sideways, so work beyond the next column can't reach the view.
+  @grid.find(chunk) is not none and @grid.columns_around(chunk)
+    .all(bottom => { bottom == void_chunk or @repair.is_done_with(@grid, bottom) })
 }
 
 // Returns none if the block is above or below the world, or its column isn't loaded.

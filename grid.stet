@@ -72,6 +72,14 @@ pub fn Grid.new(materials: [Material], chunks_high: Size) -> Grid {
 
 pub inline fn lowest_layer(chunk: Int) -> Layer { chunk * chunk_side }
 
+// In chunks.
+pub type ColumnHeight = Int where 1 <= it <= 1 << 44
+
+// Numbers the columns in the order that they're kept. The void and the sky have lower numbers.
+pub inline fn column_number(layer: Layer, chunks_high: ColumnHeight) -> Size {
+  (layer / chunk_side + 2 * (chunks_high - 1)) / chunks_high
+}
+
 pub fn Grid.column_volume(self) -> Int { @chunks_high * chunk_volume }
 
 // Returns none if the block is above or below the world, or its column isn't loaded.
@@ -95,6 +103,18 @@ pub inline fn Grid.find(self, chunk: Chunk) -> ChunkId? {
   if not 0 <= chunk.y < @chunks_high { return none }
   column = Column { x: try ChunkCoordinate.of(chunk.x), z: try ChunkCoordinate.of(chunk.z) }
   u32(Int(try @columns.get(column)) + chunk.y)
+}
+
+// Returns the lowest chunks of a loaded chunk's column and the eight around it, by x, then z. A
+// column that isn't loaded has the void.
+pub fn Grid.columns_around(self, middle: Chunk) -> [ChunkId; 9] {
+  var bottoms = [void_chunk; 9]
+  for n in 0..9 {
+    bottoms[n] =
+      @find(Chunk { x: middle.x + n % 3 - 1, y: 0, z: middle.z + n / 3 - 1 }) else void_chunk
+  }
+
+  bottoms
 }
 
 pub inline fn Grid.neighbor(self, chunk: ChunkId, face: Face) -> ChunkId {

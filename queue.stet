@@ -1,6 +1,7 @@
 // The strips that are waiting for a visit, as a first-in, first-out queue of their layers. No layer
 // is in it twice, so it can't outgrow the world.
 import ./blocks { Layer }
+import ./grid { ColumnHeight, column_number }
 import ./strip { StripNumber }
 
 // A layer, and a bit for each of its strips that's waiting. The origin is the strip nearest to the
@@ -14,6 +15,12 @@ pub type Queue {
   tail: Size = 0,
   // For each layer of the world, a bit for each strip that's waiting.
   waiting: List<u8> = [],
+  chunks_high: ColumnHeight,
+  // For each column that has a layer in slots[head..indexed], the slot of its last one. What's here
+  // for any other column is stale. Most layers come and go within one update, and keeping this up
+  // for those too would make updates a tenth slower.
+  last_slots: List<Size> = [],
+  indexed: Size = 0,
 }
   claim @head <= @tail <= @slots.size
   claim every at in @head..@tail { @slots[at] / 8 < @waiting.size }
@@ -38,10 +45,10 @@ pub spec fn Queue.includes(self, other: Queue) -> Bool {
   }
 }
 
-pub fn Queue.new() -> Queue {
+pub fn Queue.new(chunks_high: ColumnHeight) -> Queue {
   claim every layer: Layer { result.strips(layer) == 0 }
 
-  Queue {}
+  Queue { chunks_high }
 }
 
 // Makes the queue know of the layers below `end`.
@@ -49,6 +56,7 @@ pub fn Queue.make_room(edit self, end: Layer) {
   claim every layer: Layer { @strips(layer) == (old self).strips(layer) }
 
   @waiting.grow_to(end, 0)
+  @last_slots.grow_to(column_number(end, @chunks_high) + 1, 0)
 }
 
 // Removes the layers in low..high.
@@ -63,6 +71,7 @@ pub fn Queue.retire(edit self, low: Layer, high: Layer) {
   if strips == 0 { return }
 
   end = replace(edit @tail, @head)
+  @indexed = 0
   for at in @head..end {
     invariant @head <= @tail <= at and @slots.size == (old @slots).size
     invariant every layer in 0..@waiting.size {
@@ -89,6 +98,21 @@ pub inline fn Queue.has_layer(self, layer: Layer) -> Bool {
   claim result == (@strips(layer) != 0)
 
   @waiting[layer] != 0
+}
+
+// This has to come between any change to the queue and `has_column`.
+pub inline fn Queue.index_columns(edit self) {
+  for at in max(@head, @indexed)..@tail {
+    @last_slots[column_number(@slots[at] >> 3, @chunks_high)] = at
+  }
+
+  @indexed = @tail
+}
+
+// Whether any layer of a column is waiting. It takes no longer for a high column or a long queue.
+pub fn Queue.has_column(self, column: Size) -> Bool {
+  at = @last_slots[column]
+  @head <= at < @tail and column_number(@slots[at] >> 3, @chunks_high) == column
 }
 
 pub inline fn Queue.first(self) -> Waiting? {
@@ -189,6 +213,6 @@ fn Queue.compact(edit self, spare: Size) {
 
   size = @tail - @head
   @slots.copy_items(@head, 0, size)
-  (@head, @tail) = (0, size)
+  (@head, @tail, @indexed) = (0, size, 0)
   @slots.grow_to(4 * size + 4 * spare, 0)
 }

@@ -2,7 +2,7 @@ type Id = Int where 0 <= it < 8
 type Step = push(Id, u8, StripNumber) | visit(u8) | pop | retire_upper_half
 
 test "it behaves like a list without repeats" (steps: List<Step>) {
-  var queue = Queue.new(), model = List<Waiting>()
+  var queue = Queue.new(1), model = List<Waiting>()
   queue.make_room(8)
   for step in steps {
     match step {
@@ -42,7 +42,7 @@ test "it behaves like a list without repeats" (steps: List<Step>) {
 }
 
 test "a queue that's never empty doesn't keep growing" {
-  var queue = Queue.new()
+  var queue = Queue.new(1)
   queue.make_room(1000)
   queue.push(0, 1)
   for layer in 1..1000 {
@@ -52,4 +52,37 @@ test "a queue that's never empty doesn't keep growing" {
   }
 
   expect queue.slots.size < 10
+}
+
+// Three columns, each 2 chunks high, have the layers from 32 to 127.
+type Place = Int where 0 <= it < 3
+type Move = push(Place, u8) | pop | retire(Place) | ask
+
+test "it knows which columns have a layer waiting" (moves: List<Move>) {
+  var queue = Queue.new(2), model = List<Layer>()
+  queue.make_room(128)
+  for move in moves + [:ask] {
+    match move {
+      :push(place, y) => {
+        layer = 32 + 32 * place + [0, 15, 16, 31][y % 4]
+        queue.push(layer, 1)
+        model.push_unique(layer)
+      }
+      :pop => if not model.is_empty() {
+        queue.set_first(0)
+        model.remove(0)
+      }
+      :retire(place) => {
+        queue.retire(32 + 32 * place, 64 + 32 * place)
+        model.retain(layer => layer / 32 != 1 + place)
+      }
+      :ask => {
+        queue.index_columns()
+        for lowest in [32, 64, 96] {
+          expect queue.has_column(column_number(lowest, 2))
+            == model.any(layer => lowest <= layer < lowest + 32)
+        }
+      }
+    }
+  }
 }

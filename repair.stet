@@ -15,7 +15,7 @@ import ./blocks { Layer, Spot }
 import ./borders { only_gains }
 import ./changes { Changes }
 import ./dues { needs, other_than }
-import ./grid { ChunkId, Grid, lowest_layer }
+import ./grid { ChunkId, Grid, column_number, lowest_layer }
 import ./layout { Atlas, is_sound, joined }
 import ./lightmap { Lightmap }
 import ./material { may_be_darker }
@@ -121,7 +121,7 @@ pub spec fn records(earlier: Changes, later: Changes, a: Lightmap, b: Lightmap) 
   }
 }
 
-pub fn Repair.new(grid: ProofOnly<Grid>) -> Repair {
+pub fn Repair.new(grid: Grid) -> Repair {
   proved require is_sound(grid) and every chunk: Size {
     not grid.atlas().is_loaded(chunk) and not joined(grid.links, chunk)
   }
@@ -129,9 +129,9 @@ pub fn Repair.new(grid: ProofOnly<Grid>) -> Repair {
   claim result.tracks(grid)
 
   Repair {
-    withdrawals: Queue.new(),
-    spreads: Queue.new(),
-    first_spreads: Queue.new(),
+    withdrawals: Queue.new(grid.chunks_high),
+    spreads: Queue.new(grid.chunks_high),
+    first_spreads: Queue.new(grid.chunks_high),
     changes: Changes.new(),
   }
 }
@@ -142,6 +142,22 @@ fn Repair.has_changes(self) -> Bool { not (@withdrawals.is_empty() and @spreads.
 
 fn Repair.has_new_columns(self) -> Bool {
   not (@first_spreads.is_empty() and @new_columns.is_empty())
+}
+
+// Whether a loaded column is fully joined, and has nothing waiting.
+pub fn Repair.is_done_with(self, grid: Grid, bottom: ChunkId) -> Bool {
+  column = column_number(lowest_layer(bottom), grid.chunks_high)
+  grid.is_joined(bottom)
+    and not @withdrawals.has_column(column)
+    and not @spreads.has_column(column)
+    and not @first_spreads.has_column(column)
+}
+
+// This has to come between any other change and `is_done_with`.
+pub inline fn Repair.index_columns(edit self) {
+  @withdrawals.index_columns()
+  @spreads.index_columns()
+  @first_spreads.index_columns()
 }
 
 // When nothing is waiting, every loaded block has exactly its due.

@@ -1,5 +1,5 @@
 // A chunk's *view* is its own blocks and those that touch it by a face, an edge or a corner.
-import ./grid { ChunkId, Grid, lowest_layer, sky_chunk, void_chunk }
+import ./grid { ChunkId, Grid, sky_chunk, void_chunk }
 import ./light { Light }
 import ./space { Chunk, chunk_side }
 
@@ -29,12 +29,11 @@ pub fn lights(grid: Grid, chunk: Chunk) -> List<Light> {
 // is the sky if it's above a loaded column, and otherwise the void.
 fn chunks_around(grid: Grid, middle: Chunk) -> [ChunkId; 27] {
   var around = [void_chunk; 27]
-  for n in 0..27 {
-    chunk = Chunk { x: middle.x + n % 3 - 1, y: middle.y + n / 9 - 1, z: middle.z + n / 3 % 3 - 1 }
-    if grid.find(chunk) is some(id) {
-      around[n] = id
-    } else if grid.find(Chunk { ..chunk, y: chunk.y - 1 }) is not none {
-      around[n] = sky_chunk
+  for n, bottom in grid.columns_around(middle) {
+    for level in 0..3 {
+      y = middle.y + level - 1
+      if bottom == void_chunk or y < 0 { continue }
+      around[9 * level + n] = if y == grid.chunks_high { sky_chunk } else { u32(Int(bottom) + y) }
     }
   }
 

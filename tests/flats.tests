@@ -3,8 +3,14 @@ import blocklight { Chunk, Column, Material, MaterialId, World }
 import ./scenes { air, settle, stone }
 
 pub const torch: MaterialId = 2
+pub const lamp: MaterialId = 3
 
-const materials = [Material.air(), Material.opaque(), Material.air().glowing(14, 9, 3)]
+const materials = [
+  Material.air(),
+  Material.opaque(),
+  Material.air().glowing(14, 9, 3),
+  Material.opaque().glowing(15, 14, 11),
+]
 
 pub const flat = List.filled_by(256 * 64, n => if n / 256 < 16 { stone } else { air })
 

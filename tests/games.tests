@@ -38,6 +38,9 @@ fn material_of(kind: Kind) -> Material {
   Material.absorbing(sky, red, green, blue).glowing(glow[1], glow[2], glow[3])
 }
 
+// Something that a renderer would want to know of.
+pub type Event = changed(Position) | relit(Region) | loaded(Column) | unloaded(Column)
+
 // A game counts its blocks and columns from the board's corner. `drawn` is a renderer's copy of the
 // light, which only learns of changes from the regions.
 pub type Game {
@@ -47,6 +50,7 @@ pub type Game {
   drawn: List<Light>,
   // Whether a column has been loaded since the world was last settled.
   is_loading: Bool = false,
+  events: List<Event> = [],
   rng: Rng,
 }
 
@@ -69,6 +73,10 @@ fn Game.index(self, block: Position) -> Int { @scene.index(block.x, block.y, blo
 
 fn Game.in_world(self, block: Position) -> Position {
   at(16 * @board.corner.x + block.x, block.y, 16 * @board.corner.z + block.z)
+}
+
+fn Game.on_board(self, block: Position) -> Position {
+  at(block.x - 16 * @board.corner.x, block.y, block.z - 16 * @board.corner.z)
 }
 
 // The light that a view should have at any place, on the board or off it.
@@ -107,11 +115,13 @@ fn Game.load(edit self, column: Column) {
 
   @world.load_column(@in_world(low).column(), blocks)
   @is_loading = true
+  @events.push(:loaded(column))
 }
 
 fn Game.unload(edit self, column: Column) {
   low = at(16 * column.x, 0, 16 * column.z)
   expect @world.unload_column(@in_world(low).column()) == (@scene.blocks[@index(low)] is not none)
+  if @scene.blocks[@index(low)] is not none { @events.push(:unloaded(column)) }
   each_block_in(Region { low, high: at(low.x + 15, @scene.height - 1, low.z + 15) }, block => {
     @scene.blocks[@index(block)] = none
     @drawn[@index(block)] = Light()
@@ -145,8 +155,11 @@ fn Game.set(edit self, block: Position, id: MaterialId) {
   }
 
   @world.set_block(@in_world(block), id)
-  @scene.blocks[@index(block)] = id
+  if replace(edit @scene.blocks[@index(block)], id) != id { @events.push(:changed(block)) }
 }
+
+// Returns what has happened since the last call.
+pub fn Game.take_events(edit self) -> List<Event> { replace(edit @events, []) }
 
 pub fn Game.play_a_move(edit self) {
   match @rng.below(13) {
@@ -170,6 +183,7 @@ pub fn Game.update(edit self, allowance: Size) {
   var strips = 0, layers = 0
   for region in update.regions {
     expect region.low.chunk() == region.high.chunk()
+    @events.push(:relit(Region { low: @on_board(region.low), high: @on_board(region.high) }))
     changed = @draw(region)
     strips += changed.sum(layer => layer.count_ones())
     layers += changed.count(layer => layer != 0)
