@@ -4,6 +4,7 @@ pub module
 
 part proved
 
+import ./drawlist { DrawList }
 import ./grid { Grid, void_chunk }
 import ./light
 import ./material
@@ -65,7 +66,7 @@ pub data Update {
   is_settled: Bool,
 }
 
-pub type World { grid: Grid, repair: Repair }
+pub type World { grid: Grid, repair: Repair, undrawn: DrawList }
   claim @repair.tracks(@grid)
 
 // What the claims know of a block. Each is none if the block isn't loaded.
@@ -84,7 +85,7 @@ pub fn World.new(materials: [Material], chunks_high: Int) -> World fails Problem
 
   if materials.size > max_materials { fail :too_many_materials(materials.size) }
   grid = Grid.new(materials, chunks_high)
-  World { repair: Repair.new(grid), grid }
+  World { repair: Repair.new(grid), grid, undrawn: DrawList.new() }
 }
 
 // Adds a column, given the material of each of its blocks, in the order of
@@ -96,6 +97,9 @@ pub fn World.load_column(edit self, column: Column, blocks: [MaterialId]) fails 
   if not @repair.add_column(edit @grid, column, blocks) {
     fail :unknown_material(blocks.max() else panic("a column has blocks"))
   }
+
+  @undrawn.make_room(@grid.places.size)
+  @undrawn.add_columns_around(@grid, Chunk { x: column.x, y: 0, z: column.z })
 }
 
 // Removes a column, or returns false if it isn't loaded. The light that it gave to other columns is
@@ -104,6 +108,8 @@ pub fn World.unload_column(edit self, column: Column) -> ignorable Bool {
   bottom = @grid.columns.get(column) else return false
   @repair.remove_column(edit @grid, column, bottom)
   @repair.index_columns()
+  for chunk in bottom..bottom + @grid.chunks_high { @undrawn.remove(u32(chunk)) }
+  @undrawn.add_columns_around(@grid, Chunk { x: column.x, y: 0, z: column.z })
   true
 }
 
@@ -122,8 +128,9 @@ pub fn World.set_block(edit self, position: Position, id: MaterialId) fails Prob
 
   @check_material(id)
   (layer, spot) = @grid.locate(position) else fail :not_loaded(position)
-  @repair.set_block(edit @grid, layer, spot, id)
+  if not @repair.set_block(edit @grid, layer, spot, id) { return }
   @repair.index_columns()
+  @undrawn.add_region(u32(layer >> 4), Region { low: position, high: position })
 }
 
 // Repairs the light, in at most `allowance` steps. A step is one visit to a strip of 32 blocks, or
@@ -146,7 +153,12 @@ pub fn World.update(edit self, allowance: Size) -> Update {
   taken = @repair.run(edit @grid, allowance)
   @repair.index_columns()
   steps = taken.changes + taken.new_columns
-  Update { regions: @repair.take_regions(@grid), steps, is_settled: @is_settled() }
+  regions = @repair.take_regions(@grid)
+  for region in regions {
+    @undrawn.add_region(@grid.find(region.low.chunk()) else panic("a region is loaded"), region)
+  }
+
+  Update { regions, steps, is_settled: @is_settled() }
 }
 
 // Whether every level is what lighting the world from scratch would give, with no work left.
@@ -167,8 +179,27 @@ pub fn World.is_settled(self) -> Bool {
 // chunk's own.
 pub fn World.is_ready(self, chunk: Chunk) -> Bool {
   // Light goes at most 14 blocks sideways, so work beyond the next column can't reach the view.
-  @grid.find(chunk) is not none and @grid.columns_around(chunk)
-    .all(bottom => { bottom == void_chunk or @repair.is_done_with(@grid, bottom) })
+  @grid.find(chunk) is not none and @repair.is_done_with(@grid, @grid.columns_around(chunk))
+}
+
+// Hands over at most `most` of the chunks that need drawing and are ready, nearest first. The rest
+// stay on the list. Distance is in chunks, as the sum of the differences in x, y and z, and ties go
+// to the lowest y, then z, then x. A chunk is surrounded if the eight columns around its own are
+// loaded.
+//
+// A chunk needs drawing from when it's loaded until it's handed over. It needs it again when a
+// block in its view changes, a region reaches its view, or one of those eight is loaded or
+// unloaded.
+pub fn World.take_chunks(
+  edit self,
+  near: Position,
+  most: Size,
+  surrounded_only: Bool = false,
+) -> List<Chunk> {
+  @undrawn.take_nearest(@grid, near.chunk(), most, chunk => {
+    around = @grid.columns_around(chunk)
+    not (surrounded_only and around.has(void_chunk)) and @repair.is_done_with(@grid, around)
+  })
 }
 
 // Returns none if the block is above or below the world, or its column isn't loaded.

@@ -15,7 +15,7 @@ import ./blocks { Layer, Spot }
 import ./borders { only_gains }
 import ./changes { Changes }
 import ./dues { needs, other_than }
-import ./grid { ChunkId, Grid, column_number, lowest_layer }
+import ./grid { ChunkId, Grid, column_number, lowest_layer, void_chunk }
 import ./layout { Atlas, is_sound, joined }
 import ./lightmap { Lightmap }
 import ./material { may_be_darker }
@@ -144,8 +144,12 @@ fn Repair.has_new_columns(self) -> Bool {
   not (@first_spreads.is_empty() and @new_columns.is_empty())
 }
 
-// Whether a loaded column is fully joined, and has nothing waiting.
-pub fn Repair.is_done_with(self, grid: Grid, bottom: ChunkId) -> Bool {
+// Whether some columns, given by their lowest chunks, are fully joined and have nothing waiting.
+pub fn Repair.is_done_with(self, grid: Grid, bottoms: [ChunkId]) -> Bool {
+  bottoms.all(bottom => bottom == void_chunk or @is_done_with_column(grid, bottom))
+}
+
+inline fn Repair.is_done_with_column(self, grid: Grid, bottom: ChunkId) -> Bool {
   column = column_number(lowest_layer(bottom), grid.chunks_high)
   grid.is_joined(bottom)
     and not @withdrawals.has_column(column)
@@ -166,23 +170,31 @@ pub proof fn nothing_is_needed(repair: Repair, grid: Grid) {
   claim is_at_rest(grid)
 }
 
-// Changes a block, and queues the repairs that its new material can call for.
-pub inline fn Repair.set_block(edit self, edit grid: Grid, layer: Layer, spot: Spot, id: u16) {
+// Changes a block, and queues the repairs that its new material can call for. Returns false if it
+// had that material already.
+pub inline fn Repair.set_block(
+  edit self,
+  edit grid: Grid,
+  layer: Layer,
+  spot: Spot,
+  id: u16,
+) -> Bool {
   proved require @tracks(grid)
   claim @tracks(grid)
 
   previous = grid.blocks.id(layer, spot)
-  if previous == id { return }
+  if previous == id { return false }
   grid.blocks.set(layer, spot, id)
   proof upkeep.setting_is_accounted_for(old grid, grid, layer, spot, :withdraw)
   proof upkeep.setting_is_accounted_for(old grid, grid, layer, spot, :spread)
-  if not grid.is_joined(u32(layer >> 4)) { return }
+  if not grid.is_joined(u32(layer >> 4)) { return true }
 
   (from, to, n) = (grid.blocks.materials[previous], grid.blocks.materials[id], spot >> 5)
   prove from == (old grid).blocks.of(layer, spot) and to == grid.blocks.of(layer, spot)
   @withdrawals.push(layer, with_bit_if(0, n, may_be_darker(to, from)), origin: n)
   @spreads.push(layer, with_bit_if(0, n, may_be_darker(from, to)), origin: n)
   grid.light.fetch(layer, n)
+  true
 }
 
 // Adds a column to be lit, or returns false if one of the ids isn't a material's.

@@ -32,6 +32,11 @@ pub data Chunk { x: Int, y: Int, z: Int }
 
 pub fn Position.chunk(self) -> Chunk { Chunk { x: @x >> 4, y: @y >> 4, z: @z >> 4 } }
 
+// One of the 27 chunks in the cube around this one, by x, then z, then y.
+pub inline fn Chunk.around(self, n: Int) -> Chunk {
+  Chunk { x: @x + n % 3 - 1, y: @y + n / 9 - 1, z: @z + n / 3 % 3 - 1 }
+}
+
 // A box of blocks, which includes both corners. It has none if `low` is past `high` on any axis.
 pub data Region { low: Position, high: Position }
 

@@ -4,12 +4,16 @@ import ./scenes { air, settle, stone }
 
 pub const torch: MaterialId = 2
 pub const lamp: MaterialId = 3
+pub const candle: MaterialId = 4
+pub const dirt: MaterialId = 5
 
 const materials = [
   Material.air(),
   Material.opaque(),
   Material.air().glowing(14, 9, 3),
   Material.opaque().glowing(15, 14, 11),
+  Material.air().glowing(red: 5),
+  Material.opaque(),
 ]
 
 pub const flat = List.filled_by(256 * 64, n => if n / 256 < 16 { stone } else { air })
