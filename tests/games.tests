@@ -1,5 +1,5 @@
 // Plays the same random game on a World and on the plain version.
-import blocklight { Column, Light, Material, MaterialId, Position, Region, World }
+import blocklight { Chunk, Column, Light, Material, MaterialId, Position, Region, World }
 import random { Rng }
 import ./plain { Kind, Scene }
 import ./scenes { air, at, each_block_in, stone }
@@ -156,6 +156,10 @@ fn Game.set(edit self, block: Position, id: MaterialId) {
 
   @world.set_block(@in_world(block), id)
   if replace(edit @scene.blocks[@index(block)], id) != id { @events.push(:changed(block)) }
+}
+
+pub fn Game.take_chunks(edit self, near: Position, most: Size, surrounded_only: Bool) -> List<Chunk> {
+  @world.take_chunks(@in_world(near), most, surrounded_only)
 }
 
 // Returns what has happened since the last call.
