@@ -99,7 +99,7 @@ pub fn World.load_column(edit self, column: Column, blocks: [MaterialId]) fails 
   }
 
   @undrawn.make_room(@grid.places.size)
-  @undrawn.add_columns_around(@grid, Chunk { x: column.x, y: 0, z: column.z })
+  @undrawn.add_columns_around(@grid, column)
 }
 
 // Removes a column, or returns false if it isn't loaded. The light that it gave to other columns is
@@ -109,7 +109,7 @@ pub fn World.unload_column(edit self, column: Column) -> ignorable Bool {
   @repair.remove_column(edit @grid, column, bottom)
   @repair.index_columns()
   for chunk in bottom..bottom + @grid.chunks_high { @undrawn.remove(u32(chunk)) }
-  @undrawn.add_columns_around(@grid, Chunk { x: column.x, y: 0, z: column.z })
+  @undrawn.add_columns_around(@grid, column)
   true
 }
 
@@ -178,8 +178,10 @@ pub fn World.is_settled(self) -> Bool {
 // answer may be a cautious no while work is left from one of those within two columns of the
 // chunk's own.
 pub fn World.is_ready(self, chunk: Chunk) -> Bool {
+  if @grid.find(chunk) is none { return false }
+
   // Light goes at most 14 blocks sideways, so work beyond the next column can't reach the view.
-  @grid.find(chunk) is not none and @repair.is_done_with(@grid, @grid.columns_around(chunk))
+  @repair.is_done_with(@grid, @grid.columns_around(space.column_of(chunk)))
 }
 
 // Hands over at most `most` of the chunks that need drawing and are ready, nearest first. The rest
@@ -196,8 +198,8 @@ pub fn World.take_chunks(
   most: Size,
   surrounded_only: Bool = false,
 ) -> List<Chunk> {
-  @undrawn.take_nearest(@grid, near.chunk(), most, chunk => {
-    around = @grid.columns_around(chunk)
+  @undrawn.take_nearest(@grid, near.chunk(), most, column => {
+    around = @grid.columns_around(column)
     not (surrounded_only and around.has(void_chunk)) and @repair.is_done_with(@grid, around)
   })
 }

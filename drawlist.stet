@@ -4,7 +4,7 @@
 // chunks are only looked up when some are taken, which keeps changes and updates quick.
 import ./bits { take_lowest_bit }
 import ./grid { ChunkId, Grid, void_chunk }
-import ./space { Chunk, Region }
+import ./space { Chunk, Column, Region, chunk_around, column_of }
 
 // A bit for each of the 27 chunks around one, by x, then z, then y.
 type Views = u32
@@ -15,7 +15,7 @@ const own_view: Views = 1 << 13
 data Entry { views: Views = 0, position: u32 = 0 }
 
 pub type DrawList {
-  // In no particular order.
+  // In no particular order, though a column's are usually together.
   chunks: List<ChunkId> = [],
   // One for each of the grid's chunks.
   entries: List<Entry> = [],
@@ -38,7 +38,7 @@ inline fn views_reached(region: Region) -> Views {
 }
 
 // Adds all the chunks of a column, if it's loaded, and of the loaded ones around it.
-pub fn DrawList.add_columns_around(edit self, grid: Grid, middle: Chunk) {
+pub fn DrawList.add_columns_around(edit self, grid: Grid, middle: Column) {
   for bottom in grid.columns_around(middle) {
     if bottom == void_chunk { continue }
     for chunk in bottom..bottom + grid.chunks_high { @add(u32(chunk), own_view) }
@@ -69,33 +69,53 @@ fn DrawList.spell_out(edit self, grid: Grid) {
     chunk = @chunks[at]
     var others = replace(edit @entries[chunk].views, own_view) & ~own_view
     while others != 0 {
-      if grid.find(grid.places[chunk].around(take_lowest_bit(edit others))) is some(other) {
+      if grid.find(chunk_around(grid.places[chunk], take_lowest_bit(edit others))) is some(other) {
         @add(other, own_view)
       }
     }
   }
 }
 
-// Of the chunks that are wanted, removes and returns the nearest few, in order.
+// Of the chunks whose columns are wanted, removes and returns the nearest few, in order.
 pub fn DrawList.take_nearest(
   edit self,
   grid: Grid,
   from: Chunk,
   most: Size,
-  is_wanted: fn(Chunk) -> Bool,
+  is_wanted: fn(Column) -> Bool,
 ) -> List<Chunk> {
   @spell_out(grid)
   places = grid.places
-  wanted = @chunks.filter(id => is_wanted(places[id]))
+  wanted = @in_columns(places, is_wanted)
   var nearest = Heap.of(wanted, (a, b) => rank(places[a], from) < rank(places[b], from))
-  var taken = List<Chunk>()
+  var taken = List<ChunkId>()
   while taken.size < most
-      and nearest.pop((a, b) => rank(places[a], from) < rank(places[b], from)) is some(id) {
-    @remove(id)
-    taken.push(places[id])
+      and nearest.pop((a, b) => rank(places[a], from) < rank(places[b], from)) is some(chunk) {
+    taken.push(chunk)
   }
 
-  taken
+  @remove_all(taken)
+  taken.map(chunk => places[chunk])
+}
+
+// It only asks once about each run of chunks that are in the same column.
+fn DrawList.in_columns(self, places: [Chunk], is_wanted: fn(Column) -> Bool) -> List<ChunkId> {
+  var wanted = List<ChunkId>(), last: Column? = none, verdict = false
+  for chunk in @chunks {
+    column = column_of(places[chunk])
+    if last != column { (last, verdict) = (column, is_wanted(column)) }
+    if verdict { wanted.push(chunk) }
+  }
+
+  wanted
+}
+
+// Unlike `remove`, this keeps the rest in order. If the runs were broken up, a take that has to
+// pass over the world's edge would be six times slower.
+fn DrawList.remove_all(edit self, chunks: [ChunkId]) {
+  for chunk in chunks { @entries[chunk].views = 0 }
+  @chunks.retain(chunk => @entries[chunk].views != 0)
+  for position, chunk in @chunks { @entries[chunk].position = u32(position) }
 }
 
 // The distance, and then what breaks a tie.

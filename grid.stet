@@ -105,9 +105,9 @@ pub inline fn Grid.find(self, chunk: Chunk) -> ChunkId? {
   u32(Int(try @columns.get(column)) + chunk.y)
 }
 
-// Returns the lowest chunks of a loaded chunk's column and the eight around it, by x, then z. A
+// Returns the lowest chunks of a column and the eight around it, by x, then z. A
 // column that isn't loaded has the void.
-pub fn Grid.columns_around(self, middle: Chunk) -> [ChunkId; 9] {
+pub fn Grid.columns_around(self, middle: Column) -> [ChunkId; 9] {
   var bottoms = [void_chunk; 9]
   for n in 0..9 {
     bottoms[n] =

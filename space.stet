@@ -32,9 +32,11 @@ pub data Chunk { x: Int, y: Int, z: Int }
 
 pub fn Position.chunk(self) -> Chunk { Chunk { x: @x >> 4, y: @y >> 4, z: @z >> 4 } }
 
-// One of the 27 chunks in the cube around this one, by x, then z, then y.
-pub inline fn Chunk.around(self, n: Int) -> Chunk {
-  Chunk { x: @x + n % 3 - 1, y: @y + n / 9 - 1, z: @z + n / 3 % 3 - 1 }
+pub inline fn column_of(chunk: Chunk) -> Column { Column { x: chunk.x, z: chunk.z } }
+
+// One of the 27 chunks in the cube around another, by x, then z, then y.
+pub inline fn chunk_around(middle: Chunk, n: Int) -> Chunk {
+  Chunk { x: middle.x + n % 3 - 1, y: middle.y + n / 9 - 1, z: middle.z + n / 3 % 3 - 1 }
 }
 
 // A box of blocks, which includes both corners. It has none if `low` is past `high` on any axis.

@@ -1,7 +1,7 @@
 // A chunk's *view* is its own blocks and those that touch it by a face, an edge or a corner.
 import ./grid { ChunkId, Grid, sky_chunk, void_chunk }
 import ./light { Light }
-import ./space { Chunk, chunk_side }
+import ./space { Chunk, chunk_side, column_of }
 
 // A view is a cube of blocks with this many on each edge.
 pub const view_side = chunk_side + 2
@@ -29,7 +29,7 @@ pub fn lights(grid: Grid, chunk: Chunk) -> List<Light> {
 // is the sky if it's above a loaded column, and otherwise the void.
 fn chunks_around(grid: Grid, middle: Chunk) -> [ChunkId; 27] {
   var around = [void_chunk; 27]
-  for n, bottom in grid.columns_around(middle) {
+  for n, bottom in grid.columns_around(column_of(middle)) {
     for level in 0..3 {
       y = middle.y + level - 1
       if bottom == void_chunk or y < 0 { continue }

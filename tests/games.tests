@@ -158,7 +158,12 @@ fn Game.set(edit self, block: Position, id: MaterialId) {
   if replace(edit @scene.blocks[@index(block)], id) != id { @events.push(:changed(block)) }
 }
 
-pub fn Game.take_chunks(edit self, near: Position, most: Size, surrounded_only: Bool) -> List<Chunk> {
+pub fn Game.take_chunks(
+  edit self,
+  near: Position,
+  most: Size,
+  surrounded_only: Bool,
+) -> List<Chunk> {
   @world.take_chunks(@in_world(near), most, surrounded_only)
 }
 

@@ -92,6 +92,36 @@ fn blinking_machine() {
   for x in 0..1024 { check(world, Position { x, y: 40, z: 16 }, Light(15)) }
 }
 
+// 4,096 columns wait to be drawn at once, and a frame takes 64 of their 65,536 chunks.
+fn longest_list() {
+  var world = World.new([Material.air(), Material.opaque()], 16)
+  blocks = List.filled_by(16 * 4096, n => if n / 256 < 16 { stone } else { air })
+  for n in 0..64 * 64 { world.load_column(Column { x: n % 64, z: n / 64 }, blocks) }
+  var handed = 0, taking = 0s, viewing = 0s, frames = 0
+  while handed < 65_536 {
+    if frames == 1100 { panic("some chunks haven't been handed over") }
+    _ = world.update(5000)
+    start = Clock.monotonic()
+    chunks = world.take_chunks(Position { x: 0, y: 20, z: 0 }, 64)
+    middle = Clock.monotonic()
+    for chunk in chunks {
+      view = world.view_light(chunk) else panic("a chunk that's handed over is loaded")
+      if view[17 * 18 * 18 + 18 + 1] != Light(15) { panic("the light is wrong") }
+    }
+
+    taking += middle - start
+    viewing += Clock.monotonic() - middle
+    handed += chunks.size
+    frames += 1
+  }
+
+  if not world.take_chunks(Position { x: 0, y: 20, z: 0 }, 1).is_empty() {
+    panic("a chunk is handed over twice")
+  }
+
+  Console.print("draw 65,536 chunks: {taking / frames} for a take, {viewing / handed} for a view")
+}
+
 fn each_block<E>(across: Int, visit: fn(Position) fails E) fails E {
   for y in 0..256 {
     for z in 0..16 * across {
@@ -104,4 +134,5 @@ fn main() {
   deepest_shaft()
   all_different(8)
   blinking_machine()
+  longest_list()
 }
