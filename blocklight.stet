@@ -67,7 +67,7 @@ pub data Update {
 }
 
 pub type World { grid: Grid, repair: Repair, undrawn: DrawList }
-  claim @repair.tracks(@grid)
+  claim @repair.tracks(@grid) and @repair.is_indexed()
 
 // What the claims know of a block. Each is none if the block isn't loaded.
 pub spec fn World.material_of(self, block: Position) -> Material? {
@@ -77,6 +77,16 @@ pub spec fn World.material_of(self, block: Position) -> Material? {
 pub spec fn World.light_of(self, block: Position) -> Light? {
   if not sight.has_block(@grid, block.x, block.y, block.z) { return none }
   sight.light_at(@grid, block.x, block.y, block.z)
+}
+
+pub spec fn World.has_chunk(self, chunk: Chunk) -> Bool {
+  @grid.atlas().id_at(chunk.x, chunk.y, chunk.z) != 0
+}
+
+// A chunk is loaded, and nothing in the nine columns around it needs a repair. proved.stet shows
+// that its view then has its final light.
+pub spec fn World.is_final(self, chunk: Chunk) -> Bool {
+  @has_chunk(chunk) and sight.is_at_rest_around(@grid, chunk.x, chunk.z)
 }
 
 // Makes a world with no columns loaded. Its blocks' y will be from 0 to 16 * chunks_high - 1.
@@ -107,7 +117,7 @@ pub fn World.load_column(edit self, column: Column, blocks: [MaterialId]) fails 
 pub fn World.unload_column(edit self, column: Column) -> ignorable Bool {
   bottom = @grid.columns.get(column) else return false
   @repair.remove_column(edit @grid, column, bottom)
-  @repair.index_columns()
+  @repair.index_columns(proof_only(@grid))
   for chunk in bottom..bottom + @grid.chunks_high { @undrawn.remove(u32(chunk)) }
   @undrawn.add_columns_around(@grid, column)
   true
@@ -129,7 +139,7 @@ pub fn World.set_block(edit self, position: Position, id: MaterialId) fails Prob
   @check_material(id)
   (layer, spot) = @grid.locate(position) else fail :not_loaded(position)
   if not @repair.set_block(edit @grid, layer, spot, id) { return }
-  @repair.index_columns()
+  @repair.index_columns(proof_only(@grid))
   @undrawn.add_region(u32(layer >> 4), Region { low: position, high: position })
 }
 
@@ -151,7 +161,7 @@ pub fn World.update(edit self, allowance: Size) -> Update {
   }
 
   taken = @repair.run(edit @grid, allowance)
-  @repair.index_columns()
+  @repair.index_columns(proof_only(@grid))
   steps = taken.changes + taken.new_columns
   regions = @repair.take_regions(@grid)
   for region in regions {
@@ -178,10 +188,13 @@ pub fn World.is_settled(self) -> Bool {
 // answer may be a cautious no while work is left from one of those within two columns of the
 // chunk's own.
 pub fn World.is_ready(self, chunk: Chunk) -> Bool {
+  claim if result { @is_final(chunk) }
+  claim if @is_settled() { result == @has_chunk(chunk) }
+
   if @grid.find(chunk) is none { return false }
 
   // Light goes at most 14 blocks sideways, so work beyond the next column can't reach the view.
-  @repair.is_done_with(@grid, @grid.columns_around(space.column_of(chunk)))
+  @repair.is_done_around(@grid, space.column_of(chunk))
 }
 
 // Hands over at most `most` of the chunks that need drawing and are ready, nearest first. The rest
@@ -199,8 +212,8 @@ pub fn World.take_chunks(
   surrounded_only: Bool = false,
 ) -> List<Chunk> {
   @undrawn.take_nearest(@grid, near.chunk(), most, column => {
-    around = @grid.columns_around(column)
-    not (surrounded_only and around.has(void_chunk)) and @repair.is_done_with(@grid, around)
+    not (surrounded_only and @grid.columns_around(column).has(void_chunk))
+      and @repair.is_done_around(@grid, column)
   })
 }
 

@@ -39,6 +39,8 @@ inline fn views_reached(region: Region) -> Views {
 
 // Adds all the chunks of a column, if it's loaded, and of the loaded ones around it.
 pub fn DrawList.add_columns_around(edit self, grid: Grid, middle: Column) {
+  proved require grid.atlas().is_true()
+
   for bottom in grid.columns_around(middle) {
     if bottom == void_chunk { continue }
     for chunk in bottom..bottom + grid.chunks_high { @add(u32(chunk), own_view) }

@@ -72,14 +72,6 @@ pub fn Grid.new(materials: [Material], chunks_high: Size) -> Grid {
 
 pub inline fn lowest_layer(chunk: Int) -> Layer { chunk * chunk_side }
 
-// In chunks.
-pub type ColumnHeight = Int where 1 <= it <= 1 << 44
-
-// Numbers the columns in the order that they're kept. The void and the sky have lower numbers.
-pub inline fn column_number(layer: Layer, chunks_high: ColumnHeight) -> Size {
-  (layer / chunk_side + 2 * (chunks_high - 1)) / chunks_high
-}
-
 pub fn Grid.column_volume(self) -> Int { @chunks_high * chunk_volume }
 
 // Returns none if the block is above or below the world, or its column isn't loaded.
@@ -108,8 +100,17 @@ pub inline fn Grid.find(self, chunk: Chunk) -> ChunkId? {
 // Returns the lowest chunks of a column and the eight around it, by x, then z. A
 // column that isn't loaded has the void.
 pub fn Grid.columns_around(self, middle: Column) -> [ChunkId; 9] {
+  proved require @atlas().is_true()
+  claim every n in 0..9 {
+    result[n] == @atlas().id_at(middle.x + n % 3 - 1, 0, middle.z + n / 3 - 1)
+  }
+
   var bottoms = [void_chunk; 9]
   for n in 0..9 {
+    invariant every done in 0..n {
+      bottoms[done] == @atlas().id_at(middle.x + done % 3 - 1, 0, middle.z + done / 3 - 1)
+    }
+
     bottoms[n] =
       @find(Chunk { x: middle.x + n % 3 - 1, y: 0, z: middle.z + n / 3 - 1 }) else void_chunk
   }

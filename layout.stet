@@ -28,6 +28,8 @@ pub spec fn Atlas.height(self, chunk: Int) -> Int {
   if 0 <= chunk < @places.size { @places[chunk].y } else { -1 }
 }
 
+pub spec fn Atlas.is_bottom(self, chunk: Int) -> Bool { @is_loaded(chunk) and @height(chunk) == 0 }
+
 // The chunk that touches a face of this one, going by their coordinates.
 pub spec fn Atlas.adjacent(self, chunk: Int, face: Int) -> Int {
   opaque

@@ -1,4 +1,4 @@
-// What holds of any settled world, whatever calls led to it. None of this runs.
+// What holds of any settled world, or any ready chunk, whatever calls led to it. None of this runs.
 part of blocklight
 
 // One of the two may have just been loaded, so a repaired world is as if lit from scratch.
@@ -24,6 +24,35 @@ pub proof fn same_blocks_have_same_light(a: World, b: World, block: Position) {
   prove every c in 0..4 { light.level(in_a, c) == light.level(in_b, c) } by {
     unique.is_no_brighter(a.grid, b.grid, x, y, z, c)
     unique.is_no_brighter(b.grid, a.grid, x, y, z, c)
+  }
+
+  light.same_levels(in_a, in_b)
+}
+
+// However much work is left elsewhere, a ready chunk's view is lit as in a settled world with the
+// same blocks, such as one that's lit from scratch.
+pub proof fn ready_view_has_final_light(
+  world: World,
+  settled: World,
+  chunk: Chunk,
+  block: Position,
+) {
+  require world.is_final(chunk) and chunk.sees(block) and settled.is_settled()
+  require every at: Position { world.material_of(at) == settled.material_of(at) }
+  claim world.light_of(block) == settled.light_of(block)
+
+  Position { x, y, z } = block
+  if world.material_of(block) is none { return }
+  (a, b) = (world.grid, settled.grid)
+  over = Position { x, y: 16 * min(a.chunks_high, b.chunks_high), z }
+  prove world.material_of(over) == settled.material_of(over)
+  repair.nothing_is_needed(settled.repair, b)
+  sight.rest_is_everywhere(b, chunk.x, chunk.z)
+
+  (in_a, in_b) = (sight.light_at(a, x, y, z), sight.light_at(b, x, y, z))
+  prove every c in 0..4 { light.level(in_a, c) == light.level(in_b, c) } by {
+    unique.is_no_brighter_within(a, b, chunk, x, y, z, c)
+    unique.is_no_brighter_within(b, a, chunk, x, y, z, c)
   }
 
   light.same_levels(in_a, in_b)

@@ -1,12 +1,15 @@
 // The strips that are waiting for a visit, as a first-in, first-out queue of their layers. No layer
 // is in it twice, so it can't outgrow the world.
 import ./blocks { Layer }
-import ./grid { ColumnHeight, column_number }
+import ./space { chunk_side }
 import ./strip { StripNumber }
 
 // A layer, and a bit for each of its strips that's waiting. The origin is the strip nearest to the
 // change that first queued it, and only decides their order.
 pub data Waiting { layer: Layer, strips: u8, origin: StripNumber }
+
+// In chunks.
+type ColumnHeight = Int where 1 <= it <= 1 << 44
 
 pub type Queue {
   // The layers are in slots[head..tail], each as 8 * layer + origin.
@@ -28,6 +31,38 @@ pub type Queue {
   claim every layer in 0..@waiting.size {
     turns(@slots[@head..@tail], layer) == Int(@waiting[layer] != 0)
   }
+  claim @indexed <= @tail
+  claim every at in @head..@indexed {
+    is_indexed_at(@slots[..@indexed], @last_slots, @chunks_high, at)
+  }
+
+// The last slot that's noted for an entry's column is of that column, and no earlier.
+spec fn is_indexed_at(slots: [Size], last_slots: [Size], chunks_high: Int, at: Int) -> Bool {
+  if not 0 <= at < slots.size { return false }
+  column = column_of(slots[at] / 8, chunks_high)
+  0 <= column < last_slots.size
+    and at <= last_slots[column] < slots.size
+    and column_of(slots[last_slots[column]] / 8, chunks_high) == column
+}
+
+// Numbers the columns in the order that they're kept. The void and the sky have lower numbers.
+inline fn column_number(layer: Layer, chunks_high: ColumnHeight) -> Size {
+  claim result == column_of(layer, chunks_high)
+
+  (layer / chunk_side + 2 * (chunks_high - 1)) / chunks_high
+}
+
+spec fn column_of(layer: Int, chunks_high: Int) -> Int {
+  opaque
+
+  (layer / 16 + 2 * (chunks_high - 1)) / max(chunks_high, 1)
+}
+
+proof fn columns_are_in_order(low: Layer, high: Layer, chunks_high: ColumnHeight) {
+  claim if low <= high { column_of(low, chunks_high) <= column_of(high, chunks_high) }
+}
+
+pub spec fn Queue.is_indexed(self) -> Bool { @indexed == @tail }
 
 spec fn turns(line: [Size], layer: Int) -> Int { line.count(entry => entry / 8 == layer) }
 
@@ -46,7 +81,7 @@ pub spec fn Queue.includes(self, other: Queue) -> Bool {
 }
 
 pub fn Queue.new(chunks_high: ColumnHeight) -> Queue {
-  claim every layer: Layer { result.strips(layer) == 0 }
+  claim result.is_indexed() and every layer: Layer { result.strips(layer) == 0 }
 
   Queue { chunks_high }
 }
@@ -100,17 +135,32 @@ pub inline fn Queue.has_layer(self, layer: Layer) -> Bool {
   @waiting[layer] != 0
 }
 
-// This has to come between any change to the queue and `has_column`.
 pub inline fn Queue.index_columns(edit self) {
+  claim @is_indexed()
+
   for at in max(@head, @indexed)..@tail {
+    invariant every done in @head..at {
+      is_indexed_at(@slots[..at], @last_slots, @chunks_high, done)
+    }
+
     @last_slots[column_number(@slots[at] >> 3, @chunks_high)] = at
   }
 
   @indexed = @tail
 }
 
-// Whether any layer of a column is waiting. It takes no longer for a high column or a long queue.
-pub fn Queue.has_column(self, column: Size) -> Bool {
+// Whether any layer of a column is waiting, given its lowest and highest. It takes no longer for a
+// high column or a long queue.
+pub fn Queue.has_column(self, lowest: Layer, highest: Layer) -> Bool {
+  proved require @is_indexed()
+  claim if @is_empty() { not result }
+  claim every layer in lowest..highest + 1 { result or @strips(layer) == 0 } by {
+    columns_are_in_order(lowest, layer, @chunks_high)
+    columns_are_in_order(layer, highest, @chunks_high)
+  }
+
+  column = column_number(lowest, @chunks_high)
+  if column_number(highest, @chunks_high) != column { panic("the layers are of one column") }
   at = @last_slots[column]
   @head <= at < @tail and column_number(@slots[at] >> 3, @chunks_high) == column
 }

@@ -79,7 +79,7 @@ test "it knows which columns have a layer waiting" (moves: List<Move>) {
       :ask => {
         queue.index_columns()
         for lowest in [32, 64, 96] {
-          expect queue.has_column(column_number(lowest, 2))
+          expect queue.has_column(lowest, lowest + 31)
             == model.any(layer => lowest <= layer < lowest + 32)
         }
       }

@@ -15,12 +15,12 @@ import ./blocks { Layer, Spot }
 import ./borders { only_gains }
 import ./changes { Changes }
 import ./dues { needs, other_than }
-import ./grid { ChunkId, Grid, column_number, lowest_layer, void_chunk }
+import ./grid { ChunkId, Grid, lowest_layer, void_chunk }
 import ./layout { Atlas, is_sound, joined }
 import ./lightmap { Lightmap }
 import ./material { may_be_darker }
 import ./queue { Queue, Waiting }
-import ./sight { is_at_rest }
+import ./sight { is_at_rest, is_at_rest_around, is_chunk_at_rest }
 import ./space { Column, Region, chunk_side }
 import ./strip
 import ./upkeep { can_all_leave, has_only_joined }
@@ -126,7 +126,7 @@ pub fn Repair.new(grid: Grid) -> Repair {
     not grid.atlas().is_loaded(chunk) and not joined(grid.links, chunk)
   }
 
-  claim result.tracks(grid)
+  claim result.tracks(grid) and result.is_indexed()
 
   Repair {
     withdrawals: Queue.new(grid.chunks_high),
@@ -144,21 +144,56 @@ fn Repair.has_new_columns(self) -> Bool {
   not (@first_spreads.is_empty() and @new_columns.is_empty())
 }
 
-// Whether some columns, given by their lowest chunks, are fully joined and have nothing waiting.
-pub fn Repair.is_done_with(self, grid: Grid, bottoms: [ChunkId]) -> Bool {
-  bottoms.all(bottom => bottom == void_chunk or @is_done_with_column(grid, bottom))
+// Whether the loaded ones among a column and the eight around it are fully joined, and have nothing
+// waiting.
+pub fn Repair.is_done_around(self, grid: Grid, middle: Column) -> Bool {
+  proved require @tracks(grid) and @is_indexed()
+  claim if @is_done() { result }
+  claim if result { is_at_rest_around(grid, middle.x, middle.z) }
+
+  bottoms = grid.columns_around(middle)
+  for n, bottom in bottoms {
+    invariant every done in 0..n {
+      bottoms[done] == void_chunk or is_column_at_rest(grid, bottoms[done])
+    }
+
+    if bottom != void_chunk and not @is_done_with(grid, bottom) { return false }
+  }
+
+  prove every x in middle.x - 1..middle.x + 2 {
+    every z in middle.z - 1..middle.z + 2 {
+      bottoms[x - middle.x + 1 + 3 * (z - middle.z + 1)] == grid.atlas().id_at(x, 0, z)
+    }
+  }
+
+  true
 }
 
-inline fn Repair.is_done_with_column(self, grid: Grid, bottom: ChunkId) -> Bool {
-  column = column_number(lowest_layer(bottom), grid.chunks_high)
+spec fn is_column_at_rest(grid: Grid, bottom: Int) -> Bool {
+  every chunk in bottom..bottom + grid.chunks_high { is_chunk_at_rest(grid, chunk) }
+}
+
+inline fn Repair.is_done_with(self, grid: Grid, bottom: ChunkId) -> Bool {
+  proved require @tracks(grid) and @is_indexed() and grid.atlas().is_bottom(bottom)
+  claim if @is_done() { result }
+  claim if result { is_column_at_rest(grid, bottom) }
+
+  (lowest, highest) = (lowest_layer(bottom), lowest_layer(bottom + grid.chunks_high) - 1)
   grid.is_joined(bottom)
-    and not @withdrawals.has_column(column)
-    and not @spreads.has_column(column)
-    and not @first_spreads.has_column(column)
+    and not @withdrawals.has_column(lowest, highest)
+    and not @spreads.has_column(lowest, highest)
+    and not @first_spreads.has_column(lowest, highest)
 }
 
-// This has to come between any other change and `is_done_with`.
-pub inline fn Repair.index_columns(edit self) {
+pub spec fn Repair.is_indexed(self) -> Bool {
+  @withdrawals.is_indexed() and @spreads.is_indexed() and @first_spreads.is_indexed()
+}
+
+// This has to follow any call that queues work, before `is_done_around` is asked.
+pub inline fn Repair.index_columns(edit self, grid: ProofOnly<Grid>) {
+  proved require @tracks(grid)
+  claim @tracks(grid) and @is_indexed() and @is_done() == (old self).is_done()
+
   @withdrawals.index_columns()
   @spreads.index_columns()
   @first_spreads.index_columns()
@@ -180,7 +215,7 @@ pub inline fn Repair.set_block(
   id: u16,
 ) -> Bool {
   proved require @tracks(grid)
-  claim @tracks(grid)
+  claim @tracks(grid) and (result or identical(self, old self))
 
   previous = grid.blocks.id(layer, spot)
   if previous == id { return false }
@@ -200,7 +235,9 @@ pub inline fn Repair.set_block(
 // Adds a column to be lit, or returns false if one of the ids isn't a material's.
 pub fn Repair.add_column(edit self, edit grid: Grid, column: Column, ids: [u16]) -> Bool {
   proved require @tracks(grid) and grid.columns.bottom(column.x, column.z) is none
-  claim @tracks(grid) and grid.keeps_lit_world(old grid)
+  claim @tracks(grid)
+    and grid.keeps_lit_world(old grid)
+    and @is_indexed() == (old self).is_indexed()
 
   added = grid.add_column(column, ids)
   proof upkeep.loading_adds_no_needs(old grid, grid, :withdraw)

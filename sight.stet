@@ -78,9 +78,33 @@ pub spec fn is_at_rest(grid: Grid) -> Bool {
     }
 }
 
+pub spec fn is_chunk_at_rest(grid: Grid, chunk: Int) -> Bool {
+  joined(grid.links, chunk) and every layer in 16 * chunk..16 * chunk + 16 {
+    every spot in 0..256 {
+      not needs(grid, :withdraw, layer, spot) and not needs(grid, :spread, layer, spot)
+    }
+  }
+}
+
+// So is each loaded chunk of one column, and of the eight around it.
+pub spec fn is_at_rest_around(grid: Grid, column_x: Int, column_z: Int) -> Bool {
+  is_sound(grid) and every x in column_x - 1..column_x + 2 {
+    every z in column_z - 1..column_z + 2 {
+      every y: Int {
+        grid.atlas().id_at(x, y, z) == 0 or is_chunk_at_rest(grid, grid.atlas().id_at(x, y, z))
+      }
+    }
+  }
+}
+
+pub proof fn rest_is_everywhere(grid: Grid, column_x: Int, column_z: Int) {
+  require is_at_rest(grid)
+  claim is_at_rest_around(grid, column_x, column_z)
+}
+
 // The links lead to the same neighbor as the coordinates do.
 proof fn is_linked_to_neighbor(grid: Grid, x: Int, y: Int, z: Int, face: Int) {
-  require is_at_rest(grid) and has_block(grid, x, y, z) and 0 <= face < 6
+  require is_sound(grid) and joined(grid.links, chunk_at(grid, x, y, z)) and 0 <= face < 6
   claim near(grid.light, grid.links, layer_at(grid, x, y, z), spot_at(x, z), face)
     == light_at(grid, x + step(face, 4, 5), y + step(face, 1, 0), z + step(face, 2, 3))
 
@@ -94,6 +118,14 @@ pub proof fn rest_gives_dues(grid: Grid, x: Int, y: Int, z: Int) {
   claim has_due(grid, x, y, z)
 
   if not has_block(grid, x, y, z) { return }
+  is_in_its_place(grid, x, y, z)
+  resting_chunk_gives_dues(grid, x, y, z)
+}
+
+pub proof fn resting_chunk_gives_dues(grid: Grid, x: Int, y: Int, z: Int) {
+  require is_sound(grid) and is_chunk_at_rest(grid, chunk_at(grid, x, y, z))
+  claim has_due(grid, x, y, z)
+
   (layer, spot) = (layer_at(grid, x, y, z), spot_at(x, z))
   is_in_its_place(grid, x, y, z)
   is_linked_to_neighbor(grid, x, y, z, 0)

@@ -32,6 +32,11 @@ pub data Chunk { x: Int, y: Int, z: Int }
 
 pub fn Position.chunk(self) -> Chunk { Chunk { x: @x >> 4, y: @y >> 4, z: @z >> 4 } }
 
+// Whether a block is in a chunk, or touches it by a face, an edge or a corner.
+pub spec fn Chunk.sees(self, block: Position) -> Bool {
+  -1 <= block.x - 16 * @x <= 16 and -1 <= block.y - 16 * @y <= 16 and -1 <= block.z - 16 * @z <= 16
+}
+
 pub inline fn column_of(chunk: Chunk) -> Column { Column { x: chunk.x, z: chunk.z } }
 
 // One of the 27 chunks in the cube around another, by x, then z, then y.

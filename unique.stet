@@ -2,8 +2,8 @@
 // So these proofs follow a block's light back toward its source. None of this runs.
 import ./grid { Grid }
 import ./light { dark, level, sunlight }
-import ./sight { has_block, is_at_rest, light_at, material_at, rest_gives_dues }
-import ./space { Position }
+import ./sight { has_block, is_at_rest, is_at_rest_around, light_at, material_at, rest_gives_dues }
+import ./space { Chunk, Position }
 
 spec fn level_at(grid: Grid, x: Int, y: Int, z: Int, c: Int) -> Int {
   level(light_at(grid, x, y, z), c)
@@ -38,6 +38,34 @@ pub proof fn is_no_brighter(a: Grid, b: Grid, x: Int, y: Int, z: Int, c: Int) {
   if level_at(a, x, y, z + 1, c) > own { is_no_brighter(a, b, x, y, z + 1, c) }
   if level_at(a, x - 1, y, z, c) > own { is_no_brighter(a, b, x - 1, y, z, c) }
   if level_at(a, x + 1, y, z, c) > own { is_no_brighter(a, b, x + 1, y, z, c) }
+}
+
+// How many blocks sideways it is to the nearest one outside the nine columns around a chunk.
+pub spec fn margin(chunk: Chunk, x: Int, z: Int) -> Int {
+  min(
+    min(x - 16 * chunk.x + 17, 16 * chunk.x + 32 - x),
+    min(z - 16 * chunk.z + 17, 16 * chunk.z + 32 - z),
+  )
+}
+
+// Where only nine columns are at rest, wrong light from outside them has faded by its way in.
+pub proof fn is_no_brighter_within(a: Grid, b: Grid, chunk: Chunk, x: Int, y: Int, z: Int, c: Int) {
+  require is_at_rest_around(a, chunk.x, chunk.z) and is_at_rest_around(b, chunk.x, chunk.z)
+  require have_same_blocks(a, b) and 0 <= c < 4
+  decreases (15 - level_at(a, x, y, z, c), max(16 * a.chunks_high - y, 0))
+  claim level_at(a, x, y, z, c) <= max(level_at(b, x, y, z, c), 15 - margin(chunk, x, z))
+
+  block_is_in_both(a, b, x, y, z)
+  if not has_block(a, x, y, z) or margin(chunk, x, z) <= 0 { return }
+  sight.resting_chunk_gives_dues(a, x, y, z)
+  sight.resting_chunk_gives_dues(b, x, y, z)
+  own = level_at(a, x, y, z, c)
+  if level_at(a, x, y + 1, z, c) >= own { is_no_brighter_within(a, b, chunk, x, y + 1, z, c) }
+  if level_at(a, x, y - 1, z, c) > own { is_no_brighter_within(a, b, chunk, x, y - 1, z, c) }
+  if level_at(a, x, y, z - 1, c) > own { is_no_brighter_within(a, b, chunk, x, y, z - 1, c) }
+  if level_at(a, x, y, z + 1, c) > own { is_no_brighter_within(a, b, chunk, x, y, z + 1, c) }
+  if level_at(a, x - 1, y, z, c) > own { is_no_brighter_within(a, b, chunk, x - 1, y, z, c) }
+  if level_at(a, x + 1, y, z, c) > own { is_no_brighter_within(a, b, chunk, x + 1, y, z, c) }
 }
 
 // No block has a color that no block glows in.

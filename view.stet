@@ -8,6 +8,8 @@ pub const view_side = chunk_side + 2
 
 // Lists the light in a loaded chunk's view, by x, then z, then y.
 pub fn lights(grid: Grid, chunk: Chunk) -> List<Light> {
+  proved require grid.atlas().is_true()
+
   around = chunks_around(grid, chunk)
   var lights = List<Light>()
   lights.reserve(view_side * view_side * view_side)
@@ -28,6 +30,8 @@ pub fn lights(grid: Grid, chunk: Chunk) -> List<Light> {
 // Returns the 27 chunks that a view reaches, by x, then z, then y. Outside the loaded world, each
 // is the sky if it's above a loaded column, and otherwise the void.
 fn chunks_around(grid: Grid, middle: Chunk) -> [ChunkId; 27] {
+  proved require grid.atlas().is_true()
+
   var around = [void_chunk; 27]
   for n, bottom in grid.columns_around(column_of(middle)) {
     for level in 0..3 {
