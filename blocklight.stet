@@ -5,7 +5,7 @@ pub module
 part proved
 
 import ./drawlist { DrawList }
-import ./grid { Grid, void_chunk }
+import ./grid { Grid }
 import ./light
 import ./material
 import ./redraw
@@ -68,6 +68,7 @@ pub data Update {
 
 pub type World { grid: Grid, repair: Repair, undrawn: DrawList }
   claim @repair.tracks(@grid) and @repair.is_indexed()
+  claim @undrawn.has_only_loaded(@grid.atlas())
 
 // What the claims know of a block. Each is none if the block isn't loaded.
 pub spec fn World.material_of(self, block: Position) -> Material? {
@@ -81,6 +82,10 @@ pub spec fn World.light_of(self, block: Position) -> Light? {
 
 pub spec fn World.has_chunk(self, chunk: Chunk) -> Bool {
   @grid.atlas().id_at(chunk.x, chunk.y, chunk.z) != 0
+}
+
+pub spec fn World.needs_drawing(self, chunk: Chunk) -> Bool {
+  @has_chunk(chunk) and @undrawn.has(@grid.atlas(), chunk)
 }
 
 // A chunk is loaded, and nothing in the nine columns around it needs a repair. proved.stet shows
@@ -101,6 +106,13 @@ pub fn World.new(materials: [Material], chunks_high: Int) -> World fails Problem
 // Adds a column, given the material of each of its blocks, in the order of
 // `Position.index_in_column`. It's dark until `update` lights it.
 pub fn World.load_column(edit self, column: Column, blocks: [MaterialId]) fails Problem {
+  claim every chunk: Chunk {
+    if @has_chunk(chunk)
+        and ((old self).needs_drawing(chunk) or (succeeds and chunk.is_around(column))) {
+      @needs_drawing(chunk)
+    }
+  }
+
   expected = @grid.column_volume()
   if blocks.size != expected { fail :wrong_block_count(expected, blocks.size) }
   if @is_loaded(column) { fail :already_loaded(column) }
@@ -115,10 +127,17 @@ pub fn World.load_column(edit self, column: Column, blocks: [MaterialId]) fails 
 // Removes a column, or returns false if it isn't loaded. The light that it gave to other columns is
 // withdrawn in `update`.
 pub fn World.unload_column(edit self, column: Column) -> ignorable Bool {
+  claim every chunk: Chunk {
+    if @has_chunk(chunk)
+        and ((old self).needs_drawing(chunk) or (result and chunk.is_around(column))) {
+      @needs_drawing(chunk)
+    }
+  }
+
   bottom = @grid.columns.get(column) else return false
   @repair.remove_column(edit @grid, column, bottom)
   @repair.index_columns(proof_only(@grid))
-  for chunk in bottom..bottom + @grid.chunks_high { @undrawn.remove(u32(chunk)) }
+  @undrawn.remove_column(bottom, bottom + @grid.chunks_high)
   @undrawn.add_columns_around(@grid, column)
   true
 }
@@ -136,11 +155,18 @@ pub fn World.set_block(edit self, position: Position, id: MaterialId) fails Prob
     sight.is_in_its_place(@grid, position.x, position.y, position.z)
   }
 
+  claim every chunk: Chunk {
+    is_changed = chunk.sees(position) and @block_at(position) != (old self).block_at(position)
+    if (old self).needs_drawing(chunk) or (@has_chunk(chunk) and is_changed) {
+      @needs_drawing(chunk)
+    }
+  }
+
   @check_material(id)
   (layer, spot) = @grid.locate(position) else fail :not_loaded(position)
   if not @repair.set_block(edit @grid, layer, spot, id) { return }
   @repair.index_columns(proof_only(@grid))
-  @undrawn.add_region(u32(layer >> 4), Region { low: position, high: position })
+  @undrawn.add_region(proof_only(@grid), u32(layer >> 4), Region { low: position, high: position })
 }
 
 // Repairs the light, in at most `allowance` steps. A step is one visit to a strip of 32 blocks, or
@@ -160,14 +186,28 @@ pub fn World.update(edit self, allowance: Size) -> Update {
     sight.is_in_its_place(@grid, block.x, block.y, block.z)
   }
 
+  // A chunk that isn't on the list has all the light in its view as it was.
+  claim every chunk: Chunk {
+    if (old self).needs_drawing(chunk) { @needs_drawing(chunk) }
+  }
+
+  claim every block: Position {
+    every chunk: Chunk {
+      if @has_chunk(chunk)
+          and chunk.sees(block)
+          and @light_of(block) != (old self).light_of(block) {
+        @needs_drawing(chunk)
+      }
+    }
+  } by {
+    sight.is_in_its_place(@grid, block.x, block.y, block.z)
+  }
+
   taken = @repair.run(edit @grid, allowance)
   @repair.index_columns(proof_only(@grid))
   steps = taken.changes + taken.new_columns
   regions = @repair.take_regions(@grid)
-  for region in regions {
-    @undrawn.add_region(@grid.find(region.low.chunk()) else panic("a region is loaded"), region)
-  }
-
+  @undrawn.add_regions(@grid, regions)
   Update { regions, steps, is_settled: @is_settled() }
 }
 
@@ -211,10 +251,17 @@ pub fn World.take_chunks(
   most: Size,
   surrounded_only: Bool = false,
 ) -> List<Chunk> {
-  @undrawn.take_nearest(@grid, near.chunk(), most, column => {
-    not (surrounded_only and @grid.columns_around(column).has(void_chunk))
-      and @repair.is_done_around(@grid, column)
-  })
+  claim result.size <= most and every chunk in result { @is_final(chunk) }
+  claim identical(@grid, old @grid) and identical(@repair, old @repair)
+
+  // No chunk leaves the list without being handed over, and a settled world holds none back.
+  claim every chunk: Chunk {
+    if (old self).needs_drawing(chunk) and not result.has(chunk) {
+      @needs_drawing(chunk) and (result.size == most or surrounded_only or not @is_settled())
+    }
+  }
+
+  @undrawn.take_nearest(@grid, @repair, near.chunk(), most, surrounded_only)
 }
 
 // Returns none if the block is above or below the world, or its column isn't loaded.

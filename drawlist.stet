@@ -2,14 +2,13 @@
 //
 // A change puts its own chunk on the list, with a note of the other views that it reached. Those
 // chunks are only looked up when some are taken, which keeps changes and updates quick.
-import ./bits { take_lowest_bit }
+import ./bits { take_lowest_bit, without }
 import ./grid { ChunkId, Grid, void_chunk }
-import ./space { Chunk, Column, Region, chunk_around, column_of }
-
-// A bit for each of the 27 chunks around one, by x, then z, then y.
-type Views = u32
-
-const own_view: Views = 1 << 13
+import ./layout { Atlas }
+import ./repair { Repair }
+import ./sight { is_at_rest_around }
+import ./space { Chunk, Column, Position, Region, chunk_around, column_of }
+import ./view { Views, is_in_one_chunk, own_number, own_view, reaches, views_reached }
 
 // A chunk is on the list if it has any views.
 data Entry { views: Views = 0, position: u32 = 0 }
@@ -20,34 +19,188 @@ pub type DrawList {
   // One for each of the grid's chunks.
   entries: List<Entry> = [],
 }
+  claim every position, chunk in @chunks {
+    @views(chunk) != 0 and @entries[chunk].position == position
+  }
+  claim every chunk, entry in @entries {
+    entry.views == 0 or (entry.position < @chunks.size and @chunks[entry.position] == chunk)
+  }
 
-pub fn DrawList.new() -> DrawList { DrawList {} }
-
-pub fn DrawList.make_room(edit self, chunk_count: Size) { @entries.grow_to(chunk_count, Entry {}) }
-
-// Adds the chunks whose views are reached by a region of one chunk.
-pub inline fn DrawList.add_region(edit self, chunk: ChunkId, region: Region) {
-  @add(chunk, views_reached(region))
+pub spec fn DrawList.views(self, chunk: Int) -> Views {
+  if 0 <= chunk < @entries.size { @entries[chunk].views } else { 0 }
 }
 
-inline fn views_reached(region: Region) -> Views {
-  Region { low, high } = region
-  row = 2 + Int(low.x & 15 == 0) + 4 * Int(high.x & 15 == 15)
-  square = row * (8 + Int(low.z & 15 == 0) + 64 * Int(high.z & 15 == 15))
-  u32(square * (512 + Int(low.y & 15 == 0) + 512 * 512 * Int(high.y & 15 == 15)))
+pub spec fn DrawList.has_only_loaded(self, atlas: Atlas) -> Bool {
+  every chunk: Size { @views(chunk) == 0 or atlas.is_loaded(chunk) }
+}
+
+// Whether a chunk is on the list, or will be once its neighbors' notes are spelled out.
+pub spec fn DrawList.has(self, atlas: Atlas, chunk: Chunk) -> Bool {
+  any n in 0..27 { @has_from(atlas, chunk, n) }
+}
+
+// Whether the note is held by the chunk that has this one as number n of its 27.
+pub spec fn DrawList.has_from(self, atlas: Atlas, chunk: Chunk, n: Int) -> Bool {
+  holder = atlas.id_at(chunk.x + 1 - n % 3, chunk.y + 1 - n / 9, chunk.z + 1 - n / 3 % 3)
+  holder != 0 and has_bit(@views(holder), n)
+}
+
+pub spec fn DrawList.includes(self, other: DrawList) -> Bool {
+  every chunk: Size {
+    every n in 0..27 {
+      has_bit(@views(chunk), n) or not has_bit(other.views(chunk), n)
+    }
+  }
+}
+
+pub fn DrawList.new() -> DrawList {
+  claim every chunk: Size { result.views(chunk) == 0 }
+
+  DrawList {}
+}
+
+pub fn DrawList.make_room(edit self, chunk_count: Size) {
+  claim every chunk: Size { @views(chunk) == (old self).views(chunk) }
+
+  @entries.grow_to(chunk_count, Entry {})
+}
+
+// Adds the chunks whose views are reached by a region of one chunk.
+pub inline fn DrawList.add_region(
+  edit self,
+  grid: ProofOnly<Grid>,
+  chunk: ChunkId,
+  region: Region,
+) {
+  spec atlas = grid.atlas()
+  spec low = region.low
+  proved require @has_only_loaded(atlas) and atlas.is_true() and is_in_one_chunk(region)
+  proved require chunk != 0
+    and chunk == atlas.id_at(low.x.floor_div(16), low.y.floor_div(16), low.z.floor_div(16))
+  claim @has_only_loaded(atlas) and @includes(old self) and @covers(atlas, region)
+
+  @add(chunk, views_reached(region))
+  prove every block: Position {
+    every viewer: Chunk {
+      if region.has(block) and viewer.sees(block) { @has(atlas, viewer) }
+    }
+  } by {
+    note_is_found(self, atlas, region, block, viewer)
+  }
+}
+
+pub fn DrawList.add_regions(edit self, grid: Grid, regions: [Region]) {
+  spec atlas = grid.atlas()
+  proved require @has_only_loaded(atlas) and atlas.is_true()
+  claim @has_only_loaded(atlas) and @includes(old self)
+  claim every region in regions { @covers(atlas, region) }
+
+  for at, region in regions {
+    invariant @has_only_loaded(atlas) and @includes(old self)
+    invariant every done in regions[..at] { @covers(atlas, done) }
+
+    place = region.low.chunk()
+    if region.high.chunk() != place { panic("an update's region is in one chunk") }
+    @add_region(
+      proof_only(grid),
+      grid.find(place) else panic("an update's region is loaded"),
+      region,
+    )
+  }
+}
+
+// The list has every chunk whose view has a block of the region.
+pub spec fn DrawList.covers(self, atlas: Atlas, region: Region) -> Bool {
+  every block: Position {
+    every viewer: Chunk {
+      if region.has(block) and viewer.sees(block) { @has(atlas, viewer) }
+    }
+  }
+}
+
+proof fn note_is_found(
+  list: DrawList,
+  atlas: Atlas,
+  region: Region,
+  block: Position,
+  viewer: Chunk,
+) {
+  spec x = region.low.x.floor_div(16)
+  spec y = region.low.y.floor_div(16)
+  spec z = region.low.z.floor_div(16)
+
+  require is_in_one_chunk(region) and region.has(block) and viewer.sees(block)
+  require atlas.id_at(x, y, z) != 0 and every n in 0..27 {
+    if reaches(region, n) { has_bit(list.views(atlas.id_at(x, y, z)), n) }
+  }
+
+  claim list.has(atlas, viewer)
+
+  (dx, dy, dz) = (viewer.x - x + 1, viewer.y - y + 1, viewer.z - z + 1)
+  prove 0 <= dx < 3 and 0 <= dy < 3 and 0 <= dz < 3
+  n = dx + 3 * dz + 9 * dy
+  prove n % 3 == dx and n / 9 == dy and n / 3 % 3 == dz
+  prove reaches(region, n)
+  prove list.has_from(atlas, viewer, n)
 }
 
 // Adds all the chunks of a column, if it's loaded, and of the loaded ones around it.
 pub fn DrawList.add_columns_around(edit self, grid: Grid, middle: Column) {
-  proved require grid.atlas().is_true()
+  spec atlas = grid.atlas()
+  proved require atlas.is_true() and @has_only_loaded(atlas)
+  claim @has_only_loaded(atlas) and @includes(old self)
+  claim every chunk: Chunk {
+    if atlas.id_at(chunk.x, chunk.y, chunk.z) != 0 and chunk.is_around(middle) {
+      @has_from(atlas, chunk, own_number)
+    }
+  } by {
+    prove grid.columns_around(middle)[chunk.x - middle.x + 1 + 3 * (chunk.z - middle.z + 1)]
+      == atlas.id_at(chunk.x, 0, chunk.z)
+  }
 
-  for bottom in grid.columns_around(middle) {
-    if bottom == void_chunk { continue }
-    for chunk in bottom..bottom + grid.chunks_high { @add(u32(chunk), own_view) }
+  bottoms = grid.columns_around(middle)
+  for n, bottom in bottoms {
+    invariant @has_only_loaded(atlas) and @includes(old self)
+    invariant every done in 0..n {
+      every chunk in bottoms[done]..bottoms[done] + grid.chunks_high {
+        bottoms[done] == 0 or has_bit(@views(chunk), own_number)
+      }
+    }
+
+    if bottom != void_chunk {
+      @add_column(proof_only(grid), bottom, bottom + grid.chunks_high)
+    }
+  }
+}
+
+fn DrawList.add_column(edit self, grid: ProofOnly<Grid>, bottom: ChunkId, end: Size) {
+  proved require @has_only_loaded(grid.atlas())
+    and every chunk in bottom..end { grid.atlas().is_loaded(chunk) }
+  claim @has_only_loaded(grid.atlas()) and @includes(old self)
+  claim every chunk in bottom..end { has_bit(@views(chunk), own_number) }
+
+  for chunk in bottom..end {
+    invariant @has_only_loaded(grid.atlas()) and @includes(old self)
+    invariant every done in bottom..chunk { has_bit(@views(done), own_number) }
+
+    @add(u32(chunk), own_view)
   }
 }
 
 inline fn DrawList.add(edit self, chunk: ChunkId, views: Views) {
+  proved require views != 0
+  claim every other: Size {
+    @views(other)
+      == if other == chunk { (old self).views(chunk) | views } else { (old self).views(other) }
+  }
+
+  claim @includes(old self) and every n in 0..27 {
+    if has_bit(views, n) { has_bit(@views(chunk), n) }
+  }
+
+  claim @chunks.size >= (old @chunks).size
+    and every at, other in old @chunks { @chunks[at] == other }
+
   edit entry = @entries[chunk]
   if entry.views == 0 {
     entry.position = u32(@chunks.size)
@@ -57,7 +210,26 @@ inline fn DrawList.add(edit self, chunk: ChunkId, views: Views) {
   entry.views |= views
 }
 
-pub fn DrawList.remove(edit self, chunk: ChunkId) {
+// Drops a column's chunks, and their notes.
+pub fn DrawList.remove_column(edit self, bottom: ChunkId, end: Size) {
+  claim every chunk: Size {
+    @views(chunk) == if bottom <= chunk < end { 0 } else { (old self).views(chunk) }
+  }
+
+  for chunk in bottom..end {
+    invariant every other: Size {
+      @views(other) == if bottom <= other < chunk { 0 } else { (old self).views(other) }
+    }
+
+    @remove(u32(chunk))
+  }
+}
+
+fn DrawList.remove(edit self, chunk: ChunkId) {
+  claim every other: Size {
+    @views(other) == if other == chunk { 0 } else { (old self).views(other) }
+  }
+
   Entry { views, position } = @entries[chunk]
   if views == 0 { return }
   @entries[@chunks[@chunks.size - 1]].position = position
@@ -67,57 +239,228 @@ pub fn DrawList.remove(edit self, chunk: ChunkId) {
 
 // Gives each view that was reached a place of its own on the list.
 fn DrawList.spell_out(edit self, grid: Grid) {
+  spec atlas = grid.atlas()
+  proved require atlas.is_true() and @has_only_loaded(atlas)
+  claim @has_only_loaded(atlas)
+  claim every chunk: Size { @views(chunk) == 0 or @views(chunk) == own_view }
+  claim every chunk: Chunk {
+    id = atlas.id_at(chunk.x, chunk.y, chunk.z)
+    if id != 0 and (old self).has(atlas, chunk) { @views(id) == own_view }
+  } by {
+    notes_are_passed_on(old self, self, atlas, chunk)
+  }
+
   for at in 0..@chunks.size {
-    chunk = @chunks[at]
-    var others = replace(edit @entries[chunk].views, own_view) & ~own_view
-    while others != 0 {
-      if grid.find(chunk_around(grid.places[chunk], take_lowest_bit(edit others))) is some(other) {
-        @add(other, own_view)
+    invariant @has_only_loaded(atlas)
+    invariant @chunks.size >= (old @chunks).size
+      and every i, other in old @chunks { @chunks[i] == other }
+    invariant every chunk: Size {
+      if (old self).views(chunk) != 0 and (old @entries)[chunk].position >= at {
+        @views(chunk) != 0 and every n in 0..27 {
+          has_bit(@views(chunk), n) or not has_bit((old self).views(chunk), n)
+        }
+      } else {
+        (@views(chunk) == 0 or @views(chunk) == own_view)
+          and passes_on(self, atlas, chunk, (old self).views(chunk))
       }
     }
+
+    @pass_on(grid, @chunks[at])
   }
 }
 
-// Of the chunks whose columns are wanted, removes and returns the nearest few, in order.
+inline fn DrawList.pass_on(edit self, grid: Grid, chunk: ChunkId) {
+  spec atlas = grid.atlas()
+  spec was = old self
+  proved require atlas.is_true() and @has_only_loaded(atlas) and @views(chunk) != 0
+  claim @has_only_loaded(atlas) and @views(chunk) == own_view
+  claim passes_on(self, atlas, chunk, was.views(chunk))
+  claim every other: Size {
+    other == chunk
+      or @views(other) == was.views(other)
+      or @views(other) == was.views(other) | own_view
+  }
+
+  claim @chunks.size >= was.chunks.size and every at, other in was.chunks { @chunks[at] == other }
+
+  var others = without(replace(edit @entries[chunk].views, own_view), own_view)
+  while others != 0 {
+    invariant @has_only_loaded(atlas) and @views(chunk) == own_view
+    invariant every n in 0..27 {
+      has_bit(others, n) or not has_bit(was.views(chunk), n) or is_listed(self, atlas, chunk, n)
+    }
+
+    invariant every other: Size {
+      other == chunk
+        or @views(other) == was.views(other)
+        or @views(other) == was.views(other) | own_view
+    }
+
+    invariant @chunks.size >= was.chunks.size
+      and every at, other in was.chunks { @chunks[at] == other }
+    decreases others
+
+    place = chunk_around(grid.places[chunk], take_lowest_bit(edit others))
+    if grid.find(place) is some(other) { @add(other, own_view) }
+  }
+}
+
+proof fn notes_are_passed_on(before: DrawList, after: DrawList, atlas: Atlas, chunk: Chunk) {
+  spec id = atlas.id_at(chunk.x, chunk.y, chunk.z)
+
+  require atlas.is_true()
+    and every holder: Size { passes_on(after, atlas, holder, before.views(holder)) }
+
+  claim every n in 0..27 {
+    if id != 0 and before.has_from(atlas, chunk, n) { after.views(id) != 0 }
+  } by {
+    holder = atlas.id_at(chunk.x + 1 - n % 3, chunk.y + 1 - n / 9, chunk.z + 1 - n / 3 % 3)
+    prove holder == 0 or around(atlas, holder, n) == id
+  }
+}
+
+spec fn passes_on(list: DrawList, atlas: Atlas, chunk: Int, views: Views) -> Bool {
+  every n in 0..27 { not has_bit(views, n) or is_listed(list, atlas, chunk, n) }
+}
+
+// Whether number n of the 27 around a chunk has a place of its own, if it's loaded.
+spec fn is_listed(list: DrawList, atlas: Atlas, chunk: Int, n: Int) -> Bool {
+  other = around(atlas, chunk, n)
+  other == 0 or list.views(other) != 0
+}
+
+spec fn around(atlas: Atlas, chunk: Int, n: Int) -> Int {
+  if not 0 <= chunk < atlas.places.size { return 0 }
+  Chunk { x, y, z } = atlas.places[chunk]
+  atlas.id_at(x + n % 3 - 1, y + n / 9 - 1, z + n / 3 % 3 - 1)
+}
+
+// Of the chunks that are ready, removes and returns the nearest few, in order.
 pub fn DrawList.take_nearest(
   edit self,
   grid: Grid,
+  repair: Repair,
   from: Chunk,
   most: Size,
-  is_wanted: fn(Column) -> Bool,
+  surrounded_only: Bool,
 ) -> List<Chunk> {
-  @spell_out(grid)
-  places = grid.places
-  wanted = @in_columns(places, is_wanted)
-  var nearest = Heap.of(wanted, (a, b) => rank(places[a], from) < rank(places[b], from))
-  var taken = List<ChunkId>()
-  while taken.size < most
-      and nearest.pop((a, b) => rank(places[a], from) < rank(places[b], from)) is some(chunk) {
-    taken.push(chunk)
+  spec atlas = grid.atlas()
+  proved require repair.tracks(grid) and repair.is_indexed() and @has_only_loaded(atlas)
+  claim @has_only_loaded(atlas) and result.size <= most
+  claim every chunk in result {
+    atlas.id_at(chunk.x, chunk.y, chunk.z) != 0 and is_at_rest_around(grid, chunk.x, chunk.z)
   }
 
+  claim every chunk: Chunk {
+    if atlas.id_at(chunk.x, chunk.y, chunk.z) != 0
+        and (old self).has(atlas, chunk)
+        and not result.has(chunk) {
+      @has_from(atlas, chunk, own_number)
+        and (result.size == most or surrounded_only or not repair.is_done())
+    }
+  }
+
+  @spell_out(grid)
+  taken = nearest(@ready_chunks(grid, repair, surrounded_only), grid.places, from, most)
   @remove_all(taken)
-  taken.map(chunk => places[chunk])
+  chunks = taken.map(chunk => grid.places[chunk])
+  prove every id in taken { chunks.has(grid.places[id]) }
+  chunks
 }
 
 // It only asks once about each run of chunks that are in the same column.
-fn DrawList.in_columns(self, places: [Chunk], is_wanted: fn(Column) -> Bool) -> List<ChunkId> {
-  var wanted = List<ChunkId>(), last: Column? = none, verdict = false
-  for chunk in @chunks {
-    column = column_of(places[chunk])
-    if last != column { (last, verdict) = (column, is_wanted(column)) }
-    if verdict { wanted.push(chunk) }
+fn DrawList.ready_chunks(self, grid: Grid, repair: Repair, surrounded_only: Bool) -> List<ChunkId> {
+  spec wants_all = repair.is_done() and not surrounded_only
+  proved require repair.tracks(grid) and repair.is_indexed()
+  claim every chunk in result { @views(chunk) != 0 and is_ready(grid, chunk) }
+  claim if wants_all { result == @chunks }
+
+  var ready = List<ChunkId>(), last: Column? = none, verdict = false
+  for at, chunk in @chunks {
+    invariant if last is some(column) {
+      if verdict { is_at_rest_around(grid, column.x, column.z) } else { not wants_all }
+    }
+
+    invariant every one in ready { @views(one) != 0 and is_ready(grid, one) }
+    invariant if wants_all { ready == @chunks[..at] }
+
+    column = column_of(grid.places[chunk])
+    if last != column {
+      last = column
+      is_left_out = surrounded_only and grid.columns_around(column).has(void_chunk)
+      verdict = not is_left_out and repair.is_done_around(grid, column)
+    }
+
+    if verdict { ready.push(chunk) }
   }
 
-  wanted
+  ready
+}
+
+spec fn is_ready(grid: Grid, chunk: ChunkId) -> Bool {
+  chunk < grid.places.size and is_at_rest_around(grid, grid.places[chunk].x, grid.places[chunk].z)
+}
+
+fn nearest(take chunks: List<ChunkId>, places: [Chunk], from: Chunk, most: Size) -> List<ChunkId> {
+  claim result.size <= most and every chunk in result { (old chunks).has(chunk) }
+  claim result.size == most or every chunk in old chunks { result.has(chunk) }
+
+  var rest = Heap.of(chunks, (a, b) => rank(places[a], from) < rank(places[b], from))
+  var taken = List<ChunkId>()
+  while taken.size < most {
+    invariant taken.size <= most and is_permutation(taken + rest.items(), old chunks)
+
+    taken.push(rest.pop((a, b) => rank(places[a], from) < rank(places[b], from)) else break)
+  }
+
+  taken
 }
 
 // Unlike `remove`, this keeps the rest in order. If the runs were broken up, a take that has to
 // pass over the world's edge would be six times slower.
-fn DrawList.remove_all(edit self, chunks: [ChunkId]) {
-  for chunk in chunks { @entries[chunk].views = 0 }
-  @chunks.retain(chunk => @entries[chunk].views != 0)
-  for position, chunk in @chunks { @entries[chunk].position = u32(position) }
+fn DrawList.remove_all(edit self, taken: [ChunkId]) {
+  claim every chunk: Size {
+    @views(chunk) == if any one in taken { one == chunk } { 0 } else { (old self).views(chunk) }
+  }
+
+  for at, chunk in taken {
+    invariant @entries.size == (old @entries).size and every other, entry in @entries {
+      entry.position == (old @entries)[other].position
+        and entry.views
+          == if any one in taken[..at] { one == other } { 0 } else { (old @entries)[other].views }
+    }
+
+    @entries[chunk].views = 0
+  }
+
+  spec cleared = @entries
+  var kept = 0
+  for at in 0..@chunks.size {
+    invariant 0 <= kept <= at
+      and @chunks.size == (old @chunks).size
+      and @entries.size == cleared.size
+    invariant every i in at..@chunks.size { @chunks[i] == (old @chunks)[i] }
+    invariant every i in 0..kept {
+      @chunks[i] < cleared.size
+        and cleared[@chunks[i]].views != 0
+        and @entries[@chunks[i]].position == i
+        and cleared[@chunks[i]].position < at
+    }
+
+    invariant every other, entry in @entries {
+      entry.views == cleared[other].views
+        and (entry.views == 0
+          or cleared[other].position >= at
+          or (entry.position < kept and @chunks[entry.position] == other))
+    }
+
+    chunk = @chunks[at]
+    if @entries[chunk].views == 0 { continue }
+    (@chunks[kept], @entries[chunk].position) = (chunk, u32(kept))
+    kept += 1
+  }
+
+  @chunks.truncate(kept)
 }
 
 // The distance, and then what breaks a tie.

@@ -148,7 +148,8 @@ pub fn Grid.add_column(edit self, column: Column, ids: [u16]) -> ChunkId? {
   spec was = old self
   require ids.size == @column_volume()
   proved require is_sound(self) and @columns.bottom(column.x, column.z) is none
-  claim is_sound(self) and @keeps_lit_world(was)
+  claim is_sound(self) and @keeps_lit_world(was) and @keeps_other_columns(was, column)
+  claim if result is none { identical(@columns, was.columns) }
   claim every chunk: Size {
     if result is some(bottom) and bottom <= chunk < bottom + @chunks_high {
       @atlas().is_loaded(chunk)
@@ -170,6 +171,14 @@ pub fn Grid.add_column(edit self, column: Column, ids: [u16]) -> ChunkId? {
 
   @place(column, bottom)
   bottom
+}
+
+pub spec fn Grid.keeps_other_columns(self, was: Grid, column: Column) -> Bool {
+  every x: Int {
+    every z: Int {
+      (x == column.x and z == column.z) or @columns.bottom(x, z) == was.columns.bottom(x, z)
+    }
+  }
 }
 
 // The light, the links and the joined chunks' blocks are as they were.
@@ -207,7 +216,7 @@ inline fn Grid.place(edit self, column: Column, bottom: ChunkId) {
   proved require less.is_true() and less.matches(@links) and less.are_free(@vacant + [bottom])
   proved require less.is_free(bottom) and @columns.bottom(column.x, column.z) is none
   claim @atlas().is_true() and @atlas().matches(@links) and @atlas().are_free(@vacant)
-  claim differ_by_column(less, @atlas(), bottom)
+  claim differ_by_column(less, @atlas(), bottom) and @keeps_other_columns(old self, column)
 
   @columns.add(column, bottom)
   for y in 0..@chunks_high {
@@ -276,7 +285,8 @@ pub fn Grid.remove_column(edit self, column: Column) {
   spec was = old self
   spec first = was.atlas().id_at(column.x, 0, column.z)
   proved require is_sound(self)
-  claim is_sound(self) and @is_without(was, first)
+  claim is_sound(self) and @is_without(was, first) and @keeps_other_columns(was, column)
+  claim @columns.bottom(column.x, column.z) is none
 
   bottom = @columns.remove(column) else panic("the column is loaded")
   proof layout.columns_are_stacks(was.atlas(), was.links, column.x, column.z, bottom)

@@ -238,6 +238,8 @@ pub fn Repair.add_column(edit self, edit grid: Grid, column: Column, ids: [u16])
   claim @tracks(grid)
     and grid.keeps_lit_world(old grid)
     and @is_indexed() == (old self).is_indexed()
+  claim grid.keeps_other_columns(old grid, column)
+  claim result or identical(grid.columns, (old grid).columns)
 
   added = grid.add_column(column, ids)
   proof upkeep.loading_adds_no_needs(old grid, grid, :withdraw)
@@ -285,6 +287,8 @@ proof fn one_more_is_unlit(
 pub fn Repair.remove_column(edit self, edit grid: Grid, column: Column, bottom: ChunkId) {
   proved require @tracks(grid) and grid.columns.bottom(column.x, column.z) == bottom
   claim @tracks(grid) and grid.is_without(old grid, bottom)
+  claim grid.keeps_other_columns(old grid, column)
+    and grid.columns.bottom(column.x, column.z) is none
 
   proof layout.columns_are_stacks(grid.atlas(), grid.links, column.x, column.z, bottom)
   end = bottom + grid.chunks_high

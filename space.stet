@@ -37,6 +37,11 @@ pub spec fn Chunk.sees(self, block: Position) -> Bool {
   -1 <= block.x - 16 * @x <= 16 and -1 <= block.y - 16 * @y <= 16 and -1 <= block.z - 16 * @z <= 16
 }
 
+// Whether a chunk is in a column, or in one of the eight around it.
+pub spec fn Chunk.is_around(self, column: Column) -> Bool {
+  -1 <= @x - column.x <= 1 and -1 <= @z - column.z <= 1
+}
+
 pub inline fn column_of(chunk: Chunk) -> Column { Column { x: chunk.x, z: chunk.z } }
 
 // One of the 27 chunks in the cube around another, by x, then z, then y.

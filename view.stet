@@ -1,7 +1,7 @@
 // A chunk's *view* is its own blocks and those that touch it by a face, an edge or a corner.
 import ./grid { ChunkId, Grid, sky_chunk, void_chunk }
 import ./light { Light }
-import ./space { Chunk, chunk_side, column_of }
+import ./space { Chunk, Region, chunk_side, column_of }
 
 // A view is a cube of blocks with this many on each edge.
 pub const view_side = chunk_side + 2
@@ -42,4 +42,69 @@ fn chunks_around(grid: Grid, middle: Chunk) -> [ChunkId; 27] {
   }
 
   around
+}
+
+// A bit for each of the 27 chunks around one, by x, then z, then y.
+pub type Views = u32
+
+// The middle one.
+pub const own_number = 13
+pub const own_view: Views = 1 << own_number
+
+pub spec fn is_in_one_chunk(region: Region) -> Bool {
+  Region { low, high } = region
+  low.x.floor_div(16) == high.x.floor_div(16)
+    and low.y.floor_div(16) == high.y.floor_div(16)
+    and low.z.floor_div(16) == high.z.floor_div(16)
+}
+
+// Whether a region of one chunk reaches the view of number n of the 27 around it.
+pub spec fn reaches(region: Region, n: Int) -> Bool {
+  Region { low, high } = region
+  reaches_along(low.x, high.x, n % 3)
+    and reaches_along(low.y, high.y, n / 9)
+    and reaches_along(low.z, high.z, n / 3 % 3)
+}
+
+spec fn reaches_along(low: Int, high: Int, step: Int) -> Bool {
+  (step != 0 or low.floor_mod(16) == 0) and (step != 2 or high.floor_mod(16) == 15)
+}
+
+pub inline fn views_reached(region: Region) -> Views {
+  claim result != 0 and every n in 0..27 { has_bit(result, n) == reaches(region, n) }
+
+  Region { low, high } = region
+  views_beyond(
+    low.x & 15 == 0,
+    high.x & 15 == 15,
+    low.z & 15 == 0,
+    high.z & 15 == 15,
+    low.y & 15 == 0,
+    high.y & 15 == 15,
+  )
+}
+
+// Given the faces of a chunk that a region touches.
+inline fn views_beyond(
+  west: Bool,
+  east: Bool,
+  north: Bool,
+  south: Bool,
+  below: Bool,
+  above: Bool,
+) -> Views {
+  claim result != 0 by bits
+  claim every n in 0..27 {
+    has_bit(result, n)
+      == ((n % 3 != 0 or west)
+        and (n % 3 != 2 or east)
+        and (n / 3 % 3 != 0 or north)
+        and (n / 3 % 3 != 2 or south)
+        and (n / 9 != 0 or below)
+        and (n / 9 != 2 or above))
+  } by bits
+
+  row = u32(west) + 2 + 4 * u32(east)
+  square = row * (u32(north) + 8 + 64 * u32(south))
+  square * (u32(below) + 512 + 512 * 512 * u32(above))
 }
