@@ -199,8 +199,6 @@ pub fn World.update(edit self, allowance: Size) -> Update {
         @needs_drawing(chunk)
       }
     }
-  } by {
-    sight.is_in_its_place(@grid, block.x, block.y, block.z)
   }
 
   taken = @repair.run(edit @grid, allowance)

@@ -137,11 +137,8 @@ proof fn note_is_found(
   claim list.has(atlas, viewer)
 
   (dx, dy, dz) = (viewer.x - x + 1, viewer.y - y + 1, viewer.z - z + 1)
-  prove 0 <= dx < 3 and 0 <= dy < 3 and 0 <= dz < 3
   n = dx + 3 * dz + 9 * dy
   prove n % 3 == dx and n / 9 == dy and n / 3 % 3 == dz
-  prove reaches(region, n)
-  prove list.has_from(atlas, viewer, n)
 }
 
 // Adds all the chunks of a column, if it's loaded, and of the loaded ones around it.
@@ -160,7 +157,6 @@ pub fn DrawList.add_columns_around(edit self, grid: Grid, middle: Column) {
 
   bottoms = grid.columns_around(middle)
   for n, bottom in bottoms {
-    invariant @has_only_loaded(atlas) and @includes(old self)
     invariant every done in 0..n {
       every chunk in bottoms[done]..bottoms[done] + grid.chunks_high {
         bottoms[done] == 0 or has_bit(@views(chunk), own_number)
@@ -179,12 +175,7 @@ fn DrawList.add_column(edit self, grid: ProofOnly<Grid>, bottom: ChunkId, end: S
   claim @has_only_loaded(grid.atlas()) and @includes(old self)
   claim every chunk in bottom..end { has_bit(@views(chunk), own_number) }
 
-  for chunk in bottom..end {
-    invariant @has_only_loaded(grid.atlas()) and @includes(old self)
-    invariant every done in bottom..chunk { has_bit(@views(done), own_number) }
-
-    @add(u32(chunk), own_view)
-  }
+  for chunk in bottom..end { @add(u32(chunk), own_view) }
 }
 
 inline fn DrawList.add(edit self, chunk: ChunkId, views: Views) {
@@ -216,13 +207,7 @@ pub fn DrawList.remove_column(edit self, bottom: ChunkId, end: Size) {
     @views(chunk) == if bottom <= chunk < end { 0 } else { (old self).views(chunk) }
   }
 
-  for chunk in bottom..end {
-    invariant every other: Size {
-      @views(other) == if bottom <= other < chunk { 0 } else { (old self).views(other) }
-    }
-
-    @remove(u32(chunk))
-  }
+  for chunk in bottom..end { @remove(u32(chunk)) }
 }
 
 fn DrawList.remove(edit self, chunk: ChunkId) {
@@ -290,14 +275,6 @@ inline fn DrawList.pass_on(edit self, grid: Grid, chunk: ChunkId) {
       has_bit(others, n) or not has_bit(was.views(chunk), n) or is_listed(self, atlas, chunk, n)
     }
 
-    invariant every other: Size {
-      other == chunk
-        or @views(other) == was.views(other)
-        or @views(other) == was.views(other) | own_view
-    }
-
-    invariant @chunks.size >= was.chunks.size
-      and every at, other in was.chunks { @chunks[at] == other }
     decreases others
 
     place = chunk_around(grid.places[chunk], take_lowest_bit(edit others))
@@ -376,13 +353,10 @@ fn DrawList.ready_chunks(self, grid: Grid, repair: Repair, surrounded_only: Bool
   claim if wants_all { result == @chunks }
 
   var ready = List<ChunkId>(), last: Column? = none, verdict = false
-  for at, chunk in @chunks {
+  for chunk in @chunks {
     invariant if last is some(column) {
       if verdict { is_at_rest_around(grid, column.x, column.z) } else { not wants_all }
     }
-
-    invariant every one in ready { @views(one) != 0 and is_ready(grid, one) }
-    invariant if wants_all { ready == @chunks[..at] }
 
     column = column_of(grid.places[chunk])
     if last != column {
@@ -423,35 +397,17 @@ fn DrawList.remove_all(edit self, taken: [ChunkId]) {
     @views(chunk) == if any one in taken { one == chunk } { 0 } else { (old self).views(chunk) }
   }
 
-  for at, chunk in taken {
-    invariant @entries.size == (old @entries).size and every other, entry in @entries {
-      entry.position == (old @entries)[other].position
-        and entry.views
-          == if any one in taken[..at] { one == other } { 0 } else { (old @entries)[other].views }
-    }
-
-    @entries[chunk].views = 0
-  }
+  for chunk in taken { @entries[chunk].views = 0 }
 
   spec cleared = @entries
   var kept = 0
   for at in 0..@chunks.size {
-    invariant 0 <= kept <= at
-      and @chunks.size == (old @chunks).size
-      and @entries.size == cleared.size
     invariant every i in at..@chunks.size { @chunks[i] == (old @chunks)[i] }
     invariant every i in 0..kept {
       @chunks[i] < cleared.size
         and cleared[@chunks[i]].views != 0
         and @entries[@chunks[i]].position == i
         and cleared[@chunks[i]].position < at
-    }
-
-    invariant every other, entry in @entries {
-      entry.views == cleared[other].views
-        and (entry.views == 0
-          or cleared[other].position >= at
-          or (entry.position < kept and @chunks[entry.position] == other))
     }
 
     chunk = @chunks[at]

@@ -107,10 +107,6 @@ pub fn Grid.columns_around(self, middle: Column) -> [ChunkId; 9] {
 
   var bottoms = [void_chunk; 9]
   for n in 0..9 {
-    invariant every done in 0..n {
-      bottoms[done] == @atlas().id_at(middle.x + done % 3 - 1, 0, middle.z + done / 3 - 1)
-    }
-
     bottoms[n] =
       @find(Chunk { x: middle.x + n % 3 - 1, y: 0, z: middle.z + n / 3 - 1 }) else void_chunk
   }

@@ -155,6 +155,7 @@ pub fn Queue.has_column(self, lowest: Layer, highest: Layer) -> Bool {
   proved require @is_indexed()
   claim if @is_empty() { not result }
   claim every layer in lowest..highest + 1 { result or @strips(layer) == 0 } by {
+    // A layer between the two has a number between theirs, which are the same.
     columns_are_in_order(lowest, layer, @chunks_high)
     columns_are_in_order(layer, highest, @chunks_high)
   }

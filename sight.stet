@@ -118,7 +118,6 @@ pub proof fn rest_gives_dues(grid: Grid, x: Int, y: Int, z: Int) {
   claim has_due(grid, x, y, z)
 
   if not has_block(grid, x, y, z) { return }
-  is_in_its_place(grid, x, y, z)
   resting_chunk_gives_dues(grid, x, y, z)
 }
 
