@@ -5,7 +5,7 @@ SPEC.md is a brief, so these were decided here.
 - **Is sunlight still direct after it has been dimmed?** Taken as no. Only sky level 15 falls without fading, so below water or leaves it fades like any other light, even in open air.
 - **Does tinted glass color sunlight?** Taken as no. The sky has one level and no color, so glass can only dim it. It does color lamplight.
 - **Where is the sky, and what is beyond the loaded world?** The world is loaded in columns of one height, with full sunlight above each. A column that isn't loaded is dark, and no light crosses it.
-- **Is a block "changed to another material" if the new one treats light the same?** Taken as yes. Any other id counts, since stone and dirt look different though both are opaque.
+- **Is an empty chunk handed over when its own blocks have changed?** Taken as yes, once, and it counts toward the most that was asked for. Otherwise a chunk's last block would stay on the screen after it's dug out, against rule 12. That goes even for a block that was placed and removed between two takes, since it may have been drawn from the regions.
 
 ## Rules that must always hold
 1. Once the queues are empty, every level is what lighting the world from scratch would give, whatever was changed and however the work was split over frames, even in a column that was lit partway through a repair.
@@ -19,5 +19,7 @@ SPEC.md is a brief, so these were decided here.
 9. While a new column is waiting, new columns get at least one step in every eight. My changes get the rest, and never wait for the world to load. They may stop so that one chunk's turn can end: once they've taken 32,768 steps in that turn, they wait until it's over.
 10. A chunk that's called ready, or is handed to me, has its final light for the world as it stands, in all of its view.
 11. A loaded chunk is only kept from being ready by work that's left from a change, load or unload within two columns of its own.
-12. If I draw whatever I'm handed, then once the world is settled and there's nothing more to take, surrounded or not, nothing that I've drawn is stale and no loaded chunk is missing.
-13. Asking about one chunk costs the same in any size of world. Taking chunks does no lighting, and costs no time for those that aren't on the list.
+12. If I draw whatever I'm handed, then once the world is settled and there's nothing more to take, surrounded or not, nothing that I've drawn is stale and no loaded chunk is missing unless it's empty.
+13. Asking about one chunk costs the same in any size of world. Taking chunks does no lighting, and costs no time for those that aren't on the list. Empty chunks that are left out don't stay on it.
+14. A chunk that has anything to draw, even one block, is never left out as empty.
+15. Naming an invisible material changes no light, and no update's steps or regions.
