@@ -284,6 +284,27 @@ pub inline fn Blocks.id(self, layer: Layer, spot: Spot) -> u16 {
   if @has_high_bytes() { low | (u16(@high_bytes[slot][spot]) << 8) } else { low }
 }
 
+// Whether all of a chunk's blocks have one id.
+pub fn Blocks.is_chunk_full_of(self, lowest: Layer, id: u16) -> Bool {
+  shared = @full_of[id]
+  for slot in @slots[lowest..][..chunk_side] {
+    if shared != void_slot and slot == shared { continue }
+
+    // A layer that has been changed keeps its own slot, even if it's all alike again.
+    if not @is_slot_full_of(slot, id) { return false }
+  }
+
+  true
+}
+
+inline fn Blocks.is_slot_full_of(self, slot: u32, id: u16) -> Bool {
+  for n in 0..8 {
+    if without_id(~u32(0), @strip_ids(slot, n), id) != 0 { return false }
+  }
+
+  true
+}
+
 // Looks up a strip's materials. It seldom has more than one that's special, so each is looked up
 // once, and given to all of its blocks together.
 pub inline fn Blocks.tints(self, layer: Layer, n: StripNumber) -> Tints {

@@ -62,3 +62,32 @@ test "layers that are all alike share a slot, and the others' slots are reused" 
 
   expect blocks.low_bytes.size == 3
 }
+
+test "one block of another id keeps a chunk from being full, whether it was loaded or set" {
+  // In a wide world, the two ids differ in just one of their bytes.
+  (count, id, other) = each((2, 0, 1), (2, 1, 0), (300, 1, 257), (300, 257, 1), (300, 257, 256))
+  odd_one = each(0, 31, 32, 255, 256, 2000, 4095)
+  var blocks = Blocks.new(List.filled(count, Material.air()))
+  var ids = List.filled(2 * 4096, u16(id))
+  ids[odd_one] = u16(other)
+  blocks.make_room(32)
+  expect blocks.load(0, ids)
+  expect not blocks.is_chunk_full_of(0, u16(id)) and not blocks.is_chunk_full_of(0, u16(other))
+  expect blocks.is_chunk_full_of(16, u16(id)) and not blocks.is_chunk_full_of(16, u16(other))
+
+  blocks.set(odd_one / 256, odd_one % 256, u16(id))
+  blocks.set(16 + odd_one / 256, odd_one % 256, u16(other))
+  expect blocks.is_chunk_full_of(0, u16(id)) and not blocks.is_chunk_full_of(16, u16(id))
+}
+
+test "a chunk can be filled with an id that no layer was loaded with" {
+  var blocks = Blocks.new(samples)
+  blocks.make_room(16)
+  expect blocks.load(0, List.filled(4096, u16(1)))
+  for n in 0..4096 {
+    expect not blocks.is_chunk_full_of(0, 0)
+    blocks.set(n / 256, n % 256, 0)
+  }
+
+  expect blocks.is_chunk_full_of(0, 0)
+}
