@@ -66,7 +66,7 @@ pub data Update {
   is_settled: Bool,
 }
 
-pub type World { grid: Grid, repair: Repair, undrawn: DrawList }
+pub type World { grid: Grid, repair: Repair, undrawn: DrawList, invisible: MaterialId? }
   claim @repair.tracks(@grid) and @repair.is_indexed()
   claim @undrawn.has_only_loaded(@grid.atlas())
 
@@ -95,12 +95,17 @@ pub spec fn World.is_final(self, chunk: Chunk) -> Bool {
 }
 
 // Makes a world with no columns loaded. Its blocks' y will be from 0 to 16 * chunks_high - 1.
-pub fn World.new(materials: [Material], chunks_high: Int) -> World fails Problem {
+//
+// A chunk is *empty* if all of its own blocks have the `invisible` id, which is usually air's.
+// `take_chunks` leaves those out.
+pub fn World.new(materials: [Material], chunks_high: Int, invisible: MaterialId? = none) -> World
+    fails Problem {
   require 1 <= chunks_high <= 1 << 44  // A taller column's blocks wouldn't fit in a list.
 
   if materials.size > max_materials { fail :too_many_materials(materials.size) }
+  if invisible is some(id) and id >= materials.size { fail :unknown_material(id) }
   grid = Grid.new(materials, chunks_high)
-  World { repair: Repair.new(grid), grid, undrawn: DrawList.new() }
+  World { repair: Repair.new(grid), grid, undrawn: DrawList.new(), invisible }
 }
 
 // Adds a column, given the material of each of its blocks, in the order of
@@ -166,7 +171,9 @@ pub fn World.set_block(edit self, position: Position, id: MaterialId) fails Prob
   (layer, spot) = @grid.locate(position) else fail :not_loaded(position)
   if not @repair.set_block(edit @grid, layer, spot, id) { return }
   @repair.index_columns(proof_only(@grid))
-  @undrawn.add_region(proof_only(@grid), u32(layer >> 4), Region { low: position, high: position })
+  own = u32(layer >> 4)
+  @undrawn.add_region(proof_only(@grid), own, Region { low: position, high: position })
+  @undrawn.keep(own)
 }
 
 // Repairs the light, in at most `allowance` steps. A step is one visit to a strip of 32 blocks, or
@@ -242,7 +249,8 @@ pub fn World.is_ready(self, chunk: Chunk) -> Bool {
 //
 // A chunk needs drawing from when it's loaded until it's handed over. It needs it again when a
 // block in its view changes, a region reaches its view, or one of those eight is loaded or
-// unloaded.
+// unloaded. But an empty chunk is only handed over if one of its own blocks has changed, so that
+// what was drawn there can be removed. The others don't count toward `most`.
 pub fn World.take_chunks(
   edit self,
   near: Position,
@@ -259,7 +267,7 @@ pub fn World.take_chunks(
     }
   }
 
-  @undrawn.take_nearest(@grid, @repair, near.chunk(), most, surrounded_only)
+  @undrawn.take_nearest(@grid, @repair, near.chunk(), most, surrounded_only, @invisible)
 }
 
 // Returns none if the block is above or below the world, or its column isn't loaded.

@@ -1,9 +1,10 @@
 // The loaded chunks that need drawing.
 //
 // A change puts its own chunk on the list, with a note of the other views that it reached. Those
-// chunks are only looked up when some are taken, which keeps changes and updates quick.
+// chunks are only looked up when some are taken, which keeps changes and updates quick. That's
+// also when the empty ones are dropped.
 import ./bits { take_lowest_bit, without }
-import ./grid { ChunkId, Grid, void_chunk }
+import ./grid { ChunkId, Grid, lowest_layer, void_chunk }
 import ./layout { Atlas }
 import ./repair { Repair }
 import ./sight { is_at_rest_around }
@@ -16,8 +17,11 @@ data Entry { views: Views = 0, position: u32 = 0 }
 pub type DrawList {
   // In no particular order, though a column's are usually together.
   chunks: List<ChunkId> = [],
-  // One for each of the grid's chunks.
+  // These two have an item for each of the grid's chunks.
   entries: List<Entry> = [],
+  // A listed chunk is *kept* once one of its own blocks changes, or it's found not to be empty. It
+  // then stays until it's handed over or unloaded, and its blocks needn't be looked at again.
+  is_kept: List<Bool> = [],
 }
   claim every position, chunk in @chunks {
     @views(chunk) != 0 and @entries[chunk].position == position
@@ -63,7 +67,11 @@ pub fn DrawList.make_room(edit self, chunk_count: Size) {
   claim every chunk: Size { @views(chunk) == (old self).views(chunk) }
 
   @entries.grow_to(chunk_count, Entry {})
+  @is_kept.grow_to(chunk_count, false)
 }
+
+// Has a listed chunk handed over even if it's empty by then, since its old mesh would have to go.
+pub inline fn DrawList.keep(edit self, chunk: ChunkId) { @is_kept[chunk] = true }
 
 // Adds the chunks whose views are reached by a region of one chunk.
 pub inline fn DrawList.add_region(
@@ -219,6 +227,7 @@ fn DrawList.remove(edit self, chunk: ChunkId) {
   if views == 0 { return }
   @entries[@chunks[@chunks.size - 1]].position = position
   @entries[chunk].views = 0
+  @is_kept[chunk] = false
   _ = @chunks.swap_remove(position)
 }
 
@@ -320,6 +329,7 @@ pub fn DrawList.take_nearest(
   from: Chunk,
   most: Size,
   surrounded_only: Bool,
+  invisible: u16?,
 ) -> List<Chunk> {
   spec atlas = grid.atlas()
   proved require repair.tracks(grid) and repair.is_indexed() and @has_only_loaded(atlas)
@@ -338,11 +348,27 @@ pub fn DrawList.take_nearest(
   }
 
   @spell_out(grid)
+  if invisible is some(id) { @drop_empty(grid, id) }
   taken = nearest(@ready_chunks(grid, repair, surrounded_only), grid.places, from, most)
   @remove_all(taken)
   chunks = taken.map(chunk => grid.places[chunk])
   prove every id in taken { chunks.has(grid.places[id]) }
   chunks
+}
+
+// Even those that aren't ready or surrounded go, so that no later take has to pass over them.
+fn DrawList.drop_empty(edit self, grid: Grid, invisible: u16) {
+  var empty = List<ChunkId>()
+  for chunk in @chunks {
+    if @is_kept[chunk] { continue }
+    if grid.blocks.is_chunk_full_of(lowest_layer(chunk), invisible) {
+      empty.push(chunk)
+    } else {
+      @is_kept[chunk] = true
+    }
+  }
+
+  if not empty.is_empty() { @remove_all(empty) }
 }
 
 // It only asks once about each run of chunks that are in the same column.
@@ -397,7 +423,7 @@ fn DrawList.remove_all(edit self, taken: [ChunkId]) {
     @views(chunk) == if any one in taken { one == chunk } { 0 } else { (old self).views(chunk) }
   }
 
-  for chunk in taken { @entries[chunk].views = 0 }
+  for chunk in taken { (@entries[chunk].views, @is_kept[chunk]) = (0, false) }
 
   spec cleared = @entries
   var kept = 0
