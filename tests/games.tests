@@ -6,7 +6,13 @@ import ./scenes { air, at, each_block_in, stone }
 
 // A square of columns, whose lowest x and z are the corner's. The first two kinds are air and
 // stone.
-pub data Board { corner: Column, across: Int, chunks_high: Int, kinds: List<Kind> }
+pub data Board {
+  corner: Column,
+  across: Int,
+  chunks_high: Int,
+  kinds: List<Kind>,
+  invisible: MaterialId? = none,
+}
 
 // The middle column has four neighbors, and its middle chunk has six. With over 256 materials, an
 // id takes two bytes.
@@ -46,6 +52,7 @@ pub type Event = changed(Position) | relit(Region) | loaded(Column) | unloaded(C
 pub type Game {
   pub readonly board: Board,
   pub readonly world: World,
+  pub readonly steps: Int = 0,
   scene: Scene,
   drawn: List<Light>,
   // Whether a column has been loaded since the world was last settled.
@@ -57,7 +64,7 @@ pub type Game {
 // Most of the columns start out loaded, but not yet lit.
 pub fn Game.new(take board: Board, seed: Int) -> Game {
   scene = Scene.unloaded(16 * board.across, 16 * board.chunks_high, board.kinds)
-  world = World.new(board.kinds.map(material_of), board.chunks_high)
+  world = World.new(board.kinds.map(material_of), board.chunks_high, board.invisible)
   drawn = List.filled(scene.blocks.size, Light())
   var game = Game { board, world, scene, drawn, rng: random.new(seed) }
   for z in 0..game.board.across {
@@ -158,6 +165,19 @@ fn Game.set(edit self, block: Position, id: MaterialId) {
   if replace(edit @scene.blocks[@index(block)], id) != id { @events.push(:changed(block)) }
 }
 
+// Whether a chunk is loaded, and the plain version has only invisible blocks in it.
+pub fn Game.is_empty(self, chunk: Chunk) -> Bool {
+  invisible = @board.invisible else return false
+  for n in 0..4096 {
+    block = at(16 * chunk.x + n % 16, 16 * chunk.y + n / 256, 16 * chunk.z + n / 16 % 16)
+    if @scene.blocks[@index(block)] != invisible { return false }
+  }
+
+  true
+}
+
+pub fn Game.dig(edit self, block: Position) { @set(block, air) }
+
 pub fn Game.take_chunks(
   edit self,
   near: Position,
@@ -189,6 +209,7 @@ pub fn Game.play_a_move(edit self) {
 pub fn Game.update(edit self, allowance: Size) {
   update = @world.update(allowance)
   expect update.steps == allowance or (update.steps < allowance and update.is_settled)
+  @steps += update.steps
   var strips = 0, layers = 0
   for region in update.regions {
     expect region.low.chunk() == region.high.chunk()
