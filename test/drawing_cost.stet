@@ -1,4 +1,5 @@
 // Times asking about a chunk, and taking one, in a tiny world, a wide one and a high one.
+// Then it times takes in worlds of those sizes that are all sky.
 import blocklight { Chunk, Column, Material, MaterialId, Position, World }
 
 const stone: MaterialId = 0
@@ -52,6 +53,37 @@ fn time_to_ask(world: World) -> Duration {
   Clock.monotonic() - start
 }
 
+// It isn't lit, so none of it is ready.
+fn open_sky(across: Int, chunks_high: Int) -> World {
+  air: MaterialId = 0
+  var world = World.new([Material.air()], chunks_high, invisible: air)
+  blocks = List.filled(4096 * chunks_high, air)
+  for n in 0..across * across {
+    world.load_column(Column { x: n % across, z: n / across }, blocks)
+  }
+
+  world
+}
+
+// Only the first take should have to pass over the sky, even though it asks for nothing.
+fn time_to_take_nothing(edit world: World) -> Duration {
+  start = Clock.monotonic()
+  for _ in 0..200 { _ = world.take_chunks(block, 0, surrounded_only: true) }
+  Clock.monotonic() - start
+}
+
+fn sky_doesnt_pile_up(sizes: [(Int, Int)]) -> Bool {
+  var worlds = sizes.map(((across, chunks_high)) => open_sky(across, chunks_high))
+  unlit =
+    are_alike("takes of unlit sky", edit worlds, (edit world) => time_to_take_nothing(edit world))
+  for edit world in worlds {
+    while not world.update(100_000).is_settled {}
+  }
+
+  lit = are_alike("takes of lit sky", edit worlds, (edit world) => time_to_take_nothing(edit world))
+  unlit and lit
+}
+
 // The worlds take turns, and the best times count, so that a busy machine doesn't fail this.
 fn are_alike(
   what: Str,
@@ -73,5 +105,5 @@ fn main() -> u8 {
   takes_alike = are_alike("takes", edit worlds, (edit world) => time_to_take(edit world))
   for n, (across, chunks_high) in sizes { queue_far_work(edit worlds[n], across, chunks_high) }
   asks_alike = are_alike("questions", edit worlds, (edit world) => time_to_ask(world))
-  if takes_alike and asks_alike { 0 } else { 1 }
+  if takes_alike and asks_alike and sky_doesnt_pile_up(sizes) { 0 } else { 1 }
 }
