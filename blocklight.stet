@@ -69,6 +69,7 @@ pub data Update {
 pub type World { grid: Grid, repair: Repair, undrawn: DrawList, invisible: MaterialId? }
   claim @repair.tracks(@grid) and @repair.is_indexed()
   claim @undrawn.has_only_loaded(@grid.atlas())
+  claim every pub method { @invisible == old @invisible }
 
 // What the claims know of a block. Each is none if the block isn't loaded.
 pub spec fn World.material_of(self, block: Position) -> Material? {
@@ -88,6 +89,22 @@ pub spec fn World.needs_drawing(self, chunk: Chunk) -> Bool {
   @has_chunk(chunk) and @undrawn.has(@grid.atlas(), chunk)
 }
 
+// A block is loaded, and has anything to draw.
+pub spec fn World.is_visible(self, block: Position) -> Bool {
+  Position { x, y, z } = block
+  sight.has_block(@grid, x, y, z)
+    and not (@invisible is some(id) and sight.id_at(@grid, x, y, z) == id)
+}
+
+pub spec fn World.is_empty(self, chunk: Chunk) -> Bool {
+  @invisible is not none and every block: Position { not (chunk.has(block) and @is_visible(block)) }
+}
+
+// A chunk is on the list, and stays there until it's handed over or unloaded, even if it's empty.
+pub spec fn World.must_draw(self, chunk: Chunk) -> Bool {
+  @needs_drawing(chunk) and @undrawn.keeps(@grid.atlas().id_at(chunk.x, chunk.y, chunk.z))
+}
+
 // A chunk is loaded, and nothing in the nine columns around it needs a repair. proved.stet shows
 // that its view then has its final light.
 pub spec fn World.is_final(self, chunk: Chunk) -> Bool {
@@ -101,6 +118,9 @@ pub spec fn World.is_final(self, chunk: Chunk) -> Bool {
 pub fn World.new(materials: [Material], chunks_high: Int, invisible: MaterialId? = none) -> World
     fails Problem {
   require 1 <= chunks_high <= 1 << 44  // A taller column's blocks wouldn't fit in a list.
+  claim fails
+    == (materials.size > max_materials or (invisible is some(id) and id >= materials.size))
+  claim if succeeds { result.invisible == invisible }
 
   if materials.size > max_materials { fail :too_many_materials(materials.size) }
   if invisible is some(id) and id >= materials.size { fail :unknown_material(id) }
@@ -116,6 +136,10 @@ pub fn World.load_column(edit self, column: Column, blocks: [MaterialId]) fails 
         and ((old self).needs_drawing(chunk) or (succeeds and chunk.is_around(column))) {
       @needs_drawing(chunk)
     }
+  }
+
+  claim every chunk: Chunk {
+    if (old self).must_draw(chunk) { @must_draw(chunk) }
   }
 
   expected = @grid.column_volume()
@@ -137,6 +161,14 @@ pub fn World.unload_column(edit self, column: Column) -> ignorable Bool {
         and ((old self).needs_drawing(chunk) or (result and chunk.is_around(column))) {
       @needs_drawing(chunk)
     }
+  }
+
+  claim every chunk: Chunk {
+    if (old self).must_draw(chunk) and @has_chunk(chunk) { @must_draw(chunk) }
+  } by {
+    id = @grid.atlas().id_at(chunk.x, chunk.y, chunk.z)
+    prove id == 0 or id == (old @grid).atlas().id_at(chunk.x, chunk.y, chunk.z)
+    prove id == 0 or @grid.atlas().is_loaded(id)
   }
 
   bottom = @grid.columns.get(column) else return false
@@ -165,6 +197,12 @@ pub fn World.set_block(edit self, position: Position, id: MaterialId) fails Prob
     if (old self).needs_drawing(chunk) or (@has_chunk(chunk) and is_changed) {
       @needs_drawing(chunk)
     }
+  }
+
+  // No mesh outlasts its blocks, even if this was the last of them.
+  claim if @block_at(position) != (old self).block_at(position) { @must_draw(position.chunk()) }
+  claim every chunk: Chunk {
+    if (old self).must_draw(chunk) { @must_draw(chunk) }
   }
 
   @check_material(id)
@@ -196,6 +234,10 @@ pub fn World.update(edit self, allowance: Size) -> Update {
   // A chunk that isn't on the list has all the light in its view as it was.
   claim every chunk: Chunk {
     if (old self).needs_drawing(chunk) { @needs_drawing(chunk) }
+  }
+
+  claim every chunk: Chunk {
+    if (old self).must_draw(chunk) { @must_draw(chunk) }
   }
 
   claim every block: Position {
@@ -260,11 +302,18 @@ pub fn World.take_chunks(
   claim result.size <= most and every chunk in result { @is_final(chunk) }
   claim identical(@grid, old @grid) and identical(@repair, old @repair)
 
-  // No chunk leaves the list without being handed over, and a settled world holds none back.
+  // No chunk with a block to draw leaves the list without being handed over, and a settled world
+  // holds none back.
+  spec may_hold_back = result.size == most or surrounded_only or not (old self).is_settled()
   claim every chunk: Chunk {
-    if (old self).needs_drawing(chunk) and not result.has(chunk) {
-      @needs_drawing(chunk) and (result.size == most or surrounded_only or not @is_settled())
+    if (old self).needs_drawing(chunk) and not result.has(chunk) and not @is_empty(chunk) {
+      @needs_drawing(chunk) and may_hold_back
     }
+  }
+
+  // The same goes for one that was emptied.
+  claim every chunk: Chunk {
+    if (old self).must_draw(chunk) and not result.has(chunk) { @must_draw(chunk) and may_hold_back }
   }
 
   @undrawn.take_nearest(@grid, @repair, near.chunk(), most, surrounded_only, @invisible)
@@ -273,6 +322,7 @@ pub fn World.take_chunks(
 // Returns none if the block is above or below the world, or its column isn't loaded.
 pub fn World.block_at(self, position: Position) -> MaterialId? {
   claim (result is none) == (@material_of(position) is none)
+  claim @is_visible(position) == (result is some(id) and @invisible != id)
 
   (layer, spot) = try @grid.locate(position)
   @grid.blocks.id(layer, spot)

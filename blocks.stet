@@ -284,10 +284,20 @@ pub inline fn Blocks.id(self, layer: Layer, spot: Spot) -> u16 {
   if @has_high_bytes() { low | (u16(@high_bytes[slot][spot]) << 8) } else { low }
 }
 
+pub spec fn Blocks.has_only(self, first: Int, end: Int, id: Int) -> Bool {
+  every layer in first..end {
+    every spot in 0..256 { @id_of(layer, spot) == id }
+  }
+}
+
 // Whether all of a chunk's blocks have one id.
 pub fn Blocks.is_chunk_full_of(self, lowest: Layer, id: u16) -> Bool {
+  claim result == @has_only(lowest, lowest + 16, id)
+
   shared = @full_of[id]
-  for slot in @slots[lowest..][..chunk_side] {
+  for y, slot in @slots[lowest..][..chunk_side] {
+    invariant @has_only(lowest, lowest + y, id)
+
     if shared != void_slot and slot == shared { continue }
 
     // A layer that has been changed keeps its own slot, even if it's all alike again.
@@ -298,7 +308,11 @@ pub fn Blocks.is_chunk_full_of(self, lowest: Layer, id: u16) -> Bool {
 }
 
 inline fn Blocks.is_slot_full_of(self, slot: u32, id: u16) -> Bool {
+  claim result == every spot in 0..256 { @entry(slot, spot).id == id }
+
   for n in 0..8 {
+    invariant every spot in 0..32 * n { @entry(slot, spot).id == id }
+
     if without_id(~u32(0), @strip_ids(slot, n), id) != 0 { return false }
   }
 

@@ -34,6 +34,16 @@ pub spec fn DrawList.views(self, chunk: Int) -> Views {
   if 0 <= chunk < @entries.size { @entries[chunk].views } else { 0 }
 }
 
+pub spec fn DrawList.keeps(self, chunk: Int) -> Bool {
+  0 <= chunk < @is_kept.size and @is_kept[chunk]
+}
+
+// Whether a take may drop a chunk without handing it over.
+pub spec fn DrawList.can_drop(self, grid: Grid, invisible: u16?, chunk: Int) -> Bool {
+  id = invisible else return false
+  not @keeps(chunk) and grid.blocks.has_only(16 * chunk, 16 * chunk + 16, id)
+}
+
 pub spec fn DrawList.has_only_loaded(self, atlas: Atlas) -> Bool {
   every chunk: Size { @views(chunk) == 0 or atlas.is_loaded(chunk) }
 }
@@ -65,13 +75,18 @@ pub fn DrawList.new() -> DrawList {
 
 pub fn DrawList.make_room(edit self, chunk_count: Size) {
   claim every chunk: Size { @views(chunk) == (old self).views(chunk) }
+  claim every chunk: Size { @keeps(chunk) == (old self).keeps(chunk) }
 
   @entries.grow_to(chunk_count, Entry {})
   @is_kept.grow_to(chunk_count, false)
 }
 
 // Has a listed chunk handed over even if it's empty by then, since its old mesh would have to go.
-pub inline fn DrawList.keep(edit self, chunk: ChunkId) { @is_kept[chunk] = true }
+pub inline fn DrawList.keep(edit self, chunk: ChunkId) {
+  claim every other: Size { @keeps(other) == (other == chunk or (old self).keeps(other)) }
+
+  @is_kept[chunk] = true
+}
 
 // Adds the chunks whose views are reached by a region of one chunk.
 pub inline fn DrawList.add_region(
@@ -215,6 +230,10 @@ pub fn DrawList.remove_column(edit self, bottom: ChunkId, end: Size) {
     @views(chunk) == if bottom <= chunk < end { 0 } else { (old self).views(chunk) }
   }
 
+  claim every chunk: Size {
+    bottom <= chunk < end or @keeps(chunk) == (old self).keeps(chunk)
+  }
+
   for chunk in bottom..end { @remove(u32(chunk)) }
 }
 
@@ -222,6 +241,8 @@ fn DrawList.remove(edit self, chunk: ChunkId) {
   claim every other: Size {
     @views(other) == if other == chunk { 0 } else { (old self).views(other) }
   }
+
+  claim every other: Size { other == chunk or @keeps(other) == (old self).keeps(other) }
 
   Entry { views, position } = @entries[chunk]
   if views == 0 { return }
@@ -339,10 +360,13 @@ pub fn DrawList.take_nearest(
   }
 
   claim every chunk: Chunk {
-    if atlas.id_at(chunk.x, chunk.y, chunk.z) != 0
+    id = atlas.id_at(chunk.x, chunk.y, chunk.z)
+    if id != 0
         and (old self).has(atlas, chunk)
-        and not result.has(chunk) {
+        and not result.has(chunk)
+        and not (old self).can_drop(grid, invisible, id) {
       @has_from(atlas, chunk, own_number)
+        and (@keeps(id) or not (old self).keeps(id))
         and (result.size == most or surrounded_only or not repair.is_done())
     }
   }
@@ -358,8 +382,29 @@ pub fn DrawList.take_nearest(
 
 // Even those that aren't ready or surrounded go, so that no later take has to pass over them.
 fn DrawList.drop_empty(edit self, grid: Grid, invisible: u16) {
+  claim every chunk: Size {
+    if (old self).can_drop(grid, invisible, chunk) {
+      @views(chunk) == 0
+    } else {
+      @views(chunk) == (old self).views(chunk) and (@keeps(chunk) or not (old self).keeps(chunk))
+    }
+  }
+
   var empty = List<ChunkId>()
-  for chunk in @chunks {
+  for at, chunk in @chunks {
+    invariant every other: Size {
+      if (old self).can_drop(grid, invisible, other) {
+        not @keeps(other)
+      } else {
+        @keeps(other) or not (old self).keeps(other)
+      }
+    }
+
+    invariant every other in empty { (old self).can_drop(grid, invisible, other) }
+    invariant every other in @chunks[..at] {
+      empty.has(other) or not (old self).can_drop(grid, invisible, other)
+    }
+
     if @is_kept[chunk] { continue }
     if grid.blocks.is_chunk_full_of(lowest_layer(chunk), invisible) {
       empty.push(chunk)
@@ -421,6 +466,10 @@ fn nearest(take chunks: List<ChunkId>, places: [Chunk], from: Chunk, most: Size)
 fn DrawList.remove_all(edit self, taken: [ChunkId]) {
   claim every chunk: Size {
     @views(chunk) == if any one in taken { one == chunk } { 0 } else { (old self).views(chunk) }
+  }
+
+  claim every chunk: Size {
+    @keeps(chunk) == ((old self).keeps(chunk) and not any one in taken { one == chunk })
   }
 
   for chunk in taken { (@entries[chunk].views, @is_kept[chunk]) = (0, false) }

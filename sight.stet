@@ -24,6 +24,10 @@ pub spec fn material_at(grid: Grid, x: Int, y: Int, z: Int) -> Material? {
   grid.blocks.of(layer_at(grid, x, y, z), spot_at(x, z))
 }
 
+pub spec fn id_at(grid: Grid, x: Int, y: Int, z: Int) -> Int {
+  grid.blocks.id_of(layer_at(grid, x, y, z), spot_at(x, z))
+}
+
 // The sun is just above the world, and all else outside it is dark.
 pub spec fn light_at(grid: Grid, x: Int, y: Int, z: Int) -> Light {
   if has_block(grid, x, y, z) { return grid.light.of(layer_at(grid, x, y, z), spot_at(x, z)) }

@@ -32,6 +32,10 @@ pub data Chunk { x: Int, y: Int, z: Int }
 
 pub fn Position.chunk(self) -> Chunk { Chunk { x: @x >> 4, y: @y >> 4, z: @z >> 4 } }
 
+pub spec fn Chunk.has(self, block: Position) -> Bool {
+  0 <= block.x - 16 * @x < 16 and 0 <= block.y - 16 * @y < 16 and 0 <= block.z - 16 * @z < 16
+}
+
 // Whether a block is in a chunk, or touches it by a face, an edge or a corner.
 pub spec fn Chunk.sees(self, block: Position) -> Bool {
   -1 <= block.x - 16 * @x <= 16 and -1 <= block.y - 16 * @y <= 16 and -1 <= block.z - 16 * @z <= 16
