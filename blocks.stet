@@ -295,9 +295,7 @@ pub fn Blocks.is_chunk_full_of(self, lowest: Layer, id: u16) -> Bool {
   claim result == @has_only(lowest, lowest + 16, id)
 
   shared = @full_of[id]
-  for y, slot in @slots[lowest..][..chunk_side] {
-    invariant @has_only(lowest, lowest + y, id)
-
+  for slot in @slots[lowest..][..chunk_side] {
     if shared != void_slot and slot == shared { continue }
 
     // A layer that has been changed keeps its own slot, even if it's all alike again.
