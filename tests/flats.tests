@@ -20,7 +20,7 @@ pub const flat = List.filled_by(256 * 64, n => if n / 256 < 16 { stone } else { 
 
 pub fn chunk(x: Int, y: Int, z: Int) -> Chunk { Chunk { x, y, z } }
 
-pub fn no_land() -> World { World.new(materials, 4) }
+pub fn no_land(invisible: MaterialId? = none) -> World { World.new(materials, 4, invisible) }
 
 // The columns whose x and z are from -1 to 1, loaded but not yet lit.
 pub fn the_nine() -> World {

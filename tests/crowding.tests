@@ -1,0 +1,61 @@
+// Which chunks are handed over when there are more than were asked for.
+import blocklight { Chunk, Column, World }
+import ./flats { chunk, flat, lamp, no_land, the_nine_lit }
+import ./scenes { air, at, settle, stone }
+
+// Land that's been drawn, and then has a hole dug in it and a column added.
+fn dug_and_extended() -> World {
+  var world = no_land(invisible: air)
+  for n in 0..81 { world.load_column(Column { x: n % 9, z: n / 9 }, flat) }
+  _ = settle(edit world)
+  expect take_by_lamp(edit world, 1000).size == 81
+  world.set_block(at(88, 15, 72), air)
+  world.load_column(Column { x: 9, z: 4 }, flat)
+  world
+}
+
+fn switch_lamp(edit world: World) {
+  block = at(64, 16, 64)
+  world.set_block(block, if world.block_at(block) == lamp { stone } else { lamp })
+}
+
+fn take_by_lamp(edit world: World, most: Size) -> List<Chunk> {
+  world.take_chunks(at(64, 17, 66), most)
+}
+
+test "a lamp that switches in every frame leaves every eighth take to those that have waited" {
+  var world = dug_and_extended()
+  extra_take = each("none", "first", "last")
+  for frame in 1..=16 {
+    switch_lamp(edit world)
+    _ = world.update(5000)
+    if extra_take == "first" { expect take_by_lamp(edit world, 0).is_empty() }
+    expect take_by_lamp(edit world, 4) == match frame {
+      8 => [chunk(5, 0, 4), chunk(3, 0, 3), chunk(8, 0, 4), chunk(8, 0, 3)]
+      16 => [chunk(4, 1, 4), chunk(3, 0, 3), chunk(9, 0, 4), chunk(8, 0, 5)]
+      else => [chunk(4, 1, 4), chunk(4, 0, 4), chunk(4, 0, 3), chunk(3, 0, 4)]
+    }
+
+    if extra_take == "last" { expect take_by_lamp(edit world, 0).is_empty() }
+  }
+}
+
+test "so does one that fills two takes each time it switches" {
+  var world = dug_and_extended()
+  for frame in 1..=24 {
+    if frame % 2 == 1 { switch_lamp(edit world) }
+    _ = world.update(5000)
+    handed = take_by_lamp(edit world, 2)
+    if frame == 1 { expect handed == [chunk(4, 1, 4), chunk(4, 0, 4)] }
+    if frame == 2 { expect handed == [chunk(4, 0, 3), chunk(3, 0, 4)] }
+    if frame == 8 { expect handed == [chunk(5, 0, 4), chunk(3, 0, 3)] }
+    if frame == 16 { expect handed == [chunk(8, 0, 4), chunk(8, 0, 3)] }
+    expect handed.has(chunk(9, 0, 4)) == (frame == 24)
+  }
+}
+
+test "chunks that have waited equally long come in the same order, however few are taken" {
+  var singly = the_nine_lit(), together = the_nine_lit(), handed = List<Chunk>()
+  for _ in 0..36 { handed.append(singly.take_chunks(at(8, 20, 8), 1)) }
+  expect handed.size == 36 and handed == together.take_chunks(at(8, 20, 8), 36)
+}
