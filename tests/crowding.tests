@@ -1,6 +1,7 @@
 // Which chunks are handed over when there are more than were asked for.
 import blocklight { Chunk, Column, World }
-import ./flats { chunk, flat, lamp, no_land, the_nine_lit }
+import random
+import ./flats { chunk, dirt, flat, lamp, no_land, the_nine_lit }
 import ./scenes { air, at, settle, stone }
 
 // Land that's been drawn, and then has a hole dug in it and a column added.
@@ -58,4 +59,27 @@ test "chunks that have waited equally long come in the same order, however few a
   var singly = the_nine_lit(), together = the_nine_lit(), handed = List<Chunk>()
   for _ in 0..36 { handed.append(singly.take_chunks(at(8, 20, 8), 1)) }
   expect handed.size == 36 and handed == together.take_chunks(at(8, 20, 8), 36)
+}
+
+test "whatever keeps changing nearer, each chunk that stays ready is handed over in the end" (
+  seed: Int,
+) {
+  var world = the_nine_lit(), rng = random.new(seed), handed = Set<Chunk>()
+  player = at(rng.below(48) - 16, rng.below(64), rng.below(48) - 16)
+  machine = List.filled_by(1 + rng.below(20), _ => {
+    (at(rng.below(48) - 16, rng.below(16), rng.below(48) - 16), 1 + rng.below(3))
+  })
+
+  // Stone and dirt treat light the same, so all 36 chunks stay ready.
+  most = 1 + rng.below(4)
+  for time in 0..8 * 36 {
+    for (block, period) in machine {
+      world.set_block(block, if time / period % 2 == 0 { dirt } else { stone })
+    }
+
+    if rng.chance(0.2) { _ = world.take_chunks(player, 0) }
+    handed.extend(world.take_chunks(player, 1 + rng.below(most)))
+  }
+
+  expect handed.size == 36
 }

@@ -28,7 +28,9 @@ fn is_around(it: Chunk, column: Column) -> Bool {
 type Renderer {
   game: Game,
   loaded: Set<Column> = Set(),
-  undrawn: Set<Chunk> = Set(),
+  // The chunks that need drawing, and through how many takes each has.
+  undrawn: Map<Chunk, Int> = Map(),
+  crowded_takes: Int = 0,
   // The blocks that have changed since their chunks were loaded or handed over.
   changed: Set<Position> = Set(),
   // An empty chunk has no mesh.
@@ -53,7 +55,7 @@ fn Renderer.catch_up(edit self) {
 
       if not is_touched { continue }
       if @loaded.has(Column { x: it.x, z: it.z }) {
-        @undrawn.add(it)
+        _ = @undrawn.get_or_insert(it, 0)
       } else {
         @undrawn.swap_remove(it)
         @drawn.swap_remove(it)
@@ -64,18 +66,26 @@ fn Renderer.catch_up(edit self) {
 
 fn Renderer.draw(edit self, near: Position, most: Size, surrounded_only: Bool) {
   @catch_up()
+  @undrawn.retain((it, _) => @changed.any(block => block.chunk() == it) or not @game.is_empty(it))
   from = near.chunk()
-  expected = @undrawn
+  available = @undrawn.keys()
     .filter(it => @game.world.is_ready(it))
-    .keys()
     .filter(it => not surrounded_only or @loaded.count(column => is_around(it, column)) == 9)
-    .filter(it => @changed.any(block => block.chunk() == it) or not @game.is_empty(it))
     .sorted_by(it => {
       ((it.x - from.x).abs() + (it.y - from.y).abs() + (it.z - from.z).abs(), it.y, it.z, it.x)
     })
 
+  is_crowded = 1 <= most < available.size
+  if is_crowded { @crowded_takes += 1 }
+  preferred = if is_crowded and @crowded_takes % 8 == 0 {
+    available.sorted_by(it => -(@undrawn.get(it) else panic("it's on the list")))
+  } else {
+    available
+  }
+
   handed = @game.take_chunks(near, most, surrounded_only)
-  expect handed == expected.first_items(most)
+  expect handed == available.filter(it => preferred.first_items(most).has(it))
+  for it in @undrawn.keys() { @undrawn.increment(it) }
   for it in handed {
     @undrawn.swap_remove(it)
     @changed.retain(block => block.chunk() != it)
@@ -87,8 +97,12 @@ fn Renderer.mesh(self, it: Chunk) -> List<Light>? {
   if @game.is_empty(it) { none } else { @game.world.view_light(it) }
 }
 
+fn anywhere(edit rng: Rng) -> Position {
+  at(rng.below(96) - 16, rng.below(96) - 16, rng.below(96) - 16)
+}
+
 fn Renderer.draw_from_anywhere(edit self, edit rng: Rng) {
-  near = at(rng.below(96) - 16, rng.below(96) - 16, rng.below(96) - 16)
+  near = anywhere(edit rng)
   @draw(near, [0, 1, 5, 100, 100][rng.below(5)], surrounded_only: rng.chance(0.3))
 }
 
@@ -132,6 +146,21 @@ test "empty chunks are left out, and no mesh outlasts its blocks" (seed: Int) {
 
     if rng.chance(0.6) { renderer.game.update([100, 1 << 20][rng.below(2)]) }
     if rng.chance(0.6) { renderer.draw_from_anywhere(edit rng) }
+  }
+
+  renderer.finish()
+}
+
+test "every eighth crowded take picks those that have waited through the most takes" (seed: Int) {
+  set_time_limit(120s)
+  board = Board { ..board_at_origin(seed), invisible: if seed % 2 == 0 { air } else { none } }
+  var renderer = Renderer { game: Game.new(board, seed) }, rng = random.new(seed)
+  for _ in 0..100 {
+    renderer.game.play_a_move()
+    if rng.chance(0.3) { renderer.game.update(1 << 20) }
+    for _ in 0..rng.below(3) {
+      renderer.draw(anywhere(edit rng), rng.below(4), surrounded_only: rng.chance(0.3))
+    }
   }
 
   renderer.finish()
