@@ -2,10 +2,10 @@
 
 ## Open questions
 SPEC.md is a brief, so these were decided here.
+- **Should takes with and without `surrounded_only` be counted apart?** Taken as no, since it's every eighth crowded take that picks the longest waits. But that can defeat rule 16. If a game makes one take of each kind in every frame, and a machine keeps both crowded, the eighth is always of the same kind. If that's the one with `surrounded_only`, a chunk at the world's edge is never picked. Counting the two kinds apart would mend it.
 - **Is sunlight still direct after it has been dimmed?** Taken as no. Only sky level 15 falls without fading, so below water or leaves it fades like any other light, even in open air.
 - **Does tinted glass color sunlight?** Taken as no. The sky has one level and no color, so glass can only dim it. It does color lamplight.
 - **Where is the sky, and what is beyond the loaded world?** The world is loaded in columns of one height, with full sunlight above each. A column that isn't loaded is dark, and no light crosses it.
-- **Is an empty chunk handed over when its own blocks have changed?** Taken as yes, once, and it counts toward the most that was asked for. Otherwise a chunk's last block would stay on the screen after it's dug out, against rule 12. That goes even for a block that was placed and removed between two takes, since it may have been drawn from the regions.
 
 ## Rules that must always hold
 1. Once the queues are empty, every level is what lighting the world from scratch would give, whatever was changed and however the work was split over frames, even in a column that was lit partway through a repair.
@@ -23,3 +23,4 @@ SPEC.md is a brief, so these were decided here.
 13. Asking about one chunk costs the same in any size of world. Taking chunks does no lighting, and costs no time for those that aren't on the list. Empty chunks that are left out don't stay on it.
 14. A chunk that has anything to draw, even one block, is never left out as empty.
 15. Naming an invisible material changes no light, and no update's steps or regions.
+16. If I keep taking, surrounded or not, a chunk that needs drawing and stays ready is handed to me in the end, whatever blinks nearer.

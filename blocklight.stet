@@ -289,6 +289,10 @@ pub fn World.is_ready(self, chunk: Chunk) -> Bool {
 // to the lowest y, then z, then x. A chunk is surrounded if the eight columns around its own are
 // loaded.
 //
+// A take is crowded if `most` is above 0, and it has more than that to choose from. It then picks
+// the nearest, except that every eighth crowded take picks those that have needed drawing through
+// the most takes, and the nearest among equals.
+//
 // A chunk needs drawing from when it's loaded until it's handed over. It needs it again when a
 // block in its view changes, a region reaches its view, or one of those eight is loaded or
 // unloaded. But an empty chunk is only handed over if one of its own blocks has changed, so that
@@ -316,7 +320,7 @@ pub fn World.take_chunks(
     if (old self).must_draw(chunk) and not result.has(chunk) { @must_draw(chunk) and may_hold_back }
   }
 
-  @undrawn.take_nearest(@grid, @repair, near.chunk(), most, surrounded_only, @invisible)
+  @undrawn.take_ready(@grid, @repair, near.chunk(), most, surrounded_only, @invisible)
 }
 
 // Returns none if the block is above or below the world, or its column isn't loaded.

@@ -11,8 +11,13 @@ import ./sight { is_at_rest_around }
 import ./space { Chunk, Column, Position, Region, chunk_around, column_of }
 import ./view { Views, is_in_one_chunk, own_number, own_view, reaches, views_reached }
 
-// A chunk is on the list if it has any views.
-data Entry { views: Views = 0, position: u32 = 0 }
+// A take is *crowded* if it asks for some of the chunks that it could hand over, but not all. One
+// in this many picks those that have waited longest, since a machine's may always be the nearest.
+const crowded_takes_per_round = 8
+
+// A chunk is on the list if it has any views. `since` is how many takes had ended when it got
+// there.
+data Entry { views: Views = 0, position: u32 = 0, since: Size = 0 }
 
 pub type DrawList {
   // In no particular order, though a column's are usually together.
@@ -22,6 +27,8 @@ pub type DrawList {
   // A listed chunk is *kept* once one of its own blocks changes, or it's found not to be empty. It
   // then stays until it's handed over or unloaded, and its blocks needn't be looked at again.
   is_kept: List<Bool> = [],
+  takes: Size = 0,
+  crowded_takes: Size = 0,
 }
   claim every position, chunk in @chunks {
     @views(chunk) != 0 and @entries[chunk].position == position
@@ -217,7 +224,7 @@ inline fn DrawList.add(edit self, chunk: ChunkId, views: Views) {
 
   edit entry = @entries[chunk]
   if entry.views == 0 {
-    entry.position = u32(@chunks.size)
+    (entry.position, entry.since) = (u32(@chunks.size), @takes)
     @chunks.push(chunk)
   }
 
@@ -244,7 +251,7 @@ fn DrawList.remove(edit self, chunk: ChunkId) {
 
   claim every other: Size { other == chunk or @keeps(other) == (old self).keeps(other) }
 
-  Entry { views, position } = @entries[chunk]
+  Entry { views, position, since: _ } = @entries[chunk]
   if views == 0 { return }
   @entries[@chunks[@chunks.size - 1]].position = position
   @entries[chunk].views = 0
@@ -342,8 +349,8 @@ spec fn around(atlas: Atlas, chunk: Int, n: Int) -> Int {
   atlas.id_at(x + n % 3 - 1, y + n / 9 - 1, z + n / 3 % 3 - 1)
 }
 
-// Of the chunks that are ready, removes and returns the nearest few, in order.
-pub fn DrawList.take_nearest(
+// Of the chunks that are ready, removes a few, and returns them nearest first.
+pub fn DrawList.take_ready(
   edit self,
   grid: Grid,
   repair: Repair,
@@ -373,8 +380,9 @@ pub fn DrawList.take_nearest(
 
   @spell_out(grid)
   if invisible is some(id) { @drop_empty(grid, id) }
-  taken = nearest(@ready_chunks(grid, repair, surrounded_only), grid.places, from, most)
+  taken = @pick(@ready_chunks(grid, repair, surrounded_only), grid.places, from, most)
   @remove_all(taken)
+  @takes += 1
   chunks = taken.map(chunk => grid.places[chunk])
   prove every id in taken { chunks.has(grid.places[id]) }
   chunks
@@ -446,16 +454,43 @@ spec fn is_ready(grid: Grid, chunk: ChunkId) -> Bool {
   chunk < grid.places.size and is_at_rest_around(grid, grid.places[chunk].x, grid.places[chunk].z)
 }
 
-fn nearest(take chunks: List<ChunkId>, places: [Chunk], from: Chunk, most: Size) -> List<ChunkId> {
-  claim result.size <= most and every chunk in result { (old chunks).has(chunk) }
+// Returns the nearest few, or in some crowded takes those that have waited longest.
+fn DrawList.pick(
+  edit self,
+  take ready: List<ChunkId>,
+  places: [Chunk],
+  from: Chunk,
+  most: Size,
+) -> List<ChunkId> {
+  claim result.size <= most and every chunk in result { (old ready).has(chunk) }
+  claim result.size == most or every chunk in old ready { result.has(chunk) }
+
+  if 0 < most < ready.size {
+    @crowded_takes += 1
+    if @crowded_takes % crowded_takes_per_round == 0 {
+      ready = first_few(ready, most, chunk => (@entries[chunk].since, rank(places[chunk], from)))
+    }
+  }
+
+  first_few(ready, most, chunk => rank(places[chunk], from))
+}
+
+// Returns the chunks that have the lowest keys, in order.
+fn first_few<Key: Ordered>(
+  take chunks: List<ChunkId>,
+  most: Size,
+  key: fn(ChunkId) -> Key,
+) -> List<ChunkId> {
+  claim result.size == min(most, (old chunks).size)
+  claim every chunk in result { (old chunks).has(chunk) }
   claim result.size == most or every chunk in old chunks { result.has(chunk) }
 
-  var rest = Heap.of(chunks, (a, b) => rank(places[a], from) < rank(places[b], from))
+  var rest = Heap.of(chunks, (a, b) => key(a) < key(b))
   var taken = List<ChunkId>()
   while taken.size < most {
     invariant taken.size <= most and is_permutation(taken + rest.items(), old chunks)
 
-    taken.push(rest.pop((a, b) => rank(places[a], from) < rank(places[b], from)) else break)
+    taken.push(rest.pop((a, b) => key(a) < key(b)) else break)
   }
 
   taken
