@@ -7,7 +7,7 @@ pub const lamp: MaterialId = 3
 pub const candle: MaterialId = 4
 pub const dirt: MaterialId = 5
 
-const materials = [
+pub const materials = [
   Material.air(),
   Material.opaque(),
   Material.air().glowing(14, 9, 3),
