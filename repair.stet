@@ -21,7 +21,7 @@ import ./lightmap { Lightmap }
 import ./material { may_be_darker }
 import ./queue { Queue, Waiting }
 import ./sight { is_at_rest, is_at_rest_around, is_chunk_at_rest }
-import ./space { Column, Region, chunk_side }
+import ./space { Chunk, Column, Region, chunk_side }
 import ./strip
 import ./upkeep { can_all_leave, has_only_joined }
 import ./visit { Task }
@@ -54,6 +54,7 @@ pub type Repair {
   pub readonly spreads: Queue,
   // The light of the chunk that was joined last, on its way in or out.
   pub readonly first_spreads: Queue,
+  last_joined: Chunk = Chunk { x: 0, y: 0, z: 0 },
   new_columns: Deque<Unlit> = Deque(),
   // The steps that have gone toward the next join, so that any allowance gets there in the end.
   saved_steps: Size = 0,
@@ -462,6 +463,7 @@ fn Repair.join_next_chunk(edit self, edit grid: Grid) {
   chunk = column.top
   if chunk == column.bottom { @new_columns.pop_front() } else { column.top -= 1 }
   grid.join(chunk)
+  @last_joined = grid.places[chunk]
   proof one_more_is_joined(
     (old @new_columns).items(),
     @new_columns.items(),
@@ -517,7 +519,21 @@ simd fn Repair.spread_first_light(edit self, edit grid: Grid, allowance: Size) -
   claim @tracks(grid) and records((old self).changes, @changes, (old grid).light, grid.light)
   claim result <= allowance and @keeps_others(old self, :first_spreads)
 
+  // However large a change is, a turn can't be drawn into it.
+  claim if (old self).has_changes() { only_differ_around(@last_joined, old grid, grid) }
+
   @work_through(edit grid, :first_spreads, allowance)
+}
+
+// The light is the same outside a chunk and the 26 around it.
+spec fn only_differ_around(middle: Chunk, a: Grid, b: Grid) -> Bool {
+  every layer in 0..16 * a.places.size {
+    every spot in 0..256 {
+      Chunk { x, y, z } = a.places[layer / 16]
+      (-1 <= x - middle.x <= 1 and -1 <= y - middle.y <= 1 and -1 <= z - middle.z <= 1)
+        or a.light.of(layer, spot) == b.light.of(layer, spot)
+    }
+  }
 }
 
 // A job neither starts nor ends another, except that withdrawals can call for spreads.
