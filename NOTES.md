@@ -16,7 +16,7 @@ SPEC.md is a brief, so these were decided here.
 6. I'm told of every block whose light changed, so nothing that I've drawn goes stale.
 7. Changing a block costs work only where it affects the light, however large the world is.
 8. Every column that I load gets its light, however long I go on changing blocks elsewhere. Only light that the unfinished changes can reach may be wrong.
-9. While a new column is waiting, new columns get at least one step in every eight. My changes get the rest, and never wait for the world to load. They may stop so that one chunk's turn can end: once they've taken 32,768 steps in that turn, they wait until it's over.
+9. While a new column is waiting, new columns get at least one step in every eight. My changes get the rest, and never wait for the world to load. They may stop so that one chunk's turn can end: once they've taken 32,768 steps in that turn, they wait until it's over. That wait has a limit, and so has what a change adds to a turn, however large the change is.
 10. A chunk that's called ready, or is handed to me, has its final light for the world as it stands, in all of its view.
 11. A loaded chunk is only kept from being ready by work that's left from a change, load or unload within two columns of its own.
 12. If I draw whatever I'm handed, then once the world is settled and there's nothing more to take, surrounded or not, nothing that I've drawn is stale and no loaded chunk is missing unless it's empty.

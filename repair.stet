@@ -34,8 +34,8 @@ const steps_per_share = 8
 
 // A machine beside a new chunk can keep giving its visits fresh light to carry, so that they never
 // end. So once changes have taken this many steps in one chunk's turn, they stop until it's over.
-// Levels then only rise, and it has to end. By then the chunk has had 4,600 steps, and by itself
-// even one that's full of caves and lamps takes about 3,400.
+// Levels then only rise, and only in 27 chunks, so it soon ends. By then the chunk has had 4,600
+// steps, and by itself even one that's full of caves and lamps takes about 3,400.
 const most_interruptions = 1 << 15
 
 // The chunks of a new column that haven't been joined to the others. They're dark, and no light
@@ -536,10 +536,11 @@ spec fn only_differ_around(middle: Chunk, a: Grid, b: Grid) -> Bool {
   }
 }
 
-// A job neither starts nor ends another, except that withdrawals can call for spreads.
+// A job doesn't give the other side work if it had none, or finish its work. Only withdrawals
+// affect withdrawals.
 spec fn Repair.keeps_others(self, was: Repair, job: Job) -> Bool {
   (job is :withdrawals or @withdrawals.is_empty() == was.withdrawals.is_empty())
-    and (job is not :first_spreads or @spreads.is_empty() == was.spreads.is_empty())
+    and (job is not :first_spreads or @has_changes() == was.has_changes())
     and (job is :first_spreads or @first_spreads.is_empty() == was.first_spreads.is_empty())
 }
 
@@ -556,11 +557,18 @@ inline fn Repair.work_through(edit self, edit grid: Grid, job: Job, allowance: S
   claim @tracks(grid) and records(old @changes, @changes, (old grid).light, grid.light)
   claim result <= allowance and (result == 0 or @queue(job).is_empty())
   claim @keeps_others(old self, job)
+  claim if job is :first_spreads and (old self).has_changes() {
+    only_differ_around(@last_joined, old grid, grid)
+  }
 
   var left = allowance
   while left > 0 and @queue(job).first() is some(waiting) {
-    if job is :spreads and @first_spreads.has_layer(waiting.layer) {
+    layer = waiting.layer
+    if job is :spreads and @first_spreads.has_layer(layer) and @is_in_reach(grid, layer) {
       @hand_over(proof_only(grid), waiting)
+      left -= 1
+    } else if job is :first_spreads and @has_changes() and not @is_in_reach(grid, layer) {
+      @hand_back(proof_only(grid), waiting)
       left -= 1
     } else {
       left -= @visit_first(edit grid, job, waiting, left)
@@ -568,6 +576,13 @@ inline fn Repair.work_through(edit self, edit grid: Grid, job: Job, allowance: S
   }
 
   left
+}
+
+// Whether a layer is in the new chunk or the 26 around it. The chunk's own light gets no further,
+// since it goes at most 14 blocks, and the sun can't fall into the next chunk until that's joined.
+inline fn Repair.is_in_reach(self, grid: Grid, layer: Layer) -> Bool {
+  (Chunk { x, y, z }, middle) = (grid.places[layer >> 4], @last_joined)
+  max((x - middle.x).abs(), max((y - middle.y).abs(), (z - middle.z).abs())) <= 1
 }
 
 // Leaves a change's spread to the new chunk that's waiting for the same layer. A visit can't tell
@@ -581,6 +596,18 @@ fn Repair.hand_over(edit self, grid: ProofOnly<Grid>, waiting: Waiting) {
   @spreads.set_first(0)
 }
 
+// Light that's out of the new chunk's reach is a change's, and would lead the turn on through all
+// of that change, so it goes back to them. But if no change is waiting it's the last of their
+// light, and the turn finishes it. It would otherwise wait while columns use the steps that changes
+// left.
+fn Repair.hand_back(edit self, grid: ProofOnly<Grid>, waiting: Waiting) {
+  proved require @tracks(grid) and @first_spreads.first() == waiting and @has_changes()
+  claim @tracks(grid) and @keeps_others(old self, :first_spreads)
+
+  @spreads.push(waiting.layer, waiting.strips, waiting.origin)
+  @first_spreads.set_first(0)
+}
+
 // Visits the layer that's first in a queue, and returns the number of steps that it took.
 inline fn Repair.visit_first(
   edit self,
@@ -592,6 +619,11 @@ inline fn Repair.visit_first(
   proved require @tracks(grid) and @queue(job).first() == waiting
   claim @tracks(grid) and records(old @changes, @changes, (old grid).light, grid.light)
   claim result <= allowance and @keeps_others(old self, job)
+  claim every other: Layer {
+    every spot in 0..256 {
+      other == waiting.layer or grid.light.of(other, spot) == (old grid).light.of(other, spot)
+    }
+  }
 
   task = job.task
   (layer, origin, around) = (waiting.layer, waiting.origin, grid.around(waiting.layer))
