@@ -10,6 +10,11 @@ const high_flat = List.filled_by(256 * 256, n => if n / 256 < 16 { stone } else 
 const far_torch = at(1608, 16, 1608)
 const by_far_torch = at(1608, 16, 1612)
 
+fn set_roof(edit world: World, across: Int, id: MaterialId) {
+  roof = Region { low: at(0, 248, 0), high: at(16 * across - 1, 248, 16 * across - 1) }
+  each_block_in(roof, block => world.set_block(block, id))
+}
+
 // Land that's 16 chunks high and so many columns across, whose roof has just been removed. Then a
 // column was loaded beside it, and another far away.
 fn unroofed(across: Int) -> World {
@@ -22,8 +27,7 @@ fn unroofed(across: Int) -> World {
   world.load_column(far_torch.column(), high_flat)
   world.set_block(far_torch, torch)
   _ = settle(edit world)
-  roof = Region { low: at(0, 248, 0), high: at(16 * across - 1, 248, 16 * across - 1) }
-  each_block_in(roof, block => world.set_block(block, air))
+  set_roof(edit world, across, air)
   world.load_column(Column { x: -1, z: 0 }, high_flat)
   world.load_column(Column { x: -100, z: 0 }, high_flat)
   world
@@ -43,6 +47,19 @@ test "a far torch that's broken meanwhile goes out" {
   world.set_block(far_torch, air)
   for _ in 0..20 { _ = world.update(5000) }
   expect world.light_at(by_far_torch) == Light(15)
+}
+
+test "a far torch is lit while a large roof's shadow falls, and while it's filled in" {
+  var world = unroofed(16)
+  world.set_block(far_torch, air)
+  _ = settle(edit world)
+  set_roof(edit world, 16, stone)
+
+  // The shadow takes about 490,000 steps to fall, and as many to be filled in from the sides.
+  _ = world.update(each(0, 250_000, 600_000))
+  world.set_block(far_torch, torch)
+  for _ in 0..20 { _ = world.update(500) }
+  expect world.light_at(by_far_torch) == Light(15, 10, 5, 0) and world.is_ready(far_torch.chunk())
 }
 
 const hall_length = 400
