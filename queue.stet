@@ -11,6 +11,11 @@ pub data Waiting { layer: Layer, strips: u8, origin: StripNumber }
 // In chunks.
 type ColumnHeight = Int where 1 <= it <= 1 << 44
 
+// A machine can add strips to a layer as fast as a small allowance visits them. So a layer that's
+// still unfinished after this many steps goes to the back. Sending it there at once would put its
+// falling sunlight behind its neighbors', which doubles the work of removing a roof.
+const most_steps_in_front = 16
+
 pub type Queue {
   // The layers are in slots[head..tail], each as 8 * layer + origin.
   slots: List<Size> = [],
@@ -24,7 +29,10 @@ pub type Queue {
   // for those too would make updates a tenth slower.
   last_slots: List<Size> = [],
   indexed: Size = 0,
+  // The steps that have gone to unfinished visits since a layer last left the front.
+  steps_in_front: Size = 0,
 }
+  claim @steps_in_front < most_steps_in_front
   claim @head <= @tail <= @slots.size
   claim every at in @head..@tail { @slots[at] / 8 < @waiting.size }
   // A layer is in line once if any of its strips is waiting, and otherwise not at all.
@@ -184,6 +192,21 @@ pub inline fn Queue.set_first(edit self, strips: u8) {
 
   @waiting[@slots[@head] >> 3] = strips
   @head += Int(strips == 0)
+  if strips == 0 { @steps_in_front = 0 }
+}
+
+// Counts the steps of a visit that didn't finish the first layer, which may then lose its place.
+pub fn Queue.charge_first(edit self, steps: Size) {
+  proved require not @is_empty()
+  claim not @is_empty() and every layer: Layer { @strips(layer) == (old self).strips(layer) }
+
+  if @steps_in_front + steps < most_steps_in_front {
+    @steps_in_front += steps
+  } else {
+    Waiting { layer, strips, origin } = @first() else panic("a layer is waiting")
+    @set_first(0)
+    @push(layer, strips, origin)
+  }
 }
 
 // Adds some of a layer's strips, or perhaps none.

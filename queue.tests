@@ -54,6 +54,21 @@ test "a queue that's never empty doesn't keep growing" {
   expect queue.slots.size < 10
 }
 
+test "a layer that's never finished goes to the back after 16 steps, with its strips" {
+  var queue = Queue.new(1)
+  queue.make_room(8)
+  line = [
+    Waiting { layer: 3, strips: 0b101, origin: 2 },
+    Waiting { layer: 5, strips: 1, origin: 0 },
+  ]
+  for waiting in line { queue.push(waiting.layer, waiting.strips, waiting.origin) }
+  steps = each(1, 4, 16)
+  for visit in 0..100 {
+    expect queue.first() == line[visit * steps / 16 % 2]
+    queue.charge_first(steps)
+  }
+}
+
 // Three columns, each 2 chunks high, have the layers from 32 to 127.
 type Place = Int where 0 <= it < 3
 type Move = push(Place, u8) | pop | retire(Place) | ask

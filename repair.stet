@@ -635,6 +635,7 @@ inline fn Repair.visit_first(
 
   outcome = visit.visit(edit grid, task, waiting, around, allowance)
   @queue(job).set_first(outcome.unfinished)
+  if outcome.unfinished != 0 { @queue(job).charge_first(outcome.steps) }
   if outcome.xs == 0 {
     proof dues.same_light_has_same_needs(old grid, grid)
     return outcome.steps
