@@ -43,8 +43,8 @@ type Audit { snapshots: Map<Place, Snapshot> = Map() }
 // Reading the ids is slow, and only `has_new_blocks` does it.
 fn Audit.check(edit self, world: World, has_new_blocks: Bool) {
   var withdrawals = drained(world.repair.withdrawals), spreads = drained(world.repair.spreads)
-  for layer, strips in drained(world.repair.first_spreads) {
-    spreads.get_or_insert(layer, 0) |= strips
+  for queue in [world.repair.refills, world.repair.first_spreads] {
+    for layer, strips in drained(queue) { spreads.get_or_insert(layer, 0) |= strips }
   }
 
   var before = replace(edit @snapshots, Map()), changed = List<Place>()

@@ -38,19 +38,26 @@ const steps_per_share = 8
 // steps, and by itself even one that's full of caves and lamps takes about 3,400.
 const most_interruptions = 1 << 15
 
+// A run of withdrawals is long after this many steps. Breaking a lamp takes about 700.
+const long_run = 2048
+
 // The chunks of a new column that haven't been joined to the others. They're dark, and no light
 // reaches them.
 data Unlit { bottom: ChunkId, top: ChunkId }
 
-// The three queues. A new chunk's light has its own, so that it doesn't depend on the changes'.
+// The four queues. A new chunk's light has its own, so that it doesn't depend on the changes'.
+// Refills are the spreads that a long run of withdrawals calls for. A large shadow piles them up,
+// so they're kept out of the other changes' way.
 table Job       | task: Task {
   withdrawals   | :withdraw
+  refills       | :spread
   spreads       | :spread
   first_spreads | :spread
 }
 
 pub type Repair {
   pub readonly withdrawals: Queue,
+  pub readonly refills: Queue,
   pub readonly spreads: Queue,
   // The light of the chunk that was joined last, on its way in or out.
   pub readonly first_spreads: Queue,
@@ -62,6 +69,8 @@ pub type Repair {
   owed: Size = 0,
   // The steps that changes may still take while the last chunk's light spreads.
   patience: Size = 0,
+  // The steps that withdrawals have taken since they last ran out.
+  withdrawn: Size = 0,
   pub readonly changes: Changes,
 }
   claim @saved_steps < steps_to_join and @owed < steps_per_share
@@ -72,6 +81,7 @@ pub spec fn Repair.tracks(self, grid: Grid) -> Bool {
     and @accounts_for(grid, :withdraw)
     and @accounts_for(grid, :spread)
     and has_only_joined(@withdrawals, grid.links)
+    and has_only_joined(@refills, grid.links)
     and has_only_joined(@spreads, grid.links)
     and has_only_joined(@first_spreads, grid.links)
     and are_all_unlit(@new_columns.items(), grid.atlas(), grid.links)
@@ -84,7 +94,9 @@ spec fn Repair.accounts_for(self, grid: Grid, task: Task) -> Bool {
       if joined(grid.links, layer / 16) and needs(grid, task, layer, spot) {
         match task {
           :withdraw => @withdrawals.has(layer, spot)
-          :spread => @spreads.has(layer, spot) or @first_spreads.has(layer, spot)
+          :spread => @refills.has(layer, spot)
+            or @spreads.has(layer, spot)
+            or @first_spreads.has(layer, spot)
         }
       }
     }
@@ -131,6 +143,7 @@ pub fn Repair.new(grid: Grid) -> Repair {
 
   Repair {
     withdrawals: Queue.new(grid.chunks_high),
+    refills: Queue.new(grid.chunks_high),
     spreads: Queue.new(grid.chunks_high),
     first_spreads: Queue.new(grid.chunks_high),
     changes: Changes.new(),
@@ -139,7 +152,9 @@ pub fn Repair.new(grid: Grid) -> Repair {
 
 pub fn Repair.is_done(self) -> Bool { not @has_changes() and not @has_new_columns() }
 
-fn Repair.has_changes(self) -> Bool { not (@withdrawals.is_empty() and @spreads.is_empty()) }
+fn Repair.has_changes(self) -> Bool {
+  not (@withdrawals.is_empty() and @refills.is_empty() and @spreads.is_empty())
+}
 
 fn Repair.has_new_columns(self) -> Bool {
   not (@first_spreads.is_empty() and @new_columns.is_empty())
@@ -182,12 +197,16 @@ inline fn Repair.is_done_with(self, grid: Grid, bottom: ChunkId) -> Bool {
   (lowest, highest) = (lowest_layer(bottom), lowest_layer(bottom + grid.chunks_high) - 1)
   grid.is_joined(bottom)
     and not @withdrawals.has_column(lowest, highest)
+    and not @refills.has_column(lowest, highest)
     and not @spreads.has_column(lowest, highest)
     and not @first_spreads.has_column(lowest, highest)
 }
 
 pub spec fn Repair.is_indexed(self) -> Bool {
-  @withdrawals.is_indexed() and @spreads.is_indexed() and @first_spreads.is_indexed()
+  @withdrawals.is_indexed()
+    and @refills.is_indexed()
+    and @spreads.is_indexed()
+    and @first_spreads.is_indexed()
 }
 
 // This has to follow any call that queues work, before `is_done_around` is asked.
@@ -196,6 +215,7 @@ pub inline fn Repair.index_columns(edit self, grid: ProofOnly<Grid>) {
   claim @tracks(grid) and @is_indexed() and @is_done() == (old self).is_done()
 
   @withdrawals.index_columns()
+  @refills.index_columns()
   @spreads.index_columns()
   @first_spreads.index_columns()
 }
@@ -249,6 +269,7 @@ pub fn Repair.add_column(edit self, edit grid: Grid, column: Column, ids: [u16])
   bottom = added else return false
   @changes.make_room(grid.places.size)
   @withdrawals.make_room(lowest_layer(grid.places.size))
+  @refills.make_room(lowest_layer(grid.places.size))
   @spreads.make_room(lowest_layer(grid.places.size))
   @first_spreads.make_room(lowest_layer(grid.places.size))
   unlit = Unlit { bottom, top: u32(bottom + grid.chunks_high - 1) }
@@ -302,6 +323,7 @@ pub fn Repair.remove_column(edit self, edit grid: Grid, column: Column, bottom: 
 
   spec queued = @withdrawals
   @withdrawals.retire(lowest_layer(bottom), lowest_layer(end))
+  @refills.retire(lowest_layer(bottom), lowest_layer(end))
   @spreads.retire(lowest_layer(bottom), lowest_layer(end))
   @first_spreads.retire(lowest_layer(bottom), lowest_layer(end))
   if not grid.is_joined(bottom) { @new_columns.retain(unlit => unlit.bottom != bottom) }
@@ -409,7 +431,7 @@ fn Repair.follow_changes(edit self, edit grid: Grid, allowance: Size) -> Size {
 
   // All old light goes before any spreads, or it could spread back to where it was withdrawn from.
   left = @withdraw(edit grid, allowance)
-  @spread(edit grid, left)
+  @spread(edit grid, @refill(edit grid, left))
 }
 
 fn Repair.light_new_columns(edit self, edit grid: Grid, allowance: Size) -> Size {
@@ -494,14 +516,25 @@ fn Repair.join_next_chunk(edit self, edit grid: Grid) {
   if sunny != 0 { @changes.add(chunk, 0xffff, sunny, 0xffff) }
 }
 
-// These three work through a queue, and return what's left of the allowance.
+// These four work through a queue, and return what's left of the allowance.
 simd fn Repair.withdraw(edit self, edit grid: Grid, allowance: Size) -> Size {
   proved require @tracks(grid)
   claim result == 0 or @withdrawals.is_empty()
   claim @tracks(grid) and records((old self).changes, @changes, (old grid).light, grid.light)
   claim result <= allowance and @keeps_others(old self, :withdrawals)
 
-  @work_through(edit grid, :withdrawals, allowance)
+  left = @work_through(edit grid, :withdrawals, allowance)
+  @withdrawn = if @withdrawals.is_empty() { 0 } else { @withdrawn + allowance }
+  left
+}
+
+simd fn Repair.refill(edit self, edit grid: Grid, allowance: Size) -> Size {
+  proved require @tracks(grid)
+  claim result == 0 or @refills.is_empty()
+  claim @tracks(grid) and records((old self).changes, @changes, (old grid).light, grid.light)
+  claim result <= allowance and @keeps_others(old self, :refills)
+
+  @work_through(edit grid, :refills, allowance)
 }
 
 simd fn Repair.spread(edit self, edit grid: Grid, allowance: Size) -> Size {
@@ -536,10 +569,11 @@ spec fn only_differ_around(middle: Chunk, a: Grid, b: Grid) -> Bool {
   }
 }
 
-// A job doesn't give the other side work if it had none, or finish its work. Only withdrawals
-// affect withdrawals.
+// A job neither starts nor ends another, except that withdrawals can call for spreads and refills,
+// and a turn can give spreads back to changes that are waiting.
 spec fn Repair.keeps_others(self, was: Repair, job: Job) -> Bool {
   (job is :withdrawals or @withdrawals.is_empty() == was.withdrawals.is_empty())
+    and (job is :withdrawals | :refills or @refills.is_empty() == was.refills.is_empty())
     and (job is not :first_spreads or @has_changes() == was.has_changes())
     and (job is :first_spreads or @first_spreads.is_empty() == was.first_spreads.is_empty())
 }
@@ -547,6 +581,7 @@ spec fn Repair.keeps_others(self, was: Repair, job: Job) -> Bool {
 inline fn Repair.queue(self, job: Job) -> edit Queue {
   match job {
     :withdrawals => @withdrawals
+    :refills => @refills
     :spreads => @spreads
     :first_spreads => @first_spreads
   }
@@ -563,12 +598,8 @@ inline fn Repair.work_through(edit self, edit grid: Grid, job: Job, allowance: S
 
   var left = allowance
   while left > 0 and @queue(job).first() is some(waiting) {
-    layer = waiting.layer
-    if job is :spreads and @first_spreads.has_layer(layer) and @is_in_reach(grid, layer) {
-      @hand_over(proof_only(grid), waiting)
-      left -= 1
-    } else if job is :first_spreads and @has_changes() and not @is_in_reach(grid, layer) {
-      @hand_back(proof_only(grid), waiting)
+    if @better_job(grid, job, waiting.layer) is some(other) {
+      @hand_over(proof_only(grid), waiting, job, other)
       left -= 1
     } else {
       left -= @visit_first(edit grid, job, waiting, left)
@@ -578,6 +609,23 @@ inline fn Repair.work_through(edit self, edit grid: Grid, job: Job, allowance: S
   left
 }
 
+// Returns the job that a layer should be left to, if it isn't this one. A visit can't tell whose
+// light it's spreading, and keeps all that follows from it in its own queue.
+inline fn Repair.better_job(self, grid: Grid, job: Job, layer: Layer) -> Job? {
+  if job is :withdrawals { return none }
+
+  // Light that's out of the new chunk's reach is a change's, and would lead the turn on through all
+  // of that change. But if no change is waiting it's the last of their light, and the turn finishes
+  // it. It would otherwise wait while columns use the steps that changes left.
+  if job is :first_spreads {
+    return if @has_changes() and not @is_in_reach(grid, layer) { :spreads } else { none }
+  }
+
+  // The chunk's light mustn't be carried off to wait behind changes, or a shadow's ahead of them.
+  if @first_spreads.has_layer(layer) and @is_in_reach(grid, layer) { return :first_spreads }
+  if job is :spreads and @refills.has_layer(layer) { :refills } else { none }
+}
+
 // Whether a layer is in the new chunk or the 26 around it. The chunk's own light gets no further,
 // since it goes at most 14 blocks, and the sun can't fall into the next chunk until that's joined.
 inline fn Repair.is_in_reach(self, grid: Grid, layer: Layer) -> Bool {
@@ -585,27 +633,16 @@ inline fn Repair.is_in_reach(self, grid: Grid, layer: Layer) -> Bool {
   max((x - middle.x).abs(), max((y - middle.y).abs(), (z - middle.z).abs())) <= 1
 }
 
-// Leaves a change's spread to the new chunk that's waiting for the same layer. A visit can't tell
-// their light apart, so it would carry the chunk's off to a queue where it might wait for good.
-fn Repair.hand_over(edit self, grid: ProofOnly<Grid>, waiting: Waiting) {
-  proved require @tracks(grid) and @spreads.first() == waiting
-  proved require @first_spreads.strips(waiting.layer) != 0
-  claim @tracks(grid) and @keeps_others(old self, :spreads)
+// Moves the layer that's first in one job's queue to another's.
+fn Repair.hand_over(edit self, grid: ProofOnly<Grid>, waiting: Waiting, from: Job, to: Job) {
+  proved require @tracks(grid) and @queue(from).first() == waiting
+  proved require from.task is :spread and to.task is :spread and from != to
+  proved require not @queue(to).is_empty()
+    or (from is :first_spreads and to is :spreads and @has_changes())
+  claim @tracks(grid) and @keeps_others(old self, from)
 
-  @first_spreads.push(waiting.layer, waiting.strips)
-  @spreads.set_first(0)
-}
-
-// Light that's out of the new chunk's reach is a change's, and would lead the turn on through all
-// of that change, so it goes back to them. But if no change is waiting it's the last of their
-// light, and the turn finishes it. It would otherwise wait while columns use the steps that changes
-// left.
-fn Repair.hand_back(edit self, grid: ProofOnly<Grid>, waiting: Waiting) {
-  proved require @tracks(grid) and @first_spreads.first() == waiting and @has_changes()
-  claim @tracks(grid) and @keeps_others(old self, :first_spreads)
-
-  @spreads.push(waiting.layer, waiting.strips, waiting.origin)
-  @first_spreads.set_first(0)
+  @queue(to).push(waiting.layer, waiting.strips, waiting.origin)
+  @queue(from).set_first(0)
 }
 
 // Visits the layer that's first in a queue, and returns the number of steps that it took.
@@ -645,7 +682,11 @@ inline fn Repair.visit_first(
   proof upkeep.visit_passes_on(old grid, grid, task, layer, outcome.onward)
   @queue(job).push_all(around, outcome.onward, [origin, origin, 7, 0, origin, origin])
   prove @accounts_for(grid, task)
-  if task is :withdraw { @spreads.push(layer, outcome.too_dark, origin) }
+  if task is :withdraw {
+    edit spreads = if @withdrawn < long_run { @spreads } else { @refills }
+    spreads.push(layer, outcome.too_dark, origin)
+  }
+
   prove @accounts_for(grid, other_than(task))
   grid.light.layer_changed(layer)
   proof dues.same_light_has_same_needs(visited, grid)
