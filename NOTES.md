@@ -24,3 +24,4 @@ SPEC.md is a brief, so these were decided here.
 14. A chunk that has anything to draw, even one block, is never left out as empty.
 15. Naming an invisible material changes no light, and no update's steps or regions.
 16. If I keep taking, surrounded or not, a chunk that needs drawing and stays ready is handed to me in the end, whatever blinks nearer.
+17. No machine or large change keeps a far change or a far column from getting its light. With any allowance above 0, a change gets its light, and its chunk becomes ready, while any machine more than two columns away keeps running.

@@ -41,6 +41,16 @@ const most_interruptions = 1 << 15
 // A run of withdrawals is long after this many steps. Breaking a lamp takes about 700.
 const long_run = 2048
 
+// Spreads wait for withdrawals and refills, but a machine or a large change may never let those run
+// out. So their steps are counted in rounds. After a long run, spreads go first for 1,536 steps,
+// and then refills for 512. With more, refills would catch up with old light, and spread it again.
+const end_of_spreads_part = long_run + 1536
+const steps_per_round = end_of_spreads_part + 512
+
+// Each step that's left over for spreads takes this many off the round's count. So they needn't go
+// first as long as they're getting one in eight.
+const setback = 7
+
 // The chunks of a new column that haven't been joined to the others. They're dark, and no light
 // reaches them.
 data Unlit { bottom: ChunkId, top: ChunkId }
@@ -71,9 +81,10 @@ pub type Repair {
   patience: Size = 0,
   // The steps that withdrawals have taken since they last ran out.
   withdrawn: Size = 0,
+  into_round: Size = 0,
   pub readonly changes: Changes,
 }
-  claim @saved_steps < steps_to_join and @owed < steps_per_share
+  claim @saved_steps < steps_to_join and @owed < steps_per_share and @into_round < steps_per_round
 
 // The two invariants. Every chunk that isn't joined is also waiting for its turn.
 pub spec fn Repair.tracks(self, grid: Grid) -> Bool {
@@ -429,9 +440,36 @@ fn Repair.follow_changes(edit self, edit grid: Grid, allowance: Size) -> Size {
   claim @has_new_columns() == (old self).has_new_columns()
   claim @tracks(grid) and records((old self).changes, @changes, (old grid).light, grid.light)
 
-  // All old light goes before any spreads, or it could spread back to where it was withdrawn from.
-  left = @withdraw(edit grid, allowance)
-  @spread(edit grid, @refill(edit grid, left))
+  var left = allowance
+  while left > 0 and not (@withdrawals.is_empty() and @refills.is_empty()) {
+    (lead, end) = part_of_round(@into_round)
+    steps = min(left, end - @into_round)
+    rest = match lead {
+      :spreads => @spread(edit grid, steps)
+      :refills => @refill(edit grid, steps)
+      else => steps
+    }
+
+    // Old light mostly goes before any spreads, or it could spread back to where it was withdrawn
+    // from.
+    taken = steps - @refill(edit grid, @withdraw(edit grid, rest))
+    left -= taken
+    @into_round = (@into_round + taken) % steps_per_round
+  }
+
+  unused = @spread(edit grid, left)
+  @into_round = if @has_changes() { max(@into_round - setback * left, 0) } else { 0 }
+  unused
+}
+
+// Returns the job that goes first at some step of a round, and the step at which that ends.
+fn part_of_round(step: Size) -> (Job, Size) {
+  if step < long_run { return (:withdrawals, long_run) }
+  if step < end_of_spreads_part {
+    (:spreads, end_of_spreads_part)
+  } else {
+    (:refills, steps_per_round)
+  }
 }
 
 fn Repair.light_new_columns(edit self, edit grid: Grid, allowance: Size) -> Size {

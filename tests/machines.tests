@@ -35,15 +35,18 @@ test "a torch is lit and drawn while 1,024 far lamps blink" {
   var works = Works.new(17, machine), is_handed_over = false
   for _ in 0..20 { works.update(500) }
   works.world.set_block(player, torch)
-  for updates in 1..=2000 {
+  var updates = 0
+  while updates < 200 or not is_handed_over or works.is_on {
+    updates += 1
     works.update(500)
     if works.world.take_chunks(player, 4).has(chunk(0, 1, 0)) { is_handed_over = true }
     if updates == 200 {
       expect works.world.light_at(at(8, 16, 12)) == Light(15, 10, 5, 0)
     }
+
+    expect updates <= 2000
   }
 
-  expect is_handed_over and not works.is_on
   works.world.set_block(player, air)
   _ = settle(edit works.world)
   each_block_in(Region { low: at(-16, 0, -16), high: at(287, 63, 31) }, block => {

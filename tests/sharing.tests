@@ -77,3 +77,28 @@ test "a change that takes the whole of each update doesn't keep a column waiting
 
   expect not tally.is_column_waiting()
 }
+
+test "however many steps withdrawals want, spreads soon get one in eight" {
+  var tally = Tally.new()
+  allowance = each(1, 8, 50, 500)
+
+  // The machine's lamps are broken in each frame, and take a step each. They may be just enough to
+  // use up the allowance, or nearly, or too many.
+  machine = List.filled_by(max(allowance + each(-1, 0, allowance), 1), n => {
+    at(16 + 16 * (n % 8), n / 8 % height, 2 * (n / 8 / height))
+  })
+
+  // These are in the other half of the rock.
+  lamps = List.filled_by(1000, n => at(16 * (9 + n % 8), n / 8 % height, 2 * (n / 8 / height)))
+  for lamp in lamps { tally.world.set_block(lamp, white_lamp) }
+  for _ in 0..(4096 + 8 * lamps.size) / allowance {
+    for block in machine {
+      tally.world.set_block(block, white_lamp)
+      tally.world.set_block(block, stone)
+    }
+
+    _ = tally.world.update(allowance)
+  }
+
+  expect lamps.all(lamp => tally.world.light_at(lamp) == Light(0, 15, 15, 15))
+}
