@@ -19,7 +19,7 @@ SPEC.md is a brief, so these were decided here.
 9. While a new column is waiting, new columns get at least one step in every eight. My changes get the rest, and never wait for the world to load. They may stop so that one chunk's turn can end: once they've taken 32,768 steps in that turn, they wait until it's over. That wait has a limit, and so has what a change adds to a turn, however large the change is.
 10. A chunk that's called ready, or is handed to me, has its final light for the world as it stands, in all of its view.
 11. A loaded chunk is only kept from being ready by work that's left from a change, load or unload within two columns of its own.
-12. If I draw whatever I'm handed, then once the world is settled and there's nothing more to take, surrounded or not, nothing that I've drawn is stale and no loaded chunk is missing unless it's empty.
+12. If I draw whatever I'm handed, and drop a column's meshes when I unload it, then once the world is settled and there's nothing more to take, surrounded or not, nothing that I've drawn is stale and no loaded chunk is missing unless it's empty.
 13. Asking about one chunk costs the same in any size of world. Taking chunks does no lighting, and costs no time for those that aren't on the list. Empty chunks that are left out don't stay on it.
 14. A chunk that has anything to draw, even one block, is never left out as empty.
 15. Naming an invisible material changes no light, and no update's steps or regions.

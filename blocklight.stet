@@ -154,7 +154,8 @@ pub fn World.load_column(edit self, column: Column, blocks: [MaterialId]) fails 
 }
 
 // Removes a column, or returns false if it isn't loaded. The light that it gave to other columns is
-// withdrawn in `update`.
+// withdrawn in `update`. Drop its meshes too, since its empty chunks won't be handed over if it's
+// loaded again.
 pub fn World.unload_column(edit self, column: Column) -> ignorable Bool {
   claim every chunk: Chunk {
     if @has_chunk(chunk)

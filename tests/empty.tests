@@ -140,3 +140,21 @@ test "a new column's sky isn't handed over for the changes in one that was unloa
   _ = settle(edit world)
   expect take_from(edit world) == [chunk(0, 0, 0), chunk(1, 0, 0), chunk(0, 0, 1), chunk(9, 0, 9)]
 }
+
+test "a column that's loaded again doesn't get its empty chunks handed over, until they change" {
+  var world = World.new(materials, 4, invisible: air), blocks = flat
+  (column, block) = (Column { x: 0, z: 0 }, at(8, 40, 8))
+  blocks[block.index_in_column()] = stone
+  world.load_column(column, blocks)
+  _ = settle(edit world)
+  expect take_from(edit world) == [chunk(0, 0, 0), chunk(0, 2, 0)]
+  world.unload_column(column)
+  world.load_column(column, flat)
+  _ = settle(edit world)
+  expect take_from(edit world) == [chunk(0, 0, 0)]
+  world.set_block(block, stone)
+  world.set_block(block, air)
+  _ = settle(edit world)
+  expect take_from(edit world) == [chunk(0, 2, 0)]
+  expect take_from(edit world).is_empty()
+}

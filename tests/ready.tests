@@ -59,6 +59,24 @@ test "a chunk stays ready through any work that's three columns away" {
   }
 }
 
+test "a traveler who outruns the light can tell by the land ahead, and catch up" {
+  var world = no_land(), was_black = false
+  is_watching = each(false, true)
+  for x in -8..=8 { world.load_column(Column { x, z: 0 }, flat) }
+  _ = settle(edit world)
+
+  // The player crosses a column in each frame, and a flat one takes 64 steps to light.
+  for x in 1..400 {
+    world.unload_column(Column { x: x - 9, z: 0 })
+    world.load_column(Column { x: x + 8, z: 0 }, flat)
+    is_behind = is_watching and not world.is_ready(chunk(x + 4, 0, 0))
+    _ = world.update(if is_behind { 120 } else { 60 })
+    if world.light_at(at(16 * x, 16, 0)) != Light(15) { was_black = true }
+  }
+
+  expect was_black == not is_watching
+}
+
 // It's wide enough for some columns to be out of each change's reach.
 fn wide_board(seed: Int) -> Board {
   Board { ..Board.random(seed), corner: Column { x: 0, z: 0 }, across: 5, chunks_high: 2 }
