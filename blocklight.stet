@@ -213,6 +213,15 @@ pub fn World.set_block(edit self, position: Position, id: MaterialId) fails Prob
   own = u32(layer >> 4)
   @undrawn.add_region(proof_only(@grid), own, Region { low: position, high: position })
   @undrawn.keep(own)
+
+  // Without these two steps, the proof takes a long search.
+  prove every chunk: Chunk {
+    if chunk.sees(position) { @undrawn.has(@grid.atlas(), chunk) }
+  }
+
+  prove every chunk: Chunk {
+    if (old @undrawn).has(@grid.atlas(), chunk) { @undrawn.has(@grid.atlas(), chunk) }
+  }
 }
 
 // Repairs the light, in at most `allowance` steps. A step is one visit to a strip of 32 blocks, or

@@ -81,6 +81,7 @@ pub type Repair {
   patience: Size = 0,
   // The steps that withdrawals have taken since they last ran out.
   withdrawn: Size = 0,
+  // How far the changes are through their round.
   into_round: Size = 0,
   pub readonly changes: Changes,
 }
@@ -450,8 +451,8 @@ fn Repair.follow_changes(edit self, edit grid: Grid, allowance: Size) -> Size {
       else => steps
     }
 
-    // Old light mostly goes before any spreads, or it could spread back to where it was withdrawn
-    // from.
+    // Otherwise old light goes first, as it could spread back to where it was withdrawn from. When
+    // it does, it's dimmer each time, so the work still ends.
     taken = steps - @refill(edit grid, @withdraw(edit grid, rest))
     left -= taken
     @into_round = (@into_round + taken) % steps_per_round
@@ -659,8 +660,10 @@ inline fn Repair.better_job(self, grid: Grid, job: Job, layer: Layer) -> Job? {
     return if @has_changes() and not @is_in_reach(grid, layer) { :spreads } else { none }
   }
 
-  // The chunk's light mustn't be carried off to wait behind changes, or a shadow's ahead of them.
+  // The chunk's light mustn't be carried off to wait behind the changes.
   if @first_spreads.has_layer(layer) and @is_in_reach(grid, layer) { return :first_spreads }
+
+  // Nor must the spreads be drawn into filling a large shadow.
   if job is :spreads and @refills.has_layer(layer) { :refills } else { none }
 }
 
