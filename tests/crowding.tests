@@ -4,12 +4,17 @@ import random
 import ./flats { chunk, dirt, flat, lamp, no_land, the_nine_lit }
 import ./scenes { air, at, settle, stone }
 
-// Land that's been drawn, and then has a hole dug in it and a column added.
-fn dug_and_extended() -> World {
+fn drawn_land() -> World {
   var world = no_land(invisible: air)
   for n in 0..81 { world.load_column(Column { x: n % 9, z: n / 9 }, flat) }
   _ = settle(edit world)
   expect take_by_lamp(edit world, 1000).size == 81
+  world
+}
+
+// It has since had a hole dug in it and a column added.
+fn dug_and_extended() -> World {
+  var world = drawn_land()
   world.set_block(at(88, 15, 72), air)
   world.load_column(Column { x: 9, z: 4 }, flat)
   world
@@ -20,16 +25,20 @@ fn switch_lamp(edit world: World) {
   world.set_block(block, if world.block_at(block) == lamp { stone } else { lamp })
 }
 
-fn take_by_lamp(edit world: World, most: Size) -> List<Chunk> {
-  world.take_chunks(at(64, 17, 66), most)
+fn begin_frame(edit world: World) {
+  switch_lamp(edit world)
+  _ = world.update(5000)
+}
+
+fn take_by_lamp(edit world: World, most: Size, surrounded_only: Bool = false) -> List<Chunk> {
+  world.take_chunks(at(64, 17, 66), most, surrounded_only)
 }
 
 test "a lamp that switches in every frame leaves every eighth take to those that have waited" {
   var world = dug_and_extended()
   extra_take = each("none", "first", "last")
   for frame in 1..=16 {
-    switch_lamp(edit world)
-    _ = world.update(5000)
+    begin_frame(edit world)
     if extra_take == "first" { expect take_by_lamp(edit world, 0).is_empty() }
     expect take_by_lamp(edit world, 4) == match frame {
       8 => [chunk(5, 0, 4), chunk(3, 0, 3), chunk(8, 0, 4), chunk(8, 0, 3)]
@@ -52,6 +61,71 @@ test "so does one that fills two takes each time it switches" {
     if frame == 8 { expect handed == [chunk(5, 0, 4), chunk(3, 0, 3)] }
     if frame == 16 { expect handed == [chunk(8, 0, 4), chunk(8, 0, 3)] }
     expect handed.has(chunk(9, 0, 4)) == (frame == 24)
+  }
+}
+
+test "new land comes when each frame has a plain take, and then a surrounded one" {
+  var world = dug_and_extended()
+  for frame in 1..=24 {
+    begin_frame(edit world)
+    plain = take_by_lamp(edit world, 2)
+    surrounded = take_by_lamp(edit world, 2, surrounded_only: true)
+    expect plain + surrounded == match frame {
+      1..=7 => [chunk(4, 1, 4), chunk(4, 0, 4), chunk(4, 0, 3), chunk(3, 0, 4)]
+      8 => [chunk(5, 0, 4), chunk(3, 0, 3), chunk(4, 1, 4), chunk(4, 0, 4)]
+      16 => [chunk(8, 0, 4), chunk(8, 0, 3), chunk(4, 1, 4), chunk(3, 0, 3)]
+      24 => [chunk(9, 0, 4), chunk(8, 0, 5), chunk(4, 1, 4), chunk(3, 0, 3)]
+      else => continue
+    }
+  }
+}
+
+test "new land comes when they're the other way round, after one extra take" {
+  var world = dug_and_extended()
+  for frame in 1..=15 {
+    begin_frame(edit world)
+    if frame == 1 { _ = take_by_lamp(edit world, 1) }
+    _ = take_by_lamp(edit world, 2, surrounded_only: true)
+    plain = take_by_lamp(edit world, 2)
+    if frame == 7 { expect plain == [chunk(3, 0, 3), chunk(8, 0, 4)] }
+    if frame == 15 { expect plain == [chunk(8, 0, 3), chunk(9, 0, 4)] }
+  }
+}
+
+test "a surrounded take doesn't count toward the eighth plain one" {
+  var world = dug_and_extended()
+  for frame in 1..=9 {
+    begin_frame(edit world)
+    expect take_by_lamp(edit world, 4, surrounded_only: frame == 8) == match frame {
+      9 => [chunk(5, 0, 4), chunk(3, 0, 3), chunk(8, 0, 4), chunk(8, 0, 3)]
+      else => [chunk(4, 1, 4), chunk(4, 0, 4), chunk(4, 0, 3), chunk(3, 0, 4)]
+    }
+  }
+}
+
+test "a surrounded take never picks the world's edge, however long that has waited" {
+  var world = dug_and_extended()
+  for frame in 1..=200 {
+    begin_frame(edit world)
+    handed = take_by_lamp(edit world, 4, surrounded_only: true)
+    expect handed.all(it => it.x < 8)
+    expect handed == match frame {
+      8 => [chunk(4, 1, 4), chunk(4, 0, 4), chunk(5, 0, 4), chunk(3, 0, 3)]
+      16 => [chunk(4, 1, 4), chunk(4, 0, 4), chunk(4, 0, 3), chunk(3, 0, 3)]
+      else => continue
+    }
+  }
+}
+
+test "a wait runs through a take of the other kind, even one that asks for nothing" {
+  var world = drawn_land()
+  world.set_block(at(120, 15, 72), air)
+  _ = world.update(5000)
+  expect take_by_lamp(edit world, 0, surrounded_only: true).is_empty()
+  world.set_block(at(88, 15, 72), air)
+  for frame in 1..=8 {
+    begin_frame(edit world)
+    expect take_by_lamp(edit world, 1) == [if frame == 8 { chunk(7, 0, 4) } else { chunk(4, 1, 4) }]
   }
 }
 
