@@ -157,3 +157,54 @@ test "whatever keeps changing nearer, each chunk that stays ready is handed over
 
   expect handed.size == 36
 }
+
+data Take { most: Size, surrounded_only: Bool }
+
+// The land is 4 by 4 columns, so the middle four are surrounded.
+fn Take.allows(self, it: Chunk) -> Bool {
+  not @surrounded_only or (1 <= it.x <= 2 and 1 <= it.z <= 2)
+}
+
+// The same takes come in every frame, since it's a steady rhythm that can keep a chunk waiting.
+test "however the two kinds are mixed, each chunk that a take could hand over comes in the end" (
+  seed: Int,
+) {
+  var world = no_land(), rng = random.new(seed), waiting = Set<Chunk>()
+  takes = List.filled_by(1 + rng.below(8), _ => {
+    Take { most: rng.below(3), surrounded_only: rng.chance(0.5) }
+  })
+
+  for n in 0..16 { world.load_column(Column { x: n % 4, z: n / 4 }, flat) }
+  _ = settle(edit world)
+  for n in 0..64 {
+    it = chunk(n % 4, n / 16, n / 4 % 4)
+    if takes.any(one => one.most > 0 and one.allows(it)) { waiting.add(it) }
+  }
+
+  // The machine is in surrounded columns, so it crowds both kinds. It changes no light.
+  player = at(rng.below(64), rng.below(32), rng.below(64))
+  machine = List.filled_by(1 + rng.below(20), _ => {
+    at(16 + rng.below(32), rng.below(16), 16 + rng.below(32))
+  })
+
+  // A few extra takes shift the rhythm.
+  for _ in 0..rng.below(8) {
+    for it in world.take_chunks(player, 1, rng.chance(0.5)) { waiting.swap_remove(it) }
+  }
+
+  for _ in 0..8 * 64 {
+    if waiting.is_empty() { break }
+    for one in takes {
+      for block in machine {
+        world.set_block(block, if world.block_at(block) == dirt { stone } else { dirt })
+      }
+
+      for it in world.take_chunks(player, one.most, one.surrounded_only) {
+        expect one.allows(it)
+        waiting.swap_remove(it)
+      }
+    }
+  }
+
+  expect waiting.keys() == []
+}

@@ -30,7 +30,8 @@ type Renderer {
   loaded: Set<Column> = Set(),
   // The chunks that need drawing, and through how many takes each has.
   undrawn: Map<Chunk, Int> = Map(),
-  crowded_takes: Int = 0,
+  // Whether each crowded take so far was of surrounded chunks only.
+  crowded_takes: List<Bool> = [],
   // The blocks that have changed since their chunks were loaded or handed over.
   changed: Set<Position> = Set(),
   // An empty chunk has no mesh.
@@ -76,8 +77,8 @@ fn Renderer.draw(edit self, near: Position, most: Size, surrounded_only: Bool) {
     })
 
   is_crowded = 1 <= most < available.size
-  if is_crowded { @crowded_takes += 1 }
-  preferred = if is_crowded and @crowded_takes % 8 == 0 {
+  if is_crowded { @crowded_takes.push(surrounded_only) }
+  preferred = if is_crowded and @crowded_takes.count(kind => kind == surrounded_only) % 8 == 0 {
     available.sorted_by(it => -(@undrawn.get(it) else panic("it's on the list")))
   } else {
     available
@@ -151,7 +152,7 @@ test "empty chunks are left out, and no mesh outlasts its blocks" (seed: Int) {
   renderer.finish()
 }
 
-test "every eighth crowded take picks those that have waited through the most takes" (seed: Int) {
+test "every eighth crowded take of each kind picks those that have waited longest" (seed: Int) {
   set_time_limit(120s)
   board = Board { ..board_at_origin(seed), invisible: if seed % 2 == 0 { air } else { none } }
   var renderer = Renderer { game: Game.new(board, seed) }, rng = random.new(seed)
