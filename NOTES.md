@@ -2,8 +2,6 @@
 
 ## Open questions
 SPEC.md is a brief, so these were decided here.
-- **Should takes with and without `surrounded_only` be counted apart?** Taken as no, since it's every eighth crowded take that picks the longest waits. But that can defeat rule 16. If a game makes one take of each kind in every frame, and a machine keeps both crowded, the eighth is always of the same kind. If that's the one with `surrounded_only`, a chunk at the world's edge is never picked. Counting the two kinds apart would mend it.
-- **May a far change wait for the part of a large one that was queued before it?** Taken as yes, since rule 17 sets no time. It mostly waits for just the large change's moving front. But a shadow that's cast while a large one is falling, or a torch that's placed behind millions of edits, can wait for most of that work. Ruling that out would take a queue for each column.
 - **Is sunlight still direct after it has been dimmed?** Taken as no. Only sky level 15 falls without fading, so below water or leaves it fades like any other light, even in open air.
 - **Does tinted glass color sunlight?** Taken as no. The sky has one level and no color, so glass can only dim it. It does color lamplight.
 - **Where is the sky, and what is beyond the loaded world?** The world is loaded in columns of one height, with full sunlight above each. A column that isn't loaded is dark, and no light crosses it.
@@ -24,5 +22,6 @@ SPEC.md is a brief, so these were decided here.
 13. Asking about one chunk costs the same in any size of world. Taking chunks does no lighting, and costs no time for those that aren't on the list. Empty chunks that are left out don't stay on it.
 14. A chunk that has anything to draw, even one block, is never left out as empty.
 15. Naming an invisible material changes no light, and no update's steps or regions.
-16. If I keep taking, surrounded or not, a chunk that needs drawing and stays ready is handed to me in the end, whatever blinks nearer.
-17. No machine or large change keeps a far change or a far column from getting its light. With any allowance above 0, a change gets its light, and its chunk becomes ready, while any machine more than two columns away keeps running.
+16. However I mix the two kinds of take, a chunk that needs drawing and stays ready is handed to me in the end, whatever blinks nearer, so long as I keep making takes that could hand it over.
+17. No machine or large change keeps a far change or a far column from getting its light. With any allowance above 0, a change gets its light, and its chunk becomes ready, while any machine more than two columns away keeps running. It may wait for the part of a large change that was queued before it.
+18. A take of surrounded chunks only never hands over one that isn't surrounded.

@@ -301,7 +301,8 @@ pub fn World.is_ready(self, chunk: Chunk) -> Bool {
 //
 // A take is crowded if `most` is above 0, and it has more than that to choose from. It then picks
 // the nearest, except that every eighth crowded take picks those that have needed drawing through
-// the most takes, and the nearest among equals.
+// the most takes, and the nearest among equals. Crowded takes with and without `surrounded_only`
+// are counted apart, but a chunk's wait runs through every take of either kind.
 //
 // A chunk needs drawing from when it's loaded until it's handed over. It needs it again when a
 // block in its view changes, a region reaches its view, or one of those eight is loaded or

@@ -28,7 +28,10 @@ pub type DrawList {
   // then stays until it's handed over or unloaded, and its blocks needn't be looked at again.
   is_kept: List<Bool> = [],
   takes: Size = 0,
-  crowded_takes: Size = 0,
+  // The two kinds are counted apart. Otherwise a game that makes them by turns could have every
+  // pick of the longest waits fall to a take that leaves out the world's edge.
+  crowded_plain_takes: Size = 0,
+  crowded_surrounded_takes: Size = 0,
 }
   claim every position, chunk in @chunks {
     @views(chunk) != 0 and @entries[chunk].position == position
@@ -380,7 +383,8 @@ pub fn DrawList.take_ready(
 
   @spell_out(grid)
   if invisible is some(id) { @drop_empty(grid, id) }
-  taken = @pick(@ready_chunks(grid, repair, surrounded_only), grid.places, from, most)
+  ready = @ready_chunks(grid, repair, surrounded_only)
+  taken = @pick(ready, grid.places, from, most, surrounded_only)
   @remove_all(taken)
   @takes += 1
   chunks = taken.map(chunk => grid.places[chunk])
@@ -461,13 +465,15 @@ fn DrawList.pick(
   places: [Chunk],
   from: Chunk,
   most: Size,
+  surrounded_only: Bool,
 ) -> List<ChunkId> {
   claim result.size <= most and every chunk in result { (old ready).has(chunk) }
   claim result.size == most or every chunk in old ready { result.has(chunk) }
 
   if 0 < most < ready.size {
-    @crowded_takes += 1
-    if @crowded_takes % crowded_takes_per_round == 0 {
+    edit count = if surrounded_only { @crowded_surrounded_takes } else { @crowded_plain_takes }
+    count += 1
+    if count % crowded_takes_per_round == 0 {
       ready = first_few(ready, most, chunk => (@entries[chunk].since, rank(places[chunk], from)))
     }
   }
