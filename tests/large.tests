@@ -50,6 +50,7 @@ test "a far torch that's broken meanwhile goes out" {
 }
 
 test "a far torch is lit while a large roof's shadow falls, and while it's filled in" {
+  set_time_limit(120s)
   var world = unroofed(16)
   world.set_block(far_torch, air)
   _ = settle(edit world)
