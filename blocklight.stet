@@ -85,6 +85,12 @@ pub spec fn World.has_chunk(self, chunk: Chunk) -> Bool {
   @grid.atlas().id_at(chunk.x, chunk.y, chunk.z) != 0
 }
 
+pub spec fn World.is_surrounded(self, chunk: Chunk) -> Bool {
+  every x in chunk.x - 1..chunk.x + 2 {
+    every z in chunk.z - 1..chunk.z + 2 { @has_chunk(Chunk { x, y: 0, z }) }
+  }
+}
+
 pub spec fn World.needs_drawing(self, chunk: Chunk) -> Bool {
   @has_chunk(chunk) and @undrawn.has(@grid.atlas(), chunk)
 }
@@ -315,6 +321,10 @@ pub fn World.take_chunks(
   surrounded_only: Bool = false,
 ) -> List<Chunk> {
   claim result.size <= most and every chunk in result { @is_final(chunk) }
+  claim if surrounded_only {
+    every chunk in result { @is_surrounded(chunk) }
+  }
+
   claim identical(@grid, old @grid) and identical(@repair, old @repair)
 
   // No chunk with a block to draw leaves the list without being handed over, and a settled world

@@ -369,6 +369,10 @@ pub fn DrawList.take_ready(
     atlas.id_at(chunk.x, chunk.y, chunk.z) != 0 and is_at_rest_around(grid, chunk.x, chunk.z)
   }
 
+  claim if surrounded_only {
+    every chunk in result { atlas.surrounds(chunk.x, chunk.z) }
+  }
+
   claim every chunk: Chunk {
     id = atlas.id_at(chunk.x, chunk.y, chunk.z)
     if id != 0
@@ -433,12 +437,20 @@ fn DrawList.ready_chunks(self, grid: Grid, repair: Repair, surrounded_only: Bool
   spec wants_all = repair.is_done() and not surrounded_only
   proved require repair.tracks(grid) and repair.is_indexed()
   claim every chunk in result { @views(chunk) != 0 and is_ready(grid, chunk) }
+  claim if surrounded_only {
+    every chunk in result { is_surrounded(grid, chunk) }
+  }
+
   claim if wants_all { result == @chunks }
 
   var ready = List<ChunkId>(), last: Column? = none, verdict = false
   for chunk in @chunks {
     invariant if last is some(column) {
       if verdict { is_at_rest_around(grid, column.x, column.z) } else { not wants_all }
+    }
+
+    invariant if surrounded_only and verdict and last is some(column) {
+      grid.atlas().surrounds(column.x, column.z)
     }
 
     column = column_of(grid.places[chunk])
@@ -456,6 +468,10 @@ fn DrawList.ready_chunks(self, grid: Grid, repair: Repair, surrounded_only: Bool
 
 spec fn is_ready(grid: Grid, chunk: ChunkId) -> Bool {
   chunk < grid.places.size and is_at_rest_around(grid, grid.places[chunk].x, grid.places[chunk].z)
+}
+
+spec fn is_surrounded(grid: Grid, chunk: ChunkId) -> Bool {
+  chunk < grid.places.size and grid.atlas().surrounds(grid.places[chunk].x, grid.places[chunk].z)
 }
 
 // Returns the nearest few, or in some crowded takes those that have waited longest.

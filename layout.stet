@@ -13,6 +13,11 @@ pub spec fn Atlas.id_at(self, x: Int, y: Int, z: Int) -> Int {
   if 0 <= y < @chunks_high and @columns.bottom(x, z) is some(bottom) { bottom + y } else { 0 }
 }
 
+// Whether a column and the eight around it are all loaded.
+pub spec fn Atlas.surrounds(self, x: Int, z: Int) -> Bool {
+  every n in 0..9 { @id_at(x + n % 3 - 1, 0, z + n / 3 - 1) != 0 }
+}
+
 pub spec fn Atlas.is_loaded(self, chunk: Int) -> Bool {
   opaque
 
