@@ -1,19 +1,9 @@
 // New land gets its light while lamps blink.
-import blocklight { Column, Light, Material, MaterialId, Position, Region, Update, World }
+import blocklight { Column, Light, Position, Region, Update, World }
+import ./flats { flat, lamp, no_land, torch }
 import ./plain { Kind, Scene }
 import ./scenes { air, at, each_block_in, settle, stone }
 
-const lamp: MaterialId = 2
-const torch: MaterialId = 3
-
-const materials = [
-  Material.air(),
-  Material.opaque(),
-  Material.opaque().glowing(15, 14, 11),
-  Material.air().glowing(14, 9, 3),
-]
-
-const flat = List.filled_by(256 * 64, n => if n / 256 < 16 { stone } else { air })
 const west = Column { x: -1, z: 0 }
 const two_lamps: List<Position> = [at(48, 30, 16), at(80, 30, 16)]
 
@@ -22,7 +12,7 @@ type Land { world: World, lamps: List<Position>, allowance: Size, is_on: Bool = 
 
 // They've been blinking for 20 updates already.
 fn Land.new(lamps: [Position], allowance: Size) -> Land {
-  var world = World.new(materials, 4)
+  var world = no_land()
   for x in 0..6 {
     for z in 0..2 { world.load_column(Column { x, z }, flat) }
   }
@@ -71,7 +61,7 @@ test "it gets its own lamps' light, and its neighbor's" {
 
   // The scene has all that's in reach of the column, and begins 16 blocks to the west.
   opaque = Kind { absorbed: [15; 4] }
-  kinds = [Kind {}, opaque, Kind { ..opaque, glow: [0, 15, 14, 11] }, Kind { glow: [0, 14, 9, 3] }]
+  kinds = [Kind {}, opaque, Kind { glow: [0, 14, 9, 3] }, Kind { ..opaque, glow: [0, 15, 14, 11] }]
   var scene = Scene.unloaded(32, 64, kinds)
   each_block_in(Region { low: at(-16, 0, 0), high: at(15, 63, 31) }, block => {
     scene.blocks[scene.index(block.x + 16, block.y, block.z)] = land.world.block_at(block)
@@ -144,7 +134,7 @@ test "a wall of lamps that blink by turns beside one column doesn't keep the nex
 }
 
 test "a torch in a new column doesn't leave its sunlight waiting behind other changes" {
-  var world = World.new(materials, 4), blocks = flat
+  var world = no_land(), blocks = flat
   world.load_column(Column { x: 9, z: 0 }, flat)
   _ = settle(edit world)
 

@@ -1,37 +1,8 @@
 // Which chunks are left out as empty, once a material is named as invisible.
-import blocklight { Chunk, Column, Light, Material, MaterialId, World }
-import ./flats { chunk, flat }
+import blocklight { Column, Light, Material, World }
+import ./flats { candle, chunk, flat, glass, materials, no_land, take_from }
+import ./flats { the_nine_drawn, the_nine_lit }
 import ./scenes { air, at, settle, stone }
-
-const glass: MaterialId = 2
-const candle: MaterialId = 3
-
-const materials = [
-  Material.air(),
-  Material.opaque(),
-  Material.air(),
-  Material.air().glowing(red: 5),
-]
-
-fn take_from(edit world: World, most: Size = 100, surrounded_only: Bool = false) -> List<Chunk> {
-  world.take_chunks(at(8, 20, 8), most, surrounded_only)
-}
-
-fn the_nine_lit(invisible: MaterialId?) -> World {
-  var world = World.new(materials, 4, invisible)
-  for n in 0..9 {
-    world.load_column(Column { x: n % 3 - 1, z: n / 3 - 1 }, flat)
-  }
-
-  _ = settle(edit world)
-  world
-}
-
-fn drawn() -> World {
-  var world = the_nine_lit(invisible: air)
-  expect take_from(edit world).size == 9
-  world
-}
 
 test "the sky isn't handed over or counted, but is still lit and ready" {
   var world = the_nine_lit(invisible: air)
@@ -45,7 +16,7 @@ test "the sky isn't handed over or counted, but is still lit and ready" {
 }
 
 test "the invisible id has to be a material's" {
-  expect World.new(materials, 4, invisible: 4) fails :unknown_material(4)
+  expect World.new(materials, 4, invisible: 7) fails :unknown_material(7)
   expect World.new([], 4, invisible: 0) fails :unknown_material(0)
 }
 
@@ -55,7 +26,7 @@ test "air is handed over unless it's the one that's named" {
 }
 
 test "a shadow or a touch doesn't get an empty chunk handed over" {
-  var world = drawn()
+  var world = the_nine_drawn(invisible: air)
   world.set_block(at(8, 47, 8), stone)
   regions = settle(edit world).regions
   expect take_from(edit world) == [chunk(0, 0, 0), chunk(0, 2, 0)]
@@ -64,7 +35,7 @@ test "a shadow or a touch doesn't get an empty chunk handed over" {
 }
 
 test "a chunk with clear glass in it isn't empty" {
-  var world = drawn()
+  var world = the_nine_drawn(invisible: air)
   world.set_block(at(8, 40, 8), glass)
   _ = settle(edit world)
   expect take_from(edit world) == [chunk(0, 2, 0)]
@@ -75,7 +46,7 @@ test "a chunk with clear glass in it isn't empty" {
 }
 
 test "lamplight doesn't get an empty chunk handed over" {
-  var world = drawn()
+  var world = the_nine_drawn(invisible: air)
   world.set_block(at(15, 17, 8), candle)
   _ = settle(edit world)
   expect take_from(edit world) == [chunk(0, 1, 0), chunk(0, 0, 0), chunk(1, 0, 0)]
@@ -83,7 +54,7 @@ test "lamplight doesn't get an empty chunk handed over" {
 }
 
 test "only the land is drawn again when a column goes, and when it comes back" {
-  var world = drawn()
+  var world = the_nine_drawn(invisible: air)
   world.unload_column(Column { x: 1, z: 1 })
   _ = settle(edit world)
   expect take_from(edit world) == [chunk(0, 0, 0), chunk(1, 0, 0), chunk(0, 0, 1)]
@@ -107,7 +78,7 @@ test "any id can be invisible, and one block in a far corner is enough to draw" 
 }
 
 test "a chunk that loses its last block is handed over once, when it's ready and surrounded" {
-  var world = drawn()
+  var world = the_nine_drawn(invisible: air)
   world.set_block(at(24, 40, 8), stone)
   _ = settle(edit world)
   expect take_from(edit world) == [chunk(1, 0, 0), chunk(1, 2, 0)]
@@ -126,14 +97,14 @@ test "a chunk that loses its last block is handed over once, when it's ready and
 }
 
 test "a block that comes and goes between two takes gets its chunk handed over" {
-  var world = drawn()
+  var world = the_nine_drawn(invisible: air)
   world.set_block(at(8, 40, 8), glass)
   world.set_block(at(8, 40, 8), air)
   expect take_from(edit world) == [chunk(0, 2, 0)]
 }
 
 test "a new column's sky isn't handed over for the changes in one that was unloaded" {
-  var world = drawn()
+  var world = the_nine_drawn(invisible: air)
   world.set_block(at(24, 40, 24), glass)
   world.unload_column(Column { x: 1, z: 1 })
   world.load_column(Column { x: 9, z: 9 }, flat)
@@ -142,7 +113,7 @@ test "a new column's sky isn't handed over for the changes in one that was unloa
 }
 
 test "a column that's loaded again doesn't get its empty chunks handed over, until they change" {
-  var world = World.new(materials, 4, invisible: air), blocks = flat
+  var world = no_land(invisible: air), blocks = flat
   (column, block) = (Column { x: 0, z: 0 }, at(8, 40, 8))
   blocks[block.index_in_column()] = stone
   world.load_column(column, blocks)

@@ -1,17 +1,8 @@
 // Which chunks are handed over to be drawn, and when.
-import blocklight { Chunk, Column, Light, World }
-import ./flats { candle, chunk, dirt, flat, lamp, no_land, the_nine, the_nine_lit }
+import blocklight { Chunk, Column, Light }
+import ./flats { candle, chunk, dirt, flat, lamp, no_land, take_from }
+import ./flats { the_nine, the_nine_drawn, the_nine_lit }
 import ./scenes { air, at, settle, stone }
-
-fn take_from(edit world: World, most: Size = 100, surrounded_only: Bool = false) -> List<Chunk> {
-  world.take_chunks(at(8, 20, 8), most, surrounded_only)
-}
-
-fn drawn() -> World {
-  var world = the_nine_lit()
-  expect take_from(edit world).size == 36
-  world
-}
 
 // Whether these are all the chunks of some columns, each once.
 fn fill_columns(chunks: [Chunk], columns: [(Int, Int)]) -> Bool {
@@ -44,7 +35,7 @@ test "the chunks that aren't surrounded stay on the list" {
 }
 
 test "a changed block is drawn in each view that has it, and so is its shadow" {
-  var world = drawn()
+  var world = the_nine_drawn()
   world.set_block(at(15, 5, 8), air)
   expect settle(edit world).regions.is_empty()
   expect take_from(edit world) == [chunk(0, 0, 0), chunk(1, 0, 0)]
@@ -57,13 +48,13 @@ test "a changed block is drawn in each view that has it, and so is its shadow" {
 }
 
 test "a block is drawn again even if its new material treats light the same" {
-  var world = drawn()
+  var world = the_nine_drawn()
   world.set_block(at(8, 5, 8), dirt)
   expect take_from(edit world) == [chunk(0, 0, 0)]
 }
 
 test "a call that's refused adds nothing to the list" {
-  var world = drawn()
+  var world = the_nine_drawn()
   expect world.set_block(at(8, 5, 8), 99) fails :unknown_material(99)
   expect world.set_block(at(32, 5, 8), air) fails :not_loaded(_)
   expect world.load_column(Column { x: 1, z: 0 }, flat) fails :already_loaded(_)
@@ -75,7 +66,7 @@ test "a call that's refused adds nothing to the list" {
 }
 
 test "a candle's chunks are handed over once, however slowly it's lit" {
-  var world = drawn(), handed = List<Chunk>()
+  var world = the_nine_drawn(), handed = List<Chunk>()
   world.set_block(at(13, 24, 8), candle)
   while not world.is_settled() {
     _ = world.update(1)
@@ -87,7 +78,7 @@ test "a candle's chunks are handed over once, however slowly it's lit" {
 }
 
 test "a column's neighbors are drawn again when it goes, and when it comes back" {
-  var world = drawn()
+  var world = the_nine_drawn()
   world.unload_column(Column { x: 1, z: 1 })
   _ = settle(edit world)
   expect fill_columns(take_from(edit world), [(0, 0), (1, 0), (0, 1)])
