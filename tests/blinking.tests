@@ -1,61 +1,38 @@
 // New land gets its light while lamps blink.
-import blocklight { Column, Light, Position, Region, Update, World }
+import blocklight { Column, Light, Position, Region, World }
+import ./blinkers { BlinkingLand, six_by_two, two_lamps }
 import ./flats { flat, lamp, no_land, torch }
 import ./plain { Kind, Scene }
-import ./scenes { air, at, each_block_in, settle, stone }
+import ./scenes { at, each_block_in, settle, stone }
 
 const west = Column { x: -1, z: 0 }
-const two_lamps: List<Position> = [at(48, 30, 16), at(80, 30, 16)]
 
-// Flat ground, with blocks that switch between lamps and stone before each update.
-type Land { world: World, lamps: List<Position>, allowance: Size, is_on: Bool = false }
-
-// They've been blinking for 20 updates already.
-fn Land.new(lamps: [Position], allowance: Size) -> Land {
-  var world = no_land()
-  for x in 0..6 {
-    for z in 0..2 { world.load_column(Column { x, z }, flat) }
-  }
-
-  for block in two_lamps + lamps { world.set_block(block, stone) }
-  _ = settle(edit world)
-  var land = Land { world, lamps, allowance }
-  land.play(20)
+// The lamps have been blinking for 20 updates already.
+fn busy_land(lamps: [Position], allowance: Size) -> BlinkingLand {
+  var land = six_by_two(lamps)
+  land.play(20, allowance)
   land
 }
 
-fn Land.update(edit self) -> Update {
-  @is_on = not @is_on
-  for block in @lamps {
-    @world.set_block(block, if @is_on { lamp } else { stone })
-  }
-
-  @world.update(@allowance)
-}
-
-fn Land.play(edit self, updates: Int) {
-  for _ in 0..updates { _ = @update() }
-}
-
-fn Land.load_far_land(edit self) {
+fn load_far_land(edit world: World) {
   for x in 0..10 {
-    for z in 10..20 { @world.load_column(Column { x, z }, flat) }
+    for z in 10..20 { world.load_column(Column { x, z }, flat) }
   }
 }
 
 test "a new column is in sunlight a few updates later" {
-  var land = Land.new(two_lamps, 500)
+  var land = busy_land(two_lamps, 500)
   land.world.load_column(west, flat)
-  land.play(10)
+  land.play(10, 500)
   expect land.world.light_at(at(-16, 16, 8)) == Light(15)
 }
 
 test "it gets its own lamps' light, and its neighbor's" {
-  var land = Land.new(two_lamps, 500), blocks = flat
+  var land = busy_land(two_lamps, 500), blocks = flat
   blocks[256 * 40..256 * 41].fill(stone)
   blocks[at(-8, 16, 8).index_in_column()] = torch
   land.world.load_column(west, blocks)
-  land.play(100)
+  land.play(100, 500)
   expect land.world.light_at(at(-8, 16, 12)) == Light(7, 10, 5, 0)
   expect land.world.light_at(at(-1, 16, 8)) == Light(14, 7, 2, 0)
 
@@ -76,35 +53,35 @@ test "it gets its own lamps' light, and its neighbor's" {
 }
 
 test "an allowance of 1 is enough" {
-  var land = Land.new(two_lamps, 1)
+  var land = busy_land(two_lamps, 1)
   land.world.load_column(west, flat)
-  for _ in 0..2000 { expect land.update().steps == 1 }
+  for _ in 0..2000 { expect land.update(1).steps == 1 }
   expect land.world.light_at(at(-16, 16, 8)) == Light(15)
 }
 
 test "a torch is lit in one update while 100 columns wait" {
-  var land = Land.new([], 500)
-  land.load_far_land()
+  var land = busy_land([], 500)
+  load_far_land(edit land.world)
   land.world.set_block(at(4, 16, 4), torch)
-  land.play(1)
+  land.play(1, 500)
   expect land.world.light_at(at(4, 16, 8)) == Light(15, 10, 5, 0)
 }
 
 test "the torch and the 100 columns all get their light while lamps blink" {
-  var land = Land.new(two_lamps, 500)
-  land.load_far_land()
+  var land = busy_land(two_lamps, 500)
+  load_far_land(edit land.world)
   land.world.set_block(at(4, 16, 4), torch)
-  land.play(20)
+  land.play(20, 500)
   expect land.world.light_at(at(4, 16, 8)) == Light(15, 10, 5, 0)
-  land.play(280)
+  land.play(280, 500)
   expect land.world.light_at(at(0, 16, 160)) == Light(15)
   expect land.world.light_at(at(159, 16, 319)) == Light(15)
 }
 
 test "a lamp that blinked beside a new column leaves no glow in it" {
-  var land = Land.new(two_lamps + [at(0, 30, 8)], 500)
+  var land = busy_land(two_lamps + [at(0, 30, 8)], 500)
   land.world.load_column(west, flat)
-  land.play(50)
+  land.play(50, 500)
   expect not land.is_on
   _ = settle(edit land.world)
   expect land.world.light_at(at(-1, 30, 8)) == Light(15)
@@ -115,7 +92,7 @@ test "a lamp that blinked beside a new column leaves no glow in it" {
 
 test "a wall of lamps that blink by turns beside one column doesn't keep the next one dark" {
   (lamps, allowance) = each((8, 100), (16, 500))
-  var land = Land.new([], allowance)
+  var land = busy_land([], allowance)
   land.world.load_column(west, flat)
   land.world.load_column(Column { x: 20, z: 0 }, flat)
   for time in 0..200_000 / allowance {
@@ -126,7 +103,7 @@ test "a wall of lamps that blink by turns beside one column doesn't keep the nex
       )
     }
 
-    land.play(1)
+    _ = land.update(allowance)
   }
 
   expect land.world.light_at(at(-1, 16, 8)) == Light(15)

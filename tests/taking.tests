@@ -1,6 +1,7 @@
 // Which chunks are handed over to be drawn, and when.
 import blocklight { Chunk, Column, Light }
-import ./flats { candle, chunk, dirt, flat, lamp, no_land, take_from }
+import ./blinkers { six_by_two, two_lamps }
+import ./flats { candle, chunk, dirt, flat, no_land, take_from }
 import ./flats { the_nine, the_nine_drawn, the_nine_lit }
 import ./scenes { air, at, settle, stone }
 
@@ -104,21 +105,13 @@ test "land that's loaded ring by ring is handed over as it's lit, each chunk onc
 }
 
 test "a new column is handed over once, while lamps blink further off" {
-  var world = no_land(), handed = List<Chunk>()
-  for n in 0..12 { world.load_column(Column { x: n / 2, z: n % 2 }, flat) }
-  lamps = [at(48, 30, 16), at(80, 30, 16)]
-  for block in lamps { world.set_block(block, stone) }
-  _ = settle(edit world)
-  expect take_from(edit world).size == 48
+  var land = six_by_two(two_lamps), handed = List<Chunk>()
+  expect take_from(edit land.world).size == 48
   for n in 0..230 {
-    if n == 20 { world.load_column(Column { x: -1, z: 0 }, flat) }
-    for block in lamps {
-      world.set_block(block, if n % 2 == 0 { lamp } else { stone })
-    }
-
-    expect not world.update(500).is_settled
+    if n == 20 { land.world.load_column(Column { x: -1, z: 0 }, flat) }
+    expect not land.update(500).is_settled
     if n >= 20 {
-      handed.append(take_from(edit world).filter(it => it.x == -1))
+      handed.append(take_from(edit land.world).filter(it => it.x == -1))
     }
 
     if n >= 29 { expect fill_columns(handed, [(-1, 0)]) }
