@@ -2,9 +2,10 @@
 // compares every level with lighting the world from scratch.
 //
 // That comparison takes far more memory than the world does, so --no-check leaves it out.
-import blocklight { Column, Material, MaterialId, Position, World }
+import blocklight { Column, MaterialId, Position, World }
 import random { Rng }
-import ../tests/plain { Kind, Scene }
+import ../tests/convert { material_of }
+import ../tests/plain { Scene }
 import ../tests/terrain { air, ground, height }
 
 const across = 32
@@ -13,11 +14,6 @@ const frames = 40_000
 
 // The player crosses a column in this many frames, so 10,016 more are loaded along the way.
 const frames_per_column = 128
-
-fn material_of(kind: Kind) -> Material {
-  ([sky, red, green, blue], glow) = (kind.absorbed, kind.glow)
-  Material.absorbing(sky, red, green, blue).glowing(glow[1], glow[2], glow[3])
-}
 
 type Call = load_column | unload_column | set_block | update | redraw | light_at
 

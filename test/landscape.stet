@@ -1,7 +1,8 @@
 // Times the package on a large landscape, and compares the result with lighting it from scratch.
 // The argument is the world's width in columns.
-import blocklight { Column, Material, MaterialId, Position, World }
+import blocklight { Column, MaterialId, Position, World }
 import random { Rng }
+import ../tests/convert { material_of }
 import ../tests/plain { Kind, Scene }
 
 const chunks_high = 16
@@ -23,11 +24,6 @@ const kinds = [
   Kind { glow: [0, 15, 8, 2], absorbed: [15; 4] },
   Kind { glow: [0, 15, 15, 15], absorbed: [15; 4] },
 ]
-
-fn material_of(kind: Kind) -> Material {
-  ([sky, red, green, blue], glow) = (kind.absorbed, kind.glow)
-  Material.absorbing(sky, red, green, blue).glowing(glow[1], glow[2], glow[3])
-}
 
 // Hills, lakes, treetops, and caves with lava at the bottom.
 fn landscape(width: Int) -> Scene {

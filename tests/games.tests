@@ -1,6 +1,7 @@
 // Plays the same random game on a World and on the plain version.
-import blocklight { Chunk, Column, Light, Material, MaterialId, Position, Region, World }
+import blocklight { Chunk, Column, Light, MaterialId, Position, Region, World }
 import random { Rng }
+import ./convert { material_of }
 import ./plain { Kind, Scene }
 import ./scenes { air, at, each_block_in, stone }
 
@@ -38,11 +39,6 @@ fn any_kind(edit rng: Rng) -> Kind {
 }
 
 fn any_level(edit rng: Rng) -> Int { [0, 0, 1, 2, 15, rng.below(16)][rng.below(6)] }
-
-fn material_of(kind: Kind) -> Material {
-  ([sky, red, green, blue], glow) = (kind.absorbed, kind.glow)
-  Material.absorbing(sky, red, green, blue).glowing(glow[1], glow[2], glow[3])
-}
 
 // Something that a renderer would want to know of.
 pub type Event = changed(Position) | relit(Region) | loaded(Column) | unloaded(Column)
