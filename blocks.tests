@@ -8,7 +8,7 @@ const samples = [
   Material.air().glowing(red: 9),
 ]
 
-test "it keeps every id and its outline, with one byte for an id or two" (seed: Int) {
+test "the blocks keep every id and its outline, with one byte for an id or two" (seed: Int) {
   var rng = random.new(seed)
   count = [1, 200, 256, 257, 700][rng.below(5)]
   materials = List.filled_by(count, _ => samples[rng.below(samples.size)])

@@ -2,7 +2,7 @@
 type Near = Int where -4 <= it <= 4
 type Step { x: Near, z: Near, is_far: Bool }
 
-test "it behaves like a Map" (steps: List<Step>) {
+test "a directory behaves like a Map" (steps: List<Step>) {
   var directory = Directory.new(), model = Map<Column, ChunkId>()
   columns = steps.map(it => Column { x: it.x + (Int(it.is_far) << 40), z: it.z })
   for n, column in columns {

@@ -1,7 +1,7 @@
 type Id = Int where 0 <= it < 8
 type Step = push(Id, u8, StripNumber) | visit(u8) | pop | retire_upper_half
 
-test "it behaves like a list without repeats" (steps: List<Step>) {
+test "a queue behaves like a list without repeats" (steps: List<Step>) {
   var queue = Queue.new(1), model = List<Waiting>()
   queue.make_room(8)
   for step in steps {
@@ -73,7 +73,7 @@ test "a layer that's never finished goes to the back after 16 steps, with its st
 type Place = Int where 0 <= it < 3
 type Move = push(Place, u8) | pop | retire(Place) | ask
 
-test "it knows which columns have a layer waiting" (moves: List<Move>) {
+test "a queue knows which columns have a layer waiting" (moves: List<Move>) {
   var queue = Queue.new(2), model = List<Layer>()
   queue.make_room(128)
   for move in moves + [:ask] {

@@ -20,14 +20,14 @@ fn load_far_land(edit world: World) {
   }
 }
 
-test "a new column is in sunlight a few updates later" {
+test "a new column is in sunlight a few updates later, while lamps blink" {
   var land = busy_land(two_lamps, 500)
   land.world.load_column(west, flat)
   land.play(10, 500)
   expect land.world.light_at(at(-16, 16, 8)) == Light(15)
 }
 
-test "it gets its own lamps' light, and its neighbor's" {
+test "a new column gets its own lamps' light and its neighbor's, while lamps blink" {
   var land = busy_land(two_lamps, 500), blocks = flat
   blocks[256 * 40..256 * 41].fill(stone)
   blocks[at(-8, 16, 8).index_in_column()] = torch
@@ -52,7 +52,7 @@ test "it gets its own lamps' light, and its neighbor's" {
   })
 }
 
-test "an allowance of 1 is enough" {
+test "an allowance of 1 lights a new column while lamps blink" {
   var land = busy_land(two_lamps, 1)
   land.world.load_column(west, flat)
   for _ in 0..2000 { expect land.update(1).steps == 1 }
@@ -67,7 +67,7 @@ test "a torch is lit in one update while 100 columns wait" {
   expect land.world.light_at(at(4, 16, 8)) == Light(15, 10, 5, 0)
 }
 
-test "the torch and the 100 columns all get their light while lamps blink" {
+test "a torch and 100 new columns all get their light while lamps blink" {
   var land = busy_land(two_lamps, 500)
   load_far_land(edit land.world)
   land.world.set_block(at(4, 16, 4), torch)

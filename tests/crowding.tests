@@ -50,7 +50,7 @@ test "a lamp that switches in every frame leaves every eighth take to those that
   }
 }
 
-test "so does one that fills two takes each time it switches" {
+test "a lamp that fills two takes each time it switches leaves every eighth to the longest waits" {
   var world = dug_and_extended()
   for frame in 1..=24 {
     if frame % 2 == 1 { switch_lamp(edit world) }
@@ -80,7 +80,7 @@ test "new land comes when each frame has a plain take, and then a surrounded one
   }
 }
 
-test "new land comes when they're the other way round, after one extra take" {
+test "new land comes when each frame has a surrounded take and then a plain one, after one extra" {
   var world = dug_and_extended()
   for frame in 1..=15 {
     begin_frame(edit world)

@@ -30,7 +30,7 @@ test "once the queues are empty, every level is what lighting from scratch gives
   play_and_compare(small_board, seed)
 }
 
-test "so it is in a larger world, anywhere, with any materials" (seed: Int) {
+test "a larger world, anywhere and with any materials, settles as if lit from scratch" (seed: Int) {
   set_time_limit(120s)
   play_and_compare(Board.random(seed), seed)
 }

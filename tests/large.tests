@@ -40,7 +40,7 @@ test "a far column is lit while a large roof comes off beside another new one" {
   expect world.light_at(at(-1600, 16, 0)) == Light(15)
 }
 
-test "a far torch that's broken meanwhile goes out" {
+test "a far torch that's broken while a large roof comes off goes out" {
   var world = unroofed(16)
   for _ in 0..20 { _ = world.update(5000) }
   expect world.light_at(by_far_torch) == Light(15, 10, 5, 0)

@@ -155,7 +155,9 @@ fn any_ends(edit rng: Rng) -> (Int, Int) {
   if rng.chance(0.8) { (min(a, b), max(a, b)) } else { (a, b) }
 }
 
-test "so they are for regions of any size, after columns have come and gone" (seed: Int) {
+test "regions of any size redraw what a plain search finds, after columns have come and gone" (
+  seed: Int,
+) {
   var rng = random.new(seed), world = patchy_world(edit rng), regions = List<Region>()
   blocks = layers(_ => air)
   for _ in 0..rng.below(30) {
