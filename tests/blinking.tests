@@ -90,24 +90,42 @@ test "a lamp that blinked beside a new column leaves no glow in it" {
   })
 }
 
+// The wall is beside the western column, and has every other lamp on.
+fn switch_wall(edit world: World, lamps: Int, is_first_on: Bool) {
+  for n in 0..lamps {
+    world.set_block(
+      at(0, 63 - n, 5 * n % 16),
+      if (n % 2 == 0) == is_first_on { lamp } else { stone },
+    )
+  }
+}
+
 test "a wall of lamps that blink by turns beside one column doesn't keep the next one dark" {
   (lamps, allowance) = each((8, 100), (16, 500))
   var land = busy_land([], allowance)
   land.world.load_column(west, flat)
   land.world.load_column(Column { x: 20, z: 0 }, flat)
   for time in 0..200_000 / allowance {
-    for n in 0..lamps {
-      land.world.set_block(
-        at(0, 63 - n, 5 * n % 16),
-        if (time + n) % 2 == 0 { lamp } else { stone },
-      )
-    }
-
+    switch_wall(edit land.world, lamps, is_first_on: time % 2 == 0)
     _ = land.update(allowance)
   }
 
   expect land.world.light_at(at(-1, 16, 8)) == Light(15)
   expect land.world.light_at(at(320, 16, 0)) == Light(15)
+}
+
+test "changes stop for a chunk's turn once they've taken 32,768 steps in it" {
+  var world = six_by_two([]).world, lit_in = Map<Int, Int>()
+  world.load_column(west, flat)
+  for frame in 1..=156 {
+    switch_wall(edit world, 32, is_first_on: frame % 2 == 1)
+    _ = world.update(500)
+    for y in [63, 47, 31] {
+      if world.light_at(at(-16, y, 8))?.sky() == 15 { _ = lit_in.get_or_insert(y, frame) }
+    }
+  }
+
+  expect lit_in == Map.of_pairs([(63, 1), (47, 78), (31, 156)])
 }
 
 test "a torch in a new column doesn't leave its sunlight waiting behind other changes" {

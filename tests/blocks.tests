@@ -1,4 +1,5 @@
-import blocklight { Column, World }
+import blocklight { Column, Material, Problem, World }
+import ./flats { flat }
 import ./scenes { air, at, empty_world, four_columns, layers, materials, origin, stone, water }
 
 test "a column's blocks are listed by x, then z, then y" {
@@ -42,4 +43,26 @@ test "a call that's refused changes nothing" {
   expect world.load_column(origin, layers(_ => stone)) fails :already_loaded(_)
   expect world.set_block(at(1, 2, 3), 8) fails :unknown_material(8)
   expect world.block_at(at(1, 2, 3)) == air
+}
+
+fn refusal_of(call: fn() fails Problem) -> Text {
+  call() catch problem { return "{problem}" }
+  "it wasn't refused"
+}
+
+test "a call with several faults is refused for the first, in these words" {
+  var world = World.new(flats.materials[..4], 4, invisible: air)
+  world.load_column(origin, flat)
+  var unknown = List.filled(flat.size, air)
+  (unknown[0], unknown[1], unknown[2]) = (9, 700, 5)
+  expect refusal_of(() => world.load_column(origin, [9, 9]))
+    == "a column has 16384 blocks, but got 2"
+  expect refusal_of(() => world.load_column(origin, unknown)) == "column 0, 0 is already loaded"
+  expect refusal_of(() => world.load_column(Column { x: 1, z: 0 }, unknown))
+    == "there's no material 700"
+  expect refusal_of(() => world.set_block(at(16, 64, -1), 9)) == "there's no material 9"
+  expect refusal_of(() => world.set_block(at(16, 64, -1), stone))
+    == "block 16, 64, -1 isn't in the loaded world"
+  expect refusal_of(() => { _ = World.new(List.filled(65_537, Material.air()), 4) })
+    == "a world can have 65536 materials, but got 65537"
 }

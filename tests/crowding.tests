@@ -129,6 +129,26 @@ test "a wait runs through a take of the other kind, even one that asks for nothi
   }
 }
 
+test "a chunk's wait begins afresh when its column is unloaded and loaded again" {
+  (is_reloaded, longest_wait) = each((true, chunk(10, 0, 0)), (false, chunk(5, 0, 0)))
+  var world = no_land(invisible: air)
+  for x in [0, 5, 10] { world.load_column(Column { x, z: 0 }, flat) }
+  _ = settle(edit world)
+  block = at(8, 8, 8)
+  _ = world.take_chunks(block, 0)
+  if is_reloaded {
+    world.unload_column(Column { x: 5, z: 0 })
+    world.load_column(Column { x: 5, z: 0 }, flat)
+    _ = settle(edit world)
+  }
+
+  for frame in 1..=8 {
+    world.set_block(block, if frame % 2 == 1 { air } else { stone })
+    _ = settle(edit world)
+    expect world.take_chunks(block, 1) == [if frame == 8 { longest_wait } else { chunk(0, 0, 0) }]
+  }
+}
+
 test "chunks that have waited equally long come in the same order, however few are taken" {
   var singly = the_nine_lit(), together = the_nine_lit(), handed = List<Chunk>()
   for _ in 0..36 { handed.append(singly.take_chunks(at(8, 20, 8), 1)) }

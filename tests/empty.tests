@@ -1,8 +1,8 @@
 // Which chunks are left out as empty, once a material is named as invisible.
 import blocklight { Column, Light, Material, World }
-import ./flats { candle, chunk, flat, glass, materials, no_land, take_from }
+import ./flats { candle, chunk, flat, glass, lamp, materials, no_land, take_from }
 import ./flats { the_nine_drawn, the_nine_lit }
-import ./scenes { air, at, settle, stone }
+import ./scenes { air, at, origin, settle, stone }
 
 test "the sky isn't handed over or counted, but is still lit and ready" {
   var world = the_nine_lit(invisible: air)
@@ -128,4 +128,26 @@ test "a column that's loaded again doesn't get its empty chunks handed over, unt
   _ = settle(edit world)
   expect take_from(edit world) == [chunk(0, 2, 0)]
   expect take_from(edit world).is_empty()
+}
+
+test "a lamp that comes and goes before its column is lit costs no steps, but is handed over" {
+  var world = no_land(invisible: air)
+  world.load_column(origin, flat)
+  world.set_block(at(8, 40, 8), lamp)
+  world.set_block(at(8, 40, 8), air)
+  expect settle(edit world).steps == 64 and world.light_at(at(8, 39, 8)) == Light(15)
+  expect take_from(edit world) == [chunk(0, 0, 0), chunk(0, 2, 0)]
+}
+
+test "invisible stone is left out, and still casts its shadow" {
+  var world = no_land(invisible: stone)
+  world.load_column(origin, List.filled_by(flat.size, n => if 32 <= n / 256 <= 47 {
+    stone
+  } else {
+    air
+  }))
+
+  _ = settle(edit world)
+  expect world.light_at(at(8, 48, 8)) == Light(15) and world.light_at(at(8, 31, 8)) == Light()
+  expect take_from(edit world) == [chunk(0, 1, 0), chunk(0, 0, 0), chunk(0, 3, 0)]
 }

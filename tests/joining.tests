@@ -1,5 +1,6 @@
 // New columns skip the strips that light can't reach, so these try each way that it can.
 import blocklight { Column, Light, Material, Position, World }
+import ./flats { chunk, flat, no_land }
 import ./scenes { air, at, empty_world, layers, origin, red_torch, settle, stone, white_lamp }
 
 // A block just outside the column at the origin, and the one inside that it touches.
@@ -65,4 +66,17 @@ test "a column that's unloaded halfway through being lit leaves no work" {
   _ = world.update(each(0, 5, 16, 30))
   world.unload_column(Column { x: 3, z: 3 })
   expect world.is_settled()
+}
+
+test "columns are lit in the order that they were loaded, and an unloaded one loses its turn" {
+  var world = no_land(invisible: air)
+  for x in [0, 5, 10] { world.load_column(Column { x, z: 0 }, flat) }
+  world.unload_column(origin)
+  _ = world.update(16)
+  expect world.light_at(at(80, 63, 0)) == Light(15)
+  expect world.light_at(at(80, 47, 0)) == Light() and world.light_at(at(160, 63, 0)) == Light()
+  _ = world.update(48)
+  expect world.light_at(at(80, 16, 0)) == Light(15) and world.is_ready(chunk(5, 0, 0))
+  expect world.light_at(at(160, 63, 0)) == Light() and not world.is_ready(chunk(10, 0, 0))
+  expect settle(edit world).steps == 64
 }
