@@ -554,7 +554,7 @@ inline fn Blocks.fill(edit self, first: Layer, ids: [u16], is_wide: Bool) -> Boo
 }
 
 inline fn Blocks.assign(edit self, layer: Layer, slot: u32) {
-  proved require @is_ready(slot)
+  proved require @can_assign(slot)
   claim @materials == old @materials
   claim every other: Layer {
     every spot in 0..256 {
@@ -570,7 +570,7 @@ inline fn Blocks.assign(edit self, layer: Layer, slot: u32) {
   @slots[layer] = slot
 }
 
-spec fn Blocks.is_ready(self, slot: u32) -> Bool {
+spec fn Blocks.can_assign(self, slot: u32) -> Bool {
   0 < slot < @is_shared.size
     and (@is_shared[slot] or @is_spare(slot))
     and every spot in 0..256 { @entry(slot, spot).is_true(@materials) }
@@ -616,7 +616,7 @@ inline fn Blocks.store(edit self, ids: [u16], is_wide: Bool) -> u32? {
     every spot in 0..256 { @of(other, spot) == (old self).of(other, spot) }
   }
 
-  claim if result is some(slot) { @is_ready(slot) and @spells(slot, ids) }
+  claim if result is some(slot) { @can_assign(slot) and @spells(slot, ids) }
 
   is_uniform = is_all_alike(ids)
   if is_uniform {

@@ -98,7 +98,7 @@ pub spec fn is_off(task: Task, material: Material, light: Light, around: Around)
   }
 }
 
-// Whether a change in a block's light may make work for a neighbor, if light can enter that.
+// Whether relighting a block may make work for a neighbor, if light can enter that.
 pub spec fn reaches(
   task: Task,
   before: Light,
@@ -136,7 +136,7 @@ pub spec fn other_than(task: Task) -> Task {
   if task is :withdraw { :spread } else { :withdraw }
 }
 
-// A block that stays as it is only comes to need work if a neighbor's change reaches it.
+// A block that stays as it is only comes to need work if a neighbor's new light reaches it.
 pub proof fn new_needs_are_reached(a: Grid, b: Grid, task: Task, layer: Int, spot: Int) {
   require a.light.of(layer, spot) == b.light.of(layer, spot)
   require a.blocks.of(layer, spot) == b.blocks.of(layer, spot)

@@ -197,14 +197,14 @@ simd fn Lightmap.give_cells(edit self, chunk: ChunkId, dark_layers: LayerCount) 
 
   if @vacant.pop() is some((slot, left)) {
     @slots[chunk] = slot
-    refill(edit @cells, slot, left, dark_layers)
+    reuse_slot(edit @cells, slot, left, dark_layers)
   } else {
     @slots[chunk] = u32(@cells.size / chunk_volume)
     add_slot(edit @cells, dark_layers)
   }
 }
 
-inline fn refill(edit cells: List<Light>, slot: u32, left: Summary, dark_layers: LayerCount) {
+inline fn reuse_slot(edit cells: List<Light>, slot: u32, left: Summary, dark_layers: LayerCount) {
   proved require slot < cells.size / 4096
   proved require every y in 0..16 {
     every spot in 0..256 { left.allows(y, cell(cells, slot, y, spot)) }
@@ -312,7 +312,7 @@ pub fn Lightmap.darken(edit self, chunk: ChunkId) {
 }
 
 // This has to follow any `set_strip` in the layer.
-pub inline fn Lightmap.layer_changed(edit self, layer: Layer) {
+pub inline fn Lightmap.layer_was_relit(edit self, layer: Layer) {
   claim every other: Layer {
     every spot in 0..256 { @of(other, spot) == (old self).of(other, spot) }
   }
@@ -440,7 +440,7 @@ pub inline fn Lightmap.fetch(self, layer: Layer, n: StripNumber) {
   for offset in [-chunk_area, -32, 0, 32, chunk_area] { @cells.prefetch(first + offset) }
 }
 
-// A change that reaches a strip usually goes on to the one above or below. This asks the processor
+// Light that reaches a strip usually goes on to the one above or below. This asks the processor
 // for the parts of their settings that aren't in this one.
 pub inline fn Lightmap.look_ahead(self, cells: Cells, n: StripNumber) {
   @cells.prefetch(cells.above.first + 32 * n + chunk_area)

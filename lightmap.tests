@@ -12,7 +12,7 @@ test "a chunk reuses another's cells, and gets none of its light" {
   map.fill_with_sun(0, 8)
   for layer in [2, 6, 10, 14] {
     map.set_strip(map.sheet(layer), 7, [Light(1, 2, 3, 4); 32])
-    map.layer_changed(layer)
+    map.layer_was_relit(layer)
   }
 
   map.darken(0)

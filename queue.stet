@@ -37,7 +37,7 @@ pub type Queue {
   claim every at in @head..@tail { @slots[at] / 8 < @waiting.size }
   // A layer is in line once if any of its strips is waiting, and otherwise not at all.
   claim every layer in 0..@waiting.size {
-    turns(@slots[@head..@tail], layer) == Int(@waiting[layer] != 0)
+    times_in_line(@slots[@head..@tail], layer) == Int(@waiting[layer] != 0)
   }
   claim @indexed <= @tail
   claim every at in @head..@indexed {
@@ -47,32 +47,34 @@ pub type Queue {
 // The last slot that's noted for an entry's column is of that column, and no earlier.
 spec fn is_indexed_at(slots: [Size], last_slots: [Size], chunks_high: Int, at: Int) -> Bool {
   if not 0 <= at < slots.size { return false }
-  column = column_of(slots[at] / 8, chunks_high)
+  column = exact_column_number(slots[at] / 8, chunks_high)
   0 <= column < last_slots.size
     and at <= last_slots[column] < slots.size
-    and column_of(slots[last_slots[column]] / 8, chunks_high) == column
+    and exact_column_number(slots[last_slots[column]] / 8, chunks_high) == column
 }
 
 // Numbers the columns in the order that they're kept. The void and the sky have lower numbers.
 inline fn column_number(layer: Layer, chunks_high: ColumnHeight) -> Size {
-  claim result == column_of(layer, chunks_high)
+  claim result == exact_column_number(layer, chunks_high)
 
   (layer / chunk_side + 2 * (chunks_high - 1)) / chunks_high
 }
 
-spec fn column_of(layer: Int, chunks_high: Int) -> Int {
+spec fn exact_column_number(layer: Int, chunks_high: Int) -> Int {
   opaque
 
   (layer / 16 + 2 * (chunks_high - 1)) / max(chunks_high, 1)
 }
 
 proof fn columns_are_in_order(low: Layer, high: Layer, chunks_high: ColumnHeight) {
-  claim if low <= high { column_of(low, chunks_high) <= column_of(high, chunks_high) }
+  claim if low <= high {
+    exact_column_number(low, chunks_high) <= exact_column_number(high, chunks_high)
+  }
 }
 
 pub spec fn Queue.is_indexed(self) -> Bool { @indexed == @tail }
 
-spec fn turns(line: [Size], layer: Int) -> Int { line.count(entry => entry / 8 == layer) }
+spec fn times_in_line(line: [Size], layer: Int) -> Int { line.count(entry => entry / 8 == layer) }
 
 pub spec fn Queue.strips(self, layer: Int) -> u8 {
   if 0 <= layer < @waiting.size { @waiting[layer] } else { 0 }
@@ -118,8 +120,8 @@ pub fn Queue.retire(edit self, low: Layer, high: Layer) {
   for at in @head..end {
     invariant @head <= @tail <= at and @slots.size == (old @slots).size
     invariant every layer in 0..@waiting.size {
-      turns(@slots[@head..@tail], layer)
-        == if low <= layer < high { 0 } else { turns((old @slots)[@head..at], layer) }
+      times_in_line(@slots[@head..@tail], layer)
+        == if low <= layer < high { 0 } else { times_in_line((old @slots)[@head..at], layer) }
     }
 
     entry = @slots[at]
@@ -246,9 +248,10 @@ pub inline fn Queue.push_all<n>(
       @waiting[layer] == with_pushed((old @waiting)[layer], layer, layers, strips, i)
     }
 
-    // A layer gets a turn just when it starts to wait.
+    // A layer gets in line just when it starts to wait.
     invariant every layer in 0..@waiting.size {
-      Int((old @waiting)[layer] != 0) + turns(free[..added], layer) == Int(@waiting[layer] != 0)
+      Int((old @waiting)[layer] != 0) + times_in_line(free[..added], layer)
+        == Int(@waiting[layer] != 0)
     }
 
     before = @waiting[layers[i]]

@@ -1,4 +1,4 @@
-// Finds the chunks that some changes of light can be seen in.
+// Finds the chunks that some relit blocks can be seen in.
 import ./grid { ChunkId, Grid, void_chunk }
 import ./space { Chunk, Region }
 

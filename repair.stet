@@ -13,7 +13,7 @@
 import ./bits { with_bit_if }
 import ./blocks { Layer, Spot }
 import ./borders { only_gains }
-import ./changes { Changes }
+import ./relit { Relit }
 import ./dues { needs, other_than }
 import ./grid { ChunkId, Grid, lowest_layer, void_chunk }
 import ./layout { Atlas, is_sound, joined }
@@ -83,7 +83,7 @@ pub type Repair {
   withdrawn: Size = 0,
   // How far the changes are through their round.
   into_round: Size = 0,
-  pub readonly changes: Changes,
+  pub readonly relit: Relit,
 }
   claim @saved_steps < steps_to_join and @owed < steps_per_share and @into_round < steps_per_round
 
@@ -135,8 +135,8 @@ spec fn Unlit.is_true(self, atlas: Atlas, links: [ChunkId]) -> Bool {
   }
 }
 
-// The later changes have all the earlier ones, and each block whose light differs between a and b.
-pub spec fn records(earlier: Changes, later: Changes, a: Lightmap, b: Lightmap) -> Bool {
+// The later record has all of the earlier one, and each block whose light differs between a and b.
+pub spec fn records(earlier: Relit, later: Relit, a: Lightmap, b: Lightmap) -> Bool {
   every layer: Layer {
     every spot in 0..256 {
       if earlier.has(layer / 16, layer % 16, spot) or a.of(layer, spot) != b.of(layer, spot) {
@@ -158,7 +158,7 @@ pub fn Repair.new(grid: Grid) -> Repair {
     refills: Queue.new(grid.chunks_high),
     spreads: Queue.new(grid.chunks_high),
     first_spreads: Queue.new(grid.chunks_high),
-    changes: Changes.new(),
+    relit: Relit.new(),
   }
 }
 
@@ -279,7 +279,7 @@ pub fn Repair.add_column(edit self, edit grid: Grid, column: Column, ids: [u16])
   proof upkeep.loading_adds_no_needs(old grid, grid, :spread)
   prove every other in @new_columns.items() { other.is_true(grid.atlas(), grid.links) }
   bottom = added else return false
-  @changes.make_room(grid.places.size)
+  @relit.make_room(grid.places.size)
   @withdrawals.make_room(lowest_layer(grid.places.size))
   @refills.make_room(lowest_layer(grid.places.size))
   @spreads.make_room(lowest_layer(grid.places.size))
@@ -406,7 +406,7 @@ pub fn Repair.run(edit self, edit grid: Grid, allowance: Size) -> Steps {
   spec total = result.changes + result.new_columns
   proved require @tracks(grid)
   claim total <= allowance and (total == allowance or @is_done())
-  claim @tracks(grid) and records((old self).changes, @changes, (old grid).light, grid.light)
+  claim @tracks(grid) and records((old self).relit, @relit, (old grid).light, grid.light)
 
   // New columns get an eighth of the steps. What's owed is less than one, and is carried over, so
   // this adds up over a run of updates.
@@ -439,7 +439,7 @@ fn Repair.follow_changes(edit self, edit grid: Grid, allowance: Size) -> Size {
   proved require @tracks(grid)
   claim result <= allowance and (result == 0 or not @has_changes())
   claim @has_new_columns() == (old self).has_new_columns()
-  claim @tracks(grid) and records((old self).changes, @changes, (old grid).light, grid.light)
+  claim @tracks(grid) and records((old self).relit, @relit, (old grid).light, grid.light)
 
   var left = allowance
   while left > 0 and not (@withdrawals.is_empty() and @refills.is_empty()) {
@@ -478,7 +478,7 @@ fn Repair.light_new_columns(edit self, edit grid: Grid, allowance: Size) -> Size
   claim result <= allowance and (result == 0 or not @has_new_columns())
   claim @has_changes() == (old self).has_changes()
   claim if @has_new_columns() { (old self).has_new_columns() }
-  claim @tracks(grid) and records((old self).changes, @changes, (old grid).light, grid.light)
+  claim @tracks(grid) and records((old self).relit, @relit, (old grid).light, grid.light)
 
   var left = allowance
   while left > 0 and @has_new_columns() {
@@ -500,24 +500,24 @@ fn Repair.light_new_columns(edit self, edit grid: Grid, allowance: Size) -> Size
   left
 }
 
-// Returns where light has changed since the last call.
+// Returns what has been relit since the last call.
 pub fn Repair.take_regions(edit self, grid: Grid) -> List<Region> {
   claim every chunk in 0..grid.places.size {
     every y in 0..16 {
       every spot in 0..256 {
-        if (old @changes).has(chunk, y, spot) {
+        if (old @relit).has(chunk, y, spot) {
           any region in result { region.covers(grid.places[chunk], y, spot) }
         }
       }
     }
   }
 
-  @changes.take_regions(grid.places)
+  @relit.take_regions(grid.places)
 }
 
 fn Repair.join_next_chunk(edit self, edit grid: Grid) {
   proved require @tracks(grid)
-  claim @tracks(grid) and records((old self).changes, @changes, (old grid).light, grid.light)
+  claim @tracks(grid) and records((old self).relit, @relit, (old grid).light, grid.light)
 
   edit column = @new_columns.first() else panic("a column is waiting")
 
@@ -552,14 +552,14 @@ fn Repair.join_next_chunk(edit self, edit grid: Grid) {
     sunny,
     :spread,
   )
-  if sunny != 0 { @changes.add(chunk, 0xffff, sunny, 0xffff) }
+  if sunny != 0 { @relit.add(chunk, 0xffff, sunny, 0xffff) }
 }
 
 // These four work through a queue, and return what's left of the allowance.
 simd fn Repair.withdraw(edit self, edit grid: Grid, allowance: Size) -> Size {
   proved require @tracks(grid)
   claim result == 0 or @withdrawals.is_empty()
-  claim @tracks(grid) and records((old self).changes, @changes, (old grid).light, grid.light)
+  claim @tracks(grid) and records((old self).relit, @relit, (old grid).light, grid.light)
   claim result <= allowance and @keeps_others(old self, :withdrawals)
 
   left = @work_through(edit grid, :withdrawals, allowance)
@@ -570,7 +570,7 @@ simd fn Repair.withdraw(edit self, edit grid: Grid, allowance: Size) -> Size {
 simd fn Repair.refill(edit self, edit grid: Grid, allowance: Size) -> Size {
   proved require @tracks(grid)
   claim result == 0 or @refills.is_empty()
-  claim @tracks(grid) and records((old self).changes, @changes, (old grid).light, grid.light)
+  claim @tracks(grid) and records((old self).relit, @relit, (old grid).light, grid.light)
   claim result <= allowance and @keeps_others(old self, :refills)
 
   @work_through(edit grid, :refills, allowance)
@@ -579,7 +579,7 @@ simd fn Repair.refill(edit self, edit grid: Grid, allowance: Size) -> Size {
 simd fn Repair.spread(edit self, edit grid: Grid, allowance: Size) -> Size {
   proved require @tracks(grid)
   claim result == 0 or @spreads.is_empty()
-  claim @tracks(grid) and records((old self).changes, @changes, (old grid).light, grid.light)
+  claim @tracks(grid) and records((old self).relit, @relit, (old grid).light, grid.light)
   claim result <= allowance and @keeps_others(old self, :spreads)
 
   @work_through(edit grid, :spreads, allowance)
@@ -588,7 +588,7 @@ simd fn Repair.spread(edit self, edit grid: Grid, allowance: Size) -> Size {
 simd fn Repair.spread_first_light(edit self, edit grid: Grid, allowance: Size) -> Size {
   proved require @tracks(grid)
   claim result == 0 or @first_spreads.is_empty()
-  claim @tracks(grid) and records((old self).changes, @changes, (old grid).light, grid.light)
+  claim @tracks(grid) and records((old self).relit, @relit, (old grid).light, grid.light)
   claim result <= allowance and @keeps_others(old self, :first_spreads)
 
   // However large a change is, a turn can't be drawn into it.
@@ -628,7 +628,7 @@ inline fn Repair.queue(self, job: Job) -> edit Queue {
 
 inline fn Repair.work_through(edit self, edit grid: Grid, job: Job, allowance: Size) -> Size {
   proved require @tracks(grid)
-  claim @tracks(grid) and records(old @changes, @changes, (old grid).light, grid.light)
+  claim @tracks(grid) and records(old @relit, @relit, (old grid).light, grid.light)
   claim result <= allowance and (result == 0 or @queue(job).is_empty())
   claim @keeps_others(old self, job)
   claim if job is :first_spreads and (old self).has_changes() {
@@ -638,7 +638,7 @@ inline fn Repair.work_through(edit self, edit grid: Grid, job: Job, allowance: S
   var left = allowance
   while left > 0 and @queue(job).first() is some(waiting) {
     if @better_job(grid, job, waiting.layer) is some(other) {
-      @hand_over(proof_only(grid), waiting, job, other)
+      @move_first(proof_only(grid), waiting, job, other)
       left -= 1
     } else {
       left -= @visit_first(edit grid, job, waiting, left)
@@ -675,7 +675,7 @@ inline fn Repair.is_in_reach(self, grid: Grid, layer: Layer) -> Bool {
 }
 
 // Moves the layer that's first in one job's queue to another's.
-fn Repair.hand_over(edit self, grid: ProofOnly<Grid>, waiting: Waiting, from: Job, to: Job) {
+fn Repair.move_first(edit self, grid: ProofOnly<Grid>, waiting: Waiting, from: Job, to: Job) {
   proved require @tracks(grid) and @queue(from).first() == waiting
   proved require from.task is :spread and to.task is :spread and from != to
   proved require not @queue(to).is_empty()
@@ -695,7 +695,7 @@ inline fn Repair.visit_first(
   allowance: Size,
 ) -> Size {
   proved require @tracks(grid) and @queue(job).first() == waiting
-  claim @tracks(grid) and records(old @changes, @changes, (old grid).light, grid.light)
+  claim @tracks(grid) and records(old @relit, @relit, (old grid).light, grid.light)
   claim result <= allowance and @keeps_others(old self, job)
   claim every other: Layer {
     every spot in 0..256 {
@@ -729,10 +729,10 @@ inline fn Repair.visit_first(
   }
 
   prove @accounts_for(grid, other_than(task))
-  grid.light.layer_changed(layer)
+  grid.light.layer_was_relit(layer)
   proof dues.same_light_has_same_needs(visited, grid)
   ys = u16(1) << (layer & 15)
   prove has_bit(ys, layer % 16)
-  @changes.add(layer >> 4, outcome.xs, ys, outcome.zs)
+  @relit.add(layer >> 4, outcome.xs, ys, outcome.zs)
   outcome.steps
 }

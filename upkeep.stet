@@ -79,7 +79,7 @@ spec fn is_culprit(a: Grid, b: Grid, task: Task, layer: Int, spot: Int, face: In
   )
 }
 
-// The face of a neighbor whose change gave a block a new need.
+// The face of a neighbor whose relighting gave a block a new need.
 spec fn culprit(a: Grid, b: Grid, task: Task, layer: Int, spot: Int) -> Int {
   opaque
 

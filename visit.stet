@@ -1,6 +1,6 @@
-// Repairs the waiting strips of one layer, and works out which others their changes may reach.
+// Repairs the waiting strips of one layer, and works out which others their new light may reach.
 //
-// This is where the time goes. Whether a strip changes, or reaches a neighbor, is hard to predict
+// This is where the time goes. Whether a strip is relit, or reaches a neighbor, is hard to predict
 // and known late, so little here branches on it.
 import masks { bitmask_x16 }
 import ./bits { bit_if, low_byte, union }
@@ -26,7 +26,7 @@ pub data Outcome {
   // The strips that are still waiting, and those that had light withdrawn and now need some.
   unfinished: u8,
   too_dark: u8,
-  // A bit for each x and each z at which some light changed.
+  // A bit for each x and each z at which a block was relit.
   xs: u16,
   zs: u16,
   // The strips to queue in each neighbor, in the order of Face.
@@ -73,14 +73,14 @@ pub inline fn visit(
   cells = grid.light.cells_around(layer, around)
   targets = if task is :spread { open_around(grid, layer, around) } else { Faces.filled(~u32(0)) }
   var left = allowance, unfinished = u32(strips), too_dark: u32 = 0, xs: u32 = 0
-  var changes = [u32(0); 8], reached = Faces.filled(0), needs_cells = false
+  var relit = [u32(0); 8], reached = Faces.filled(0), needs_cells = false
 
   loop {
     invariant left <= allowance and unfinished < 256 and grid.light.is_laid_out_as(was.light)
     invariant has_moved(was, grid, task, own)
     invariant every spot in 0..256 {
       grid.light.of(own, spot) == was.light.of(own, spot)
-        or (has_bit(xs, spot % 32) and marks(changes, spot))
+        or (has_bit(xs, spot % 32) and marks(relit, spot))
     }
 
     invariant carries_over(strips, unfinished, was, grid, task, own)
@@ -94,11 +94,11 @@ pub inline fn visit(
     spec start = grid
     pass = make_pass(edit grid, task, cells, at_most(unfinished, left), origin)
 
-    // Only a block that changed can affect its neighbor, and light only spreads to an open one.
-    now = pass.reached.among(targets, pass.changed)
+    // Only a block that was relit can affect its neighbor, and light only spreads to an open one.
+    now = pass.reached.among(targets, pass.relit)
     proof escapes_add_up(was, start, grid, task, own)
     reached = reached.with_all(now)
-    changes = either(changes, pass.changed)
+    relit = either(relit, pass.relit)
     xs = union(xs, pass.xs)
     too_dark = union(too_dark, pass.too_dark)
     spec were_unfinished = unfinished
@@ -119,12 +119,12 @@ pub inline fn visit(
     unfinished: low_byte(unfinished),
     too_dark: low_byte(too_dark),
     xs: either_row(xs),
-    zs: rows_with(changes),
+    zs: rows_with(relit),
     onward: reached.onward(),
   }
 }
 
-// Only one layer's light has changed, and only in the task's direction.
+// Only one layer has been relit, and only in the task's direction.
 pub spec fn has_moved(a: Grid, b: Grid, task: Task, layer: Int) -> Bool {
   (every other: Layer {
     every spot in 0..256 {
@@ -164,7 +164,7 @@ pub spec fn reports_darkness(strips: u32, a: Grid, b: Grid, task: Task, layer: I
   }
 }
 
-// Whether a block's change may make work in the next layer.
+// Whether relighting a block may make work in the next layer.
 pub spec fn escapes(a: Grid, b: Grid, task: Task, layer: Int, spot: Int, face: Int) -> Bool {
   crosses(spot, face)
     and spills(a, b, task, layer, spot, face)
@@ -188,14 +188,7 @@ proof fn escapes_add_up(a: Grid, b: Grid, c: Grid, task: Task, layer: Layer) {
 }
 
 // What one pass over some of a layer's strips did.
-data Pass {
-  visited: u32,
-  too_dark: u32,
-  xs: u32,
-  changed: Masks,
-  reached: Faces,
-  needs_cells: Bool,
-}
+data Pass { visited: u32, too_dark: u32, xs: u32, relit: Masks, reached: Faces, needs_cells: Bool }
 
 inline fn make_pass(
   edit grid: Grid,
@@ -212,7 +205,7 @@ inline fn make_pass(
   claim if result.needs_cells { is_shared(cells.own.first) }
   claim every spot in 0..256 {
     grid.light.of(layer, spot) == was.light.of(layer, spot)
-      or (has_bit(result.xs, spot % 32) and marks(result.changed, spot))
+      or (has_bit(result.xs, spot % 32) and marks(result.relit, spot))
   }
 
   claim reports_darkness(result.too_dark, was, grid, task, layer)
@@ -228,11 +221,11 @@ inline fn make_pass(
     if needs(grid, task, layer, spot) {
       (needs(was, task, layer, spot) and not has_bit(result.visited, spot / 32))
         or (is_target(task, was.blocks.of(layer, spot))
-          and is_overtaken(result.visited, result.changed, result.reached.flanks, origin, spot))
+          and is_overtaken(result.visited, result.relit, result.reached.flanks, origin, spot))
     }
   }
 
-  var changed = [u32(0); 8], above = [u32(0); 8], below = [u32(0); 8]
+  var relit = [u32(0); 8], above = [u32(0); 8], below = [u32(0); 8]
   var flanks = [u32(0); 8], ends = [u32(0); 8]
   var rest = strips, too_dark: u32 = 0, xs: u32 = 0
   while rest != 0 {
@@ -245,14 +238,14 @@ inline fn make_pass(
     invariant every m in 0..8 {
       every done in 0..8 {
         if has_bit(rest, m) and has_bit(strips ^ rest, done) {
-          turn(done, origin) < turn(m, origin)
+          place_in_order(done, origin) < place_in_order(m, origin)
         }
       }
     }
 
     invariant every spot in 0..256 {
       grid.light.of(layer, spot) == was.light.of(layer, spot)
-        or (has_bit(strips ^ rest, spot / 32) and has_bit(xs, spot % 32) and marks(changed, spot))
+        or (has_bit(strips ^ rest, spot / 32) and has_bit(xs, spot % 32) and marks(relit, spot))
     }
 
     invariant reports_darkness(too_dark, was, grid, task, layer)
@@ -268,7 +261,7 @@ inline fn make_pass(
       if needs(grid, task, layer, spot) {
         (needs(was, task, layer, spot) and not has_bit(strips ^ rest, spot / 32))
           or (is_target(task, was.blocks.of(layer, spot))
-            and is_overtaken(strips ^ rest, changed, flanks, origin, spot))
+            and is_overtaken(strips ^ rest, relit, flanks, origin, spot))
       }
     }
 
@@ -278,20 +271,20 @@ inline fn make_pass(
     n = next_strip(rest, origin)
     step = take_step(edit grid, task, cells, n) else break
     proof step_only_upsets_flanks(start, grid, task, layer, n, step)
-    spec (done_before, changed_before, flanks_before) = (strips ^ rest, changed, flanks)
-    changed[n] = step.changed
+    spec (done_before, relit_before, flanks_before) = (strips ^ rest, relit, flanks)
+    relit[n] = step.relit
     above[n] = step.reached.above
     below[n] = step.reached.below
     flanks[n] = step.reached.flanks
     ends[n] = step.reached.ends
-    xs = union(xs, step.changed)
+    xs = union(xs, step.relit)
     too_dark = union(too_dark, bit_if(step.is_too_dark, n))
     rest ^= u32(1) << n
     proof overtaken_after_step(
       done_before,
       strips ^ rest,
-      changed_before,
-      changed,
+      relit_before,
+      relit,
       flanks_before,
       flanks,
       origin,
@@ -301,22 +294,22 @@ inline fn make_pass(
   }
 
   reached = Faces { above, below, flanks, ends }
-  Pass { visited: strips ^ rest, too_dark, xs, changed, reached, needs_cells: rest != 0 }
+  Pass { visited: strips ^ rest, too_dark, xs, relit, reached, needs_cells: rest != 0 }
 }
 
-// Whether a change in the next strip reached a block that wasn't visited after it.
-spec fn is_overtaken(visited: u32, changed: Masks, flanks: Masks, origin: Int, spot: Int) -> Bool {
+// Whether new light in the next strip reached a block that wasn't visited after it.
+spec fn is_overtaken(visited: u32, relit: Masks, flanks: Masks, origin: Int, spot: Int) -> Bool {
   opaque
 
   n = spot / 32
   if spot % 32 >= 16 {
     has_bit(visited, n + 1)
-      and marks(changed, spot + 16)
+      and marks(relit, spot + 16)
       and marks(flanks, spot + 16)
       and not (has_bit(visited, n) and n < origin)
   } else {
     has_bit(visited, n - 1)
-      and marks(changed, spot - 16)
+      and marks(relit, spot - 16)
       and marks(flanks, spot - 16)
       and not (has_bit(visited, n) and n > origin)
   }
@@ -325,8 +318,8 @@ spec fn is_overtaken(visited: u32, changed: Masks, flanks: Masks, origin: Int, s
 proof fn overtaken_after_step(
   done: u32,
   now_done: u32,
-  changed: Masks,
-  now_changed: Masks,
+  relit: Masks,
+  now_relit: Masks,
   flanks: Masks,
   now_flanks: Masks,
   origin: StripNumber,
@@ -334,9 +327,12 @@ proof fn overtaken_after_step(
   step: Step,
 ) {
   require every m in 0..8 { has_bit(now_done, m) == (has_bit(done, m) or m == n) }
-  require every m in 0..8 { not has_bit(done, m) or turn(m, origin) < turn(n, origin) }
   require every m in 0..8 {
-    now_changed[m] == if m == n { step.changed } else { changed[m] }
+    not has_bit(done, m) or place_in_order(m, origin) < place_in_order(n, origin)
+  }
+
+  require every m in 0..8 {
+    now_relit[m] == if m == n { step.relit } else { relit[m] }
   }
 
   require every m in 0..8 {
@@ -344,9 +340,9 @@ proof fn overtaken_after_step(
   }
 
   claim every spot in 0..256 {
-    if (spot / 32 != n and is_overtaken(done, changed, flanks, origin, spot))
+    if (spot / 32 != n and is_overtaken(done, relit, flanks, origin, spot))
         or step.upsets(n, spot) {
-      is_overtaken(now_done, now_changed, now_flanks, origin, spot)
+      is_overtaken(now_done, now_relit, now_flanks, origin, spot)
     }
   }
 }
@@ -370,7 +366,7 @@ inline fn left_after(waiting: u32, visited: u32, flanks: Masks, origin: StripNum
     if is_overtaken(visited, flanks, flanks, origin, spot) { has_bit(result, spot / 32) }
   }
 
-  // A strip that was visited after its neighbor has seen that one's change already.
+  // A strip that was visited after its neighbor has seen that one's new light already.
   from_origin = u32(0xff) << origin
   (north, south) = (strips_with(flanks, 0xffff), strips_with(flanks, 0xffff_0000))
   northward = (north >> 1) & ~(visited & ~from_origin)
@@ -426,7 +422,7 @@ proof fn step_only_upsets_flanks(
 }
 
 // What one step did, with a bit for each block of its strip.
-data Step { changed: u32, reached: Reached, is_too_dark: Bool }
+data Step { relit: u32, reached: Reached, is_too_dark: Bool }
 
 spec fn Step.flags(self, face: Int, k: Int) -> Bool {
   mask = match face {
@@ -436,11 +432,11 @@ spec fn Step.flags(self, face: Int, k: Int) -> Bool {
     else => @reached.ends
   }
 
-  has_bit(@changed, k) and has_bit(mask, k)
+  has_bit(@relit, k) and has_bit(mask, k)
 }
 
 spec fn Step.is_true_at(self, a: Grid, b: Grid, task: Task, layer: Int, spot: Int, k: Int) -> Bool {
-  has_bit(@changed, k) == (a.light.of(layer, spot) != b.light.of(layer, spot))
+  has_bit(@relit, k) == (a.light.of(layer, spot) != b.light.of(layer, spot))
     and moves(task, a.light.of(layer, spot), b.light.of(layer, spot))
     and not needs(b, task, layer, spot)
     and (not needs(b, other_than(task), layer, spot)
@@ -499,7 +495,7 @@ proof fn needs_in_strip(
   }
 }
 
-// Repairs one strip. If that would change a shared cell, it does nothing, and returns none.
+// Repairs one strip. If that would alter a shared cell, it does nothing, and returns none.
 inline fn take_step(edit grid: Grid, task: Task, cells: Cells, n: StripNumber) -> Step? {
   spec layer = cells.own.layer
   spec was = old grid
@@ -522,14 +518,14 @@ inline fn take_step(edit grid: Grid, task: Task, cells: Cells, n: StripNumber) -
   proof needs_in_strip(grid, layer, n, before, setting, :withdraw)
   grid.light.look_ahead(cells, n)
   (after, is_too_dark) = repaired(grid.blocks, cells.own.layer, n, task, before, setting)
-  changed = differences(before, after)
-  if is_shared(cells.own.first) & (changed != 0) { return none }
+  relit = differences(before, after)
+  if is_shared(cells.own.first) & (relit != 0) { return none }
 
   grid.light.set_strip(cells.own, n, after)
   prove every k in 0..32 { after[k] == grid.light.of(layer, 32 * n + k) }
   proof needs_in_strip(grid, layer, n, after, setting, :withdraw)
   proof needs_in_strip(grid, layer, n, after, setting, :spread)
-  step = Step { changed, reached: reach(task, before, after, setting), is_too_dark }
+  step = Step { relit, reached: reach(task, before, after, setting), is_too_dark }
   prove every k in 0..32 { step.is_true_at(was, grid, task, layer, 32 * n + k, k) }
 
   step
@@ -539,7 +535,7 @@ spec fn leaves_strip(k: Int, face: Int) -> Bool {
   if face == 3 { k >= 16 } else { crosses(k, face) }
 }
 
-// Whether a block's change, from one grid to the next, reaches the neighbor at one of its faces.
+// Whether relighting a block, from one grid to the next, reaches the neighbor at one of its faces.
 pub spec fn spills(a: Grid, b: Grid, task: Task, layer: Int, spot: Int, face: Int) -> Bool {
   reaches(
     task,
@@ -573,20 +569,20 @@ inline fn reach(task: Task, before: Strip, after: Strip, setting: Setting) -> Re
   }
 }
 
-// Strips are visited going south from the origin, and then north from it. A change travels that way
+// Strips are visited going south from the origin, and then north from it. Light travels that way
 // too, so most need just one visit.
 inline fn next_strip(strips: u32, origin: StripNumber) -> StripNumber {
   proved require 0 < strips < 256
   claim has_bit(strips, result) by bits
   claim every n in 0..8 {
-    if has_bit(strips, n) { turn(result, origin) <= turn(n, origin) }
+    if has_bit(strips, n) { place_in_order(result, origin) <= place_in_order(n, origin) }
   } by bits
 
   southern = strips & (u32(0xff) << origin)
   (if southern != 0 { southern.trailing_zeros() } else { 31 - strips.leading_zeros() }) & 7
 }
 
-spec fn turn(n: Int, origin: Int) -> Int {
+spec fn place_in_order(n: Int, origin: Int) -> Int {
   if n >= origin { n } else { 16 - n }
 }
 

@@ -1,8 +1,9 @@
-// Remembers where light has changed, as one box for each chunk.
+// Remembers which blocks have been *relit*, or given other light, as one box for each chunk.
 import ./space { Chunk, Position, Region, chunk_side }
 
-pub type Changes {
-  // For each of the grid's chunks, a bit for each x that has a change, then 16 for z and 16 for y.
+pub type Relit {
+  // For each of the grid's chunks, a bit for each x that has a relit block, then 16 for z and 16
+  // for y.
   masks: List<u64> = [],
   // The chunks whose masks aren't 0.
   chunks: List<Int> = [],
@@ -10,7 +11,7 @@ pub type Changes {
   claim every chunk in 0..@masks.size { @masks[chunk] == 0 or @chunks.has(chunk) }
 
 // Whether the next regions will cover the block at one spot of a chunk's layer y.
-pub spec fn Changes.has(self, chunk: Int, y: Int, spot: Int) -> Bool {
+pub spec fn Relit.has(self, chunk: Int, y: Int, spot: Int) -> Bool {
   0 <= chunk < @masks.size and marks(@masks[chunk], y, spot)
 }
 
@@ -18,12 +19,12 @@ spec fn marks(mask: u64, y: Int, spot: Int) -> Bool {
   has_bit(mask, spot % 16) and has_bit(mask, 16 + spot / 16) and has_bit(mask, 32 + y)
 }
 
-pub fn Changes.new() -> Changes { Changes {} }
+pub fn Relit.new() -> Relit { Relit {} }
 
-pub fn Changes.make_room(edit self, chunk_count: Size) { @masks.grow_to(chunk_count, 0) }
+pub fn Relit.make_room(edit self, chunk_count: Size) { @masks.grow_to(chunk_count, 0) }
 
-// `xs`, `ys` and `zs` have a bit for each coordinate at which the chunk has changed.
-pub inline fn Changes.add(edit self, chunk: Size, xs: u16, ys: u16, zs: u16) {
+// `xs`, `ys` and `zs` have a bit for each coordinate at which the chunk was relit.
+pub inline fn Relit.add(edit self, chunk: Size, xs: u16, ys: u16, zs: u16) {
   claim every y in 0..16 {
     every spot in 0..256 {
       if has_bit(xs, spot % 16) and has_bit(ys, y) and has_bit(zs, spot / 16) {
@@ -59,7 +60,7 @@ inline fn with_marks(mask: u64, xs: u16, ys: u16, zs: u16) -> u64 {
 }
 
 // Returns the boxes, and forgets them. `places` says where each of the grid's chunks is.
-pub fn Changes.take_regions(edit self, places: [Chunk]) -> List<Region> {
+pub fn Relit.take_regions(edit self, places: [Chunk]) -> List<Region> {
   claim every chunk in 0..places.size {
     every y in 0..16 {
       every spot in 0..256 {
