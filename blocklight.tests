@@ -1,9 +1,10 @@
 // Looks inside a World between its calls, for a fault that a later repair might happen to hide.
 import ./blocks { Layer }
 import ./grid { Face, lowest_layer, void_chunk }
-import ./light { dark, minus, sunlight }
-import ./material { Around, light_among }
+import ./light { dark, sunlight }
+import ./material { Around }
 import ./queue { Queue }
+import ./reference { light_among, minus }
 import ./tests/games { Board, Game }
 
 // All that's known of one layer. The strips are those that its queues would really hand out.

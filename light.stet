@@ -39,31 +39,8 @@ pub inline fn faded(light: Light) -> Light {
   Light { bits: light.bits -% ones_where_lit(light) }
 }
 
-// Takes a's level in the channels where the selector isn't 0, and b's in the others.
-pub inline fn choose(selector: Light, a: Light, b: Light) -> Light {
-  claim every c in 0..4 {
-    level(result, c) == if level(selector, c) > 0 { level(a, c) } else { level(b, c) }
-  } by bits
-
-  Light { bits: b.bits ^ ((a.bits ^ b.bits) & (ones_where_lit(selector) * 15)) }
-}
-
-// Subtracts level by level, and stops at 0.
-pub inline fn minus(a: Light, b: Light) -> Light {
-  claim every c in 0..4 { level(result, c) == max(level(a, c) - level(b, c), 0) } by bits
-
-  mask = at_least(a, b).bits
-  Light { bits: (a.bits & mask) -% (b.bits & mask) }
-}
-
-// Takes the higher of each pair of levels.
-pub inline fn brighter(a: Light, b: Light) -> Light {
-  claim every c in 0..4 { level(result, c) == max(level(a, c), level(b, c)) } by bits
-
-  Light { bits: b.bits ^ ((a.bits ^ b.bits) & at_least(a, b).bits) }
-}
-
-inline fn ones_where_lit(light: Light) -> u16 {
+// Has 1 for each level that isn't 0.
+pub inline fn ones_where_lit(light: Light) -> u16 {
   pairs = light.bits | (light.bits >> 2)
   (pairs | (pairs >> 1)) & lowest_bits
 }

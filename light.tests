@@ -6,9 +6,4 @@ test "the levels are packed as sky, red, green and blue" {
 
 test "a level that has run out doesn't borrow from the next" {
   expect faded(Light(15, 0, 8, 0)) == Light(14, 0, 7, 0)
-  expect minus(Light(9, 2, 8, 0), Light(1, 15, 7, 1)) == Light(8, 0, 1, 0)
-}
-
-test "two lights mix level by level" {
-  expect brighter(Light(8, 7, 0, 15), Light(7, 8, 3, 15)) == Light(8, 8, 3, 15)
 }

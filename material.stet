@@ -1,7 +1,8 @@
 // What a kind of block does to light, and the rule that gives each block its levels.
 //
-// strip.stet applies the rule to 32 blocks at once, and is proved to give each its `due`.
-import ./light { Level, Light, at_least, brighter, dark, faded, level, minus }
+// The rule is `due`. strip.stet applies it to 32 blocks at once, and is proved to give each its
+// due.
+import ./light { Level, Light, at_least, dark, level }
 
 pub type Material { pub readonly glow: Light, pub readonly absorbed: Light }
   claim @glow.sky() == 0  // No lamp can pass for the sun.
@@ -29,34 +30,6 @@ pub fn Material.glowing(self, red: Level = 0, green: Level = 0, blue: Level = 0)
 // The light in the six blocks that share a face with one block.
 pub data Around { above: Light, below: Light, north: Light, south: Light, west: Light, east: Light }
 
-// Returns the light that a block should have, given its material and its neighbors.
-pub inline fn light_among(material: Material, around: Around) -> Light {
-  claim every c in 0..4 {
-    level(result, c)
-      == max(level(material.glow, c), best_arrival(around, c) - level(material.absorbed, c))
-  } by bits
-
-  // Direct sunlight falls through open air without fading.
-  claim if around.above.sky() == 15 and material.absorbed.sky() == 0 { result.sky() == 15 } by bits
-
-  // Nothing else is as bright as the sun, so daylight can't leak under a roof at full strength.
-  claim if result.sky() == 15 { around.above.sky() == 15 and material.absorbed.sky() == 0 } by bits
-
-  // Lamplight is the block's own, or dimmer than a neighbor's. So blocks can't keep each other lit.
-  claim every c in 1..4 {
-    level(result, c) == level(material.glow, c) or level(result, c) < brightest(around, c)
-  } by bits
-
-  // Nothing gets into an opaque block.
-  claim if material.absorbed.bits == 0xffff { result == material.glow } by bits
-
-  // Fading keeps levels in order, so only the brightest neighbor has to be faded.
-  other_rows = brighter(brighter(around.above, around.below), brighter(around.north, around.south))
-  best = brighter(other_rows, brighter(around.west, around.east))
-  arriving = Light { bits: faded(best).bits | direct_sun(around.above).bits }
-  brighter(material.glow, minus(arriving, material.absorbed))
-}
-
 // Whether a block of one material could have any level lower than a block of another in its place.
 pub inline fn may_be_darker(material: Material, other: Material) -> Bool {
   claim result == any c in 0..4 {
@@ -66,30 +39,6 @@ pub inline fn may_be_darker(material: Material, other: Material) -> Bool {
 
   at_least(material.glow, other.glow).bits & at_least(other.absorbed, material.absorbed).bits
     != 0xffff
-}
-
-// What a block sends to the one below it.
-pub inline fn falling(light: Light) -> Light {
-  claim every c in 0..4 {
-    level(result, c) == if c == 0 and light.sky() == 15 { 15 } else { max(level(light, c) - 1, 0) }
-  } by bits
-
-  Light { bits: faded(light).bits | direct_sun(light).bits }
-}
-
-// Whether what a neighbor sends could raise any of a block's levels. Like the next, it takes the
-// block for air.
-pub inline fn may_brighten(sent: Light, light: Light) -> Bool {
-  claim result == any c in 0..4 { level(sent, c) > level(light, c) } by bits
-
-  at_least(light, sent).bits != 0xffff
-}
-
-// Whether any of a block's light may have come from what a neighbor sent.
-pub inline fn may_have_lit(sent: Light, light: Light) -> Bool {
-  claim result == any c in 0..4 { 0 < level(light, c) <= level(sent, c) } by bits
-
-  at_least(sent, light).bits & light.bits != 0
 }
 
 // Returns sunlight if the sky level is 15, and otherwise dark.

@@ -1,6 +1,6 @@
 // Brings the light back into line with the blocks, a strip at a time.
 //
-// A block's *due* is the light that `light_among` gives it, from its material and its neighbors.
+// A block's *due* is the light that the rule gives it, from its material and its neighbors.
 // Two things hold between any two steps, so blocks may change at any time:
 // - If a block is brighter than its due in any channel, its strip is waiting to have light
 //   withdrawn.

@@ -1,7 +1,7 @@
 // Compares the vector code with the proved rule, applied a block at a time.
 import random { Rng }
-import ./light { brighter, choose, minus }
-import ./material { Around, Material, falling, light_among }
+import ./material { Around, Material }
+import ./reference { brighter, choose, falling, light_among, minus }
 
 type Case { strip: Strip, setting: Setting, materials: List<Material> }
 
@@ -110,7 +110,7 @@ fn plain_reach(strip: Strip, setting: Setting, test: fn(Light, Light) -> Bool) -
 test "a change reaches the neighbors that it would a block at a time" (seed: Int) {
   case = Case.new(seed)
   (before, setting) = (case.strip, case.setting)
-  expect may_brighten(before, setting) == plain_reach(before, setting, material.may_brighten)
+  expect may_brighten(before, setting) == plain_reach(before, setting, reference.may_brighten)
 
   after = case.plain_withdraw(before)
   var lost = [dark; 32]
@@ -118,7 +118,7 @@ test "a change reaches the neighbors that it would a block at a time" (seed: Int
     lost[k] = choose(minus(before[k], after[k]), before[k], dark)
   }
 
-  expect may_have_lit(before, after, setting) == plain_reach(lost, setting, material.may_have_lit)
+  expect may_have_lit(before, after, setting) == plain_reach(lost, setting, reference.may_have_lit)
 }
 
 test "a strip's ends are the nearest blocks of its neighbors" (west: Strip, east: Strip) {

@@ -1,4 +1,4 @@
-import ./light { sunlight }
+import ./light { dark, sunlight }
 
 const night = Around { above: dark, below: dark, north: dark, south: dark, west: dark, east: dark }
 
@@ -23,4 +23,12 @@ test "red glass passes red, and water dims the sun" {
 test "an opaque lamp has its own glow and nothing else" {
   lamp = Material.opaque().glowing(red: 14, blue: 3)
   expect light_among(lamp, Around { ..night, above: Light(15, 15, 15, 15) }) == Light(0, 14, 0, 3)
+}
+
+test "a level that's subtracted away doesn't borrow from the next" {
+  expect minus(Light(9, 2, 8, 0), Light(1, 15, 7, 1)) == Light(8, 0, 1, 0)
+}
+
+test "two lights mix level by level" {
+  expect brighter(Light(8, 7, 0, 15), Light(7, 8, 3, 15)) == Light(8, 8, 3, 15)
 }
