@@ -29,6 +29,8 @@ const materials = [
 ]
 
 const steps_per_frame = 100
+const chunks_per_frame = 4
+const viewer = Position { x: 16, y: 4, z: 0 }
 
 fn id_of(symbol: u8) -> MaterialId { u16(symbols.find(symbol) else panic("unknown symbol")) }
 
@@ -46,13 +48,16 @@ fn load_hill(edit world: World) {
   }
 }
 
-// A game would call `update` once in each frame, and rebuild these chunks' meshes.
+// A game would do this in every frame, and rebuild the mesh of each chunk that it's handed. The
+// demo stops once the light is settled and there's nothing more to take.
 fn run_frames(edit world: World, what: Str) {
   var frames = 0, redraws = 0
-  while not world.is_settled() {
+  loop {
     update = world.update(steps_per_frame)
-    redraws += world.chunks_to_redraw(update.regions).size
+    chunks = world.take_chunks(viewer, most: chunks_per_frame)
+    redraws += chunks.size
     frames += 1
+    if update.is_settled and chunks.size < chunks_per_frame { break }
   }
 
   Console.print(
@@ -94,7 +99,7 @@ fn color_of(light: Light) -> Text {
 
 fn main() {
   has_color = not Env.args().any(arg => arg == "--plain")
-  var world = World.new(materials, chunks_high: 1)
+  var world = World.new(materials, chunks_high: 1, invisible: id_of(' '))
   load_hill(edit world)
   run_frames(edit world, "A shaft, a lamp *, red glass R, a pond ~ and a blue crystal o")
   print_slice(world, has_color)
