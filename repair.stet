@@ -16,13 +16,14 @@ import ./borders { only_gains }
 import ./relit { Relit }
 import ./dues { needs, other_than }
 import ./grid { ChunkId, Grid, lowest_layer, void_chunk }
-import ./layout { Atlas, is_sound, joined }
+import ./layout { is_sound, joined }
 import ./lightmap { Lightmap }
 import ./material { may_be_darker }
 import ./queue { Queue, Waiting }
 import ./sight { is_at_rest, is_at_rest_around, is_chunk_at_rest }
 import ./space { Chunk, Column, Region, chunk_side }
 import ./strip
+import ./unlit { UnlitColumns }
 import ./upkeep { can_all_leave, has_only_joined }
 import ./visit { Task }
 
@@ -51,10 +52,6 @@ const steps_per_round = end_of_spreads_part + 512
 // first as long as they're getting one in eight.
 const setback = 7
 
-// The chunks of a new column that haven't been joined to the others. They're dark, and no light
-// reaches them.
-data Unlit { bottom: ChunkId, top: ChunkId }
-
 // The four queues. A new chunk's light has its own, so that it doesn't depend on the changes'.
 // Refills are the spreads that a long run of withdrawals calls for. A large shadow piles them up,
 // so they're kept out of the other changes' way.
@@ -72,7 +69,7 @@ pub type Repair {
   // The light of the chunk that was joined last, on its way in or out.
   pub readonly first_spreads: Queue,
   last_joined: Chunk = Chunk { x: 0, y: 0, z: 0 },
-  new_columns: Deque<Unlit> = Deque(),
+  unlit: UnlitColumns = UnlitColumns.new(),
   // The steps that have gone toward the next join, so that any allowance gets there in the end.
   saved_steps: Size = 0,
   // The part of a step that new columns are still owed, in eighths.
@@ -96,7 +93,7 @@ pub spec fn Repair.tracks(self, grid: Grid) -> Bool {
     and has_only_joined(@refills, grid.links)
     and has_only_joined(@spreads, grid.links)
     and has_only_joined(@first_spreads, grid.links)
-    and are_all_unlit(@new_columns.items(), grid.atlas(), grid.links)
+    and @unlit.tracks(grid)
 }
 
 // Every joined block that needs the task is waiting for it.
@@ -112,26 +109,6 @@ spec fn Repair.accounts_for(self, grid: Grid, task: Task) -> Bool {
         }
       }
     }
-  }
-}
-
-spec fn are_all_unlit(columns: [Unlit], atlas: Atlas, links: [ChunkId]) -> Bool {
-  opaque
-
-  (every column in columns { column.is_true(atlas, links) })
-    and (every i in 0..columns.size {
-      every j in 0..i { columns[i].bottom != columns[j].bottom }
-    })
-    and every chunk: Size {
-      not atlas.is_loaded(chunk)
-        or joined(links, chunk)
-        or any column in columns { column.bottom <= chunk <= column.top }
-    }
-}
-
-spec fn Unlit.is_true(self, atlas: Atlas, links: [ChunkId]) -> Bool {
-  @bottom <= @top and atlas.can_join(links, @top) and every chunk in @bottom..@top + 1 {
-    atlas.is_loaded(chunk) and not joined(links, chunk) and atlas.height(chunk) == chunk - @bottom
   }
 }
 
@@ -168,9 +145,7 @@ fn Repair.has_changes(self) -> Bool {
   not (@withdrawals.is_empty() and @refills.is_empty() and @spreads.is_empty())
 }
 
-fn Repair.has_new_columns(self) -> Bool {
-  not (@first_spreads.is_empty() and @new_columns.is_empty())
-}
+fn Repair.has_new_columns(self) -> Bool { not (@first_spreads.is_empty() and @unlit.is_empty()) }
 
 // Whether the loaded ones among a column and the eight around it are fully joined, and have nothing
 // waiting.
@@ -274,47 +249,16 @@ pub fn Repair.add_column(edit self, edit grid: Grid, column: Column, ids: [u16])
   claim grid.keeps_other_columns(old grid, column)
   claim result or identical(grid.columns, (old grid).columns)
 
-  added = grid.add_column(column, ids)
+  is_added = @unlit.add(edit grid, column, ids)
   proof upkeep.loading_adds_no_needs(old grid, grid, :withdraw)
   proof upkeep.loading_adds_no_needs(old grid, grid, :spread)
-  prove every other in @new_columns.items() { other.is_true(grid.atlas(), grid.links) }
-  bottom = added else return false
+  if not is_added { return false }
   @relit.make_room(grid.places.size)
   @withdrawals.make_room(lowest_layer(grid.places.size))
   @refills.make_room(lowest_layer(grid.places.size))
   @spreads.make_room(lowest_layer(grid.places.size))
   @first_spreads.make_room(lowest_layer(grid.places.size))
-  unlit = Unlit { bottom, top: u32(bottom + grid.chunks_high - 1) }
-  proof one_more_is_unlit(
-    @new_columns.items(),
-    unlit,
-    (old grid).atlas(),
-    grid.atlas(),
-    (old grid).links,
-    grid.links,
-  )
-  @new_columns.push_back(unlit)
   true
-}
-
-proof fn one_more_is_unlit(
-  columns: [Unlit],
-  new: Unlit,
-  a: Atlas,
-  b: Atlas,
-  before: [ChunkId],
-  after: [ChunkId],
-) {
-  require are_all_unlit(columns, a, before)
-    and new.is_true(b, after)
-    and not a.is_loaded(new.bottom)
-  require every column in columns { column.is_true(b, after) }
-  require every chunk: Size {
-    joined(before, chunk) == joined(after, chunk)
-      and (new.bottom <= chunk <= new.top or b.keeps(a, chunk))
-  }
-
-  claim are_all_unlit(columns + [new], b, after)
 }
 
 // Removes a column and the work on it, and queues the strips that it may have lit.
@@ -338,65 +282,9 @@ pub fn Repair.remove_column(edit self, edit grid: Grid, column: Column, bottom: 
   @refills.retire(lowest_layer(bottom), lowest_layer(end))
   @spreads.retire(lowest_layer(bottom), lowest_layer(end))
   @first_spreads.retire(lowest_layer(bottom), lowest_layer(end))
-  if not grid.is_joined(bottom) { @new_columns.retain(unlit => unlit.bottom != bottom) }
-  grid.remove_column(column)
+  @unlit.remove(edit grid, column, bottom)
   proof upkeep.leaving_is_accounted_for(old grid, grid, queued, bottom, :withdraw)
   proof upkeep.leaving_is_accounted_for(old grid, grid, queued, bottom, :spread)
-  proof one_less_is_unlit(
-    (old @new_columns).items(),
-    @new_columns.items(),
-    bottom,
-    (old grid).atlas(),
-    grid.atlas(),
-    (old grid).links,
-    grid.links,
-  )
-}
-
-proof fn one_less_is_unlit(
-  all: [Unlit],
-  rest: [Unlit],
-  bottom: ChunkId,
-  a: Atlas,
-  b: Atlas,
-  before: [ChunkId],
-  after: [ChunkId],
-) {
-  spec end = bottom + a.chunks_high
-
-  require are_all_unlit(all, a, before) and layout.differ_by_column(b, a, bottom) and a.is_true()
-  require rest
-    == if joined(before, bottom) { all } else { all.filter(unlit => unlit.bottom != bottom) }
-  require every chunk: Size {
-    joined(after, chunk) == (joined(before, chunk) and not bottom <= chunk < end)
-  }
-
-  claim are_all_unlit(rest, b, after)
-}
-
-proof fn one_more_is_joined(
-  columns: [Unlit],
-  rest: [Unlit],
-  atlas: Atlas,
-  before: [ChunkId],
-  after: [ChunkId],
-) {
-  require columns.size > 0
-    and are_all_unlit(columns, atlas, before)
-    and layout.joins(before, after, columns[0].top)
-
-  spec first = columns[0]
-
-  require if first.top == first.bottom {
-    rest == columns[1..]
-  } else {
-    rest.size == columns.size
-      and rest[0].bottom == first.bottom
-      and rest[0].top == first.top - 1
-      and every i in 1..rest.size { rest[i] == columns[i] }
-  }
-
-  claim are_all_unlit(rest, atlas, after)
 }
 
 // The steps that each side took.
@@ -519,19 +407,8 @@ fn Repair.join_next_chunk(edit self, edit grid: Grid) {
   proved require @tracks(grid)
   claim @tracks(grid) and records((old self).relit, @relit, (old grid).light, grid.light)
 
-  edit column = @new_columns.first() else panic("a column is waiting")
-
-  chunk = column.top
-  if chunk == column.bottom { @new_columns.pop_front() } else { column.top -= 1 }
-  grid.join(chunk)
+  chunk = @unlit.join_next(edit grid)
   @last_joined = grid.places[chunk]
-  proof one_more_is_joined(
-    (old @new_columns).items(),
-    @new_columns.items(),
-    grid.atlas(),
-    (old grid).links,
-    grid.links,
-  )
   spec middle = grid
   sunny = borders.first_light(edit grid, edit @first_spreads, chunk)
   proof upkeep.joining_is_accounted_for(
