@@ -43,8 +43,9 @@ type Audit { snapshots: Map<Place, Snapshot> = Map() }
 
 // Reading the ids is slow, and only `has_new_blocks` does it.
 fn Audit.check(edit self, world: World, has_new_blocks: Bool) {
-  var withdrawals = drained(world.repair.withdrawals), spreads = drained(world.repair.spreads)
-  for queue in [world.repair.refills, world.repair.first_spreads] {
+  backlog = world.repair.backlog
+  var withdrawals = drained(backlog.queue(:withdrawals)), spreads = drained(backlog.queue(:spreads))
+  for queue in [backlog.queue(:refills), backlog.queue(:first_spreads)] {
     for layer, strips in drained(queue) { spreads.get_or_insert(layer, 0) |= strips }
   }
 
@@ -115,7 +116,7 @@ fn Audit.light_of(self, world: World, place: Place) -> [Light] {
   if place.1 == 16 * world.grid.chunks_high { sunny_layer } else { dark_layer }
 }
 
-// Checks the two invariants atop repair.stet in one layer.
+// Checks the two invariants atop backlog.stet in one layer.
 fn Audit.check_dues(self, world: World, place: Place) {
   snapshot = @snapshots.get(place) else return
   if not snapshot.is_joined { return }

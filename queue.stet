@@ -9,7 +9,7 @@ import ./strip { StripNumber }
 pub data Waiting { layer: Layer, strips: u8, origin: StripNumber }
 
 // In chunks.
-type ColumnHeight = Int where 1 <= it <= 1 << 44
+pub type ColumnHeight = Int where 1 <= it <= 1 << 44
 
 // A machine can add strips to a layer as fast as a small allowance visits them. So a layer that's
 // still unfinished after this many steps goes to the back. Sending it there at once would put its

@@ -1,4 +1,6 @@
 // Remembers which blocks have been *relit*, or given other light, as one box for each chunk.
+import ./blocks { Layer }
+import ./lightmap { Lightmap }
 import ./space { Chunk, Position, Region, chunk_side }
 
 pub type Relit {
@@ -13,6 +15,17 @@ pub type Relit {
 // Whether the next regions will cover the block at one spot of a chunk's layer y.
 pub spec fn Relit.has(self, chunk: Int, y: Int, spot: Int) -> Bool {
   0 <= chunk < @masks.size and marks(@masks[chunk], y, spot)
+}
+
+// This has all that an earlier record did, and each block whose light differs between a and b.
+pub spec fn Relit.records(self, earlier: Relit, a: Lightmap, b: Lightmap) -> Bool {
+  every layer: Layer {
+    every spot in 0..256 {
+      if earlier.has(layer / 16, layer % 16, spot) or a.of(layer, spot) != b.of(layer, spot) {
+        @has(layer / 16, layer % 16, spot)
+      }
+    }
+  }
 }
 
 spec fn marks(mask: u64, y: Int, spot: Int) -> Bool {

@@ -1,31 +1,18 @@
 // Brings the light back into line with the blocks, a strip at a time.
-//
-// A block's *due* is the light that the rule gives it, from its material and its neighbors.
-// Two things hold between any two steps, so blocks may change at any time:
-// - If a block is brighter than its due in any channel, its strip is waiting to have light
-//   withdrawn.
-// - If a block is darker than its due in any channel, its strip is waiting to have light spread to
-//   it, or its chunk hasn't been joined yet.
-//
-// So when nothing is waiting, every block has exactly its due. Only one lighting of a world does,
-// since light gets dimmer with each block unless it's falling, and so can't hold itself up in a
-// circle.
+import ./backlog { Backlog, Job, long_run }
 import ./bits { with_bit_if }
 import ./blocks { Layer, Spot }
 import ./borders { only_gains }
 import ./relit { Relit }
-import ./dues { needs, other_than }
 import ./grid { ChunkId, Grid, lowest_layer, void_chunk }
 import ./layout { is_sound, joined }
 import ./lightmap { Lightmap }
 import ./material { may_be_darker }
-import ./queue { Queue, Waiting }
 import ./sight { is_at_rest, is_at_rest_around, is_chunk_at_rest }
 import ./space { Chunk, Column, Region, chunk_side }
 import ./strip
 import ./unlit { UnlitColumns }
 import ./upkeep { can_all_leave, has_only_joined }
-import ./visit { Task }
 
 // Joining a chunk takes a step for each of its layers.
 const steps_to_join = chunk_side
@@ -39,9 +26,6 @@ const steps_per_share = 8
 // steps, and by itself even one that's full of caves and lamps takes about 3,400.
 const most_interruptions = 1 << 15
 
-// A run of withdrawals is long after this many steps. Breaking a lamp takes about 700.
-const long_run = 2048
-
 // Spreads wait for withdrawals and refills, but a machine or a large change may never let those run
 // out. So their steps are counted in rounds. After a long run, spreads go first for 1,536 steps,
 // and then refills for 512. With more, refills would catch up with old light, and spread it again.
@@ -52,23 +36,8 @@ const steps_per_round = end_of_spreads_part + 512
 // first as long as they're getting one in eight.
 const setback = 7
 
-// The four queues. A new chunk's light has its own, so that it doesn't depend on the changes'.
-// Refills are the spreads that a long run of withdrawals calls for. A large shadow piles them up,
-// so they're kept out of the other changes' way.
-table Job       | task: Task {
-  withdrawals   | :withdraw
-  refills       | :spread
-  spreads       | :spread
-  first_spreads | :spread
-}
-
 pub type Repair {
-  pub readonly withdrawals: Queue,
-  pub readonly refills: Queue,
-  pub readonly spreads: Queue,
-  // The light of the chunk that was joined last, on its way in or out.
-  pub readonly first_spreads: Queue,
-  last_joined: Chunk = Chunk { x: 0, y: 0, z: 0 },
+  pub readonly backlog: Backlog,
   unlit: UnlitColumns = UnlitColumns.new(),
   // The steps that have gone toward the next join, so that any allowance gets there in the end.
   saved_steps: Size = 0,
@@ -76,51 +45,16 @@ pub type Repair {
   owed: Size = 0,
   // The steps that changes may still take while the last chunk's light spreads.
   patience: Size = 0,
-  // The steps that withdrawals have taken since they last ran out.
-  withdrawn: Size = 0,
   // How far the changes are through their round.
   into_round: Size = 0,
   pub readonly relit: Relit,
 }
   claim @saved_steps < steps_to_join and @owed < steps_per_share and @into_round < steps_per_round
 
-// The two invariants. Every chunk that isn't joined is also waiting for its turn.
+// No repair is forgotten: the backlog's two invariants hold, and every chunk that isn't joined is
+// waiting for its turn.
 pub spec fn Repair.tracks(self, grid: Grid) -> Bool {
-  is_sound(grid)
-    and @accounts_for(grid, :withdraw)
-    and @accounts_for(grid, :spread)
-    and has_only_joined(@withdrawals, grid.links)
-    and has_only_joined(@refills, grid.links)
-    and has_only_joined(@spreads, grid.links)
-    and has_only_joined(@first_spreads, grid.links)
-    and @unlit.tracks(grid)
-}
-
-// Every joined block that needs the task is waiting for it.
-spec fn Repair.accounts_for(self, grid: Grid, task: Task) -> Bool {
-  every layer: Layer {
-    every spot in 0..256 {
-      if joined(grid.links, layer / 16) and needs(grid, task, layer, spot) {
-        match task {
-          :withdraw => @withdrawals.has(layer, spot)
-          :spread => @refills.has(layer, spot)
-            or @spreads.has(layer, spot)
-            or @first_spreads.has(layer, spot)
-        }
-      }
-    }
-  }
-}
-
-// The later record has all of the earlier one, and each block whose light differs between a and b.
-pub spec fn records(earlier: Relit, later: Relit, a: Lightmap, b: Lightmap) -> Bool {
-  every layer: Layer {
-    every spot in 0..256 {
-      if earlier.has(layer / 16, layer % 16, spot) or a.of(layer, spot) != b.of(layer, spot) {
-        later.has(layer / 16, layer % 16, spot)
-      }
-    }
-  }
+  @backlog.tracks(grid) and @unlit.tracks(grid)
 }
 
 pub fn Repair.new(grid: Grid) -> Repair {
@@ -130,22 +64,14 @@ pub fn Repair.new(grid: Grid) -> Repair {
 
   claim result.tracks(grid) and result.is_indexed()
 
-  Repair {
-    withdrawals: Queue.new(grid.chunks_high),
-    refills: Queue.new(grid.chunks_high),
-    spreads: Queue.new(grid.chunks_high),
-    first_spreads: Queue.new(grid.chunks_high),
-    relit: Relit.new(),
-  }
+  Repair { backlog: Backlog.new(grid.chunks_high), relit: Relit.new() }
 }
 
-pub fn Repair.is_done(self) -> Bool { not @has_changes() and not @has_new_columns() }
+pub fn Repair.is_done(self) -> Bool { not @backlog.has_changes() and not @has_new_columns() }
 
-fn Repair.has_changes(self) -> Bool {
-  not (@withdrawals.is_empty() and @refills.is_empty() and @spreads.is_empty())
+fn Repair.has_new_columns(self) -> Bool {
+  @backlog.has_work(:first_spreads) or not @unlit.is_empty()
 }
-
-fn Repair.has_new_columns(self) -> Bool { not (@first_spreads.is_empty() and @unlit.is_empty()) }
 
 // Whether the loaded ones among a column and the eight around it are fully joined, and have nothing
 // waiting.
@@ -181,30 +107,17 @@ inline fn Repair.is_done_with(self, grid: Grid, bottom: ChunkId) -> Bool {
   claim if @is_done() { result }
   claim if result { is_column_at_rest(grid, bottom) }
 
-  (lowest, highest) = (lowest_layer(bottom), lowest_layer(bottom + grid.chunks_high) - 1)
-  grid.is_joined(bottom)
-    and not @withdrawals.has_column(lowest, highest)
-    and not @refills.has_column(lowest, highest)
-    and not @spreads.has_column(lowest, highest)
-    and not @first_spreads.has_column(lowest, highest)
+  grid.is_joined(bottom) and not @backlog.has_column(bottom, bottom + grid.chunks_high)
 }
 
-pub spec fn Repair.is_indexed(self) -> Bool {
-  @withdrawals.is_indexed()
-    and @refills.is_indexed()
-    and @spreads.is_indexed()
-    and @first_spreads.is_indexed()
-}
+pub spec fn Repair.is_indexed(self) -> Bool { @backlog.is_indexed() }
 
 // This has to follow any call that queues work, before `is_done_around` is asked.
 pub inline fn Repair.index_columns(edit self, grid: ProofOnly<Grid>) {
   proved require @tracks(grid)
   claim @tracks(grid) and @is_indexed() and @is_done() == (old self).is_done()
 
-  @withdrawals.index_columns()
-  @refills.index_columns()
-  @spreads.index_columns()
-  @first_spreads.index_columns()
+  @backlog.index_columns()
 }
 
 // When nothing is waiting, every loaded block has exactly its due.
@@ -234,8 +147,8 @@ pub inline fn Repair.set_block(
 
   (from, to, n) = (grid.blocks.materials[previous], grid.blocks.materials[id], spot >> 5)
   prove from == (old grid).blocks.of(layer, spot) and to == grid.blocks.of(layer, spot)
-  @withdrawals.push(layer, with_bit_if(0, n, may_be_darker(to, from)), origin: n)
-  @spreads.push(layer, with_bit_if(0, n, may_be_darker(from, to)), origin: n)
+  @backlog.queue(:withdrawals).push(layer, with_bit_if(0, n, may_be_darker(to, from)), origin: n)
+  @backlog.queue(:spreads).push(layer, with_bit_if(0, n, may_be_darker(from, to)), origin: n)
   grid.light.fetch(layer, n)
   true
 }
@@ -254,10 +167,7 @@ pub fn Repair.add_column(edit self, edit grid: Grid, column: Column, ids: [u16])
   proof upkeep.loading_adds_no_needs(old grid, grid, :spread)
   if not is_added { return false }
   @relit.make_room(grid.places.size)
-  @withdrawals.make_room(lowest_layer(grid.places.size))
-  @refills.make_room(lowest_layer(grid.places.size))
-  @spreads.make_room(lowest_layer(grid.places.size))
-  @first_spreads.make_room(lowest_layer(grid.places.size))
+  @backlog.make_room(grid.places.size)
   true
 }
 
@@ -271,17 +181,17 @@ pub fn Repair.remove_column(edit self, edit grid: Grid, column: Column, bottom: 
   proof layout.columns_are_stacks(grid.atlas(), grid.links, column.x, column.z, bottom)
   end = bottom + grid.chunks_high
   for chunk in bottom..end {
-    invariant only_gains(old @withdrawals, @withdrawals, grid.links)
-      and can_all_leave(grid, @withdrawals, bottom, chunk)
+    invariant only_gains(
+      (old @backlog).queue(:withdrawals),
+      @backlog.queue(:withdrawals),
+      grid.links,
+    ) and can_all_leave(grid, @backlog.queue(:withdrawals), bottom, chunk)
 
-    borders.last_light(grid, edit @withdrawals, u32(chunk))
+    borders.last_light(grid, edit @backlog.queue(:withdrawals), u32(chunk))
   }
 
-  spec queued = @withdrawals
-  @withdrawals.retire(lowest_layer(bottom), lowest_layer(end))
-  @refills.retire(lowest_layer(bottom), lowest_layer(end))
-  @spreads.retire(lowest_layer(bottom), lowest_layer(end))
-  @first_spreads.retire(lowest_layer(bottom), lowest_layer(end))
+  spec queued = @backlog.queue(:withdrawals)
+  @backlog.retire(bottom, end)
   @unlit.remove(edit grid, column, bottom)
   proof upkeep.leaving_is_accounted_for(old grid, grid, queued, bottom, :withdraw)
   proof upkeep.leaving_is_accounted_for(old grid, grid, queued, bottom, :spread)
@@ -294,25 +204,29 @@ pub fn Repair.run(edit self, edit grid: Grid, allowance: Size) -> Steps {
   spec total = result.changes + result.new_columns
   proved require @tracks(grid)
   claim total <= allowance and (total == allowance or @is_done())
-  claim @tracks(grid) and records((old self).relit, @relit, (old grid).light, grid.light)
+  claim @tracks(grid) and @relit.records(old @relit, (old grid).light, grid.light)
 
   // New columns get an eighth of the steps. What's owed is less than one, and is carried over, so
   // this adds up over a run of updates.
   claim if @has_new_columns() { 8 * result.new_columns + @owed >= old @owed + allowance }
 
   // They get no more while there are changes to follow, except to end one chunk's turn.
-  claim if @has_changes() and not (old self).is_overdue() {
+  claim if @backlog.has_changes() and not (old self).is_overdue() {
     8 * result.new_columns <= old @owed + allowance
   }
 
-  shared = if @is_overdue() { @spread_first_light(edit grid, allowance) } else { allowance }
+  shared = if @is_overdue() {
+    @backlog.spread_first_light(edit grid, edit @relit, allowance)
+  } else {
+    allowance
+  }
 
   // Changes go first, and each side gets the steps that the other doesn't need.
   share = if @has_new_columns() { (@owed + shared) / steps_per_share } else { 0 }
   offered = share + @follow_changes(edit grid, shared - share)
   @patience = max(@patience - (shared - offered), 0)
   spare = @light_new_columns(edit grid, offered)
-  unused = if @has_changes() { @follow_changes(edit grid, spare) } else { spare }
+  unused = if @backlog.has_changes() { @follow_changes(edit grid, spare) } else { spare }
 
   new_columns = allowance - shared + offered - spare
   debt = @owed + allowance - steps_per_share * new_columns
@@ -320,34 +234,35 @@ pub fn Repair.run(edit self, edit grid: Grid, allowance: Size) -> Steps {
   Steps { changes: allowance - unused - new_columns, new_columns }
 }
 
-fn Repair.is_overdue(self) -> Bool { @patience == 0 and not @first_spreads.is_empty() }
+fn Repair.is_overdue(self) -> Bool { @patience == 0 and @backlog.has_work(:first_spreads) }
 
 // This and the next return what's left of the allowance.
 fn Repair.follow_changes(edit self, edit grid: Grid, allowance: Size) -> Size {
   proved require @tracks(grid)
-  claim result <= allowance and (result == 0 or not @has_changes())
+  claim result <= allowance and (result == 0 or not @backlog.has_changes())
   claim @has_new_columns() == (old self).has_new_columns()
-  claim @tracks(grid) and records((old self).relit, @relit, (old grid).light, grid.light)
+  claim @tracks(grid) and @relit.records(old @relit, (old grid).light, grid.light)
 
   var left = allowance
-  while left > 0 and not (@withdrawals.is_empty() and @refills.is_empty()) {
+  while left > 0 and (@backlog.has_work(:withdrawals) or @backlog.has_work(:refills)) {
     (lead, end) = part_of_round(@into_round)
     steps = min(left, end - @into_round)
     rest = match lead {
-      :spreads => @spread(edit grid, steps)
-      :refills => @refill(edit grid, steps)
+      :spreads => @backlog.spread(edit grid, edit @relit, steps)
+      :refills => @backlog.refill(edit grid, edit @relit, steps)
       else => steps
     }
 
     // Otherwise old light goes first, as it could spread back to where it was withdrawn from. When
     // it does, it's dimmer each time, so the work still ends.
-    taken = steps - @refill(edit grid, @withdraw(edit grid, rest))
+    after_withdrawals = @backlog.withdraw(edit grid, edit @relit, rest)
+    taken = steps - @backlog.refill(edit grid, edit @relit, after_withdrawals)
     left -= taken
     @into_round = (@into_round + taken) % steps_per_round
   }
 
-  unused = @spread(edit grid, left)
-  @into_round = if @has_changes() { max(@into_round - setback * left, 0) } else { 0 }
+  unused = @backlog.spread(edit grid, edit @relit, left)
+  @into_round = if @backlog.has_changes() { max(@into_round - setback * left, 0) } else { 0 }
   unused
 }
 
@@ -364,15 +279,15 @@ fn part_of_round(step: Size) -> (Job, Size) {
 fn Repair.light_new_columns(edit self, edit grid: Grid, allowance: Size) -> Size {
   proved require @tracks(grid)
   claim result <= allowance and (result == 0 or not @has_new_columns())
-  claim @has_changes() == (old self).has_changes()
+  claim @backlog.has_changes() == (old @backlog).has_changes()
   claim if @has_new_columns() { (old self).has_new_columns() }
-  claim @tracks(grid) and records((old self).relit, @relit, (old grid).light, grid.light)
+  claim @tracks(grid) and @relit.records(old @relit, (old grid).light, grid.light)
 
   var left = allowance
   while left > 0 and @has_new_columns() {
     // A chunk is only joined once the last one's light has spread.
-    if not @first_spreads.is_empty() {
-      left = @spread_first_light(edit grid, left)
+    if @backlog.has_work(:first_spreads) {
+      left = @backlog.spread_first_light(edit grid, edit @relit, left)
       continue
     }
 
@@ -405,211 +320,9 @@ pub fn Repair.take_regions(edit self, grid: Grid) -> List<Region> {
 
 fn Repair.join_next_chunk(edit self, edit grid: Grid) {
   proved require @tracks(grid)
-  claim @tracks(grid) and records((old self).relit, @relit, (old grid).light, grid.light)
+  claim @tracks(grid) and @relit.records(old @relit, (old grid).light, grid.light)
+  claim @backlog.has_changes() == (old @backlog).has_changes()
 
   chunk = @unlit.join_next(edit grid)
-  @last_joined = grid.places[chunk]
-  spec middle = grid
-  sunny = borders.first_light(edit grid, edit @first_spreads, chunk)
-  proof upkeep.joining_is_accounted_for(
-    old grid,
-    middle,
-    grid,
-    @first_spreads,
-    chunk,
-    sunny,
-    :withdraw,
-  )
-  proof upkeep.joining_is_accounted_for(
-    old grid,
-    middle,
-    grid,
-    @first_spreads,
-    chunk,
-    sunny,
-    :spread,
-  )
-  if sunny != 0 { @relit.add(chunk, 0xffff, sunny, 0xffff) }
-}
-
-// These four work through a queue, and return what's left of the allowance.
-simd fn Repair.withdraw(edit self, edit grid: Grid, allowance: Size) -> Size {
-  proved require @tracks(grid)
-  claim result == 0 or @withdrawals.is_empty()
-  claim @tracks(grid) and records((old self).relit, @relit, (old grid).light, grid.light)
-  claim result <= allowance and @keeps_others(old self, :withdrawals)
-
-  left = @work_through(edit grid, :withdrawals, allowance)
-  @withdrawn = if @withdrawals.is_empty() { 0 } else { @withdrawn + allowance }
-  left
-}
-
-simd fn Repair.refill(edit self, edit grid: Grid, allowance: Size) -> Size {
-  proved require @tracks(grid)
-  claim result == 0 or @refills.is_empty()
-  claim @tracks(grid) and records((old self).relit, @relit, (old grid).light, grid.light)
-  claim result <= allowance and @keeps_others(old self, :refills)
-
-  @work_through(edit grid, :refills, allowance)
-}
-
-simd fn Repair.spread(edit self, edit grid: Grid, allowance: Size) -> Size {
-  proved require @tracks(grid)
-  claim result == 0 or @spreads.is_empty()
-  claim @tracks(grid) and records((old self).relit, @relit, (old grid).light, grid.light)
-  claim result <= allowance and @keeps_others(old self, :spreads)
-
-  @work_through(edit grid, :spreads, allowance)
-}
-
-simd fn Repair.spread_first_light(edit self, edit grid: Grid, allowance: Size) -> Size {
-  proved require @tracks(grid)
-  claim result == 0 or @first_spreads.is_empty()
-  claim @tracks(grid) and records((old self).relit, @relit, (old grid).light, grid.light)
-  claim result <= allowance and @keeps_others(old self, :first_spreads)
-
-  // However large a change is, a turn can't be drawn into it.
-  claim if (old self).has_changes() { only_differ_around(@last_joined, old grid, grid) }
-
-  @work_through(edit grid, :first_spreads, allowance)
-}
-
-// The light is the same outside a chunk and the 26 around it.
-spec fn only_differ_around(middle: Chunk, a: Grid, b: Grid) -> Bool {
-  every layer in 0..16 * a.places.size {
-    every spot in 0..256 {
-      Chunk { x, y, z } = a.places[layer / 16]
-      (-1 <= x - middle.x <= 1 and -1 <= y - middle.y <= 1 and -1 <= z - middle.z <= 1)
-        or a.light.of(layer, spot) == b.light.of(layer, spot)
-    }
-  }
-}
-
-// A job neither starts nor ends another, except that withdrawals can call for spreads and refills,
-// and a turn can give spreads back to changes that are waiting.
-spec fn Repair.keeps_others(self, was: Repair, job: Job) -> Bool {
-  (job is :withdrawals or @withdrawals.is_empty() == was.withdrawals.is_empty())
-    and (job is :withdrawals | :refills or @refills.is_empty() == was.refills.is_empty())
-    and (job is not :first_spreads or @has_changes() == was.has_changes())
-    and (job is :first_spreads or @first_spreads.is_empty() == was.first_spreads.is_empty())
-}
-
-inline fn Repair.queue(self, job: Job) -> edit Queue {
-  match job {
-    :withdrawals => @withdrawals
-    :refills => @refills
-    :spreads => @spreads
-    :first_spreads => @first_spreads
-  }
-}
-
-inline fn Repair.work_through(edit self, edit grid: Grid, job: Job, allowance: Size) -> Size {
-  proved require @tracks(grid)
-  claim @tracks(grid) and records(old @relit, @relit, (old grid).light, grid.light)
-  claim result <= allowance and (result == 0 or @queue(job).is_empty())
-  claim @keeps_others(old self, job)
-  claim if job is :first_spreads and (old self).has_changes() {
-    only_differ_around(@last_joined, old grid, grid)
-  }
-
-  var left = allowance
-  while left > 0 and @queue(job).first() is some(waiting) {
-    if @better_job(grid, job, waiting.layer) is some(other) {
-      @move_first(proof_only(grid), waiting, job, other)
-      left -= 1
-    } else {
-      left -= @visit_first(edit grid, job, waiting, left)
-    }
-  }
-
-  left
-}
-
-// Returns the job that a layer should be left to, if it isn't this one. A visit can't tell whose
-// light it's spreading, and keeps all that follows from it in its own queue.
-inline fn Repair.better_job(self, grid: Grid, job: Job, layer: Layer) -> Job? {
-  if job is :withdrawals { return none }
-
-  // Light that's out of the new chunk's reach is a change's, and would lead the turn on through all
-  // of that change. But if no change is waiting it's the last of their light, and the turn finishes
-  // it. It would otherwise wait while columns use the steps that changes left.
-  if job is :first_spreads {
-    return if @has_changes() and not @is_in_reach(grid, layer) { :spreads } else { none }
-  }
-
-  // The chunk's light mustn't be carried off to wait behind the changes.
-  if @first_spreads.has_layer(layer) and @is_in_reach(grid, layer) { return :first_spreads }
-
-  // Nor must the spreads be drawn into filling a large shadow.
-  if job is :spreads and @refills.has_layer(layer) { :refills } else { none }
-}
-
-// Whether a layer is in the new chunk or the 26 around it. The chunk's own light gets no further,
-// since it goes at most 14 blocks, and the sun can't fall into the next chunk until that's joined.
-inline fn Repair.is_in_reach(self, grid: Grid, layer: Layer) -> Bool {
-  (Chunk { x, y, z }, middle) = (grid.places[layer >> 4], @last_joined)
-  max((x - middle.x).abs(), max((y - middle.y).abs(), (z - middle.z).abs())) <= 1
-}
-
-// Moves the layer that's first in one job's queue to another's.
-fn Repair.move_first(edit self, grid: ProofOnly<Grid>, waiting: Waiting, from: Job, to: Job) {
-  proved require @tracks(grid) and @queue(from).first() == waiting
-  proved require from.task is :spread and to.task is :spread and from != to
-  proved require not @queue(to).is_empty()
-    or (from is :first_spreads and to is :spreads and @has_changes())
-  claim @tracks(grid) and @keeps_others(old self, from)
-
-  @queue(to).push(waiting.layer, waiting.strips, waiting.origin)
-  @queue(from).set_first(0)
-}
-
-// Visits the layer that's first in a queue, and returns the number of steps that it took.
-inline fn Repair.visit_first(
-  edit self,
-  edit grid: Grid,
-  job: Job,
-  waiting: Waiting,
-  allowance: Size,
-) -> Size {
-  proved require @tracks(grid) and @queue(job).first() == waiting
-  claim @tracks(grid) and records(old @relit, @relit, (old grid).light, grid.light)
-  claim result <= allowance and @keeps_others(old self, job)
-  claim every other: Layer {
-    every spot in 0..256 {
-      other == waiting.layer or grid.light.of(other, spot) == (old grid).light.of(other, spot)
-    }
-  }
-
-  task = job.task
-  (layer, origin, around) = (waiting.layer, waiting.origin, grid.around(waiting.layer))
-  if layer < lowest_layer(2) { panic("no work is queued in the void or the sky") }
-  proof upkeep.there_and_back(grid.links, layer, 0, 0)
-  prove every face in 0..6 {
-    around[face] != layer and (around[face] < 32 or joined(grid.links, around[face] / 16))
-  }
-
-  outcome = visit.visit(edit grid, task, waiting, around, allowance)
-  @queue(job).set_first(outcome.unfinished)
-  if outcome.unfinished != 0 { @queue(job).charge_first(outcome.steps) }
-  if outcome.xs == 0 {
-    proof dues.same_light_has_same_needs(old grid, grid)
-    return outcome.steps
-  }
-
-  spec visited = grid
-  proof upkeep.visit_passes_on(old grid, grid, task, layer, outcome.onward)
-  @queue(job).push_all(around, outcome.onward, [origin, origin, 7, 0, origin, origin])
-  prove @accounts_for(grid, task)
-  if task is :withdraw {
-    edit spreads = if @withdrawn < long_run { @spreads } else { @refills }
-    spreads.push(layer, outcome.too_dark, origin)
-  }
-
-  prove @accounts_for(grid, other_than(task))
-  grid.light.layer_was_relit(layer)
-  proof dues.same_light_has_same_needs(visited, grid)
-  ys = u16(1) << (layer & 15)
-  prove has_bit(ys, layer % 16)
-  @relit.add(layer >> 4, outcome.xs, ys, outcome.zs)
-  outcome.steps
+  @backlog.begin_turn(edit grid, edit @relit, chunk, proof_only(old grid))
 }

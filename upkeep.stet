@@ -1,4 +1,5 @@
-// The two invariants atop repair.stet, and why each kind of change keeps them. None of this runs.
+// Why each thing that can happen to a grid keeps the two invariants atop backlog.stet. None of this
+// runs.
 import ./blocks { Layer }
 import ./borders { can_leave, has_first_light, only_gains, shares_sun }
 import ./dues {
