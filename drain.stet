@@ -1,7 +1,8 @@
 // Works through one of the backlog's queues, a layer at a time.
 part of backlog
 
-// These four work through a queue, and return what's left of the allowance.
+// Each of these four does one job, and returns the steps that it took. They're apart so that each
+// is compiled for its own job.
 pub simd fn Backlog.withdraw(
   edit self,
   edit grid: Grid,
@@ -9,29 +10,26 @@ pub simd fn Backlog.withdraw(
   allowance: Size,
 ) -> Size {
   proved require @tracks(grid)
-  claim result == 0 or not @has_work(:withdrawals)
   claim @tracks(grid) and relit.records(old relit, (old grid).light, grid.light)
-  claim result <= allowance and @keeps_others(old self, :withdrawals)
+  claim @has_done(:withdrawals, result, allowance) and @keeps_others(old self, :withdrawals)
 
-  left = @work_through(edit grid, edit relit, :withdrawals, allowance)
-  @withdrawn = if @has_work(:withdrawals) { @withdrawn + allowance } else { 0 }
-  left
+  taken = @work_through(edit grid, edit relit, :withdrawals, allowance)
+  @withdrawn = if @has_work(:withdrawals) { @withdrawn + taken } else { 0 }
+  taken
 }
 
 pub simd fn Backlog.refill(edit self, edit grid: Grid, edit relit: Relit, allowance: Size) -> Size {
   proved require @tracks(grid)
-  claim result == 0 or not @has_work(:refills)
   claim @tracks(grid) and relit.records(old relit, (old grid).light, grid.light)
-  claim result <= allowance and @keeps_others(old self, :refills)
+  claim @has_done(:refills, result, allowance) and @keeps_others(old self, :refills)
 
   @work_through(edit grid, edit relit, :refills, allowance)
 }
 
 pub simd fn Backlog.spread(edit self, edit grid: Grid, edit relit: Relit, allowance: Size) -> Size {
   proved require @tracks(grid)
-  claim result == 0 or not @has_work(:spreads)
   claim @tracks(grid) and relit.records(old relit, (old grid).light, grid.light)
-  claim result <= allowance and @keeps_others(old self, :spreads)
+  claim @has_done(:spreads, result, allowance) and @keeps_others(old self, :spreads)
 
   @work_through(edit grid, edit relit, :spreads, allowance)
 }
@@ -43,14 +41,18 @@ pub simd fn Backlog.spread_first_light(
   allowance: Size,
 ) -> Size {
   proved require @tracks(grid)
-  claim result == 0 or not @has_work(:first_spreads)
   claim @tracks(grid) and relit.records(old relit, (old grid).light, grid.light)
-  claim result <= allowance and @keeps_others(old self, :first_spreads)
+  claim @has_done(:first_spreads, result, allowance) and @keeps_others(old self, :first_spreads)
 
   // However large a change is, a turn can't be drawn into it.
   claim if (old self).has_changes() { only_differ_around(@new_chunk, old grid, grid) }
 
   @work_through(edit grid, edit relit, :first_spreads, allowance)
+}
+
+// A job keeps to its allowance, and only stops short if it has run out of work.
+spec fn Backlog.has_done(self, job: Job, steps: Int, allowance: Int) -> Bool {
+  steps <= allowance and (steps == allowance or not @has_work(job))
 }
 
 // The light is the same outside a chunk and the 26 around it.
@@ -82,8 +84,7 @@ inline fn Backlog.work_through(
 ) -> Size {
   proved require @tracks(grid)
   claim @tracks(grid) and relit.records(old relit, (old grid).light, grid.light)
-  claim result <= allowance and (result == 0 or not @has_work(job))
-  claim @keeps_others(old self, job)
+  claim @has_done(job, result, allowance) and @keeps_others(old self, job)
   claim if job is :first_spreads and (old self).has_changes() {
     only_differ_around(@new_chunk, old grid, grid)
   }
@@ -98,7 +99,7 @@ inline fn Backlog.work_through(
     }
   }
 
-  left
+  allowance - left
 }
 
 // Returns the job that a layer should be left to, if it isn't this one. A visit can't tell whose

@@ -1,60 +1,32 @@
-// Brings the light back into line with the blocks, a strip at a time.
-import ./backlog { Backlog, Job, long_run }
+// Brings the light back into line with the blocks. A change, a load or an unload only queues work,
+// and `run` divides an update's steps between the changes and the new columns.
+import ./backlog { Backlog }
 import ./bits { with_bit_if }
 import ./blocks { Layer, Spot }
 import ./borders { only_gains }
-import ./relit { Relit }
-import ./grid { ChunkId, Grid, lowest_layer, void_chunk }
+import ./grid { ChunkId, Grid, void_chunk }
 import ./layout { is_sound, joined }
-import ./lightmap { Lightmap }
 import ./material { may_be_darker }
+import ./relit { Relit }
+import ./rounds { Round }
+import ./share { Share }
 import ./sight { is_at_rest, is_at_rest_around, is_chunk_at_rest }
-import ./space { Chunk, Column, Region, chunk_side }
-import ./strip
-import ./unlit { UnlitColumns }
-import ./upkeep { can_all_leave, has_only_joined }
-
-// Joining a chunk takes a step for each of its layers.
-const steps_to_join = chunk_side
-
-// New columns get one step in this many, however busy the changes are.
-const steps_per_share = 8
-
-// A machine beside a new chunk can keep giving its visits fresh light to carry, so that they never
-// end. So once changes have taken this many steps in one chunk's turn, they stop until it's over.
-// Levels then only rise, and only in 27 chunks, so it soon ends. By then the chunk has had 4,600
-// steps, and by itself even one that's full of caves and lamps takes about 3,400.
-const most_interruptions = 1 << 15
-
-// Spreads wait for withdrawals and refills, but a machine or a large change may never let those run
-// out. So their steps are counted in rounds. After a long run, spreads go first for 1,536 steps,
-// and then refills for 512. With more, refills would catch up with old light, and spread it again.
-const end_of_spreads_part = long_run + 1536
-const steps_per_round = end_of_spreads_part + 512
-
-// Each step that's left over for spreads takes this many off the round's count. So they needn't go
-// first as long as they're getting one in eight.
-const setback = 7
+import ./space { Column, Region }
+import ./turns { Turns }
+import ./upkeep { can_all_leave }
 
 pub type Repair {
   pub readonly backlog: Backlog,
-  unlit: UnlitColumns = UnlitColumns.new(),
-  // The steps that have gone toward the next join, so that any allowance gets there in the end.
-  saved_steps: Size = 0,
-  // The part of a step that new columns are still owed, in eighths.
-  owed: Size = 0,
-  // The steps that changes may still take while the last chunk's light spreads.
-  patience: Size = 0,
-  // How far the changes are through their round.
-  into_round: Size = 0,
-  pub readonly relit: Relit,
+  pub readonly relit: Relit = Relit.new(),
+  share: Share = Share.new(),
+  round: Round = Round.new(),
+  turns: Turns = Turns.new(),
 }
-  claim @saved_steps < steps_to_join and @owed < steps_per_share and @into_round < steps_per_round
 
 // No repair is forgotten: the backlog's two invariants hold, and every chunk that isn't joined is
 // waiting for its turn.
 pub spec fn Repair.tracks(self, grid: Grid) -> Bool {
-  @backlog.tracks(grid) and @unlit.tracks(grid)
+  @backlog.tracks(grid) and @turns.unlit.tracks(grid)
 }
 
 pub fn Repair.new(grid: Grid) -> Repair {
@@ -64,14 +36,12 @@ pub fn Repair.new(grid: Grid) -> Repair {
 
   claim result.tracks(grid) and result.is_indexed()
 
-  Repair { backlog: Backlog.new(grid.chunks_high), relit: Relit.new() }
+  Repair { backlog: Backlog.new(grid.chunks_high) }
 }
 
 pub fn Repair.is_done(self) -> Bool { not @backlog.has_changes() and not @has_new_columns() }
 
-fn Repair.has_new_columns(self) -> Bool {
-  @backlog.has_work(:first_spreads) or not @unlit.is_empty()
-}
+fn Repair.has_new_columns(self) -> Bool { @turns.are_left(@backlog) }
 
 // Whether the loaded ones among a column and the eight around it are fully joined, and have nothing
 // waiting.
@@ -162,7 +132,7 @@ pub fn Repair.add_column(edit self, edit grid: Grid, column: Column, ids: [u16])
   claim grid.keeps_other_columns(old grid, column)
   claim result or identical(grid.columns, (old grid).columns)
 
-  is_added = @unlit.add(edit grid, column, ids)
+  is_added = @turns.unlit.add(edit grid, column, ids)
   proof upkeep.loading_adds_no_needs(old grid, grid, :withdraw)
   proof upkeep.loading_adds_no_needs(old grid, grid, :spread)
   if not is_added { return false }
@@ -192,7 +162,7 @@ pub fn Repair.remove_column(edit self, edit grid: Grid, column: Column, bottom: 
 
   spec queued = @backlog.queue(:withdrawals)
   @backlog.retire(bottom, end)
-  @unlit.remove(edit grid, column, bottom)
+  @turns.unlit.remove(edit grid, column, bottom)
   proof upkeep.leaving_is_accounted_for(old grid, grid, queued, bottom, :withdraw)
   proof upkeep.leaving_is_accounted_for(old grid, grid, queued, bottom, :spread)
 }
@@ -208,99 +178,35 @@ pub fn Repair.run(edit self, edit grid: Grid, allowance: Size) -> Steps {
 
   // New columns get an eighth of the steps. What's owed is less than one, and is carried over, so
   // this adds up over a run of updates.
-  claim if @has_new_columns() { 8 * result.new_columns + @owed >= old @owed + allowance }
+  claim if @has_new_columns() {
+    8 * result.new_columns + @share.owed >= old @share.owed + allowance
+  }
 
   // They get no more while there are changes to follow, except to end one chunk's turn.
-  claim if @backlog.has_changes() and not (old self).is_overdue() {
-    8 * result.new_columns <= old @owed + allowance
+  claim if @backlog.has_changes() and not (old @turns).is_overdue(old @backlog) {
+    8 * result.new_columns <= old @share.owed + allowance
   }
 
-  shared = if @is_overdue() {
-    @backlog.spread_first_light(edit grid, edit @relit, allowance)
-  } else {
-    allowance
+  var changes = 0, new_columns = 0
+  if @turns.is_overdue(@backlog) {
+    new_columns = @backlog.spread_first_light(edit grid, edit @relit, allowance)
   }
 
-  // Changes go first, and each side gets the steps that the other doesn't need.
-  share = if @has_new_columns() { (@owed + shared) / steps_per_share } else { 0 }
-  offered = share + @follow_changes(edit grid, shared - share)
-  @patience = max(@patience - (shared - offered), 0)
-  spare = @light_new_columns(edit grid, offered)
-  unused = if @backlog.has_changes() { @follow_changes(edit grid, spare) } else { spare }
+  // Changes go first, in all but the new columns' one step in eight.
+  left = allowance - new_columns
+  set_aside = if @has_new_columns() { @share.of(left) } else { 0 }
+  changes = @round.follow_changes(edit @backlog, edit grid, edit @relit, left - set_aside)
+  @turns.interrupt(changes)
 
-  new_columns = allowance - shared + offered - spare
-  debt = @owed + allowance - steps_per_share * new_columns
-  @owed = if @has_new_columns() { max(debt, 0) } else { 0 }
-  Steps { changes: allowance - unused - new_columns, new_columns }
-}
-
-fn Repair.is_overdue(self) -> Bool { @patience == 0 and @backlog.has_work(:first_spreads) }
-
-// This and the next return what's left of the allowance.
-fn Repair.follow_changes(edit self, edit grid: Grid, allowance: Size) -> Size {
-  proved require @tracks(grid)
-  claim result <= allowance and (result == 0 or not @backlog.has_changes())
-  claim @has_new_columns() == (old self).has_new_columns()
-  claim @tracks(grid) and @relit.records(old @relit, (old grid).light, grid.light)
-
-  var left = allowance
-  while left > 0 and (@backlog.has_work(:withdrawals) or @backlog.has_work(:refills)) {
-    (lead, end) = part_of_round(@into_round)
-    steps = min(left, end - @into_round)
-    rest = match lead {
-      :spreads => @backlog.spread(edit grid, edit @relit, steps)
-      :refills => @backlog.refill(edit grid, edit @relit, steps)
-      else => steps
-    }
-
-    // Otherwise old light goes first, as it could spread back to where it was withdrawn from. When
-    // it does, it's dimmer each time, so the work still ends.
-    after_withdrawals = @backlog.withdraw(edit grid, edit @relit, rest)
-    taken = steps - @backlog.refill(edit grid, edit @relit, after_withdrawals)
-    left -= taken
-    @into_round = (@into_round + taken) % steps_per_round
+  // Then each side gets the steps that the other didn't need.
+  new_columns += @turns.light_columns(edit @backlog, edit grid, edit @relit, left - changes)
+  if @backlog.has_changes() {
+    spare = allowance - changes - new_columns
+    changes += @round.follow_changes(edit @backlog, edit grid, edit @relit, spare)
   }
 
-  unused = @backlog.spread(edit grid, edit @relit, left)
-  @into_round = if @backlog.has_changes() { max(@into_round - setback * left, 0) } else { 0 }
-  unused
-}
-
-// Returns the job that goes first at some step of a round, and the step at which that ends.
-fn part_of_round(step: Size) -> (Job, Size) {
-  if step < long_run { return (:withdrawals, long_run) }
-  if step < end_of_spreads_part {
-    (:spreads, end_of_spreads_part)
-  } else {
-    (:refills, steps_per_round)
-  }
-}
-
-fn Repair.light_new_columns(edit self, edit grid: Grid, allowance: Size) -> Size {
-  proved require @tracks(grid)
-  claim result <= allowance and (result == 0 or not @has_new_columns())
-  claim @backlog.has_changes() == (old @backlog).has_changes()
-  claim if @has_new_columns() { (old self).has_new_columns() }
-  claim @tracks(grid) and @relit.records(old @relit, (old grid).light, grid.light)
-
-  var left = allowance
-  while left > 0 and @has_new_columns() {
-    // A chunk is only joined once the last one's light has spread.
-    if @backlog.has_work(:first_spreads) {
-      left = @backlog.spread_first_light(edit grid, edit @relit, left)
-      continue
-    }
-
-    steps = min(left, steps_to_join - @saved_steps)
-    left -= steps
-    @saved_steps += steps
-    if @saved_steps == steps_to_join {
-      (@saved_steps, @patience) = (0, most_interruptions)
-      @join_next_chunk(edit grid)
-    }
-  }
-
-  left
+  if @has_new_columns() { @share.carry_over(allowance, new_columns) } else { @share = Share.new() }
+  Steps { changes, new_columns }
 }
 
 // Returns what has been relit since the last call.
@@ -316,13 +222,4 @@ pub fn Repair.take_regions(edit self, grid: Grid) -> List<Region> {
   }
 
   @relit.take_regions(grid.places)
-}
-
-fn Repair.join_next_chunk(edit self, edit grid: Grid) {
-  proved require @tracks(grid)
-  claim @tracks(grid) and @relit.records(old @relit, (old grid).light, grid.light)
-  claim @backlog.has_changes() == (old @backlog).has_changes()
-
-  chunk = @unlit.join_next(edit grid)
-  @backlog.begin_turn(edit grid, edit @relit, chunk, proof_only(old grid))
 }
