@@ -67,7 +67,7 @@ pub data Update {
 }
 
 pub type World { grid: Grid, repair: Repair, undrawn: DrawList, invisible: MaterialId? }
-  claim @repair.tracks(@grid) and @repair.is_indexed()
+  claim @repair.tracks(@grid)
   claim @undrawn.has_only_loaded(@grid.atlas())
   claim every pub method { @invisible == old @invisible }
 
@@ -180,7 +180,6 @@ pub fn World.unload_column(edit self, column: Column) -> ignorable Bool {
 
   bottom = @grid.columns.get(column) else return false
   @repair.remove_column(edit @grid, column, bottom)
-  @repair.index_columns(proof_only(@grid))
   @undrawn.remove_column(bottom, bottom + @grid.chunks_high)
   @undrawn.add_columns_around(@grid, column)
   true
@@ -215,7 +214,6 @@ pub fn World.set_block(edit self, position: Position, id: MaterialId) fails Prob
   @check_material(id)
   (layer, spot) = @grid.locate(position) else fail :not_loaded(position)
   if not @repair.set_block(edit @grid, layer, spot, id) { return }
-  @repair.index_columns(proof_only(@grid))
   own = u32(layer >> 4)
   @undrawn.add_region(proof_only(@grid), own, Region { low: position, high: position })
   @undrawn.keep(own)
@@ -267,7 +265,6 @@ pub fn World.update(edit self, allowance: Size) -> Update {
   }
 
   taken = @repair.run(edit @grid, allowance)
-  @repair.index_columns(proof_only(@grid))
   steps = taken.changes + taken.new_columns
   regions = @repair.take_regions(@grid)
   @undrawn.add_regions(@grid, regions)

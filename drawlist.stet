@@ -363,7 +363,7 @@ pub fn DrawList.take_ready(
   invisible: u16?,
 ) -> List<Chunk> {
   spec atlas = grid.atlas()
-  proved require repair.tracks(grid) and repair.is_indexed() and @has_only_loaded(atlas)
+  proved require repair.tracks(grid) and @has_only_loaded(atlas)
   claim @has_only_loaded(atlas) and result.size <= most
   claim every chunk in result {
     atlas.id_at(chunk.x, chunk.y, chunk.z) != 0 and is_at_rest_around(grid, chunk.x, chunk.z)
@@ -435,7 +435,7 @@ fn DrawList.drop_empty(edit self, grid: Grid, invisible: u16) {
 // It only asks once about each run of chunks that are in the same column.
 fn DrawList.ready_chunks(self, grid: Grid, repair: Repair, surrounded_only: Bool) -> List<ChunkId> {
   spec wants_all = repair.is_done() and not surrounded_only
-  proved require repair.tracks(grid) and repair.is_indexed()
+  proved require repair.tracks(grid)
   claim every chunk in result { @views(chunk) != 0 and is_ready(grid, chunk) }
   claim if surrounded_only {
     every chunk in result { is_surrounded(grid, chunk) }

@@ -22,6 +22,8 @@ pub type Repair {
   round: Round = Round.new(),
   turns: Turns = Turns.new(),
 }
+  // Each method that queues work ends by indexing it, so `is_done_around` can always be asked.
+  claim @backlog.is_indexed()
 
 // No repair is forgotten: the backlog's two invariants hold, and every chunk that isn't joined is
 // waiting for its turn.
@@ -34,19 +36,17 @@ pub fn Repair.new(grid: Grid) -> Repair {
     not grid.atlas().is_loaded(chunk) and not joined(grid.links, chunk)
   }
 
-  claim result.tracks(grid) and result.is_indexed()
+  claim result.tracks(grid)
 
   Repair { backlog: Backlog.new(grid.chunks_high) }
 }
 
-pub fn Repair.is_done(self) -> Bool { not @backlog.has_changes() and not @has_new_columns() }
-
-fn Repair.has_new_columns(self) -> Bool { @turns.are_left(@backlog) }
+pub fn Repair.is_done(self) -> Bool { not @backlog.has_changes() and not @turns.are_left(@backlog) }
 
 // Whether the loaded ones among a column and the eight around it are fully joined, and have nothing
 // waiting.
 pub fn Repair.is_done_around(self, grid: Grid, middle: Column) -> Bool {
-  proved require @tracks(grid) and @is_indexed()
+  proved require @tracks(grid)
   claim if @is_done() { result }
   claim if result { is_at_rest_around(grid, middle.x, middle.z) }
 
@@ -73,21 +73,11 @@ spec fn is_column_at_rest(grid: Grid, bottom: Int) -> Bool {
 }
 
 inline fn Repair.is_done_with(self, grid: Grid, bottom: ChunkId) -> Bool {
-  proved require @tracks(grid) and @is_indexed() and grid.atlas().is_bottom(bottom)
+  proved require @tracks(grid) and grid.atlas().is_bottom(bottom)
   claim if @is_done() { result }
   claim if result { is_column_at_rest(grid, bottom) }
 
   grid.is_joined(bottom) and not @backlog.has_column(bottom, bottom + grid.chunks_high)
-}
-
-pub spec fn Repair.is_indexed(self) -> Bool { @backlog.is_indexed() }
-
-// This has to follow any call that queues work, before `is_done_around` is asked.
-pub inline fn Repair.index_columns(edit self, grid: ProofOnly<Grid>) {
-  proved require @tracks(grid)
-  claim @tracks(grid) and @is_indexed() and @is_done() == (old self).is_done()
-
-  @backlog.index_columns()
 }
 
 // When nothing is waiting, every loaded block has exactly its due.
@@ -120,15 +110,14 @@ pub inline fn Repair.set_block(
   @backlog.queue(:withdrawals).push(layer, with_bit_if(0, n, may_be_darker(to, from)), origin: n)
   @backlog.queue(:spreads).push(layer, with_bit_if(0, n, may_be_darker(from, to)), origin: n)
   grid.light.fetch(layer, n)
+  @backlog.index_columns()
   true
 }
 
 // Adds a column to be lit, or returns false if one of the ids isn't a material's.
 pub fn Repair.add_column(edit self, edit grid: Grid, column: Column, ids: [u16]) -> Bool {
   proved require @tracks(grid) and grid.columns.bottom(column.x, column.z) is none
-  claim @tracks(grid)
-    and grid.keeps_lit_world(old grid)
-    and @is_indexed() == (old self).is_indexed()
+  claim @tracks(grid) and grid.keeps_lit_world(old grid)
   claim grid.keeps_other_columns(old grid, column)
   claim result or identical(grid.columns, (old grid).columns)
 
@@ -150,18 +139,18 @@ pub fn Repair.remove_column(edit self, edit grid: Grid, column: Column, bottom: 
 
   proof layout.columns_are_stacks(grid.atlas(), grid.links, column.x, column.z, bottom)
   end = bottom + grid.chunks_high
+  edit withdrawals = @backlog.queue(:withdrawals)
+  spec before = withdrawals
   for chunk in bottom..end {
-    invariant only_gains(
-      (old @backlog).queue(:withdrawals),
-      @backlog.queue(:withdrawals),
-      grid.links,
-    ) and can_all_leave(grid, @backlog.queue(:withdrawals), bottom, chunk)
+    invariant only_gains(before, withdrawals, grid.links)
+      and can_all_leave(grid, withdrawals, bottom, chunk)
 
-    borders.last_light(grid, edit @backlog.queue(:withdrawals), u32(chunk))
+    borders.last_light(grid, edit withdrawals, u32(chunk))
   }
 
-  spec queued = @backlog.queue(:withdrawals)
+  spec queued = withdrawals
   @backlog.retire(bottom, end)
+  @backlog.index_columns()
   @turns.unlit.remove(edit grid, column, bottom)
   proof upkeep.leaving_is_accounted_for(old grid, grid, queued, bottom, :withdraw)
   proof upkeep.leaving_is_accounted_for(old grid, grid, queued, bottom, :spread)
@@ -178,7 +167,7 @@ pub fn Repair.run(edit self, edit grid: Grid, allowance: Size) -> Steps {
 
   // New columns get an eighth of the steps. What's owed is less than one, and is carried over, so
   // this adds up over a run of updates.
-  claim if @has_new_columns() {
+  claim if @turns.are_left(@backlog) {
     8 * result.new_columns + @share.owed >= old @share.owed + allowance
   }
 
@@ -194,7 +183,7 @@ pub fn Repair.run(edit self, edit grid: Grid, allowance: Size) -> Steps {
 
   // Changes go first, in all but the new columns' one step in eight.
   left = allowance - new_columns
-  set_aside = if @has_new_columns() { @share.of(left) } else { 0 }
+  set_aside = if @turns.are_left(@backlog) { @share.of(left) } else { 0 }
   changes = @round.follow_changes(edit @backlog, edit grid, edit @relit, left - set_aside)
   @turns.interrupt(changes)
 
@@ -205,7 +194,13 @@ pub fn Repair.run(edit self, edit grid: Grid, allowance: Size) -> Steps {
     changes += @round.follow_changes(edit @backlog, edit grid, edit @relit, spare)
   }
 
-  if @has_new_columns() { @share.carry_over(allowance, new_columns) } else { @share = Share.new() }
+  if @turns.are_left(@backlog) {
+    @share.carry_over(allowance, new_columns)
+  } else {
+    @share = Share.new()
+  }
+
+  @backlog.index_columns()
   Steps { changes, new_columns }
 }
 
