@@ -86,9 +86,7 @@ pub spec fn World.has_chunk(self, chunk: Chunk) -> Bool {
 }
 
 pub spec fn World.is_surrounded(self, chunk: Chunk) -> Bool {
-  every x in chunk.x - 1..chunk.x + 2 {
-    every z in chunk.z - 1..chunk.z + 2 { @has_chunk(Chunk { x, y: 0, z }) }
-  }
+  @grid.atlas().surrounds(chunk.x, chunk.z)
 }
 
 pub spec fn World.needs_drawing(self, chunk: Chunk) -> Bool {

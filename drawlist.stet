@@ -4,12 +4,13 @@
 // chunks are only looked up when some are taken, which keeps changes and updates quick. That's
 // also when the empty ones are dropped.
 import ./bits { take_lowest_bit, without }
+import ./cube { chunk_in_cube, cube_size, middle_of_cube, number_in_cube, offset_of }
 import ./grid { ChunkId, Grid, lowest_layer, void_chunk }
 import ./layout { Atlas }
 import ./repair { Repair }
 import ./sight { is_at_rest_around }
-import ./space { Chunk, Column, Position, Region, chunk_around, column_of }
-import ./view { Views, is_in_one_chunk, own_number, own_view, reaches, views_reached }
+import ./space { Chunk, Column, Position, Region, column_of }
+import ./view { Views, is_in_one_chunk, own_view, reaches, views_reached }
 
 // A take is *crowded* if it asks for some of the chunks that it could hand over, but not all. One
 // in this many picks those that have waited longest, since a machine's may always be the nearest.
@@ -60,18 +61,23 @@ pub spec fn DrawList.has_only_loaded(self, atlas: Atlas) -> Bool {
 
 // Whether a chunk is on the list, or will be once its neighbors' notes are spelled out.
 pub spec fn DrawList.has(self, atlas: Atlas, chunk: Chunk) -> Bool {
-  any n in 0..27 { @has_from(atlas, chunk, n) }
+  any n in 0..cube_size { @has_from(atlas, chunk, n) }
 }
 
-// Whether the note is held by the chunk that has this one as number n of its 27.
+// Whether the note is held by the chunk that has this one as number n of its cube.
 pub spec fn DrawList.has_from(self, atlas: Atlas, chunk: Chunk, n: Int) -> Bool {
-  holder = atlas.id_at(chunk.x + 1 - n % 3, chunk.y + 1 - n / 9, chunk.z + 1 - n / 3 % 3)
+  holder = holder_of(atlas, chunk, n)
   holder != 0 and has_bit(@views(holder), n)
+}
+
+// The chunk that has this one as number n of its cube.
+spec fn holder_of(atlas: Atlas, chunk: Chunk, n: Int) -> Int {
+  atlas.id_at(chunk.x - offset_of(n).x, chunk.y - offset_of(n).y, chunk.z - offset_of(n).z)
 }
 
 pub spec fn DrawList.includes(self, other: DrawList) -> Bool {
   every chunk: Size {
-    every n in 0..27 {
+    every n in 0..cube_size {
       has_bit(@views(chunk), n) or not has_bit(other.views(chunk), n)
     }
   }
@@ -163,15 +169,13 @@ proof fn note_is_found(
   spec z = region.low.z.floor_div(16)
 
   require is_in_one_chunk(region) and region.has(block) and viewer.sees(block)
-  require atlas.id_at(x, y, z) != 0 and every n in 0..27 {
+  require atlas.id_at(x, y, z) != 0 and every n in 0..cube_size {
     if reaches(region, n) { has_bit(list.views(atlas.id_at(x, y, z)), n) }
   }
 
   claim list.has(atlas, viewer)
 
-  (dx, dy, dz) = (viewer.x - x + 1, viewer.y - y + 1, viewer.z - z + 1)
-  n = dx + 3 * dz + 9 * dy
-  prove n % 3 == dx and n / 9 == dy and n / 3 % 3 == dz
+  prove list.has_from(atlas, viewer, number_in_cube(viewer.x - x, viewer.y - y, viewer.z - z))
 }
 
 // Adds all the chunks of a column, if it's loaded, and of the loaded ones around it.
@@ -181,18 +185,15 @@ pub fn DrawList.add_columns_around(edit self, grid: Grid, middle: Column) {
   claim @has_only_loaded(atlas) and @includes(old self)
   claim every chunk: Chunk {
     if atlas.id_at(chunk.x, chunk.y, chunk.z) != 0 and chunk.is_around(middle) {
-      @has_from(atlas, chunk, own_number)
+      @has_from(atlas, chunk, middle_of_cube)
     }
-  } by {
-    prove grid.columns_around(middle)[chunk.x - middle.x + 1 + 3 * (chunk.z - middle.z + 1)]
-      == atlas.id_at(chunk.x, 0, chunk.z)
   }
 
   bottoms = grid.columns_around(middle)
   for n, bottom in bottoms {
     invariant every done in 0..n {
       every chunk in bottoms[done]..bottoms[done] + grid.chunks_high {
-        bottoms[done] == 0 or has_bit(@views(chunk), own_number)
+        bottoms[done] == 0 or has_bit(@views(chunk), middle_of_cube)
       }
     }
 
@@ -206,7 +207,7 @@ fn DrawList.add_column(edit self, grid: ProofOnly<Grid>, bottom: ChunkId, end: S
   proved require @has_only_loaded(grid.atlas())
     and every chunk in bottom..end { grid.atlas().is_loaded(chunk) }
   claim @has_only_loaded(grid.atlas()) and @includes(old self)
-  claim every chunk in bottom..end { has_bit(@views(chunk), own_number) }
+  claim every chunk in bottom..end { has_bit(@views(chunk), middle_of_cube) }
 
   for chunk in bottom..end { @add(u32(chunk), own_view) }
 }
@@ -218,7 +219,7 @@ inline fn DrawList.add(edit self, chunk: ChunkId, views: Views) {
       == if other == chunk { (old self).views(chunk) | views } else { (old self).views(other) }
   }
 
-  claim @includes(old self) and every n in 0..27 {
+  claim @includes(old self) and every n in 0..cube_size {
     if has_bit(views, n) { has_bit(@views(chunk), n) }
   }
 
@@ -281,7 +282,7 @@ fn DrawList.spell_out(edit self, grid: Grid) {
       and every i, other in old @chunks { @chunks[i] == other }
     invariant every chunk: Size {
       if (old self).views(chunk) != 0 and (old @entries)[chunk].position >= at {
-        @views(chunk) != 0 and every n in 0..27 {
+        @views(chunk) != 0 and every n in 0..cube_size {
           has_bit(@views(chunk), n) or not has_bit((old self).views(chunk), n)
         }
       } else {
@@ -311,13 +312,13 @@ inline fn DrawList.pass_on(edit self, grid: Grid, chunk: ChunkId) {
   var others = without(replace(edit @entries[chunk].views, own_view), own_view)
   while others != 0 {
     invariant @has_only_loaded(atlas) and @views(chunk) == own_view
-    invariant every n in 0..27 {
+    invariant every n in 0..cube_size {
       has_bit(others, n) or not has_bit(was.views(chunk), n) or is_listed(self, atlas, chunk, n)
     }
 
     decreases others
 
-    place = chunk_around(grid.places[chunk], take_lowest_bit(edit others))
+    place = chunk_in_cube(grid.places[chunk], take_lowest_bit(edit others))
     if grid.find(place) is some(other) { @add(other, own_view) }
   }
 }
@@ -328,19 +329,19 @@ proof fn notes_are_passed_on(before: DrawList, after: DrawList, atlas: Atlas, ch
   require atlas.is_true()
     and every holder: Size { passes_on(after, atlas, holder, before.views(holder)) }
 
-  claim every n in 0..27 {
+  claim every n in 0..cube_size {
     if id != 0 and before.has_from(atlas, chunk, n) { after.views(id) != 0 }
   } by {
-    holder = atlas.id_at(chunk.x + 1 - n % 3, chunk.y + 1 - n / 9, chunk.z + 1 - n / 3 % 3)
+    holder = holder_of(atlas, chunk, n)
     prove holder == 0 or around(atlas, holder, n) == id
   }
 }
 
 spec fn passes_on(list: DrawList, atlas: Atlas, chunk: Int, views: Views) -> Bool {
-  every n in 0..27 { not has_bit(views, n) or is_listed(list, atlas, chunk, n) }
+  every n in 0..cube_size { not has_bit(views, n) or is_listed(list, atlas, chunk, n) }
 }
 
-// Whether number n of the 27 around a chunk has a place of its own, if it's loaded.
+// Whether number n of the cube around a chunk has a place of its own, if it's loaded.
 spec fn is_listed(list: DrawList, atlas: Atlas, chunk: Int, n: Int) -> Bool {
   other = around(atlas, chunk, n)
   other == 0 or list.views(other) != 0
@@ -349,7 +350,7 @@ spec fn is_listed(list: DrawList, atlas: Atlas, chunk: Int, n: Int) -> Bool {
 spec fn around(atlas: Atlas, chunk: Int, n: Int) -> Int {
   if not 0 <= chunk < atlas.places.size { return 0 }
   Chunk { x, y, z } = atlas.places[chunk]
-  atlas.id_at(x + n % 3 - 1, y + n / 9 - 1, z + n / 3 % 3 - 1)
+  atlas.id_at(x + offset_of(n).x, y + offset_of(n).y, z + offset_of(n).z)
 }
 
 // Of the chunks that are ready, removes a few, and returns them nearest first.
@@ -379,7 +380,7 @@ pub fn DrawList.take_ready(
         and (old self).has(atlas, chunk)
         and not result.has(chunk)
         and not (old self).can_drop(grid, invisible, id) {
-      @has_from(atlas, chunk, own_number)
+      @has_from(atlas, chunk, middle_of_cube)
         and (@keeps(id) or not (old self).keeps(id))
         and (result.size == most or surrounded_only or not repair.is_done())
     }
@@ -438,7 +439,9 @@ fn DrawList.ready_chunks(self, grid: Grid, repair: Repair, surrounded_only: Bool
   proved require repair.tracks(grid)
   claim every chunk in result { @views(chunk) != 0 and is_ready(grid, chunk) }
   claim if surrounded_only {
-    every chunk in result { is_surrounded(grid, chunk) }
+    every chunk in result {
+      grid.atlas().surrounds(grid.places[chunk].x, grid.places[chunk].z)
+    }
   }
 
   claim if wants_all { result == @chunks }
@@ -468,10 +471,6 @@ fn DrawList.ready_chunks(self, grid: Grid, repair: Repair, surrounded_only: Bool
 
 spec fn is_ready(grid: Grid, chunk: ChunkId) -> Bool {
   chunk < grid.places.size and is_at_rest_around(grid, grid.places[chunk].x, grid.places[chunk].z)
-}
-
-spec fn is_surrounded(grid: Grid, chunk: ChunkId) -> Bool {
-  chunk < grid.places.size and grid.atlas().surrounds(grid.places[chunk].x, grid.places[chunk].z)
 }
 
 // Returns the nearest few, or in some crowded takes those that have waited longest.

@@ -1,5 +1,6 @@
 // The loaded world: where each column is kept, and which chunks touch.
 import ./blocks { Blocks, Layer, Spot }
+import ./cube { number_in_square, offset_of, square_size }
 import ./directory { Directory }
 import ./dues { beside, linked, opposite }
 import ./layout { Atlas, are_mutual, connects, cuts_off, differ_by_column, is_sound, joined, joins }
@@ -97,16 +98,21 @@ pub inline fn Grid.find(self, chunk: Chunk) -> ChunkId? {
   u32(Int(try @columns.get(column)) + chunk.y)
 }
 
-// Returns the lowest chunks of a column and the eight around it, by x, then z. A
-// column that isn't loaded has the void.
-pub fn Grid.columns_around(self, middle: Column) -> [ChunkId; 9] {
+// Returns the lowest chunks of the square around a column. One that isn't loaded has the void.
+pub fn Grid.columns_around(self, middle: Column) -> [ChunkId; square_size] {
   proved require @atlas().is_true()
-  claim every n in 0..9 {
-    result[n] == @atlas().id_at(middle.x + n % 3 - 1, 0, middle.z + n / 3 - 1)
+  claim every n in 0..square_size {
+    result[n] == @atlas().id_at(middle.x + offset_of(n).x, 0, middle.z + offset_of(n).z)
   }
 
-  var bottoms = [void_chunk; 9]
-  for n in 0..9 {
+  claim every x in middle.x - 1..middle.x + 2 {
+    every z in middle.z - 1..middle.z + 2 {
+      result[number_in_square(x - middle.x, z - middle.z)] == @atlas().id_at(x, 0, z)
+    }
+  }
+
+  var bottoms = [void_chunk; square_size]
+  for n in 0..square_size {
     bottoms[n] =
       @find(Chunk { x: middle.x + n % 3 - 1, y: 0, z: middle.z + n / 3 - 1 }) else void_chunk
   }

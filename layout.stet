@@ -15,7 +15,9 @@ pub spec fn Atlas.id_at(self, x: Int, y: Int, z: Int) -> Int {
 
 // Whether a column and the eight around it are all loaded.
 pub spec fn Atlas.surrounds(self, x: Int, z: Int) -> Bool {
-  every n in 0..9 { @id_at(x + n % 3 - 1, 0, z + n / 3 - 1) != 0 }
+  every near_x in x - 1..x + 2 {
+    every near_z in z - 1..z + 2 { @id_at(near_x, 0, near_z) != 0 }
+  }
 }
 
 pub spec fn Atlas.is_loaded(self, chunk: Int) -> Bool {

@@ -59,12 +59,6 @@ pub fn Repair.is_done_around(self, grid: Grid, middle: Column) -> Bool {
     if bottom != void_chunk and not @is_done_with(grid, bottom) { return false }
   }
 
-  prove every x in middle.x - 1..middle.x + 2 {
-    every z in middle.z - 1..middle.z + 2 {
-      bottoms[x - middle.x + 1 + 3 * (z - middle.z + 1)] == grid.atlas().id_at(x, 0, z)
-    }
-  }
-
   true
 }
 

@@ -48,11 +48,6 @@ pub spec fn Chunk.is_around(self, column: Column) -> Bool {
 
 pub inline fn column_of(chunk: Chunk) -> Column { Column { x: chunk.x, z: chunk.z } }
 
-// One of the 27 chunks in the cube around another, by x, then z, then y.
-pub inline fn chunk_around(middle: Chunk, n: Int) -> Chunk {
-  Chunk { x: middle.x + n % 3 - 1, y: middle.y + n / 9 - 1, z: middle.z + n / 3 % 3 - 1 }
-}
-
 // A box of blocks, which includes both corners. It has none if `low` is past `high` on any axis.
 pub data Region { low: Position, high: Position }
 

@@ -1,4 +1,5 @@
 // A chunk's *view* is its own blocks and those that touch it by a face, an edge or a corner.
+import ./cube { cube_size, middle_of_cube, offset_of, square_size }
 import ./grid { ChunkId, Grid, sky_chunk, void_chunk }
 import ./light { Light }
 import ./space { Chunk, Region, chunk_side, column_of }
@@ -27,29 +28,31 @@ pub fn lights(grid: Grid, chunk: Chunk) -> List<Light> {
   lights
 }
 
-// Returns the 27 chunks that a view reaches, by x, then z, then y. Outside the loaded world, each
+// Returns the cube of chunks that a view reaches. Outside the loaded world, each
 // is the sky if it's above a loaded column, and otherwise the void.
-fn chunks_around(grid: Grid, middle: Chunk) -> [ChunkId; 27] {
+fn chunks_around(grid: Grid, middle: Chunk) -> [ChunkId; cube_size] {
   proved require grid.atlas().is_true()
 
-  var around = [void_chunk; 27]
+  var around = [void_chunk; cube_size]
   for n, bottom in grid.columns_around(column_of(middle)) {
     for level in 0..3 {
       y = middle.y + level - 1
       if bottom == void_chunk or y < 0 { continue }
-      around[9 * level + n] = if y == grid.chunks_high { sky_chunk } else { u32(Int(bottom) + y) }
+      around[square_size * level + n] = if y == grid.chunks_high {
+        sky_chunk
+      } else {
+        u32(Int(bottom) + y)
+      }
     }
   }
 
   around
 }
 
-// A bit for each of the 27 chunks around one, by x, then z, then y.
+// A bit for each chunk of the cube around one.
 pub type Views = u32
 
-// The middle one.
-pub const own_number = 13
-pub const own_view: Views = 1 << own_number
+pub const own_view: Views = 1 << middle_of_cube
 
 pub spec fn is_in_one_chunk(region: Region) -> Bool {
   Region { low, high } = region
@@ -58,20 +61,20 @@ pub spec fn is_in_one_chunk(region: Region) -> Bool {
     and low.z.floor_div(16) == high.z.floor_div(16)
 }
 
-// Whether a region of one chunk reaches the view of number n of the 27 around it.
+// Whether a region of one chunk reaches the view of number n of the cube around it.
 pub spec fn reaches(region: Region, n: Int) -> Bool {
   Region { low, high } = region
-  reaches_along(low.x, high.x, n % 3)
-    and reaches_along(low.y, high.y, n / 9)
-    and reaches_along(low.z, high.z, n / 3 % 3)
+  reaches_along(low.x, high.x, offset_of(n).x)
+    and reaches_along(low.y, high.y, offset_of(n).y)
+    and reaches_along(low.z, high.z, offset_of(n).z)
 }
 
-spec fn reaches_along(low: Int, high: Int, step: Int) -> Bool {
-  (step != 0 or low.floor_mod(16) == 0) and (step != 2 or high.floor_mod(16) == 15)
+spec fn reaches_along(low: Int, high: Int, offset: Int) -> Bool {
+  (offset != -1 or low.floor_mod(16) == 0) and (offset != 1 or high.floor_mod(16) == 15)
 }
 
 pub inline fn views_reached(region: Region) -> Views {
-  claim result != 0 and every n in 0..27 { has_bit(result, n) == reaches(region, n) }
+  claim result != 0 and every n in 0..cube_size { has_bit(result, n) == reaches(region, n) }
 
   Region { low, high } = region
   views_beyond(
@@ -94,14 +97,14 @@ inline fn views_beyond(
   above: Bool,
 ) -> Views {
   claim result != 0 by bits
-  claim every n in 0..27 {
+  claim every n in 0..cube_size {
     has_bit(result, n)
-      == ((n % 3 != 0 or west)
-        and (n % 3 != 2 or east)
-        and (n / 3 % 3 != 0 or north)
-        and (n / 3 % 3 != 2 or south)
-        and (n / 9 != 0 or below)
-        and (n / 9 != 2 or above))
+      == ((offset_of(n).x != -1 or west)
+        and (offset_of(n).x != 1 or east)
+        and (offset_of(n).z != -1 or north)
+        and (offset_of(n).z != 1 or south)
+        and (offset_of(n).y != -1 or below)
+        and (offset_of(n).y != 1 or above))
   } by bits
 
   row = u32(west) + 2 + 4 * u32(east)
