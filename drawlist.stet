@@ -7,14 +7,11 @@ import ./bits { take_lowest_bit, without }
 import ./cube { chunk_in_cube, cube_size, middle_of_cube, number_in_cube, offset_of }
 import ./grid { ChunkId, Grid, lowest_layer, void_chunk }
 import ./layout { Atlas }
+import ./picking { Picker }
 import ./repair { Repair }
 import ./sight { is_at_rest_around }
-import ./space { Chunk, Column, Position, Region, column_of }
+import ./space { Chunk, Column, Position, Region }
 import ./view { Views, is_in_one_chunk, own_view, reaches, views_reached }
-
-// A take is *crowded* if it asks for some of the chunks that it could hand over, but not all. One
-// in this many picks those that have waited longest, since a machine's may always be the nearest.
-const crowded_takes_per_round = 8
 
 // A chunk is on the list if it has any views. `since` is how many takes had ended when it got
 // there.
@@ -29,10 +26,7 @@ pub type DrawList {
   // then stays until it's handed over or unloaded, and its blocks needn't be looked at again.
   is_kept: List<Bool> = [],
   takes: Size = 0,
-  // The two kinds are counted apart. Otherwise a game that makes them by turns could have every
-  // pick of the longest waits fall to a take that leaves out the world's edge.
-  crowded_plain_takes: Size = 0,
-  crowded_surrounded_takes: Size = 0,
+  picker: Picker = Picker.new(),
 }
   claim every position, chunk in @chunks {
     @views(chunk) != 0 and @entries[chunk].position == position
@@ -388,8 +382,9 @@ pub fn DrawList.take_ready(
 
   @spell_out(grid)
   if invisible is some(id) { @drop_empty(grid, id) }
-  ready = @ready_chunks(grid, repair, surrounded_only)
-  taken = @pick(ready, grid.places, from, most, surrounded_only)
+  ready = picking.available(@chunks, grid, repair, surrounded_only)
+  taken =
+    @picker.pick(ready, grid.places, from, most, surrounded_only, chunk => @entries[chunk].since)
   @remove_all(taken)
   @takes += 1
   chunks = taken.map(chunk => grid.places[chunk])
@@ -433,90 +428,6 @@ fn DrawList.drop_empty(edit self, grid: Grid, invisible: u16) {
   if not empty.is_empty() { @remove_all(empty) }
 }
 
-// It only asks once about each run of chunks that are in the same column.
-fn DrawList.ready_chunks(self, grid: Grid, repair: Repair, surrounded_only: Bool) -> List<ChunkId> {
-  spec wants_all = repair.is_done() and not surrounded_only
-  proved require repair.tracks(grid)
-  claim every chunk in result { @views(chunk) != 0 and is_ready(grid, chunk) }
-  claim if surrounded_only {
-    every chunk in result {
-      grid.atlas().surrounds(grid.places[chunk].x, grid.places[chunk].z)
-    }
-  }
-
-  claim if wants_all { result == @chunks }
-
-  var ready = List<ChunkId>(), last: Column? = none, verdict = false
-  for chunk in @chunks {
-    invariant if last is some(column) {
-      if verdict { is_at_rest_around(grid, column.x, column.z) } else { not wants_all }
-    }
-
-    invariant if surrounded_only and verdict and last is some(column) {
-      grid.atlas().surrounds(column.x, column.z)
-    }
-
-    column = column_of(grid.places[chunk])
-    if last != column {
-      last = column
-      is_left_out = surrounded_only and grid.columns_around(column).has(void_chunk)
-      verdict = not is_left_out and repair.is_done_around(grid, column)
-    }
-
-    if verdict { ready.push(chunk) }
-  }
-
-  ready
-}
-
-spec fn is_ready(grid: Grid, chunk: ChunkId) -> Bool {
-  chunk < grid.places.size and is_at_rest_around(grid, grid.places[chunk].x, grid.places[chunk].z)
-}
-
-// Returns the nearest few, or in some crowded takes those that have waited longest.
-fn DrawList.pick(
-  edit self,
-  take ready: List<ChunkId>,
-  places: [Chunk],
-  from: Chunk,
-  most: Size,
-  surrounded_only: Bool,
-) -> List<ChunkId> {
-  claim result.size <= most and every chunk in result { (old ready).has(chunk) }
-  claim result.size == most or every chunk in old ready { result.has(chunk) }
-
-  if 0 < most < ready.size {
-    edit count = if surrounded_only { @crowded_surrounded_takes } else { @crowded_plain_takes }
-    count += 1
-    if count % crowded_takes_per_round == 0 {
-      ready = first_few(ready, most, chunk => (@entries[chunk].since, rank(places[chunk], from)))
-    }
-  }
-
-  first_few(ready, most, chunk => rank(places[chunk], from))
-}
-
-// Returns the chunks that have the lowest keys, in order.
-fn first_few<Key: Ordered>(
-  take chunks: List<ChunkId>,
-  most: Size,
-  key: fn(ChunkId) -> Key,
-) -> List<ChunkId> {
-  claim result.size == min(most, (old chunks).size)
-  claim every chunk in result { (old chunks).has(chunk) }
-  claim result.size == most or every chunk in old chunks { result.has(chunk) }
-
-  var rest = Heap.of(chunks, (a, b) => key(a) < key(b))
-  var taken = List<ChunkId>()
-  while taken.size < most {
-    invariant taken.size <= most and is_permutation(taken + rest.items(), old chunks)
-
-    taken.push(rest.pop((a, b) => key(a) < key(b)) else break)
-  }
-
-  taken
-}
-
 // Unlike `remove`, this keeps the rest in order. If the runs were broken up, a take that has to
 // pass over the world's edge would be six times slower.
 fn DrawList.remove_all(edit self, taken: [ChunkId]) {
@@ -548,10 +459,4 @@ fn DrawList.remove_all(edit self, taken: [ChunkId]) {
   }
 
   @chunks.truncate(kept)
-}
-
-// The distance, and then what breaks a tie.
-inline fn rank(chunk: Chunk, from: Chunk) -> (Int, Int, Int, Int) {
-  Chunk { x, y, z } = chunk
-  ((x - from.x).abs() + (y - from.y).abs() + (z - from.z).abs(), y, z, x)
 }
