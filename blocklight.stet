@@ -106,7 +106,7 @@ pub spec fn World.is_empty(self, chunk: Chunk) -> Bool {
 
 // A chunk is on the list, and stays there until it's handed over or unloaded, even if it's empty.
 pub spec fn World.must_draw(self, chunk: Chunk) -> Bool {
-  @needs_drawing(chunk) and @undrawn.keeps(@grid.atlas().id_at(chunk.x, chunk.y, chunk.z))
+  @needs_drawing(chunk) and @undrawn.must_draw(@grid.atlas().id_at(chunk.x, chunk.y, chunk.z))
 }
 
 // A chunk is loaded, and nothing in the nine columns around it needs a repair. proved.stet shows
@@ -212,18 +212,7 @@ pub fn World.set_block(edit self, position: Position, id: MaterialId) fails Prob
   @check_material(id)
   (layer, spot) = @grid.locate(position) else fail :not_loaded(position)
   if not @repair.set_block(edit @grid, layer, spot, id) { return }
-  own = u32(layer >> 4)
-  @undrawn.add_region(proof_only(@grid), own, Region { low: position, high: position })
-  @undrawn.keep(own)
-
-  // Without these two steps, the proof takes a long search.
-  prove every chunk: Chunk {
-    if chunk.sees(position) { @undrawn.has(@grid.atlas(), chunk) }
-  }
-
-  prove every chunk: Chunk {
-    if (old @undrawn).has(@grid.atlas(), chunk) { @undrawn.has(@grid.atlas(), chunk) }
-  }
+  @undrawn.add_block(proof_only(@grid), u32(layer >> 4), position)
 }
 
 // Repairs the light, in at most `allowance` steps. A step is one visit to a strip of 32 blocks, or
