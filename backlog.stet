@@ -15,7 +15,7 @@ part drain
 import ./blocks { Layer }
 import ./borders
 import ./dues { needs, other_than }
-import ./grid { ChunkId, Grid, lowest_layer }
+import ./grid { ChunkId, Face, Grid, lowest_layer }
 import ./layout { is_sound, joined, joins }
 import ./queue { ColumnHeight, Queue, Waiting }
 import ./relit { Relit }
@@ -100,9 +100,17 @@ pub inline fn Backlog.index_columns(edit self) {
 // Whether any work is waiting in a column, which has the chunks in bottom..end.
 pub inline fn Backlog.has_column(self, bottom: ChunkId, end: Size) -> Bool {
   proved require @is_indexed()
+  claim if result {
+    any job: Job { @has_work(job) }
+  }
 
+  claim every job: Job {
+    every layer in 16 * bottom..16 * end { result or @queue(job).strips(layer) == 0 }
+  }
+
+  (lowest, highest) = (lowest_layer(bottom), lowest_layer(end) - 1)
   for queue in @queues {
-    if queue.has_column(lowest_layer(bottom), lowest_layer(end) - 1) { return true }
+    if queue.has_column(lowest, highest) { return true }
   }
 
   false

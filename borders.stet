@@ -22,7 +22,9 @@ pub spec fn only_gains(before: Queue, after: Queue, links: [ChunkId]) -> Bool {
 // Gives direct sunlight to the top layers of a chunk that was just joined, as far down as they're
 // all air, and queues whatever else may be too dark. Returns a bit for each layer that it lit.
 pub simd fn first_light(edit grid: Grid, edit spreads: Queue, chunk: ChunkId) -> u16 {
-  proved require is_sound(grid) and joined(grid.links, chunk) and linked(grid.links, chunk, 1) == 0
+  proved require is_sound(grid)
+    and joined(grid.links, chunk)
+    and linked(grid.links, chunk, :below) == 0
   claim is_sound(grid) and only_gains(old spreads, spreads, grid.links)
   claim has_first_light(old grid, grid, spreads, chunk, result)
 
@@ -31,18 +33,17 @@ pub simd fn first_light(edit grid: Grid, edit spreads: Queue, chunk: ChunkId) ->
   grid.light.fill_with_sun(chunk, shaded)
   sunny = grid.light.summary(chunk).sunny
   prove every spot in 0..256 {
-    above.allows(0, grid.light.of(16 * linked(grid.links, chunk, 0), spot))
+    above.allows(0, grid.light.of(16 * linked(grid.links, chunk, :above), spot))
   }
 
   prove is_sound(grid) and is_sunlit(grid, chunk, shaded)
   for done, side in sides {
     invariant every layer in lowest + shaded..lowest + 16 {
       every spot in 0..256 {
-        every face in 2..2 + done { has_met_sun(grid, spreads, layer, spot, face) }
+        every face in sides[..done] { has_met_sun(grid, spreads, layer, spot, face) }
       }
     }
 
-    prove Int(side) == 2 + done
     meet_sun(grid, edit spreads, chunk, side, sunny)
   }
 
@@ -52,7 +53,7 @@ pub simd fn first_light(edit grid: Grid, edit spreads: Queue, chunk: ChunkId) ->
 
   prove every layer in lowest + shaded..lowest + 16 {
     every spot in 0..256 {
-      every face in 2..6 { has_met_sun(grid, spreads, layer, spot, face) }
+      every face in sides { has_met_sun(grid, spreads, layer, spot, face) }
     }
   }
 
@@ -67,7 +68,7 @@ pub simd fn first_light(edit grid: Grid, edit spreads: Queue, chunk: ChunkId) ->
 
   prove every layer in lowest + shaded..lowest + 16 {
     every spot in 0..256 {
-      every face in 0..6 { shares_sun(grid, spreads, layer, spot, face) }
+      every face: Face { shares_sun(grid, spreads, layer, spot, face) }
     }
   }
 
@@ -95,7 +96,7 @@ pub spec fn has_first_light(a: Grid, b: Grid, spreads: Queue, chunk: Int, sunny:
     })
     and every layer in 16 * chunk..16 * chunk + 16 {
       every spot in 0..256 {
-        every face in 0..6 {
+        every face: Face {
           not has_bit(sunny, layer % 16) or shares_sun(b, spreads, layer, spot, face)
         }
       }
@@ -111,14 +112,14 @@ spec fn is_sunlit(grid: Grid, chunk: Int, shaded: Int) -> Bool {
       } else {
         grid.light.of(layer, spot) == sunlight
           and grid.blocks.of(layer, spot) == Material.air()
-          and near(grid.light, grid.links, layer, spot, 0) == sunlight
+          and near(grid.light, grid.links, layer, spot, :above) == sunlight
       }
     }
   }
 }
 
 // A sunny block's neighbor in another joined chunk is waiting, if the sun would brighten it.
-pub spec fn shares_sun(grid: Grid, spreads: Queue, layer: Int, spot: Int, face: Int) -> Bool {
+pub spec fn shares_sun(grid: Grid, spreads: Queue, layer: Int, spot: Int, face: Face) -> Bool {
   (other, at) = (beside(grid.links, layer, face), next_spot(spot, face))
   not crosses(spot, face)
     or other < 32
@@ -128,11 +129,11 @@ pub spec fn shares_sun(grid: Grid, spreads: Queue, layer: Int, spot: Int, face: 
     or spreads.has(other, at)
 }
 
-spec fn sees_lamp(grid: Grid, layer: Int, spot: Int, face: Int) -> Bool {
+spec fn sees_lamp(grid: Grid, layer: Int, spot: Int, face: Face) -> Bool {
   crosses(spot, face) and near(grid.light, grid.links, layer, spot, face).bits & 0x0fff != 0
 }
 
-spec fn has_met_sun(grid: Grid, spreads: Queue, layer: Int, spot: Int, face: Int) -> Bool {
+spec fn has_met_sun(grid: Grid, spreads: Queue, layer: Int, spot: Int, face: Face) -> Bool {
   shares_sun(grid, spreads, layer, spot, face)
     and (spreads.has(layer, spot) or not sees_lamp(grid, layer, spot, face))
 }
@@ -142,18 +143,18 @@ spec fn may_be_lit(grid: Grid, layer: Int, spot: Int) -> Bool {
   material = grid.blocks.of(layer, spot)
   is_special(material)
     or (is_open(material)
-      and any face in 0..6 { near(grid.light, grid.links, layer, spot, face) != dark })
+      and any face: Face { near(grid.light, grid.links, layer, spot, face) != dark })
 }
 
 proof fn first_needs(grid: Grid, chunk: ChunkId, shaded: Int, layer: Int, spot: Int) {
   require is_sunlit(grid, chunk, shaded) and layer / 16 == chunk and layer >= 0 and 0 <= spot < 256
-  require grid.light.of(15, spot) == dark and linked(grid.links, chunk, 1) == 0
+  require grid.light.of(15, spot) == dark and linked(grid.links, chunk, :below) == 0
   claim not needs(grid, :withdraw, layer, spot)
   claim if needs(grid, :spread, layer, spot) {
     if layer % 16 < shaded {
       may_be_lit(grid, layer, spot)
     } else {
-      any face in 2..6 { sees_lamp(grid, layer, spot, face) }
+      any face in sides { sees_lamp(grid, layer, spot, face) }
     }
   }
 
@@ -172,10 +173,10 @@ inline fn queue_shade(
 ) {
   proved require is_sound(grid)
     and joined(grid.links, chunk)
-    and linked(grid.links, chunk, 1) == 0
+    and linked(grid.links, chunk, :below) == 0
     and is_sunlit(grid, chunk, shaded)
   proved require is_lit_from_above or every spot in 0..256 {
-    near(grid.light, grid.links, 16 * chunk + shaded - 1, spot, 0) == dark
+    near(grid.light, grid.links, 16 * chunk + shaded - 1, spot, :above) == dark
   }
 
   claim only_gains(old spreads, spreads, grid.links)
@@ -206,7 +207,7 @@ inline fn queue_shade(
 
     proof rows_and_ends()
     prove every spot in 0..256 {
-      every face in 0..6 {
+      every face: Face {
         near(grid.light, grid.links, layer, spot, face) == dark or exposure.has(spot)
       }
     } by {
@@ -257,14 +258,14 @@ pub simd fn last_light(grid: Grid, edit withdrawals: Queue, chunk: ChunkId) {
   claim only_gains(old withdrawals, withdrawals, grid.links)
   claim every layer in 16 * chunk..16 * chunk + 16 {
     every spot in 0..256 {
-      every face in 2..6 { can_leave(grid, withdrawals, layer, spot, face) }
+      every face in sides { can_leave(grid, withdrawals, layer, spot, face) }
     }
   }
 
   for done, side in sides {
     invariant every layer in 16 * chunk..16 * chunk + 16 {
       every spot in 0..256 {
-        every face in 2..2 + done { can_leave(grid, withdrawals, layer, spot, face) }
+        every face in sides[..done] { can_leave(grid, withdrawals, layer, spot, face) }
       }
     }
 
@@ -273,7 +274,7 @@ pub simd fn last_light(grid: Grid, edit withdrawals: Queue, chunk: ChunkId) {
 }
 
 // A block's neighbor in the next column is waiting, if it may have light from this one.
-pub spec fn can_leave(grid: Grid, withdrawals: Queue, layer: Int, spot: Int, face: Int) -> Bool {
+pub spec fn can_leave(grid: Grid, withdrawals: Queue, layer: Int, spot: Int, face: Face) -> Bool {
   (other, at) = (beside(grid.links, layer, face), next_spot(spot, face))
   not crosses(spot, face)
     or grid.light.of(layer, spot) == dark
@@ -282,10 +283,10 @@ pub spec fn can_leave(grid: Grid, withdrawals: Queue, layer: Int, spot: Int, fac
 }
 
 inline fn leave_side(grid: Grid, edit withdrawals: Queue, chunk: ChunkId, side: Face) {
-  proved require is_sound(grid) and chunk >= 2 and Int(side) >= 2
+  proved require is_sound(grid) and chunk >= 2 and side.is_side
   claim only_gains(old withdrawals, withdrawals, grid.links)
   claim every layer in 16 * chunk..16 * chunk + 16 {
-    every spot in 0..256 { can_leave(grid, withdrawals, layer, spot, Int(side)) }
+    every spot in 0..256 { can_leave(grid, withdrawals, layer, spot, side) }
   }
 
   other = grid.neighbor(chunk, side)
@@ -294,7 +295,7 @@ inline fn leave_side(grid: Grid, edit withdrawals: Queue, chunk: ChunkId, side: 
   while layers != 0 {
     invariant every own in 16 * chunk..16 * chunk + 16 {
       every spot in 0..256 {
-        has_bit(layers, own % 16) or can_leave(grid, withdrawals, own, spot, Int(side))
+        has_bit(layers, own % 16) or can_leave(grid, withdrawals, own, spot, side)
       }
     }
 
@@ -310,11 +311,11 @@ inline fn leave_side(grid: Grid, edit withdrawals: Queue, chunk: ChunkId, side: 
 // Where sunny layers meet a neighbor's that aren't, the sun may spread out and lamplight may come
 // in.
 inline fn meet_sun(grid: Grid, edit spreads: Queue, chunk: ChunkId, side: Face, sunny: u16) {
-  proved require is_sound(grid) and joined(grid.links, chunk) and Int(side) >= 2
+  proved require is_sound(grid) and joined(grid.links, chunk) and side.is_side
   claim only_gains(old spreads, spreads, grid.links)
   claim every layer in 16 * chunk..16 * chunk + 16 {
     every spot in 0..256 {
-      not has_bit(sunny, layer % 16) or has_met_sun(grid, spreads, layer, spot, Int(side))
+      not has_bit(sunny, layer % 16) or has_met_sun(grid, spreads, layer, spot, side)
     }
   }
 
@@ -328,7 +329,7 @@ inline fn meet_sun(grid: Grid, edit spreads: Queue, chunk: ChunkId, side: Face, 
       every spot in 0..256 {
         has_bit(layers, own % 16)
           or not has_bit(sunny, own % 16)
-          or has_met_sun(grid, spreads, own, spot, Int(side))
+          or has_met_sun(grid, spreads, own, spot, side)
       }
     }
 
@@ -378,17 +379,17 @@ inline fn Pick.blocks(self, lights: Strip, open: u32) -> u32 {
 // block against that chunk.
 inline fn border_where(grid: Grid, layer: Layer, side: Face, pick: Pick) -> u8 {
   claim every spot in 0..256 {
-    if crosses(spot, opposite(Int(side))) and is_picked(grid, pick, layer, spot) {
+    if crosses(spot, opposite(side)) and is_picked(grid, pick, layer, spot) {
       has_bit(result, spot / 32)
     }
   }
 
   (sheet, border) = (grid.light.sheet(layer), side.opposite())
-  prove Int(border) == opposite(Int(side))
+  prove border == opposite(side)
   var strips: u8 = 0, left = u32(border.strips)
   while left != 0 {
     invariant left < 256 and every spot in 0..256 {
-      if crosses(spot, Int(border)) and is_picked(grid, pick, layer, spot) {
+      if crosses(spot, border) and is_picked(grid, pick, layer, spot) {
         has_bit(strips, spot / 32) or has_bit(left, spot / 32)
       }
     }
@@ -399,9 +400,7 @@ inline fn border_where(grid: Grid, layer: Layer, side: Face, pick: Pick) -> u8 {
     open = if pick is :shaded { grid.blocks.open(layer)[n] } else { 0 }
     picked = bits.common(pick.blocks(grid.light.strip(sheet, n), open), border.blocks)
     prove every spot in 32 * n..32 * n + 32 {
-      if crosses(spot, Int(border)) and is_picked(grid, pick, layer, spot) {
-        has_bit(picked, spot % 32)
-      }
+      if crosses(spot, border) and is_picked(grid, pick, layer, spot) { has_bit(picked, spot % 32) }
     }
 
     strips = with_bit_if(strips, n, picked != 0)
@@ -412,7 +411,7 @@ inline fn border_where(grid: Grid, layer: Layer, side: Face, pick: Pick) -> u8 {
 
 proof fn sides_have_borders(side: Face) {
   claim every spot in 0..256 {
-    if crosses(spot, Int(side)) {
+    if crosses(spot, side) {
       has_bit(side.strips, spot / 32) and has_bit(side.blocks, spot % 32)
     }
   }

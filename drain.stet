@@ -160,9 +160,10 @@ inline fn Backlog.visit_first(
   task = job.task
   (layer, origin, around) = (waiting.layer, waiting.origin, grid.around(waiting.layer))
   if layer < lowest_layer(2) { panic("no work is queued in the void or the sky") }
-  proof upkeep.there_and_back(grid.links, layer, 0, 0)
-  prove every face in 0..6 {
-    around[face] != layer and (around[face] < 32 or joined(grid.links, around[face] / 16))
+  proof upkeep.there_and_back(grid.links, layer, 0, :above)
+  prove every face: Face {
+    around[Int(face)] != layer
+      and (around[Int(face)] < 32 or joined(grid.links, around[Int(face)] / 16))
   }
 
   outcome = visit.visit(edit grid, task, waiting, around, allowance)

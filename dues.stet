@@ -1,75 +1,84 @@
 // The terms for claims about a whole world: which blocks touch, and which of them lack their due.
-// None of this runs. Faces are numbered in the order of Face.
+// None of this runs.
 import ./blocks { Blocks, is_open }
-import ./grid { ChunkId, Grid, void_chunk }
+import ./grid { ChunkId, Face, Grid, face_count, void_chunk }
 import ./light { Light, dark, level, sunlight }
 import ./lightmap { Lightmap }
 import ./material { Around, Material, brightens, due, strands }
 import ./visit { Task }
 
-pub spec fn linked(links: [ChunkId], chunk: Int, face: Int) -> Int {
+pub spec fn linked(links: [ChunkId], chunk: Int, face: Face) -> Int {
   opaque
 
   claim 0 <= result < 1 << 32
 
-  if 0 <= 6 * chunk + face < links.size { links[6 * chunk + face] } else { void_chunk }
+  at = face_count * chunk + Int(face)
+  if 0 <= at < links.size { links[at] } else { void_chunk }
 }
 
 // The layer that touches one face of a layer.
-pub spec fn beside(links: [ChunkId], layer: Int, face: Int) -> Int {
+pub spec fn beside(links: [ChunkId], layer: Int, face: Face) -> Int {
   y = layer % 16
   match face {
-    0 => if y == 15 { 16 * linked(links, layer / 16, 0) } else { layer + 1 }
-    1 => if y == 0 { 16 * linked(links, layer / 16, 1) + 15 } else { layer - 1 }
+    :above => if y == 15 { 16 * linked(links, layer / 16, :above) } else { layer + 1 }
+    :below => if y == 0 { 16 * linked(links, layer / 16, :below) + 15 } else { layer - 1 }
     else => 16 * linked(links, layer / 16, face) + y
   }
 }
 
-pub spec fn opposite(face: Int) -> Int {
-  if face % 2 == 0 { face + 1 } else { face - 1 }
+// The claims' own version of `Face.opposite`.
+pub spec fn opposite(face: Face) -> Face {
+  match face {
+    :above => :below
+    :below => :above
+    :north => :south
+    :south => :north
+    :west => :east
+    :east => :west
+  }
 }
 
 // Whether a block's neighbor is in another layer.
-pub spec fn crosses(spot: Int, face: Int) -> Bool {
+pub spec fn crosses(spot: Int, face: Face) -> Bool {
   match face {
-    2 => spot < 16
-    3 => spot >= 240
-    4 => spot % 16 == 0
-    5 => spot % 16 == 15
+    :north => spot < 16
+    :south => spot >= 240
+    :west => spot % 16 == 0
+    :east => spot % 16 == 15
     else => true
   }
 }
 
 // Where a block's neighbor is, in its own layer.
-pub spec fn next_spot(spot: Int, face: Int) -> Int {
+pub spec fn next_spot(spot: Int, face: Face) -> Int {
   claim if 0 <= spot < 256 { 0 <= result < 256 }
 
   match face {
-    2 => if spot < 16 { spot + 240 } else { spot - 16 }
-    3 => if spot >= 240 { spot - 240 } else { spot + 16 }
-    4 => if spot % 16 == 0 { spot + 15 } else { spot - 1 }
-    5 => if spot % 16 == 15 { spot - 15 } else { spot + 1 }
+    :north => if spot < 16 { spot + 240 } else { spot - 16 }
+    :south => if spot >= 240 { spot - 240 } else { spot + 16 }
+    :west => if spot % 16 == 0 { spot + 15 } else { spot - 1 }
+    :east => if spot % 16 == 15 { spot - 15 } else { spot + 1 }
     else => spot
   }
 }
 
-pub spec fn next_layer(links: [ChunkId], layer: Int, spot: Int, face: Int) -> Int {
+pub spec fn next_layer(links: [ChunkId], layer: Int, spot: Int, face: Face) -> Int {
   if crosses(spot, face) { beside(links, layer, face) } else { layer }
 }
 
 // The light of a block's neighbor.
-pub spec fn near(light: Lightmap, links: [ChunkId], layer: Int, spot: Int, face: Int) -> Light {
+pub spec fn near(light: Lightmap, links: [ChunkId], layer: Int, spot: Int, face: Face) -> Light {
   light.of(next_layer(links, layer, spot, face), next_spot(spot, face))
 }
 
 pub spec fn all_near(light: Lightmap, links: [ChunkId], layer: Int, spot: Int) -> Around {
   Around {
-    above: near(light, links, layer, spot, 0),
-    below: near(light, links, layer, spot, 1),
-    north: near(light, links, layer, spot, 2),
-    south: near(light, links, layer, spot, 3),
-    west: near(light, links, layer, spot, 4),
-    east: near(light, links, layer, spot, 5),
+    above: near(light, links, layer, spot, :above),
+    below: near(light, links, layer, spot, :below),
+    north: near(light, links, layer, spot, :north),
+    south: near(light, links, layer, spot, :south),
+    west: near(light, links, layer, spot, :west),
+    east: near(light, links, layer, spot, :east),
   }
 }
 
@@ -142,10 +151,10 @@ pub proof fn new_needs_are_reached(a: Grid, b: Grid, task: Task, layer: Int, spo
   require a.blocks.of(layer, spot) == b.blocks.of(layer, spot)
   require needs(b, task, layer, spot) and not needs(a, task, layer, spot)
   claim is_target(task, a.blocks.of(layer, spot))
-  claim any face in 0..6 {
+  claim any face: Face {
     (was, now) =
       (near(a.light, a.links, layer, spot, face), near(b.light, b.links, layer, spot, face))
-    upsets(task, was, now, a.light.of(layer, spot), face == 0)
+    upsets(task, was, now, a.light.of(layer, spot), face == :above)
   }
 
   (before, after) =

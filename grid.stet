@@ -22,13 +22,13 @@ const nowhere = Chunk { x: 0, y: -1, z: 0 }
 
 // For a side, dx and dz lead to the next column, and the masks say which of a layer's strips are on
 // that side, and which of their blocks.
-pub table Face | dx: Int | dz: Int | strips: u8 | blocks: u32 {
-  above        | 0       | 0       | 0xff       | 0xffff_ffff
-  below        | 0       | 0       | 0xff       | 0xffff_ffff
-  north        | 0       | -1      | 0x01       | 0x0000_ffff
-  south        | 0       | 1       | 0x80       | 0xffff_0000
-  west         | -1      | 0       | 0xff       | west_end
-  east         | 1       | 0       | 0xff       | east_end
+pub table Face | is_side: Bool | dx: Int | dz: Int | strips: u8 | blocks: u32 {
+  above        | false         | 0       | 0       | 0xff       | 0xffff_ffff
+  below        | false         | 0       | 0       | 0xff       | 0xffff_ffff
+  north        | true          | 0       | -1      | 0x01       | 0x0000_ffff
+  south        | true          | 0       | 1       | 0x80       | 0xffff_0000
+  west         | true          | -1      | 0       | 0xff       | west_end
+  east         | true          | 1       | 0       | 0xff       | east_end
 }
 
 pub table Face.opposite(self) -> Face {
@@ -40,6 +40,8 @@ pub table Face.opposite(self) -> Face {
   :east  => :west
 }
 
+pub const face_count = 6
+pub const verticals: [Face; 2] = [:above, :below]
 pub const sides: [Face; 4] = [:north, :south, :west, :east]
 
 pub data Grid {
@@ -121,9 +123,9 @@ pub fn Grid.columns_around(self, middle: Column) -> [ChunkId; square_size] {
 }
 
 pub inline fn Grid.neighbor(self, chunk: ChunkId, face: Face) -> ChunkId {
-  claim result == linked(@links, chunk, Int(face))
+  claim result == linked(@links, chunk, face)
 
-  @links[6 * Int(chunk) + Int(face)]
+  @links[face_count * Int(chunk) + Int(face)]
 }
 
 pub inline fn Grid.is_joined(self, chunk: ChunkId) -> Bool {
@@ -131,17 +133,17 @@ pub inline fn Grid.is_joined(self, chunk: ChunkId) -> Bool {
 }
 
 // Returns a layer's neighbors, in the order of Face.
-pub inline fn Grid.around(self, layer: Layer) -> [Layer; 6] {
-  claim every face in 0..6 { result[face] == beside(@links, layer, face) }
+pub inline fn Grid.around(self, layer: Layer) -> [Layer; face_count] {
+  claim every face: Face { result[Int(face)] == beside(@links, layer, face) }
 
-  (links, y) = (@links[6 * (layer >> 4)..][..6], layer & 15)
+  (links, y) = (@links[face_count * (layer >> 4)..][..face_count], layer & 15)
   [
-    if y == 15 { lowest_layer(links[0]) } else { layer + 1 },
-    if y == 0 { lowest_layer(links[1]) + 15 } else { layer - 1 },
-    lowest_layer(links[2]) + y,
-    lowest_layer(links[3]) + y,
-    lowest_layer(links[4]) + y,
-    lowest_layer(links[5]) + y,
+    if y == 15 { lowest_layer(links[Int(Face.above)]) } else { layer + 1 },
+    if y == 0 { lowest_layer(links[Int(Face.below)]) + 15 } else { layer - 1 },
+    lowest_layer(links[Int(Face.north)]) + y,
+    lowest_layer(links[Int(Face.south)]) + y,
+    lowest_layer(links[Int(Face.west)]) + y,
+    lowest_layer(links[Int(Face.east)]) + y,
   ]
 }
 
@@ -186,7 +188,7 @@ pub spec fn Grid.keeps_other_columns(self, was: Grid, column: Column) -> Bool {
 // The light, the links and the joined chunks' blocks are as they were.
 pub spec fn Grid.keeps_lit_world(self, was: Grid) -> Bool {
   (every chunk: Size {
-    every face in 0..6 {
+    every face: Face {
       linked(@links, chunk, face) == linked(was.links, chunk, face)
     }
   })
@@ -242,16 +244,16 @@ inline fn Grid.place(edit self, column: Column, bottom: ChunkId) {
 // Adds some chunks, and returns the first.
 fn Grid.grow(edit self, count: Size) -> ChunkId {
   spec was = old self
-  proved require @light.is_summarized() and @links.size == 6 * @places.size
+  proved require @light.is_summarized() and @links.size == face_count * @places.size
   claim @light.is_summarized()
     and @keeps_lit_world(was)
     and @blocks.materials == was.blocks.materials
   claim result == was.places.size
     and @places.size == result + count
-    and @links.size == 6 * @places.size
+    and @links.size == face_count * @places.size
   claim every chunk in 0..result { @places[chunk] == was.places[chunk] }
 
-  @links.grow_by(6 * count, void_chunk)
+  @links.grow_by(face_count * count, void_chunk)
   @places.grow_by(count, nowhere)
   @blocks.make_room(lowest_layer(@places.size))
   @light.make_room(@places.size)
@@ -264,7 +266,7 @@ pub fn Grid.join(edit self, chunk: ChunkId) {
   proved require atlas.is_true() and atlas.matches(@links) and atlas.can_join(@links, chunk)
   claim atlas.matches(@links) and are_mutual(@links) and joins(old @links, @links, chunk)
 
-  prove every face in 0..6 {
+  prove every face: Face {
     linked(@links, chunk, face) == 0 and atlas.adjacent(chunk, face) != chunk
   }
 
@@ -272,10 +274,10 @@ pub fn Grid.join(edit self, chunk: ChunkId) {
   Chunk { x, y, z } = @places[chunk]
   @connect(chunk, :above, if y == @chunks_high - 1 { sky_chunk } else { chunk + 1 })
   for done, side in sides {
-    invariant connects(atlas, old @links, @links, chunk, 2 + done)
+    invariant connects(atlas, old @links, @links, chunk, sides[..done])
 
     other = @find(Chunk { x: x + side.dx, y, z: z + side.dz }) else void_chunk
-    prove other == atlas.adjacent(chunk, 2 + done)
+    prove other == atlas.adjacent(chunk, side)
     if other > sky_chunk and @is_joined(other) { @connect(chunk, side, other) }
   }
 
@@ -330,7 +332,7 @@ inline fn Grid.cut_off(edit self, bottom: ChunkId, end: ChunkId) {
   spec was = old self
   proved require 2 <= bottom <= end and are_mutual(@links) and @light.is_summarized()
   proved require every chunk: Size {
-    every face in 0..2 {
+    every face in verticals {
       if chunk >= 2 and bottom <= linked(@links, chunk, face) < end { bottom <= chunk < end }
     }
   }
@@ -345,11 +347,11 @@ inline fn Grid.cut_off(edit self, bottom: ChunkId, end: ChunkId) {
 
   for chunk in bottom..end {
     invariant every one: Size {
-      every face in 0..6 {
+      every face: Face {
         other = linked(was.links, one, face)
         one < 2
           or linked(@links, one, face)
-            == if bottom <= one < chunk or (face >= 2 and bottom <= other < chunk) {
+            == if bottom <= one < chunk or (face.is_side and bottom <= other < chunk) {
               0
             } else {
               other
@@ -364,11 +366,11 @@ inline fn Grid.cut_off(edit self, bottom: ChunkId, end: ChunkId) {
 }
 
 inline fn Grid.unlink(edit self, chunk: ChunkId) {
-  proved require every face in 2..6 { linked(@links, chunk, face) != chunk }
+  proved require every face in sides { linked(@links, chunk, face) != chunk }
   claim @links.size == (old @links).size and every one: Size {
-    every face in 0..6 {
+    every face: Face {
       linked(@links, one, face)
-        == if one == chunk or (face >= 2 and linked(old @links, chunk, opposite(face)) == one) {
+        == if one == chunk or (face.is_side and linked(old @links, chunk, opposite(face)) == one) {
           0
         } else {
           linked(old @links, one, face)
@@ -378,9 +380,9 @@ inline fn Grid.unlink(edit self, chunk: ChunkId) {
 
   for done, side in sides {
     invariant @links.size == (old @links).size and every one: Size {
-      every face in 0..6 {
+      every face: Face {
         linked(@links, one, face)
-          == if 2 <= opposite(face) < 2 + done
+          == if sides[..done].has(opposite(face))
               and linked(old @links, chunk, opposite(face)) == one {
                 0
               } else {
@@ -392,16 +394,16 @@ inline fn Grid.unlink(edit self, chunk: ChunkId) {
     @link(@neighbor(chunk, side), side.opposite(), void_chunk)
   }
 
-  @links[6 * Int(chunk)..][..6].fill(void_chunk)
+  @links[face_count * Int(chunk)..][..face_count].fill(void_chunk)
 }
 
 inline fn Grid.connect(edit self, chunk: ChunkId, face: Face, other: ChunkId) {
   claim @links.size == (old @links).size and every one: Size {
-    every way in 0..6 {
+    every way: Face {
       linked(@links, one, way)
-        == if one == chunk and way == Int(face) {
+        == if one == chunk and way == face {
           other
-        } else if one == other and opposite(way) == Int(face) {
+        } else if one == other and opposite(way) == face {
           chunk
         } else {
           linked(old @links, one, way)
@@ -416,11 +418,11 @@ inline fn Grid.connect(edit self, chunk: ChunkId, face: Face, other: ChunkId) {
 // The links of the void and the sky may be written, since they're never read.
 inline fn Grid.link(edit self, chunk: ChunkId, face: Face, other: ChunkId) {
   claim @links.size == (old @links).size and every one: Size {
-    every way in 0..6 {
+    every way: Face {
       linked(@links, one, way)
-        == if one == chunk and way == Int(face) { other } else { linked(old @links, one, way) }
+        == if one == chunk and way == face { other } else { linked(old @links, one, way) }
     }
   }
 
-  @links[6 * Int(chunk) + Int(face)] = other
+  @links[face_count * Int(chunk) + Int(face)] = other
 }

@@ -1,7 +1,7 @@
 // What a Grid keeps true of its chunks' numbers, places and links. None of this runs.
 import ./directory { Directory }
 import ./dues { linked, opposite }
-import ./grid { ChunkId, Grid }
+import ./grid { ChunkId, Face, Grid, face_count, sides, verticals }
 import ./light { dark, sunlight }
 import ./space { Chunk }
 
@@ -38,16 +38,20 @@ pub spec fn Atlas.height(self, chunk: Int) -> Int {
 pub spec fn Atlas.is_bottom(self, chunk: Int) -> Bool { @is_loaded(chunk) and @height(chunk) == 0 }
 
 // The chunk that touches a face of this one, going by their coordinates.
-pub spec fn Atlas.adjacent(self, chunk: Int, face: Int) -> Int {
+pub spec fn Atlas.adjacent(self, chunk: Int, face: Face) -> Int {
   opaque
 
   if not 0 <= chunk < @places.size { return 0 }
   Chunk { x, y, z } = @places[chunk]
-  @id_at(x + step(face, 4, 5), y + step(face, 1, 0), z + step(face, 2, 3))
+  @id_at(
+    x + step(face, :west, :east),
+    y + step(face, :below, :above),
+    z + step(face, :north, :south),
+  )
 }
 
 // How far a face leads along the axis that has these two faces.
-pub spec fn step(face: Int, back: Int, forward: Int) -> Int {
+pub spec fn step(face: Face, back: Face, forward: Face) -> Int {
   if face == back { -1 } else if face == forward { 1 } else { 0 }
 }
 
@@ -89,13 +93,13 @@ pub spec fn Atlas.are_free(self, bottoms: [ChunkId]) -> Bool {
 }
 
 pub spec fn joined(links: [ChunkId], chunk: Int) -> Bool {
-  chunk >= 2 and linked(links, chunk, 0) != 0
+  chunk >= 2 and linked(links, chunk, :above) != 0
 }
 
 // Where a joined chunk's link should lead: to the sky, to a joined neighbor, or else to the void.
-pub spec fn Atlas.wanted_link(self, links: [ChunkId], chunk: Int, face: Int) -> Int {
+pub spec fn Atlas.wanted_link(self, links: [ChunkId], chunk: Int, face: Face) -> Int {
   other = @adjacent(chunk, face)
-  if face == 0 and @height(chunk) == @chunks_high - 1 {
+  if face == :above and @height(chunk) == @chunks_high - 1 {
     1
   } else if joined(links, other) {
     other
@@ -107,8 +111,8 @@ pub spec fn Atlas.wanted_link(self, links: [ChunkId], chunk: Int, face: Int) -> 
 pub spec fn Atlas.matches(self, links: [ChunkId]) -> Bool {
   opaque
 
-  links.size == 6 * @places.size and every chunk in 2..@places.size {
-    every face in 0..6 {
+  links.size == face_count * @places.size and every chunk in 2..@places.size {
+    every face: Face {
       if joined(links, chunk) {
         chunk < 1 << 32
           and @is_loaded(chunk)
@@ -125,11 +129,11 @@ pub spec fn are_mutual(links: [ChunkId]) -> Bool {
   opaque
 
   every chunk: Size {
-    every face in 0..6 { is_mutual(links, chunk, face) }
+    every face: Face { is_mutual(links, chunk, face) }
   }
 }
 
-pub spec fn is_mutual(links: [ChunkId], chunk: Int, face: Int) -> Bool {
+pub spec fn is_mutual(links: [ChunkId], chunk: Int, face: Face) -> Bool {
   other = linked(links, chunk, face)
   chunk < 2
     or other == 0
@@ -137,7 +141,7 @@ pub spec fn is_mutual(links: [ChunkId], chunk: Int, face: Int) -> Bool {
       and other != chunk
       and joined(links, chunk)
       and if other == 1 {
-        face == 0
+        face == :above
       } else {
         joined(links, other) and linked(links, other, opposite(face)) == chunk
       })
@@ -162,8 +166,8 @@ pub spec fn is_sound(grid: Grid) -> Bool {
     and is_dark_outside(grid)
 }
 
-pub proof fn touching_is_mutual(atlas: Atlas, chunk: Int, face: Int) {
-  require atlas.is_true() and atlas.is_loaded(chunk) and 0 <= face < 6
+pub proof fn touching_is_mutual(atlas: Atlas, chunk: Int, face: Face) {
+  require atlas.is_true() and atlas.is_loaded(chunk)
 
   spec other = atlas.adjacent(chunk, face)
   claim other == 0
@@ -171,7 +175,7 @@ pub proof fn touching_is_mutual(atlas: Atlas, chunk: Int, face: Int) {
       and atlas.is_loaded(other)
       and atlas.adjacent(other, opposite(face)) == chunk)
 
-  claim if face == 0 {
+  claim if face == :above {
     other == if atlas.height(chunk) == atlas.chunks_high - 1 { 0 } else { chunk + 1 }
   }
 }
@@ -181,15 +185,15 @@ pub proof fn links_are_mutual(atlas: Atlas, links: [ChunkId]) {
   claim are_mutual(links)
 
   prove every chunk: Size {
-    every face in 0..6 { is_mutual(links, chunk, face) }
+    every face: Face { is_mutual(links, chunk, face) }
   } by {
     link_is_wanted(atlas, links, chunk, face)
     link_is_wanted(atlas, links, linked(links, chunk, face), opposite(face))
   }
 }
 
-pub proof fn link_is_wanted(atlas: Atlas, links: [ChunkId], chunk: Int, face: Int) {
-  require atlas.matches(links) and 0 <= face < 6
+pub proof fn link_is_wanted(atlas: Atlas, links: [ChunkId], chunk: Int, face: Face) {
+  require atlas.matches(links)
   claim if joined(links, chunk) {
     chunk < 1 << 32
       and atlas.is_loaded(chunk)
@@ -201,15 +205,15 @@ pub proof fn link_is_wanted(atlas: Atlas, links: [ChunkId], chunk: Int, face: In
 
 pub proof fn link_is_mutual(links: [ChunkId], chunk: Size) {
   require are_mutual(links)
-  claim every face in 0..6 { is_mutual(links, chunk, face) }
+  claim every face: Face { is_mutual(links, chunk, face) }
   claim if joined(links, chunk) { chunk < 1 << 32 }
 }
 
 pub proof fn links_to_chunk(links: [ChunkId], chunk: Size) {
   require are_mutual(links) and chunk >= 2
-  claim every face in 0..6 { linked(links, chunk, face) != chunk }
+  claim every face: Face { linked(links, chunk, face) != chunk }
   claim every one: Size {
-    every face in 0..6 {
+    every face: Face {
       one < 2
         or (linked(links, one, face) == chunk) == (linked(links, chunk, opposite(face)) == one)
     }
@@ -227,17 +231,17 @@ pub proof fn growing_keeps_links(small: Atlas, large: Atlas, before: [ChunkId], 
     and small.matches(before)
     and small.places.size <= large.places.size <= 1 << 56
   require small.chunks_high == large.chunks_high and identical(small.columns, large.columns)
-  require after.size == 6 * large.places.size
+  require after.size == face_count * large.places.size
     and every chunk in 0..small.places.size { large.places[chunk] == small.places[chunk] }
   require every chunk: Size {
-    every face in 0..6 { linked(after, chunk, face) == linked(before, chunk, face) }
+    every face: Face { linked(after, chunk, face) == linked(before, chunk, face) }
   }
 
   claim large.is_true() and large.matches(after)
   claim every chunk: Size { large.keeps(small, chunk) }
 
   prove every chunk in 2..large.places.size {
-    every face in 0..6 {
+    every face: Face {
       if joined(after, chunk) {
         chunk < 1 << 32
           and large.is_loaded(chunk)
@@ -284,7 +288,7 @@ pub spec fn differ_by_column(less: Atlas, more: Atlas, bottom: Int) -> Bool {
 
 spec fn touch_alike(less: Atlas, more: Atlas, bottom: Int) -> Bool {
   every chunk: Size {
-    every face in 0..6 {
+    every face: Face {
       other = more.adjacent(chunk, face)
       not less.is_loaded(chunk)
         or less.adjacent(chunk, face)
@@ -316,7 +320,7 @@ proof fn one_column_differs(less: Atlas, more: Atlas, x: Int, z: Int, bottom: Ch
   claim differ_by_column(less, more, bottom) and touch_alike(less, more, bottom)
 
   prove every chunk: Size {
-    every face in 0..6 {
+    every face: Face {
       other = more.adjacent(chunk, face)
       not less.is_loaded(chunk)
         or less.adjacent(chunk, face)
@@ -331,9 +335,9 @@ proof fn one_column_differs(less: Atlas, more: Atlas, x: Int, z: Int, bottom: Ch
         x,
         z,
         bottom,
-        less.places[chunk].x + step(face, 4, 5),
-        less.places[chunk].y + step(face, 1, 0),
-        less.places[chunk].z + step(face, 2, 3),
+        less.places[chunk].x + step(face, :west, :east),
+        less.places[chunk].y + step(face, :below, :above),
+        less.places[chunk].z + step(face, :north, :south),
       )
     }
   }
@@ -385,7 +389,7 @@ pub proof fn adding_keeps_links(
 
   one_column_differs(less, more, x, z, bottom)
   prove every chunk in 2..more.places.size {
-    every face in 0..6 {
+    every face: Face {
       if joined(links, chunk) {
         more.is_loaded(chunk) and linked(links, chunk, face) == more.wanted_link(links, chunk, face)
       }
@@ -398,7 +402,7 @@ pub proof fn adding_keeps_links(
 // The links to and from the chunks in bottom..end lead to the void, and the rest are as they were.
 pub spec fn cuts_off(before: [ChunkId], after: [ChunkId], bottom: Int, end: Int) -> Bool {
   after.size == before.size and every chunk: Size {
-    every face in 0..6 {
+    every face: Face {
       other = linked(before, chunk, face)
       chunk < 2
         or linked(after, chunk, face)
@@ -413,7 +417,7 @@ pub proof fn columns_are_stacks(atlas: Atlas, links: [ChunkId], x: Int, z: Int, 
   spec end = bottom + atlas.chunks_high
   claim bottom >= 2
   claim every chunk: Size {
-    every face in 0..2 {
+    every face in verticals {
       if chunk >= 2 and bottom <= linked(links, chunk, face) < end { bottom <= chunk < end }
     }
   } by {
@@ -449,21 +453,21 @@ pub proof fn removing_keeps_links(
   }
 }
 
-// The links after a chunk's first few faces have been connected.
+// The links after a chunk's top, its bottom and some of its sides have been connected.
 pub spec fn connects(
   atlas: Atlas,
   before: [ChunkId],
   after: [ChunkId],
   new: Int,
-  faces: Int,
+  done: [Face],
 ) -> Bool {
   after.size == before.size and every chunk: Size {
-    every face in 0..6 {
+    every face: Face {
       chunk < 2
         or linked(after, chunk, face)
-          == if chunk == new and face < faces {
+          == if chunk == new and (not face.is_side or done.has(face)) {
             atlas.wanted_link(before, new, face)
-          } else if opposite(face) < faces
+          } else if (not face.is_side or done.has(opposite(face)))
               and chunk == atlas.wanted_link(before, new, opposite(face)) {
                 new
               } else {
@@ -484,12 +488,12 @@ pub spec fn Atlas.can_join(self, links: [ChunkId], chunk: Int) -> Bool {
 pub spec fn joins(before: [ChunkId], after: [ChunkId], new: Int) -> Bool {
   not joined(before, new)
     and joined(after, new)
-    and linked(after, new, 1) == 0
+    and linked(after, new, :below) == 0
     and (every chunk: Size {
       chunk == new or joined(after, chunk) == joined(before, chunk)
     })
     and every chunk: Size {
-      every face in 0..6 {
+      every face: Face {
         chunk < 2
           or chunk == new
           or linked(after, chunk, face) == linked(before, chunk, face)
@@ -500,22 +504,22 @@ pub spec fn joins(before: [ChunkId], after: [ChunkId], new: Int) -> Bool {
 
 pub proof fn joins_from_above(atlas: Atlas, links: [ChunkId], new: ChunkId) {
   require atlas.is_true() and atlas.matches(links) and atlas.can_join(links, new)
-  claim atlas.wanted_link(links, new, 0)
+  claim atlas.wanted_link(links, new, :above)
     == if atlas.height(new) == atlas.chunks_high - 1 { 1 } else { new + 1 }
-  claim atlas.wanted_link(links, new, 1) == 0
+  claim atlas.wanted_link(links, new, :below) == 0
 
-  touching_is_mutual(atlas, new, 1)
+  touching_is_mutual(atlas, new, :below)
 }
 
 pub proof fn joining_keeps_links(atlas: Atlas, before: [ChunkId], after: [ChunkId], new: ChunkId) {
   require atlas.is_true() and atlas.matches(before) and atlas.can_join(before, new)
-  require connects(atlas, before, after, new, 6) and atlas.places.size <= 1 << 56
+  require connects(atlas, before, after, new, sides) and atlas.places.size <= 1 << 56
   claim atlas.matches(after) and joins(before, after, new)
 
   joins_from_above(atlas, before, new)
 
   prove every chunk: Size {
-    every face in 0..6 {
+    every face: Face {
       chunk < 2
         or ((if joined(after, chunk) {
           chunk < 1 << 32

@@ -4,7 +4,7 @@
 // own when their light changes.
 import ./bits { take_lowest_bit }
 import ./blocks { Layer, Spot }
-import ./grid { ChunkId }
+import ./grid { ChunkId, face_count }
 import ./light { Light, dark, sunlight }
 import ./space { LayerCount, chunk_area, chunk_side, chunk_volume }
 import ./strip { Setting, Strip, StripNumber, ends_of }
@@ -385,15 +385,16 @@ pub spec fn Lightmap.holds_all(self, cells: Cells) -> Bool {
     and @holds(cells.east)
 }
 
-pub inline fn Lightmap.cells_around(self, layer: Layer, around: [Layer; 6]) -> Cells {
+pub inline fn Lightmap.cells_around(self, layer: Layer, around: [Layer; face_count]) -> Cells {
+  [above, below, north, south, west, east] = around
   Cells {
     own: @sheet(layer),
-    above: @sheet(around[0]),
-    below: @sheet(around[1]),
-    north: @sheet(around[2]),
-    south: @sheet(around[3]),
-    west: @sheet(around[4]),
-    east: @sheet(around[5]),
+    above: @sheet(above),
+    below: @sheet(below),
+    north: @sheet(north),
+    south: @sheet(south),
+    west: @sheet(west),
+    east: @sheet(east),
   }
 }
 

@@ -1,7 +1,7 @@
 // What a caller sees of a Grid: its blocks by their coordinates. None of this runs.
 import ./blocks { Layer }
 import ./dues { all_near, near, needs }
-import ./grid { Grid }
+import ./grid { Face, Grid }
 import ./layout { is_sound, joined, link_is_wanted, step }
 import ./light { Light, dark, level, sunlight }
 import ./material { Around, Material, due }
@@ -107,10 +107,14 @@ pub proof fn rest_is_everywhere(grid: Grid, column_x: Int, column_z: Int) {
 }
 
 // The links lead to the same neighbor as the coordinates do.
-proof fn is_linked_to_neighbor(grid: Grid, x: Int, y: Int, z: Int, face: Int) {
-  require is_sound(grid) and joined(grid.links, chunk_at(grid, x, y, z)) and 0 <= face < 6
-  claim near(grid.light, grid.links, layer_at(grid, x, y, z), spot_at(x, z), face)
-    == light_at(grid, x + step(face, 4, 5), y + step(face, 1, 0), z + step(face, 2, 3))
+proof fn is_linked_to_neighbor(grid: Grid, x: Int, y: Int, z: Int, face: Face) {
+  require is_sound(grid) and joined(grid.links, chunk_at(grid, x, y, z))
+  claim near(grid.light, grid.links, layer_at(grid, x, y, z), spot_at(x, z), face) == light_at(
+    grid,
+    x + step(face, :west, :east),
+    y + step(face, :below, :above),
+    z + step(face, :north, :south),
+  )
 
   is_in_its_place(grid, x, y, z)
   link_is_wanted(grid.atlas(), grid.links, chunk_at(grid, x, y, z), face)
@@ -131,12 +135,12 @@ pub proof fn resting_chunk_gives_dues(grid: Grid, x: Int, y: Int, z: Int) {
 
   (layer, spot) = (layer_at(grid, x, y, z), spot_at(x, z))
   is_in_its_place(grid, x, y, z)
-  is_linked_to_neighbor(grid, x, y, z, 0)
-  is_linked_to_neighbor(grid, x, y, z, 1)
-  is_linked_to_neighbor(grid, x, y, z, 2)
-  is_linked_to_neighbor(grid, x, y, z, 3)
-  is_linked_to_neighbor(grid, x, y, z, 4)
-  is_linked_to_neighbor(grid, x, y, z, 5)
+  is_linked_to_neighbor(grid, x, y, z, :above)
+  is_linked_to_neighbor(grid, x, y, z, :below)
+  is_linked_to_neighbor(grid, x, y, z, :north)
+  is_linked_to_neighbor(grid, x, y, z, :south)
+  is_linked_to_neighbor(grid, x, y, z, :west)
+  is_linked_to_neighbor(grid, x, y, z, :east)
   prove all_near(grid.light, grid.links, layer, spot) == light_around(grid, x, y, z)
   prove not needs(grid, :withdraw, layer, spot) and not needs(grid, :spread, layer, spot)
 }

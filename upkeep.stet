@@ -6,7 +6,7 @@ import ./dues {
   beside, crosses, is_off, linked, near, needs, new_needs_are_reached, next_layer, next_spot,
   opposite, other_than, upsets,
 }
-import ./grid { ChunkId, Grid }
+import ./grid { ChunkId, Face, Grid, face_count, sides, verticals }
 import ./layout { are_mutual, is_sound, joined, joins, link_is_mutual }
 import ./light { Light, dark, level, sunlight }
 import ./material { may_be_darker }
@@ -21,8 +21,8 @@ pub spec fn has_only_joined(queue: Queue, links: [ChunkId]) -> Bool {
 }
 
 // A block is its neighbor's neighbor.
-pub proof fn there_and_back(links: [ChunkId], layer: Layer, spot: Int, face: Int) {
-  require are_mutual(links) and joined(links, layer / 16) and 0 <= spot < 256 and 0 <= face < 6
+pub proof fn there_and_back(links: [ChunkId], layer: Layer, spot: Int, face: Face) {
+  require are_mutual(links) and joined(links, layer / 16) and 0 <= spot < 256
 
   spec other = beside(links, layer, face)
   claim layer < 1 << 36 and 0 <= other < 1 << 36 and other != layer
@@ -33,20 +33,22 @@ pub proof fn there_and_back(links: [ChunkId], layer: Layer, spot: Int, face: Int
 }
 
 // Outside the layer that was visited, all new needs are in the strips that the visit passed on.
-pub proof fn visit_passes_on(a: Grid, b: Grid, task: Task, own: Layer, onward: [u8; 6]) {
+pub proof fn visit_passes_on(a: Grid, b: Grid, task: Task, own: Layer, onward: [u8; face_count]) {
   require are_mutual(a.links) and a.links == b.links and identical(a.blocks, b.blocks) and own >= 32
   require has_moved(a, b, task, own)
   require every spot in 0..256 {
-    every face in 0..6 {
-      if escapes(a, b, task, own, spot, face) { has_bit(onward[face], next_spot(spot, face) / 32) }
+    every face: Face {
+      if escapes(a, b, task, own, spot, face) {
+        has_bit(onward[Int(face)], next_spot(spot, face) / 32)
+      }
     }
   }
 
   claim every layer: Layer {
     every spot in 0..256 {
       if layer != own and is_new_need(a, b, task, layer, spot) {
-        any face in 0..6 {
-          beside(a.links, own, face) == layer and has_bit(onward[face], spot / 32)
+        any face: Face {
+          beside(a.links, own, face) == layer and has_bit(onward[Int(face)], spot / 32)
         }
       }
     }
@@ -70,34 +72,33 @@ pub spec fn is_new_need(a: Grid, b: Grid, task: Task, layer: Int, spot: Int) -> 
   joined(b.links, layer / 16) and needs(b, task, layer, spot) and not needs(a, task, layer, spot)
 }
 
-spec fn is_culprit(a: Grid, b: Grid, task: Task, layer: Int, spot: Int, face: Int) -> Bool {
+spec fn is_culprit(a: Grid, b: Grid, task: Task, layer: Int, spot: Int, face: Face) -> Bool {
   upsets(
     task,
     near(a.light, a.links, layer, spot, face),
     near(b.light, b.links, layer, spot, face),
     a.light.of(layer, spot),
-    face == 0,
+    face == :above,
   )
 }
 
 // The face of a neighbor whose relighting gave a block a new need.
-spec fn culprit(a: Grid, b: Grid, task: Task, layer: Int, spot: Int) -> Int {
+spec fn culprit(a: Grid, b: Grid, task: Task, layer: Int, spot: Int) -> Face {
   opaque
 
   require a.light.of(layer, spot) == b.light.of(layer, spot)
     and a.blocks.of(layer, spot) == b.blocks.of(layer, spot)
   require needs(b, task, layer, spot) and not needs(a, task, layer, spot)
-  claim 0 <= result < 6
-    and is_culprit(a, b, task, layer, spot, result)
+  claim is_culprit(a, b, task, layer, spot, result)
     and dues.is_target(task, a.blocks.of(layer, spot))
 
   proof new_needs_are_reached(a, b, task, layer, spot)
 
-  for face in 0..5 {
+  for face in Face.all {
     if is_culprit(a, b, task, layer, spot, face) { return face }
   }
 
-  5
+  :east
 }
 
 // After a chunk has been joined and given its first light, each new need is for a waiting spread.
@@ -149,7 +150,7 @@ proof fn darkness_upsets(task: Task, was: Light, light: Light) {
 pub spec fn can_all_leave(grid: Grid, withdrawals: Queue, bottom: Int, end: Int) -> Bool {
   every layer in 16 * bottom..16 * end {
     every spot in 0..256 {
-      every face in 2..6 { can_leave(grid, withdrawals, layer, spot, face) }
+      every face in sides { can_leave(grid, withdrawals, layer, spot, face) }
     }
   }
 }
@@ -166,7 +167,7 @@ pub proof fn leaving_is_accounted_for(
 
   require is_sound(a) and b.is_without(a, bottom) and can_all_leave(a, withdrawals, bottom, end)
   require every chunk: Size {
-    every face in 0..2 {
+    every face in verticals {
       if chunk >= 2 and bottom <= linked(a.links, chunk, face) < end { bottom <= chunk < end }
     }
   }
@@ -180,7 +181,7 @@ pub proof fn leaving_is_accounted_for(
     there_and_back(a.links, layer, spot, face)
     (other, at) = (beside(a.links, layer, face), next_spot(spot, face))
     prove if bottom <= other / 16 < end {
-      face >= 2 and 0 <= beside(b.links, layer, face) < 16
+      face.is_side and 0 <= beside(b.links, layer, face) < 16
     } else {
       beside(b.links, layer, face) == other
     }

@@ -10,7 +10,7 @@ import ./dues {
   other_than, reaches,
 }
 import ./dues { new_needs_are_reached, same_light_has_same_needs }
-import ./grid { Grid }
+import ./grid { Face, Grid, face_count }
 import ./light { level }
 import ./lightmap { Cells, is_shared }
 import ./queue { Waiting }
@@ -30,7 +30,7 @@ pub data Outcome {
   xs: u16,
   zs: u16,
   // The strips to queue in each neighbor, in the order of Face.
-  onward: [u8; 6],
+  onward: [u8; face_count],
 }
 
 // A mask of blocks for each of a layer's strips.
@@ -41,14 +41,14 @@ pub inline fn visit(
   edit grid: Grid,
   task: Task,
   waiting: Waiting,
-  around: [Layer; 6],
+  around: [Layer; face_count],
   allowance: Size,
 ) -> Outcome {
   spec own = waiting.layer
   spec was = old grid
   proved require own < 1 << 36
-  proved require every face in 0..6 {
-    around[face] == beside(grid.links, own, face) and around[face] != own
+  proved require every face: Face {
+    around[Int(face)] == beside(grid.links, own, face) and around[Int(face)] != own
   }
 
   claim result.steps <= allowance
@@ -62,9 +62,9 @@ pub inline fn visit(
   claim carries_over(waiting.strips, result.unfinished, was, grid, task, own)
   claim reports_darkness(result.too_dark, was, grid, task, own)
   claim every spot in 0..256 {
-    every face in 0..6 {
+    every face: Face {
       if escapes(was, grid, task, own, spot, face) {
-        has_bit(result.onward[face], next_spot(spot, face) / 32)
+        has_bit(result.onward[Int(face)], next_spot(spot, face) / 32)
       }
     }
   }
@@ -86,7 +86,7 @@ pub inline fn visit(
     invariant carries_over(strips, unfinished, was, grid, task, own)
     invariant reports_darkness(too_dark, was, grid, task, own)
     invariant every spot in 0..256 {
-      every face in 0..6 {
+      every face: Face {
         if escapes(was, grid, task, own, spot, face) { reached.has(face, spot) }
       }
     }
@@ -165,21 +165,21 @@ pub spec fn reports_darkness(strips: u32, a: Grid, b: Grid, task: Task, layer: I
 }
 
 // Whether relighting a block may make work in the next layer.
-pub spec fn escapes(a: Grid, b: Grid, task: Task, layer: Int, spot: Int, face: Int) -> Bool {
+pub spec fn escapes(a: Grid, b: Grid, task: Task, layer: Int, spot: Int, face: Face) -> Bool {
   crosses(spot, face)
     and spills(a, b, task, layer, spot, face)
     and faces_target(a, task, layer, spot, face)
 }
 
-pub spec fn faces_target(grid: Grid, task: Task, layer: Int, spot: Int, face: Int) -> Bool {
+pub spec fn faces_target(grid: Grid, task: Task, layer: Int, spot: Int, face: Face) -> Bool {
   is_target(task, grid.blocks.of(next_layer(grid.links, layer, spot, face), next_spot(spot, face)))
 }
 
 proof fn escapes_add_up(a: Grid, b: Grid, c: Grid, task: Task, layer: Layer) {
   require layer < 1 << 36 and a.links == b.links and has_moved(a, b, task, layer)
-  require every face in 0..6 { beside(a.links, layer, face) != layer }
+  require every face: Face { beside(a.links, layer, face) != layer }
   claim every spot in 0..256 {
-    every face in 0..6 {
+    every face: Face {
       if crosses(spot, face) and spills(a, c, task, layer, spot, face) {
         spills(a, b, task, layer, spot, face) or spills(b, c, task, layer, spot, face)
       }
@@ -200,7 +200,7 @@ inline fn make_pass(
   spec layer = cells.own.layer
   spec was = old grid
   proved require strips < 256 and are_around(cells, grid)
-  proved require every face in 0..6 { beside(grid.links, layer, face) != layer }
+  proved require every face: Face { beside(grid.links, layer, face) != layer }
   claim grid.light.is_laid_out_as(was.light) and has_moved(was, grid, task, layer)
   claim if result.needs_cells { is_shared(cells.own.first) }
   claim every spot in 0..256 {
@@ -210,7 +210,7 @@ inline fn make_pass(
 
   claim reports_darkness(result.too_dark, was, grid, task, layer)
   claim every spot in 0..256 {
-    every face in 0..6 {
+    every face: Face {
       if crosses(spot, face) and spills(was, grid, task, layer, spot, face) {
         result.reached.has(face, spot)
       }
@@ -250,7 +250,7 @@ inline fn make_pass(
 
     invariant reports_darkness(too_dark, was, grid, task, layer)
     invariant every spot in 0..256 {
-      every face in 0..6 {
+      every face: Face {
         if crosses(spot, face) and spills(was, grid, task, layer, spot, face) {
           Faces { above, below, flanks, ends }.has(face, spot)
         }
@@ -351,8 +351,8 @@ proof fn overtaken_after_step(
 spec fn Step.upsets(self, n: Int, spot: Int) -> Bool {
   opaque
 
-  (spot / 16 == 2 * n - 1 and @flags(2, (spot + 16) % 32))
-    or (spot / 16 == 2 * n + 2 and @flags(3, (spot - 16) % 32))
+  (spot / 16 == 2 * n - 1 and @flags(:north, (spot + 16) % 32))
+    or (spot / 16 == 2 * n + 2 and @flags(:south, (spot - 16) % 32))
 }
 
 // Returns the strips that are waiting after a pass.
@@ -394,7 +394,7 @@ proof fn step_only_upsets_flanks(
   step: Step,
 ) {
   require layer < 1 << 36 and a.links == b.links and identical(a.blocks, b.blocks)
-  require every face in 0..6 { beside(a.links, layer, face) != layer }
+  require every face: Face { beside(a.links, layer, face) != layer }
   require every other: Layer {
     every spot in 0..256 {
       (other == layer and spot / 32 == n) or b.light.of(other, spot) == a.light.of(other, spot)
@@ -416,19 +416,19 @@ proof fn step_only_upsets_flanks(
     }
   } by {
     new_needs_are_reached(a, b, task, layer, spot)
-    prove (spot / 16 == 2 * n - 1 and spills(a, b, task, layer, spot + 16, 2))
-      or (spot / 16 == 2 * n + 2 and spills(a, b, task, layer, spot - 16, 3))
+    prove (spot / 16 == 2 * n - 1 and spills(a, b, task, layer, spot + 16, :north))
+      or (spot / 16 == 2 * n + 2 and spills(a, b, task, layer, spot - 16, :south))
   }
 }
 
 // What one step did, with a bit for each block of its strip.
 data Step { relit: u32, reached: Reached, is_too_dark: Bool }
 
-spec fn Step.flags(self, face: Int, k: Int) -> Bool {
+spec fn Step.flags(self, face: Face, k: Int) -> Bool {
   mask = match face {
-    0 => @reached.above
-    1 => @reached.below
-    2 | 3 => @reached.flanks
+    :above => @reached.above
+    :below => @reached.below
+    :north | :south => @reached.flanks
     else => @reached.ends
   }
 
@@ -447,7 +447,7 @@ spec fn Step.is_true_at(self, a: Grid, b: Grid, task: Task, layer: Int, spot: In
 spec fn Step.is_true_of(self, a: Grid, b: Grid, task: Task, layer: Int, n: Int) -> Bool {
   (every spot in 32 * n..32 * n + 32 { @is_true_at(a, b, task, layer, spot, spot % 32) })
     and every spot in 32 * n..32 * n + 32 {
-      every face in 0..6 {
+      every face: Face {
         if leaves_strip(spot % 32, face) and spills(a, b, task, layer, spot, face) {
           @flags(face, spot % 32)
         }
@@ -460,22 +460,23 @@ spec fn are_around(cells: Cells, grid: Grid) -> Bool {
   layer = cells.own.layer
   layer < 1 << 36
     and grid.light.holds_all(cells)
-    and cells.above.layer == beside(grid.links, layer, 0)
-    and cells.below.layer == beside(grid.links, layer, 1)
-    and cells.north.layer == beside(grid.links, layer, 2)
-    and cells.south.layer == beside(grid.links, layer, 3)
-    and cells.west.layer == beside(grid.links, layer, 4)
-    and cells.east.layer == beside(grid.links, layer, 5)
+    and cells.above.layer == beside(grid.links, layer, :above)
+    and cells.below.layer == beside(grid.links, layer, :below)
+    and cells.north.layer == beside(grid.links, layer, :north)
+    and cells.south.layer == beside(grid.links, layer, :south)
+    and cells.west.layer == beside(grid.links, layer, :west)
+    and cells.east.layer == beside(grid.links, layer, :east)
 }
 
 spec fn is_setting(setting: Setting, grid: Grid, layer: Int, n: Int) -> Bool {
   every k in 0..32 {
     spot = 32 * n + k
-    setting.above[k] == near(grid.light, grid.links, layer, spot, 0)
-      and setting.below[k] == near(grid.light, grid.links, layer, spot, 1)
-      and setting.flanks[k] == near(grid.light, grid.links, layer, spot, if k < 16 { 2 } else { 3 })
-      and (k % 16 != 0 or setting.ends[k] == near(grid.light, grid.links, layer, spot, 4))
-      and (k % 16 != 15 or setting.ends[k] == near(grid.light, grid.links, layer, spot, 5))
+    setting.above[k] == near(grid.light, grid.links, layer, spot, :above)
+      and setting.below[k] == near(grid.light, grid.links, layer, spot, :below)
+      and setting.flanks[k]
+        == near(grid.light, grid.links, layer, spot, if k < 16 { :north } else { :south })
+      and (k % 16 != 0 or setting.ends[k] == near(grid.light, grid.links, layer, spot, :west))
+      and (k % 16 != 15 or setting.ends[k] == near(grid.light, grid.links, layer, spot, :east))
   }
 }
 
@@ -500,7 +501,7 @@ inline fn take_step(edit grid: Grid, task: Task, cells: Cells, n: StripNumber) -
   spec layer = cells.own.layer
   spec was = old grid
   proved require are_around(cells, grid)
-  proved require every face in 0..6 { beside(grid.links, layer, face) != layer }
+  proved require every face: Face { beside(grid.links, layer, face) != layer }
   claim grid.light.is_laid_out_as(was.light)
   claim if result is none {
     identical(grid.light, was.light) and is_shared(cells.own.first)
@@ -531,18 +532,18 @@ inline fn take_step(edit grid: Grid, task: Task, cells: Cells, n: StripNumber) -
   step
 }
 
-spec fn leaves_strip(k: Int, face: Int) -> Bool {
-  if face == 3 { k >= 16 } else { crosses(k, face) }
+spec fn leaves_strip(k: Int, face: Face) -> Bool {
+  if face == :south { k >= 16 } else { crosses(k, face) }
 }
 
 // Whether relighting a block, from one grid to the next, reaches the neighbor at one of its faces.
-pub spec fn spills(a: Grid, b: Grid, task: Task, layer: Int, spot: Int, face: Int) -> Bool {
+pub spec fn spills(a: Grid, b: Grid, task: Task, layer: Int, spot: Int, face: Face) -> Bool {
   reaches(
     task,
     a.light.of(layer, spot),
     b.light.of(layer, spot),
     near(a.light, a.links, layer, spot, face),
-    face == 1,
+    face == :below,
   )
 }
 
@@ -640,11 +641,11 @@ spec fn marks(masks: Masks, spot: Int) -> Bool {
   0 <= spot < 256 and has_bit(masks[spot / 32], spot % 32)
 }
 
-spec fn Faces.has(self, face: Int, spot: Int) -> Bool {
+spec fn Faces.has(self, face: Face, spot: Int) -> Bool {
   match face {
-    0 => marks(@above, spot)
-    1 => marks(@below, spot)
-    2 | 3 => marks(@flanks, spot)
+    :above => marks(@above, spot)
+    :below => marks(@below, spot)
+    :north | :south => marks(@flanks, spot)
     else => marks(@ends, spot)
   }
 }
@@ -664,13 +665,14 @@ inline fn Faces.filled(mask: u32) -> Faces {
 
 inline fn Faces.among(self, other: Faces, blocks: Masks) -> Faces {
   claim every spot in 0..256 {
-    every face in 0..6 {
+    every face: Face {
       result.has(face, spot) == (@has(face, spot) and other.has(face, spot) and marks(blocks, spot))
     }
   }
 
   claim every spot in 0..256 {
-    result.has(2, spot) == (@has(2, spot) and other.has(2, spot) and marks(blocks, spot))
+    result.has(:north, spot)
+      == (@has(:north, spot) and other.has(:north, spot) and marks(blocks, spot))
   }
 
   @pair(other, (a, b) => both(both(a, b), blocks))
@@ -678,7 +680,7 @@ inline fn Faces.among(self, other: Faces, blocks: Masks) -> Faces {
 
 inline fn Faces.with_all(self, other: Faces) -> Faces {
   claim every spot in 0..256 {
-    every face in 0..6 {
+    every face: Face {
       result.has(face, spot) == (@has(face, spot) or other.has(face, spot))
     }
   }
@@ -687,11 +689,11 @@ inline fn Faces.with_all(self, other: Faces) -> Faces {
 }
 
 // Returns the strips of each neighboring layer that have any of these blocks.
-inline fn Faces.onward(self) -> [u8; 6] {
+inline fn Faces.onward(self) -> [u8; face_count] {
   claim every spot in 0..256 {
-    every face in 0..6 {
+    every face: Face {
       if crosses(spot, face) and @has(face, spot) {
-        has_bit(result[face], next_spot(spot, face) / 32)
+        has_bit(result[Int(face)], next_spot(spot, face) / 32)
       }
     }
   }
@@ -717,10 +719,10 @@ inline fn Faces.pair(self, other: Faces, combine: fn(Masks, Masks) -> Masks) -> 
 }
 
 // Returns the blocks around each strip that light can enter.
-inline fn open_around(grid: Grid, layer: Layer, around: [Layer; 6]) -> Faces {
-  proved require every face in 0..6 { around[face] == beside(grid.links, layer, face) }
+inline fn open_around(grid: Grid, layer: Layer, around: [Layer; face_count]) -> Faces {
+  proved require every face: Face { around[Int(face)] == beside(grid.links, layer, face) }
   claim every spot in 0..256 {
-    every face in 0..6 {
+    every face: Face {
       if crosses(spot, face) {
         result.has(face, spot) == faces_target(grid, :spread, layer, spot, face)
       }
@@ -732,11 +734,12 @@ inline fn open_around(grid: Grid, layer: Layer, around: [Layer; 6]) -> Faces {
       == is_open(grid.blocks.of(layer, if spot % 32 < 16 { spot - 16 } else { spot + 16 }))
   }
 
+  [above, below, north, south, west, east] = around
   Faces {
-    above: open_in(grid, around[0]),
-    below: open_in(grid, around[1]),
-    flanks: flank_masks(open_in(grid, around[2]), open_in(grid, layer), open_in(grid, around[3])),
-    ends: end_masks(open_in(grid, around[4]), open_in(grid, around[5])),
+    above: open_in(grid, above),
+    below: open_in(grid, below),
+    flanks: flank_masks(open_in(grid, north), open_in(grid, layer), open_in(grid, south)),
+    ends: end_masks(open_in(grid, west), open_in(grid, east)),
   }
 }
 
