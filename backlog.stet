@@ -15,11 +15,12 @@ part drain
 import ./blocks { Layer }
 import ./borders
 import ./dues { needs, other_than }
-import ./grid { ChunkId, Face, Grid, lowest_layer }
+import ./grid { ChunkId, Face, Grid, face_count, first_layer, lowest_layer }
 import ./layout { is_sound, joined, joins }
 import ./queue { ColumnHeight, Queue, Waiting }
-import ./relit { Relit }
+import ./relit { Relit, whole_axis }
 import ./space { Chunk }
+import ./strip { StripNumber, northmost, southmost }
 import ./upkeep { has_only_joined }
 import ./visit { Task }
 
@@ -134,5 +135,5 @@ pub fn Backlog.begin_turn(
   sunny = borders.first_light(edit grid, edit queue, chunk)
   proof upkeep.joining_is_accounted_for(unjoined, old grid, grid, queue, chunk, sunny, :withdraw)
   proof upkeep.joining_is_accounted_for(unjoined, old grid, grid, queue, chunk, sunny, :spread)
-  if sunny != 0 { relit.add(chunk, 0xffff, sunny, 0xffff) }
+  if sunny != 0 { relit.add(chunk, whole_axis, sunny, whole_axis) }
 }

@@ -5,7 +5,7 @@ pub module
 part proved
 
 import ./drawlist { DrawList }
-import ./grid { Grid }
+import ./grid { Grid, void_chunk }
 import ./light
 import ./material
 import ./redraw
@@ -82,7 +82,7 @@ pub spec fn World.light_of(self, block: Position) -> Light? {
 }
 
 pub spec fn World.has_chunk(self, chunk: Chunk) -> Bool {
-  @grid.atlas().id_at(chunk.x, chunk.y, chunk.z) != 0
+  @grid.atlas().id_at(chunk.x, chunk.y, chunk.z) != void_chunk
 }
 
 pub spec fn World.is_surrounded(self, chunk: Chunk) -> Bool {
@@ -172,8 +172,8 @@ pub fn World.unload_column(edit self, column: Column) -> ignorable Bool {
     if (old self).must_draw(chunk) and @has_chunk(chunk) { @must_draw(chunk) }
   } by {
     id = @grid.atlas().id_at(chunk.x, chunk.y, chunk.z)
-    prove id == 0 or id == (old @grid).atlas().id_at(chunk.x, chunk.y, chunk.z)
-    prove id == 0 or @grid.atlas().is_loaded(id)
+    prove id == void_chunk or id == (old @grid).atlas().id_at(chunk.x, chunk.y, chunk.z)
+    prove id == void_chunk or @grid.atlas().is_loaded(id)
   }
 
   bottom = @grid.columns.get(column) else return false

@@ -4,18 +4,18 @@ import masks { bitmask_x32 }
 import ./bits { take_lowest_bit, with_bit_if }
 import ./blocks { Layer, is_open, is_special }
 import ./dues { beside, crosses, linked, near, needs, next_spot, opposite }
-import ./grid { ChunkId, Face, Grid, lowest_layer, sides, void_chunk }
+import ./grid { ChunkId, Face, Grid, first_chunk, first_layer, lowest_layer, sides, void_chunk }
 import ./layout { is_sound, joined }
-import ./light { dark, sunlight }
+import ./light { dark, lamp_bits, sideways_sun_bits, sunlight }
 import ./material { Material }
 import ./queue { Queue }
 import ./space { LayerCount, chunk_side }
-import ./strip { Strip, rows_and_ends }
+import ./strip { Strip, all_strips, northmost, rows_and_ends, southmost, whole_strip }
 
 // The queue has lost nothing, and has only gained strips of joined chunks, the void or the sky.
 pub spec fn only_gains(before: Queue, after: Queue, links: [ChunkId]) -> Bool {
   after.includes(before) and every layer: Layer {
-    layer < 32 or joined(links, layer / 16) or after.strips(layer) == before.strips(layer)
+    layer < first_layer or joined(links, layer / 16) or after.strips(layer) == before.strips(layer)
   }
 }
 
@@ -24,7 +24,7 @@ pub spec fn only_gains(before: Queue, after: Queue, links: [ChunkId]) -> Bool {
 pub simd fn first_light(edit grid: Grid, edit spreads: Queue, chunk: ChunkId) -> u16 {
   proved require is_sound(grid)
     and joined(grid.links, chunk)
-    and linked(grid.links, chunk, :below) == 0
+    and linked(grid.links, chunk, :below) == void_chunk
   claim is_sound(grid) and only_gains(old spreads, spreads, grid.links)
   claim has_first_light(old grid, grid, spreads, chunk, result)
 
@@ -122,15 +122,15 @@ spec fn is_sunlit(grid: Grid, chunk: Int, shaded: Int) -> Bool {
 pub spec fn shares_sun(grid: Grid, spreads: Queue, layer: Int, spot: Int, face: Face) -> Bool {
   (other, at) = (beside(grid.links, layer, face), next_spot(spot, face))
   not crosses(spot, face)
-    or other < 32
+    or other < first_layer
     or other / 16 == layer / 16
-    or grid.light.of(other, at).bits >= 0xe000
+    or grid.light.of(other, at).bits >= sideways_sun_bits
     or not is_open(grid.blocks.of(other, at))
     or spreads.has(other, at)
 }
 
 spec fn sees_lamp(grid: Grid, layer: Int, spot: Int, face: Face) -> Bool {
-  crosses(spot, face) and near(grid.light, grid.links, layer, spot, face).bits & 0x0fff != 0
+  crosses(spot, face) and near(grid.light, grid.links, layer, spot, face).bits & lamp_bits != 0
 }
 
 spec fn has_met_sun(grid: Grid, spreads: Queue, layer: Int, spot: Int, face: Face) -> Bool {
@@ -148,7 +148,8 @@ spec fn may_be_lit(grid: Grid, layer: Int, spot: Int) -> Bool {
 
 proof fn first_needs(grid: Grid, chunk: ChunkId, shaded: Int, layer: Int, spot: Int) {
   require is_sunlit(grid, chunk, shaded) and layer / 16 == chunk and layer >= 0 and 0 <= spot < 256
-  require grid.light.of(15, spot) == dark and linked(grid.links, chunk, :below) == 0
+  require grid.light.of(16 * void_chunk + 15, spot) == dark
+    and linked(grid.links, chunk, :below) == void_chunk
   claim not needs(grid, :withdraw, layer, spot)
   claim if needs(grid, :spread, layer, spot) {
     if layer % 16 < shaded {
@@ -173,7 +174,7 @@ inline fn queue_shade(
 ) {
   proved require is_sound(grid)
     and joined(grid.links, chunk)
-    and linked(grid.links, chunk, :below) == 0
+    and linked(grid.links, chunk, :below) == void_chunk
     and is_sunlit(grid, chunk, shaded)
   proved require is_lit_from_above or every spot in 0..256 {
     near(grid.light, grid.links, 16 * chunk + shaded - 1, spot, :above) == dark
@@ -196,7 +197,7 @@ inline fn queue_shade(
     }
 
     layer = lowest_layer(chunk) + y
-    top = if is_lit_from_above and y == shaded - 1 { ~u32(0) } else { 0 }
+    top = if is_lit_from_above and y == shaded - 1 { whole_strip } else { 0 }
     exposure = Exposure {
       top,
       west: border_if(west, y, :west),
@@ -226,8 +227,8 @@ spec fn Exposure.has(self, spot: Int) -> Bool {
   has_bit(@top, k)
     or has_bit(@west, k)
     or has_bit(@east, k)
-    or (spot / 32 == 0 and has_bit(@north, k))
-    or (spot / 32 == 7 and has_bit(@south, k))
+    or (spot / 32 == northmost and has_bit(@north, k))
+    or (spot / 32 == southmost and has_bit(@south, k))
 }
 
 inline fn Exposure.strips(self, open: [u32], special: [u32]) -> u8 {
@@ -249,12 +250,13 @@ inline fn Exposure.strips(self, open: [u32], special: [u32]) -> u8 {
     strips |= if (open[n] & exposed) | special[n] != 0 { u8(1) << n } else { 0 }
   }
 
-  with_bit_if(with_bit_if(strips, 0, open[0] & @north != 0), 7, open[7] & @south != 0)
+  strips = with_bit_if(strips, northmost, open[northmost] & @north != 0)
+  with_bit_if(strips, southmost, open[southmost] & @south != 0)
 }
 
 // Queues the strips that may have light from a chunk that's about to be removed.
 pub simd fn last_light(grid: Grid, edit withdrawals: Queue, chunk: ChunkId) {
-  proved require is_sound(grid) and chunk >= 2
+  proved require is_sound(grid) and chunk >= first_chunk
   claim only_gains(old withdrawals, withdrawals, grid.links)
   claim every layer in 16 * chunk..16 * chunk + 16 {
     every spot in 0..256 {
@@ -283,7 +285,7 @@ pub spec fn can_leave(grid: Grid, withdrawals: Queue, layer: Int, spot: Int, fac
 }
 
 inline fn leave_side(grid: Grid, edit withdrawals: Queue, chunk: ChunkId, side: Face) {
-  proved require is_sound(grid) and chunk >= 2 and side.is_side
+  proved require is_sound(grid) and chunk >= first_chunk and side.is_side
   claim only_gains(old withdrawals, withdrawals, grid.links)
   claim every layer in 16 * chunk..16 * chunk + 16 {
     every spot in 0..256 { can_leave(grid, withdrawals, layer, spot, side) }
@@ -355,8 +357,8 @@ spec fn is_picked(grid: Grid, pick: Pick, layer: Int, spot: Int) -> Bool {
 spec fn Pick.fits(self, light: u16, can_enter: Bool) -> Bool {
   match self {
     :lit_sideways => light != 0 and light != sunlight.bits
-    :shaded => light < 0xe000 and can_enter
-    :lamplit => light & 0x0fff != 0
+    :shaded => light < sideways_sun_bits and can_enter
+    :lamplit => light & lamp_bits != 0
   }
 }
 
@@ -370,8 +372,8 @@ inline fn Pick.blocks(self, lights: Strip, open: u32) -> u32 {
       bitmask_x32(k => lights[k].bits != 0),
       bitmask_x32(k => lights[k].bits != sunlight.bits),
     )
-    :shaded => bits.common(bitmask_x32(k => lights[k].bits < 0xe000), open)
-    :lamplit => bitmask_x32(k => lights[k].bits & 0x0fff != 0)
+    :shaded => bits.common(bitmask_x32(k => lights[k].bits < sideways_sun_bits), open)
+    :lamplit => bitmask_x32(k => lights[k].bits & lamp_bits != 0)
   }
 }
 
@@ -388,7 +390,7 @@ inline fn border_where(grid: Grid, layer: Layer, side: Face, pick: Pick) -> u8 {
   prove border == opposite(side)
   var strips: u8 = 0, left = u32(border.strips)
   while left != 0 {
-    invariant left < 256 and every spot in 0..256 {
+    invariant left <= all_strips and every spot in 0..256 {
       if crosses(spot, border) and is_picked(grid, pick, layer, spot) {
         has_bit(strips, spot / 32) or has_bit(left, spot / 32)
       }

@@ -159,11 +159,11 @@ inline fn Backlog.visit_first(
 
   task = job.task
   (layer, origin, around) = (waiting.layer, waiting.origin, grid.around(waiting.layer))
-  if layer < lowest_layer(2) { panic("no work is queued in the void or the sky") }
+  if layer < first_layer { panic("no work is queued in the void or the sky") }
   proof upkeep.there_and_back(grid.links, layer, 0, :above)
   prove every face: Face {
     around[Int(face)] != layer
-      and (around[Int(face)] < 32 or joined(grid.links, around[Int(face)] / 16))
+      and (around[Int(face)] < first_layer or joined(grid.links, around[Int(face)] / 16))
   }
 
   outcome = visit.visit(edit grid, task, waiting, around, allowance)
@@ -176,7 +176,7 @@ inline fn Backlog.visit_first(
 
   spec visited = grid
   proof upkeep.visit_passes_on(old grid, grid, task, layer, outcome.onward)
-  @queue(job).push_all(around, outcome.onward, [origin, origin, 7, 0, origin, origin])
+  @queue(job).push_all(around, outcome.onward, origins_around(origin))
   prove @accounts_for(grid, task)
   if task is :withdraw {
     edit spreads = if @withdrawn < long_run { @queue(:spreads) } else { @queue(:refills) }
@@ -190,4 +190,10 @@ inline fn Backlog.visit_first(
   prove has_bit(ys, layer % 16)
   relit.add(layer >> 4, outcome.xs, ys, outcome.zs)
   outcome.steps
+}
+
+// Where the work begins in each neighboring layer, in the order of Face. Light enters the one to
+// the north by its southmost strip, and the other way round.
+inline fn origins_around(origin: StripNumber) -> [StripNumber; face_count] {
+  [origin, origin, southmost, northmost, origin, origin]
 }

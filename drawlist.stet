@@ -35,7 +35,7 @@ pub fn DrawList.make_room(edit self, chunk_count: Size) {
 pub inline fn DrawList.add_block(edit self, grid: ProofOnly<Grid>, own: ChunkId, block: Position) {
   spec atlas = grid.atlas()
   proved require @has_only_loaded(atlas) and atlas.is_true()
-  proved require own != 0 and own == sight.chunk_at(grid, block.x, block.y, block.z)
+  proved require own != void_chunk and own == sight.chunk_at(grid, block.x, block.y, block.z)
   claim @has_only_loaded(atlas)
   claim every chunk: Chunk {
     if (old self).has(atlas, chunk) or chunk.sees(block) { @has(atlas, chunk) }
@@ -75,14 +75,14 @@ pub fn DrawList.add_columns_around(edit self, grid: Grid, middle: Column) {
   claim @has_only_loaded(atlas) and @list.includes(old @list)
   claim every chunk: Chunk {
     id = atlas.id_at(chunk.x, chunk.y, chunk.z)
-    if id != 0 and chunk.is_around(middle) { @list.has(id) }
+    if id != void_chunk and chunk.is_around(middle) { @list.has(id) }
   }
 
   bottoms = grid.columns_around(middle)
   for n, bottom in bottoms {
     invariant every done in 0..n {
       every chunk in bottoms[done]..bottoms[done] + grid.chunks_high {
-        bottoms[done] == 0 or @list.has(chunk)
+        bottoms[done] == void_chunk or @list.has(chunk)
       }
     }
 
@@ -131,7 +131,8 @@ pub fn DrawList.take_ready(
   proved require repair.tracks(grid) and @has_only_loaded(atlas)
   claim @has_only_loaded(atlas) and result.size <= most
   claim every chunk in result {
-    atlas.id_at(chunk.x, chunk.y, chunk.z) != 0 and is_at_rest_around(grid, chunk.x, chunk.z)
+    atlas.id_at(chunk.x, chunk.y, chunk.z) != void_chunk
+      and is_at_rest_around(grid, chunk.x, chunk.z)
   }
 
   claim if surrounded_only {
@@ -140,7 +141,7 @@ pub fn DrawList.take_ready(
 
   claim every chunk: Chunk {
     id = atlas.id_at(chunk.x, chunk.y, chunk.z)
-    if id != 0
+    if id != void_chunk
         and (old self).has(atlas, chunk)
         and not result.has(chunk)
         and not can_drop(old @list, grid.blocks, invisible, id) {

@@ -1,8 +1,8 @@
 // The terms for claims about a whole world: which blocks touch, and which of them lack their due.
 // None of this runs.
 import ./blocks { Blocks, is_open }
-import ./grid { ChunkId, Face, Grid, face_count, void_chunk }
-import ./light { Light, dark, level, sunlight }
+import ./grid { ChunkId, Face, Grid, chunk_limit, face_count, layer_limit, void_chunk }
+import ./light { Light, dark, lamp_bits, level, sunlight }
 import ./lightmap { Lightmap }
 import ./material { Around, Material, brightens, due, strands }
 import ./visit { Task }
@@ -10,7 +10,7 @@ import ./visit { Task }
 pub spec fn linked(links: [ChunkId], chunk: Int, face: Face) -> Int {
   opaque
 
-  claim 0 <= result < 1 << 32
+  claim 0 <= result < chunk_limit
 
   at = face_count * chunk + Int(face)
   if 0 <= at < links.size { links[at] } else { void_chunk }
@@ -190,7 +190,7 @@ pub proof fn same_light_has_same_needs(a: Grid, b: Grid) {
   }
 
   claim every task: Task {
-    every layer in 0..1 << 36 {
+    every layer in 0..layer_limit {
       every spot in 0..256 { needs(a, task, layer, spot) == needs(b, task, layer, spot) }
     }
   }
@@ -217,4 +217,4 @@ pub proof fn in_sun_or_dark(material: Material, around: Around) {
   }
 }
 
-pub spec fn is_lamplit(light: Light) -> Bool { light.bits & 0x0fff != 0 }
+pub spec fn is_lamplit(light: Light) -> Bool { light.bits & lamp_bits != 0 }

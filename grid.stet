@@ -9,7 +9,9 @@ import ./lightmap { Lightmap }
 import ./material { Material }
 import ./sight { has_block, layer_at, spot_at }
 import ./space { Chunk, ChunkCoordinate, Column, Position, chunk_side, chunk_volume }
-import ./strip { east_end, west_end }
+import ./strip {
+  all_strips, east_end, north_row, northmost, south_row, southmost, west_end, whole_strip,
+}
 
 // A column's chunks are numbered consecutively, going up.
 pub type ChunkId = u32
@@ -20,15 +22,21 @@ pub const void_chunk: ChunkId = 0
 pub const sky_chunk: ChunkId = 1
 const nowhere = Chunk { x: 0, y: -1, z: 0 }
 
+// The world's own chunks and layers are numbered from after those two, up to what a ChunkId allows.
+pub const first_chunk = 2
+pub const first_layer = first_chunk * chunk_side
+pub const chunk_limit = 1 << 32
+pub const layer_limit = chunk_limit * chunk_side
+
 // For a side, dx and dz lead to the next column, and the masks say which of a layer's strips are on
 // that side, and which of their blocks.
-pub table Face | is_side: Bool | dx: Int | dz: Int | strips: u8 | blocks: u32 {
-  above        | false         | 0       | 0       | 0xff       | 0xffff_ffff
-  below        | false         | 0       | 0       | 0xff       | 0xffff_ffff
-  north        | true          | 0       | -1      | 0x01       | 0x0000_ffff
-  south        | true          | 0       | 1       | 0x80       | 0xffff_0000
-  west         | true          | -1      | 0       | 0xff       | west_end
-  east         | true          | 1       | 0       | 0xff       | east_end
+pub table Face | is_side: Bool | dx: Int | dz: Int | strips: u8     | blocks: u32 {
+  above        | false         | 0       | 0       | all_strips     | whole_strip
+  below        | false         | 0       | 0       | all_strips     | whole_strip
+  north        | true          | 0       | -1      | 1 << northmost | north_row
+  south        | true          | 0       | 1       | 1 << southmost | south_row
+  west         | true          | -1      | 0       | all_strips     | west_end
+  east         | true          | 1       | 0       | all_strips     | east_end
 }
 
 pub table Face.opposite(self) -> Face {
@@ -68,7 +76,7 @@ pub fn Grid.new(materials: [Material], chunks_high: Size) -> Grid {
   }
 
   var grid = Grid { chunks_high, blocks: Blocks.new(materials), light: Lightmap.new() }
-  _ = grid.grow(2)
+  _ = grid.grow(first_chunk)
   grid.light.fill_with_sun(sky_chunk, 0)
   grid
 }
@@ -93,7 +101,9 @@ pub inline fn Grid.locate(self, position: Position) -> (Layer, Spot)? {
 }
 
 pub inline fn Grid.find(self, chunk: Chunk) -> ChunkId? {
-  claim if @atlas().is_true() { (result else 0) == @atlas().id_at(chunk.x, chunk.y, chunk.z) }
+  claim if @atlas().is_true() {
+    (result else void_chunk) == @atlas().id_at(chunk.x, chunk.y, chunk.z)
+  }
 
   if not 0 <= chunk.y < @chunks_high { return none }
   column = Column { x: try ChunkCoordinate.of(chunk.x), z: try ChunkCoordinate.of(chunk.z) }
@@ -267,7 +277,7 @@ pub fn Grid.join(edit self, chunk: ChunkId) {
   claim atlas.matches(@links) and are_mutual(@links) and joins(old @links, @links, chunk)
 
   prove every face: Face {
-    linked(@links, chunk, face) == 0 and atlas.adjacent(chunk, face) != chunk
+    linked(@links, chunk, face) == void_chunk and atlas.adjacent(chunk, face) != chunk
   }
 
   proof layout.joins_from_above(atlas, @links, chunk)
@@ -312,7 +322,7 @@ pub fn Grid.remove_column(edit self, column: Column) {
 // This grid is the other, less the column that began at `bottom`.
 pub spec fn Grid.is_without(self, was: Grid, bottom: Int) -> Bool {
   end = bottom + was.chunks_high
-  bottom >= 2
+  bottom >= first_chunk
     and differ_by_column(@atlas(), was.atlas(), bottom)
     and cuts_off(was.links, @links, bottom, end)
     and (every chunk: Size {
@@ -330,10 +340,12 @@ pub spec fn Grid.is_without(self, was: Grid, bottom: Int) -> Bool {
 // Darkens a column's chunks, and unlinks them.
 inline fn Grid.cut_off(edit self, bottom: ChunkId, end: ChunkId) {
   spec was = old self
-  proved require 2 <= bottom <= end and are_mutual(@links) and @light.is_summarized()
+  proved require first_chunk <= bottom <= end and are_mutual(@links) and @light.is_summarized()
   proved require every chunk: Size {
     every face in verticals {
-      if chunk >= 2 and bottom <= linked(@links, chunk, face) < end { bottom <= chunk < end }
+      if chunk >= first_chunk and bottom <= linked(@links, chunk, face) < end {
+        bottom <= chunk < end
+      }
     }
   }
 
@@ -349,10 +361,10 @@ inline fn Grid.cut_off(edit self, bottom: ChunkId, end: ChunkId) {
     invariant every one: Size {
       every face: Face {
         other = linked(was.links, one, face)
-        one < 2
+        one < first_chunk
           or linked(@links, one, face)
             == if bottom <= one < chunk or (face.is_side and bottom <= other < chunk) {
-              0
+              void_chunk
             } else {
               other
             }
@@ -371,7 +383,7 @@ inline fn Grid.unlink(edit self, chunk: ChunkId) {
     every face: Face {
       linked(@links, one, face)
         == if one == chunk or (face.is_side and linked(old @links, chunk, opposite(face)) == one) {
-          0
+          void_chunk
         } else {
           linked(old @links, one, face)
         }
@@ -384,7 +396,7 @@ inline fn Grid.unlink(edit self, chunk: ChunkId) {
         linked(@links, one, face)
           == if sides[..done].has(opposite(face))
               and linked(old @links, chunk, opposite(face)) == one {
-                0
+                void_chunk
               } else {
                 linked(old @links, one, face)
               }

@@ -1,22 +1,29 @@
 // What a Grid keeps true of its chunks' numbers, places and links. None of this runs.
 import ./directory { Directory }
 import ./dues { linked, opposite }
-import ./grid { ChunkId, Face, Grid, face_count, sides, verticals }
+import ./grid {
+  ChunkId, Face, Grid, chunk_limit, face_count, first_chunk, sides, sky_chunk, verticals,
+  void_chunk,
+}
 import ./light { dark, sunlight }
 import ./space { Chunk }
 
 // Where a grid's chunks are.
 pub spec data Atlas { chunks_high: Int, places: List<Chunk>, columns: Directory }
 
-// The number of the chunk at some coordinates, or 0, which is the void's, if it isn't loaded.
+// The number of the chunk at some coordinates, or the void's if it isn't loaded.
 pub spec fn Atlas.id_at(self, x: Int, y: Int, z: Int) -> Int {
-  if 0 <= y < @chunks_high and @columns.bottom(x, z) is some(bottom) { bottom + y } else { 0 }
+  if 0 <= y < @chunks_high and @columns.bottom(x, z) is some(bottom) {
+    bottom + y
+  } else {
+    void_chunk
+  }
 }
 
 // Whether a column and the eight around it are all loaded.
 pub spec fn Atlas.surrounds(self, x: Int, z: Int) -> Bool {
   every near_x in x - 1..x + 2 {
-    every near_z in z - 1..z + 2 { @id_at(near_x, 0, near_z) != 0 }
+    every near_z in z - 1..z + 2 { @id_at(near_x, 0, near_z) != void_chunk }
   }
 }
 
@@ -24,10 +31,10 @@ pub spec fn Atlas.is_loaded(self, chunk: Int) -> Bool {
   opaque
 
   claim if result {
-    2 <= chunk < @places.size and 0 <= @height(chunk) < @chunks_high
+    first_chunk <= chunk < @places.size and 0 <= @height(chunk) < @chunks_high
   }
 
-  2 <= chunk < @places.size
+  first_chunk <= chunk < @places.size
     and @id_at(@places[chunk].x, @places[chunk].y, @places[chunk].z) == chunk
 }
 
@@ -41,7 +48,7 @@ pub spec fn Atlas.is_bottom(self, chunk: Int) -> Bool { @is_loaded(chunk) and @h
 pub spec fn Atlas.adjacent(self, chunk: Int, face: Face) -> Int {
   opaque
 
-  if not 0 <= chunk < @places.size { return 0 }
+  if not 0 <= chunk < @places.size { return void_chunk }
   Chunk { x, y, z } = @places[chunk]
   @id_at(
     x + step(face, :west, :east),
@@ -59,14 +66,14 @@ pub spec fn step(face: Face, back: Face, forward: Face) -> Int {
 pub spec fn Atlas.is_true(self) -> Bool {
   opaque
 
-  claim if result { @chunks_high >= 1 and @places.size >= 2 }
+  claim if result { @chunks_high >= 1 and @places.size >= first_chunk }
 
-  @chunks_high >= 1 and @places.size >= 2 and every x: Int {
+  @chunks_high >= 1 and @places.size >= first_chunk and every x: Int {
     every z: Int {
       if @columns.bottom(x, z) is some(bottom) {
         -(1 << 59) <= x < 1 << 59
           and -(1 << 59) <= z < 1 << 59
-          and bottom >= 2
+          and bottom >= first_chunk
           and bottom + @chunks_high <= @places.size
           and every chunk in bottom..bottom + @chunks_high {
             @places[chunk].x == x and @places[chunk].y == chunk - bottom and @places[chunk].z == z
@@ -77,7 +84,7 @@ pub spec fn Atlas.is_true(self) -> Bool {
 }
 
 pub spec fn Atlas.is_free(self, bottom: Int) -> Bool {
-  bottom >= 2
+  bottom >= first_chunk
     and bottom + @chunks_high <= @places.size
     and every chunk in bottom..bottom + @chunks_high { not @is_loaded(chunk) }
 }
@@ -93,32 +100,32 @@ pub spec fn Atlas.are_free(self, bottoms: [ChunkId]) -> Bool {
 }
 
 pub spec fn joined(links: [ChunkId], chunk: Int) -> Bool {
-  chunk >= 2 and linked(links, chunk, :above) != 0
+  chunk >= first_chunk and linked(links, chunk, :above) != void_chunk
 }
 
 // Where a joined chunk's link should lead: to the sky, to a joined neighbor, or else to the void.
 pub spec fn Atlas.wanted_link(self, links: [ChunkId], chunk: Int, face: Face) -> Int {
   other = @adjacent(chunk, face)
   if face == :above and @height(chunk) == @chunks_high - 1 {
-    1
+    sky_chunk
   } else if joined(links, other) {
     other
   } else {
-    0
+    void_chunk
   }
 }
 
 pub spec fn Atlas.matches(self, links: [ChunkId]) -> Bool {
   opaque
 
-  links.size == face_count * @places.size and every chunk in 2..@places.size {
+  links.size == face_count * @places.size and every chunk in first_chunk..@places.size {
     every face: Face {
       if joined(links, chunk) {
-        chunk < 1 << 32
+        chunk < chunk_limit
           and @is_loaded(chunk)
           and linked(links, chunk, face) == @wanted_link(links, chunk, face)
       } else {
-        linked(links, chunk, face) == 0
+        linked(links, chunk, face) == void_chunk
       }
     }
   }
@@ -135,12 +142,12 @@ pub spec fn are_mutual(links: [ChunkId]) -> Bool {
 
 pub spec fn is_mutual(links: [ChunkId], chunk: Int, face: Face) -> Bool {
   other = linked(links, chunk, face)
-  chunk < 2
-    or other == 0
-    or (chunk < 1 << 32
+  chunk < first_chunk
+    or other == void_chunk
+    or (chunk < chunk_limit
       and other != chunk
       and joined(links, chunk)
-      and if other == 1 {
+      and if other == sky_chunk {
         face == :above
       } else {
         joined(links, other) and linked(links, other, opposite(face)) == chunk
@@ -152,7 +159,7 @@ pub spec fn is_dark_outside(grid: Grid) -> Bool {
   every layer: Size {
     every spot in 0..256 {
       joined(grid.links, layer / 16)
-        or grid.light.of(layer, spot) == if layer / 16 == 1 { sunlight } else { dark }
+        or grid.light.of(layer, spot) == if layer / 16 == sky_chunk { sunlight } else { dark }
     }
   }
 }
@@ -170,13 +177,13 @@ pub proof fn touching_is_mutual(atlas: Atlas, chunk: Int, face: Face) {
   require atlas.is_true() and atlas.is_loaded(chunk)
 
   spec other = atlas.adjacent(chunk, face)
-  claim other == 0
+  claim other == void_chunk
     or (other != chunk
       and atlas.is_loaded(other)
       and atlas.adjacent(other, opposite(face)) == chunk)
 
   claim if face == :above {
-    other == if atlas.height(chunk) == atlas.chunks_high - 1 { 0 } else { chunk + 1 }
+    other == if atlas.height(chunk) == atlas.chunks_high - 1 { void_chunk } else { chunk + 1 }
   }
 }
 
@@ -195,26 +202,26 @@ pub proof fn links_are_mutual(atlas: Atlas, links: [ChunkId]) {
 pub proof fn link_is_wanted(atlas: Atlas, links: [ChunkId], chunk: Int, face: Face) {
   require atlas.matches(links)
   claim if joined(links, chunk) {
-    chunk < 1 << 32
+    chunk < chunk_limit
       and atlas.is_loaded(chunk)
       and linked(links, chunk, face) == atlas.wanted_link(links, chunk, face)
   } else {
-    chunk < 2 or linked(links, chunk, face) == 0
+    chunk < first_chunk or linked(links, chunk, face) == void_chunk
   }
 }
 
 pub proof fn link_is_mutual(links: [ChunkId], chunk: Size) {
   require are_mutual(links)
   claim every face: Face { is_mutual(links, chunk, face) }
-  claim if joined(links, chunk) { chunk < 1 << 32 }
+  claim if joined(links, chunk) { chunk < chunk_limit }
 }
 
 pub proof fn links_to_chunk(links: [ChunkId], chunk: Size) {
-  require are_mutual(links) and chunk >= 2
+  require are_mutual(links) and chunk >= first_chunk
   claim every face: Face { linked(links, chunk, face) != chunk }
   claim every one: Size {
     every face: Face {
-      one < 2
+      one < first_chunk
         or (linked(links, one, face) == chunk) == (linked(links, chunk, opposite(face)) == one)
     }
   }
@@ -240,14 +247,14 @@ pub proof fn growing_keeps_links(small: Atlas, large: Atlas, before: [ChunkId], 
   claim large.is_true() and large.matches(after)
   claim every chunk: Size { large.keeps(small, chunk) }
 
-  prove every chunk in 2..large.places.size {
+  prove every chunk in first_chunk..large.places.size {
     every face: Face {
       if joined(after, chunk) {
-        chunk < 1 << 32
+        chunk < chunk_limit
           and large.is_loaded(chunk)
           and linked(after, chunk, face) == large.wanted_link(after, chunk, face)
       } else {
-        linked(after, chunk, face) == 0
+        linked(after, chunk, face) == void_chunk
       }
     }
   } by {
@@ -292,7 +299,7 @@ spec fn touch_alike(less: Atlas, more: Atlas, bottom: Int) -> Bool {
       other = more.adjacent(chunk, face)
       not less.is_loaded(chunk)
         or less.adjacent(chunk, face)
-          == if bottom <= other < bottom + less.chunks_high { 0 } else { other }
+          == if bottom <= other < bottom + less.chunks_high { void_chunk } else { other }
     }
   }
 }
@@ -310,9 +317,11 @@ proof fn one_id_differs(
   require more.is_true() and adds_column(less, more, new_x, new_z, bottom)
 
   spec id = more.id_at(x, y, z)
-  claim less.id_at(x, y, z) == if bottom <= id < bottom + less.chunks_high { 0 } else { id }
+  claim less.id_at(x, y, z)
+    == if bottom <= id < bottom + less.chunks_high { void_chunk } else { id }
 
-  prove id == 0 or (id < more.places.size and more.places[id].x == x and more.places[id].z == z)
+  prove id == void_chunk
+    or (id < more.places.size and more.places[id].x == x and more.places[id].z == z)
 }
 
 proof fn one_column_differs(less: Atlas, more: Atlas, x: Int, z: Int, bottom: ChunkId) {
@@ -324,7 +333,7 @@ proof fn one_column_differs(less: Atlas, more: Atlas, x: Int, z: Int, bottom: Ch
       other = more.adjacent(chunk, face)
       not less.is_loaded(chunk)
         or less.adjacent(chunk, face)
-          == if bottom <= other < bottom + less.chunks_high { 0 } else { other }
+          == if bottom <= other < bottom + less.chunks_high { void_chunk } else { other }
     }
   } by {
     if less.is_loaded(chunk) {
@@ -388,7 +397,7 @@ pub proof fn adding_keeps_links(
   claim differ_by_column(less, more, bottom) and more.matches(links)
 
   one_column_differs(less, more, x, z, bottom)
-  prove every chunk in 2..more.places.size {
+  prove every chunk in first_chunk..more.places.size {
     every face: Face {
       if joined(links, chunk) {
         more.is_loaded(chunk) and linked(links, chunk, face) == more.wanted_link(links, chunk, face)
@@ -404,9 +413,9 @@ pub spec fn cuts_off(before: [ChunkId], after: [ChunkId], bottom: Int, end: Int)
   after.size == before.size and every chunk: Size {
     every face: Face {
       other = linked(before, chunk, face)
-      chunk < 2
+      chunk < first_chunk
         or linked(after, chunk, face)
-          == if bottom <= chunk < end or bottom <= other < end { 0 } else { other }
+          == if bottom <= chunk < end or bottom <= other < end { void_chunk } else { other }
     }
   }
 }
@@ -415,10 +424,12 @@ pub proof fn columns_are_stacks(atlas: Atlas, links: [ChunkId], x: Int, z: Int, 
   require atlas.is_true() and atlas.matches(links) and atlas.columns.bottom(x, z) == bottom
 
   spec end = bottom + atlas.chunks_high
-  claim bottom >= 2
+  claim bottom >= first_chunk
   claim every chunk: Size {
     every face in verticals {
-      if chunk >= 2 and bottom <= linked(links, chunk, face) < end { bottom <= chunk < end }
+      if chunk >= first_chunk and bottom <= linked(links, chunk, face) < end {
+        bottom <= chunk < end
+      }
     }
   } by {
     link_is_wanted(atlas, links, chunk, face)
@@ -463,7 +474,7 @@ pub spec fn connects(
 ) -> Bool {
   after.size == before.size and every chunk: Size {
     every face: Face {
-      chunk < 2
+      chunk < first_chunk
         or linked(after, chunk, face)
           == if chunk == new and (not face.is_side or done.has(face)) {
             atlas.wanted_link(before, new, face)
@@ -488,16 +499,16 @@ pub spec fn Atlas.can_join(self, links: [ChunkId], chunk: Int) -> Bool {
 pub spec fn joins(before: [ChunkId], after: [ChunkId], new: Int) -> Bool {
   not joined(before, new)
     and joined(after, new)
-    and linked(after, new, :below) == 0
+    and linked(after, new, :below) == void_chunk
     and (every chunk: Size {
       chunk == new or joined(after, chunk) == joined(before, chunk)
     })
     and every chunk: Size {
       every face: Face {
-        chunk < 2
+        chunk < first_chunk
           or chunk == new
           or linked(after, chunk, face) == linked(before, chunk, face)
-          or (linked(before, chunk, face) == 0 and linked(after, chunk, face) == new)
+          or (linked(before, chunk, face) == void_chunk and linked(after, chunk, face) == new)
       }
     }
 }
@@ -505,8 +516,8 @@ pub spec fn joins(before: [ChunkId], after: [ChunkId], new: Int) -> Bool {
 pub proof fn joins_from_above(atlas: Atlas, links: [ChunkId], new: ChunkId) {
   require atlas.is_true() and atlas.matches(links) and atlas.can_join(links, new)
   claim atlas.wanted_link(links, new, :above)
-    == if atlas.height(new) == atlas.chunks_high - 1 { 1 } else { new + 1 }
-  claim atlas.wanted_link(links, new, :below) == 0
+    == if atlas.height(new) == atlas.chunks_high - 1 { sky_chunk } else { new + 1 }
+  claim atlas.wanted_link(links, new, :below) == void_chunk
 
   touching_is_mutual(atlas, new, :below)
 }
@@ -520,17 +531,17 @@ pub proof fn joining_keeps_links(atlas: Atlas, before: [ChunkId], after: [ChunkI
 
   prove every chunk: Size {
     every face: Face {
-      chunk < 2
+      chunk < first_chunk
         or ((if joined(after, chunk) {
-          chunk < 1 << 32
+          chunk < chunk_limit
             and atlas.is_loaded(chunk)
             and linked(after, chunk, face) == atlas.wanted_link(after, chunk, face)
         } else {
-          linked(after, chunk, face) == 0
+          linked(after, chunk, face) == void_chunk
         })
           and (chunk == new
             or linked(after, chunk, face) == linked(before, chunk, face)
-            or (linked(before, chunk, face) == 0 and linked(after, chunk, face) == new)))
+            or (linked(before, chunk, face) == void_chunk and linked(after, chunk, face) == new)))
     }
   } by {
     link_is_wanted(atlas, before, chunk, face)

@@ -11,6 +11,13 @@ pub data Light { bits: u16 }
 pub const dark = Light { bits: 0 }
 pub const sunlight = Light { bits: 0xf000 }
 
+// Red, green and blue.
+pub const lamp_bits: u16 = 0x0fff
+
+// Sky 14, which is what direct sunlight gives the air beside it. The sky is the highest half-byte,
+// so a light whose bits are less than these has less sky, whatever its color.
+pub const sideways_sun_bits: u16 = 0xe000
+
 const lowest_bits: u16 = 0x1111
 const highest_bits: u16 = 0x8888
 

@@ -7,7 +7,7 @@ import ./blocks { Layer, Spot }
 import ./grid { ChunkId, face_count }
 import ./light { Light, dark, sunlight }
 import ./space { LayerCount, chunk_area, chunk_side, chunk_volume }
-import ./strip { Setting, Strip, StripNumber, ends_of }
+import ./strip { Setting, Strip, StripNumber, ends_of, northmost, southmost }
 
 // Where a block's light is kept. A chunk's cells are consecutive, by x, then z, then y.
 pub type Cell = Size
@@ -405,7 +405,7 @@ pub inline fn Lightmap.setting(self, cells: Cells, n: StripNumber) -> Setting {
   claim every k in 0..32 { result.below[k] == @of(cells.below.layer, 32 * n + k) }
   claim every k in 0..16 {
     result.flanks[k]
-      == if n == 0 {
+      == if n == northmost {
         @of(cells.north.layer, 240 + k)
       } else {
         @of(cells.own.layer, 32 * n + k - 16)
@@ -414,7 +414,11 @@ pub inline fn Lightmap.setting(self, cells: Cells, n: StripNumber) -> Setting {
 
   claim every k in 16..32 {
     result.flanks[k]
-      == if n == 7 { @of(cells.south.layer, k - 16) } else { @of(cells.own.layer, 32 * n + k + 16) }
+      == if n == southmost {
+        @of(cells.south.layer, k - 16)
+      } else {
+        @of(cells.own.layer, 32 * n + k + 16)
+      }
   }
 
   claim every k in 0..32 {
@@ -425,8 +429,8 @@ pub inline fn Lightmap.setting(self, cells: Cells, n: StripNumber) -> Setting {
     if k % 16 == 15 { result.ends[k] == @of(cells.east.layer, 32 * n + k - 15) }
   }
 
-  north = (if n == 0 { cells.north.first } else { cells.own.first }) + ((32 * n - 16) & 255)
-  south = (if n == 7 { cells.south.first } else { cells.own.first }) + ((32 * n + 32) & 255)
+  north = (if n == northmost { cells.north.first } else { cells.own.first }) + ((32 * n - 16) & 255)
+  south = (if n == southmost { cells.south.first } else { cells.own.first }) + ((32 * n + 32) & 255)
   Setting {
     above: @strip(cells.above, n),
     below: @strip(cells.below, n),

@@ -7,7 +7,7 @@ part proofs/notes
 import ./bits { take_lowest_bit, without }
 import ./chunklist { ChunkList }
 import ./cube { chunk_in_cube, cube_size, number_in_cube, offset_of }
-import ./grid { ChunkId, Grid }
+import ./grid { ChunkId, Grid, void_chunk }
 import ./layout { Atlas }
 import ./space { Chunk, Position, Region }
 import ./view { Views, is_in_one_chunk, own_view, reaches, views_reached }
@@ -39,7 +39,7 @@ pub spec fn Notes.has(self, atlas: Atlas, chunk: Chunk) -> Bool {
 // Whether it's in the note of the chunk that has this one as number n of its cube.
 spec fn Notes.has_as(self, atlas: Atlas, chunk: Chunk, n: Int) -> Bool {
   holder = holder_of(atlas, chunk, n)
-  holder != 0 and has_bit(@views(holder), n)
+  holder != void_chunk and has_bit(@views(holder), n)
 }
 
 spec fn holder_of(atlas: Atlas, chunk: Chunk, n: Int) -> Int {
@@ -84,7 +84,7 @@ pub inline fn Notes.add_region(edit self, grid: ProofOnly<Grid>, chunk: ChunkId,
   spec atlas = grid.atlas()
   spec low = region.low
   proved require @has_only_loaded(atlas) and atlas.is_true() and is_in_one_chunk(region)
-  proved require chunk != 0
+  proved require chunk != void_chunk
     and chunk == atlas.id_at(low.x.floor_div(16), low.y.floor_div(16), low.z.floor_div(16))
   claim @has_only_loaded(atlas) and @includes(old self) and @covers(atlas, region)
 
@@ -138,7 +138,7 @@ pub fn Notes.spell_out(edit self, grid: Grid, edit list: ChunkList) {
   claim every holder: Size { @views(holder) == 0 }
   claim every chunk: Chunk {
     id = atlas.id_at(chunk.x, chunk.y, chunk.z)
-    if id != 0 and (old self).has(atlas, chunk) { list.has(id) }
+    if id != void_chunk and (old self).has(atlas, chunk) { list.has(id) }
   } by {
     notes_are_spelled_out(old self, list, atlas, chunk)
   }

@@ -3,6 +3,9 @@ import ./blocks { Layer }
 import ./lightmap { Lightmap }
 import ./space { Chunk, Position, Region, chunk_side }
 
+// A bit for each of a chunk's coordinates along x, y or z.
+pub const whole_axis: u16 = 0xffff
+
 pub type Relit {
   // For each of the grid's chunks, a bit for each x that has a relit block, then 16 for z and 16
   // for y.

@@ -1,12 +1,12 @@
 // What a caller sees of a Grid: its blocks by their coordinates. None of this runs.
 import ./blocks { Layer }
 import ./dues { all_near, near, needs }
-import ./grid { Face, Grid }
+import ./grid { Face, Grid, void_chunk }
 import ./layout { is_sound, joined, link_is_wanted, step }
 import ./light { Light, dark, level, sunlight }
 import ./material { Around, Material, due }
 
-// The number of a block's chunk, or 0 if it isn't loaded.
+// The number of a block's chunk, or the void's if it isn't loaded.
 pub spec fn chunk_at(grid: Grid, x: Int, y: Int, z: Int) -> Int {
   grid.atlas().id_at(x.floor_div(16), y.floor_div(16), z.floor_div(16))
 }
@@ -17,7 +17,9 @@ pub spec fn layer_at(grid: Grid, x: Int, y: Int, z: Int) -> Int {
 
 pub spec fn spot_at(x: Int, z: Int) -> Int { 16 * z.floor_mod(16) + x.floor_mod(16) }
 
-pub spec fn has_block(grid: Grid, x: Int, y: Int, z: Int) -> Bool { chunk_at(grid, x, y, z) != 0 }
+pub spec fn has_block(grid: Grid, x: Int, y: Int, z: Int) -> Bool {
+  chunk_at(grid, x, y, z) != void_chunk
+}
 
 pub spec fn material_at(grid: Grid, x: Int, y: Int, z: Int) -> Material? {
   if not has_block(grid, x, y, z) { return none }
@@ -95,7 +97,8 @@ pub spec fn is_at_rest_around(grid: Grid, column_x: Int, column_z: Int) -> Bool 
   is_sound(grid) and every x in column_x - 1..column_x + 2 {
     every z in column_z - 1..column_z + 2 {
       every y: Int {
-        grid.atlas().id_at(x, y, z) == 0 or is_chunk_at_rest(grid, grid.atlas().id_at(x, y, z))
+        grid.atlas().id_at(x, y, z) == void_chunk
+          or is_chunk_at_rest(grid, grid.atlas().id_at(x, y, z))
       }
     }
   }

@@ -13,13 +13,23 @@ pub type Strip = [Light; 32]
 // A layer's strips are numbered from north to south.
 pub type StripNumber = Int where 0 <= it < 8
 
+pub const northmost = 0
+pub const southmost = 7
+
+// A bit for each of a layer's strips.
+pub const all_strips = 0xff
+
+// Masks of a strip's blocks.
+pub const whole_strip: u32 = 0xffff_ffff
+pub const north_row: u32 = 0x0000_ffff
+pub const south_row: u32 = 0xffff_0000
 pub const west_end: u32 = 0x0001_0001
 pub const east_end: u32 = 0x8000_8000
 
 pub proof fn rows_and_ends() {
-  claim every k in 0..32 { has_bit(0xffff_ffff, k) } by bits
+  claim every k in 0..32 { has_bit(whole_strip, k) } by bits
   claim every k in 0..32 {
-    has_bit(0xffff, k) == (k < 16) and has_bit(0xffff_0000, k) == (k >= 16)
+    has_bit(north_row, k) == (k < 16) and has_bit(south_row, k) == (k >= 16)
   } by bits
 
   claim every k in 0..32 {

@@ -6,9 +6,12 @@ import ./dues {
   beside, crosses, is_off, linked, near, needs, new_needs_are_reached, next_layer, next_spot,
   opposite, other_than, upsets,
 }
-import ./grid { ChunkId, Face, Grid, face_count, sides, verticals }
+import ./grid {
+  ChunkId, Face, Grid, face_count, first_chunk, first_layer, layer_limit, sides, verticals,
+  void_chunk,
+}
 import ./layout { are_mutual, is_sound, joined, joins, link_is_mutual }
-import ./light { Light, dark, level, sunlight }
+import ./light { Light, dark, level, sideways_sun_bits, sunlight }
 import ./material { may_be_darker }
 import ./queue { Queue }
 import ./visit { Task, escapes, has_moved }
@@ -16,7 +19,7 @@ import ./visit { Task, escapes, has_moved }
 // No loaded block is waiting before its chunk has been joined.
 pub spec fn has_only_joined(queue: Queue, links: [ChunkId]) -> Bool {
   every layer: Layer {
-    layer < 32 or joined(links, layer / 16) or queue.strips(layer) == 0
+    layer < first_layer or joined(links, layer / 16) or queue.strips(layer) == 0
   }
 }
 
@@ -25,8 +28,9 @@ pub proof fn there_and_back(links: [ChunkId], layer: Layer, spot: Int, face: Fac
   require are_mutual(links) and joined(links, layer / 16) and 0 <= spot < 256
 
   spec other = beside(links, layer, face)
-  claim layer < 1 << 36 and 0 <= other < 1 << 36 and other != layer
-  claim other < 32 or (joined(links, other / 16) and beside(links, other, opposite(face)) == layer)
+  claim layer < layer_limit and 0 <= other < layer_limit and other != layer
+  claim other < first_layer
+    or (joined(links, other / 16) and beside(links, other, opposite(face)) == layer)
 
   claim next_spot(next_spot(spot, face), opposite(face)) == spot
   claim crosses(next_spot(spot, face), opposite(face)) == crosses(spot, face)
@@ -34,7 +38,10 @@ pub proof fn there_and_back(links: [ChunkId], layer: Layer, spot: Int, face: Fac
 
 // Outside the layer that was visited, all new needs are in the strips that the visit passed on.
 pub proof fn visit_passes_on(a: Grid, b: Grid, task: Task, own: Layer, onward: [u8; face_count]) {
-  require are_mutual(a.links) and a.links == b.links and identical(a.blocks, b.blocks) and own >= 32
+  require are_mutual(a.links)
+    and a.links == b.links
+    and identical(a.blocks, b.blocks)
+    and own >= first_layer
   require has_moved(a, b, task, own)
   require every spot in 0..256 {
     every face: Face {
@@ -127,7 +134,7 @@ pub proof fn joining_is_accounted_for(
     there_and_back(b.links, layer, spot, face)
     (other, at) = (beside(b.links, layer, face), next_spot(spot, face))
     prove other == beside(a.links, layer, face)
-      or (other / 16 == chunk and beside(a.links, layer, face) < 16)
+      or (other / 16 == chunk and beside(a.links, layer, face) / 16 == void_chunk)
     prove crosses(spot, face)
       and other / 16 == chunk
       and near(a.light, a.links, layer, spot, face) == dark
@@ -137,7 +144,9 @@ pub proof fn joining_is_accounted_for(
 }
 
 proof fn sun_upsets(task: Task, light: Light) {
-  claim if upsets(task, dark, sunlight, light, false) { task is :spread and light.bits < 0xe000 }
+  claim if upsets(task, dark, sunlight, light, false) {
+    task is :spread and light.bits < sideways_sun_bits
+  }
 }
 
 proof fn darkness_upsets(task: Task, was: Light, light: Light) {
@@ -168,7 +177,9 @@ pub proof fn leaving_is_accounted_for(
   require is_sound(a) and b.is_without(a, bottom) and can_all_leave(a, withdrawals, bottom, end)
   require every chunk: Size {
     every face in verticals {
-      if chunk >= 2 and bottom <= linked(a.links, chunk, face) < end { bottom <= chunk < end }
+      if chunk >= first_chunk and bottom <= linked(a.links, chunk, face) < end {
+        bottom <= chunk < end
+      }
     }
   }
 
@@ -181,7 +192,7 @@ pub proof fn leaving_is_accounted_for(
     there_and_back(a.links, layer, spot, face)
     (other, at) = (beside(a.links, layer, face), next_spot(spot, face))
     prove if bottom <= other / 16 < end {
-      face.is_side and 0 <= beside(b.links, layer, face) < 16
+      face.is_side and beside(b.links, layer, face) / 16 == void_chunk
     } else {
       beside(b.links, layer, face) == other
     }

@@ -10,12 +10,13 @@ import ./dues {
   other_than, reaches,
 }
 import ./dues { new_needs_are_reached, same_light_has_same_needs }
-import ./grid { Face, Grid, face_count }
+import ./grid { Face, Grid, face_count, layer_limit }
 import ./light { level }
 import ./lightmap { Cells, is_shared }
 import ./queue { Waiting }
 import ./strip {
-  Reached, Setting, Strip, StripNumber, Tints, differences, east_end, only, rows_and_ends, west_end,
+  Reached, Setting, Strip, StripNumber, Tints, all_strips, differences, east_end, north_row,
+  northmost, only, rows_and_ends, south_row, southmost, west_end, whole_strip,
 }
 
 pub type Task = withdraw | spread
@@ -46,7 +47,7 @@ pub inline fn visit(
 ) -> Outcome {
   spec own = waiting.layer
   spec was = old grid
-  proved require own < 1 << 36
+  proved require own < layer_limit
   proved require every face: Face {
     around[Int(face)] == beside(grid.links, own, face) and around[Int(face)] != own
   }
@@ -71,12 +72,19 @@ pub inline fn visit(
 
   Waiting { layer, strips, origin } = waiting
   cells = grid.light.cells_around(layer, around)
-  targets = if task is :spread { open_around(grid, layer, around) } else { Faces.filled(~u32(0)) }
+  targets = if task is :spread {
+    open_around(grid, layer, around)
+  } else {
+    Faces.filled(whole_strip)
+  }
+
   var left = allowance, unfinished = u32(strips), too_dark: u32 = 0, xs: u32 = 0
   var relit = [u32(0); 8], reached = Faces.filled(0), needs_cells = false
 
   loop {
-    invariant left <= allowance and unfinished < 256 and grid.light.is_laid_out_as(was.light)
+    invariant left <= allowance
+      and unfinished <= all_strips
+      and grid.light.is_laid_out_as(was.light)
     invariant has_moved(was, grid, task, own)
     invariant every spot in 0..256 {
       grid.light.of(own, spot) == was.light.of(own, spot)
@@ -176,7 +184,7 @@ pub spec fn faces_target(grid: Grid, task: Task, layer: Int, spot: Int, face: Fa
 }
 
 proof fn escapes_add_up(a: Grid, b: Grid, c: Grid, task: Task, layer: Layer) {
-  require layer < 1 << 36 and a.links == b.links and has_moved(a, b, task, layer)
+  require layer < layer_limit and a.links == b.links and has_moved(a, b, task, layer)
   require every face: Face { beside(a.links, layer, face) != layer }
   claim every spot in 0..256 {
     every face: Face {
@@ -199,7 +207,7 @@ inline fn make_pass(
 ) -> Pass {
   spec layer = cells.own.layer
   spec was = old grid
-  proved require strips < 256 and are_around(cells, grid)
+  proved require strips <= all_strips and are_around(cells, grid)
   proved require every face: Face { beside(grid.links, layer, face) != layer }
   claim grid.light.is_laid_out_as(was.light) and has_moved(was, grid, task, layer)
   claim if result.needs_cells { is_shared(cells.own.first) }
@@ -230,7 +238,7 @@ inline fn make_pass(
   var rest = strips, too_dark: u32 = 0, xs: u32 = 0
   while rest != 0 {
     invariant every m in 0..8 { not (has_bit(rest, m) and has_bit(strips ^ rest, m)) }
-    invariant rest < 256
+    invariant rest <= all_strips
       and grid.light.is_laid_out_as(was.light)
       and has_moved(was, grid, task, layer)
 
@@ -357,7 +365,7 @@ spec fn Step.upsets(self, n: Int, spot: Int) -> Bool {
 
 // Returns the strips that are waiting after a pass.
 inline fn left_after(waiting: u32, visited: u32, flanks: Masks, origin: StripNumber) -> u32 {
-  claim result < 256
+  claim result <= all_strips
   claim every n in 0..8 {
     if has_bit(waiting, n) and not has_bit(visited, n) { has_bit(result, n) }
   }
@@ -367,11 +375,11 @@ inline fn left_after(waiting: u32, visited: u32, flanks: Masks, origin: StripNum
   }
 
   // A strip that was visited after its neighbor has seen that one's new light already.
-  from_origin = u32(0xff) << origin
-  (north, south) = (strips_with(flanks, 0xffff), strips_with(flanks, 0xffff_0000))
+  from_origin = u32(all_strips) << origin
+  (north, south) = (strips_with(flanks, north_row), strips_with(flanks, south_row))
   northward = (north >> 1) & ~(visited & ~from_origin)
   southward = (south <<% 1) & ~(visited & (from_origin << 1))
-  left = ((waiting ^ visited) | northward | southward) & 0xff
+  left = ((waiting ^ visited) | northward | southward) & all_strips
 
   left
 }
@@ -393,7 +401,7 @@ proof fn step_only_upsets_flanks(
   n: StripNumber,
   step: Step,
 ) {
-  require layer < 1 << 36 and a.links == b.links and identical(a.blocks, b.blocks)
+  require layer < layer_limit and a.links == b.links and identical(a.blocks, b.blocks)
   require every face: Face { beside(a.links, layer, face) != layer }
   require every other: Layer {
     every spot in 0..256 {
@@ -458,7 +466,7 @@ spec fn Step.is_true_of(self, a: Grid, b: Grid, task: Task, layer: Int, n: Int) 
 // Whether these are the cells of a layer and of six others that are its neighbors.
 spec fn are_around(cells: Cells, grid: Grid) -> Bool {
   layer = cells.own.layer
-  layer < 1 << 36
+  layer < layer_limit
     and grid.light.holds_all(cells)
     and cells.above.layer == beside(grid.links, layer, :above)
     and cells.below.layer == beside(grid.links, layer, :below)
@@ -573,13 +581,13 @@ inline fn reach(task: Task, before: Strip, after: Strip, setting: Setting) -> Re
 // Strips are visited going south from the origin, and then north from it. Light travels that way
 // too, so most need just one visit.
 inline fn next_strip(strips: u32, origin: StripNumber) -> StripNumber {
-  proved require 0 < strips < 256
+  proved require 0 < strips <= all_strips
   claim has_bit(strips, result) by bits
   claim every n in 0..8 {
     if has_bit(strips, n) { place_in_order(result, origin) <= place_in_order(n, origin) }
   } by bits
 
-  southern = strips & (u32(0xff) << origin)
+  southern = strips & (u32(all_strips) << origin)
   (if southern != 0 { southern.trailing_zeros() } else { 31 - strips.leading_zeros() }) & 7
 }
 
@@ -651,7 +659,7 @@ spec fn Faces.has(self, face: Face, spot: Int) -> Bool {
 }
 
 inline fn Faces.filled(mask: u32) -> Faces {
-  claim if mask == ~u32(0) {
+  claim if mask == whole_strip {
     every spot in 0..256 {
       marks(result.above, spot)
         and marks(result.below, spot)
@@ -698,12 +706,12 @@ inline fn Faces.onward(self) -> [u8; face_count] {
     }
   }
 
-  (north, south) = (strips_with(@flanks, 0xffff), strips_with(@flanks, 0xffff_0000))
+  (north, south) = (strips_with(@flanks, north_row), strips_with(@flanks, south_row))
   [
-    low_byte(strips_with(@above, ~u32(0))),
-    low_byte(strips_with(@below, ~u32(0))),
-    low_byte(north <<% 7),
-    low_byte(south >> 7),
+    low_byte(strips_with(@above, whole_strip)),
+    low_byte(strips_with(@below, whole_strip)),
+    low_byte(north <<% southmost),
+    low_byte(south >> southmost),
     low_byte(strips_with(@ends, west_end)),
     low_byte(strips_with(@ends, east_end)),
   ]
@@ -757,8 +765,8 @@ inline fn flank_masks(north: Masks, own: Masks, south: Masks) -> Masks {
       }
   }
 
-  previous = masks_by(n => if n == 0 { north[7] } else { own[n - 1] })
-  next = masks_by(n => if n == 7 { south[0] } else { own[n + 1] })
+  previous = masks_by(n => if n == northmost { north[southmost] } else { own[n - 1] })
+  next = masks_by(n => if n == southmost { south[northmost] } else { own[n + 1] })
   masks_by(n => facing_rows(previous[n], next[n]))
 }
 

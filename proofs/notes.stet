@@ -8,7 +8,7 @@ proof fn note_is_found(notes: Notes, atlas: Atlas, region: Region, block: Positi
   spec z = region.low.z.floor_div(16)
 
   require is_in_one_chunk(region) and region.has(block) and viewer.sees(block)
-  require atlas.id_at(x, y, z) != 0 and every n in 0..cube_size {
+  require atlas.id_at(x, y, z) != void_chunk and every n in 0..cube_size {
     if reaches(region, n) { has_bit(notes.views(atlas.id_at(x, y, z)), n) }
   }
 
@@ -24,10 +24,10 @@ proof fn notes_are_spelled_out(notes: Notes, list: ChunkList, atlas: Atlas, chun
     and every holder: Size { has_all(list, atlas, holder, notes.views(holder)) }
 
   claim every n in 0..cube_size {
-    if id != 0 and notes.has_as(atlas, chunk, n) { list.has(id) }
+    if id != void_chunk and notes.has_as(atlas, chunk, n) { list.has(id) }
   } by {
     holder = holder_of(atlas, chunk, n)
-    prove holder == 0 or id_in_cube(atlas, holder, n) == id
+    prove holder == void_chunk or id_in_cube(atlas, holder, n) == id
   }
 }
 
@@ -39,11 +39,11 @@ spec fn has_all(list: ChunkList, atlas: Atlas, holder: Int, views: Views) -> Boo
 // Whether number n of a chunk's cube is on the list, if it's loaded.
 spec fn is_listed(list: ChunkList, atlas: Atlas, holder: Int, n: Int) -> Bool {
   other = id_in_cube(atlas, holder, n)
-  other == 0 or list.has(other)
+  other == void_chunk or list.has(other)
 }
 
 spec fn id_in_cube(atlas: Atlas, middle: Int, n: Int) -> Int {
-  if not 0 <= middle < atlas.places.size { return 0 }
+  if not 0 <= middle < atlas.places.size { return void_chunk }
   Chunk { x, y, z } = atlas.places[middle]
   atlas.id_at(x + offset_of(n).x, y + offset_of(n).y, z + offset_of(n).z)
 }
