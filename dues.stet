@@ -1,6 +1,6 @@
 // The terms for claims about a whole world: which blocks touch, and which of them lack their due.
 // None of this runs.
-import ./blocks { Blocks, is_open }
+import ./blocks { Blocks, Layer, is_open }
 import ./grid { ChunkId, Face, Grid, chunk_limit, face_count, layer_limit, void_chunk }
 import ./light { Light, dark, lamp_bits, level, sunlight }
 import ./lightmap { Lightmap }
@@ -143,6 +143,40 @@ pub spec fn is_at_most(a: Light, b: Light) -> Bool {
 
 pub spec fn other_than(task: Task) -> Task {
   if task is :withdraw { :spread } else { :withdraw }
+}
+
+// Only one layer has been relit, and only in the task's direction.
+pub spec fn has_moved(a: Grid, b: Grid, task: Task, layer: Int) -> Bool {
+  (every other: Layer {
+    every spot in 0..256 {
+      other == layer or b.light.of(other, spot) == a.light.of(other, spot)
+    }
+  })
+    and every spot in 0..256 {
+      moves(task, a.light.of(layer, spot), b.light.of(layer, spot))
+    }
+}
+
+// Whether relighting a block, from one grid to the next, reaches the neighbor at one of its faces.
+pub spec fn spills(a: Grid, b: Grid, task: Task, layer: Int, spot: Int, face: Face) -> Bool {
+  reaches(
+    task,
+    a.light.of(layer, spot),
+    b.light.of(layer, spot),
+    near(a.light, a.links, layer, spot, face),
+    face == :below,
+  )
+}
+
+// Whether relighting a block may make work in the next layer.
+pub spec fn escapes(a: Grid, b: Grid, task: Task, layer: Int, spot: Int, face: Face) -> Bool {
+  crosses(spot, face)
+    and spills(a, b, task, layer, spot, face)
+    and faces_target(a, task, layer, spot, face)
+}
+
+pub spec fn faces_target(grid: Grid, task: Task, layer: Int, spot: Int, face: Face) -> Bool {
+  is_target(task, grid.blocks.of(next_layer(grid.links, layer, spot, face), next_spot(spot, face)))
 }
 
 // A block that stays as it is only comes to need work if a neighbor's new light reaches it.

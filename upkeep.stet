@@ -3,8 +3,8 @@
 import ./blocks { Layer }
 import ./borders { can_leave, has_first_light, only_gains, shares_sun }
 import ./dues {
-  beside, crosses, is_off, linked, near, needs, new_needs_are_reached, next_layer, next_spot,
-  opposite, other_than, upsets,
+  beside, crosses, escapes, has_moved, is_off, linked, near, needs, new_needs_are_reached,
+  next_layer, next_spot, opposite, other_than, upsets,
 }
 import ./grid {
   ChunkId, Face, Grid, face_count, first_chunk, first_layer, layer_limit, sides, verticals,
@@ -14,7 +14,7 @@ import ./layout { are_mutual, is_sound, joined, joins, link_is_mutual }
 import ./light { Light, dark, level, sideways_sun_bits, sunlight }
 import ./material { may_be_darker }
 import ./queue { Queue }
-import ./visit { Task, escapes, has_moved }
+import ./visit { Task }
 
 // No loaded block is waiting before its chunk has been joined.
 pub spec fn has_only_joined(queue: Queue, links: [ChunkId]) -> Bool {
