@@ -1,21 +1,25 @@
 // Repairs the waiting strips of one layer, and works out which others their new light may reach.
+// A `visit` makes passes over the layer, `make_pass` takes a step in each of its waiting strips,
+// and `take_step` gives one strip its new light. sweep.stet decides their order.
 //
 // This is where the time goes. Whether a strip is relit, or reaches a neighbor, is hard to predict
 // and known late, so little here branches on it.
+part proofs/visit
+
 import ./bits { bit_if, low_byte, union }
 import ./blocks { Blocks, Layer }
 import ./dues {
   beside, crosses, escapes, has_moved, is_off, is_target, moves, near, needs, new_needs_are_reached,
   next_spot, other_than, reaches, same_light_has_same_needs, spills,
 }
-import ./faces { Faces, Masks, either, either_row, marks, open_around, rows_with, strips_with }
+import ./faces { Faces, Masks, either, either_row, marks, open_around, rows_with }
 import ./grid { Face, Grid, face_count, layer_limit }
 import ./lightmap { Cells, is_shared }
 import ./queue { Waiting }
 import ./strip {
-  Reached, Setting, Strip, StripNumber, Tints, all_strips, differences, north_row, only, south_row,
-  whole_strip,
+  Reached, Setting, Strip, StripNumber, Tints, all_strips, differences, only, whole_strip,
 }
+import ./sweep { at_most, come_before, is_overtaken, left_after, next_strip, place_in_order }
 
 pub type Task = withdraw | spread
 
@@ -81,11 +85,7 @@ pub inline fn visit(
       and unfinished <= all_strips
       and grid.light.is_laid_out_as(was.light)
     invariant has_moved(was, grid, task, own)
-    invariant every spot in 0..256 {
-      grid.light.of(own, spot) == was.light.of(own, spot)
-        or (has_bit(xs, spot % 32) and marks(relit, spot))
-    }
-
+    invariant marks_relit(xs, relit, was, grid, own)
     invariant carries_over(strips, unfinished, was, grid, task, own)
     invariant reports_darkness(too_dark, was, grid, task, own)
     invariant every spot in 0..256 {
@@ -99,6 +99,7 @@ pub inline fn visit(
 
     // Only a block that was relit can affect its neighbor, and light only spreads to an open one.
     now = pass.reached.among(targets, pass.relit)
+    proof targets_stay_overtaken(pass, targets, now, origin, start, task, own)
     proof escapes_add_up(was, start, grid, task, own)
     reached = reached.with_all(now)
     relit = either(relit, pass.relit)
@@ -127,47 +128,8 @@ pub inline fn visit(
   }
 }
 
-// Each of a layer's blocks that needs the task is in an unfinished strip, unless it needed it
-// already and wasn't in the strips that were asked for.
-pub spec fn carries_over(
-  asked: u32,
-  unfinished: u32,
-  a: Grid,
-  b: Grid,
-  task: Task,
-  layer: Int,
-) -> Bool {
-  every spot in 0..256 {
-    if needs(b, task, layer, spot) {
-      has_bit(unfinished, spot / 32)
-        or (needs(a, task, layer, spot) and not has_bit(asked, spot / 32))
-    }
-  }
-}
-
-// A spread has made no block too bright, and those that a withdrawal made too dark are in these
-// strips.
-pub spec fn reports_darkness(strips: u32, a: Grid, b: Grid, task: Task, layer: Int) -> Bool {
-  every spot in 0..256 {
-    if needs(b, other_than(task), layer, spot) {
-      needs(a, other_than(task), layer, spot) or (task is :withdraw and has_bit(strips, spot / 32))
-    }
-  }
-}
-
-proof fn escapes_add_up(a: Grid, b: Grid, c: Grid, task: Task, layer: Layer) {
-  require layer < layer_limit and a.links == b.links and has_moved(a, b, task, layer)
-  require every face: Face { beside(a.links, layer, face) != layer }
-  claim every spot in 0..256 {
-    every face: Face {
-      if crosses(spot, face) and spills(a, c, task, layer, spot, face) {
-        spills(a, b, task, layer, spot, face) or spills(b, c, task, layer, spot, face)
-      }
-    }
-  }
-}
-
-// What one pass over some of a layer's strips did.
+// What one pass over some of a layer's strips did. It stops early if it has to alter shared cells,
+// and then the chunk `needs_cells` of its own.
 data Pass { visited: u32, too_dark: u32, xs: u32, relit: Masks, reached: Faces, needs_cells: Bool }
 
 inline fn make_pass(
@@ -183,27 +145,17 @@ inline fn make_pass(
   proved require every face: Face { beside(grid.links, layer, face) != layer }
   claim grid.light.is_laid_out_as(was.light) and has_moved(was, grid, task, layer)
   claim if result.needs_cells { is_shared(cells.own.first) }
-  claim every spot in 0..256 {
-    grid.light.of(layer, spot) == was.light.of(layer, spot)
-      or (has_bit(result.xs, spot % 32) and marks(result.relit, spot))
-  }
-
+  claim marks_relit(result.xs, result.relit, was, grid, layer)
   claim reports_darkness(result.too_dark, was, grid, task, layer)
-  claim every spot in 0..256 {
-    every face: Face {
-      if crosses(spot, face) and spills(was, grid, task, layer, spot, face) {
-        result.reached.has(face, spot)
-      }
-    }
+  claim marks_spills(result.reached, was, grid, task, layer)
+
+  spec progress = Progress {
+    visited: result.visited,
+    relit: result.relit,
+    flanks: result.reached.flanks,
   }
 
-  claim every spot in 0..256 {
-    if needs(grid, task, layer, spot) {
-      (needs(was, task, layer, spot) and not has_bit(result.visited, spot / 32))
-        or (is_target(task, was.blocks.of(layer, spot))
-          and is_overtaken(result.visited, result.relit, result.reached.flanks, origin, spot))
-    }
-  }
+  claim progress.explains_needs(origin, was, grid, task, layer)
 
   var relit = [u32(0); 8], above = [u32(0); 8], below = [u32(0); 8]
   var flanks = [u32(0); 8], ends = [u32(0); 8]
@@ -214,44 +166,25 @@ inline fn make_pass(
       and grid.light.is_laid_out_as(was.light)
       and has_moved(was, grid, task, layer)
 
-    // The strips are visited in turn, which is what lets `left_after` skip some.
-    invariant every m in 0..8 {
-      every done in 0..8 {
-        if has_bit(rest, m) and has_bit(strips ^ rest, done) {
-          place_in_order(done, origin) < place_in_order(m, origin)
-        }
-      }
-    }
-
+    // The strips are visited in order, which is what lets `left_after` skip some.
+    invariant come_before(strips ^ rest, rest, origin)
     invariant every spot in 0..256 {
-      grid.light.of(layer, spot) == was.light.of(layer, spot)
-        or (has_bit(strips ^ rest, spot / 32) and has_bit(xs, spot % 32) and marks(relit, spot))
+      grid.light.of(layer, spot) == was.light.of(layer, spot) or has_bit(strips ^ rest, spot / 32)
     }
 
+    invariant marks_relit(xs, relit, was, grid, layer)
     invariant reports_darkness(too_dark, was, grid, task, layer)
-    invariant every spot in 0..256 {
-      every face: Face {
-        if crosses(spot, face) and spills(was, grid, task, layer, spot, face) {
-          Faces { above, below, flanks, ends }.has(face, spot)
-        }
-      }
-    }
-
-    invariant every spot in 0..256 {
-      if needs(grid, task, layer, spot) {
-        (needs(was, task, layer, spot) and not has_bit(strips ^ rest, spot / 32))
-          or (is_target(task, was.blocks.of(layer, spot))
-            and is_overtaken(strips ^ rest, relit, flanks, origin, spot))
-      }
-    }
-
+    invariant marks_spills(Faces { above, below, flanks, ends }, was, grid, task, layer)
+    invariant Progress { visited: strips ^ rest, relit, flanks }.explains_needs(
+      origin, was, grid, task, layer,
+    )
     decreases rest
 
     spec start = grid
     n = next_strip(rest, origin)
     step = take_step(edit grid, task, cells, n) else break
     proof step_only_upsets_flanks(start, grid, task, layer, n, step)
-    spec (done_before, relit_before, flanks_before) = (strips ^ rest, relit, flanks)
+    spec before = Progress { visited: strips ^ rest, relit, flanks }
     relit[n] = step.relit
     above[n] = step.reached.above
     below[n] = step.reached.below
@@ -260,221 +193,16 @@ inline fn make_pass(
     xs = union(xs, step.relit)
     too_dark = union(too_dark, bit_if(step.is_too_dark, n))
     rest ^= u32(1) << n
-    proof overtaken_after_step(
-      done_before,
-      strips ^ rest,
-      relit_before,
-      relit,
-      flanks_before,
-      flanks,
-      origin,
-      n,
-      step,
-    )
+    spec after = Progress { visited: strips ^ rest, relit, flanks }
+    proof overtaken_after_step(before, after, origin, n, step)
   }
 
   reached = Faces { above, below, flanks, ends }
   Pass { visited: strips ^ rest, too_dark, xs, relit, reached, needs_cells: rest != 0 }
 }
 
-// Whether new light in the next strip reached a block that wasn't visited after it.
-spec fn is_overtaken(visited: u32, relit: Masks, flanks: Masks, origin: Int, spot: Int) -> Bool {
-  opaque
-
-  n = spot / 32
-  if spot % 32 >= 16 {
-    has_bit(visited, n + 1)
-      and marks(relit, spot + 16)
-      and marks(flanks, spot + 16)
-      and not (has_bit(visited, n) and n < origin)
-  } else {
-    has_bit(visited, n - 1)
-      and marks(relit, spot - 16)
-      and marks(flanks, spot - 16)
-      and not (has_bit(visited, n) and n > origin)
-  }
-}
-
-proof fn overtaken_after_step(
-  done: u32,
-  now_done: u32,
-  relit: Masks,
-  now_relit: Masks,
-  flanks: Masks,
-  now_flanks: Masks,
-  origin: StripNumber,
-  n: StripNumber,
-  step: Step,
-) {
-  require every m in 0..8 { has_bit(now_done, m) == (has_bit(done, m) or m == n) }
-  require every m in 0..8 {
-    not has_bit(done, m) or place_in_order(m, origin) < place_in_order(n, origin)
-  }
-
-  require every m in 0..8 {
-    now_relit[m] == if m == n { step.relit } else { relit[m] }
-  }
-
-  require every m in 0..8 {
-    now_flanks[m] == if m == n { step.reached.flanks } else { flanks[m] }
-  }
-
-  claim every spot in 0..256 {
-    if (spot / 32 != n and is_overtaken(done, relit, flanks, origin, spot))
-        or step.upsets(n, spot) {
-      is_overtaken(now_done, now_relit, now_flanks, origin, spot)
-    }
-  }
-}
-
-// Whether a step in strip n has flagged a block in the row to its north or south.
-spec fn Step.upsets(self, n: Int, spot: Int) -> Bool {
-  opaque
-
-  (spot / 16 == 2 * n - 1 and @flags(:north, (spot + 16) % 32))
-    or (spot / 16 == 2 * n + 2 and @flags(:south, (spot - 16) % 32))
-}
-
-// Returns the strips that are waiting after a pass.
-inline fn left_after(waiting: u32, visited: u32, flanks: Masks, origin: StripNumber) -> u32 {
-  claim result <= all_strips
-  claim every n in 0..8 {
-    if has_bit(waiting, n) and not has_bit(visited, n) { has_bit(result, n) }
-  }
-
-  claim every spot in 0..256 {
-    if is_overtaken(visited, flanks, flanks, origin, spot) { has_bit(result, spot / 32) }
-  }
-
-  // A strip that was visited after its neighbor has seen that one's new light already.
-  from_origin = u32(all_strips) << origin
-  (north, south) = (strips_with(flanks, north_row), strips_with(flanks, south_row))
-  northward = (north >> 1) & ~(visited & ~from_origin)
-  southward = (south <<% 1) & ~(visited & (from_origin << 1))
-  left = ((waiting ^ visited) | northward | southward) & all_strips
-
-  left
-}
-
-// Drops the lowest strips, until there are no more than the limit.
-inline fn at_most(strips: u32, limit: Size) -> u32 {
-  claim result <= strips
-
-  var kept = strips
-  while kept.count_ones() > limit { kept &= kept - 1 }
-  kept
-}
-
-proof fn step_only_upsets_flanks(
-  a: Grid,
-  b: Grid,
-  task: Task,
-  layer: Layer,
-  n: StripNumber,
-  step: Step,
-) {
-  require layer < layer_limit and a.links == b.links and identical(a.blocks, b.blocks)
-  require every face: Face { beside(a.links, layer, face) != layer }
-  require every other: Layer {
-    every spot in 0..256 {
-      (other == layer and spot / 32 == n) or b.light.of(other, spot) == a.light.of(other, spot)
-    }
-  }
-
-  require step.is_true_of(a, b, task, layer, n)
-  claim every spot in 0..256 {
-    if spot / 32 != n and needs(b, other_than(task), layer, spot) {
-      needs(a, other_than(task), layer, spot)
-    }
-  } by {
-    new_needs_are_reached(a, b, other_than(task), layer, spot)
-  }
-
-  claim every spot in 0..256 {
-    if spot / 32 != n and needs(b, task, layer, spot) and not needs(a, task, layer, spot) {
-      is_target(task, a.blocks.of(layer, spot)) and step.upsets(n, spot)
-    }
-  } by {
-    new_needs_are_reached(a, b, task, layer, spot)
-    prove (spot / 16 == 2 * n - 1 and spills(a, b, task, layer, spot + 16, :north))
-      or (spot / 16 == 2 * n + 2 and spills(a, b, task, layer, spot - 16, :south))
-  }
-}
-
 // What one step did, with a bit for each block of its strip.
 data Step { relit: u32, reached: Reached, is_too_dark: Bool }
-
-spec fn Step.flags(self, face: Face, k: Int) -> Bool {
-  mask = match face {
-    :above => @reached.above
-    :below => @reached.below
-    :north | :south => @reached.flanks
-    else => @reached.ends
-  }
-
-  has_bit(@relit, k) and has_bit(mask, k)
-}
-
-spec fn Step.is_true_at(self, a: Grid, b: Grid, task: Task, layer: Int, spot: Int, k: Int) -> Bool {
-  has_bit(@relit, k) == (a.light.of(layer, spot) != b.light.of(layer, spot))
-    and moves(task, a.light.of(layer, spot), b.light.of(layer, spot))
-    and not needs(b, task, layer, spot)
-    and (not needs(b, other_than(task), layer, spot)
-      or if task is :withdraw { @is_too_dark } else { needs(a, :withdraw, layer, spot) })
-}
-
-// Whether strip n was repaired from one grid to the next, as this says.
-spec fn Step.is_true_of(self, a: Grid, b: Grid, task: Task, layer: Int, n: Int) -> Bool {
-  (every spot in 32 * n..32 * n + 32 { @is_true_at(a, b, task, layer, spot, spot % 32) })
-    and every spot in 32 * n..32 * n + 32 {
-      every face: Face {
-        if leaves_strip(spot % 32, face) and spills(a, b, task, layer, spot, face) {
-          @flags(face, spot % 32)
-        }
-      }
-    }
-}
-
-// Whether these are the cells of a layer and of six others that are its neighbors.
-spec fn are_around(cells: Cells, grid: Grid) -> Bool {
-  layer = cells.own.layer
-  layer < layer_limit
-    and grid.light.holds_all(cells)
-    and cells.above.layer == beside(grid.links, layer, :above)
-    and cells.below.layer == beside(grid.links, layer, :below)
-    and cells.north.layer == beside(grid.links, layer, :north)
-    and cells.south.layer == beside(grid.links, layer, :south)
-    and cells.west.layer == beside(grid.links, layer, :west)
-    and cells.east.layer == beside(grid.links, layer, :east)
-}
-
-spec fn is_setting(setting: Setting, grid: Grid, layer: Int, n: Int) -> Bool {
-  every k in 0..32 {
-    spot = 32 * n + k
-    setting.above[k] == near(grid.light, grid.links, layer, spot, :above)
-      and setting.below[k] == near(grid.light, grid.links, layer, spot, :below)
-      and setting.flanks[k]
-        == near(grid.light, grid.links, layer, spot, if k < 16 { :north } else { :south })
-      and (k % 16 != 0 or setting.ends[k] == near(grid.light, grid.links, layer, spot, :west))
-      and (k % 16 != 15 or setting.ends[k] == near(grid.light, grid.links, layer, spot, :east))
-  }
-}
-
-proof fn needs_in_strip(
-  grid: Grid,
-  layer: Int,
-  n: StripNumber,
-  light: Strip,
-  setting: Setting,
-  task: Task,
-) {
-  require is_setting(setting, grid, layer, n)
-  require every k in 0..32 { light[k] == grid.light.of(layer, 32 * n + k) }
-  claim every k in 0..32 {
-    needs(grid, task, layer, 32 * n + k)
-      == is_off(task, grid.blocks.of(layer, 32 * n + k), light[k], setting.around(light, k))
-  }
-}
 
 // Repairs one strip. If that would alter a shared cell, it does nothing, and returns none.
 inline fn take_step(edit grid: Grid, task: Task, cells: Cells, n: StripNumber) -> Step? {
@@ -510,50 +238,6 @@ inline fn take_step(edit grid: Grid, task: Task, cells: Cells, n: StripNumber) -
   prove every k in 0..32 { step.is_true_at(was, grid, task, layer, 32 * n + k, k) }
 
   step
-}
-
-spec fn leaves_strip(k: Int, face: Face) -> Bool {
-  if face == :south { k >= 16 } else { crosses(k, face) }
-}
-
-inline fn reach(task: Task, before: Strip, after: Strip, setting: Setting) -> Reached {
-  claim every k in 0..32 {
-    has_bit(result.above, k) or not reaches(task, before[k], after[k], setting.above[k], false)
-  }
-
-  claim every k in 0..32 {
-    has_bit(result.below, k) or not reaches(task, before[k], after[k], setting.below[k], true)
-  }
-
-  claim every k in 0..32 {
-    has_bit(result.flanks, k) or not reaches(task, before[k], after[k], setting.flanks[k], false)
-  }
-
-  claim every k in 0..32 {
-    has_bit(result.ends, k) or not reaches(task, before[k], after[k], setting.ends[k], false)
-  }
-
-  match task {
-    :withdraw => strip.may_have_lit(before, after, setting)
-    :spread => strip.may_brighten(after, setting)
-  }
-}
-
-// Strips are visited going south from the origin, and then north from it. Light travels that way
-// too, so most need just one visit.
-inline fn next_strip(strips: u32, origin: StripNumber) -> StripNumber {
-  proved require 0 < strips <= all_strips
-  claim has_bit(strips, result) by bits
-  claim every n in 0..8 {
-    if has_bit(strips, n) { place_in_order(result, origin) <= place_in_order(n, origin) }
-  } by bits
-
-  southern = strips & (u32(all_strips) << origin)
-  (if southern != 0 { southern.trailing_zeros() } else { 31 - strips.leading_zeros() }) & 7
-}
-
-spec fn place_in_order(n: Int, origin: Int) -> Int {
-  if n >= origin { n } else { 16 - n }
 }
 
 // Returns a strip's new light, and whether any of it is darker than its due.
@@ -600,5 +284,57 @@ inline fn perform(
   match task {
     :withdraw => strip.withdraw(before, setting, tints, admit)
     :spread => (strip.spread(before, setting, tints, admit), false)
+  }
+}
+
+// Returns the neighbors that a strip's new light may make work for.
+inline fn reach(task: Task, before: Strip, after: Strip, setting: Setting) -> Reached {
+  claim every k in 0..32 {
+    has_bit(result.above, k) or not reaches(task, before[k], after[k], setting.above[k], false)
+  }
+
+  claim every k in 0..32 {
+    has_bit(result.below, k) or not reaches(task, before[k], after[k], setting.below[k], true)
+  }
+
+  claim every k in 0..32 {
+    has_bit(result.flanks, k) or not reaches(task, before[k], after[k], setting.flanks[k], false)
+  }
+
+  claim every k in 0..32 {
+    has_bit(result.ends, k) or not reaches(task, before[k], after[k], setting.ends[k], false)
+  }
+
+  match task {
+    :withdraw => strip.may_have_lit(before, after, setting)
+    :spread => strip.may_brighten(after, setting)
+  }
+}
+
+// Each of a layer's blocks that needs the task is in an unfinished strip, unless it needed it
+// already and wasn't in the strips that were asked for.
+pub spec fn carries_over(
+  asked: u32,
+  unfinished: u32,
+  a: Grid,
+  b: Grid,
+  task: Task,
+  layer: Int,
+) -> Bool {
+  every spot in 0..256 {
+    if needs(b, task, layer, spot) {
+      has_bit(unfinished, spot / 32)
+        or (needs(a, task, layer, spot) and not has_bit(asked, spot / 32))
+    }
+  }
+}
+
+// A spread has made no block too bright, and those that a withdrawal made too dark are in these
+// strips.
+pub spec fn reports_darkness(strips: u32, a: Grid, b: Grid, task: Task, layer: Int) -> Bool {
+  every spot in 0..256 {
+    if needs(b, other_than(task), layer, spot) {
+      needs(a, other_than(task), layer, spot) or (task is :withdraw and has_bit(strips, spot / 32))
+    }
   }
 }
