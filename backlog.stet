@@ -110,11 +110,7 @@ pub inline fn Backlog.has_column(self, bottom: ChunkId, end: Size) -> Bool {
   }
 
   (lowest, highest) = (lowest_layer(bottom), lowest_layer(end) - 1)
-  for queue in @queues {
-    if queue.has_column(lowest, highest) { return true }
-  }
-
-  false
+  @queues.any(queue => not queue.is_empty() and queue.has_column(lowest, highest))
 }
 
 // Gives a chunk that has just been joined its direct sunlight, and queues the rest of its light.

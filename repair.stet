@@ -170,7 +170,7 @@ pub fn Repair.run(edit self, edit grid: Grid, allowance: Size) -> Steps {
     8 * result.new_columns <= old @share.owed + allowance
   }
 
-  var changes = 0, new_columns = 0
+  var new_columns = 0
   if @turns.is_overdue(@backlog) {
     new_columns = @backlog.spread_first_light(edit grid, edit @relit, allowance)
   }
@@ -178,7 +178,7 @@ pub fn Repair.run(edit self, edit grid: Grid, allowance: Size) -> Steps {
   // Changes go first, in all but the new columns' one step in eight.
   left = allowance - new_columns
   set_aside = if @turns.are_left(@backlog) { @share.of(left) } else { 0 }
-  changes = @round.follow_changes(edit @backlog, edit grid, edit @relit, left - set_aside)
+  var changes = @round.follow_changes(edit @backlog, edit grid, edit @relit, left - set_aside)
   @turns.interrupt(changes)
 
   // Then each side gets the steps that the other didn't need.

@@ -33,6 +33,11 @@ pub fn Round.follow_changes(
   claim backlog.has_work(:first_spreads) == (old backlog).has_work(:first_spreads)
   claim backlog.tracks(grid) and relit.records(old relit, (old grid).light, grid.light)
 
+  if not backlog.has_changes() {
+    @step = 0
+    return 0
+  }
+
   var left = allowance
   while left > 0 and (backlog.has_work(:withdrawals) or backlog.has_work(:refills)) {
     (lead, end) = part_of_round(@step)
