@@ -80,7 +80,7 @@ pub inline fn Backlog.queue(self, job: Job) -> edit Queue { @queues[Int(job)] }
 pub inline fn Backlog.has_work(self, job: Job) -> Bool { not @queue(job).is_empty() }
 
 // Whether work is left from a change of a block, or from an unload.
-pub fn Backlog.has_changes(self) -> Bool {
+pub inline fn Backlog.has_changes(self) -> Bool {
   @has_work(:withdrawals) or @has_work(:refills) or @has_work(:spreads)
 }
 

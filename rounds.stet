@@ -33,11 +33,6 @@ pub fn Round.follow_changes(
   claim backlog.has_work(:first_spreads) == (old backlog).has_work(:first_spreads)
   claim backlog.tracks(grid) and relit.records(old relit, (old grid).light, grid.light)
 
-  if not backlog.has_changes() {
-    @step = 0
-    return 0
-  }
-
   var left = allowance
   while left > 0 and (backlog.has_work(:withdrawals) or backlog.has_work(:refills)) {
     (lead, end) = part_of_round(@step)
@@ -51,12 +46,15 @@ pub fn Round.follow_changes(
     // Otherwise old light goes first, as it could spread back to where it was withdrawn from. When
     // it does, it's dimmer each time, so the work still ends.
     taken += backlog.withdraw(edit grid, edit relit, steps - taken)
-    taken += backlog.refill(edit grid, edit relit, steps - taken)
+    if backlog.has_work(:refills) {
+      taken += backlog.refill(edit grid, edit relit, steps - taken)
+    }
+
     left -= taken
     @step = (@step + taken) % steps_per_round
   }
 
-  spread = backlog.spread(edit grid, edit relit, left)
+  spread = if backlog.has_work(:spreads) { backlog.spread(edit grid, edit relit, left) } else { 0 }
   @step = if backlog.has_changes() { max(@step - setback * left, 0) } else { 0 }
   allowance - left + spread
 }
