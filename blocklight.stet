@@ -178,8 +178,7 @@ pub fn World.unload_column(edit self, column: Column) -> ignorable Bool {
 
   bottom = @grid.columns.get(column) else return false
   @repair.remove_column(edit @grid, column, bottom)
-  @undrawn.remove_column(bottom, bottom + @grid.chunks_high)
-  @undrawn.add_columns_around(@grid, column)
+  @undrawn.remove_column(@grid, column, bottom, proof_only(old @grid))
   true
 }
 

@@ -101,8 +101,40 @@ fn DrawList.add_column(edit self, grid: ProofOnly<Grid>, bottom: ChunkId, end: S
   for chunk in bottom..end { @list.add(u32(chunk)) }
 }
 
-// Drops a column's chunks, and their notes.
-pub fn DrawList.remove_column(edit self, bottom: ChunkId, end: Size) {
+// Drops the chunks and notes of a column that has just left the grid, and adds those around it.
+pub fn DrawList.remove_column(
+  edit self,
+  grid: Grid,
+  column: Column,
+  bottom: ChunkId,
+  was: ProofOnly<Grid>,
+) {
+  spec atlas = grid.atlas()
+  proved require atlas.is_true() and was.atlas().is_true() and @has_only_loaded(was.atlas())
+  proved require was.columns.bottom(column.x, column.z) == bottom
+    and grid.columns.bottom(column.x, column.z) is none
+  proved require grid.is_without(was, bottom) and grid.keeps_other_columns(was, column)
+  claim @has_only_loaded(atlas)
+  claim every chunk: Chunk {
+    if atlas.id_at(chunk.x, chunk.y, chunk.z) != void_chunk
+        and ((old self).has(was.atlas(), chunk) or chunk.is_around(column)) {
+      @has(atlas, chunk)
+    }
+  } by {
+    id = atlas.id_at(chunk.x, chunk.y, chunk.z)
+    prove id == was.atlas().id_at(chunk.x, chunk.y, chunk.z) and atlas.is_loaded(id)
+  }
+
+  claim every chunk: Size {
+    if (old self).must_draw(chunk) and atlas.is_loaded(chunk) { @must_draw(chunk) }
+  }
+
+  @drop_chunks(bottom, bottom + grid.chunks_high)
+  proof notes.far_notes_stay(old @notes, @notes, was, grid, column, bottom)
+  @add_columns_around(grid, column)
+}
+
+fn DrawList.drop_chunks(edit self, bottom: ChunkId, end: Size) {
   claim every chunk: Size {
     @list.status(chunk) == if bottom <= chunk < end { :unlisted } else { (old @list).status(chunk) }
   }

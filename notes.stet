@@ -9,7 +9,7 @@ import ./chunklist { ChunkList }
 import ./cube { chunk_in_cube, cube_size, number_in_cube, offset_of }
 import ./grid { ChunkId, Grid, void_chunk }
 import ./layout { Atlas }
-import ./space { Chunk, Position, Region }
+import ./space { Chunk, Column, Position, Region }
 import ./view { Views, is_in_one_chunk, own_view, reaches, views_reached }
 
 // A chunk is among the holders, at this position, if its note has any views.

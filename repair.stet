@@ -13,6 +13,7 @@ import ./share { Share }
 import ./sight { is_at_rest, is_at_rest_around, is_chunk_at_rest }
 import ./space { Column, Region }
 import ./turns { Turns }
+import ./unlit
 import ./upkeep { can_all_leave }
 
 pub type Repair {
@@ -71,6 +72,7 @@ inline fn Repair.is_done_with(self, grid: Grid, bottom: ChunkId) -> Bool {
   claim if @is_done() { result }
   claim if result { is_column_at_rest(grid, bottom) }
 
+  proof unlit.lowest_is_joined_last(@turns.unlit, grid, bottom)
   grid.is_joined(bottom) and not @backlog.has_column(bottom, bottom + grid.chunks_high)
 }
 

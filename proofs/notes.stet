@@ -17,6 +17,34 @@ proof fn note_is_found(notes: Notes, atlas: Atlas, region: Region, block: Positi
   prove notes.has_as(atlas, viewer, number_in_cube(viewer.x - x, viewer.y - y, viewer.z - z))
 }
 
+// A column takes its own notes when it goes, and those only have the chunks around it.
+pub proof fn far_notes_stay(
+  before: Notes,
+  after: Notes,
+  a: Grid,
+  b: Grid,
+  column: Column,
+  bottom: ChunkId,
+) {
+  require a.atlas().is_true() and a.chunks_high == b.chunks_high
+  require a.columns.bottom(column.x, column.z) == bottom and b.keeps_other_columns(a, column)
+  require every holder: Size {
+    bottom <= holder < bottom + a.chunks_high or after.views(holder) == before.views(holder)
+  }
+
+  claim every chunk: Chunk {
+    every n in 0..cube_size {
+      if before.has_as(a.atlas(), chunk, n) and not chunk.is_around(column) {
+        after.has_as(b.atlas(), chunk, n)
+      }
+    }
+  } by {
+    holder = holder_of(a.atlas(), chunk, n)
+    prove holder == holder_of(b.atlas(), chunk, n)
+    prove a.places[holder].x != column.x or a.places[holder].z != column.z
+  }
+}
+
 proof fn notes_are_spelled_out(notes: Notes, list: ChunkList, atlas: Atlas, chunk: Chunk) {
   spec id = atlas.id_at(chunk.x, chunk.y, chunk.z)
 

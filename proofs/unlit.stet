@@ -60,3 +60,18 @@ proof fn one_more_is_joined(columns: [Unlit], rest: [Unlit], before: Grid, after
 
   claim are_all_unlit(rest, atlas, after.links)
 }
+
+// A column's chunks are joined from the top, so they all are if its lowest one is.
+pub proof fn lowest_is_joined_last(unlit: UnlitColumns, grid: Grid, bottom: ChunkId) {
+  spec atlas = grid.atlas()
+
+  require atlas.is_true() and unlit.tracks(grid) and atlas.is_bottom(bottom)
+
+  claim if joined(grid.links, bottom) {
+    every chunk in bottom..bottom + grid.chunks_high { joined(grid.links, chunk) }
+  }
+
+  prove every chunk in bottom..bottom + grid.chunks_high {
+    atlas.is_loaded(chunk) and atlas.height(chunk) == chunk - bottom
+  }
+}
