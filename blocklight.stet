@@ -172,7 +172,6 @@ pub fn World.unload_column(edit self, column: Column) -> ignorable Bool {
     if (old self).must_draw(chunk) and @has_chunk(chunk) { @must_draw(chunk) }
   } by {
     id = @grid.atlas().id_at(chunk.x, chunk.y, chunk.z)
-    prove id == void_chunk or id == (old @grid).atlas().id_at(chunk.x, chunk.y, chunk.z)
     prove id == void_chunk or @grid.atlas().is_loaded(id)
   }
 

@@ -22,7 +22,6 @@ pub fn drop_empty(edit list: ChunkList, blocks: Blocks, invisible: u16) {
 
   var empty = List<ChunkId>()
   for at in 0..list.chunks.size {
-    invariant list.chunks == was.chunks
     invariant every other: Size {
       list.status(other) == was.status(other)
         or (was.has(other)

@@ -144,7 +144,6 @@ pub fn Notes.spell_out(edit self, grid: Grid, edit list: ChunkList) {
   }
 
   for at, holder in @holders {
-    invariant list.has_only_loaded(atlas) and list.includes(old list)
     invariant every other: Size {
       if (old self).views(other) != 0 and (old @notes)[other].position >= at {
         @views(other) == (old self).views(other)

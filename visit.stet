@@ -81,6 +81,7 @@ pub inline fn visit(
   var relit = [u32(0); 8], reached = Faces.filled(0), needs_cells = false
 
   loop {
+    // The claims above hold of the passes so far.
     invariant left <= allowance
       and unfinished <= all_strips
       and grid.light.is_laid_out_as(was.light)
@@ -172,6 +173,7 @@ inline fn make_pass(
       grid.light.of(layer, spot) == was.light.of(layer, spot) or has_bit(strips ^ rest, spot / 32)
     }
 
+    // The claims above hold of the steps so far.
     invariant marks_relit(xs, relit, was, grid, layer)
     invariant reports_darkness(too_dark, was, grid, task, layer)
     invariant marks_spills(Faces { above, below, flanks, ends }, was, grid, task, layer)

@@ -40,7 +40,6 @@ pub proof fn far_notes_stay(
     }
   } by {
     holder = holder_of(a.atlas(), chunk, n)
-    prove holder == holder_of(b.atlas(), chunk, n)
     prove a.places[holder].x != column.x or a.places[holder].z != column.z
   }
 }

@@ -70,8 +70,4 @@ pub proof fn lowest_is_joined_last(unlit: UnlitColumns, grid: Grid, bottom: Chun
   claim if joined(grid.links, bottom) {
     every chunk in bottom..bottom + grid.chunks_high { joined(grid.links, chunk) }
   }
-
-  prove every chunk in bottom..bottom + grid.chunks_high {
-    atlas.is_loaded(chunk) and atlas.height(chunk) == chunk - bottom
-  }
 }
